@@ -1,0 +1,15 @@
+# Notes
+
+## Open questions
+- **What should old code get when it uses a stale reference?** The spec only says that freed blocks are cleared. Here a read of a quarantined block returns zeros, and a write or a second free is refused. A write could otherwise hide a reference where no sweep looks.
+- **How much is "enough to justify a sweep"?** Here it's a fifth of what a sweep may have to read, and at least 64 KiB. Both are options.
+- **Does a pointer just past a block's end hold it?** The spec says "inside it", so it doesn't. It holds the next block, if that one is quarantined.
+
+## Rules that must always hold
+1. A block that I freed is never handed out again while an aligned word in a live block or in my roots points inside it.
+2. A block that I never freed stays mine, and its contents change only when I write to it.
+3. My request is refused only after a sweep has been tried, and only if no free stretch is then large enough.
+4. What I freed can't be read again, through a stale reference or by the block's next owner.
+5. A sweep releases every quarantined block that nothing points at.
+6. The report names every word that still points at a quarantined block, and no other.
+7. A sweep runs at close to plain reading speed.
