@@ -1,0 +1,46 @@
+type Step = set(u8) | clear(u8) | set_range(u8, u8) | clear_range(u8, u8)
+
+test "a bitmap agrees with a list of Bools" (steps: List<Step>, from: u8, to: u8) {
+  var bits = Bitmap.new(256), model = List.filled(256, false)
+  for step in steps {
+    match step {
+      :set(at) => {
+        bits.set(at)
+        model[at] = true
+      }
+      :clear(at) => {
+        bits.clear(at)
+        model[at] = false
+      }
+      :set_range(low, high) => {
+        bits.set_range(low, high)
+        for at in low..high { model[at] = true }
+      }
+      :clear_range(low, high) => {
+        bits.clear_range(low, high)
+        for at in low..high { model[at] = false }
+      }
+    }
+  }
+
+  expect List.filled_by(256, at => bits.has(at)) == model
+
+  positions = List.filled_by(256, at => at).filter(at => model[at])
+  expect first_set(from, to, i => bits.words[i]) == positions.filter(at => from <= at < to).min()
+  expect last_set(to, i => bits.words[i]) == positions.filter(at => at < to).max()
+}
+
+test "a range can start and end on either side of a word's edge" {
+  from: Size = each(0, 1, 63, 64, 65)
+  to: Size = each(66, 127, 128, 129, 256)
+  var bits = Bitmap.new(256)
+  bits.set_range(from, to)
+  expect bits.words.sum(word => word.count_ones()) == to - from
+  expect first_set(0, 256, i => bits.words[i]) == from
+  expect first_set(0, from, i => bits.words[i]) is none
+  expect last_set(256, i => bits.words[i]) == to - 1
+  expect last_set(from, i => bits.words[i]) is none
+
+  bits.clear_range(from + 1, to)
+  expect bits.words.sum(word => word.count_ones()) == 1 and bits.has(from)
+}
