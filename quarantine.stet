@@ -2,3 +2,111 @@
 // that nothing points at them.
 
 pub module
+
+import ./layout { Layout, Span, granule_bytes }
+
+// An address is a plain word, so it can be stored in a block like any other number.
+pub type Address = u64
+
+// Where a heap's addresses start. It's aligned, it leaves room for a heap of any size, and it isn't
+// 0, or every cleared word would point at the first block.
+pub type Base = u64 where it > 0 and it % 16 == 0 and it < 0xff00_0000_0000_0000
+
+pub data Options {
+  // A sweep takes any word in the heap's range for a reference. The default is far from counts,
+  // times and UTF-8 text. Give each heap its own range if their addresses could get mixed up.
+  base: Base = 0xf9a7_0000_0000_0000,
+}
+
+pub type Heap {
+  options: Options,
+  // Every byte outside a live block is zero.
+  memory: List<u8>,
+  layout: Layout,
+  pub readonly live_bytes: Size = 0,
+  pub readonly quarantined_bytes: Size = 0,
+}
+
+pub type State = live | quarantined
+
+// A block's size is what was asked for, rounded up to a multiple of 16, and at least 16.
+pub data Block { address: Address, size: Size, state: State }
+
+// No free stretch of the heap has `size` bytes.
+pub data OutOfMemory { size: Size }
+
+OutOfMemory is Shown {
+  fn text(self) -> Text { "the heap has no room for {@size} bytes" }
+}
+
+// A call that fails with this has changed nothing.
+pub data BadAddress { address: Address, reason: Reason }
+
+pub table Reason | text: Str {
+  no_block       | "isn't in any block"
+  freed          | "is in a block that was freed"
+  not_start      | "isn't the start of its block"
+}
+
+BadAddress is Shown {
+  fn text(self) -> Text { "address 0x{@address.hex(16)} {@reason.text}" }
+}
+
+// Makes a heap with room for `capacity` bytes of blocks, rounded down to a multiple of 16.
+pub fn Heap.new(capacity: Size, options: Options = Options {}) -> Heap {
+  granules = capacity / granule_bytes
+  Heap { options, memory: List.filled(granules * granule_bytes, 0), layout: Layout.new(granules) }
+}
+
+pub fn Heap.capacity(self) -> Size { @layout.capacity * granule_bytes }
+
+// Returns the address of a new block of at least `size` bytes, all zero.
+pub fn Heap.allocate(edit self, size: Size) -> Address fails OutOfMemory {
+  granules = max(size.ceil_div(granule_bytes), 1)
+  from = @layout.place(granules) else fail OutOfMemory { size }
+  @live_bytes += granules * granule_bytes
+  @address_of(from)
+}
+
+// Clears the live block that starts at `address`, and puts it in quarantine.
+pub fn Heap.free(edit self, address: Address) fails BadAddress {
+  offset = @live_offset(address)
+  block = @layout.block_around(offset / granule_bytes)
+  if offset != block.from * granule_bytes { fail BadAddress { address, reason: :not_start } }
+
+  size = block.size() * granule_bytes
+  @memory[offset..offset + size].fill(0)
+  @layout.quarantine(block)
+  @live_bytes -= size
+  @quarantined_bytes += size
+}
+
+// Returns the block that `address` points inside, if there is one.
+pub fn Heap.block_at(self, address: Address) -> Block? {
+  at = (try @offset_of(address)) / granule_bytes
+  if @layout.is_in_block(at) { @describe(@layout.block_around(at)) } else { none }
+}
+
+fn Heap.describe(self, block: Span) -> Block {
+  Block {
+    address: @address_of(block.from),
+    size: block.size() * granule_bytes,
+    state: if @layout.live.has(block.from) { :live } else { :quarantined },
+  }
+}
+
+fn Heap.address_of(self, granule: Size) -> Address { @options.base + u64(granule * granule_bytes) }
+
+// Returns where `address` is in `memory`, or none if it's outside the heap.
+fn Heap.offset_of(self, address: Address) -> Size? {
+  offset = address -% @options.base  // An address below the base wraps to a huge offset.
+  if offset < u64(@capacity()) { Int(offset) } else { none }
+}
+
+// Like offset_of, for an address that has to be in a live block.
+fn Heap.live_offset(self, address: Address) -> Size fails BadAddress {
+  offset = @offset_of(address) else fail BadAddress { address, reason: :no_block }
+  at = offset / granule_bytes
+  if @layout.live.has(at) { return offset }
+  fail BadAddress { address, reason: if @layout.quarantined.has(at) { :freed } else { :no_block } }
+}
