@@ -57,6 +57,13 @@ pub fn Layout.quarantine(edit self, block: Span) {
 
 pub fn Layout.is_in_block(self, at: Size) -> Bool { @live.has(at) or @quarantined.has(at) }
 
+// Says whether the granules first..=last are all in the same block.
+pub fn Layout.is_one_block(self, first: Size, last: Size) -> Bool {
+  last < @top
+    and @is_in_block(last)
+    and bitmap.first_set(first + 1, last + 1, i => @starts.words[i]) is none
+}
+
 // Returns the live or quarantined block that `at` is in.
 pub fn Layout.block_around(self, at: Size) -> Span {
   from = bitmap.last_set(at + 1, i => @starts.words[i]) else panic("`at` is in a block")

@@ -46,6 +46,8 @@ pub table Reason | text: Str {
   no_block       | "isn't in any block"
   freed          | "is in a block that was freed"
   not_start      | "isn't the start of its block"
+  misaligned     | "isn't a multiple of 8"
+  past_end       | "is too near the end of its block"
 }
 
 BadAddress is Shown {
@@ -81,6 +83,36 @@ pub fn Heap.free(edit self, address: Address) fails BadAddress {
   @quarantined_bytes += size
 }
 
+// Reads an aligned word. In a quarantined block it's 0.
+pub fn Heap.load(self, address: Address) -> u64 fails BadAddress {
+  check_aligned(address)
+  @memory.load_le64(@readable_offset(address))
+}
+
+// Writes an aligned word in a live block. An address that's stored this way is a reference.
+pub fn Heap.store(edit self, address: Address, word: u64) fails BadAddress {
+  check_aligned(address)
+  offset = @live_offset(address)
+  @memory.store_le64(offset, word)
+}
+
+// Borrows bytes that are all in one block. In a quarantined block they're zeros.
+pub fn Heap.read_bytes(self, address: Address, size: Size) -> [u8] fails BadAddress {
+  if size == 0 { return @memory[..0] }
+  offset = @readable_offset(address)
+  @check_one_block(offset, size)
+  @memory[offset..offset + size]
+}
+
+// Writes bytes that all go in one live block. Words are little-endian, and a sweep only sees those
+// that end up at a multiple of 8.
+pub fn Heap.write_bytes(edit self, address: Address, bytes: [u8]) fails BadAddress {
+  if bytes.is_empty() { return }
+  offset = @live_offset(address)
+  @check_one_block(offset, bytes.size)
+  @memory[offset..offset + bytes.size].copy_from(bytes)
+}
+
 // Returns the block that `address` points inside, if there is one.
 pub fn Heap.block_at(self, address: Address) -> Block? {
   at = (try @offset_of(address)) / granule_bytes
@@ -109,4 +141,24 @@ fn Heap.live_offset(self, address: Address) -> Size fails BadAddress {
   at = offset / granule_bytes
   if @layout.live.has(at) { return offset }
   fail BadAddress { address, reason: if @layout.quarantined.has(at) { :freed } else { :no_block } }
+}
+
+// Like offset_of, for an address that has to be in a live or quarantined block.
+fn Heap.readable_offset(self, address: Address) -> Size fails BadAddress {
+  if @offset_of(address) is some(offset) and @layout.is_in_block(offset / granule_bytes) {
+    return offset
+  }
+
+  fail BadAddress { address, reason: :no_block }
+}
+
+fn Heap.check_one_block(self, offset: Size, size: Size) fails BadAddress {
+  if not @layout.is_one_block(offset / granule_bytes, (offset + size - 1) / granule_bytes) {
+    fail BadAddress { address: @options.base + u64(offset), reason: :past_end }
+  }
+}
+
+// A sweep wouldn't see a reference that was stored out of line.
+fn check_aligned(address: Address) fails BadAddress {
+  if address % 8 != 0 { fail BadAddress { address, reason: :misaligned } }
 }

@@ -47,3 +47,51 @@ test "failures say what went wrong" {
   failure = BadAddress { address: 255, reason: :freed }
   expect "{failure}" == "address 0x00000000000000ff is in a block that was freed"
 }
+
+test "a block starts as zeros, and keeps what's written to it" {
+  var heap = Heap.new(4096)
+  address = heap.allocate(32)
+  expect heap.read_bytes(address, 32).all(byte => byte == 0)
+  heap.store(address + 24, 0x0102)
+  heap.write_bytes(address + 3, "a title of 19 bytes")
+  expect heap.load(address + 24) == 0x0102 and heap.read_bytes(address + 24, 2) == [2, 1]
+  expect heap.read_bytes(address + 3, 19) == "a title of 19 bytes".bytes
+}
+
+test "a stale reference reads zeros, and can't write" {
+  var heap = Heap.new(4096)
+  address = heap.allocate(32)
+  heap.write_bytes(address, [u8(0xff); 32])
+  heap.free(address)
+  expect heap.store(address, 1) fails BadAddress { reason: :freed, .. }
+  expect heap.write_bytes(address + 5, "x") fails BadAddress { reason: :freed, .. }
+  expect heap.load(address + 8) == 0 and heap.read_bytes(address, 32).all(byte => byte == 0)
+}
+
+test "an access can't leave its block" {
+  var heap = Heap.new(64)
+  first = heap.allocate(32)
+  second = heap.allocate(16)
+  address = each(first + 16, second)
+  size: Size = each(17, 33, 5000)
+  expect heap.read_bytes(address, size) fails BadAddress { reason: :past_end, .. }
+  expect heap.write_bytes(address, List.filled(size, 1)) fails BadAddress { reason: :past_end, .. }
+  expect heap.memory.all(byte => byte == 0)
+  expect heap.read_bytes(address, 1 << 56) fails BadAddress { reason: :past_end, .. }
+  expect heap.load(second + 16) fails BadAddress { reason: :no_block, .. }
+  expect heap.store(second + 16, 1) fails BadAddress { reason: :no_block, .. }
+}
+
+test "an empty field can be at the very end of a block" {
+  var heap = Heap.new(16)
+  end = heap.allocate(16) + 16
+  heap.write_bytes(end, "")
+  expect heap.read_bytes(end, 0).is_empty()
+}
+
+test "a word has to be aligned" {
+  var heap = Heap.new(64)
+  address = heap.allocate(32) + each(1, 4, 31)
+  expect heap.load(address) fails BadAddress { reason: :misaligned, .. }
+  expect heap.store(address, 1) fails BadAddress { reason: :misaligned, .. }
+}
