@@ -3,7 +3,9 @@
 
 pub module
 
+import ./bitmap { Bitmap }
 import ./layout { Layout, Span, granule_bytes }
+import ./scan
 
 // An address is a plain word, so it can be stored in a block like any other number.
 pub type Address = u64
@@ -23,8 +25,11 @@ pub type Heap {
   // Every byte outside a live block is zero.
   memory: List<u8>,
   layout: Layout,
+  // The quarantined granules that a sweep has seen a reference to. It's all clear between sweeps.
+  marks: Bitmap,
   pub readonly live_bytes: Size = 0,
   pub readonly quarantined_bytes: Size = 0,
+  pub readonly sweeps: Int = 0,
 }
 
 pub type State = live | quarantined
@@ -32,7 +37,10 @@ pub type State = live | quarantined
 // A block's size is what was asked for, rounded up to a multiple of 16, and at least 16.
 pub data Block { address: Address, size: Size, state: State }
 
-// No free stretch of the heap has `size` bytes.
+// What a sweep released, and what it left in quarantine because something points at it.
+pub data Sweep { released_bytes: Size, held_bytes: Size }
+
+// No free stretch of the heap has `size` bytes, even after a sweep.
 pub data OutOfMemory { size: Size }
 
 OutOfMemory is Shown {
@@ -57,15 +65,25 @@ BadAddress is Shown {
 // Makes a heap with room for `capacity` bytes of blocks, rounded down to a multiple of 16.
 pub fn Heap.new(capacity: Size, options: Options = Options {}) -> Heap {
   granules = capacity / granule_bytes
-  Heap { options, memory: List.filled(granules * granule_bytes, 0), layout: Layout.new(granules) }
+  Heap {
+    options,
+    memory: List.filled(granules * granule_bytes, 0),
+    layout: Layout.new(granules),
+    marks: Bitmap.new(granules),
+  }
 }
 
 pub fn Heap.capacity(self) -> Size { @layout.capacity * granule_bytes }
 
-// Returns the address of a new block of at least `size` bytes, all zero.
-pub fn Heap.allocate(edit self, size: Size) -> Address fails OutOfMemory {
+// Returns the address of a new block of at least `size` bytes, all zero. It may sweep, so `roots`
+// has to have every address that the program keeps outside this heap.
+pub fn Heap.allocate(edit self, size: Size, roots: [u64]) -> Address fails OutOfMemory {
   granules = max(size.ceil_div(granule_bytes), 1)
-  from = @layout.place(granules) else fail OutOfMemory { size }
+  from = @layout.place(granules) else {
+    @sweep(roots)
+    @layout.place(granules) else fail OutOfMemory { size }
+  }
+
   @live_bytes += granules * granule_bytes
   @address_of(from)
 }
@@ -81,6 +99,19 @@ pub fn Heap.free(edit self, address: Address) fails BadAddress {
   @layout.quarantine(block)
   @live_bytes -= size
   @quarantined_bytes += size
+}
+
+// Releases each quarantined block that no root and no aligned word in a live block points inside.
+pub fn Heap.sweep(edit self, roots: [u64]) -> ignorable Sweep {
+  @sweeps += 1
+  if @quarantined_bytes == 0 { return Sweep { released_bytes: 0, held_bytes: 0 } }
+
+  base = @options.base
+  scan.live_blocks(@memory, @layout, base, (_, target) => @marks.set(target / granule_bytes))
+  scan.roots(roots, @layout, base, (_, target) => @marks.set(target / granule_bytes))
+  released_bytes = @layout.release_unmarked(edit @marks) * granule_bytes
+  @quarantined_bytes -= released_bytes
+  Sweep { released_bytes, held_bytes: @quarantined_bytes }
 }
 
 // Reads an aligned word. In a quarantined block it's 0.

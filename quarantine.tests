@@ -1,8 +1,8 @@
 test "a block is aligned, and its size is rounded up" {
   (asked, given) = each((0, 16), (1, 16), (16, 16), (17, 32), (2000, 2000))
   var heap = Heap.new(4096)
-  _ = heap.allocate(1)
-  address = heap.allocate(asked)
+  _ = heap.allocate(1, [])
+  address = heap.allocate(asked, [])
   block = Block { address, size: given, state: :live }
   expect address % 16 == 0 and heap.live_bytes == 16 + given
   expect heap.block_at(address) == block and heap.block_at(address + u64(given - 1)) == block
@@ -11,19 +11,19 @@ test "a block is aligned, and its size is rounded up" {
 
 test "a freed block goes into quarantine, and its neighbors stay live" {
   var heap = Heap.new(4096)
-  before = heap.allocate(16)
-  freed = heap.allocate(48)
-  after = heap.allocate(16)
+  before = heap.allocate(16, [])
+  freed = heap.allocate(48, [])
+  after = heap.allocate(16, [])
   heap.free(freed)
   expect heap.block_at(freed + 20) == Block { address: freed, size: 48, state: :quarantined }
   expect heap.block_at(before)?.state == :live and heap.block_at(after)?.state == :live
   expect heap.live_bytes == 32 and heap.quarantined_bytes == 48
-  expect heap.allocate(48) != freed
+  expect heap.allocate(48, []) != freed
 }
 
 test "only the start of a live block can be freed" {
   var heap = Heap.new(4096)
-  address = heap.allocate(32)
+  address = heap.allocate(32, [])
   expect heap.free(address + each(1, 8, 16)) fails BadAddress { reason: :not_start, .. }
   for wild in [0, address - 1, address + 32, address + 4096, u64.max_value()] {
     expect heap.free(wild) fails BadAddress { reason: :no_block, .. }
@@ -37,9 +37,9 @@ test "only the start of a live block can be freed" {
 test "the whole capacity can be used, and no more" {
   capacity: Size = each(16, 1024, 1040)
   var heap = Heap.new(capacity + 15)
-  expect heap.allocate(each(capacity + 1, 1 << 56)) fails OutOfMemory { .. }
-  expect heap.block_at(heap.allocate(capacity))?.size == capacity
-  expect heap.allocate(0) fails OutOfMemory { size: 0 }
+  expect heap.allocate(each(capacity + 1, 1 << 56), []) fails OutOfMemory { .. }
+  expect heap.block_at(heap.allocate(capacity, []))?.size == capacity
+  expect heap.allocate(0, []) fails OutOfMemory { size: 0 }
 }
 
 test "failures say what went wrong" {
@@ -50,7 +50,7 @@ test "failures say what went wrong" {
 
 test "a block starts as zeros, and keeps what's written to it" {
   var heap = Heap.new(4096)
-  address = heap.allocate(32)
+  address = heap.allocate(32, [])
   expect heap.read_bytes(address, 32).all(byte => byte == 0)
   heap.store(address + 24, 0x0102)
   heap.write_bytes(address + 3, "a title of 19 bytes")
@@ -60,7 +60,7 @@ test "a block starts as zeros, and keeps what's written to it" {
 
 test "a stale reference reads zeros, and can't write" {
   var heap = Heap.new(4096)
-  address = heap.allocate(32)
+  address = heap.allocate(32, [])
   heap.write_bytes(address, [u8(0xff); 32])
   heap.free(address)
   expect heap.store(address, 1) fails BadAddress { reason: :freed, .. }
@@ -70,8 +70,8 @@ test "a stale reference reads zeros, and can't write" {
 
 test "an access can't leave its block" {
   var heap = Heap.new(64)
-  first = heap.allocate(32)
-  second = heap.allocate(16)
+  first = heap.allocate(32, [])
+  second = heap.allocate(16, [])
   address = each(first + 16, second)
   size: Size = each(17, 33, 5000)
   expect heap.read_bytes(address, size) fails BadAddress { reason: :past_end, .. }
@@ -84,14 +84,94 @@ test "an access can't leave its block" {
 
 test "an empty field can be at the very end of a block" {
   var heap = Heap.new(16)
-  end = heap.allocate(16) + 16
+  end = heap.allocate(16, []) + 16
   heap.write_bytes(end, "")
   expect heap.read_bytes(end, 0).is_empty()
 }
 
 test "a word has to be aligned" {
   var heap = Heap.new(64)
-  address = heap.allocate(32) + each(1, 4, 31)
+  address = heap.allocate(32, []) + each(1, 4, 31)
   expect heap.load(address) fails BadAddress { reason: :misaligned, .. }
   expect heap.store(address, 1) fails BadAddress { reason: :misaligned, .. }
+}
+
+test "a reference to any byte of a block holds it, and one just outside doesn't" {
+  (offset, is_held) = each((-1, false), (0, true), (1001, true), (2047, true), (2048, false))
+  var heap = Heap.new(4096)
+  holder = heap.allocate(16, [])
+  freed = heap.allocate(2048, [])
+  heap.free(freed)
+  reference = freed +% u64.wrap(offset)
+
+  var roots = List<u64>()
+  if each(true, false) { roots.push(reference) } else { heap.store(holder + 8, reference) }
+  held_bytes = if is_held { 2048 } else { 0 }
+  expect heap.sweep(roots) == Sweep { released_bytes: 2048 - held_bytes, held_bytes }
+  if is_held {
+    expect heap.allocate(2048, roots) fails OutOfMemory { .. }
+  } else {
+    expect heap.allocate(2048, roots) == freed
+  }
+}
+
+test "a held block is released once its last reference is gone" {
+  var heap = Heap.new(64)
+  holder = heap.allocate(16, [])
+  freed = heap.allocate(48, [])
+  heap.store(holder, freed)
+  heap.free(freed)
+  expect heap.allocate(1, []) fails OutOfMemory { .. }
+  heap.store(holder, 0)
+  expect heap.allocate(1, [freed]) fails OutOfMemory { .. }
+  expect heap.allocate(1, []) == freed and heap.sweeps == 3
+}
+
+test "freed blocks that point at each other are released together" {
+  var heap = Heap.new(64)
+  first = heap.allocate(16, [])
+  second = heap.allocate(16, [])
+  heap.store(first, second)
+  heap.store(second, first)
+  heap.free(first)
+  heap.free(second)
+  expect heap.sweep([]) == Sweep { released_bytes: 32, held_bytes: 0 }
+}
+
+test "a block that nothing points at stays live, and its references still count" {
+  var heap = Heap.new(32)
+  leaked = heap.allocate(16, [])
+  freed = heap.allocate(16, [])
+  heap.store(leaked, freed)
+  heap.free(freed)
+  expect heap.sweep([]) == Sweep { released_bytes: 0, held_bytes: 16 }
+  expect heap.load(leaked) == freed
+}
+
+test "an address that's out of line isn't a reference" {
+  var heap = Heap.new(64)
+  holder = heap.allocate(32, [])
+  freed = heap.allocate(16, [])
+  at = u64(each(0..=16))
+  heap.write_bytes(holder + at, freed.le_bytes())
+  heap.free(freed)
+  expect (heap.sweep([]).held_bytes > 0) == (at % 8 == 0)
+}
+
+test "neighbors that were released by different sweeps make one stretch" {
+  var heap = Heap.new(64)
+  var blocks = List<Address>()
+  for _ in 0..4 { blocks.push(heap.allocate(16, [])) }
+  for i in [0, 2, 1] {
+    expect heap.allocate(32, []) fails OutOfMemory { .. }
+    heap.free(blocks[i])
+  }
+
+  expect heap.allocate(48, []) == blocks[0]
+}
+
+test "even a request that could never fit is refused only after a sweep" {
+  var heap = Heap.new(each(0, 64))
+  expect heap.allocate(65, []) fails OutOfMemory { size: 65 }
+  expect heap.sweeps == 1
 }
