@@ -14,7 +14,14 @@ pub type Address = u64
 // 0, or every cleared word would point at the first block.
 pub type Base = u64 where it > 0 and it % 16 == 0 and it < 0xff00_0000_0000_0000
 
+pub type Percent = Int where 0 <= it <= 100
+
 pub data Options {
+  // `allocate` sweeps once the bytes freed since the last sweep reach both of these. The share is
+  // of what a sweep may have to read, which is the roots and the heap up to its last block. So by
+  // default, sweeps read at most five bytes for each one that's freed, until the heap is full.
+  min_batch_bytes: Size = 64 << 10,
+  batch_percent: Percent = 20,
   // A sweep takes any word in the heap's range for a reference. The default is far from counts,
   // times and UTF-8 text. Give each heap its own range if their addresses could get mixed up.
   base: Base = 0xf9a7_0000_0000_0000,
@@ -27,6 +34,8 @@ pub type Heap {
   layout: Layout,
   // The quarantined granules that a sweep has seen a reference to. It's all clear between sweeps.
   marks: Bitmap,
+  // Blocks that the last sweep held don't count, or enough of them would make every request sweep.
+  freed_since_sweep: Size = 0,
   pub readonly live_bytes: Size = 0,
   pub readonly quarantined_bytes: Size = 0,
   pub readonly sweeps: Int = 0,
@@ -79,13 +88,20 @@ pub fn Heap.capacity(self) -> Size { @layout.capacity * granule_bytes }
 // has to have every address that the program keeps outside this heap.
 pub fn Heap.allocate(edit self, size: Size, roots: [u64]) -> Address fails OutOfMemory {
   granules = max(size.ceil_div(granule_bytes), 1)
-  from = @layout.place(granules) else {
+  placed = if @is_sweep_due(roots) { none } else { @layout.place(granules) }
+  from = placed else {
     @sweep(roots)
     @layout.place(granules) else fail OutOfMemory { size }
   }
 
   @live_bytes += granules * granule_bytes
   @address_of(from)
+}
+
+fn Heap.is_sweep_due(self, roots: [u64]) -> Bool {
+  if @freed_since_sweep < max(@options.min_batch_bytes, 1) { return false }
+  bytes_to_read = @layout.top * granule_bytes + roots.size * 8
+  @freed_since_sweep * 100 >= bytes_to_read * @options.batch_percent
 }
 
 // Clears the live block that starts at `address`, and puts it in quarantine.
@@ -99,11 +115,13 @@ pub fn Heap.free(edit self, address: Address) fails BadAddress {
   @layout.quarantine(block)
   @live_bytes -= size
   @quarantined_bytes += size
+  @freed_since_sweep += size
 }
 
 // Releases each quarantined block that no root and no aligned word in a live block points inside.
 pub fn Heap.sweep(edit self, roots: [u64]) -> ignorable Sweep {
   @sweeps += 1
+  @freed_since_sweep = 0
   if @quarantined_bytes == 0 { return Sweep { released_bytes: 0, held_bytes: 0 } }
 
   base = @options.base

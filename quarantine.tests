@@ -175,3 +175,36 @@ test "even a request that could never fit is refused only after a sweep" {
   expect heap.allocate(65, []) fails OutOfMemory { size: 65 }
   expect heap.sweeps == 1
 }
+
+test "a sweep waits until the batch is large enough by both measures" {
+  // The heap has 100 blocks of 16 bytes, and 200 roots are as much again to read.
+  (min_batch_bytes, batch_percent, root_count, batch) =
+    each((0, 20, 0, 20), (0, 20, 200, 40), (480, 20, 0, 30), (0, 0, 0, 1))
+
+  var heap = Heap.new(4096, Options { min_batch_bytes, batch_percent }), blocks = List<Address>()
+  roots = List.filled(root_count, u64(0))
+  for _ in 0..99 { blocks.push(heap.allocate(16, roots)) }
+  for address in blocks[..batch - 1] { heap.free(address) }
+  _ = heap.allocate(16, roots)
+  expect heap.sweeps == 0
+
+  heap.free(blocks[batch - 1])
+  expect heap.allocate(16, roots) == blocks[0]
+  expect heap.sweeps == 1 and heap.quarantined_bytes == 0
+}
+
+test "blocks that stay held don't cause one sweep after another" {
+  var heap = Heap.new(4096, Options { min_batch_bytes: 0 })
+  stale = heap.allocate(2048, [])
+  heap.free(stale)
+  for _ in 0..100 { _ = heap.allocate(16, [stale]) }
+  expect heap.sweeps == 1 and heap.quarantined_bytes == 2048
+}
+
+test "a steady turnover stays in a small part of a large heap" {
+  var heap = Heap.new(1 << 20, Options { min_batch_bytes: 1024 })
+  for n in 0..2000 {
+    heap.free(heap.allocate(n % 200, []))
+    expect heap.layout.top * 16 < 1024 + 208
+  }
+}
