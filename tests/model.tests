@@ -1,0 +1,192 @@
+// Runs the heap beside a plain model of SPEC.md and README.md, through the package's public calls.
+// The heap chooses where a block goes, and the model checks that choice and predicts all the rest.
+
+import quarantine { BadAddress, Block, Heap, Options, OutOfMemory, Sweep }
+import random
+
+type PlainBlock { address: u64, words: List<u64>, is_freed: Bool = false }
+
+fn PlainBlock.size(self) -> Int { @words.size * 8 }
+
+fn PlainBlock.end(self) -> u64 { @address + u64(@size()) }
+
+fn PlainBlock.contains(self, word: u64) -> Bool { @address <= word < @end() }
+
+fn PlainBlock.described(self) -> Block {
+  Block { address: @address, size: @size(), state: if @is_freed { :quarantined } else { :live } }
+}
+
+type Model {
+  capacity: Size,
+  options: Options,
+  blocks: List<PlainBlock> = [],  // These are in order of address.
+  roots: List<u64>,
+  freed_since_sweep: Int = 0,
+  sweeps: Int = 0,
+}
+
+fn Model.bytes(self, is_freed: Bool) -> Int {
+  @blocks.filter(block => block.is_freed == is_freed).sum(block => block.size())
+}
+
+fn Model.sweep(edit self) -> Sweep {
+  words = @blocks.filter(block => not block.is_freed).flat_map(block => block.words) + @roots
+  before = @bytes(true)
+  @blocks.retain(block => not block.is_freed or words.any(word => block.contains(word)))
+  @sweeps += 1
+  @freed_since_sweep = 0
+  Sweep { released_bytes: before - @bytes(true), held_bytes: @bytes(true) }
+}
+
+fn Model.is_sweep_due(self) -> Bool {
+  in_use = if @blocks.last() is some(last) { Int(last.end() - @options.base) } else { 0 }
+  @freed_since_sweep > 0
+    and @freed_since_sweep >= @options.min_batch_bytes
+    and 100 * @freed_since_sweep >= @options.batch_percent * (in_use + 8 * @roots.size)
+}
+
+// Returns the start and end of each stretch between blocks.
+fn Model.gaps(self) -> List<(u64, u64)> {
+  var gaps = List<(u64, u64)>(), from: u64 = @options.base
+  for block in @blocks {
+    gaps.push((from, block.address))
+    from = block.end()
+  }
+
+  gaps + [(from, @options.base + u64(@capacity))]
+}
+
+fn Model.has_room(self, size: u64) -> Bool { @gaps().any(((from, to)) => to - from >= size) }
+
+type Request = Int where 0 <= it <= 2500
+
+// A u16 picks a block, a word or a root, by its remainder.
+type Value = zero | any_word(u64) | inside(u16, u16) | just_before(u16) | just_after(u16)
+type Step = allocate(Request) | free(u16) | store(u16, u16, Value) | set_root(u16, Value) | sweep
+
+fn Model.word_for(self, value: Value) -> u64 {
+  match value {
+    :zero => 0
+    :any_word(word) => word
+    :inside(pick, offset) => {
+      block = @blocks[@picked(pick) else return 0]
+      block.address + u64(offset % block.size())
+    }
+    :just_before(pick) => @blocks[@picked(pick) else return 0].address - 1
+    :just_after(pick) => @blocks[@picked(pick) else return 0].end()
+  }
+}
+
+fn Model.picked(self, pick: u16) -> Int? {
+  if @blocks.is_empty() { none } else { Int(pick) % @blocks.size }
+}
+
+fn allocate(edit heap: Heap, edit model: Model, request: Request) {
+  size = u64(max(request, 1).round_up(16))
+  if model.is_sweep_due() or not model.has_room(size) { _ = model.sweep() }
+  if not model.has_room(size) {
+    expect heap.allocate(request, model.roots) fails OutOfMemory { .. }
+    return
+  }
+
+  address = heap.allocate(request, model.roots)
+  expect address % 16 == 0
+  expect model.gaps().any(((from, to)) => from <= address and address + size <= to)
+  expect heap.read_bytes(address, Int(size)).all(byte => byte == 0)
+  model.blocks.push(PlainBlock { address, words: List.filled(Int(size) / 8, 0) })
+  model.blocks.sort_by(block => block.address)
+}
+
+fn take_step(edit heap: Heap, edit model: Model, step: Step) {
+  match step {
+    :allocate(request) => allocate(edit heap, edit model, request)
+    :free(pick) => {
+      edit block = model.blocks[model.picked(pick) else return]
+      if block.is_freed {
+        expect heap.free(block.address) fails BadAddress { reason: :freed, .. }
+        return
+      }
+
+      heap.free(block.address)
+      block.is_freed = true
+      block.words.fill(0)
+      model.freed_since_sweep += block.size()
+    }
+    :store(pick, slot, value) => {
+      word = model.word_for(value)
+      edit block = model.blocks[model.picked(pick) else return]
+      index = Int(slot) % block.words.size
+      address = block.address + u64(index * 8)
+      if block.is_freed {
+        expect heap.store(address, word) fails BadAddress { reason: :freed, .. }
+        return
+      }
+
+      heap.store(address, word)
+      block.words[index] = word
+    }
+    :set_root(slot, value) => if not model.roots.is_empty() {
+      word = model.word_for(value)
+      model.roots[Int(slot) % model.roots.size] = word
+    }
+    :sweep => expect heap.sweep(model.roots) == model.sweep()
+  }
+}
+
+fn compare(heap: Heap, model: Model) {
+  expect heap.live_bytes == model.bytes(false) and heap.quarantined_bytes == model.bytes(true)
+  expect heap.sweeps == model.sweeps
+  for block in model.blocks {
+    expect heap.block_at(block.end() - 1) == block.described()
+    expect heap.read_bytes(block.address, block.size()).load_le64s(word => word) == block.words
+  }
+
+  for (from, to) in model.gaps() {
+    if from < to {
+      expect heap.block_at(from) is none and heap.block_at(to - 1) is none
+    }
+  }
+}
+
+fn run(capacity: Size, options: Options, root_count: Size, steps: [Step]) -> Model {
+  var heap = Heap.new(capacity, options)
+  var model = Model { capacity, options, roots: List.filled(root_count, 0) }
+  for step in steps {
+    take_step(edit heap, edit model, step)
+    compare(heap, model)
+  }
+
+  model
+}
+
+test "the heap agrees with the model" (granules: u8, options: Options, steps: List<Step>) {
+  _ = run(Int(granules) * 16, options, 3, steps)
+}
+
+fn random_step(edit rng: random.Rng) -> Step {
+  (a, b, c) = (u16(rng.below(65_536)), u16(rng.below(65_536)), u16(rng.below(65_536)))
+  value: Value = match rng.below(8) {
+    0 | 1 => :zero
+    2 => :just_before(c)
+    3 => :just_after(c)
+    else => :inside(c, u16(rng.below(65_536)))
+  }
+
+  match rng.below(20) {
+    0 => :allocate(rng.below(2501))
+    1..=6 => :allocate(rng.below(200))
+    7..=13 => :free(a)
+    14..=16 => :store(a, b, value)
+    17 | 18 => :set_root(a, value)
+    else => if b % 4 == 0 { :sweep } else { :set_root(a, :zero) }
+  }
+}
+
+// Generated lists of steps are too short to fill a heap and break it up.
+test "the heap agrees with the model over a long, busy run" (seed: u32, root_count: u8) {
+  var rng = random.new(seed), steps = List<Step>()
+  for _ in 0..400 { steps.push(random_step(edit rng)) }
+  options = Options { min_batch_bytes: rng.below(1000), batch_percent: rng.below(60) }
+  model = run(16 * (128 + rng.below(400)), options, root_count, steps)
+  expect model.sweeps > 0
+}
