@@ -3,6 +3,8 @@
 
 pub module
 
+part report
+
 import ./bitmap { Bitmap }
 import ./layout { Layout, Span, granule_bytes }
 import ./scan
@@ -68,7 +70,7 @@ pub table Reason | text: Str {
 }
 
 BadAddress is Shown {
-  fn text(self) -> Text { "address 0x{@address.hex(16)} {@reason.text}" }
+  fn text(self) -> Text { "address {hex(@address)} {@reason.text}" }
 }
 
 // Makes a heap with room for `capacity` bytes of blocks, rounded down to a multiple of 16.
@@ -211,3 +213,5 @@ fn Heap.check_one_block(self, offset: Size, size: Size) fails BadAddress {
 fn check_aligned(address: Address) fails BadAddress {
   if address % 8 != 0 { fail BadAddress { address, reason: :misaligned } }
 }
+
+fn hex(address: Address) -> Text { "0x{address.hex(1)}" }

@@ -45,7 +45,7 @@ test "the whole capacity can be used, and no more" {
 test "failures say what went wrong" {
   expect "{OutOfMemory { size: 9 }}" == "the heap has no room for 9 bytes"
   failure = BadAddress { address: 255, reason: :freed }
-  expect "{failure}" == "address 0x00000000000000ff is in a block that was freed"
+  expect "{failure}" == "address 0xff is in a block that was freed"
 }
 
 test "a block starts as zeros, and keeps what's written to it" {
@@ -207,4 +207,29 @@ test "a steady turnover stays in a small part of a large heap" {
     heap.free(heap.allocate(n % 200, []))
     expect heap.layout.top * 16 < 1024 + 208
   }
+}
+
+test "the report names each holder of each held block, and changes nothing" {
+  var heap = Heap.new(4096, Options { base: 0x1000 })
+  first = heap.allocate(32, [])
+  unmentioned = heap.allocate(16, [])
+  holder = heap.allocate(32, [])
+  second = heap.allocate(16, [])
+  heap.store(holder, second)
+  heap.store(holder + 8, holder)
+  heap.store(holder + 24, first + 20)
+  roots = [holder, second, first]
+  expect "{heap.report(roots)}" == "nothing points at a freed block"
+
+  for address in [first, unmentioned, second] { heap.free(address) }
+  expect "{heap.report(roots)}" == """
+    freed block 0x1000 (32 bytes) is held by
+      root 2, which points at 0x1000
+      byte 24 of block 0x1030, which points at 0x1014
+    freed block 0x1050 (16 bytes) is held by
+      byte 0 of block 0x1030, which points at 0x1050
+      root 1, which points at 0x1050
+    """
+
+  expect heap.sweeps == 0 and heap.quarantined_bytes == 64
 }

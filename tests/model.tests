@@ -1,7 +1,7 @@
 // Runs the heap beside a plain model of SPEC.md and README.md, through the package's public calls.
 // The heap chooses where a block goes, and the model checks that choice and predicts all the rest.
 
-import quarantine { BadAddress, Block, Heap, Options, OutOfMemory, Sweep }
+import quarantine { BadAddress, Block, Heap, HeldBlock, Options, OutOfMemory, Reference, Sweep }
 import random
 
 type PlainBlock { address: u64, words: List<u64>, is_freed: Bool = false }
@@ -36,6 +36,26 @@ fn Model.sweep(edit self) -> Sweep {
   @sweeps += 1
   @freed_since_sweep = 0
   Sweep { released_bytes: before - @bytes(true), held_bytes: @bytes(true) }
+}
+
+fn Model.held(self) -> List<HeldBlock> {
+  var all = List<Reference>()
+  for block in @blocks.filter(block => not block.is_freed) {
+    for i, target in block.words {
+      all.push(Reference { holder: :block(block.address, i * 8), target })
+    }
+  }
+
+  for i, target in @roots { all.push(Reference { holder: :root(i), target }) }
+
+  var held = List<HeldBlock>()
+  for block in @blocks.filter(block => block.is_freed) {
+    references = all.filter(one => block.contains(one.target)).sorted_by(one => one.target)
+    if references.is_empty() { continue }
+    held.push(HeldBlock { address: block.address, size: block.size(), references })
+  }
+
+  held
 }
 
 fn Model.is_sweep_due(self) -> Bool {
@@ -136,6 +156,7 @@ fn take_step(edit heap: Heap, edit model: Model, step: Step) {
 fn compare(heap: Heap, model: Model) {
   expect heap.live_bytes == model.bytes(false) and heap.quarantined_bytes == model.bytes(true)
   expect heap.sweeps == model.sweeps
+  expect heap.report(model.roots).held == model.held()
   for block in model.blocks {
     expect heap.block_at(block.end() - 1) == block.described()
     expect heap.read_bytes(block.address, block.size()).load_le64s(word => word) == block.words
