@@ -5,7 +5,15 @@ pub type Bitmap { pub words: List<u64> }
 
 // Returns a bitmap whose bits are all clear. It has a spare word after the last one in use, so a
 // search or a lookup can stop there with no special case.
-pub fn Bitmap.new(size: Size) -> Bitmap { Bitmap { words: List.filled(size.ceil_div(64) + 1, 0) } }
+pub fn Bitmap.new(size: Size) -> Bitmap {
+  count = size.ceil_div(64) + 1
+
+  // Lookups are scattered, and reserving the list first gets it huge pages.
+  var words = List<u64>()
+  words.reserve(count)
+  words.grow_by(count, 0)
+  Bitmap { words }
+}
 
 pub fn Bitmap.has(self, at: Size) -> Bool { (@words[at >> 6] >> (at & 63)) & 1 != 0 }
 

@@ -31,7 +31,7 @@ pub data Options {
 
 pub type Heap {
   options: Options,
-  // Every byte outside a live block is zero.
+  // It grows by whole chunks to cover the blocks. Every byte outside a live block is zero.
   memory: List<u8>,
   layout: Layout,
   // The quarantined granules that a sweep has seen a reference to. It's all clear between sweeps.
@@ -76,12 +76,11 @@ BadAddress is Shown {
 // Makes a heap with room for `capacity` bytes of blocks, rounded down to a multiple of 16.
 pub fn Heap.new(capacity: Size, options: Options = Options {}) -> Heap {
   granules = capacity / granule_bytes
-  Heap {
-    options,
-    memory: List.filled(granules * granule_bytes, 0),
-    layout: Layout.new(granules),
-    marks: Bitmap.new(granules),
-  }
+
+  // A list that's reserved and then grown gets huge pages, where one that's made of zeros doesn't.
+  var memory = List<u8>()
+  memory.reserve(capacity.round_up(scan.chunk_bytes))
+  Heap { options, memory, layout: Layout.new(granules), marks: Bitmap.new(granules) }
 }
 
 pub fn Heap.capacity(self) -> Size { @layout.capacity * granule_bytes }
@@ -96,6 +95,7 @@ pub fn Heap.allocate(edit self, size: Size, roots: [u64]) -> Address fails OutOf
     @layout.place(granules) else fail OutOfMemory { size }
   }
 
+  @memory.grow_to((@layout.top * granule_bytes).round_up(scan.chunk_bytes), 0)
   @live_bytes += granules * granule_bytes
   @address_of(from)
 }

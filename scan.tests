@@ -1,0 +1,83 @@
+import random
+import ./layout { Span }
+
+// The plain version reads one word at a time, and only those that are live.
+fn plain_live_blocks(memory: [u8], layout: Layout, base: u64) -> List<(Int, Int)> {
+  var found = List<(Int, Int)>()
+  for offset in 0..layout.top * 16 by 8 {
+    if not layout.live.has(offset / 16) { continue }
+    if plain_target(memory.load_le64(offset), layout, base) is some(target) {
+      found.push((offset, target))
+    }
+  }
+
+  found
+}
+
+fn plain_roots(words: [u64], layout: Layout, base: u64) -> List<(Int, Int)> {
+  var found = List<(Int, Int)>()
+  for index, word in words {
+    if plain_target(word, layout, base) is some(target) { found.push((index, target)) }
+  }
+
+  found
+}
+
+fn plain_target(word: u64, layout: Layout, base: u64) -> Int? {
+  if not base <= word < base + u64(layout.capacity * 16) { return none }
+  offset = Int(word - base)
+  if layout.quarantined.has(offset / 16) { offset } else { none }
+}
+
+fn expect_plain_answers(memory: [u8], words: [u64], layout: Layout, base: u64) -> Int {
+  var in_blocks = List<(Int, Int)>(), in_roots = List<(Int, Int)>()
+  live_blocks(memory, layout, base, (offset, target) => in_blocks.push((offset, target)))
+  roots(words, layout, base, (index, target) => in_roots.push((index, target)))
+  expect in_blocks == plain_live_blocks(memory, layout, base)
+  expect in_roots == plain_roots(words, layout, base)
+  in_blocks.size + in_roots.size
+}
+
+fn place(edit layout: Layout, size: Size) -> Span {
+  from = layout.place(size) else panic("the test leaves room")
+  Span { from, to: from + size }
+}
+
+test "a lone reference is found in every position, whichever chunk its block is alone in" {
+  var layout = Layout.new(256), memory = List.filled(4096, u8(0)), words = List.filled(130, u64(0))
+  blocks = List.filled_by(256, _ => place(edit layout, 1))
+  at = each(0..130)
+  for block in blocks {
+    if block.from != at / 2 { layout.quarantine(block) }
+  }
+
+  memory.store_le64(at * 8, 16 + 4095)
+  words[at] = 16 + 4095
+  expect expect_plain_answers(memory, words, layout, 16) == 2
+}
+
+// Returns an address in or near the heap, or one that differs from such an address in one bit.
+fn near_miss(edit rng: random.Rng, base: u64) -> u64 {
+  near = base +% u64.wrap(rng.below(12_000) - 2000)
+  if rng.below(4) == 0 { near ^ (u64(1) << rng.below(64)) } else { near }
+}
+
+test "the vector scan finds what the plain one does" (seed: u32, root_count: u8, is_low: Bool) {
+  base: u64 = if is_low { 16 } else { 0xf9a7_0000_0000_0030 }
+  var rng = random.new(seed), layout = Layout.new(512), memory = List.filled(8192, u8(0))
+  (freed_share, pointer_share) = (1 + rng.below(8), 1 + rng.below(100))
+  while layout.top < layout.capacity {
+    block = place(edit layout, min(1 + rng.below(40), layout.capacity - layout.top))
+    if rng.below(freed_share) == 0 {
+      layout.quarantine(block)
+      continue
+    }
+
+    for offset in block.from * 16..block.to * 16 by 8 {
+      if rng.below(pointer_share) == 0 { memory.store_le64(offset, near_miss(edit rng, base)) }
+    }
+  }
+
+  words = List.filled_by(root_count, _ => near_miss(edit rng, base))
+  _ = expect_plain_answers(memory, words, layout, base)
+}
