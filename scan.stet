@@ -5,7 +5,7 @@ import cpu/simd
 import ./bitmap
 import ./layout { Layout, granule_bytes }
 
-// The memory that's scanned has to be a whole number of chunks.
+// Memory is read or skipped a chunk at a time.
 pub const chunk_bytes = 512
 
 // The processor's own prefetching falls behind while it's busy with lookups.
@@ -44,6 +44,8 @@ pub simd fn roots(words: [u64], layout: Layout, base: u64, found: fn(Size, Size)
 // offset that it points at. It reads all of each chunk that has a live granule, and relies on the
 // chunk's other granules being zero.
 pub simd fn live_blocks(memory: [u8], layout: Layout, base: u64, found: fn(Size, Size)) {
+  require memory.size >= (layout.top * granule_bytes).round_up(chunk_bytes)
+
   simd.enable_gathers()
   targets = targets_in(layout, base) else return
 
