@@ -136,6 +136,8 @@ pub fn Layout.is_one_block(self, first: Size, last: Size) -> Bool {
 
 // Returns the live or quarantined block that `at` is in.
 pub fn Layout.block_around(self, at: Size) -> Span {
+  require at < @top
+
   from = bitmap.last_set(at + 1, i => @starts.words[i]) else panic("`at` is in a block")
 
   // It ends where the next block or a free granule comes.

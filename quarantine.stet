@@ -88,6 +88,10 @@ pub fn Heap.capacity(self) -> Size { @layout.capacity * granule_bytes }
 // Returns the address of a new block of at least `size` bytes, all zero. It may sweep, so `roots`
 // has to have every address that the program keeps outside this heap.
 pub fn Heap.allocate(edit self, size: Size, roots: [u64]) -> Address fails OutOfMemory {
+  claim if fails { Heap.sweep(_, roots) returned _ }
+  claim @memory.starts_with(old @memory)
+  claim if succeeds { @live_bytes >= old @live_bytes + max(size, 1) }
+
   granules = max(size.ceil_div(granule_bytes), 1)
   placed = if @is_sweep_due(roots) { none } else { @layout.place(granules) }
   from = placed else {
@@ -108,6 +112,18 @@ fn Heap.is_sweep_due(self, roots: [u64]) -> Bool {
 
 // Clears the live block that starts at `address`, and puts it in quarantine.
 pub fn Heap.free(edit self, address: Address) fails BadAddress {
+  spec start = address - (old @options).base
+
+  claim if fails { identical(self, old self) }
+  claim if succeeds { @live_bytes < old @live_bytes }
+  claim @live_bytes + @quarantined_bytes == old @live_bytes + old @quarantined_bytes
+  claim @memory.size == old @memory.size
+  claim if succeeds {
+    every i, byte in @memory {
+      byte == if start <= i < start + old @live_bytes - @live_bytes { 0 } else { (old @memory)[i] }
+    }
+  }
+
   offset = @live_offset(address)
   block = @layout.block_around(offset / granule_bytes)
   if offset != block.from * granule_bytes { fail BadAddress { address, reason: :not_start } }
@@ -122,6 +138,10 @@ pub fn Heap.free(edit self, address: Address) fails BadAddress {
 
 // Releases each quarantined block that no root and no aligned word in a live block points inside.
 pub fn Heap.sweep(edit self, roots: [u64]) -> ignorable Sweep {
+  // Live blocks stay live, and keep their contents.
+  claim identical(@layout.live, old @layout.live) and @memory == old @memory
+  claim @sweeps == old @sweeps + 1
+
   @sweeps += 1
   @freed_since_sweep = 0
   if @quarantined_bytes == 0 { return Sweep { released_bytes: 0, held_bytes: 0 } }
@@ -142,6 +162,8 @@ pub fn Heap.load(self, address: Address) -> u64 fails BadAddress {
 
 // Writes an aligned word in a live block. An address that's stored this way is a reference.
 pub fn Heap.store(edit self, address: Address, word: u64) fails BadAddress {
+  claim if fails { identical(self, old self) }
+
   check_aligned(address)
   offset = @live_offset(address)
   @memory.store_le64(offset, word)
@@ -158,6 +180,8 @@ pub fn Heap.read_bytes(self, address: Address, size: Size) -> [u8] fails BadAddr
 // Writes bytes that all go in one live block. Words are little-endian, and a sweep only sees those
 // that end up at a multiple of 8.
 pub fn Heap.write_bytes(edit self, address: Address, bytes: [u8]) fails BadAddress {
+  claim if fails { identical(self, old self) }
+
   if bytes.is_empty() { return }
   offset = @live_offset(address)
   @check_one_block(offset, bytes.size)
