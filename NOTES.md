@@ -4,6 +4,7 @@
 - **What should old code get when it uses a stale reference?** The spec only says that freed blocks are cleared. Here a read of a quarantined block returns zeros, and a write or a second free is refused. A write could otherwise hide a reference where no sweep looks.
 - **How much is "enough to justify a sweep"?** Here it's a fifth of what a sweep may have to read, and at least 64 KiB. Both are options.
 - **Does a pointer just past a block's end hold it?** The spec says "inside it", so it doesn't. It holds the next block, if that one is quarantined.
+- **How large a heap has to sweep at close to reading speed?** The spec gives no size. Text, numbers and pointers to nearby blocks do at every size tried. Pointers scattered over gigabytes don't, and README.md has the figures.
 
 ## Rules that must always hold
 1. A block that I freed is never handed out again while an aligned word in a live block or in my roots points inside it.
@@ -13,3 +14,13 @@
 5. A sweep releases every quarantined block that nothing points at.
 6. The report names every word that still points at a quarantined block, and no other.
 7. A sweep runs at close to plain reading speed.
+
+## Other rules
+- A request for 0 bytes gets a block of 16, with an address of its own.
+- A block's padding is part of it: it can be written, and a pointer to it holds the block.
+- A heap's capacity is rounded down to a multiple of 16. If the machine can't reserve that much, making the heap ends the program.
+- Blocks never move, so a request can be refused when enough bytes are free but not in one stretch.
+- Freeing address 0 is refused, like any other address that isn't the start of a live block.
+- Reading or writing no bytes succeeds at any address, so an empty field can be at a block's very end.
+- A sweep with nothing in quarantine reads nothing, and still counts as a sweep.
+- A report describes the heap as it is now, and releases nothing. It lists blocks by address, and each block's references by the address that they point at.

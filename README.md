@@ -1,3 +1,83 @@
 # quarantine
 
-A heap that holds freed blocks in quarantine until a sweep finds no references to them. SPEC.md describes it.
+A heap for code that sometimes keeps a reference after freeing its block. A freed block is cleared and held in quarantine. Once enough have piled up, a sweep reads the live blocks and your roots, and releases the freed blocks that nothing points inside. A report names whoever still points at the rest.
+
+Add it to a program with `stet add PATH/TO/THIS/FOLDER archive/quarantine`.
+
+```stet
+import archive/quarantine { Heap }
+
+fn main() {
+  var heap = Heap.new(1 << 20)
+  shelf = heap.allocate(64, [])
+  record = heap.allocate(48, [shelf])  // The roots are the addresses that you keep outside the heap.
+  heap.write_bytes(record, "Harbor maps, 1890")
+  heap.store(shelf + 8, record)
+
+  heap.free(record)  // The shelf still points at it.
+  Console.print("{heap.sweep([shelf]).held_bytes} bytes held")
+  Console.print("{heap.report([shelf])}")
+
+  heap.store(shelf + 8, 0)
+  Console.print("{heap.sweep([shelf]).released_bytes} bytes released")
+}
+```
+```text
+48 bytes held
+freed block 0xf9a7000000000040 (48 bytes) is held by
+  byte 8 of block 0xf9a7000000000000, which points at 0xf9a7000000000040
+48 bytes released
+```
+
+demo/main.stet is a longer example. Build it with `stet build demo/main.stet -o tmp/demo`.
+
+## Calls
+
+| Call | What it does |
+|-|-|
+| `Heap.new(capacity, options)` | Makes a heap of a fixed size. Its bitmaps take another 3% at once, and its list of free stretches grows with their number. |
+| `allocate(size, roots)` | Returns the address of a zeroed block, aligned to 16 bytes and rounded up to a multiple of them. It sweeps if one is due or nothing fits, and fails with `OutOfMemory` if nothing fits after that. |
+| `free(address)` | Clears a block, and puts it in quarantine. |
+| `load(address)`, `store(address, word)` | Read and write an aligned 64-bit word. |
+| `read_bytes(address, size)`, `write_bytes(address, bytes)` | Read and write bytes within one block. |
+| `sweep(roots)` | Sweeps now, and says how many bytes it released and held. |
+| `report(roots)` | Lists each quarantined block that's still pointed at, with the roots and the words of live blocks that do. You can print it, or read its fields. |
+| `block_at(address)` | Returns the block around an address, with its size and state. |
+| `live_bytes`, `quarantined_bytes`, `sweeps`, `capacity()` | The heap's totals. |
+
+- **Pass all your roots each time,** to `allocate` too. A sweep can't see an address that you leave out, disguise or store out of alignment, so its block may be reused once it's freed. A live block needs no reference to stay live.
+- **Any aligned word that falls inside a freed block holds it,** even if it's only a number that looks like an address. Addresses start at `Options.base`, which by default is far from ordinary numbers and text.
+- **A stale reference reads zeros** while its block is in quarantine. Writing through it or freeing it again fails with `BadAddress`, as does any access that isn't within one block.
+- **A sweep is due** once the bytes freed since the last one reach both `Options.min_batch_bytes` (64 KiB) and `Options.batch_percent` (20) of what it may have to read. That's the roots, and the heap up to its last block.
+
+## Speed
+
+This is a sweep's time over that of a plain loop that adds up as many bytes, at about 10 GB/s, on one core of a Xeon with AVX-512. A random fifth of the heap is in quarantine, and "nearby" is within about a megabyte. Runs vary by a fifth or more.
+
+| Words in live blocks | 64 MiB | 256 MiB | 1 GiB | 5,000 MiB | 256 MiB, AVX2 only |
+|-|-|-|-|-|-|
+| No pointers | 1.1 | 1.2 | 1.2 | 1.1 | 1.5 |
+| A quarter are pointers, nearby | 1.4 | 1.4 | 1.4 | 1.4 | 1.7 |
+| All are pointers, nearby | 1.5 | 1.5 | 1.7 | 1.6 | 2.0 |
+| A quarter are pointers, to anywhere | 1.4 | 2.0 | 2.7 | 6.5 | 3.4 |
+| All are pointers, to anywhere | 1.6 | 2.3 | 3.5 | 12 | 3.6 |
+
+Each pointer is looked up in a bitmap of 1/128 the heap's size. So a sweep falls behind plain reading when that outgrows the cache, and both the pointers and the freed blocks are scattered all over the heap.
+
+Allocating a small block takes about 25 ns, and freeing one that isn't in the cache about 40 ns. To time your own machine, run `stet build bench/main.stet -o tmp/bench && tmp/bench 256`.
+
+## What's proved, and what's tested
+
+Proved, for every call that returns:
+- A request is refused only after a sweep with the caller's roots.
+- A sweep never changes which memory is live, and neither a sweep nor an allocation changes a byte that's already in the heap.
+- `free` zeroes as many bytes as it moves into quarantine, starting at its address, and changes no other byte. That those are exactly the block's bytes is only tested.
+- A `free`, `store` or `write_bytes` that's refused changes nothing.
+
+Only tested:
+- A quarantined block isn't reused while a root or an aligned live word points inside it, and a sweep releases all the others.
+- A new block is all zeros and overlaps no other, so a block that was never freed is never handed out again.
+- A request is refused only if no free stretch is large enough.
+- When sweeps happen, and what the report says.
+
+Those are compared with a plain model after each step of random runs, and the vector scan is compared with one that reads a word at a time. test/large.stet tries a heap of 64 MiB with three million allocations. Most indexes and sums inside the heap are checked at run time, and speed is only measured by the benchmark.
