@@ -1,8 +1,9 @@
 // Runs the heap beside a plain model of SPEC.md and README.md, through the package's public calls.
-// The heap chooses where a block goes, and the model checks that choice and predicts all the rest.
+// The model predicts every answer, and also checks each new block's address against the gaps.
 
 import quarantine { BadAddress, Block, Heap, HeldBlock, Options, OutOfMemory, Reference, Sweep }
 import random
+import ./placement { Placement }
 
 type PlainBlock { address: u64, words: List<u64>, is_freed: Bool = false }
 
@@ -21,6 +22,7 @@ type Model {
   options: Options,
   blocks: List<PlainBlock> = [],  // These are in order of address.
   roots: List<u64>,
+  placement: Placement = Placement.new(),
   freed_since_sweep: Int = 0,
   sweeps: Int = 0,
 }
@@ -33,6 +35,7 @@ fn Model.sweep(edit self) -> Sweep {
   words = @blocks.filter(block => not block.is_freed).flat_map(block => block.words) + @roots
   before = @bytes(true)
   @blocks.retain(block => not block.is_freed or words.any(word => block.contains(word)))
+  if @bytes(true) < before { @placement = Placement.new() }
   @sweeps += 1
   @freed_since_sweep = 0
   Sweep { released_bytes: before - @bytes(true), held_bytes: @bytes(true) }
@@ -103,14 +106,19 @@ fn Model.picked(self, pick: u16) -> Int? {
 
 fn allocate(edit heap: Heap, edit model: Model, request: Request) {
   size = u64(max(request, 1).round_up(16))
-  if model.is_sweep_due() or not model.has_room(size) { _ = model.sweep() }
+  var chosen = if model.is_sweep_due() { none } else { model.placement.choose(size, model.gaps()) }
+  if model.is_sweep_due() or not model.has_room(size) {
+    _ = model.sweep()
+    chosen = model.placement.choose(size, model.gaps())
+  }
+
   if not model.has_room(size) {
     expect heap.allocate(request, model.roots) fails OutOfMemory { .. }
     return
   }
 
   address = heap.allocate(request, model.roots)
-  expect address % 16 == 0
+  expect address == chosen and address % 16 == 0
   expect model.gaps().any(((from, to)) => from <= address and address + size <= to)
   expect heap.read_bytes(address, Int(size)).all(byte => byte == 0)
   model.blocks.push(PlainBlock { address, words: List.filled(Int(size) / 8, 0) })
@@ -210,4 +218,18 @@ test "the heap agrees with the model over a long, busy run" (seed: u32, root_cou
   options = Options { min_batch_bytes: rng.below(1000), batch_percent: rng.below(60) }
   model = run(16 * (128 + rng.below(400)), options, root_count, steps)
   expect model.sweeps > 0
+}
+
+test "the heap agrees with the model when many holes have the same size" (seed: u32) {
+  var rng = random.new(seed), steps = List<Step>()
+  for _ in 0..2 {
+    for _ in 0..50 { steps.push(:allocate(rng.below(64))) }
+    for _ in 0..30 { steps.push(:free(u16(rng.below(65_536)))) }
+
+    // A request that fits nowhere makes the heap collect all the holes.
+    steps.extend([:sweep, :allocate(1000)])
+  }
+
+  for _ in 0..30 { steps.push(:allocate(rng.below(64))) }
+  _ = run(16 << 10, Options {}, 0, steps)
 }
