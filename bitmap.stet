@@ -30,7 +30,7 @@ pub fn Bitmap.clear_range(edit self, from: Size, to: Size) {
 }
 
 // Calls `visit` with each word that from..to touches, and the bits that it covers there.
-inline fn each_word(from: Size, to: Size, visit: fn(Size, u64)) {
+pub inline fn each_word(from: Size, to: Size, visit: fn(Size, u64)) {
   if from >= to { return }
 
   last = (to - 1) >> 6

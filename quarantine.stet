@@ -34,8 +34,6 @@ pub type Heap {
   // It grows by whole chunks to cover the blocks. Every byte outside a live block is zero.
   memory: List<u8>,
   layout: Layout,
-  // The quarantined granules that a sweep has seen a reference to. It's all clear between sweeps.
-  marks: Bitmap,
   // Blocks that the last sweep held don't count, or enough of them would make every request sweep.
   freed_since_sweep: Size = 0,
   pub readonly live_bytes: Size = 0,
@@ -80,7 +78,7 @@ pub fn Heap.new(capacity: Size, options: Options = Options {}) -> Heap {
   // A list that's reserved and then grown gets huge pages, where one that's made of zeros doesn't.
   var memory = List<u8>()
   memory.reserve(capacity.round_up(scan.chunk_bytes))
-  Heap { options, memory, layout: Layout.new(granules), marks: Bitmap.new(granules) }
+  Heap { options, memory, layout: Layout.new(granules) }
 }
 
 pub fn Heap.capacity(self) -> Size { @layout.capacity * granule_bytes }
@@ -88,9 +86,9 @@ pub fn Heap.capacity(self) -> Size { @layout.capacity * granule_bytes }
 // Returns the address of a new block of at least `size` bytes, all zero. It may sweep, so `roots`
 // has to have every address that the program keeps outside this heap.
 pub fn Heap.allocate(edit self, size: Size, roots: [u64]) -> Address fails OutOfMemory {
-  claim if fails { Heap.sweep(_, roots) returned _ }
-  claim @memory.starts_with(old @memory)
-  claim if succeeds { @live_bytes >= old @live_bytes + max(size, 1) }
+  tested claim if fails { Heap.sweep(_, roots) returned _ }
+  tested claim @memory.starts_with(old @memory)
+  tested claim if succeeds { @live_bytes >= old @live_bytes + max(size, 1) }
 
   granules = max(size.ceil_div(granule_bytes), 1)
   placed = if @is_sweep_due(roots) { none } else { @layout.place(granules) }
@@ -114,20 +112,23 @@ fn Heap.is_sweep_due(self, roots: [u64]) -> Bool {
 pub fn Heap.free(edit self, address: Address) fails BadAddress {
   spec start = address - (old @options).base
 
-  claim if fails { identical(self, old self) }
-  claim if succeeds { @live_bytes < old @live_bytes }
-  claim @live_bytes + @quarantined_bytes == old @live_bytes + old @quarantined_bytes
-  claim @memory.size == old @memory.size
-  claim if succeeds {
+  tested claim if fails { identical(self, old self) }
+  tested claim if succeeds { @live_bytes < old @live_bytes }
+  tested claim @live_bytes + @quarantined_bytes == old @live_bytes + old @quarantined_bytes
+  tested claim @memory.size == old @memory.size
+  tested claim if succeeds {
     every i, byte in @memory {
       byte == if start <= i < start + old @live_bytes - @live_bytes { 0 } else { (old @memory)[i] }
     }
   }
 
   offset = @live_offset(address)
-  block = @layout.block_around(offset / granule_bytes)
-  if offset != block.from * granule_bytes { fail BadAddress { address, reason: :not_start } }
+  from = offset / granule_bytes
+  if offset % granule_bytes != 0 or @layout.is_joined(from) {
+    fail BadAddress { address, reason: :not_start }
+  }
 
+  block = Span { from, to: @layout.block_end(from) }
   size = block.size() * granule_bytes
   @memory[offset..offset + size].fill(0)
   @layout.quarantine(block)
@@ -139,17 +140,19 @@ pub fn Heap.free(edit self, address: Address) fails BadAddress {
 // Releases each quarantined block that no root and no aligned word in a live block points inside.
 pub fn Heap.sweep(edit self, roots: [u64]) -> ignorable Sweep {
   // Live blocks stay live, and keep their contents.
-  claim identical(@layout.live, old @layout.live) and @memory == old @memory
-  claim @sweeps == old @sweeps + 1
+  tested claim @layout.cells.size == old @layout.cells.size and @memory == old @memory
+  tested claim every i, cell in @layout.cells { cell.live == (old @layout.cells)[i].live }
+  tested claim @sweeps == old @sweeps + 1
 
   @sweeps += 1
   @freed_since_sweep = 0
   if @quarantined_bytes == 0 { return Sweep { released_bytes: 0, held_bytes: 0 } }
 
   base = @options.base
-  scan.live_blocks(@memory, @layout, base, (_, target) => @marks.set(target / granule_bytes))
-  scan.roots(roots, @layout, base, (_, target) => @marks.set(target / granule_bytes))
-  released_bytes = @layout.release_unmarked(edit @marks) * granule_bytes
+  var marks = Bitmap.new(@layout.top)
+  scan.live_blocks(@memory, @layout, base, (_, target) => marks.set(target / granule_bytes))
+  scan.roots(roots, @layout, base, (_, target) => marks.set(target / granule_bytes))
+  released_bytes = @quarantined_bytes - @layout.release_unmarked(marks) * granule_bytes
   @quarantined_bytes -= released_bytes
   Sweep { released_bytes, held_bytes: @quarantined_bytes }
 }
@@ -162,7 +165,7 @@ pub fn Heap.load(self, address: Address) -> u64 fails BadAddress {
 
 // Writes an aligned word in a live block. An address that's stored this way is a reference.
 pub fn Heap.store(edit self, address: Address, word: u64) fails BadAddress {
-  claim if fails { identical(self, old self) }
+  tested claim if fails { identical(self, old self) }
 
   check_aligned(address)
   offset = @live_offset(address)
@@ -180,7 +183,7 @@ pub fn Heap.read_bytes(self, address: Address, size: Size) -> [u8] fails BadAddr
 // Writes bytes that all go in one live block. Words are little-endian, and a sweep only sees those
 // that end up at a multiple of 8.
 pub fn Heap.write_bytes(edit self, address: Address, bytes: [u8]) fails BadAddress {
-  claim if fails { identical(self, old self) }
+  tested claim if fails { identical(self, old self) }
 
   if bytes.is_empty() { return }
   offset = @live_offset(address)
@@ -198,7 +201,7 @@ fn Heap.describe(self, block: Span) -> Block {
   Block {
     address: @address_of(block.from),
     size: block.size() * granule_bytes,
-    state: if @layout.live.has(block.from) { :live } else { :quarantined },
+    state: if @layout.is_live(block.from) { :live } else { :quarantined },
   }
 }
 
@@ -207,19 +210,19 @@ fn Heap.address_of(self, granule: Size) -> Address { @options.base + u64(granule
 // Returns where `address` is in `memory`, or none if it's outside the heap.
 fn Heap.offset_of(self, address: Address) -> Size? {
   offset = address -% @options.base  // An address below the base wraps to a huge offset.
-  if offset < u64(@capacity()) { Int(offset) } else { none }
+  if offset < u64(@memory.size) { Int(offset) } else { none }
 }
 
 // Like offset_of, for an address that has to be in a live block.
-fn Heap.live_offset(self, address: Address) -> Size fails BadAddress {
+inline fn Heap.live_offset(self, address: Address) -> Size fails BadAddress {
   offset = @offset_of(address) else fail BadAddress { address, reason: :no_block }
   at = offset / granule_bytes
-  if @layout.live.has(at) { return offset }
-  fail BadAddress { address, reason: if @layout.quarantined.has(at) { :freed } else { :no_block } }
+  if @layout.is_live(at) { return offset }
+  fail BadAddress { address, reason: if @layout.is_quarantined(at) { :freed } else { :no_block } }
 }
 
 // Like offset_of, for an address that has to be in a live or quarantined block.
-fn Heap.readable_offset(self, address: Address) -> Size fails BadAddress {
+inline fn Heap.readable_offset(self, address: Address) -> Size fails BadAddress {
   if @offset_of(address) is some(offset) and @layout.is_in_block(offset / granule_bytes) {
     return offset
   }
@@ -227,7 +230,7 @@ fn Heap.readable_offset(self, address: Address) -> Size fails BadAddress {
   fail BadAddress { address, reason: :no_block }
 }
 
-fn Heap.check_one_block(self, offset: Size, size: Size) fails BadAddress {
+inline fn Heap.check_one_block(self, offset: Size, size: Size) fails BadAddress {
   if not @layout.is_one_block(offset / granule_bytes, (offset + size - 1) / granule_bytes) {
     fail BadAddress { address: @options.base + u64(offset), reason: :past_end }
   }

@@ -13,14 +13,17 @@ const prefetch_distance = 4096
 
 // The stretch of the quarantine's bitmap that has any bits set, and then one word of zeros. Every
 // address outside the stretch is looked up in that word, so a lookup needs no branch.
-type Targets { words: [u64], first_address: u64, base: u64 } where words.size > 0
+type Targets { words: List<u64>, first_address: u64, base: u64 } where words.size > 0
 
 fn targets_in(layout: Layout, base: u64) -> Targets? {
-  words = layout.quarantined.words[..]
-  first = (try bitmap.first_set(0, layout.top, i => words[i])) / 64
-  last = (try bitmap.last_set(layout.top, i => words[i])) / 64
+  first = (try bitmap.first_set(0, layout.top, i => layout.quarantined_word(i))) / 64
+  last = (try bitmap.last_set(layout.top, i => layout.quarantined_word(i))) / 64
   first_address = base + u64(first * 64 * granule_bytes)
-  Targets { words: words[first..last + 2], first_address, base }
+  var words = List<u64>()
+  words.reserve(last + 2 - first)
+  for i in first..=last { words.push(layout.quarantined_word(i)) }
+  words.push(0)
+  Targets { words, first_address, base }
 }
 
 // Calls `found` with the index of each root that points into quarantine, and the offset in the heap
@@ -49,10 +52,9 @@ pub simd fn live_blocks(memory: [u8], layout: Layout, base: u64, found: fn(Size,
   simd.enable_gathers()
   targets = targets_in(layout, base) else return
 
-  live = layout.live.words[..]
   for number in 0..(layout.top * granule_bytes).ceil_div(chunk_bytes) {
     // A chunk has 32 granules, so its bits are half of a word.
-    if u32.wrap(live[number >> 1] >> (32 * (number & 1))) == 0 { continue }
+    if u32.wrap(layout.cells[number >> 1].live >> (32 * (number & 1))) == 0 { continue }
 
     from = number * chunk_bytes
     chunk = memory[from..from + chunk_bytes]

@@ -5,7 +5,7 @@ import ./layout { Span }
 fn plain_live_blocks(memory: [u8], layout: Layout, base: u64) -> List<(Int, Int)> {
   var found = List<(Int, Int)>()
   for offset in 0..layout.top * 16 by 8 {
-    if not layout.live.has(offset / 16) { continue }
+    if not layout.is_live(offset / 16) { continue }
     if plain_target(memory.load_le64(offset), layout, base) is some(target) {
       found.push((offset, target))
     }
@@ -26,7 +26,7 @@ fn plain_roots(words: [u64], layout: Layout, base: u64) -> List<(Int, Int)> {
 fn plain_target(word: u64, layout: Layout, base: u64) -> Int? {
   if not base <= word < base + u64(layout.capacity * 16) { return none }
   offset = Int(word - base)
-  if layout.quarantined.has(offset / 16) { offset } else { none }
+  if layout.is_quarantined(offset / 16) { offset } else { none }
 }
 
 fn expect_plain_answers(memory: [u8], words: [u64], layout: Layout, base: u64) -> Int {
