@@ -1,46 +1,49 @@
-// Fixed-size rows of bits, which are edited and searched a word at a time.
+// Rows of bits, which are edited and searched a word at a time.
 
 // Bit i is bit `i % 64` of word `i / 64`.
-pub type Bitmap { pub words: List<u64> }
+pub type Bitmap { pub words: List<u64> = [] }
 
-// Returns a bitmap whose bits are all clear. It has a spare word after the last one in use, so a
-// search or a lookup can stop there with no special case.
+// Returns a bitmap whose bits are all clear.
 pub fn Bitmap.new(size: Size) -> Bitmap {
-  count = size.ceil_div(64) + 1
+  var bits = Bitmap.with_room_for(size)
+  bits.grow_to(size)
+  bits
+}
 
-  // Lookups are scattered, and reserving the list first gets it huge pages.
+// Returns a bitmap of no bits yet. Lookups are scattered, and reserving the list gets it huge
+// pages.
+pub fn Bitmap.with_room_for(size: Size) -> Bitmap {
   var words = List<u64>()
-  words.reserve(count)
-  words.grow_by(count, 0)
+  words.reserve(size.ceil_div(64) + 1)
   Bitmap { words }
 }
 
-pub fn Bitmap.has(self, at: Size) -> Bool { (@words[at >> 6] >> (at & 63)) & 1 != 0 }
+// Adds clear bits. It keeps a spare word after the last one in use, so a search or a lookup can
+// stop there with no special case.
+pub inline fn Bitmap.grow_to(edit self, size: Size) { @words.grow_to(size.ceil_div(64) + 1, 0) }
+
+// Bits that the bitmap hasn't grown to cover are clear.
+pub inline fn Bitmap.word(self, index: Int) -> u64 { @words.get(index) else 0 }
+
+pub inline fn Bitmap.has(self, at: Int) -> Bool {
+  @words.get(at >> 6) is some(word) and (word >> (at & 63)) & 1 != 0
+}
 
 pub fn Bitmap.set(edit self, at: Size) { @words[at >> 6] |= u64(1) << (at & 63) }
 
 pub fn Bitmap.clear(edit self, at: Size) { @words[at >> 6] &= ~(u64(1) << (at & 63)) }
 
 pub fn Bitmap.set_range(edit self, from: Size, to: Size) {
-  each_word(from, to, (index, mask) => { @words[index] |= mask })
-}
-
-pub fn Bitmap.clear_range(edit self, from: Size, to: Size) {
-  each_word(from, to, (index, mask) => { @words[index] &= ~mask })
-}
-
-// Calls `visit` with each word that from..to touches, and the bits that it covers there.
-pub inline fn each_word(from: Size, to: Size, visit: fn(Size, u64)) {
   if from >= to { return }
 
   last = (to - 1) >> 6
   var mask = bits_from(from)
   for index in from >> 6..last {
-    visit(index, mask)
+    @words[index] |= mask
     mask = u64.max_value()
   }
 
-  visit(last, mask & bits_through(to - 1))
+  @words[last] |= mask & bits_through(to - 1)
 }
 
 // Returns the first set bit in from..to. The words come from a function, so that a caller can
@@ -77,7 +80,7 @@ pub inline fn last_set(to: Size, word_at: fn(Size) -> u64) -> Size? {
 }
 
 // The bit `at` and those above it, within its word.
-fn bits_from(at: Size) -> u64 { u64.max_value() <<% (at & 63) }
+pub fn bits_from(at: Int) -> u64 { u64.max_value() <<% (at & 63) }
 
 // The bit `at` and those below it, within its word.
-fn bits_through(at: Size) -> u64 { u64.max_value() >> (63 - (at & 63)) }
+pub fn bits_through(at: Int) -> u64 { u64.max_value() >> (63 - (at & 63)) }

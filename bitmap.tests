@@ -1,4 +1,4 @@
-type Step = set(u8) | clear(u8) | set_range(u8, u8) | clear_range(u8, u8)
+type Step = set(u8) | clear(u8) | set_range(u8, u8)
 
 test "a bitmap agrees with a list of Bools" (steps: List<Step>, from: u8, to: u8) {
   var bits = Bitmap.new(256), model = List.filled(256, false)
@@ -15,10 +15,6 @@ test "a bitmap agrees with a list of Bools" (steps: List<Step>, from: u8, to: u8
       :set_range(low, high) => {
         bits.set_range(low, high)
         for at in low..high { model[at] = true }
-      }
-      :clear_range(low, high) => {
-        bits.clear_range(low, high)
-        for at in low..high { model[at] = false }
       }
     }
   }
@@ -40,7 +36,4 @@ test "a range can start and end on either side of a word's edge" {
   expect first_set(0, from, i => bits.words[i]) is none
   expect last_set(256, i => bits.words[i]) == to - 1
   expect last_set(from, i => bits.words[i]) is none
-
-  bits.clear_range(from + 1, to)
-  expect bits.words.sum(word => word.count_ones()) == 1 and bits.has(from)
 }

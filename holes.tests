@@ -43,7 +43,21 @@ test "a small request leaves the large holes whole" {
 }
 
 test "a larger size is never in an earlier bin" {
-  power = 1 << each(0..56)
-  sizes = [power - 1, power, power + power / 4, power + power / 2, 2 * power]
-  expect sizes.map(size => bin_for(size)).is_sorted() and bin_for(2 * power) < bin_count
+  power = 1 << each(6..56)
+  sizes = [max(power - 1, 64), power, power + power / 4, power + power / 2, 2 * power]
+  expect sizes.map(size => large_bin_for(size)).is_sorted()
+    and large_bin_for(2 * power) < large_bins
+}
+
+test "small holes of one size are used in a binary heap's order" (runs: List<(u8, u8)>) {
+  var holes = Holes.new(), plain = Heap<Hole>(), next = 0
+  for (added, used) in runs {
+    for _ in 0..added {
+      holes.add(next, 5)
+      plain.push(Hole { from: next, size: 5 }, is_larger)
+      next += 6
+    }
+
+    for _ in 0..used { expect holes.cut(5) == plain.pop(is_larger)?.from }
+  }
 }

@@ -9,27 +9,26 @@ import ./holes { Holes }
 
 pub const granule_bytes = 16
 
+// The granule that any address would be in, which may be far outside the heap.
+pub type Granule = Int where 0 <= it < 1 << 60
+
 // The granules from..to.
 pub data Span { from: Size, to: Size } where from <= to
 
 pub fn Span.size(self) -> Size { @to - @from }
 
-// A word of each of two bitmaps, for 64 granules. They're side by side so that a call finds all
-// that it needs in one cache line.
-//
-// A granule is joined if it's in the same block as the one before it. So granules that are joined
-// but not live make up a quarantined block, along with the one before them.
-pub data Cell { live: u64 = 0, joined: u64 = 0 }
-
 pub type Layout {
   pub readonly capacity: Size,
   // The end of the last block. Everything from here on is free.
   pub readonly top: Size = 0,
-  // These grow to cover the blocks, with one to spare.
-  pub readonly cells: List<Cell>,
-  // A bitmap of the quarantined blocks of just one granule, which the cells can't tell from free
+  // These two bitmaps grow to cover the blocks. A granule is joined if it's in the same block as
+  // the one before it. So a run that's joined but not live, with the granule before it, is a
+  // quarantined block.
+  pub readonly live: Bitmap,
+  pub readonly joined: Bitmap,
+  // A bitmap of the quarantined blocks of just one granule, which those two can't tell from free
   // ones. It only grows as far as such blocks have reached.
-  singles: List<u64> = [],
+  singles: Bitmap = Bitmap {},
   // The free stretches before `searched_to`, each as long as it can be. Those between there and
   // `top` are looked for only when they're needed, which keeps that work out of a sweep.
   holes: Holes,
@@ -37,11 +36,12 @@ pub type Layout {
 }
 
 pub fn Layout.new(capacity: Size) -> Layout {
-  // Lookups are scattered, and reserving the list first gets it huge pages.
-  var cells = List<Cell>()
-  cells.reserve(capacity.ceil_div(64) + 1)
-  cells.push(Cell {})
-  Layout { capacity, cells, holes: Holes.new() }
+  Layout {
+    capacity,
+    live: Bitmap.with_room_for(capacity),
+    joined: Bitmap.with_room_for(capacity),
+    holes: Holes.new(),
+  }
 }
 
 // Makes a live block out of free granules, and returns where it starts. It returns none only if no
@@ -50,15 +50,33 @@ pub inline fn Layout.place(edit self, size: Size) -> Size? {
   require size > 0
 
   from = @holes.cut(size) else @search(size) else try @raise_top(size)
-  var first_bit = u64(1) << (from & 63)
-  bitmap.each_word(from, from + size, (index, mask) => {
-    edit cell = @cells[index]
-    cell.live |= mask
-    cell.joined |= mask & ~first_bit
-    first_bit = 0
-  })
-
+  @make_live(from, size)
   from
+}
+
+// Does what `place` would if a small hole that fits is already known, and otherwise returns none.
+pub inline fn Layout.place_in_small_hole(edit self, size: Size) -> Size? {
+  require size > 0
+
+  from = try @holes.cut_small(size)
+  @make_live(from, size)
+  from
+}
+
+inline fn Layout.make_live(edit self, from: Size, size: Size) {
+  require size > 0
+
+  last = from + size - 1
+  var index = from >> 6, granules = bitmap.bits_from(from), followers = granules <<% 1
+  while index < last >> 6 {
+    @live.words[index] |= granules
+    @joined.words[index] |= followers
+    (granules, followers) = (u64.max_value(), u64.max_value())
+    index += 1
+  }
+
+  @live.words[index] |= granules & bitmap.bits_through(last)
+  @joined.words[index] |= followers & bitmap.bits_through(last)
 }
 
 // Carries on the search for free stretches until one fits, and keeps the rest for later requests.
@@ -82,17 +100,34 @@ fn Layout.raise_top(edit self, size: Size) -> Size? {
   if size > @capacity - @top { return none }
   @top += size
   @searched_to = @top
-  @cells.grow_to(@top.ceil_div(64) + 1, Cell {})
+  @live.grow_to(@top)
+  @joined.grow_to(@top)
   @top - size
 }
 
-// Moves a live block into quarantine.
-pub inline fn Layout.quarantine(edit self, block: Span) {
-  bitmap.each_word(block.from, block.to, (index, mask) => { @cells[index].live &= ~mask })
-  if block.size() == 1 {
-    @singles.grow_to(block.from / 64 + 1, 0)
-    @singles[block.from / 64] |= u64(1) << (block.from & 63)
+// Moves the live block that starts at `from` into quarantine, and returns its size.
+pub inline fn Layout.quarantine(edit self, from: Size) -> Size {
+  first = u64(1) << (from & 63)
+  var index = from >> 6, granules = run_from(first, @joined.words[index] | first), size: Size = 0
+  loop {
+    @live.words[index] &= ~granules
+    size += granules.count_ones()
+    if granules >> 63 == 0 { break }
+    index += 1
+    granules = run_from(1, @joined.words[index])
   }
+
+  if size == 1 { @add_single(from) }
+  size
+}
+
+// Returns the unbroken run of bits in `word` from `bit` upward. They're those that a carry clears.
+fn run_from(bit: u64, word: u64) -> u64 { word & ~(word +% bit) }
+
+fn Layout.add_single(edit self, at: Size) {
+  hint.no_inline()
+  @singles.grow_to(at + 1)
+  @singles.set(at)
 }
 
 // Frees each quarantined block that has no marked granule, and returns how many granules are left
@@ -108,13 +143,12 @@ pub fn Layout.release_unmarked(edit self, take marks: Bitmap) -> Size {
 
   var dropped: u64 = 0
   for i in 0..@top.ceil_div(64) {
-    edit cell = @cells[i]
-    dropped |= cell.joined & ~(cell.live | marks.words[i])
-    cell.joined &= cell.live | marks.words[i]
+    dropped |= @joined.words[i] & ~(@live.words[i] | marks.words[i])
+    @joined.words[i] &= @live.words[i] | marks.words[i]
   }
 
-  @singles.truncate(@top.ceil_div(64))
-  for i, edit word in @singles {
+  @singles.words.truncate(@top.ceil_div(64))
+  for i, edit word in @singles.words {
     dropped |= word & ~marks.words[i]
     word &= marks.words[i]
   }
@@ -126,61 +160,48 @@ pub fn Layout.release_unmarked(edit self, take marks: Bitmap) -> Size {
 // Starts the search for free stretches again, which is how neighboring ones come to be joined.
 fn Layout.forget_holes(edit self) {
   @top = if bitmap.last_set(@top, i => @used_word(i)) is some(last) { last + 1 } else { 0 }
-  @holes.clear()
+  @holes = Holes.new()
   @searched_to = 0
 }
 
 // A word of the bitmap of granules that are in a block.
 inline fn Layout.used_word(self, index: Size) -> u64 {
-  cell = @cells[index]
-  joined_to_next = (cell.joined >> 1) | (@cells[index + 1].joined <<% 63)
-  cell.live | cell.joined | joined_to_next | (@singles.get(index) else 0)
+  joined_to_next = (@joined.words[index] >> 1) | (@joined.words[index + 1] <<% 63)
+  @live.words[index] | @joined.words[index] | joined_to_next | @singles.word(index)
 }
 
 pub inline fn Layout.quarantined_word(self, index: Size) -> u64 {
-  @used_word(index) & ~@cells[index].live
+  @used_word(index) & ~@live.words[index]
 }
 
-pub inline fn Layout.is_live(self, at: Size) -> Bool {
-  @cells.get(at >> 6) is some(cell) and has_bit(cell.live, at)
-}
-
-pub fn Layout.is_quarantined(self, at: Size) -> Bool {
+pub fn Layout.is_quarantined(self, at: Granule) -> Bool {
   hint.no_inline()
-  at < @top and has_bit(@quarantined_word(at >> 6), at)
+  at < @top and (@quarantined_word(at >> 6) >> (at & 63)) & 1 != 0
 }
 
-pub inline fn Layout.is_in_block(self, at: Size) -> Bool { @is_live(at) or @is_quarantined(at) }
-
-pub inline fn Layout.is_joined(self, at: Size) -> Bool { has_bit(@cells[at >> 6].joined, at) }
-
-fn has_bit(word: u64, at: Size) -> Bool { (word >> (at & 63)) & 1 != 0 }
+pub inline fn Layout.is_in_block(self, at: Granule) -> Bool { @live.has(at) or @is_quarantined(at) }
 
 // Says whether the granules after `first`, up to and including `last`, are in its block.
 pub inline fn Layout.is_one_block(self, first: Size, last: Size) -> Bool {
   if last >= @top { return false }
   if last - first > 64 { return @is_one_long_block(first, last) }
 
-  // This takes no branch on whether they're all in one cell, which would be hard to predict.
-  (low, high) = (@cells[first >> 6].joined, @cells[last >> 6].joined)
+  // This takes no branch on whether they're all in one word, which would be hard to predict.
+  (low, high) = (@joined.words[first >> 6], @joined.words[last >> 6])
   after_first = (low >> 1 >> (first & 63)) | (high <<% (63 - (first & 63)))
   (~after_first).trailing_zeros() >= last - first
 }
 
 fn Layout.is_one_long_block(self, first: Size, last: Size) -> Bool {
   hint.no_inline()
-  bitmap.first_set(first + 1, last + 1, i => ~@cells[i].joined) is none
+  bitmap.first_set(first + 1, last + 1, i => ~@joined.words[i]) is none
 }
 
 // Returns the live or quarantined block that `at` is in.
 pub fn Layout.block_around(self, at: Size) -> Span {
-  from = bitmap.last_set(at + 1, i => ~@cells[i].joined) else panic("granule 0 isn't joined")
-  Span { from, to: @block_end(at) }
-}
-
-// Returns the end of the live or quarantined block that `at` is in.
-pub inline fn Layout.block_end(self, at: Size) -> Size {
   require at < @top
 
-  bitmap.first_set(at + 1, @top, i => ~@cells[i].joined) else @top
+  from = bitmap.last_set(at + 1, i => ~@joined.words[i]) else panic("granule 0 isn't joined")
+  to = bitmap.first_set(at + 1, @top, i => ~@joined.words[i]) else @top
+  Span { from, to }
 }

@@ -5,8 +5,9 @@ pub module
 
 part report
 
+import hint
 import ./bitmap { Bitmap }
-import ./layout { Layout, Span, granule_bytes }
+import ./layout { Granule, Layout, Span, granule_bytes }
 import ./scan
 
 // An address is a plain word, so it can be stored in a block like any other number.
@@ -36,6 +37,8 @@ pub type Heap {
   layout: Layout,
   // Blocks that the last sweep held don't count, or enough of them would make every request sweep.
   freed_since_sweep: Size = 0,
+  // No sweep is due until that count reaches this, whatever the roots are.
+  not_due_below: Size = 0,
   pub readonly live_bytes: Size = 0,
   pub readonly quarantined_bytes: Size = 0,
   pub readonly sweeps: Int = 0,
@@ -91,15 +94,26 @@ pub fn Heap.allocate(edit self, size: Size, roots: [u64]) -> Address fails OutOf
   tested claim if succeeds { @live_bytes >= old @live_bytes + max(size, 1) }
 
   granules = max(size.ceil_div(granule_bytes), 1)
+  may_be_due = @freed_since_sweep >= @not_due_below
+  placed = if may_be_due { none } else { @layout.place_in_small_hole(granules) }
+  from = placed else @find_room(granules, roots) else fail OutOfMemory { size }
+  @live_bytes += granules * granule_bytes
+  @address_of(from)
+}
+
+// Places a block wherever it fits, after a sweep if one is due or needed.
+fn Heap.find_room(edit self, granules: Size, roots: [u64]) -> Size? {
+  hint.no_inline()
   placed = if @is_sweep_due(roots) { none } else { @layout.place(granules) }
   from = placed else {
     @sweep(roots)
-    @layout.place(granules) else fail OutOfMemory { size }
+    try @layout.place(granules)
   }
 
-  @memory.grow_to((@layout.top * granule_bytes).round_up(scan.chunk_bytes), 0)
-  @live_bytes += granules * granule_bytes
-  @address_of(from)
+  end = @layout.top * granule_bytes
+  @memory.grow_to(end.round_up(scan.chunk_bytes), 0)
+  @not_due_below = max(@options.min_batch_bytes, end / 100 * @options.batch_percent)
+  from
 }
 
 fn Heap.is_sweep_due(self, roots: [u64]) -> Bool {
@@ -123,29 +137,27 @@ pub fn Heap.free(edit self, address: Address) fails BadAddress {
   }
 
   offset = @live_offset(address)
-  from = offset / granule_bytes
-  if offset % granule_bytes != 0 or @layout.is_joined(from) {
+  from = @granule_of(address)
+  if offset % granule_bytes != 0 or @layout.joined.has(from) {
     fail BadAddress { address, reason: :not_start }
   }
 
-  block = Span { from, to: @layout.block_end(from) }
-  size = block.size() * granule_bytes
-  @memory[offset..offset + size].fill(0)
-  @layout.quarantine(block)
+  size = @layout.quarantine(from) * granule_bytes
   @live_bytes -= size
   @quarantined_bytes += size
   @freed_since_sweep += size
+  @memory[offset..offset + size].fill(0)
 }
 
 // Releases each quarantined block that no root and no aligned word in a live block points inside.
 pub fn Heap.sweep(edit self, roots: [u64]) -> ignorable Sweep {
   // Live blocks stay live, and keep their contents.
-  tested claim @layout.cells.size == old @layout.cells.size and @memory == old @memory
-  tested claim every i, cell in @layout.cells { cell.live == (old @layout.cells)[i].live }
+  tested claim identical(@layout.live, old @layout.live) and @memory == old @memory
   tested claim @sweeps == old @sweeps + 1
 
   @sweeps += 1
   @freed_since_sweep = 0
+  @not_due_below = 0
   if @quarantined_bytes == 0 { return Sweep { released_bytes: 0, held_bytes: 0 } }
 
   base = @options.base
@@ -193,7 +205,7 @@ pub fn Heap.write_bytes(edit self, address: Address, bytes: [u8]) fails BadAddre
 
 // Returns the block that `address` points inside, if there is one.
 pub fn Heap.block_at(self, address: Address) -> Block? {
-  at = (try @offset_of(address)) / granule_bytes
+  at = @granule_of(address)
   if @layout.is_in_block(at) { @describe(@layout.block_around(at)) } else { none }
 }
 
@@ -201,32 +213,27 @@ fn Heap.describe(self, block: Span) -> Block {
   Block {
     address: @address_of(block.from),
     size: block.size() * granule_bytes,
-    state: if @layout.is_live(block.from) { :live } else { :quarantined },
+    state: if @layout.live.has(block.from) { :live } else { :quarantined },
   }
 }
 
 fn Heap.address_of(self, granule: Size) -> Address { @options.base + u64(granule * granule_bytes) }
 
-// Returns where `address` is in `memory`, or none if it's outside the heap.
-fn Heap.offset_of(self, address: Address) -> Size? {
-  offset = address -% @options.base  // An address below the base wraps to a huge offset.
-  if offset < u64(@memory.size) { Int(offset) } else { none }
+// An address below the base wraps to a granule beyond any heap's end.
+fn Heap.granule_of(self, address: Address) -> Granule {
+  Int((address -% @options.base) / granule_bytes)
 }
 
-// Like offset_of, for an address that has to be in a live block.
-inline fn Heap.live_offset(self, address: Address) -> Size fails BadAddress {
-  offset = @offset_of(address) else fail BadAddress { address, reason: :no_block }
-  at = offset / granule_bytes
-  if @layout.is_live(at) { return offset }
+// Returns where an address that has to be in a live block is in `memory`.
+inline fn Heap.live_offset(self, address: Address) -> Int fails BadAddress {
+  at = @granule_of(address)
+  if @layout.live.has(at) { return Int(address - @options.base) }
   fail BadAddress { address, reason: if @layout.is_quarantined(at) { :freed } else { :no_block } }
 }
 
-// Like offset_of, for an address that has to be in a live or quarantined block.
-inline fn Heap.readable_offset(self, address: Address) -> Size fails BadAddress {
-  if @offset_of(address) is some(offset) and @layout.is_in_block(offset / granule_bytes) {
-    return offset
-  }
-
+// Like live_offset, for an address that has to be in a live or quarantined block.
+inline fn Heap.readable_offset(self, address: Address) -> Int fails BadAddress {
+  if @layout.is_in_block(@granule_of(address)) { return Int(address - @options.base) }
   fail BadAddress { address, reason: :no_block }
 }
 

@@ -233,3 +233,22 @@ test "the report names each holder of each held block, and changes nothing" {
 
   expect heap.sweeps == 0 and heap.quarantined_bytes == 64
 }
+
+test "a block keeps its bounds wherever it lies in the bitmaps' words" {
+  before: Size = 16 * each(1, 62, 63, 64)
+  size: Size = 16 * each(1, 2, 63, 64, 65, 66, 129)
+  var heap = Heap.new(8192)
+  first = heap.allocate(before, [])
+  address = heap.allocate(size, [])
+  last = heap.allocate(each(16, 32), [])
+  for freed in [first, address, last] {
+    expect heap.read_bytes(address, size).size == size
+    expect heap.read_bytes(address, size + 1) fails BadAddress { reason: :past_end, .. }
+    expect heap.read_bytes(address - 1, 2) fails BadAddress { reason: :past_end, .. }
+    heap.free(freed)
+  }
+
+  expect heap.sweep([address + u64(each(0, size - 1))]).held_bytes == size
+  expect heap.block_at(address) == Block { address, size, state: :quarantined }
+  expect heap.block_at(address - 1) is none and heap.block_at(last) is none
+}

@@ -54,7 +54,7 @@ pub simd fn live_blocks(memory: [u8], layout: Layout, base: u64, found: fn(Size,
 
   for number in 0..(layout.top * granule_bytes).ceil_div(chunk_bytes) {
     // A chunk has 32 granules, so its bits are half of a word.
-    if u32.wrap(layout.cells[number >> 1].live >> (32 * (number & 1))) == 0 { continue }
+    if u32.wrap(layout.live.words[number >> 1] >> (32 * (number & 1))) == 0 { continue }
 
     from = number * chunk_bytes
     chunk = memory[from..from + chunk_bytes]

@@ -5,7 +5,7 @@ import ./layout { Span }
 fn plain_live_blocks(memory: [u8], layout: Layout, base: u64) -> List<(Int, Int)> {
   var found = List<(Int, Int)>()
   for offset in 0..layout.top * 16 by 8 {
-    if not layout.is_live(offset / 16) { continue }
+    if not layout.live.has(offset / 16) { continue }
     if plain_target(memory.load_le64(offset), layout, base) is some(target) {
       found.push((offset, target))
     }
@@ -48,7 +48,7 @@ test "a lone reference is found in every position, whichever chunk its block is 
   blocks = List.filled_by(256, _ => place(edit layout, 1))
   at = each(0..130)
   for block in blocks {
-    if block.from != at / 2 { layout.quarantine(block) }
+    if block.from != at / 2 { _ = layout.quarantine(block.from) }
   }
 
   memory.store_le64(at * 8, 16 + 4095)
@@ -69,7 +69,7 @@ test "the vector scan finds what the plain one does" (seed: u32, root_count: u8,
   while layout.top < layout.capacity {
     block = place(edit layout, min(1 + rng.below(40), layout.capacity - layout.top))
     if rng.below(freed_share) == 0 {
-      layout.quarantine(block)
+      _ = layout.quarantine(block.from)
       continue
     }
 
