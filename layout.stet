@@ -170,8 +170,15 @@ inline fn Layout.used_word(self, index: Size) -> u64 {
   @live.words[index] | @joined.words[index] | joined_to_next | @singles.word(index)
 }
 
-pub inline fn Layout.quarantined_word(self, index: Size) -> u64 {
+inline fn Layout.quarantined_word(self, index: Size) -> u64 {
   @used_word(index) & ~@live.words[index]
+}
+
+// Returns the granules from the first quarantined one to the last, if there are any.
+pub fn Layout.quarantined_span(self) -> Span? {
+  from = try bitmap.first_set(0, @top, i => @quarantined_word(i))
+  last = try bitmap.last_set(@top, i => @quarantined_word(i))
+  Span { from, to: last + 1 }
 }
 
 pub fn Layout.is_quarantined(self, at: Granule) -> Bool {

@@ -1,106 +1,191 @@
-// Finds the aligned words that point at quarantined granules, 64 words at a time.
+// Finds the aligned words that point at quarantined granules, 16 words at a time.
+//
+// Most words aren't addresses, and a lookup costs far more than a read. So the words that point
+// into the right part of the heap are first packed together, and only those are looked up.
 
 import masks { Lane64 }
+import cpu/filters
 import cpu/simd
-import ./bitmap
-import ./layout { Layout, granule_bytes }
+import ./layout { Layout, Span, granule_bytes }
 
 // Memory is read or skipped a chunk at a time.
 pub const chunk_bytes = 512
+const chunk_words = chunk_bytes / 8
 
 // The processor's own prefetching falls behind while it's busy with lookups.
 const prefetch_distance = 4096
 
-// The stretch of the quarantine's bitmap that has any bits set, and then one word of zeros. Every
-// address outside the stretch is looked up in that word, so a lookup needs no branch.
-type Targets { words: List<u64>, first_address: u64, base: u64 } where words.size > 0
-
-fn targets_in(layout: Layout, base: u64) -> Targets? {
-  first = (try bitmap.first_set(0, layout.top, i => layout.quarantined_word(i))) / 64
-  last = (try bitmap.last_set(layout.top, i => layout.quarantined_word(i))) / 64
-  first_address = base + u64(first * 64 * granule_bytes)
-  var words = List<u64>()
-  words.reserve(last + 2 - first)
-  for i in first..=last { words.push(layout.quarantined_word(i)) }
-  words.push(0)
-  Targets { words, first_address, base }
+// How a scan is divided into passes, which doesn't change what it finds. A pass reads one part of
+// the words, and looks for references into one window of the heap. Lanes have 32 bits, so a
+// quarantine that's spread over more than 64 GiB takes several windows.
+pub data Plan {
+  part_words: Int where 0 < it <= 1 << 16 and it % chunk_words == 0 = 1 << 16,
+  window_granules: Int where 0 < it <= 1 << 32 and it % 64 == 0 = 1 << 32,
 }
 
 // Calls `found` with the index of each root that points into quarantine, and the offset in the heap
-// that it points at.
-pub simd fn roots(words: [u64], layout: Layout, base: u64, found: fn(Size, Size)) {
-  simd.enable_gathers()
-  targets = targets_in(layout, base) else return
-
-  whole = words.size - words.size % 64
-  for from in 0..whole by 64 {
-    chunk = words[from..from + 64]
-    each_reference(targets, k => chunk[k], (k, target) => found(from + k, target))
-  }
-
-  var rest = [u64(0); 64]
-  rest[..words.size - whole].copy_from(words[whole..])
-  each_reference(targets, k => rest[k], (k, target) => found(whole + k, target))
+// that it points at. Those for each window come in order.
+pub fn roots(words: [u64], layout: Layout, base: u64, found: fn(Size, Size), plan: Plan = Plan {}) {
+  each_window(layout, plan, window => {
+    for from in 0..words.size by plan.part_words {
+      part = words[from..min(from + plan.part_words, words.size)]
+      for k in scan_roots(part, layout, base, window) { found(from + k, Int(part[k] - base)) }
+    }
+  })
 }
 
-// Calls `found` with the offset of each live word that points into quarantine, in order, and the
-// offset that it points at. It reads all of each chunk that has a live granule, and relies on the
-// chunk's other granules being zero.
-pub simd fn live_blocks(memory: [u8], layout: Layout, base: u64, found: fn(Size, Size)) {
+// Does the same for the live words, which it names by their offsets. It reads all of each chunk
+// that has a live granule, and relies on the chunk's other granules being zero.
+pub fn live_blocks(
+  memory: [u8],
+  layout: Layout,
+  base: u64,
+  found: fn(Size, Size),
+  plan: Plan = Plan {},
+) {
   require memory.size >= (layout.top * granule_bytes).round_up(chunk_bytes)
 
+  end = (layout.top * granule_bytes).round_up(chunk_bytes)
+  part_bytes = 8 * plan.part_words
+  each_window(layout, plan, window => {
+    for from in 0..end by part_bytes {
+      for k in scan_part(memory[from..min(from + part_bytes, end)], from, layout, base, window) {
+        offset = from + 8 * Int(k)
+        found(offset, Int(memory.load_le64(offset) - base))
+      }
+    }
+  })
+}
+
+// Covers the granules from the first quarantined one to the last.
+inline fn each_window(layout: Layout, plan: Plan, visit: fn(Span)) {
+  span = layout.quarantined_span() else return
+  for from in span.from.round_down(64)..span.to by plan.window_granules {
+    visit(Span { from, to: min(from + plan.window_granules, span.to) })
+  }
+}
+
+// Returns the positions of the words that point at the window's quarantined granules.
+simd fn scan_roots(words: [u64], layout: Layout, base: u64, window: Span) -> List<u32> {
   simd.enable_gathers()
-  targets = targets_in(layout, base) else return
+  simd.enable_short_gathers()
 
-  for number in 0..(layout.top * granule_bytes).ceil_div(chunk_bytes) {
+  var pass = Pass.new(base, window)
+  whole = words.size - words.size % chunk_words
+  for from in 0..whole by chunk_words {
+    chunk = words[from..from + chunk_words]
+    pass.read_chunk(layout, u16(from), k => chunk[k])
+  }
+
+  if whole < words.size {
+    var rest = [u64(0); chunk_words]
+    rest[..words.size - whole].copy_from(words[whole..])
+    pass.read_chunk(layout, u16(whole), k => rest[k])
+  }
+
+  pass.flush(layout)
+  take pass.hits
+}
+
+// Does the same for the part of memory that begins at the offset `start`.
+simd fn scan_part(part: [u8], start: Size, layout: Layout, base: u64, window: Span) -> List<u32> {
+  simd.enable_gathers()
+  simd.enable_short_gathers()
+
+  var pass = Pass.new(base, window)
+  for number in 0..part.size / chunk_bytes {
     // A chunk has 32 granules, so its bits are half of a word.
-    if u32.wrap(layout.live.words[number >> 1] >> (32 * (number & 1))) == 0 { continue }
-
     from = number * chunk_bytes
-    chunk = memory[from..from + chunk_bytes]
-    for line in 0..8 { memory.prefetch(from + prefetch_distance + 64 * line) }
-    each_reference(targets, k => chunk.load_le64(8 * k), (k, target) => found(from + 8 * k, target))
+    first = (start + from) / granule_bytes
+    if u32.wrap(layout.live.words[first >> 6] >> (first & 63)) == 0 { continue }
+
+    chunk = part[from..from + chunk_bytes]
+    for line in 0..8 { part.prefetch(from + prefetch_distance + 64 * line) }
+    pass.read_chunk(layout, u16(number * chunk_words), k => chunk.load_le64(8 * k))
+  }
+
+  pass.flush(layout)
+  take pass.hits
+}
+
+const queue_size = 2048
+
+// A word's bit in the live bitmap is prefetched when this many others are ahead of it in the queue.
+const lookup_distance = 48
+
+type Pass {
+  first_address: u64,
+  first_granule: Size,
+  window_bytes: u64,
+  // A queue of the words that point into the window: where each is, and which granule of the
+  // window it points at. Those in front..back haven't been looked up yet.
+  positions: [u32; queue_size] = [0; queue_size],
+  granules: [u32; queue_size] = [0; queue_size],
+  front: Size = 0,
+  back: Size = 0,
+  hits: List<u32> = [],
+}
+
+inline fn Pass.new(base: u64, window: Span) -> Pass {
+  require window.from % 64 == 0, window.size() <= 1 << 32
+
+  Pass {
+    first_address: base + u64(window.from * granule_bytes),
+    first_granule: window.from,
+    window_bytes: u64(window.size() * granule_bytes),
   }
 }
 
-// Calls `found` with the position of each of 64 words that points at a target, and the offset in
-// the heap that it points at.
-inline fn each_reference(targets: Targets, word_at: fn(Lane64) -> u64, found: fn(Lane64, Size)) {
-  if not has_word_in_range(targets, word_at) { return }
-
-  var hits = look_up(targets, word_at)
-  while hits != 0 {
-    k = masks.first_set_bit(hits)
-    found(k, Int(word_at(k) - targets.base))
-    hits = masks.clear_first_set_bit(hits)
-  }
-}
-
-// This spares text and numbers the lookups, which cost far more.
-inline fn has_word_in_range(targets: Targets, word_at: fn(Lane64) -> u64) -> Bool {
-  range = u64(targets.words.size - 1) * 64 * granule_bytes
-  masks.bitmask_x64(k => word_at(k) -% targets.first_address < range) != 0
-}
-
-// Returns a bit for each of 64 words, which is set if the word points at a target. Nothing here
-// depends on a branch, so the lookups' cache misses overlap.
-inline fn look_up(targets: Targets, word_at: fn(Lane64) -> u64) -> u64 {
-  zero_word = u64(targets.words.size - 1)
-  var lanes = [u64(0); 8]
-  for row in 0..8 {
-    var granule = [u64(0); 8], index = [u64(0); 8], bits = [u64(0); 8]
-    for k in 0..8 {
-      granule[k] = (word_at(8 * row + k) -% targets.first_address) / granule_bytes
-    }
-
-    for k in 0..8 { index[k] = min(granule[k] >> 6, zero_word) }
-    for k in 0..8 { bits[k] = targets.words[Int(index[k])] }
-    for k in 0..8 {
-      lanes[k] |= ((bits[k] >> Int(granule[k] & 63)) & 1) << (8 * row)
-    }
+inline fn Pass.read_chunk(edit self, layout: Layout, position: u16, word_at: fn(Lane64) -> u64) {
+  var back: Int = @back
+  for row in 0..4 {
+    // An address below the window wraps to a huge offset. Only lanes that `inside` drops lose bits.
+    var offsets = [u64(0); 16], granules = [u32(0); 16], positions = [u32(0); 16]
+    for k in 0..16 { offsets[k] = word_at(16 * row + k) -% @first_address }
+    for k in 0..16 { granules[k] = u32.wrap(offsets[k] / granule_bytes) }
+    for k in 0..16 { positions[k] = u32(position) + u32(16 * row + k) }
+    inside = u64(masks.bitmask_x16(k => offsets[k] < @window_bytes))
+    _ = filters.append_selected_u32(positions, inside, edit @positions, back)
+    back = filters.append_selected_u32(granules, inside, edit @granules, back)
   }
 
-  var hits: u64 = 0
-  for k in 0..8 { hits |= lanes[k] <<% k }
-  hits
+  @back = back
+  live = layout.live.words[@first_granule >> 6..]
+  while @front + lookup_distance + 16 <= @back {
+    later = @granules[@front + lookup_distance..][..16]
+    for k in 0..16 { live.prefetch(later[k] >> 6) }
+    @look_up(layout, 16)
+  }
+
+  if @back + chunk_words > queue_size { @flush(layout) }
+}
+
+inline fn Pass.flush(edit self, layout: Layout) {
+  while @front < @back { @look_up(layout, min(@back - @front, 16)) }
+  (@front, @back) = (0, 0)
+}
+
+// Takes `count` words off the queue. Nearly all will point at live blocks, so that's tested first,
+// with no branch, which lets the lookups' cache misses overlap.
+inline fn Pass.look_up(edit self, layout: Layout, count: Int) {
+  require 0 < count <= 16
+
+  // Lanes past `count` hold anything, so their indexes have to be kept in range.
+  live = layout.live.words[@first_granule >> 6..]
+  last = u64(live.size - 1)
+  queued = @granules[@front..@front + 16]
+  var granules = [u64(0); 16], indexes = [u64(0); 16], words = [u64(0); 16]
+  for k in 0..16 { granules[k] = queued[k] }
+  for k in 0..16 { indexes[k] = min(granules[k] >> 6, last) }
+  for k in 0..16 { words[k] = live[Int(indexes[k])] }
+
+  var suspects = u64(masks.bitmask_x16(k => (words[k] >> Int(granules[k] & 63)) & 1 == 0))
+  suspects &= (u64(1) << count) - 1
+  while suspects != 0 {
+    at = @front + masks.first_set_bit(suspects)
+    if layout.is_quarantined(@first_granule + @granules[at]) { @hits.push(@positions[at]) }
+    suspects = masks.clear_first_set_bit(suspects)
+  }
+
+  @front += count
 }

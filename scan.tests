@@ -1,4 +1,5 @@
 import random
+import ./bitmap { Bitmap }
 import ./layout { Span }
 
 // The plain version reads one word at a time, and only those that are live.
@@ -29,13 +30,26 @@ fn plain_target(word: u64, layout: Layout, base: u64) -> Int? {
   if layout.is_quarantined(offset / 16) { offset } else { none }
 }
 
-fn expect_plain_answers(memory: [u8], words: [u64], layout: Layout, base: u64) -> Int {
+fn expect_plain_answers(
+  memory: [u8],
+  words: [u64],
+  layout: Layout,
+  base: u64,
+  plan: Plan = Plan {},
+) -> Int {
   var in_blocks = List<(Int, Int)>(), in_roots = List<(Int, Int)>()
-  live_blocks(memory, layout, base, (offset, target) => in_blocks.push((offset, target)))
-  roots(words, layout, base, (index, target) => in_roots.push((index, target)))
-  expect in_blocks == plain_live_blocks(memory, layout, base)
-  expect in_roots == plain_roots(words, layout, base)
+  live_blocks(memory, layout, base, (offset, target) => in_blocks.push((offset, target)), plan)
+  roots(words, layout, base, (index, target) => in_roots.push((index, target)), plan)
+
+  first = (layout.quarantined_span()?.from else 0).round_down(64)
+  size = plan.window_granules
+  expect in_blocks == by_window(plain_live_blocks(memory, layout, base), first, size)
+  expect in_roots == by_window(plain_roots(words, layout, base), first, size)
   in_blocks.size + in_roots.size
+}
+
+fn by_window(found: [(Int, Int)], first: Int, size: Int) -> List<(Int, Int)> {
+  found.sorted_by(((_, target)) => (target / 16 - first) / size)
 }
 
 fn place(edit layout: Layout, size: Size) -> Span {
@@ -80,4 +94,35 @@ test "the vector scan finds what the plain one does" (seed: u32, root_count: u8,
 
   words = List.filled_by(root_count, _ => near_miss(edit rng, base))
   _ = expect_plain_answers(memory, words, layout, base)
+
+  plan = Plan { part_words: 64 * rng.between(1, 3), window_granules: 64 * rng.between(1, 8) }
+  _ = expect_plain_answers(memory, words, layout, base, plan)
+}
+
+test "more addresses than the queue holds, of live, quarantined and free granules" {
+  var rng = random.new(1), layout = Layout.new(4096), memory = List.filled(1 << 16, u8(0))
+  blocks = List.filled_by(300, i => place(edit layout, 1 + i % 4))
+  holder = place(edit layout, 3000)
+  for i in 0..300 by 3 { _ = layout.quarantine(blocks[i].from) }
+  _ = layout.release_unmarked(Bitmap.new(layout.top))
+  for i in 1..300 by 3 { _ = layout.quarantine(blocks[i].from) }
+
+  percent = each(60, 100)
+  for offset in holder.from * 16..holder.to * 16 by 8 {
+    if rng.below(100) < percent {
+      memory.store_le64(offset, u64(16 + rng.below(holder.from * 16)))
+    }
+  }
+
+  expect expect_plain_answers(memory, memory.load_le64s(word => word), layout, 16) > 2000
+}
+
+test "references are found on both sides of a full-sized part's end" {
+  count = Plan {}.part_words + each(0, 2)
+  var layout = Layout.new(count), memory = List.filled(8 * count + 1024, u8(0))
+  holder = place(edit layout, count / 2)
+  _ = layout.quarantine(place(edit layout, 1).from)
+  for at in count - 3..count { memory.store_le64(8 * at, u64(16 + 16 * holder.to)) }
+
+  expect expect_plain_answers(memory, memory[..8 * count].load_le64s(word => word), layout, 16) == 6
 }
