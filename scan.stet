@@ -4,6 +4,7 @@
 // into the right part of the heap are first packed together, and only those are looked up.
 
 import masks { Lane64 }
+import parallel
 import cpu/filters
 import cpu/simd
 import ./layout { Layout, Span, granule_bytes }
@@ -20,6 +21,9 @@ const prefetch_distance = 4096
 // quarantine that's spread over more than 64 GiB takes several windows.
 pub data Plan {
   part_words: Int where 0 < it <= 1 << 16 and it % chunk_words == 0 = 1 << 16,
+  // The heap's parts are shared among the cores a round at a time, which limits how many references
+  // are waiting to be passed on.
+  round_parts: Size where it > 0 = 128,
   window_granules: Int where 0 < it <= 1 << 32 and it % 64 == 0 = 1 << 32,
 }
 
@@ -47,11 +51,20 @@ pub fn live_blocks(
 
   end = (layout.top * granule_bytes).round_up(chunk_bytes)
   part_bytes = 8 * plan.part_words
+  round_bytes = plan.round_parts * part_bytes
   each_window(layout, plan, window => {
-    for from in 0..end by part_bytes {
-      for k in scan_part(memory[from..min(from + part_bytes, end)], from, layout, base, window) {
-        offset = from + 8 * Int(k)
-        found(offset, Int(memory.load_le64(offset) - base))
+    for start in 0..end by round_bytes {
+      round = memory[start..min(start + round_bytes, end)]
+      hits = parallel.filled_by(round.size.ceil_div(part_bytes), number => {
+        part = round.chunk_up_to(number, part_bytes)
+        scan_part(part, start + number * part_bytes, layout, base, window)
+      })
+
+      for number, positions in hits {
+        for position in positions {
+          offset = start + number * part_bytes + 8 * Int(position)
+          found(offset, Int(memory.load_le64(offset) - base))
+        }
       }
     }
   })
@@ -66,7 +79,7 @@ inline fn each_window(layout: Layout, plan: Plan, visit: fn(Span)) {
 }
 
 // Returns the positions of the words that point at the window's quarantined granules.
-simd fn scan_roots(words: [u64], layout: Layout, base: u64, window: Span) -> List<u32> {
+simd fn scan_roots(words: [u64], layout: Layout, base: u64, window: Span) -> List<u16> {
   simd.enable_gathers()
   simd.enable_short_gathers()
 
@@ -88,7 +101,7 @@ simd fn scan_roots(words: [u64], layout: Layout, base: u64, window: Span) -> Lis
 }
 
 // Does the same for the part of memory that begins at the offset `start`.
-simd fn scan_part(part: [u8], start: Size, layout: Layout, base: u64, window: Span) -> List<u32> {
+simd fn scan_part(part: [u8], start: Size, layout: Layout, base: u64, window: Span) -> List<u16> {
   simd.enable_gathers()
   simd.enable_short_gathers()
 
@@ -123,7 +136,7 @@ type Pass {
   granules: [u32; queue_size] = [0; queue_size],
   front: Size = 0,
   back: Size = 0,
-  hits: List<u32> = [],
+  hits: List<u16> = [],
 }
 
 inline fn Pass.new(base: u64, window: Span) -> Pass {
@@ -183,7 +196,7 @@ inline fn Pass.look_up(edit self, layout: Layout, count: Int) {
   suspects &= (u64(1) << count) - 1
   while suspects != 0 {
     at = @front + masks.first_set_bit(suspects)
-    if layout.is_quarantined(@first_granule + @granules[at]) { @hits.push(@positions[at]) }
+    if layout.is_quarantined(@first_granule + @granules[at]) { @hits.push(u16(@positions[at])) }
     suspects = masks.clear_first_set_bit(suspects)
   }
 

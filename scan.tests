@@ -95,7 +95,12 @@ test "the vector scan finds what the plain one does" (seed: u32, root_count: u8,
   words = List.filled_by(root_count, _ => near_miss(edit rng, base))
   _ = expect_plain_answers(memory, words, layout, base)
 
-  plan = Plan { part_words: 64 * rng.between(1, 3), window_granules: 64 * rng.between(1, 8) }
+  plan = Plan {
+    part_words: 64 * rng.between(1, 3),
+    round_parts: rng.between(1, 5),
+    window_granules: 64 * rng.between(1, 8),
+  }
+
   _ = expect_plain_answers(memory, words, layout, base, plan)
 }
 
