@@ -33,17 +33,32 @@ pub fn Bitmap.set(edit self, at: Size) { @words[at >> 6] |= u64(1) << (at & 63) 
 
 pub fn Bitmap.clear(edit self, at: Size) { @words[at >> 6] &= ~(u64(1) << (at & 63)) }
 
-pub fn Bitmap.set_range(edit self, from: Size, to: Size) {
-  if from >= to { return }
+// Clears the bits in from..to that aren't set in `kept`, and says whether that changed any.
+pub fn Bitmap.clear_range_except(edit self, from: Size, to: Size, kept: Bitmap) -> Bool {
+  if from >= to { return false }
 
-  last = (to - 1) >> 6
-  var mask = bits_from(from)
-  for index in from >> 6..last {
-    @words[index] |= mask
-    mask = u64.max_value()
+  (first, last) = (from >> 6, (to - 1) >> 6)
+  (before, after) = (@words[first] & ~bits_from(from), @words[last] & ~bits_through(to - 1))
+
+  // The bits outside the range are set aside, so that the loop can work on whole words.
+  @words[first] ^= before
+  @words[last] ^= after
+  has_changed = keep_only(edit @words[first..=last], kept.words[first..=last])
+  @words[first] |= before
+  @words[last] |= after
+  has_changed
+}
+
+simd fn keep_only(edit words: [u64], kept: [u64]) -> Bool {
+  require kept.size == words.size
+
+  var cleared: u64 = 0
+  for i in 0..words.size {
+    cleared |= words[i] & ~kept[i]
+    words[i] &= kept[i]
   }
 
-  @words[last] |= mask & bits_through(to - 1)
+  cleared != 0
 }
 
 // Returns the first set bit in from..to. The words come from a function, so that a caller can

@@ -1,4 +1,8 @@
-type Step = set(u8) | clear(u8) | set_range(u8, u8)
+type Step = set(u8) | clear(u8) | set_range(u8, u8) | clear_range(u8, u8, u64)
+
+fn Bitmap.set_range(edit self, from: Size, to: Size) {
+  for at in from..to { @set(at) }
+}
 
 test "a bitmap agrees with a list of Bools" (steps: List<Step>, from: u8, to: u8) {
   var bits = Bitmap.new(256), model = List.filled(256, false)
@@ -15,6 +19,12 @@ test "a bitmap agrees with a list of Bools" (steps: List<Step>, from: u8, to: u8
       :set_range(low, high) => {
         bits.set_range(low, high)
         for at in low..high { model[at] = true }
+      }
+      :clear_range(low, high, word) => {
+        kept = Bitmap { words: List.filled(4, word) }
+        before = model
+        for at in low..high { model[at] &= kept.has(at) }
+        expect bits.clear_range_except(low, high, kept) == (model != before)
       }
     }
   }
@@ -36,4 +46,7 @@ test "a range can start and end on either side of a word's edge" {
   expect first_set(0, from, i => bits.words[i]) is none
   expect last_set(256, i => bits.words[i]) == to - 1
   expect last_set(from, i => bits.words[i]) is none
+
+  expect bits.clear_range_except(from + 1, to, Bitmap.new(256)) == (from + 1 < to)
+  expect bits.words.sum(word => word.count_ones()) == 1 and bits.has(from)
 }

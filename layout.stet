@@ -6,6 +6,7 @@
 import hint
 import ./bitmap { Bitmap }
 import ./holes { Holes }
+import ./marks { Marks }
 
 pub const granule_bytes = 16
 
@@ -132,29 +133,25 @@ fn Layout.add_single(edit self, at: Size) {
 
 // Frees each quarantined block that has no marked granule, and returns how many granules are left
 // in quarantine. Only quarantined granules may be marked.
-pub fn Layout.release_unmarked(edit self, take marks: Bitmap) -> Size {
-  var at: Size = 0, held: Size = 0
-  while bitmap.first_set(at, @top, i => marks.words[i]) is some(marked) {
+pub fn Layout.release_unmarked(edit self, marks: Marks) -> Size {
+  var at: Size = 0, held: Size = 0, has_released = false
+  while marks.first_from(at) is some(marked) {
     block = @block_around(marked)
-    marks.set_range(block.from, block.to)
+    has_released |= @release_between(at, block.from)
     held += block.size()
     at = block.to
   }
 
-  var dropped: u64 = 0
-  for i in 0..@top.ceil_div(64) {
-    dropped |= @joined.words[i] & ~(@live.words[i] | marks.words[i])
-    @joined.words[i] &= @live.words[i] | marks.words[i]
-  }
-
-  @singles.words.truncate(@top.ceil_div(64))
-  for i, edit word in @singles.words {
-    dropped |= word & ~marks.words[i]
-    word &= marks.words[i]
-  }
-
-  if dropped != 0 { @forget_holes() }
+  has_released |= @release_between(at, @top)
+  if has_released { @forget_holes() }
   held
+}
+
+// Frees the quarantined blocks in from..to, and says whether there were any.
+fn Layout.release_between(edit self, from: Size, to: Size) -> Bool {
+  had_longer = @joined.clear_range_except(from, to, @live)
+  had_single = @singles.clear_range_except(from, min(to, 64 * @singles.words.size), @live)
+  had_longer or had_single
 }
 
 // Starts the search for free stretches again, which is how neighboring ones come to be joined.

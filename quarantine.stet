@@ -6,8 +6,8 @@ pub module
 part report
 
 import hint
-import ./bitmap { Bitmap }
 import ./layout { Granule, Layout, Span, granule_bytes }
+import ./marks { Marks }
 import ./scan
 
 // An address is a plain word, so it can be stored in a block like any other number.
@@ -161,7 +161,7 @@ pub fn Heap.sweep(edit self, roots: [u64]) -> ignorable Sweep {
   if @quarantined_bytes == 0 { return Sweep { released_bytes: 0, held_bytes: 0 } }
 
   base = @options.base
-  var marks = Bitmap.new(@layout.top)
+  var marks = Marks.new(@layout.top)
   scan.live_blocks(@memory, @layout, base, (_, target) => marks.set(target / granule_bytes))
   scan.roots(roots, @layout, base, (_, target) => marks.set(target / granule_bytes))
   released_bytes = @quarantined_bytes - @layout.release_unmarked(marks) * granule_bytes

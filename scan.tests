@@ -1,5 +1,5 @@
 import random
-import ./bitmap { Bitmap }
+import ./marks { Marks }
 import ./layout { Span }
 
 // The plain version reads one word at a time, and only those that are live.
@@ -109,7 +109,7 @@ test "more addresses than the queue holds, of live, quarantined and free granule
   blocks = List.filled_by(300, i => place(edit layout, 1 + i % 4))
   holder = place(edit layout, 3000)
   for i in 0..300 by 3 { _ = layout.quarantine(blocks[i].from) }
-  _ = layout.release_unmarked(Bitmap.new(layout.top))
+  _ = layout.release_unmarked(Marks.new(layout.top))
   for i in 1..300 by 3 { _ = layout.quarantine(blocks[i].from) }
 
   percent = each(60, 100)
