@@ -40,7 +40,6 @@ pub type Holes {
 pub fn Holes.new() -> Holes { Holes { large_occupied: Bitmap.new(large_bins) } }
 
 pub fn Holes.add(edit self, from: Size, size: Size) {
-  hint.no_inline()
   if size >= small_bins {
     @add_large(Hole { from, size })
   } else if size > 0 {

@@ -81,20 +81,39 @@ inline fn Layout.make_live(edit self, from: Size, size: Size) {
 }
 
 // Carries on the search for free stretches until one fits, and keeps the rest for later requests.
-fn Layout.search(edit self, size: Size) -> Size? {
-  while bitmap.first_set(@searched_to, @top, i => ~@used_word(i)) is some(from) {
-    to = bitmap.first_set(from, @top, i => @used_word(i)) else panic("a block ends at the top")
-    @searched_to = to
-    if to - from >= size {
-      @holes.add(from + size, to - from - size)
-      return from
+inline fn Layout.search(edit self, size: Size) -> Size? {
+  if @searched_to >= @top { return none }
+
+  // A bit of `edges` is set where a free stretch starts or ends, and the two take turns.
+  var index = @searched_to >> 6, free = ~@used_word(index) & bitmap.bits_from(@searched_to)
+  var edges = free ^ (free <<% 1), start: Size? = none
+  loop {
+    while edges == 0 {
+      index += 1
+      if index * 64 >= @top {
+        @searched_to = @top
+        return none
+      }
+
+      carry = free >> 63
+      free = ~@used_word(index)
+      edges = free ^ ((free <<% 1) | carry)
     }
 
-    @holes.add(from, to - from)
-  }
+    edge = index * 64 + edges.trailing_zeros()
+    edges &= edges - 1
+    if start.take() is some(from) {
+      if edge - from >= size {
+        @searched_to = edge
+        @holes.add(from + size, edge - from - size)
+        return from
+      }
 
-  @searched_to = @top
-  none
+      @holes.add(from, edge - from)
+    } else {
+      start = edge
+    }
+  }
 }
 
 fn Layout.raise_top(edit self, size: Size) -> Size? {

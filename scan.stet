@@ -96,8 +96,7 @@ simd fn scan_roots(words: [u64], layout: Layout, base: u64, window: Span) -> Lis
     pass.read_chunk(layout, u16(whole), k => rest[k])
   }
 
-  pass.flush(layout)
-  take pass.hits
+  pass.finish(layout)
 }
 
 // Does the same for the part of memory that begins at the offset `start`.
@@ -117,8 +116,7 @@ simd fn scan_part(part: [u8], start: Size, layout: Layout, base: u64, window: Sp
     pass.read_chunk(layout, u16(number * chunk_words), k => chunk.load_le64(8 * k))
   }
 
-  pass.flush(layout)
-  take pass.hits
+  pass.finish(layout)
 }
 
 const queue_size = 2048
@@ -136,7 +134,8 @@ type Pass {
   granules: [u32; queue_size] = [0; queue_size],
   front: Size = 0,
   back: Size = 0,
-  hits: List<u16> = [],
+  // Those that turned out not to point at a live granule.
+  suspects: List<(u32, u32)> = [],
 }
 
 inline fn Pass.new(base: u64, window: Span) -> Pass {
@@ -178,8 +177,20 @@ inline fn Pass.flush(edit self, layout: Layout) {
   (@front, @back) = (0, 0)
 }
 
-// Takes `count` words off the queue. Nearly all will point at live blocks, so that's tested first,
-// with no branch, which lets the lookups' cache misses overlap.
+// Returns the positions of the words that point at quarantined granules, and not at free ones.
+inline fn Pass.finish(edit self, layout: Layout) -> List<u16> {
+  @flush(layout)
+
+  var hits = List<u16>()
+  for (position, granule) in @suspects {
+    if layout.is_quarantined(@first_granule + granule) { hits.push(u16(position)) }
+  }
+
+  hits
+}
+
+// Takes `count` words off the queue. Nearly all will point at live blocks, so one branch serves
+// them all.
 inline fn Pass.look_up(edit self, layout: Layout, count: Int) {
   require 0 < count <= 16
 
@@ -192,12 +203,12 @@ inline fn Pass.look_up(edit self, layout: Layout, count: Int) {
   for k in 0..16 { indexes[k] = min(granules[k] >> 6, last) }
   for k in 0..16 { words[k] = live[Int(indexes[k])] }
 
-  var suspects = u64(masks.bitmask_x16(k => (words[k] >> Int(granules[k] & 63)) & 1 == 0))
-  suspects &= (u64(1) << count) - 1
-  while suspects != 0 {
-    at = @front + masks.first_set_bit(suspects)
-    if layout.is_quarantined(@first_granule + @granules[at]) { @hits.push(u16(@positions[at])) }
-    suspects = masks.clear_first_set_bit(suspects)
+  var dead = u64(masks.bitmask_x16(k => (words[k] >> Int(granules[k] & 63)) & 1 == 0))
+  dead &= (u64(1) << count) - 1
+  while dead != 0 {
+    at = @front + masks.first_set_bit(dead)
+    @suspects.push((@positions[at], @granules[at]))
+    dead = masks.clear_first_set_bit(dead)
   }
 
   @front += count
