@@ -197,12 +197,17 @@ pub fn Layout.quarantined_span(self) -> Span? {
   Span { from, to: last + 1 }
 }
 
-pub fn Layout.is_quarantined(self, at: Granule) -> Bool {
-  hint.no_inline()
+pub inline fn Layout.is_quarantined(self, at: Granule) -> Bool {
   at < @top and (@quarantined_word(at >> 6) >> (at & 63)) & 1 != 0
 }
 
-pub inline fn Layout.is_in_block(self, at: Granule) -> Bool { @live.has(at) or @is_quarantined(at) }
+pub inline fn Layout.is_in_block(self, at: Granule) -> Bool { @live.has(at) or @is_stale(at) }
+
+// This keeps the rare case out of the code for every read.
+fn Layout.is_stale(self, at: Granule) -> Bool {
+  hint.no_inline()
+  @is_quarantined(at)
+}
 
 // Says whether the granules after `first`, up to and including `last`, are in its block.
 pub inline fn Layout.is_one_block(self, first: Size, last: Size) -> Bool {

@@ -119,7 +119,7 @@ simd fn scan_part(part: [u8], start: Size, layout: Layout, base: u64, window: Sp
   pass.finish(layout)
 }
 
-const queue_size = 2048
+const queue_size = 384
 
 // A word's bit in the live bitmap is prefetched when this many others are ahead of it in the queue.
 const lookup_distance = 48
@@ -169,17 +169,16 @@ inline fn Pass.read_chunk(edit self, layout: Layout, position: u16, word_at: fn(
     @look_up(layout, 16)
   }
 
-  if @back + chunk_words > queue_size { @flush(layout) }
-}
-
-inline fn Pass.flush(edit self, layout: Layout) {
-  while @front < @back { @look_up(layout, min(@back - @front, 16)) }
-  (@front, @back) = (0, 0)
+  if @back + chunk_words > queue_size {
+    @positions.copy_items(@front, 0, @back - @front)
+    @granules.copy_items(@front, 0, @back - @front)
+    (@front, @back) = (0, @back - @front)
+  }
 }
 
 // Returns the positions of the words that point at quarantined granules, and not at free ones.
 inline fn Pass.finish(edit self, layout: Layout) -> List<u16> {
-  @flush(layout)
+  while @front < @back { @look_up(layout, min(@back - @front, 16)) }
 
   var hits = List<u16>()
   for (position, granule) in @suspects {
