@@ -1,6 +1,6 @@
 // Checks the heap's rules at sizes that the model is too slow for.
 
-import quarantine { Address, Heap, OutOfMemory }
+import quarantine { Address, Heap, OutOfMemory, Reference }
 import random
 
 fn check(holds: Bool, rule: Str) {
@@ -66,6 +66,42 @@ fn huge_blocks() {
   check(not is_refused(edit heap, 2 * half, []), "released neighbors are joined")
 }
 
+// The cores share a scan of several rounds, and have to find what a plain walk does.
+fn scattered_links() {
+  var heap = Heap.new(160 << 20), rng = random.new(2), blocks = List<(Address, Size)>()
+  while heap.live_bytes < 140 << 20 {
+    size = 16 * rng.between(1, 40)
+    blocks.push((heap.allocate(size, []), size))
+  }
+
+  for (address, size) in blocks {
+    for _ in 0..3 {
+      heap.store(address + u64(8 * rng.below(size / 8)), blocks[0].0 + u64(rng.below(150 << 20)))
+    }
+  }
+
+  for (address, _) in blocks {
+    if rng.below(5) == 0 { heap.free(address) }
+  }
+
+  var plain = List<Reference>()
+  for (address, size) in blocks {
+    for offset in 0..size by 8 {
+      target = heap.load(address + u64(offset))
+      if heap.block_at(target)?.state == :quarantined {
+        plain.push(Reference { holder: :block(address, offset), target })
+      }
+    }
+  }
+
+  plain.sort_by(reference => reference.target)
+  held = heap.report([]).held
+  check(plain.size > 100_000, "many links are stale")
+  check(held.flat_map(block => block.references) == plain, "the report has just those, in order")
+  check(heap.sweep([]).held_bytes == held.sum(block => block.size), "the rest is released")
+  check(heap.report([]).held == held, "the blocks that they point at stay in quarantine")
+}
+
 fn is_refused(edit heap: Heap, size: Size, roots: [Address]) -> Bool {
   _ = heap.allocate(size, roots) catch OutOfMemory(_) { return true }
   false
@@ -74,4 +110,5 @@ fn is_refused(edit heap: Heap, size: Size, roots: [Address]) -> Bool {
 fn main() {
   churn()
   huge_blocks()
+  scattered_links()
 }
