@@ -128,10 +128,12 @@ fn Layout.raise_top(edit self, size: Size) -> Size? {
 // Moves the live block that starts at `from` into quarantine, and returns its size.
 pub inline fn Layout.quarantine(edit self, from: Size) -> Size {
   first = u64(1) << (from & 63)
-  var index = from >> 6, granules = run_from(first, @joined.words[index] | first), size: Size = 0
+  var index = from >> 6, granules = run_from(first, @joined.words[index] | first), size: Size = 1
   loop {
+    invariant size > 0
+
     @live.words[index] &= ~granules
-    size += granules.count_ones()
+    size += (granules & @joined.words[index]).count_ones()
     if granules >> 63 == 0 { break }
     index += 1
     granules = run_from(1, @joined.words[index])

@@ -89,9 +89,9 @@ pub fn Heap.capacity(self) -> Size { @layout.capacity * granule_bytes }
 // Returns the address of a new block of at least `size` bytes, all zero. It may sweep, so `roots`
 // has to have every address that the program keeps outside this heap.
 pub fn Heap.allocate(edit self, size: Size, roots: [u64]) -> Address fails OutOfMemory {
-  tested claim if fails { Heap.sweep(_, roots) returned _ }
-  tested claim @memory.starts_with(old @memory)
-  tested claim if succeeds { @live_bytes >= old @live_bytes + max(size, 1) }
+  claim if fails { Heap.sweep(_, roots) returned _ }
+  claim @memory.starts_with(old @memory)
+  claim if succeeds { @live_bytes >= old @live_bytes + max(size, 1) }
 
   granules = max(size.ceil_div(granule_bytes), 1)
   may_be_due = @freed_since_sweep >= @not_due_below
@@ -126,11 +126,11 @@ fn Heap.is_sweep_due(self, roots: [u64]) -> Bool {
 pub fn Heap.free(edit self, address: Address) fails BadAddress {
   spec start = address - (old @options).base
 
-  tested claim if fails { identical(self, old self) }
-  tested claim if succeeds { @live_bytes < old @live_bytes }
-  tested claim @live_bytes + @quarantined_bytes == old @live_bytes + old @quarantined_bytes
-  tested claim @memory.size == old @memory.size
-  tested claim if succeeds {
+  claim if fails { identical(self, old self) }
+  claim if succeeds { @live_bytes < old @live_bytes }
+  claim @live_bytes + @quarantined_bytes == old @live_bytes + old @quarantined_bytes
+  claim @memory.size == old @memory.size
+  claim if succeeds {
     every i, byte in @memory {
       byte == if start <= i < start + old @live_bytes - @live_bytes { 0 } else { (old @memory)[i] }
     }
@@ -152,8 +152,8 @@ pub fn Heap.free(edit self, address: Address) fails BadAddress {
 // Releases each quarantined block that no root and no aligned word in a live block points inside.
 pub fn Heap.sweep(edit self, roots: [u64]) -> ignorable Sweep {
   // Live blocks stay live, and keep their contents.
-  tested claim identical(@layout.live, old @layout.live) and @memory == old @memory
-  tested claim @sweeps == old @sweeps + 1
+  claim identical(@layout.live, old @layout.live) and @memory == old @memory
+  claim @sweeps == old @sweeps + 1
 
   @sweeps += 1
   @freed_since_sweep = 0
@@ -177,7 +177,7 @@ pub fn Heap.load(self, address: Address) -> u64 fails BadAddress {
 
 // Writes an aligned word in a live block. An address that's stored this way is a reference.
 pub fn Heap.store(edit self, address: Address, word: u64) fails BadAddress {
-  tested claim if fails { identical(self, old self) }
+  claim if fails { identical(self, old self) }
 
   check_aligned(address)
   offset = @live_offset(address)
@@ -195,7 +195,7 @@ pub fn Heap.read_bytes(self, address: Address, size: Size) -> [u8] fails BadAddr
 // Writes bytes that all go in one live block. Words are little-endian, and a sweep only sees those
 // that end up at a multiple of 8.
 pub fn Heap.write_bytes(edit self, address: Address, bytes: [u8]) fails BadAddress {
-  tested claim if fails { identical(self, old self) }
+  claim if fails { identical(self, old self) }
 
   if bytes.is_empty() { return }
   offset = @live_offset(address)
