@@ -1,6 +1,5 @@
 // Stretches of free granules, sorted into bins by size, so that one that fits is found at once.
 
-import hint
 import ./bitmap { Bitmap }
 
 // Each size below 64 has a bin to itself, and each doubling after that is split among four.
@@ -75,7 +74,6 @@ pub inline fn Holes.cut_small(edit self, size: Size) -> Size? {
 }
 
 fn Holes.cut_large(edit self, size: Size) -> Size? {
-  hint.no_inline()
   own = large_bin_for(max(size, small_bins))
   if own >= @large.size { return none }
 

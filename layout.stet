@@ -3,7 +3,6 @@
 //
 // Positions and sizes here count granules, and each bitmap has a bit for each granule.
 
-import hint
 import ./bitmap { Bitmap }
 import ./holes { Holes }
 import ./marks { Marks }
@@ -147,7 +146,6 @@ pub inline fn Layout.quarantine(edit self, from: Size) -> Size {
 fn run_from(bit: u64, word: u64) -> u64 { word & ~(word +% bit) }
 
 fn Layout.add_single(edit self, at: Size) {
-  hint.no_inline()
   @singles.grow_to(at + 1)
   @singles.set(at)
 }
@@ -199,17 +197,12 @@ pub fn Layout.quarantined_span(self) -> Span? {
   Span { from, to: last + 1 }
 }
 
-pub inline fn Layout.is_quarantined(self, at: Granule) -> Bool {
+pub fn Layout.is_quarantined(self, at: Granule) -> Bool {
   at < @top and (@quarantined_word(at >> 6) >> (at & 63)) & 1 != 0
 }
 
-pub inline fn Layout.is_in_block(self, at: Granule) -> Bool { @live.has(at) or @is_stale(at) }
-
-// This keeps the rare case out of the code for every read.
-fn Layout.is_stale(self, at: Granule) -> Bool {
-  hint.no_inline()
-  @is_quarantined(at)
-}
+// Nearly every read is of a live block, which takes just one lookup.
+pub inline fn Layout.is_in_block(self, at: Granule) -> Bool { @live.has(at) or @is_quarantined(at) }
 
 // Says whether the granules after `first`, up to and including `last`, are in its block.
 pub inline fn Layout.is_one_block(self, first: Size, last: Size) -> Bool {
@@ -223,7 +216,6 @@ pub inline fn Layout.is_one_block(self, first: Size, last: Size) -> Bool {
 }
 
 fn Layout.is_one_long_block(self, first: Size, last: Size) -> Bool {
-  hint.no_inline()
   bitmap.first_set(first + 1, last + 1, i => ~@joined.words[i]) is none
 }
 

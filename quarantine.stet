@@ -5,7 +5,6 @@ pub module
 
 part report
 
-import hint
 import ./layout { Granule, Layout, Span, granule_bytes }
 import ./marks { Marks }
 import ./scan
@@ -103,7 +102,6 @@ pub fn Heap.allocate(edit self, size: Size, roots: [u64]) -> Address fails OutOf
 
 // Places a block wherever it fits, after a sweep if one is due or needed.
 fn Heap.find_room(edit self, granules: Size, roots: [u64]) -> Size? {
-  hint.no_inline()
   placed = if @is_sweep_due(roots) { none } else { @layout.place(granules) }
   from = placed else {
     @sweep(roots)
