@@ -4,7 +4,8 @@
 - **What should old code get when it uses a stale reference?** The spec only says that freed blocks are cleared. Here a read of a quarantined block returns zeros, and a write or a second free is refused. A write could otherwise hide a reference where no sweep looks.
 - **How much is "enough to justify a sweep"?** Here it's a fifth of what a sweep may have to read, and at least 64 KiB. Both are options.
 - **Does a pointer just past a block's end hold it?** The spec says "inside it", so it doesn't. It holds the next block, if that one is quarantined.
-- **How large a heap has to sweep at close to reading speed?** The spec gives no size. Text, numbers and pointers to nearby blocks do at every size tried. Pointers scattered over gigabytes don't, and README.md has the figures.
+- **How large a heap has to sweep at close to reading speed?** The spec gives no size. On four cores, ordinary contents do at every size tried. Scattered pointers on one core don't, nor do gigabytes of nothing else, nor words that mostly point at freed blocks. README.md has the figures.
+- **May a scan "in order" use several cores?** Here it does. Each core reads a part of the heap from start to end, and what they find is taken in order of address, and then the roots. So every answer is the same on any number of cores.
 
 ## Rules that must always hold
 1. A block that I freed is never handed out again while an aligned word in a live block or in my roots points inside it.

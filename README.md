@@ -35,7 +35,7 @@ demo/main.stet is a longer example. Build it with `stet build demo/main.stet -o 
 
 | Call | What it does |
 |-|-|
-| `Heap.new(capacity, options)` | Makes a heap of a fixed size. Its bitmaps take another 3% at once, and its list of free stretches grows with their number. |
+| `Heap.new(capacity, options)` | Makes a heap of a fixed size. Its bitmaps take another 1.6% of the part that has been used, or up to 2.4% once blocks of 16 bytes are freed. Its list of free stretches grows with their number, and a sweep's marks with the blocks that it holds. |
 | `allocate(size, roots)` | Returns the address of a zeroed block, aligned to 16 bytes and rounded up to a multiple of them. It sweeps if one is due or nothing fits, and fails with `OutOfMemory` if nothing fits after that. |
 | `free(address)` | Clears a block, and puts it in quarantine. |
 | `load(address)`, `store(address, word)` | Read and write an aligned 64-bit word. |
@@ -52,19 +52,30 @@ demo/main.stet is a longer example. Build it with `stet build demo/main.stet -o 
 
 ## Speed
 
-This is a sweep's time over that of a plain loop that adds up as many bytes, at about 10 GB/s, on one core of a Xeon with AVX-512. A random fifth of the heap is in quarantine, and "nearby" is within about a megabyte. Runs vary by a fifth or more.
+Sweeps and reports share their scan among the idle cores, and `STET_CORES` limits how many. Inside a server's request they use only one. These times are from a shared four-core Xeon with AVX-512, where runs vary by a fifth or more. A plain read is a loop on one core that adds up as many bytes, at about 14 GB/s.
 
-| Words in live blocks | 64 MiB | 256 MiB | 1 GiB | 5,000 MiB | 256 MiB, AVX2 only |
-|-|-|-|-|-|-|
-| No pointers | 1.1 | 1.2 | 1.2 | 1.1 | 1.5 |
-| A quarter are pointers, nearby | 1.4 | 1.4 | 1.4 | 1.4 | 1.7 |
-| All are pointers, nearby | 1.5 | 1.5 | 1.7 | 1.6 | 2.0 |
-| A quarter are pointers, to anywhere | 1.4 | 2.0 | 2.7 | 6.5 | 3.4 |
-| All are pointers, to anywhere | 1.6 | 2.3 | 3.5 | 12 | 3.6 |
+bench/catalog.stet keeps four million linked records in a heap of 1 GiB, and replaces ten million. It takes about 19 s, and peaks at 1,000 MiB, of which the blocks span 961.
 
-Each pointer is looked up in a bitmap of 1/128 the heap's size. So a sweep falls behind plain reading when that outgrows the cache, and both the pointers and the freed blocks are scattered all over the heap.
+| Part of the run | Time |
+|-|-|
+| Filling the heap | 3.3 s |
+| Replacing records, which mostly waits for cache misses as it follows links | 15 s |
+| Each of nine sweeps | 47 ms, or 0.7 of a plain read. On one core it's 2 to 2.6 times a plain read. |
+| Each of ten reports | 45 ms |
 
-Allocating a small block takes about 25 ns, and freeing one that isn't in the cache about 40 ns. To time your own machine, run `stet build bench/main.stet -o tmp/bench && tmp/bench 256`.
+bench/main.stet gives a sweep's time over a plain read's for other contents. A random fifth of the heap is in quarantine, and "nearby" is within about a megabyte.
+
+| Words in live blocks | 64 MiB | 256 MiB | 1 GiB | 5,000 MiB | 1 GiB, AVX2 only | 1 GiB, one core |
+|-|-|-|-|-|-|-|
+| No pointers | 0.5 | 0.4 | 0.4 | 0.4 | 0.6 | 1.3 |
+| A quarter are pointers, nearby | 0.5 | 0.4 | 0.4 | 0.4 | 0.6 | 1.4 |
+| All are pointers, nearby | 0.7 | 0.6 | 0.6 | 0.6 | 0.9 | 1.7 |
+| A quarter are pointers, to anywhere | 0.5 | 0.5 | 0.5 | 0.7 | 0.9 | 2.0 |
+| All are pointers, to anywhere | 0.7 | 0.8 | 1.5 | 2.2 | 1.5 | 4.5 |
+
+Each pointer is looked up in a bitmap of 1/128 the heap's size, so a sweep slows down when that outgrows the cache and the pointers are scattered. It also expects few of them to be stale: a word that points into quarantine adds about 9 ns, or 14 ns on one core. A quarantine that's spread over more than 64 GiB takes a scan for each 64 GiB.
+
+Allocating or freeing a small block takes about 30 ns, and a tiny heap's sweep about 200 ns. To time your own machine, run `stet build bench/catalog.stet -o tmp/catalog && tmp/catalog`, or `stet build bench/main.stet -o tmp/bench && tmp/bench 256`.
 
 ## What's proved, and what's tested
 
@@ -78,6 +89,6 @@ Only tested:
 - A quarantined block isn't reused while a root or an aligned live word points inside it, and a sweep releases all the others.
 - A new block is all zeros and overlaps no other, so a block that was never freed is never handed out again.
 - A request is refused only if no free stretch is large enough.
-- When sweeps happen, and what the report says.
+- Where each block goes, when sweeps happen, and what the report says.
 
-Those are compared with a plain model after each step of random runs, and the vector scan is compared with one that reads a word at a time. test/large.stet tries a heap of 64 MiB with three million allocations. Most indexes and sums inside the heap are checked at run time, and speed is only measured by the benchmark.
+Those are compared with a plain model after each step of random runs, and the vector scan is compared with one that reads a word at a time. test/large.stet tries a heap of 64 MiB with three million allocations, and compares a scan on several cores with a plain walk. Most indexes and sums inside the heap are checked at run time, and speed is only measured by the benchmarks.
