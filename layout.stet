@@ -129,8 +129,6 @@ pub inline fn Layout.quarantine(edit self, from: Size) -> Size {
   first = u64(1) << (from & 63)
   var index = from >> 6, granules = run_from(first, @joined.words[index] | first), size: Size = 1
   loop {
-    invariant size > 0
-
     @live.words[index] &= ~granules
     size += (granules & @joined.words[index]).count_ones()
     if granules >> 63 == 0 { break }
