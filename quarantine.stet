@@ -34,6 +34,8 @@ pub type Heap {
   // It grows by whole chunks to cover the blocks. Every byte outside a live block is zero.
   memory: List<u8>,
   layout: Layout,
+  // Only tests change this, so that a small heap takes as many passes as a huge one.
+  plan: scan.Plan = scan.Plan {},
   // Blocks that the last sweep held don't count, or enough of them would make every request sweep.
   freed_since_sweep: Size = 0,
   // No sweep is due until that count reaches this, whatever the roots are.
@@ -160,8 +162,8 @@ pub fn Heap.sweep(edit self, roots: [u64]) -> ignorable Sweep {
 
   base = @options.base
   var marks = Marks.new(@layout.top)
-  scan.live_blocks(@memory, @layout, base, (_, target) => marks.set(target / granule_bytes))
-  scan.roots(roots, @layout, base, (_, target) => marks.set(target / granule_bytes))
+  scan.live_blocks(@memory, @layout, base, (_, target) => marks.set(target / granule_bytes), @plan)
+  scan.roots(roots, @layout, base, (_, target) => marks.set(target / granule_bytes), @plan)
   released_bytes = @quarantined_bytes - @layout.release_unmarked(marks) * granule_bytes
   @quarantined_bytes -= released_bytes
   Sweep { released_bytes, held_bytes: @quarantined_bytes }

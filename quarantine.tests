@@ -252,3 +252,21 @@ test "a block keeps its bounds wherever it lies in the bitmaps' words" {
   expect heap.block_at(address) == Block { address, size, state: :quarantined }
   expect heap.block_at(address - 1) is none and heap.block_at(last) is none
 }
+
+test "a later window's holder can come before an earlier window's" {
+  var heap = Heap.new(4096)
+  use_small_passes(edit heap)
+  (a, b, c) = (heap.allocate(16, []), heap.allocate(16, []), heap.allocate(16, []))
+  _ = heap.allocate(2048, [])
+  e = heap.allocate(16, [])
+  heap.store(a, e)
+  heap.store(b, c)
+  heap.free(c)
+  heap.free(e)
+  expect heap.report([]).held == [
+    HeldBlock { address: c, size: 16, references: [Reference { holder: :block(b, 0), target: c }] },
+    HeldBlock { address: e, size: 16, references: [Reference { holder: :block(a, 0), target: e }] },
+  ]
+
+  expect heap.sweep([]) == Sweep { released_bytes: 0, held_bytes: 32 }
+}

@@ -34,17 +34,19 @@ pub fn Heap.report(self, roots: [u64]) -> Report {
 fn Heap.references(self, roots: [u64]) -> List<Reference> {
   base = @options.base
 
-  // Finding a block's ends takes time in proportion to its size, so it's done once for each block.
+  // Finding a block's ends takes time in proportion to its size, so the last ones are kept. The
+  // scan starts again from the bottom of the heap for each window.
   var references = List<Reference>(), block = Span { from: 0, to: 0 }
   scan.live_blocks(@memory, @layout, base, (offset, target) => {
-    if offset / granule_bytes >= block.to { block = @layout.block_around(offset / granule_bytes) }
+    at = offset / granule_bytes
+    if not block.from <= at < block.to { block = @layout.block_around(at) }
     holder = Holder.block(@address_of(block.from), offset - block.from * granule_bytes)
     references.push(Reference { holder, target: base + u64(target) })
-  })
+  }, @plan)
 
   scan.roots(roots, @layout, base, (index, target) => {
     references.push(Reference { holder: :root(index), target: base + u64(target) })
-  })
+  }, @plan)
 
   references
 }

@@ -177,8 +177,15 @@ fn compare(heap: Heap, model: Model) {
   }
 }
 
-fn run(capacity: Size, options: Options, root_count: Size, steps: [Step]) -> Model {
+fn run(
+  capacity: Size,
+  options: Options,
+  root_count: Size,
+  steps: [Step],
+  has_small_passes: Bool = false,
+) -> Model {
   var heap = Heap.new(capacity, options)
+  if has_small_passes { quarantine.use_small_passes(edit heap) }
   var model = Model { capacity, options, roots: List.filled(root_count, 0) }
   for step in steps {
     take_step(edit heap, edit model, step)
@@ -189,7 +196,7 @@ fn run(capacity: Size, options: Options, root_count: Size, steps: [Step]) -> Mod
 }
 
 test "the heap agrees with the model" (granules: u8, options: Options, steps: List<Step>) {
-  _ = run(Int(granules) * 16, options, 3, steps)
+  _ = run(Int(granules) * 16, options, 3, steps, each(false, true))
 }
 
 fn random_step(edit rng: random.Rng) -> Step {
@@ -216,7 +223,7 @@ test "the heap agrees with the model over a long, busy run" (seed: u32, root_cou
   var rng = random.new(seed), steps = List<Step>()
   for _ in 0..400 { steps.push(random_step(edit rng)) }
   options = Options { min_batch_bytes: rng.below(1000), batch_percent: rng.below(60) }
-  model = run(16 * (128 + rng.below(400)), options, root_count, steps)
+  model = run(16 * (128 + rng.below(400)), options, root_count, steps, each(false, true))
   expect model.sweeps > 0
 }
 
