@@ -5,7 +5,8 @@ pub module
 
 part report
 
-import ./layout { Granule, Layout, Span, granule_bytes }
+import ./blocks { Granule, Span, granule_bytes }
+import ./layout { Layout }
 import ./marks { Marks }
 import ./scan
 
@@ -110,7 +111,7 @@ fn Heap.find_room(edit self, granules: Size, roots: [u64]) -> Size? {
     try @layout.place(granules)
   }
 
-  end = @layout.top * granule_bytes
+  end = @layout.blocks.top * granule_bytes
   @memory.grow_to(end.round_up(scan.chunk_bytes), 0)
   @not_due_below = max(@options.min_batch_bytes, end / 100 * @options.batch_percent)
   from
@@ -118,7 +119,7 @@ fn Heap.find_room(edit self, granules: Size, roots: [u64]) -> Size? {
 
 fn Heap.is_sweep_due(self, roots: [u64]) -> Bool {
   if @freed_since_sweep < max(@options.min_batch_bytes, 1) { return false }
-  bytes_to_read = @layout.top * granule_bytes + roots.size * 8
+  bytes_to_read = @layout.blocks.top * granule_bytes + roots.size * 8
   @freed_since_sweep * 100 >= bytes_to_read * @options.batch_percent
 }
 
@@ -138,7 +139,7 @@ pub fn Heap.free(edit self, address: Address) fails BadAddress {
 
   offset = @live_offset(address)
   from = @granule_of(address)
-  if offset % granule_bytes != 0 or @layout.joined.has(from) {
+  if offset % granule_bytes != 0 or @layout.blocks.joined.has(from) {
     fail BadAddress { address, reason: :not_start }
   }
 
@@ -152,7 +153,7 @@ pub fn Heap.free(edit self, address: Address) fails BadAddress {
 // Releases each quarantined block that no root and no aligned word in a live block points inside.
 pub fn Heap.sweep(edit self, roots: [u64]) -> ignorable Sweep {
   // Live blocks stay live, and keep their contents.
-  claim identical(@layout.live, old @layout.live) and @memory == old @memory
+  claim identical(@layout.blocks.live, old @layout.blocks.live) and @memory == old @memory
   claim @sweeps == old @sweeps + 1
 
   @sweeps += 1
@@ -161,9 +162,15 @@ pub fn Heap.sweep(edit self, roots: [u64]) -> ignorable Sweep {
   if @quarantined_bytes == 0 { return Sweep { released_bytes: 0, held_bytes: 0 } }
 
   base = @options.base
-  var marks = Marks.new(@layout.top)
-  scan.live_blocks(@memory, @layout, base, (_, target) => marks.set(target / granule_bytes), @plan)
-  scan.roots(roots, @layout, base, (_, target) => marks.set(target / granule_bytes), @plan)
+  var marks = Marks.new(@layout.blocks.top)
+  scan.live_blocks(
+    @memory,
+    @layout.blocks,
+    base,
+    (_, target) => marks.set(target / granule_bytes),
+    @plan,
+  )
+  scan.roots(roots, @layout.blocks, base, (_, target) => marks.set(target / granule_bytes), @plan)
   released_bytes = @quarantined_bytes - @layout.release_unmarked(marks) * granule_bytes
   @quarantined_bytes -= released_bytes
   Sweep { released_bytes, held_bytes: @quarantined_bytes }
@@ -206,14 +213,14 @@ pub fn Heap.write_bytes(edit self, address: Address, bytes: [u8]) fails BadAddre
 // Returns the block that `address` points inside, if there is one.
 pub fn Heap.block_at(self, address: Address) -> Block? {
   at = @granule_of(address)
-  if @layout.is_in_block(at) { @describe(@layout.block_around(at)) } else { none }
+  if @layout.blocks.is_in_block(at) { @describe(@layout.blocks.block_around(at)) } else { none }
 }
 
 fn Heap.describe(self, block: Span) -> Block {
   Block {
     address: @address_of(block.from),
     size: block.size() * granule_bytes,
-    state: if @layout.live.has(block.from) { :live } else { :quarantined },
+    state: if @layout.blocks.live.has(block.from) { :live } else { :quarantined },
   }
 }
 
@@ -227,18 +234,21 @@ fn Heap.granule_of(self, address: Address) -> Granule {
 // Returns where an address that has to be in a live block is in `memory`.
 inline fn Heap.live_offset(self, address: Address) -> Int fails BadAddress {
   at = @granule_of(address)
-  if @layout.live.has(at) { return Int(address - @options.base) }
-  fail BadAddress { address, reason: if @layout.is_quarantined(at) { :freed } else { :no_block } }
+  if @layout.blocks.live.has(at) { return Int(address - @options.base) }
+  fail BadAddress {
+    address,
+    reason: if @layout.blocks.is_quarantined(at) { :freed } else { :no_block },
+  }
 }
 
 // Like live_offset, for an address that has to be in a live or quarantined block.
 inline fn Heap.readable_offset(self, address: Address) -> Int fails BadAddress {
-  if @layout.is_in_block(@granule_of(address)) { return Int(address - @options.base) }
+  if @layout.blocks.is_in_block(@granule_of(address)) { return Int(address - @options.base) }
   fail BadAddress { address, reason: :no_block }
 }
 
 inline fn Heap.check_one_block(self, offset: Size, size: Size) fails BadAddress {
-  if not @layout.is_one_block(offset / granule_bytes, (offset + size - 1) / granule_bytes) {
+  if not @layout.blocks.is_one_block(offset / granule_bytes, (offset + size - 1) / granule_bytes) {
     fail BadAddress { address: @options.base + u64(offset), reason: :past_end }
   }
 }

@@ -205,7 +205,7 @@ test "a steady turnover stays in a small part of a large heap" {
   var heap = Heap.new(1 << 20, Options { min_batch_bytes: 1024 })
   for n in 0..2000 {
     heap.free(heap.allocate(n % 200, []))
-    expect heap.layout.top * 16 < 1024 + 208
+    expect heap.layout.blocks.top * 16 < 1024 + 208
   }
 }
 

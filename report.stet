@@ -37,14 +37,14 @@ fn Heap.references(self, roots: [u64]) -> List<Reference> {
   // Finding a block's ends takes time in proportion to its size, so the last ones are kept. The
   // scan starts again from the bottom of the heap for each window.
   var references = List<Reference>(), block = Span { from: 0, to: 0 }
-  scan.live_blocks(@memory, @layout, base, (offset, target) => {
+  scan.live_blocks(@memory, @layout.blocks, base, (offset, target) => {
     at = offset / granule_bytes
-    if not block.from <= at < block.to { block = @layout.block_around(at) }
+    if not block.from <= at < block.to { block = @layout.blocks.block_around(at) }
     holder = Holder.block(@address_of(block.from), offset - block.from * granule_bytes)
     references.push(Reference { holder, target: base + u64(target) })
   }, @plan)
 
-  scan.roots(roots, @layout, base, (index, target) => {
+  scan.roots(roots, @layout.blocks, base, (index, target) => {
     references.push(Reference { holder: :root(index), target: base + u64(target) })
   }, @plan)
 

@@ -7,7 +7,7 @@ import masks { Lane64 }
 import parallel
 import cpu/filters
 import cpu/simd
-import ./layout { Layout, Span, granule_bytes }
+import ./blocks { Blocks, Span, granule_bytes }
 
 // Memory is read or skipped a chunk at a time.
 pub const chunk_bytes = 512
@@ -29,11 +29,11 @@ pub data Plan {
 
 // Calls `found` with the index of each root that points into quarantine, and the offset in the heap
 // that it points at. Those for each window come in order.
-pub fn roots(words: [u64], layout: Layout, base: u64, found: fn(Size, Size), plan: Plan = Plan {}) {
-  each_window(layout, plan, window => {
+pub fn roots(words: [u64], blocks: Blocks, base: u64, found: fn(Size, Size), plan: Plan = Plan {}) {
+  each_window(blocks, plan, window => {
     for from in 0..words.size by plan.part_words {
       part = words[from..min(from + plan.part_words, words.size)]
-      for k in scan_roots(part, layout, base, window) { found(from + k, Int(part[k] - base)) }
+      for k in scan_roots(part, blocks, base, window) { found(from + k, Int(part[k] - base)) }
     }
   })
 }
@@ -42,22 +42,22 @@ pub fn roots(words: [u64], layout: Layout, base: u64, found: fn(Size, Size), pla
 // that has a live granule, and relies on the chunk's other granules being zero.
 pub fn live_blocks(
   memory: [u8],
-  layout: Layout,
+  blocks: Blocks,
   base: u64,
   found: fn(Size, Size),
   plan: Plan = Plan {},
 ) {
-  require memory.size >= (layout.top * granule_bytes).round_up(chunk_bytes)
+  require memory.size >= (blocks.top * granule_bytes).round_up(chunk_bytes)
 
-  end = (layout.top * granule_bytes).round_up(chunk_bytes)
+  end = (blocks.top * granule_bytes).round_up(chunk_bytes)
   part_bytes = 8 * plan.part_words
   round_bytes = plan.round_parts * part_bytes
-  each_window(layout, plan, window => {
+  each_window(blocks, plan, window => {
     for start in 0..end by round_bytes {
       round = memory[start..min(start + round_bytes, end)]
       hits = parallel.filled_by(round.size.ceil_div(part_bytes), number => {
         part = round.chunk_up_to(number, part_bytes)
-        scan_part(part, start + number * part_bytes, layout, base, window)
+        scan_part(part, start + number * part_bytes, blocks, base, window)
       })
 
       for number, positions in hits {
@@ -71,15 +71,15 @@ pub fn live_blocks(
 }
 
 // Covers the granules from the first quarantined one to the last.
-inline fn each_window(layout: Layout, plan: Plan, visit: fn(Span)) {
-  span = layout.quarantined_span() else return
+inline fn each_window(blocks: Blocks, plan: Plan, visit: fn(Span)) {
+  span = blocks.quarantined_span() else return
   for from in span.from.round_down(64)..span.to by plan.window_granules {
     visit(Span { from, to: min(from + plan.window_granules, span.to) })
   }
 }
 
 // Returns the positions of the words that point at the window's quarantined granules.
-simd fn scan_roots(words: [u64], layout: Layout, base: u64, window: Span) -> List<u16> {
+simd fn scan_roots(words: [u64], blocks: Blocks, base: u64, window: Span) -> List<u16> {
   simd.enable_gathers()
   simd.enable_short_gathers()
 
@@ -87,20 +87,20 @@ simd fn scan_roots(words: [u64], layout: Layout, base: u64, window: Span) -> Lis
   whole = words.size - words.size % chunk_words
   for from in 0..whole by chunk_words {
     chunk = words[from..from + chunk_words]
-    pass.read_chunk(layout, u16(from), k => chunk[k])
+    pass.read_chunk(blocks, u16(from), k => chunk[k])
   }
 
   if whole < words.size {
     var rest = [u64(0); chunk_words]
     rest[..words.size - whole].copy_from(words[whole..])
-    pass.read_chunk(layout, u16(whole), k => rest[k])
+    pass.read_chunk(blocks, u16(whole), k => rest[k])
   }
 
-  pass.finish(layout)
+  pass.finish(blocks)
 }
 
 // Does the same for the part of memory that begins at the offset `start`.
-simd fn scan_part(part: [u8], start: Size, layout: Layout, base: u64, window: Span) -> List<u16> {
+simd fn scan_part(part: [u8], start: Size, blocks: Blocks, base: u64, window: Span) -> List<u16> {
   simd.enable_gathers()
   simd.enable_short_gathers()
 
@@ -109,14 +109,14 @@ simd fn scan_part(part: [u8], start: Size, layout: Layout, base: u64, window: Sp
     // A chunk has 32 granules, so its bits are half of a word.
     from = number * chunk_bytes
     first = (start + from) / granule_bytes
-    if u32.wrap(layout.live.words[first >> 6] >> (first & 63)) == 0 { continue }
+    if u32.wrap(blocks.live.words[first >> 6] >> (first & 63)) == 0 { continue }
 
     chunk = part[from..from + chunk_bytes]
     for line in 0..8 { part.prefetch(from + prefetch_distance + 64 * line) }
-    pass.read_chunk(layout, u16(number * chunk_words), k => chunk.load_le64(8 * k))
+    pass.read_chunk(blocks, u16(number * chunk_words), k => chunk.load_le64(8 * k))
   }
 
-  pass.finish(layout)
+  pass.finish(blocks)
 }
 
 const queue_size = 384
@@ -148,7 +148,7 @@ inline fn Pass.new(base: u64, window: Span) -> Pass {
   }
 }
 
-inline fn Pass.read_chunk(edit self, layout: Layout, position: u16, word_at: fn(Lane64) -> u64) {
+inline fn Pass.read_chunk(edit self, blocks: Blocks, position: u16, word_at: fn(Lane64) -> u64) {
   var back: Int = @back
   for row in 0..4 {
     // An address below the window wraps to a huge offset. Only lanes that `inside` drops lose bits.
@@ -162,11 +162,11 @@ inline fn Pass.read_chunk(edit self, layout: Layout, position: u16, word_at: fn(
   }
 
   @back = back
-  live = layout.live.words[@first_granule >> 6..]
+  live = blocks.live.words[@first_granule >> 6..]
   while @front + lookup_distance + 16 <= @back {
     later = @granules[@front + lookup_distance..][..16]
     for k in 0..16 { live.prefetch(later[k] >> 6) }
-    @look_up(layout, 16)
+    @look_up(blocks, 16)
   }
 
   if @back + chunk_words > queue_size {
@@ -177,12 +177,12 @@ inline fn Pass.read_chunk(edit self, layout: Layout, position: u16, word_at: fn(
 }
 
 // Returns the positions of the words that point at quarantined granules, and not at free ones.
-inline fn Pass.finish(edit self, layout: Layout) -> List<u16> {
-  while @front < @back { @look_up(layout, min(@back - @front, 16)) }
+inline fn Pass.finish(edit self, blocks: Blocks) -> List<u16> {
+  while @front < @back { @look_up(blocks, min(@back - @front, 16)) }
 
   var hits = List<u16>()
   for (position, granule) in @suspects {
-    if layout.is_quarantined(@first_granule + granule) { hits.push(u16(position)) }
+    if blocks.is_quarantined(@first_granule + granule) { hits.push(u16(position)) }
   }
 
   hits
@@ -190,11 +190,11 @@ inline fn Pass.finish(edit self, layout: Layout) -> List<u16> {
 
 // Takes `count` words off the queue. Nearly all will point at live blocks, so one branch serves
 // them all.
-inline fn Pass.look_up(edit self, layout: Layout, count: Int) {
+inline fn Pass.look_up(edit self, blocks: Blocks, count: Int) {
   require 0 < count <= 16
 
   // Lanes past `count` hold anything, so their indexes have to be kept in range.
-  live = layout.live.words[@first_granule >> 6..]
+  live = blocks.live.words[@first_granule >> 6..]
   last = u64(live.size - 1)
   queued = @granules[@front..@front + 16]
   var granules = [u64(0); 16], indexes = [u64(0); 16], words = [u64(0); 16]

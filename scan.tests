@@ -1,12 +1,12 @@
 import random
 import ./marks { Marks }
-import ./layout { Span }
+import ./layout { Layout }
 
 // The plain version reads one word at a time, and only those that are live.
 fn plain_live_blocks(memory: [u8], layout: Layout, base: u64) -> List<(Int, Int)> {
   var found = List<(Int, Int)>()
-  for offset in 0..layout.top * 16 by 8 {
-    if not layout.live.has(offset / 16) { continue }
+  for offset in 0..layout.blocks.top * 16 by 8 {
+    if not layout.blocks.live.has(offset / 16) { continue }
     if plain_target(memory.load_le64(offset), layout, base) is some(target) {
       found.push((offset, target))
     }
@@ -27,7 +27,7 @@ fn plain_roots(words: [u64], layout: Layout, base: u64) -> List<(Int, Int)> {
 fn plain_target(word: u64, layout: Layout, base: u64) -> Int? {
   if not base <= word < base + u64(layout.capacity * 16) { return none }
   offset = Int(word - base)
-  if layout.is_quarantined(offset / 16) { offset } else { none }
+  if layout.blocks.is_quarantined(offset / 16) { offset } else { none }
 }
 
 fn expect_plain_answers(
@@ -38,10 +38,16 @@ fn expect_plain_answers(
   plan: Plan = Plan {},
 ) -> Int {
   var in_blocks = List<(Int, Int)>(), in_roots = List<(Int, Int)>()
-  live_blocks(memory, layout, base, (offset, target) => in_blocks.push((offset, target)), plan)
-  roots(words, layout, base, (index, target) => in_roots.push((index, target)), plan)
+  live_blocks(
+    memory,
+    layout.blocks,
+    base,
+    (offset, target) => in_blocks.push((offset, target)),
+    plan,
+  )
+  roots(words, layout.blocks, base, (index, target) => in_roots.push((index, target)), plan)
 
-  first = (layout.quarantined_span()?.from else 0).round_down(64)
+  first = (layout.blocks.quarantined_span()?.from else 0).round_down(64)
   size = plan.window_granules
   expect in_blocks == by_window(plain_live_blocks(memory, layout, base), first, size)
   expect in_roots == by_window(plain_roots(words, layout, base), first, size)
@@ -80,8 +86,8 @@ test "the vector scan finds what the plain one does" (seed: u32, root_count: u8,
   base: u64 = if is_low { 16 } else { 0xf9a7_0000_0000_0030 }
   var rng = random.new(seed), layout = Layout.new(512), memory = List.filled(8192, u8(0))
   (freed_share, pointer_share) = (1 + rng.below(8), 1 + rng.below(100))
-  while layout.top < layout.capacity {
-    block = place(edit layout, min(1 + rng.below(40), layout.capacity - layout.top))
+  while layout.blocks.top < layout.capacity {
+    block = place(edit layout, min(1 + rng.below(40), layout.capacity - layout.blocks.top))
     if rng.below(freed_share) == 0 {
       _ = layout.quarantine(block.from)
       continue
@@ -109,7 +115,7 @@ test "more addresses than the queue holds, of live, quarantined and free granule
   blocks = List.filled_by(300, i => place(edit layout, 1 + i % 4))
   holder = place(edit layout, 3000)
   for i in 0..300 by 3 { _ = layout.quarantine(blocks[i].from) }
-  _ = layout.release_unmarked(Marks.new(layout.top))
+  _ = layout.release_unmarked(Marks.new(layout.blocks.top))
   for i in 1..300 by 3 { _ = layout.quarantine(blocks[i].from) }
 
   percent = each(60, 100)
