@@ -3,8 +3,18 @@
 // Bit i is bit `i % 64` of word `i / 64`.
 pub type Bitmap { pub words: List<u64> = [] }
 
+// What claims mean by a bit. Those that the bitmap hasn't grown to cover are clear.
+pub spec fn Bitmap.is_set(self, at: Int) -> Bool {
+  0 <= at < 64 * @words.size and has_bit_for(@words[at / 64], at)
+}
+
+// Reads the bit `at` of a row from the word that holds it.
+pub spec fn has_bit_for(word: u64, at: Int) -> Bool { has_bit(word, at % 64) }
+
 // Returns a bitmap whose bits are all clear.
 pub fn Bitmap.new(size: Size) -> Bitmap {
+  claim every at: Int { not result.is_set(at) }
+
   var bits = Bitmap.with_room_for(size)
   bits.grow_to(size)
   bits
@@ -13,6 +23,8 @@ pub fn Bitmap.new(size: Size) -> Bitmap {
 // Returns a bitmap of no bits yet. Lookups are scattered, and reserving the list gets it huge
 // pages.
 pub fn Bitmap.with_room_for(size: Size) -> Bitmap {
+  claim result.words.is_empty()
+
   var words = List<u64>()
   words.reserve(size.ceil_div(64) + 1)
   Bitmap { words }
@@ -20,21 +32,42 @@ pub fn Bitmap.with_room_for(size: Size) -> Bitmap {
 
 // Adds clear bits. It keeps a spare word after the last one in use, so a search or a lookup can
 // stop there with no special case.
-pub inline fn Bitmap.grow_to(edit self, size: Size) { @words.grow_to(size.ceil_div(64) + 1, 0) }
+pub inline fn Bitmap.grow_to(edit self, size: Size) {
+  claim every at: Int { @is_set(at) == (old self).is_set(at) }
+
+  @words.grow_to(size.ceil_div(64) + 1, 0)
+}
 
 // Bits that the bitmap hasn't grown to cover are clear.
 pub inline fn Bitmap.word(self, index: Int) -> u64 { @words.get(index) else 0 }
 
 pub inline fn Bitmap.has(self, at: Int) -> Bool {
+  claim result == @is_set(at)
+
   @words.get(at >> 6) is some(word) and (word >> (at & 63)) & 1 != 0
 }
 
-pub fn Bitmap.set(edit self, at: Size) { @words[at >> 6] |= u64(1) << (at & 63) }
+pub fn Bitmap.set(edit self, at: Size) {
+  claim every other: Int { @is_set(other) == (other == at or (old self).is_set(other)) }
 
-pub fn Bitmap.clear(edit self, at: Size) { @words[at >> 6] &= ~(u64(1) << (at & 63)) }
+  @words[at >> 6] |= u64(1) << (at & 63)
+}
+
+pub fn Bitmap.clear(edit self, at: Size) {
+  claim every other: Int { @is_set(other) == (other != at and (old self).is_set(other)) }
+
+  @words[at >> 6] &= ~(u64(1) << (at & 63))
+}
 
 // Clears the bits in from..to that aren't set in `kept`, and says whether that changed any.
 pub fn Bitmap.clear_range_except(edit self, from: Size, to: Size, kept: Bitmap) -> Bool {
+  claim every at: Int {
+    @is_set(at) == ((old self).is_set(at) and (not from <= at < to or kept.is_set(at)))
+  }
+
+  claim every at: Int { result or @is_set(at) == (old self).is_set(at) }
+  claim @words.size == old @words.size
+
   if from >= to { return false }
 
   (first, last) = (from >> 6, (to - 1) >> 6)
@@ -51,6 +84,8 @@ pub fn Bitmap.clear_range_except(edit self, from: Size, to: Size, kept: Bitmap) 
 
 simd fn keep_only(edit words: [u64], kept: [u64]) -> Bool {
   require kept.size == words.size
+  claim every i in 0..words.size { words[i] == (old words)[i] & kept[i] }
+  claim result or words == old words
 
   var cleared: u64 = 0
   for i in 0..words.size {
@@ -64,10 +99,16 @@ simd fn keep_only(edit words: [u64], kept: [u64]) -> Bool {
 // Returns the first set bit in from..to. The words come from a function, so that a caller can
 // search several bitmaps combined.
 pub inline fn first_set(from: Size, to: Size, word_at: fn(Size) -> u64) -> Size? {
+  claim if result is some(at) { from <= at < to and has_bit_for(word_at(at / 64), at) }
+  claim every at in from..(result else to) { not has_bit_for(word_at(at / 64), at) }
+
   if from >= to { return none }
 
   var mask = bits_from(from)
   for index in from >> 6..=(to - 1) >> 6 {
+    invariant every at in from..64 * index { not has_bit_for(word_at(at / 64), at) }
+    invariant every k in 0..64 { has_bit(mask, k) == (64 * index + k >= from) }
+
     word = word_at(index) & mask
     if word != 0 {
       at = index * 64 + word.trailing_zeros()
@@ -82,12 +123,24 @@ pub inline fn first_set(from: Size, to: Size, word_at: fn(Size) -> u64) -> Size?
 
 // Returns the last set bit in 0..to.
 pub inline fn last_set(to: Size, word_at: fn(Size) -> u64) -> Size? {
+  claim if result is some(at) { at < to and has_bit_for(word_at(at / 64), at) }
+  claim every at in (if result is some(last) { last + 1 } else { 0 })..to {
+    not has_bit_for(word_at(at / 64), at)
+  }
+
   if to == 0 { return none }
 
   var mask = bits_through(to - 1)
   for index in reverse 0..=(to - 1) >> 6 {
+    invariant every at in 64 * (index + 1)..to { not has_bit_for(word_at(at / 64), at) }
+    invariant every k in 0..64 { has_bit(mask, k) == (64 * index + k < to) }
+
     word = word_at(index) & mask
-    if word != 0 { return index * 64 + 63 - word.leading_zeros() }
+    if word != 0 {
+      proof highest_bit(word)
+      return index * 64 + 63 - word.leading_zeros()
+    }
+
     mask = u64.max_value()
   }
 
@@ -95,7 +148,21 @@ pub inline fn last_set(to: Size, word_at: fn(Size) -> u64) -> Size? {
 }
 
 // The bit `at` and those above it, within its word.
-pub fn bits_from(at: Int) -> u64 { u64.max_value() <<% (at & 63) }
+pub fn bits_from(at: Int) -> u64 {
+  claim every k in 0..64 { has_bit(result, k) == (k >= at & 63) }
+
+  u64.max_value() <<% (at & 63)
+}
 
 // The bit `at` and those below it, within its word.
-pub fn bits_through(at: Int) -> u64 { u64.max_value() >> (63 - (at & 63)) }
+pub fn bits_through(at: Int) -> u64 {
+  claim every k in 0..64 { has_bit(result, k) == (k <= at & 63) }
+
+  u64.max_value() >> (63 - (at & 63))
+}
+
+proof fn highest_bit(word: u64) {
+  require word != 0
+  claim has_bit(word, 63 - word.leading_zeros())
+  claim every k in 0..64 { k <= 63 - word.leading_zeros() or not has_bit(word, k) }
+}

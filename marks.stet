@@ -11,12 +11,28 @@ pub type Marks {
   pages: List<Size>,
   words: List<u64>,
 }
+  claim @words.size >= page_words and @words.size % page_words == 0
+  claim every i in 0..page_words { @words[i] == 0 }
+  claim every page in @pages { page % page_words == 0 and page < @words.size }
+  claim every j in 0..@pages.size {
+    every i in 0..j { @pages[i] == 0 or @pages[i] != @pages[j] }
+  }
+
+pub spec fn Marks.has(self, at: Int) -> Bool {
+  0 <= at < page_bits * @pages.size
+    and @words.get(@pages[at / page_bits] + at % page_bits / 64) is some(word)
+    and bitmap.has_bit_for(word, at)
+}
 
 pub fn Marks.new(size: Size) -> Marks {
+  claim every at: Int { not result.has(at) }
+
   Marks { pages: List.filled(size.ceil_div(page_bits), 0), words: List.filled(page_words, 0) }
 }
 
 pub inline fn Marks.set(edit self, at: Size) {
+  claim every other: Int { @has(other) == (other == at or (old self).has(other)) }
+
   edit page = @pages[at / page_bits]
   if page == 0 {
     page = @words.size
@@ -28,7 +44,14 @@ pub inline fn Marks.set(edit self, at: Size) {
 
 // Returns the first mark at or after `from`.
 pub fn Marks.first_from(self, from: Size) -> Size? {
+  claim if result is some(at) { at >= from and @has(at) }
+  claim every at: Int {
+    if at >= from and @has(at) { result is some(first) and first <= at }
+  }
+
   for number in from / page_bits..@pages.size {
+    invariant every at in from..number * page_bits { not @has(at) }
+
     page = @pages[number]
     if page == 0 { continue }
 
