@@ -18,7 +18,7 @@ test "a cut succeeds exactly when some hole is large enough" (steps: List<Step>)
         expect model.all((_, had) => had < size)
       }
       :clear => {
-        holes.clear()
+        holes = Holes.new()
         model.clear()
       }
     }
