@@ -3,7 +3,9 @@
 //
 // Positions and sizes here count granules, and each bitmap has a bit for each granule.
 
-import ./bitmap { Bitmap }
+part proofs/blocks
+
+import ./bitmap { Bitmap, has_bit_for }
 import ./marks { Marks }
 
 pub const granule_bytes = 16
@@ -28,13 +30,79 @@ pub type Blocks {
   // ones. It only grows as far as such blocks have reached.
   singles: Bitmap = Bitmap {},
 }
+  claim @live.words.size == @joined.words.size
+  claim @top == 0 or @top + 64 <= 64 * @live.words.size
+  claim every at: Int {
+    if @in_use(at) { 0 <= at < @top }
+  }
+  // A block is all live or all quarantined.
+  claim every at in 1..@top {
+    if @is_joined(at) { @is_live(at) == @is_live(at - 1) }
+  }
+  // A single is a whole block, and isn't live.
+  claim every at in 0..@top {
+    if @singles.is_set(at) { not (@is_live(at) or @is_joined(at) or @is_joined(at + 1)) }
+  }
+
+pub spec fn Blocks.is_live(self, at: Int) -> Bool { @live.is_set(at) }
+
+pub spec fn Blocks.is_joined(self, at: Int) -> Bool { @joined.is_set(at) }
+
+// The granule is in a live or a quarantined block.
+pub spec fn Blocks.in_use(self, at: Int) -> Bool {
+  @is_live(at) or @is_joined(at) or @is_joined(at + 1) or @singles.is_set(at)
+}
+
+pub spec fn Blocks.in_quarantine(self, at: Int) -> Bool { @in_use(at) and not @is_live(at) }
+
+// The granules from..to are one whole block.
+pub spec fn Blocks.is_block(self, from: Int, to: Int) -> Bool {
+  0 <= from < to <= @top and not @is_joined(from) and not @is_joined(to) and every at in from..to {
+    @in_use(at) and @is_live(at) == @is_live(from) and (at == from or @is_joined(at))
+  }
+}
+
+pub spec fn Blocks.is_free(self, from: Int, to: Int) -> Bool {
+  every at in from..to { not @in_use(at) }
+}
+
+// These are the blocks of `before`, and a live one at from..to.
+pub spec fn Blocks.has_added(self, before: Blocks, from: Int, to: Int) -> Bool {
+  every at: Int {
+    @is_live(at) == (before.is_live(at) or from <= at < to)
+      and @is_joined(at) == (before.is_joined(at) or from < at < to)
+      and @in_use(at) == (before.in_use(at) or from <= at < to)
+  }
+}
+
+// These are the blocks of `before`, except that the one at from..to is no longer live.
+pub spec fn Blocks.has_freed(self, before: Blocks, from: Int, to: Int) -> Bool {
+  before.is_block(from, to) and @top == before.top and every at: Int {
+    @is_live(at) == (before.is_live(at) and not from <= at < to)
+      and @is_joined(at) == before.is_joined(at)
+      and @in_use(at) == before.in_use(at)
+  }
+}
+
+// Every granule is as it is in `other`.
+pub spec fn Blocks.is_like(self, other: Blocks) -> Bool {
+  every at: Int {
+    @is_live(at) == other.is_live(at)
+      and @is_joined(at) == other.is_joined(at)
+      and @in_use(at) == other.in_use(at)
+  }
+}
 
 pub fn Blocks.new(capacity: Size) -> Blocks {
+  claim result.top == 0
+
   Blocks { live: Bitmap.with_room_for(capacity), joined: Bitmap.with_room_for(capacity) }
 }
 
 // Adds free granules below the top.
 pub fn Blocks.raise_top(edit self, size: Size) {
+  claim @top == old @top + size and @is_like(old self)
+
   @live.grow_to(@top + size)
   @joined.grow_to(@top + size)
   @top += size
@@ -42,16 +110,35 @@ pub fn Blocks.raise_top(edit self, size: Size) {
 
 // Moves the top down to the end of the last block.
 pub fn Blocks.lower_top(edit self) {
+  claim @top <= old @top and identical(@live, old @live) and @is_like(old self)
+  claim @top == 0 or @in_use(@top - 1)
+
   @top = if bitmap.last_set(@top, i => @used_word(i)) is some(last) { last + 1 } else { 0 }
 }
 
 // Makes a live block out of free granules.
 pub inline fn Blocks.make_live(edit self, from: Size, size: Size) {
   require size > 0
+  proved require from + size <= @top
+  proved require @is_free(from, from + size)
+  claim @top == old @top
+  claim @has_added(old self, from, from + size)
 
   last = from + size - 1
   var index = from >> 6, granules = bitmap.bits_from(from), followers = granules <<% 1
   while index < last >> 6 {
+    invariant from / 64 <= index <= last / 64
+    invariant @live.words.size == old @live.words.size and @joined.words.size == @live.words.size
+    invariant every k in 0..64 { has_bit(granules, k) == (64 * index + k >= from) }
+    invariant every k in 0..64 { has_bit(followers, k) == (64 * index + k > from) }
+    invariant every at: Int {
+      @live.is_set(at) == ((old @live).is_set(at) or from <= at < 64 * index)
+    }
+
+    invariant every at: Int {
+      @joined.is_set(at) == ((old @joined).is_set(at) or from < at < 64 * index)
+    }
+
     @live.words[index] |= granules
     @joined.words[index] |= followers
     (granules, followers) = (u64.max_value(), u64.max_value())
@@ -64,16 +151,40 @@ pub inline fn Blocks.make_live(edit self, from: Size, size: Size) {
 
 // Moves the live block that starts at `from` into quarantine, and returns its size.
 pub inline fn Blocks.quarantine(edit self, from: Size) -> Size {
+  proved require @is_live(from) and not @is_joined(from)
+  claim @has_freed(old self, from, from + result)
+
   first = u64(1) << (from & 63)
   var index = from >> 6, granules = run_from(first, @joined.words[index] | first), size: Size = 1
+  proof first_run(@joined.words[index], from % 64)
+  spec var end = 64 * index + run_end(@joined.words[index] | first, from % 64)
   loop {
+    invariant from / 64 <= index < @joined.words.size and @live.words.size == @joined.words.size
+    invariant from < end and 64 * index <= end <= 64 * index + 64
+    invariant every k in 0..64 { has_bit(granules, k) == (from <= 64 * index + k < end) }
+    invariant every at in from + 1..end { @joined.is_set(at) }
+    invariant end == 64 * index + 64 or not @joined.is_set(end)
+    invariant size + (granules & @joined.words[index]).count_ones() == end - from
+    invariant every at: Int {
+      @live.is_set(at) == ((old @live).is_set(at) and not from <= at < 64 * index)
+    }
+
     @live.words[index] &= ~granules
+    prove every at: Int {
+      @live.is_set(at) == ((old @live).is_set(at) and not from <= at < end)
+    }
+
     size += (granules & @joined.words[index]).count_ones()
+    prove (granules >> 63 == 0) == not has_bit(granules, 63)
     if granules >> 63 == 0 { break }
     index += 1
     granules = run_from(1, @joined.words[index])
+    proof later_run(@joined.words[index])
+    spec end = 64 * index + run_end(@joined.words[index], 0)
   }
 
+  prove end == from + size and not @joined.is_set(end)
+  proof joins_make_a_block(old self, from, end)
   if size == 1 { @add_single(from) }
   size
 }
@@ -82,6 +193,8 @@ pub inline fn Blocks.quarantine(edit self, from: Size) -> Size {
 fn run_from(bit: u64, word: u64) -> u64 { word & ~(word +% bit) }
 
 fn Blocks.add_single(edit self, at: Size) {
+  proved require at < @top and not @in_use(at)
+
   @singles.grow_to(at + 1)
   @singles.set(at)
 }
@@ -89,20 +202,79 @@ fn Blocks.add_single(edit self, at: Size) {
 // Frees each quarantined block that has no marked granule. It returns how many granules are left in
 // quarantine, and whether it freed any. Only quarantined granules may be marked.
 pub fn Blocks.release_unmarked(edit self, marks: Marks) -> (Size, Bool) {
+  spec before = old self
+
+  claim @top == before.top and identical(@live, before.live)
+  claim @is_part_of(before)
+  claim @has_swept(before, marks, @top)
+  claim result.1 or @is_like(before)
+
   var at: Size = 0, held: Size = 0, has_released = false
   while marks.first_from(at) is some(marked) {
+    invariant @top == before.top and identical(@live, before.live)
+    invariant at <= @top and not before.is_joined(at)
+    invariant every later in at..@top + 1 {
+      @in_use(later) == before.in_use(later) and @is_joined(later) == before.is_joined(later)
+    }
+
+    invariant @is_part_of(before)
+    invariant @has_swept(before, marks, at)
+    invariant has_released or @is_like(before)
+
     block = @block_around(marked)
+    spec earlier = self
+    prove at <= block.from
+    prove not before.is_joined(block.from)
+    prove not before.is_joined(block.to)
+    prove not @is_joined(at)
+    prove every later in block.from + 1..block.to { before.is_joined(later) }
+    prove not marks.has_any(at, block.from) and marks.has_any(block.from, block.to)
     has_released |= @release_between(at, block.from)
+    proof sweep_advances(before, earlier, self, marks, at, block.from, block.to)
     held += block.size()
     at = block.to
   }
 
+  spec earlier = self
   has_released |= @release_between(at, @top)
+  proof sweep_advances(before, earlier, self, marks, at, @top, @top)
   (held, has_released)
+}
+
+// No granule has come into use since `before`, and those that still are have the same joins.
+pub spec fn Blocks.is_part_of(self, before: Blocks) -> Bool {
+  every at: Int {
+    (before.in_use(at) or not @in_use(at))
+      and @is_joined(at) == (before.is_joined(at) and @in_use(at))
+  }
+}
+
+// Of the blocks that `before` had up to `end`, those that are live or have a mark are all still in
+// use, and the others are all free.
+pub spec fn Blocks.has_swept(self, before: Blocks, marks: Marks, end: Int) -> Bool {
+  every to in 0..end + 1 {
+    every from in 0..to {
+      if before.is_block(from, to) {
+        every at in from..to {
+          @in_use(at) == (before.is_live(from) or marks.has_any(from, to))
+        }
+      }
+    }
+  }
 }
 
 // Frees the quarantined blocks in from..to, and says whether there were any.
 fn Blocks.release_between(edit self, from: Size, to: Size) -> Bool {
+  proved require from <= to and not @is_joined(from) and not @is_joined(to)
+  claim @top == old @top and identical(@live, old @live)
+  claim every at: Int {
+    is_kept = @is_live(at) or not from <= at < to
+    @in_use(at) == ((old self).in_use(at) and is_kept)
+      and @is_joined(at) == ((old self).is_joined(at) and is_kept)
+  }
+
+  claim result or @is_like(old self)
+
   had_longer = @joined.clear_range_except(from, to, @live)
   had_single = @singles.clear_range_except(from, min(to, 64 * @singles.words.size), @live)
   had_longer or had_single
@@ -110,48 +282,79 @@ fn Blocks.release_between(edit self, from: Size, to: Size) -> Bool {
 
 // A word of the bitmap of granules that are in a block.
 pub inline fn Blocks.used_word(self, index: Size) -> u64 {
+  claim every at in 64 * index..64 * index + 64 { has_bit_for(result, at) == @in_use(at) }
+
   joined_to_next = (@joined.words[index] >> 1) | (@joined.words[index + 1] <<% 63)
   @live.words[index] | @joined.words[index] | joined_to_next | @singles.word(index)
 }
 
 inline fn Blocks.quarantined_word(self, index: Size) -> u64 {
+  claim every at in 64 * index..64 * index + 64 { has_bit_for(result, at) == @in_quarantine(at) }
+
   @used_word(index) & ~@live.words[index]
 }
 
 // Returns the granules from the first quarantined one to the last, if there are any.
 pub fn Blocks.quarantined_span(self) -> Span? {
+  claim every at: Int {
+    if @in_quarantine(at) { result is some(span) and span.from <= at < span.to }
+  }
+
+  claim if result is some(span) { span.to <= @top }
+
   from = try bitmap.first_set(0, @top, i => @quarantined_word(i))
   last = try bitmap.last_set(@top, i => @quarantined_word(i))
   Span { from, to: last + 1 }
 }
 
 pub fn Blocks.is_quarantined(self, at: Granule) -> Bool {
+  claim result == @in_quarantine(at)
+
   at < @top and (@quarantined_word(at >> 6) >> (at & 63)) & 1 != 0
 }
 
 // Nearly every read is of a live block, which takes just one lookup.
-pub inline fn Blocks.is_in_block(self, at: Granule) -> Bool { @live.has(at) or @is_quarantined(at) }
+pub inline fn Blocks.is_in_block(self, at: Granule) -> Bool {
+  claim result == @in_use(at)
+
+  @live.has(at) or @is_quarantined(at)
+}
 
 // Says whether the granules after `first`, up to and including `last`, are in its block.
 pub inline fn Blocks.is_one_block(self, first: Size, last: Size) -> Bool {
+  proved require first <= last
+  claim result == (last < @top and every at in first + 1..last + 1 { @is_joined(at) })
+
   if last >= @top { return false }
   if last - first > 64 { return @is_one_long_block(first, last) }
 
   // This takes no branch on whether they're all in one word, which would be hard to predict.
   (low, high) = (@joined.words[first >> 6], @joined.words[last >> 6])
   after_first = (low >> 1 >> (first & 63)) | (high <<% (63 - (first & 63)))
+  proof joins_after(low, high, first & 63)
+  prove every k in 0..last - first { has_bit(after_first, k) == @is_joined(first + 1 + k) }
+  prove every at in first + 1..last + 1 { has_bit(after_first, at - first - 1) == @is_joined(at) }
+  proof low_ones(after_first)
   (~after_first).trailing_zeros() >= last - first
 }
 
 fn Blocks.is_one_long_block(self, first: Size, last: Size) -> Bool {
+  claim result == every at in first + 1..last + 1 { @is_joined(at) }
+
   bitmap.first_set(first + 1, last + 1, i => ~@joined.words[i]) is none
 }
 
 // Returns the live or quarantined block that `at` is in.
 pub fn Blocks.block_around(self, at: Size) -> Span {
   require at < @top
+  claim result.from <= at < result.to <= @top
+  claim not @is_joined(result.from) and not @is_joined(result.to)
+  claim every later in result.from + 1..result.to { @is_joined(later) }
+  claim if @in_use(at) { @is_block(result.from, result.to) }
 
   from = bitmap.last_set(at + 1, i => ~@joined.words[i]) else panic("granule 0 isn't joined")
   to = bitmap.first_set(at + 1, @top, i => ~@joined.words[i]) else @top
+  prove every later in from + 1..to { @is_joined(later) }
+  proof if @in_use(at) { joins_make_a_block(self, from, to) }
   Span { from, to }
 }

@@ -1,8 +1,10 @@
 // Chooses where each new block goes. Positions and sizes here count granules.
 
+part proofs/layout
+
 import ./bitmap
 import ./blocks { Blocks }
-import ./holes { Holes }
+import ./holes { Hole, Holes }
 import ./marks { Marks }
 
 pub type Layout {
@@ -14,8 +16,47 @@ pub type Layout {
   holes: Holes,
   searched_to: Size = 0,
 }
+  claim @searched_to <= @blocks.top <= @capacity
+  claim @blocks.top == 0 or @blocks.in_use(@blocks.top - 1)
+  // The search never stops partway through a free stretch.
+  claim @searched_to == 0 or @searched_to == @blocks.top or @blocks.in_use(@searched_to)
+  claim lists_gaps(@holes, @blocks, @searched_to)
+
+// The granules from..to are a free stretch that ends at a block, and can't be made longer.
+spec fn is_gap(blocks: Blocks, from: Int, to: Int) -> Bool {
+  0 <= from < to < blocks.top
+    and blocks.is_free(from, to)
+    and (from == 0 or blocks.in_use(from - 1))
+    and blocks.in_use(to)
+}
+
+// The holes are the gaps that start before `end`, once each.
+spec fn lists_gaps(holes: Holes, blocks: Blocks, end: Int) -> Bool {
+  every hole: Hole {
+    holes.copies(hole) == Int(hole.from < end and is_gap(blocks, hole.from, hole.from + hole.size))
+  }
+}
+
+// The same, except that `size` granules were cut off the front of the gap `used`.
+spec fn lists_gaps_but(holes: Holes, blocks: Blocks, end: Int, used: Hole, size: Int) -> Bool {
+  used.from < end
+    and used.size >= size
+    and is_gap(blocks, used.from, used.from + used.size)
+    and every hole: Hole {
+      is_listed = hole.from < end and is_gap(blocks, hole.from, hole.from + hole.size)
+      is_rest = hole.size > 0 and hole.from == used.from + size and hole.size == used.size - size
+      holes.copies(hole) == Int(is_listed) - Int(hole == used) + Int(is_rest)
+    }
+}
+
+// Some `size` granules in a row are free.
+pub spec fn Layout.has_room(self, size: Int) -> Bool {
+  any from in 0..@capacity - size + 1 { @blocks.is_free(from, from + size) }
+}
 
 pub fn Layout.new(capacity: Size) -> Layout {
+  claim result.capacity == capacity and result.blocks.top == 0
+
   Layout { capacity, blocks: Blocks.new(capacity), holes: Holes.new() }
 }
 
@@ -23,70 +64,141 @@ pub fn Layout.new(capacity: Size) -> Layout {
 // free stretch is long enough.
 pub inline fn Layout.place(edit self, size: Size) -> Size? {
   require size > 0
+  claim @capacity == old @capacity
+  claim if result is some(from) {
+    from + size <= @blocks.top
+      and (old @blocks).is_free(from, from + size)
+      and @blocks.has_added(old @blocks, from, from + size)
+  }
 
-  from = @holes.cut(size) else @search(size) else try @raise_top(size)
+  claim if result is none { identical(@blocks, old @blocks) and not @has_room(size) }
+
+  found = @holes.cut(size) else search(@blocks, edit @holes, edit @searched_to, size)
+  from = found else {
+    proof no_gap_fits(@blocks, @holes, @capacity, size)
+    if size > @capacity - @blocks.top { return none }
+    @blocks.raise_top(size)
+    @searched_to = @blocks.top
+    @blocks.top - size
+  }
+
   @blocks.make_live(from, size)
+  proof if found is none {
+    top_is_used(old @blocks, @blocks, @holes, size)
+  } else {
+    gap_is_used(old @blocks, @blocks, @holes, @searched_to, from, size)
+  }
+
   from
 }
 
 // Does what `place` would if a small hole that fits is already known, and otherwise returns none.
 pub inline fn Layout.place_in_small_hole(edit self, size: Size) -> Size? {
   require size > 0
+  claim @capacity == old @capacity
+  claim if result is some(from) {
+    from + size <= @blocks.top
+      and (old @blocks).is_free(from, from + size)
+      and @blocks.has_added(old @blocks, from, from + size)
+  }
+
+  claim @blocks.top == old @blocks.top
+  claim if result is none { identical(@blocks, old @blocks) }
 
   from = try @holes.cut_small(size)
   @blocks.make_live(from, size)
+  proof gap_is_used(old @blocks, @blocks, @holes, @searched_to, from, size)
   from
 }
 
 // Carries on the search for free stretches until one fits, and keeps the rest for later requests.
-inline fn Layout.search(edit self, size: Size) -> Size? {
-  if @searched_to >= @blocks.top { return none }
+inline fn search(blocks: Blocks, edit holes: Holes, edit searched_to: Size, size: Size) -> Size? {
+  spec first = old searched_to
+
+  proved require size > 0 and searched_to <= blocks.top
+  proved require searched_to == 0 or searched_to == blocks.top or blocks.in_use(searched_to)
+  proved require lists_gaps(holes, blocks, searched_to)
+  proved require is_all_below(holes, size)
+  claim if result is some(from) {
+    blocks.in_use(searched_to) and has_cut(holes, blocks, searched_to, from, size)
+  } else {
+    searched_to == blocks.top
+      and lists_gaps(holes, blocks, searched_to)
+      and is_all_below(holes, size)
+  }
+
+  if searched_to >= blocks.top { return none }
 
   // A bit of `edges` is set where a free stretch starts or ends, and the two take turns.
-  var index = @searched_to >> 6, free = ~@blocks.used_word(index) & bitmap.bits_from(@searched_to)
+  var index = searched_to >> 6, free = ~blocks.used_word(index) & bitmap.bits_from(searched_to)
   var edges = free ^ (free <<% 1), start: Size? = none
+  proof edge_bits(free, 0)
+  spec var next: Int = first
   loop {
+    invariant first <= next <= 64 * index + 64 and first / 64 <= index and 64 * index < blocks.top
+    invariant has_edges(blocks, first, next, index, free, edges)
+    invariant has_searched(holes, blocks, first, next, start)
+    invariant is_all_below(holes, size)
+
     while edges == 0 {
+      invariant first <= next <= 64 * index + 64 and first / 64 <= index and 64 * index < blocks.top
+      invariant has_edges(blocks, first, next, index, free, edges)
+
+      prove has_no_edge(blocks, first, next, 64 * index + 64)
       index += 1
-      if index * 64 >= @blocks.top {
-        @searched_to = @blocks.top
+      if index * 64 >= blocks.top {
+        proof search_ends(holes, blocks, first, next, start, 64 * index)
+        searched_to = blocks.top
         return none
       }
 
       carry = free >> 63
-      free = ~@blocks.used_word(index)
+      prove (carry == 1) == is_open(blocks, first, 64 * index - 1)
+      free = ~blocks.used_word(index)
       edges = free ^ ((free <<% 1) | carry)
+      proof edge_bits(free, carry)
     }
 
     edge = index * 64 + edges.trailing_zeros()
+    proof edge_is_next(blocks, first, next, index, free, edges)
     edges &= edges - 1
     if start.take() is some(from) {
+      proof gap_ends(holes, blocks, first, next, from, edge)
       if edge - from >= size {
-        @searched_to = edge
-        @holes.add(from + size, edge - from - size)
+        searched_to = edge
+        holes.add(from + size, edge - from - size)
+        prove lists_gaps_but(holes, blocks, edge, Hole { from, size: edge - from }, size)
         return from
       }
 
-      @holes.add(from, edge - from)
+      holes.add(from, edge - from)
+      prove lists_gaps(holes, blocks, edge + 1)
     } else {
+      proof gap_starts(holes, blocks, first, next, edge)
       start = edge
     }
+
+    spec next = edge + 1
   }
 }
 
-fn Layout.raise_top(edit self, size: Size) -> Size? {
-  if size > @capacity - @blocks.top { return none }
-  @blocks.raise_top(size)
-  @searched_to = @blocks.top
-  @blocks.top - size
-}
-
 // Moves the live block that starts at `from` into quarantine, and returns its size.
-pub inline fn Layout.quarantine(edit self, from: Size) -> Size { @blocks.quarantine(from) }
+pub inline fn Layout.quarantine(edit self, from: Size) -> Size {
+  proved require @blocks.is_live(from) and not @blocks.is_joined(from)
+  claim @capacity == old @capacity and @blocks.has_freed(old @blocks, from, from + result)
+
+  size = @blocks.quarantine(from)
+  proof same_gaps(old @blocks, @blocks, @holes, @searched_to)
+  size
+}
 
 // Frees each quarantined block that has no marked granule, and returns how many granules are left
 // in quarantine. Only quarantined granules may be marked.
 pub fn Layout.release_unmarked(edit self, marks: Marks) -> Size {
+  claim @capacity == old @capacity and @blocks.top <= old @blocks.top
+  claim identical(@blocks.live, old @blocks.live)
+  claim @blocks.is_part_of(old @blocks) and @blocks.has_swept(old @blocks, marks, old @blocks.top)
+
   (held, has_released) = @blocks.release_unmarked(marks)
 
   // Starting the search again is how neighboring stretches come to be joined.
@@ -95,6 +207,8 @@ pub fn Layout.release_unmarked(edit self, marks: Marks) -> Size {
     @holes = Holes.new()
     @searched_to = 0
   }
+
+  proof if not has_released { same_gaps(old @blocks, @blocks, @holes, @searched_to) }
 
   held
 }

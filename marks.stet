@@ -24,6 +24,10 @@ pub spec fn Marks.has(self, at: Int) -> Bool {
     and bitmap.has_bit_for(word, at)
 }
 
+pub spec fn Marks.has_any(self, from: Int, to: Int) -> Bool {
+  any at in from..to { @has(at) }
+}
+
 pub fn Marks.new(size: Size) -> Marks {
   claim every at: Int { not result.has(at) }
 

@@ -1,0 +1,120 @@
+// Lemmas for the claims in blocks.stet.
+
+part of blocks
+
+// Where the run of set bits from bit `start` upward ends.
+spec fn run_end(word: u64, start: Int) -> Int {
+  opaque
+
+  require 0 <= start < 64
+  claim start <= result <= 64
+  claim every k in start..result { has_bit(word, k) }
+  claim not has_bit(word, result)
+
+  start + (~(word >> start)).trailing_zeros()
+}
+
+spec fn bits_between(start: Int, end: Int) -> u64 {
+  require 0 <= start < 64, start <= end <= 64
+  claim every k in 0..64 { has_bit(result, k) == (start <= k < end) }
+  claim result.count_ones() == end - start
+
+  if end == 0 {
+    0
+  } else {
+    (u64.max_value() <<% start) & (u64.max_value() >> (64 - end))
+  }
+}
+
+proof fn carry_clears_run(word: u64, start: Int) {
+  require 0 <= start < 64
+  claim run_from(u64(1) << start, word) == bits_between(start, run_end(word, start))
+
+  unfold run_end(word, start)
+}
+
+// What `quarantine` finds in a block's first word.
+proof fn first_run(joins: u64, start: Int) {
+  require 0 <= start < 64, not has_bit(joins, start)
+
+  spec first = u64(1) << start
+  spec end = run_end(joins | first, start)
+  spec run = run_from(first, joins | first)
+
+  claim end > start and run == bits_between(start, end)
+  claim (run & joins).count_ones() == end - start - 1
+
+  carry_clears_run(joins | first, start)
+  prove run & joins == run & ~first by bits
+  prove end > start
+  one_bit_fewer(start, end)
+}
+
+proof fn one_bit_fewer(start: Int, end: Int) {
+  require 0 <= start < end <= 64
+  claim (bits_between(start, end) & ~(u64(1) << start)).count_ones() == end - start - 1
+}
+
+// What it finds in each of the others.
+proof fn later_run(joins: u64) {
+  claim run_from(1, joins) == bits_between(0, run_end(joins, 0))
+  claim run_from(1, joins) & joins == run_from(1, joins)
+
+  carry_clears_run(joins, 0)
+}
+
+proof fn joins_after(low: u64, high: u64, start: Int) {
+  require 0 <= start < 64
+  claim every k in 0..64 {
+    has_bit((low >> 1 >> start) | (high <<% (63 - start)), k)
+      == (has_bit(low, start + 1 + k) or has_bit(high, start + 1 + k - 64))
+  }
+}
+
+proof fn low_ones(word: u64) {
+  claim every k in 0..64 { k >= (~word).trailing_zeros() or has_bit(word, k) }
+  claim not has_bit(word, (~word).trailing_zeros())
+}
+
+proof fn joins_make_a_block(blocks: Blocks, from: Int, to: Int) {
+  require 0 <= from < to, to <= blocks.top or blocks.in_use(to - 1)
+  require not blocks.is_joined(from), not blocks.is_joined(to)
+  require every at in from + 1..to { blocks.is_joined(at) }
+  require to > from + 1 or blocks.in_use(from)
+  claim blocks.is_block(from, to)
+
+  prove to <= blocks.top
+  prove every at in from..to { blocks.is_live(at) == blocks.is_live(from) }
+}
+
+// One pass of `release_unmarked` releases at..kept, which has no marks, and skips kept..end, which
+// is one marked block or nothing.
+proof fn sweep_advances(
+  before: Blocks,
+  earlier: Blocks,
+  now: Blocks,
+  marks: Marks,
+  at: Size,
+  kept: Size,
+  end: Size,
+) {
+  require at <= kept <= end <= before.top, earlier.top == before.top
+  require not before.is_joined(at), not before.is_joined(kept), not before.is_joined(end)
+  require every g in kept + 1..end { before.is_joined(g) }
+  require not marks.has_any(at, kept), kept == end or marks.has_any(kept, end)
+  require earlier.has_swept(before, marks, at)
+  require every g in at..before.top { earlier.in_use(g) == before.in_use(g) }
+  require every g in 0..before.top {
+    now.in_use(g) == (earlier.in_use(g) and (before.is_live(g) or not at <= g < kept))
+  }
+
+  claim now.has_swept(before, marks, end)
+
+  prove every to in 0..end + 1 {
+    every from in 0..to {
+      if before.is_block(from, to) {
+        to <= at or (at <= from and to <= kept) or (from == kept and to == end)
+      }
+    }
+  }
+}
