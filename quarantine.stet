@@ -3,7 +3,7 @@
 
 pub module
 
-part report
+part report, terms, proofs/quarantine
 
 import ./blocks { Granule, Span, granule_bytes }
 import ./layout { Layout }
@@ -32,7 +32,6 @@ pub data Options {
 
 pub type Heap {
   options: Options,
-  // It grows by whole chunks to cover the blocks. Every byte outside a live block is zero.
   memory: List<u8>,
   layout: Layout,
   // Only tests change this, so that a small heap takes as many passes as a huge one.
@@ -45,6 +44,16 @@ pub type Heap {
   pub readonly quarantined_bytes: Size = 0,
   pub readonly sweeps: Int = 0,
 }
+  claim @layout.capacity * granule_bytes <= 1 << 56
+  // Memory grows by whole chunks to cover the blocks.
+  claim @memory.size % scan.chunk_bytes == 0 and @memory.size >= @layout.blocks.top * granule_bytes
+  // Every byte outside a live block is zero, so what was freed can't be read again.
+  claim every offset, byte in @memory {
+    byte == 0 or @layout.blocks.is_live(offset / granule_bytes)
+  }
+  claim every method {
+    @options == old @options and @layout.capacity == old @layout.capacity
+  }
 
 pub type State = live | quarantined
 
@@ -78,6 +87,9 @@ BadAddress is Shown {
 
 // Makes a heap with room for `capacity` bytes of blocks, rounded down to a multiple of 16.
 pub fn Heap.new(capacity: Size, options: Options = Options {}) -> Heap {
+  claim every block: Block { not result.has(block) }
+  claim result.options == options and result.capacity() == capacity - capacity % granule_bytes
+
   granules = capacity / granule_bytes
 
   // A list that's reserved and then grown gets huge pages, where one that's made of zeros doesn't.
@@ -125,15 +137,23 @@ fn Heap.is_sweep_due(self, roots: [u64]) -> Bool {
 
 // Clears the live block that starts at `address`, and puts it in quarantine.
 pub fn Heap.free(edit self, address: Address) fails BadAddress {
-  spec start = address - (old @options).base
+  spec before = old self
 
-  claim if fails { identical(self, old self) }
-  claim if succeeds { @live_bytes < old @live_bytes }
-  claim @live_bytes + @quarantined_bytes == old @live_bytes + old @quarantined_bytes
-  claim @memory.size == old @memory.size
-  claim if succeeds {
-    every i, byte in @memory {
-      byte == if start <= i < start + old @live_bytes - @live_bytes { 0 } else { (old @memory)[i] }
+  claim succeeds == any block: Block {
+    before.has(block) and block.address == address and block.state == :live
+  }
+
+  claim if fails { identical(self, before) }
+  claim @live_bytes + @quarantined_bytes == before.live_bytes + before.quarantined_bytes
+  claim @memory.size == before.memory.size
+
+  // Just that block changes its state, and just its bytes are cleared.
+  claim every freed: Block {
+    if succeeds and before.has(freed) and freed.address == address {
+      @live_bytes == before.live_bytes - freed.size
+        and @has_quarantined(before, freed)
+        and @is_zero(address, freed.size)
+        and @keeps_other_bytes(before, address, freed.size)
     }
   }
 
@@ -148,6 +168,16 @@ pub fn Heap.free(edit self, address: Address) fails BadAddress {
   @quarantined_bytes += size
   @freed_since_sweep += size
   @memory[offset..offset + size].fill(0)
+  spec whole = Block { address, size, state: :live }
+  prove before.has(whole)
+  prove every block: Block {
+    if before.has(block) and block.address == address { block == whole }
+  } by {
+    blocks_are_apart(before, block, whole)
+  }
+
+  proof only_one_is_freed(before, self, whole)
+  prove @is_zero(address, size) and @keeps_other_bytes(before, address, size)
 }
 
 // Releases each quarantined block that no root and no aligned word in a live block points inside.
@@ -178,14 +208,26 @@ pub fn Heap.sweep(edit self, roots: [u64]) -> ignorable Sweep {
 
 // Reads an aligned word. In a quarantined block it's 0.
 pub fn Heap.load(self, address: Address) -> u64 fails BadAddress {
+  claim succeeds == (address % 8 == 0 and @is_readable(address, 8))
+  claim if succeeds { result == @word_at(address) }
+  claim if succeeds and @is_inside(address, 8, :quarantined) { result == 0 }
+
+  proof inside_means(self, address, 8)
   check_aligned(address)
   @memory.load_le64(@readable_offset(address))
 }
 
 // Writes an aligned word in a live block. An address that's stored this way is a reference.
 pub fn Heap.store(edit self, address: Address, word: u64) fails BadAddress {
+  claim succeeds == (address % 8 == 0 and (old self).is_inside(address, 8, :live))
   claim if fails { identical(self, old self) }
+  claim if succeeds {
+    @word_at(address) == word and @keeps_other_bytes(old self, address, 8)
+  }
 
+  claim identical(self, Heap { ..old self, memory: @memory })
+
+  proof inside_means(self, address, 8)
   check_aligned(address)
   offset = @live_offset(address)
   @memory.store_le64(offset, word)
@@ -193,7 +235,17 @@ pub fn Heap.store(edit self, address: Address, word: u64) fails BadAddress {
 
 // Borrows bytes that are all in one block. In a quarantined block they're zeros.
 pub fn Heap.read_bytes(self, address: Address, size: Size) -> [u8] fails BadAddress {
+  claim succeeds == (size == 0 or @is_readable(address, size))
+  claim if succeeds {
+    result.size == size and every i, byte in result { byte == @byte_at(address + i) }
+  }
+
+  claim if succeeds and @is_inside(address, size, :quarantined) {
+    every byte in result { byte == 0 }
+  }
+
   if size == 0 { return @memory[..0] }
+  proof inside_means(self, address, size)
   offset = @readable_offset(address)
   @check_one_block(offset, size)
   @memory[offset..offset + size]
@@ -202,9 +254,17 @@ pub fn Heap.read_bytes(self, address: Address, size: Size) -> [u8] fails BadAddr
 // Writes bytes that all go in one live block. Words are little-endian, and a sweep only sees those
 // that end up at a multiple of 8.
 pub fn Heap.write_bytes(edit self, address: Address, bytes: [u8]) fails BadAddress {
+  claim succeeds == (bytes.is_empty() or (old self).is_inside(address, bytes.size, :live))
   claim if fails { identical(self, old self) }
+  claim if succeeds {
+    every i, byte in bytes { @byte_at(address + i) == byte }
+  }
+
+  claim @keeps_other_bytes(old self, address, bytes.size)
+  claim identical(self, Heap { ..old self, memory: @memory })
 
   if bytes.is_empty() { return }
+  proof inside_means(self, address, bytes.size)
   offset = @live_offset(address)
   @check_one_block(offset, bytes.size)
   @memory[offset..offset + bytes.size].copy_from(bytes)
@@ -212,6 +272,10 @@ pub fn Heap.write_bytes(edit self, address: Address, bytes: [u8]) fails BadAddre
 
 // Returns the block that `address` points inside, if there is one.
 pub fn Heap.block_at(self, address: Address) -> Block? {
+  claim (result is not none) == @is_readable(address, 1)
+  claim if result is some(block) { @has(block) and block.covers(address, 1) }
+
+  proof inside_means(self, address, 1)
   at = @granule_of(address)
   if @layout.blocks.is_in_block(at) { @describe(@layout.blocks.block_around(at)) } else { none }
 }
@@ -228,6 +292,12 @@ fn Heap.address_of(self, granule: Size) -> Address { @options.base + u64(granule
 
 // An address below the base wraps to a granule beyond any heap's end.
 fn Heap.granule_of(self, address: Address) -> Granule {
+  claim if address >= @options.base {
+    result == (address - @options.base) / granule_bytes
+  } else {
+    result >= @layout.capacity
+  }
+
   Int((address -% @options.base) / granule_bytes)
 }
 

@@ -76,7 +76,24 @@ proof fn low_ones(word: u64) {
   claim not has_bit(word, (~word).trailing_zeros())
 }
 
-proof fn joins_make_a_block(blocks: Blocks, from: Int, to: Int) {
+pub spec fn Blocks.start_of(self, at: Int) -> Int {
+  require 0 <= at
+  claim 0 <= result <= at and not @is_joined(result)
+  claim every later in result + 1..at + 1 { @is_joined(later) }
+
+  if at == 0 or not @is_joined(at) { at } else { @start_of(at - 1) }
+}
+
+pub spec fn Blocks.end_of(self, at: Int) -> Int {
+  require 0 <= at < @top
+  decreases @top - at
+  claim at < result <= @top and not @is_joined(result)
+  claim every later in at + 1..result { @is_joined(later) }
+
+  if at + 1 == @top or not @is_joined(at + 1) { at + 1 } else { @end_of(at + 1) }
+}
+
+pub proof fn joins_make_a_block(blocks: Blocks, from: Int, to: Int) {
   require 0 <= from < to, to <= blocks.top or blocks.in_use(to - 1)
   require not blocks.is_joined(from), not blocks.is_joined(to)
   require every at in from + 1..to { blocks.is_joined(at) }
@@ -114,6 +131,27 @@ proof fn sweep_advances(
     every from in 0..to {
       if before.is_block(from, to) {
         to <= at or (at <= from and to <= kept) or (from == kept and to == end)
+      }
+    }
+  }
+}
+
+pub proof fn freeing_keeps_blocks(before: Blocks, now: Blocks, first: Int, end: Int) {
+  require now.has_freed(before, first, end)
+  claim every to in 0..now.top + 1 {
+    every from in 0..to {
+      now.is_block(from, to) == before.is_block(from, to)
+        and (not now.is_block(from, to)
+          or to <= first
+          or end <= from
+          or (from == first and to == end))
+    }
+  }
+
+  prove every to in 0..now.top + 1 {
+    every from in 0..to {
+      if now.is_block(from, to) or before.is_block(from, to) {
+        to <= first or end <= from or (from == first and to == end)
       }
     }
   }

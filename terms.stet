@@ -1,0 +1,67 @@
+// The words in which the heap's claims are written. None of this is compiled.
+
+part of quarantine
+
+// This is one of the heap's blocks, with its exact bounds and state.
+pub spec fn Heap.has(self, block: Block) -> Bool {
+  offset = block.address - @options.base
+  offset >= 0
+    and offset % granule_bytes == 0
+    and block.size % granule_bytes == 0
+    and @layout.blocks.is_block(offset / granule_bytes, (offset + block.size) / granule_bytes)
+    and @layout.blocks.is_live(offset / granule_bytes) == (block.state == :live)
+}
+
+// These are the blocks of `before`, except that `freed` is now in quarantine.
+pub spec fn Heap.has_quarantined(self, before: Heap, freed: Block) -> Bool {
+  every block: Block {
+    @has(block)
+      == if block.address == freed.address {
+        block.size == freed.size and block.state == :quarantined
+      } else {
+        before.has(block)
+      }
+  }
+}
+
+// All of the `size` bytes at `address` are in this block.
+pub spec fn Block.covers(self, address: Int, size: Int) -> Bool {
+  @address <= address and address + size <= @address + @size
+}
+
+pub spec fn Block.is_apart_from(self, address: Int, size: Int) -> Bool {
+  address + size <= @address or @address + @size <= address
+}
+
+// The `size` bytes at `address` are all in one block, which is in this state.
+pub spec fn Heap.is_inside(self, address: Int, size: Int, state: State) -> Bool {
+  any block: Block {
+    @has(block) and block.state == state and block.covers(address, size)
+  }
+}
+
+pub spec fn Heap.is_readable(self, address: Int, size: Int) -> Bool {
+  @is_inside(address, size, :live) or @is_inside(address, size, :quarantined)
+}
+
+// Memory that the heap hasn't grown to cover counts as zeros.
+pub spec fn Heap.byte_at(self, address: Int) -> u8 { @memory.get(address - @options.base) else 0 }
+
+// The little-endian word that starts at `address`.
+pub spec fn Heap.word_at(self, address: Int) -> u64 {
+  offset = address - @options.base
+  if 0 <= offset <= @memory.size - 8 { @memory.load_le64(offset) } else { 0 }
+}
+
+// Every byte outside the `size` at `address` is as it was in `before`.
+pub spec fn Heap.keeps_other_bytes(self, before: Heap, address: Int, size: Int) -> Bool {
+  every other: Address {
+    address <= other < address + size or @byte_at(other) == before.byte_at(other)
+  }
+}
+
+pub spec fn Heap.is_zero(self, address: Address, size: Int) -> Bool {
+  every other: Address {
+    if address <= other < address + size { @byte_at(other) == 0 }
+  }
+}
