@@ -3,7 +3,9 @@
 // Most words aren't addresses, and a lookup costs far more than a read. So the words that point
 // into the right part of the heap are first packed together, and only those are looked up.
 
-import masks { Lane64 }
+part proofs/scan
+
+import masks { Lane16, Lane64 }
 import parallel
 import cpu/filters
 import cpu/simd
@@ -25,6 +27,12 @@ pub data Plan {
   // are waiting to be passed on.
   round_parts: Size where it > 0 = 128,
   window_granules: Int where 0 < it <= 1 << 32 and it % 64 == 0 = 1 << 32,
+}
+
+// The word points at a quarantined granule that's in from..to.
+pub spec fn is_stale(word: u64, blocks: Blocks, base: u64, from: Int, to: Int) -> Bool {
+  at = (word - base) / granule_bytes
+  word >= base and from <= at < to and blocks.in_quarantine(at)
 }
 
 // Calls `found` with the index of each root that points into quarantine, and the offset in the heap
@@ -80,32 +88,64 @@ inline fn each_window(blocks: Blocks, plan: Plan, visit: fn(Span)) {
 
 // Returns the positions of the words that point at the window's quarantined granules.
 simd fn scan_roots(words: [u64], blocks: Blocks, base: u64, window: Span) -> List<u16> {
+  require words.size <= 1 << 16
+  claim every k in result {
+    k < words.size and is_stale(words[k], blocks, base, window.from, window.to)
+  }
+
+  claim every k, word in words {
+    if is_stale(word, blocks, base, window.from, window.to) { result.has(u16(k)) }
+  }
+
   simd.enable_gathers()
   simd.enable_short_gathers()
 
   var pass = Pass.new(base, window)
   whole = words.size - words.size % chunk_words
   for from in 0..whole by chunk_words {
+    invariant pass.is_for(base, window) and pass.has_read(blocks, words, from)
+
     chunk = words[from..from + chunk_words]
     pass.read_chunk(blocks, u16(from), k => chunk[k])
   }
 
+  prove pass.is_for(base, window) and pass.has_read(blocks, words, whole)
   if whole < words.size {
     var rest = [u64(0); chunk_words]
     rest[..words.size - whole].copy_from(words[whole..])
     pass.read_chunk(blocks, u16(whole), k => rest[k])
+    prove every k in 0..chunk_words { rest[k] == (words.get(whole + k) else 0) }
+    prove pass.has_read(blocks, words, whole + chunk_words)
   }
+
+  prove every granule: u32 { not pass.points_at(0, granule) }
+  prove pass.has_read(blocks, words, words.size)
 
   pass.finish(blocks)
 }
 
 // Does the same for the part of memory that begins at the offset `start`.
 simd fn scan_part(part: [u8], start: Size, blocks: Blocks, base: u64, window: Span) -> List<u16> {
+  require part.size <= 8 << 16, start % chunk_bytes == 0, part.size % chunk_bytes == 0
+  claim every k in result {
+    8 * k < part.size and is_stale(part.load_le64(8 * k), blocks, base, window.from, window.to)
+  }
+
+  claim every k in 0..part.size / 8 {
+    is_live = blocks.is_live((start + 8 * k) / granule_bytes)
+    if is_live and is_stale(part.load_le64(8 * k), blocks, base, window.from, window.to) {
+      result.has(u16(k))
+    }
+  }
+
   simd.enable_gathers()
   simd.enable_short_gathers()
 
   var pass = Pass.new(base, window)
   for number in 0..part.size / chunk_bytes {
+    invariant pass.is_for(base, window)
+      and pass.has_read_part(blocks, part, start, number * chunk_words)
+
     // A chunk has 32 granules, so its bits are half of a word.
     from = number * chunk_bytes
     first = (start + from) / granule_bytes
@@ -137,9 +177,23 @@ type Pass {
   // Those that turned out not to point at a live granule.
   suspects: List<(u32, u32)> = [],
 }
+  claim @front <= @back <= queue_size
+  claim @first_granule % 64 == 0 and @window_bytes <= granule_bytes << 32
+  claim every method {
+    @first_address == old @first_address
+      and @first_granule == old @first_granule
+      and @window_bytes == old @window_bytes
+  }
 
 inline fn Pass.new(base: u64, window: Span) -> Pass {
   require window.from % 64 == 0, window.size() <= 1 << 32
+
+  // A zero is never a reference, and the window's addresses don't wrap around.
+  require base > 0, base + window.to * granule_bytes <= u64.max_value()
+  claim result.is_for(base, window)
+    and result.front == 0
+    and result.back == 0
+    and result.suspects.is_empty()
 
   Pass {
     first_address: base + u64(window.from * granule_bytes),
@@ -149,39 +203,143 @@ inline fn Pass.new(base: u64, window: Span) -> Pass {
 }
 
 inline fn Pass.read_chunk(edit self, blocks: Blocks, position: u16, word_at: fn(Lane64) -> u64) {
+  claim every at: u32 {
+    every granule: u32 {
+      is_new =
+        position <= at < position + chunk_words and @points_at(word_at(at - position), granule)
+      @keeps(blocks, at, granule, (old self).holds(at, granule) or is_new)
+    }
+  }
+
   var back: Int = @back
   for row in 0..4 {
-    // An address below the window wraps to a huge offset. Only lanes that `inside` drops lose bits.
-    var offsets = [u64(0); 16], granules = [u32(0); 16], positions = [u32(0); 16]
-    for k in 0..16 { offsets[k] = word_at(16 * row + k) -% @first_address }
-    for k in 0..16 { granules[k] = u32.wrap(offsets[k] / granule_bytes) }
-    for k in 0..16 { positions[k] = u32(position) + u32(16 * row + k) }
-    inside = u64(masks.bitmask_x16(k => offsets[k] < @window_bytes))
-    _ = filters.append_selected_u32(positions, inside, edit @positions, back)
-    back = filters.append_selected_u32(granules, inside, edit @granules, back)
+    invariant old @back <= back <= queue_size
+    invariant every at: u32 {
+      every granule: u32 {
+        is_new =
+          position <= at < position + 16 * row and @points_at(word_at(at - position), granule)
+        is_queued(@positions, @granules, @front, back, at, granule)
+          == (is_queued(old @positions, old @granules, @front, @back, at, granule) or is_new)
+      }
+    }
+
+    back = @queue_row(back, u32(position) + u32(16 * row), k => word_at(16 * row + k))
   }
 
   @back = back
+  spec queued = self
   live = blocks.live.words[@first_granule >> 6..]
   while @front + lookup_distance + 16 <= @back {
+    invariant @narrows(queued, blocks)
+
     later = @granules[@front + lookup_distance..][..16]
     for k in 0..16 { live.prefetch(later[k] >> 6) }
     @look_up(blocks, 16)
   }
 
   if @back + chunk_words > queue_size {
+    spec unmoved = self
     @positions.copy_items(@front, 0, @back - @front)
     @granules.copy_items(@front, 0, @back - @front)
     (@front, @back) = (0, @back - @front)
+    proof queue_is_moved(unmoved, self)
   }
+
+  prove @narrows(queued, blocks)
+}
+
+// Queues those of 16 words that point into the window, and returns the queue's new back.
+inline fn Pass.queue_row(edit self, back: Int, position: u32, word_at: fn(Lane16) -> u64) -> Int {
+  proved require @front <= back
+  claim back <= result <= queue_size
+  claim @front == old @front and @back == old @back and @suspects == old @suspects
+  claim every at: u32 {
+    every granule: u32 {
+      is_new = position <= at < position + 16 and @points_at(word_at(at - position), granule)
+      is_queued(@positions, @granules, @front, result, at, granule)
+        == (is_queued(old @positions, old @granules, @front, back, at, granule) or is_new)
+    }
+  }
+
+  // An address below the window wraps to a huge offset. Only lanes that `inside` drops lose bits.
+  var offsets = [u64(0); 16], granules = [u32(0); 16], positions = [u32(0); 16]
+  for k in 0..16 { offsets[k] = word_at(k) -% @first_address }
+  for k in 0..16 { granules[k] = u32.wrap(offsets[k] / granule_bytes) }
+  for k in 0..16 { positions[k] = position + u32(k) }
+  inside = u64(masks.bitmask_x16(k => offsets[k] < @window_bytes))
+  prove every k in 0..16 { positions[k] == position + k }
+  prove every k in 0..16 {
+    every granule: u32 {
+      @points_at(word_at(k), granule) == (has_bit(inside, k) and granules[k] == granule)
+    }
+  }
+
+  prove every at: u32 {
+    every granule: u32 {
+      has_lane(positions, granules, inside, at, granule)
+        == (position <= at < position + 16 and @points_at(word_at(at - position), granule))
+    }
+  } by {
+    prove if position <= at < position + 16 { positions[at - position] == at }
+  }
+
+  _ = append_lanes(positions, inside, edit @positions, back)
+  end = append_lanes(granules, inside, edit @granules, back)
+  proof lanes_are_queued(
+    old @positions,
+    old @granules,
+    @positions,
+    @granules,
+    positions,
+    granules,
+    inside,
+    @front,
+    back,
+    end,
+  )
+  end
+}
+
+inline fn append_lanes(
+  lanes: [u32; 16],
+  mask: u64,
+  edit queue: [u32; queue_size],
+  back: Int,
+) -> Int {
+  proved require mask < 1 << 16
+  claim has_appended(old queue, queue, lanes, mask, back, result)
+
+  filters.append_selected_u32(lanes, mask, edit queue, back)
 }
 
 // Returns the positions of the words that point at quarantined granules, and not at free ones.
 inline fn Pass.finish(edit self, blocks: Blocks) -> List<u16> {
-  while @front < @back { @look_up(blocks, min(@back - @front, 16)) }
+  claim every at: u16 {
+    result.has(at) == any granule: u32 {
+      (old self).holds(at, granule) and blocks.in_quarantine(@first_granule + granule)
+    }
+  }
+
+  while @front < @back {
+    invariant @narrows(old self, blocks)
+
+    @look_up(blocks, min(@back - @front, 16))
+  }
 
   var hits = List<u16>()
-  for (position, granule) in @suspects {
+  for done, (position, granule) in @suspects {
+    invariant every at in hits {
+      any i in 0..done {
+        @suspects[i].0 == at and blocks.in_quarantine(@first_granule + @suspects[i].1)
+      }
+    }
+
+    invariant every i in 0..done {
+      if blocks.in_quarantine(@first_granule + @suspects[i].1) {
+        any at in hits { at == @suspects[i].0 }
+      }
+    }
+
     if blocks.is_quarantined(@first_granule + granule) { hits.push(u16(position)) }
   }
 
@@ -192,6 +350,8 @@ inline fn Pass.finish(edit self, blocks: Blocks) -> List<u16> {
 // them all.
 inline fn Pass.look_up(edit self, blocks: Blocks, count: Int) {
   require 0 < count <= 16
+  proved require @front + count <= @back
+  claim @narrows(old self, blocks) and @front == old @front + count and @back == old @back
 
   // Lanes past `count` hold anything, so their indexes have to be kept in range.
   live = blocks.live.words[@first_granule >> 6..]
@@ -204,7 +364,20 @@ inline fn Pass.look_up(edit self, blocks: Blocks, count: Int) {
 
   var dead = u64(masks.bitmask_x16(k => (words[k] >> Int(granules[k] & 63)) & 1 == 0))
   dead &= (u64(1) << count) - 1
+  prove every i in @front..@front + count {
+    if blocks.in_quarantine(@first_granule + @granules[i]) { has_bit(dead, i - @front) }
+  }
+
   while dead != 0 {
+    invariant every k in count..64 { not has_bit(dead, k) }
+    invariant every suspect in old @suspects { @suspects.has(suspect) }
+    invariant every suspect in @suspects { (old self).holds(suspect.0, suspect.1) }
+    invariant every i in @front..@front + count {
+      if blocks.in_quarantine(@first_granule + @granules[i]) {
+        has_bit(dead, i - @front) or @suspects.has((@positions[i], @granules[i]))
+      }
+    }
+
     at = @front + masks.first_set_bit(dead)
     @suspects.push((@positions[at], @granules[at]))
     dead = masks.clear_first_set_bit(dead)
