@@ -192,18 +192,27 @@ pub fn Heap.sweep(edit self, roots: [u64]) -> ignorable Sweep {
   if @quarantined_bytes == 0 { return Sweep { released_bytes: 0, held_bytes: 0 } }
 
   base = @options.base
-  var marks = Marks.new(@layout.blocks.top)
-  scan.live_blocks(
-    @memory,
-    @layout.blocks,
-    base,
-    (_, target) => marks.set(target / granule_bytes),
-    @plan,
-  )
-  scan.roots(roots, @layout.blocks, base, (_, target) => marks.set(target / granule_bytes), @plan)
-  released_bytes = @quarantined_bytes - @layout.release_unmarked(marks) * granule_bytes
+  var marker = Marker { marks: Marks.new(@layout.blocks.top) }
+  scan.live_blocks(@memory, @layout.blocks, base, edit marker, @plan)
+  scan.roots(roots, @layout.blocks, base, edit marker, @plan)
+  released_bytes = @quarantined_bytes - @layout.release_unmarked(marker.marks) * granule_bytes
   @quarantined_bytes -= released_bytes
   Sweep { released_bytes, held_bytes: @quarantined_bytes }
+}
+
+// Marks each granule that a reference points at.
+type Marker { marks: Marks, noted: ProofOnly<List<(Size, Size)>> = proof_only([]) }
+  claim every at: Int {
+    @marks.has(at) == any pair in @noted { pair.1 / granule_bytes == at }
+  }
+
+Marker is scan.Finder {
+  spec fn has_noted(self, position: Size, target: Size) -> Bool { @noted.has((position, target)) }
+
+  fn note(edit self, position: Size, target: Size) {
+    @marks.set(target / granule_bytes)
+    @noted = proof_only(@noted + [(position, target)])
+  }
 }
 
 // Reads an aligned word. In a quarantined block it's 0.

@@ -33,20 +33,23 @@ pub fn Heap.report(self, roots: [u64]) -> Report {
 
 fn Heap.references(self, roots: [u64]) -> List<Reference> {
   base = @options.base
+  var in_blocks = scan.Found {}, in_roots = scan.Found {}
+  scan.live_blocks(@memory, @layout.blocks, base, edit in_blocks, @plan)
+  scan.roots(roots, @layout.blocks, base, edit in_roots, @plan)
 
   // Finding a block's ends takes time in proportion to its size, so the last ones are kept. The
   // scan starts again from the bottom of the heap for each window.
   var references = List<Reference>(), block = Span { from: 0, to: 0 }
-  scan.live_blocks(@memory, @layout.blocks, base, (offset, target) => {
+  for (offset, target) in in_blocks.pairs {
     at = offset / granule_bytes
     if not block.from <= at < block.to { block = @layout.blocks.block_around(at) }
     holder = Holder.block(@address_of(block.from), offset - block.from * granule_bytes)
     references.push(Reference { holder, target: base + u64(target) })
-  }, @plan)
+  }
 
-  scan.roots(roots, @layout.blocks, base, (index, target) => {
+  for (index, target) in in_roots.pairs {
     references.push(Reference { holder: :root(index), target: base + u64(target) })
-  }, @plan)
+  }
 
   references
 }

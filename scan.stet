@@ -35,55 +35,193 @@ pub spec fn is_stale(word: u64, blocks: Blocks, base: u64, from: Int, to: Int) -
   word >= base and from <= at < to and blocks.in_quarantine(at)
 }
 
-// Calls `found` with the index of each root that points into quarantine, and the offset in the heap
-// that it points at. Those for each window come in order.
-pub fn roots(words: [u64], blocks: Blocks, base: u64, found: fn(Size, Size), plan: Plan = Plan {}) {
-  each_window(blocks, plan, window => {
-    for from in 0..words.size by plan.part_words {
-      part = words[from..min(from + plan.part_words, words.size)]
-      for k in scan_roots(part, blocks, base, window) { found(from + k, Int(part[k] - base)) }
+// What a scan tells of each reference that it finds: where the word is, and the offset in the heap
+// that it points at. It isn't a closure, so that a claim can say what it has been told.
+pub trait Finder {
+  spec has_noted(self, position: Size, target: Size) -> Bool
+  note(edit self, position: Size, target: Size)
+    claim every other: Size {
+      every its_target: Size {
+        @has_noted(other, its_target)
+          == ((old self).has_noted(other, its_target)
+            or (other == position and its_target == target))
+      }
     }
-  })
 }
 
-// Does the same for the live words, which it names by their offsets. It reads all of each chunk
-// that has a live granule, and relies on the chunk's other granules being zero.
-pub fn live_blocks(
+// A finder that lists what it's told.
+pub data Found { pairs: List<(Size, Size)> = [] }
+
+pub Found is Finder {
+  spec fn has_noted(self, position: Size, target: Size) -> Bool { @pairs.has((position, target)) }
+
+  fn note(edit self, position: Size, target: Size) { @pairs.push((position, target)) }
+}
+
+// The root at `index` points at the offset `target`, which is in quarantine.
+pub spec fn is_stale_root(
+  words: [u64],
+  blocks: Blocks,
+  base: u64,
+  index: Size,
+  target: Size,
+) -> Bool {
+  index < words.size
+    and words[index] == base + target
+    and blocks.in_quarantine(target / granule_bytes)
+}
+
+// The same for the aligned word at `offset`, which is in a live block.
+pub spec fn is_stale_link(
   memory: [u8],
   blocks: Blocks,
   base: u64,
-  found: fn(Size, Size),
+  offset: Size,
+  target: Size,
+) -> Bool {
+  offset % 8 == 0
+    and offset + 8 <= memory.size
+    and blocks.is_live(offset / granule_bytes)
+    and memory.load_le64(offset) == base + target
+    and blocks.in_quarantine(target / granule_bytes)
+}
+
+pub spec fn is_zero_unless_live(memory: [u8], blocks: Blocks) -> Bool {
+  every offset, byte in memory { byte == 0 or blocks.is_live(offset / granule_bytes) }
+}
+
+// Notes each root that points into quarantine, by its index. Those for each window come in order.
+pub fn roots<F: Finder>(
+  words: [u64],
+  blocks: Blocks,
+  base: u64,
+  edit finder: F,
   plan: Plan = Plan {},
 ) {
-  require memory.size >= (blocks.top * granule_bytes).round_up(chunk_bytes)
+  claim every index: Size {
+    every target: Size {
+      finder.has_noted(index, target)
+        == ((old finder).has_noted(index, target)
+          or is_stale_root(words, blocks, base, index, target))
+    }
+  }
 
+  span = blocks.quarantined_span() else return
+  var window = window_at(span.from.round_down(64), span, plan)
+  while window.from < span.to {
+    invariant window.to <= span.to
+    invariant has_noted_roots(old finder, finder, words, blocks, base, window, 0)
+
+    var from: Size = 0
+    while from < words.size {
+      invariant has_noted_roots(old finder, finder, words, blocks, base, window, from)
+
+      part = words[from..min(from + plan.part_words, words.size)]
+      hits = scan_roots(part, blocks, base, window)
+      spec earlier = finder
+      for done, k in hits {
+        invariant every index: Size {
+          every target: Size {
+            is_new =
+              (any i in 0..done { index == from + hits[i] }) and words[index] == base + target
+            finder.has_noted(index, target) == (earlier.has_noted(index, target) or is_new)
+          }
+        }
+
+        finder.note(from + k, Int(part[k] - base))
+      }
+
+      prove every index in from..from + part.size {
+        is_stale(words[index], blocks, base, window.from, window.to) == hits.has(u16(index - from))
+      }
+
+      from += part.size
+    }
+
+    window = window_at(window.to, span, plan)
+  }
+}
+
+// Does the same for the live words, which it names by their offsets. It reads all of each chunk
+// that has a live granule.
+pub fn live_blocks<F: Finder>(
+  memory: [u8],
+  blocks: Blocks,
+  base: u64,
+  edit finder: F,
+  plan: Plan = Plan {},
+) {
+  require base > 0, memory.size >= (blocks.top * granule_bytes).round_up(chunk_bytes)
+  proved require is_zero_unless_live(memory, blocks)
+  claim every offset: Size {
+    every target: Size {
+      finder.has_noted(offset, target)
+        == ((old finder).has_noted(offset, target)
+          or is_stale_link(memory, blocks, base, offset, target))
+    }
+  }
+
+  span = blocks.quarantined_span() else return
   end = (blocks.top * granule_bytes).round_up(chunk_bytes)
   part_bytes = 8 * plan.part_words
-  round_bytes = plan.round_parts * part_bytes
-  each_window(blocks, plan, window => {
-    for start in 0..end by round_bytes {
-      round = memory[start..min(start + round_bytes, end)]
+  var window = window_at(span.from.round_down(64), span, plan)
+  while window.from < span.to {
+    invariant window.to <= span.to
+    invariant has_noted_links(old finder, finder, memory, blocks, base, window, 0)
+
+    var start: Size = 0
+    while start < end {
+      invariant start % chunk_bytes == 0
+      invariant has_noted_links(old finder, finder, memory, blocks, base, window, start)
+
+      round = memory[start..min(start + plan.round_parts * part_bytes, end)]
       hits = parallel.filled_by(round.size.ceil_div(part_bytes), number => {
         part = round.chunk_up_to(number, part_bytes)
         scan_part(part, start + number * part_bytes, blocks, base, window)
       })
 
       for number, positions in hits {
-        for position in positions {
-          offset = start + number * part_bytes + 8 * Int(position)
-          found(offset, Int(memory.load_le64(offset) - base))
+        invariant has_noted_links(
+          old finder,
+          finder,
+          memory,
+          blocks,
+          base,
+          window,
+          start + min(number * part_bytes, round.size),
+        )
+
+        from = start + number * part_bytes
+        spec part = round.chunk_up_to(number, part_bytes)
+        spec earlier = finder
+        prove part.size == min(part_bytes, round.size - number * part_bytes)
+          and part == memory[from..from + part.size]
+        prove has_stale_words(positions, part, from, blocks, base, window)
+        proof part_is_read(positions, memory, from, from + part.size, blocks, base, window)
+        for done, position in positions {
+          invariant every offset: Size {
+            every target: Size {
+              is_new = (any i in 0..done { offset == from + 8 * positions[i] })
+                and memory.load_le64(offset) == base + target
+              finder.has_noted(offset, target) == (earlier.has_noted(offset, target) or is_new)
+            }
+          }
+
+          offset = from + 8 * Int(position)
+          finder.note(offset, Int(memory.load_le64(offset) - base))
         }
       }
+
+      start += round.size
     }
-  })
+
+    window = window_at(window.to, span, plan)
+  }
 }
 
-// Covers the granules from the first quarantined one to the last.
-inline fn each_window(blocks: Blocks, plan: Plan, visit: fn(Span)) {
-  span = blocks.quarantined_span() else return
-  for from in span.from.round_down(64)..span.to by plan.window_granules {
-    visit(Span { from, to: min(from + plan.window_granules, span.to) })
-  }
+// The windows cover the granules from the first quarantined one to the last, which are `span`.
+fn window_at(from: Size, span: Span, plan: Plan) -> Span {
+  Span { from, to: min(from + plan.window_granules, span.to) }
 }
 
 // Returns the positions of the words that point at the window's quarantined granules.
@@ -127,16 +265,7 @@ simd fn scan_roots(words: [u64], blocks: Blocks, base: u64, window: Span) -> Lis
 // Does the same for the part of memory that begins at the offset `start`.
 simd fn scan_part(part: [u8], start: Size, blocks: Blocks, base: u64, window: Span) -> List<u16> {
   require part.size <= 8 << 16, start % chunk_bytes == 0, part.size % chunk_bytes == 0
-  claim every k in result {
-    8 * k < part.size and is_stale(part.load_le64(8 * k), blocks, base, window.from, window.to)
-  }
-
-  claim every k in 0..part.size / 8 {
-    is_live = blocks.is_live((start + 8 * k) / granule_bytes)
-    if is_live and is_stale(part.load_le64(8 * k), blocks, base, window.from, window.to) {
-      result.has(u16(k))
-    }
-  }
+  claim has_stale_words(result, part, start, blocks, base, window)
 
   simd.enable_gathers()
   simd.enable_short_gathers()

@@ -3,8 +3,8 @@ import ./marks { Marks }
 import ./layout { Layout }
 
 // The plain version reads one word at a time, and only those that are live.
-fn plain_live_blocks(memory: [u8], layout: Layout, base: u64) -> List<(Int, Int)> {
-  var found = List<(Int, Int)>()
+fn plain_live_blocks(memory: [u8], layout: Layout, base: u64) -> List<(Size, Size)> {
+  var found = List<(Size, Size)>()
   for offset in 0..layout.blocks.top * 16 by 8 {
     if not layout.blocks.live.has(offset / 16) { continue }
     if plain_target(memory.load_le64(offset), layout, base) is some(target) {
@@ -15,8 +15,8 @@ fn plain_live_blocks(memory: [u8], layout: Layout, base: u64) -> List<(Int, Int)
   found
 }
 
-fn plain_roots(words: [u64], layout: Layout, base: u64) -> List<(Int, Int)> {
-  var found = List<(Int, Int)>()
+fn plain_roots(words: [u64], layout: Layout, base: u64) -> List<(Size, Size)> {
+  var found = List<(Size, Size)>()
   for index, word in words {
     if plain_target(word, layout, base) is some(target) { found.push((index, target)) }
   }
@@ -37,24 +37,18 @@ fn expect_plain_answers(
   base: u64,
   plan: Plan = Plan {},
 ) -> Int {
-  var in_blocks = List<(Int, Int)>(), in_roots = List<(Int, Int)>()
-  live_blocks(
-    memory,
-    layout.blocks,
-    base,
-    (offset, target) => in_blocks.push((offset, target)),
-    plan,
-  )
-  roots(words, layout.blocks, base, (index, target) => in_roots.push((index, target)), plan)
+  var in_blocks = Found {}, in_roots = Found {}
+  live_blocks(memory, layout.blocks, base, edit in_blocks, plan)
+  roots(words, layout.blocks, base, edit in_roots, plan)
 
   first = (layout.blocks.quarantined_span()?.from else 0).round_down(64)
   size = plan.window_granules
-  expect in_blocks == by_window(plain_live_blocks(memory, layout, base), first, size)
-  expect in_roots == by_window(plain_roots(words, layout, base), first, size)
-  in_blocks.size + in_roots.size
+  expect in_blocks.pairs == by_window(plain_live_blocks(memory, layout, base), first, size)
+  expect in_roots.pairs == by_window(plain_roots(words, layout, base), first, size)
+  in_blocks.pairs.size + in_roots.pairs.size
 }
 
-fn by_window(found: [(Int, Int)], first: Int, size: Int) -> List<(Int, Int)> {
+fn by_window(found: [(Size, Size)], first: Int, size: Int) -> List<(Size, Size)> {
   found.sorted_by(((_, target)) => (target / 16 - first) / size)
 }
 

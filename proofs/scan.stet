@@ -2,6 +2,109 @@
 
 part of scan
 
+// The scan has dealt with the earlier windows, and with this one for the roots before `end`.
+spec fn has_noted_roots<F: Finder>(
+  before: F,
+  now: F,
+  words: [u64],
+  blocks: Blocks,
+  base: u64,
+  window: Span,
+  end: Int,
+) -> Bool {
+  every index: Size {
+    every target: Size {
+      is_done = target / granule_bytes < if index < end { window.to } else { window.from }
+      now.has_noted(index, target)
+        == (before.has_noted(index, target)
+          or (is_done and is_stale_root(words, blocks, base, index, target)))
+    }
+  }
+}
+
+spec fn has_noted_links<F: Finder>(
+  before: F,
+  now: F,
+  memory: [u8],
+  blocks: Blocks,
+  base: u64,
+  window: Span,
+  end: Int,
+) -> Bool {
+  every offset: Size {
+    every target: Size {
+      is_done = target / granule_bytes < if offset < end { window.to } else { window.from }
+      now.has_noted(offset, target)
+        == (before.has_noted(offset, target)
+          or (is_done and is_stale_link(memory, blocks, base, offset, target)))
+    }
+  }
+}
+
+// The hits are words of the part that point at the window's quarantined granules, and include all
+// the live ones.
+spec fn has_stale_words(
+  hits: [u16],
+  part: [u8],
+  start: Int,
+  blocks: Blocks,
+  base: u64,
+  window: Span,
+) -> Bool {
+  (every k in hits {
+    8 * k + 8 <= part.size and is_stale(part.load_le64(8 * k), blocks, base, window.from, window.to)
+  })
+    and every k in 0..part.size / 8 {
+      is_live = blocks.is_live((start + 8 * k) / granule_bytes)
+      if is_live and is_stale(part.load_le64(8 * k), blocks, base, window.from, window.to) {
+        any hit in hits { hit == k }
+      }
+    }
+}
+
+proof fn part_is_read(
+  hits: [u16],
+  memory: [u8],
+  from: Size,
+  to: Size,
+  blocks: Blocks,
+  base: u64,
+  window: Span,
+) {
+  require from <= to <= memory.size, from % chunk_bytes == 0, to % chunk_bytes == 0, base > 0
+  require is_zero_unless_live(memory, blocks)
+  require has_stale_words(hits, memory[from..to], from, blocks, base, window)
+  claim every k in hits {
+    from + 8 * k + 8 <= to
+      and blocks.is_live((from + 8 * k) / granule_bytes)
+      and is_stale(memory.load_le64(from + 8 * k), blocks, base, window.from, window.to)
+  }
+
+  claim every offset in from..to {
+    if offset % 8 == 0
+        and blocks.is_live(offset / granule_bytes)
+        and is_stale(memory.load_le64(offset), blocks, base, window.from, window.to) {
+      any hit in hits { offset == from + 8 * hit }
+    }
+  }
+
+  prove every k in 0..(to - from) / 8 {
+    memory[from..to].load_le64(8 * k) == memory.load_le64(from + 8 * k)
+  }
+
+  prove every offset in from..to {
+    if offset % 8 == 0 {
+      memory.load_le64(offset) == memory[from..to].load_le64(8 * ((offset - from) / 8))
+    }
+  }
+
+  prove every offset in from..to {
+    if offset % 8 == 0 and not blocks.is_live(offset / granule_bytes) {
+      memory.load_le64(offset) == 0
+    }
+  }
+}
+
 spec fn Pass.is_for(self, base: u64, window: Span) -> Bool {
   @first_address == base + window.from * granule_bytes
     and @first_granule == window.from
