@@ -66,6 +66,19 @@ pub spec fn Blocks.is_free(self, from: Int, to: Int) -> Bool {
   every at in from..to { not @in_use(at) }
 }
 
+// How many of the granules before `end` are live, and how many are quarantined.
+pub spec fn Blocks.count_live(self, end: Int) -> Int {
+  claim result >= 0
+
+  if end <= 0 { 0 } else { @count_live(end - 1) + Int(@is_live(end - 1)) }
+}
+
+pub spec fn Blocks.count_quarantined(self, end: Int) -> Int {
+  claim result >= 0
+
+  if end <= 0 { 0 } else { @count_quarantined(end - 1) + Int(@in_quarantine(end - 1)) }
+}
+
 // These are the blocks of `before`, and a live one at from..to.
 pub spec fn Blocks.has_added(self, before: Blocks, from: Int, to: Int) -> Bool {
   every at: Int {
@@ -200,10 +213,15 @@ fn Blocks.add_single(edit self, at: Size) {
 }
 
 // Frees each quarantined block that has no marked granule. It returns how many granules are left in
-// quarantine, and whether it freed any. Only quarantined granules may be marked.
+// quarantine, and whether it freed any.
 pub fn Blocks.release_unmarked(edit self, marks: Marks) -> (Size, Bool) {
   spec before = old self
 
+  proved require every at: Int {
+    if marks.has(at) { @in_quarantine(at) }
+  }
+
+  claim result.0 == @count_quarantined(@top)
   claim @top == before.top and identical(@live, before.live)
   claim @is_part_of(before)
   claim @has_swept(before, marks, @top)
@@ -219,10 +237,12 @@ pub fn Blocks.release_unmarked(edit self, marks: Marks) -> (Size, Bool) {
 
     invariant @is_part_of(before)
     invariant @has_swept(before, marks, at)
+    invariant held == @count_quarantined(at)
     invariant has_released or @is_like(before)
 
     block = @block_around(marked)
     spec earlier = self
+    prove @in_quarantine(marked) and every later in block.from..block.to { @in_quarantine(later) }
     prove at <= block.from
     prove not before.is_joined(block.from)
     prove not before.is_joined(block.to)
@@ -231,6 +251,7 @@ pub fn Blocks.release_unmarked(edit self, marks: Marks) -> (Size, Bool) {
     prove not marks.has_any(at, block.from) and marks.has_any(block.from, block.to)
     has_released |= @release_between(at, block.from)
     proof sweep_advances(before, earlier, self, marks, at, block.from, block.to)
+    proof count_advances(earlier, self, at, block.from, block.to)
     held += block.size()
     at = block.to
   }
@@ -238,6 +259,7 @@ pub fn Blocks.release_unmarked(edit self, marks: Marks) -> (Size, Bool) {
   spec earlier = self
   has_released |= @release_between(at, @top)
   proof sweep_advances(before, earlier, self, marks, at, @top, @top)
+  proof count_advances(earlier, self, at, @top, @top)
   (held, has_released)
 }
 

@@ -193,17 +193,25 @@ pub inline fn Layout.quarantine(edit self, from: Size) -> Size {
 }
 
 // Frees each quarantined block that has no marked granule, and returns how many granules are left
-// in quarantine. Only quarantined granules may be marked.
+// in quarantine.
 pub fn Layout.release_unmarked(edit self, marks: Marks) -> Size {
+  proved require every at: Int {
+    if marks.has(at) { @blocks.in_quarantine(at) }
+  }
+
+  claim result == @blocks.count_quarantined(@capacity)
   claim @capacity == old @capacity and @blocks.top <= old @blocks.top
   claim identical(@blocks.live, old @blocks.live)
   claim @blocks.is_part_of(old @blocks) and @blocks.has_swept(old @blocks, marks, old @blocks.top)
 
   (held, has_released) = @blocks.release_unmarked(marks)
+  spec swept = @blocks
+  proof blocks.count_over(swept, swept.top, @capacity, @capacity)
 
   // Starting the search again is how neighboring stretches come to be joined.
   if has_released {
     @blocks.lower_top()
+    proof blocks.same_counts(swept, @blocks, @capacity)
     @holes = Holes.new()
     @searched_to = 0
   }

@@ -51,6 +51,9 @@ pub type Heap {
   claim every offset, byte in @memory {
     byte == 0 or @layout.blocks.is_live(offset / granule_bytes)
   }
+  // The totals are right.
+  claim @live_bytes == @layout.blocks.count_live(@layout.capacity) * granule_bytes
+  claim @quarantined_bytes == @layout.blocks.count_quarantined(@layout.capacity) * granule_bytes
   claim every method {
     @options == old @options and @layout.capacity == old @layout.capacity
   }
@@ -95,7 +98,9 @@ pub fn Heap.new(capacity: Size, options: Options = Options {}) -> Heap {
   // A list that's reserved and then grown gets huge pages, where one that's made of zeros doesn't.
   var memory = List<u8>()
   memory.reserve(capacity.round_up(scan.chunk_bytes))
-  Heap { options, memory, layout: Layout.new(granules) }
+  layout = Layout.new(granules)
+  proof blocks.none_is_counted(layout.blocks, granules)
+  Heap { options, memory, layout }
 }
 
 pub fn Heap.capacity(self) -> Size { @layout.capacity * granule_bytes }
@@ -110,19 +115,39 @@ pub fn Heap.allocate(edit self, size: Size, roots: [u64]) -> Address fails OutOf
   granules = max(size.ceil_div(granule_bytes), 1)
   may_be_due = @freed_since_sweep >= @not_due_below
   placed = if may_be_due { none } else { @layout.place_in_small_hole(granules) }
-  from = placed else @find_room(granules, roots) else fail OutOfMemory { size }
-  @live_bytes += granules * granule_bytes
-  @address_of(from)
+  if placed is some(from) {
+    @live_bytes += granules * granule_bytes
+    proof blocks.adding_counts(
+      old @layout.blocks,
+      @layout.blocks,
+      from,
+      from + granules,
+      @layout.capacity,
+    )
+    return @address_of(from)
+  }
+
+  @address_of(@find_room(granules, roots) else fail OutOfMemory { size })
 }
 
 // Places a block wherever it fits, after a sweep if one is due or needed.
 fn Heap.find_room(edit self, granules: Size, roots: [u64]) -> Size? {
+  spec var unplaced = self
   placed = if @is_sweep_due(roots) { none } else { @layout.place(granules) }
   from = placed else {
     @sweep(roots)
+    spec unplaced = self
     try @layout.place(granules)
   }
 
+  @live_bytes += granules * granule_bytes
+  proof blocks.adding_counts(
+    unplaced.layout.blocks,
+    @layout.blocks,
+    from,
+    from + granules,
+    @layout.capacity,
+  )
   end = @layout.blocks.top * granule_bytes
   @memory.grow_to(end.round_up(scan.chunk_bytes), 0)
   @not_due_below = max(@options.min_batch_bytes, end / 100 * @options.batch_percent)
@@ -168,6 +193,13 @@ pub fn Heap.free(edit self, address: Address) fails BadAddress {
   @quarantined_bytes += size
   @freed_since_sweep += size
   @memory[offset..offset + size].fill(0)
+  proof blocks.freeing_counts(
+    before.layout.blocks,
+    @layout.blocks,
+    from,
+    from + size / granule_bytes,
+    @layout.capacity,
+  )
   spec whole = Block { address, size, state: :live }
   prove before.has(whole)
   prove every block: Block {
@@ -184,6 +216,8 @@ pub fn Heap.free(edit self, address: Address) fails BadAddress {
 pub fn Heap.sweep(edit self, roots: [u64]) -> ignorable Sweep {
   // Live blocks stay live, and keep their contents.
   claim identical(@layout.blocks.live, old @layout.blocks.live) and @memory == old @memory
+  claim result.held_bytes == @quarantined_bytes
+  claim result.released_bytes == old @quarantined_bytes - @quarantined_bytes
   claim @sweeps == old @sweeps + 1
 
   @sweeps += 1
@@ -195,8 +229,11 @@ pub fn Heap.sweep(edit self, roots: [u64]) -> ignorable Sweep {
   var marker = Marker { marks: Marks.new(@layout.blocks.top) }
   scan.live_blocks(@memory, @layout.blocks, base, edit marker, @plan)
   scan.roots(roots, @layout.blocks, base, edit marker, @plan)
+  prove has_noted_all(marker, self, roots)
+  proof marks_are_quarantined(marker, self, roots)
   released_bytes = @quarantined_bytes - @layout.release_unmarked(marker.marks) * granule_bytes
   @quarantined_bytes -= released_bytes
+  proof blocks.same_counts(old @layout.blocks, @layout.blocks, @layout.capacity)
   Sweep { released_bytes, held_bytes: @quarantined_bytes }
 }
 

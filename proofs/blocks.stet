@@ -156,3 +156,62 @@ pub proof fn freeing_keeps_blocks(before: Blocks, now: Blocks, first: Int, end: 
     }
   }
 }
+
+pub proof fn same_counts(a: Blocks, b: Blocks, end: Int) {
+  claim if every at in 0..end { a.is_live(at) == b.is_live(at) } {
+    a.count_live(end) == b.count_live(end)
+  }
+
+  claim if every at in 0..end { a.in_quarantine(at) == b.in_quarantine(at) } {
+    a.count_quarantined(end) == b.count_quarantined(end)
+  }
+
+  if end > 0 { same_counts(a, b, end - 1) }
+}
+
+// Of the granules from..to, just those from `kept` on are quarantined.
+pub proof fn count_over(blocks: Blocks, from: Int, kept: Int, to: Int) {
+  require 0 <= from <= kept <= to, every at in from..to { blocks.in_quarantine(at) == (at >= kept) }
+  decreases to - from
+  claim blocks.count_quarantined(to) == blocks.count_quarantined(from) + to - kept
+
+  if to > from { count_over(blocks, from, min(kept, to - 1), to - 1) }
+}
+
+proof fn count_advances(earlier: Blocks, now: Blocks, from: Int, kept: Int, to: Int) {
+  require 0 <= from <= kept <= to
+  require every at in 0..to {
+    now.in_quarantine(at) == if at < from { earlier.in_quarantine(at) } else { at >= kept }
+  }
+
+  claim now.count_quarantined(to) == earlier.count_quarantined(from) + to - kept
+
+  same_counts(earlier, now, from)
+  count_over(now, from, kept, to)
+}
+
+pub proof fn adding_counts(before: Blocks, now: Blocks, from: Size, to: Size, end: Int) {
+  require from <= to, before.is_free(from, to), now.has_added(before, from, to)
+  claim now.count_live(end) == before.count_live(end) + max(min(to, end) - from, 0)
+  claim now.count_quarantined(end) == before.count_quarantined(end)
+
+  if end > 0 { adding_counts(before, now, from, to, end - 1) }
+}
+
+pub proof fn freeing_counts(before: Blocks, now: Blocks, from: Size, to: Size, end: Int) {
+  require before.is_live(from), now.has_freed(before, from, to)
+
+  spec size = max(min(to, end) - from, 0)
+
+  claim now.count_live(end) == before.count_live(end) - size
+  claim now.count_quarantined(end) == before.count_quarantined(end) + size
+
+  if end > 0 { freeing_counts(before, now, from, to, end - 1) }
+}
+
+pub proof fn none_is_counted(blocks: Blocks, end: Int) {
+  claim (blocks.count_quarantined(end) == 0) == every at in 0..end { not blocks.in_quarantine(at) }
+  claim if blocks.top == 0 { blocks.count_live(end) == 0 }
+
+  if end > 0 { none_is_counted(blocks, end - 1) }
+}

@@ -63,3 +63,24 @@ proof fn only_one_is_freed(before: Heap, now: Heap, freed: Block) {
     from + freed.size / granule_bytes,
   )
 }
+
+spec fn has_noted_all(marker: Marker, heap: Heap, roots: [u64]) -> Bool {
+  every position: Size {
+    every target: Size {
+      marker.noted.has((position, target))
+        == (scan.is_stale_link(heap.memory, heap.layout.blocks, heap.options.base, position, target)
+          or scan.is_stale_root(roots, heap.layout.blocks, heap.options.base, position, target))
+    }
+  }
+}
+
+proof fn marks_are_quarantined(marker: Marker, heap: Heap, roots: [u64]) {
+  require has_noted_all(marker, heap, roots)
+  claim every at: Int {
+    if marker.marks.has(at) { heap.layout.blocks.in_quarantine(at) }
+  }
+
+  prove every pair in marker.noted { heap.layout.blocks.in_quarantine(pair.1 / granule_bytes) } by {
+    prove marker.noted.has((pair.0, pair.1))
+  }
+}
