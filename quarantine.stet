@@ -57,6 +57,19 @@ pub type Heap {
   claim every method {
     @options == old @options and @layout.capacity == old @layout.capacity
   }
+  // These cover any method that's added later. Only `free` ends a live block, only a sweep ends a
+  // quarantined one, and only a write or `free` changes a byte.
+  claim every method except [free] {
+    every block: Block {
+      if (old self).has(block) and block.state == :live { @has(block) }
+    }
+  }
+  claim every method except [allocate, find_room, sweep] {
+    every block: Block {
+      if (old self).has(block) and block.state == :quarantined { @has(block) }
+    }
+  }
+  claim every method except [free, store, write_bytes] { @keeps_other_bytes(old self, 0, 0) }
 
 pub type State = live | quarantined
 
@@ -108,49 +121,84 @@ pub fn Heap.capacity(self) -> Size { @layout.capacity * granule_bytes }
 // Returns the address of a new block of at least `size` bytes, all zero. It may sweep, so `roots`
 // has to have every address that the program keeps outside this heap.
 pub fn Heap.allocate(edit self, size: Size, roots: [u64]) -> Address fails OutOfMemory {
+  spec before = old self
+  spec given = max(size, 1).round_up(granule_bytes)
+
+  // A block that was never freed, or that something points at, stays and isn't handed out again.
+  claim every block: Block {
+    if before.must_keep(block, roots) {
+      @has(block) and (fails or block.is_apart_from(result, given))
+    }
+  }
+
+  claim @memory.starts_with(before.memory)
+
+  // The new block is all zeros, and it's the only new one.
+  claim if succeeds {
+    @has(Block { address: result, size: given, state: :live }) and @is_zero(result, given)
+  }
+
+  claim every block: Block {
+    if @has(block) { before.has(block) or (succeeds and block.address == result) }
+  }
+
+  claim @live_bytes == before.live_bytes + if succeeds { given } else { 0 }
+
+  // It only fails if there's no room, after a sweep has released all that it may.
   claim if fails { Heap.sweep(_, roots) returned _ }
-  claim @memory.starts_with(old @memory)
-  claim if succeeds { @live_bytes >= old @live_bytes + max(size, 1) }
+  claim if fails {
+    not @has_room(given) and every block: Block { @has(block) == before.must_keep(block, roots) }
+  }
 
   granules = max(size.ceil_div(granule_bytes), 1)
   may_be_due = @freed_since_sweep >= @not_due_below
   placed = if may_be_due { none } else { @layout.place_in_small_hole(granules) }
   if placed is some(from) {
     @live_bytes += granules * granule_bytes
-    proof blocks.adding_counts(
-      old @layout.blocks,
-      @layout.blocks,
-      from,
-      from + granules,
-      @layout.capacity,
-    )
+    proof adding_counts(before.layout, @layout, from, granules)
+    proof one_is_added(before, self, from, granules)
     return @address_of(from)
   }
 
+  proof same_blocks(before, self, roots)
   @address_of(@find_room(granules, roots) else fail OutOfMemory { size })
 }
 
 // Places a block wherever it fits, after a sweep if one is due or needed.
 fn Heap.find_room(edit self, granules: Size, roots: [u64]) -> Size? {
+  spec before = old self
+  spec size = granules * granule_bytes
+
+  require granules > 0
+  claim if result is some(from) {
+    @has_allocated(before, roots, from, granules) and @live_bytes == before.live_bytes + size
+  } else {
+    @live_bytes == before.live_bytes
+      and not @has_room(size)
+      and every block: Block { @has(block) == before.must_keep(block, roots) }
+  }
+
+  claim @memory.starts_with(before.memory)
+
   spec var unplaced = self
   placed = if @is_sweep_due(roots) { none } else { @layout.place(granules) }
   from = placed else {
+    proof same_blocks(before, self, roots)
     @sweep(roots)
     spec unplaced = self
-    try @layout.place(granules)
+    @layout.place(granules) else {
+      proof same_blocks(unplaced, self, roots)
+      proof no_room_means(self, granules)
+      return none
+    }
   }
 
   @live_bytes += granules * granule_bytes
-  proof blocks.adding_counts(
-    unplaced.layout.blocks,
-    @layout.blocks,
-    from,
-    from + granules,
-    @layout.capacity,
-  )
+  proof adding_counts(unplaced.layout, @layout, from, granules)
   end = @layout.blocks.top * granule_bytes
   @memory.grow_to(end.round_up(scan.chunk_bytes), 0)
   @not_due_below = max(@options.min_batch_bytes, end / 100 * @options.batch_percent)
+  proof one_is_added(unplaced, self, from, granules)
   from
 }
 
@@ -214,7 +262,8 @@ pub fn Heap.free(edit self, address: Address) fails BadAddress {
 
 // Releases each quarantined block that no root and no aligned word in a live block points inside.
 pub fn Heap.sweep(edit self, roots: [u64]) -> ignorable Sweep {
-  // Live blocks stay live, and keep their contents.
+  // It releases every block that it may, and no other.
+  claim every block: Block { @has(block) == (old self).must_keep(block, roots) }
   claim identical(@layout.blocks.live, old @layout.blocks.live) and @memory == old @memory
   claim result.held_bytes == @quarantined_bytes
   claim result.released_bytes == old @quarantined_bytes - @quarantined_bytes
@@ -223,17 +272,25 @@ pub fn Heap.sweep(edit self, roots: [u64]) -> ignorable Sweep {
   @sweeps += 1
   @freed_since_sweep = 0
   @not_due_below = 0
-  if @quarantined_bytes == 0 { return Sweep { released_bytes: 0, held_bytes: 0 } }
+  if @quarantined_bytes == 0 {
+    proof blocks.none_is_counted(@layout.blocks, @layout.capacity)
+    prove every block: Block {
+      if @has(block) { block.state == :live }
+    }
+
+    return Sweep { released_bytes: 0, held_bytes: 0 }
+  }
 
   base = @options.base
   var marker = Marker { marks: Marks.new(@layout.blocks.top) }
   scan.live_blocks(@memory, @layout.blocks, base, edit marker, @plan)
   scan.roots(roots, @layout.blocks, base, edit marker, @plan)
-  prove has_noted_all(marker, self, roots)
-  proof marks_are_quarantined(marker, self, roots)
+  prove has_noted_all(marker, old self, roots)
+  proof marks_are_quarantined(marker, old self, roots)
   released_bytes = @quarantined_bytes - @layout.release_unmarked(marker.marks) * granule_bytes
   @quarantined_bytes -= released_bytes
   proof blocks.same_counts(old @layout.blocks, @layout.blocks, @layout.capacity)
+  proof marked_blocks_stay(marker, old self, self, roots)
   Sweep { released_bytes, held_bytes: @quarantined_bytes }
 }
 

@@ -53,6 +53,27 @@ pub spec fn Heap.word_at(self, address: Int) -> u64 {
   if 0 <= offset <= @memory.size - 8 { @memory.load_le64(offset) } else { 0 }
 }
 
+// A root or an aligned word in a live block points inside the block.
+pub spec fn Heap.is_pointed_at(self, block: Block, roots: [u64]) -> Bool {
+  (any root in roots { block.covers(root, 1) }) or any address: Address {
+    address % 8 == 0 and @is_inside(address, 8, :live) and block.covers(@word_at(address), 1)
+  }
+}
+
+// It's a block that was never freed, or a freed one that something still points at.
+pub spec fn Heap.must_keep(self, block: Block, roots: [u64]) -> Bool {
+  @has(block) and (block.state == :live or @is_pointed_at(block, roots))
+}
+
+// Some aligned stretch of `size` bytes is within the capacity, and clear of every block.
+pub spec fn Heap.has_room(self, size: Int) -> Bool {
+  any address: Address {
+    address % granule_bytes == 0
+      and @options.base <= address <= @options.base + @layout.capacity * granule_bytes - size
+      and every block: Block { not @has(block) or block.is_apart_from(address, size) }
+  }
+}
+
 // Every byte outside the `size` at `address` is as it was in `before`.
 pub spec fn Heap.keeps_other_bytes(self, before: Heap, address: Int, size: Int) -> Bool {
   every other: Address {

@@ -215,3 +215,43 @@ pub proof fn none_is_counted(blocks: Blocks, end: Int) {
 
   if end > 0 { none_is_counted(blocks, end - 1) }
 }
+
+// A new block at first..end leaves the others as they were.
+pub proof fn adding_keeps_blocks(
+  before: Blocks,
+  now: Blocks,
+  first: Size,
+  end: Size,
+  from: Int,
+  to: Int,
+) {
+  require first < end, before.is_free(first, end), now.has_added(before, first, end)
+  claim now.is_block(from, to) == (before.is_block(from, to) or (from == first and to == end))
+  claim if before.is_block(from, to) { to <= first or end <= from }
+
+  prove not before.is_joined(first) and not before.is_joined(end) and now.in_use(end - 1)
+  prove if before.is_block(from, to) { now.in_use(to - 1) and (to <= first or end <= from) }
+  prove if now.is_block(from, to) { to <= first or end <= from or (from == first and to == end) }
+  prove if now.is_block(from, to) and (to <= first or end <= from) { before.in_use(to - 1) }
+}
+
+pub proof fn sweeping_keeps_blocks(before: Blocks, now: Blocks, marks: Marks, from: Int, to: Int) {
+  require identical(now.live, before.live),
+    now.is_part_of(before),
+    now.has_swept(before, marks, before.top)
+  claim now.is_block(from, to)
+    == (before.is_block(from, to) and (before.is_live(from) or marks.has_any(from, to)))
+
+  if now.is_block(from, to) {
+    prove before.in_use(from) and before.in_use(to - 1) and not before.is_joined(from)
+    end = before.end_of(from)
+    joins_make_a_block(before, from, end)
+    prove now.in_use(from) and every at in from..end { now.in_use(at) }
+    prove end == to
+  } else {
+    if before.is_block(from, to) and (before.is_live(from) or marks.has_any(from, to)) {
+      prove every at in from..to { now.in_use(at) }
+      joins_make_a_block(now, from, to)
+    }
+  }
+}
