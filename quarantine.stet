@@ -3,7 +3,7 @@
 
 pub module
 
-part report, terms, proofs/quarantine
+part report, terms, proofs/quarantine, proofs/report
 
 import ./blocks { Granule, Span, granule_bytes }
 import ./layout { Layout }

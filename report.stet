@@ -17,14 +17,56 @@ pub data Report { held: List<HeldBlock> }
 // Lists the quarantined blocks that a sweep would hold now, each with every reference to it. It
 // does its own scan, so that sweeps don't have to spend time or memory on names.
 pub fn Heap.report(self, roots: [u64]) -> Report {
+  claim every held in result.held { @explains(held, roots) }
+  claim every reference: Reference {
+    if @is_stale(reference, roots) {
+      any held in result.held { held.references.has(reference) }
+    }
+  }
+
+  claim every i in 1..result.held.size { result.held[i - 1].address < result.held[i].address }
+
   var held = List<HeldBlock>(), references = @references(roots)
   references.sort_by(reference => reference.target)
-  for reference in references {
+  prove every reference: Reference { references.has(reference) == @is_stale(reference, roots) }
+  for done, reference in references {
+    invariant every entry in held { @explains(entry, roots) }
+    invariant every i in 0..done {
+      any entry in held { entry.references.has(references[i]) }
+    }
+
+    invariant every i in 1..held.size { held[i - 1].address < held[i].address }
+    invariant if held.last() is some(last) {
+      done > 0 and last.address <= references[done - 1].target
+    }
+
+    prove @is_stale(reference, roots)
+    spec earlier = held
     if edit held.last() is some(last) and reference.target < last.address + u64(last.size) {
       last.references.push(reference)
     } else {
       block = @block_at(reference.target) else panic("a scan only finds references to blocks")
+      prove every other: Block {
+        if @has(other) and other.covers(reference.target, 1) { other == block }
+      } by {
+        blocks_are_apart(self, other, block)
+      }
+
+      prove block.state == :quarantined
+      proof if held.last() is some(last) {
+        blocks_are_apart(
+          self,
+          Block { address: last.address, size: last.size, state: :quarantined },
+          block,
+        )
+      }
+
       held.push(HeldBlock { address: block.address, size: block.size, references: [reference] })
+    }
+
+    prove held[held.size - 1].references.has(reference)
+    prove every i in 0..earlier.size {
+      every known in earlier[i].references { held[i].references.has(known) }
     }
   }
 
@@ -32,6 +74,8 @@ pub fn Heap.report(self, roots: [u64]) -> Report {
 }
 
 fn Heap.references(self, roots: [u64]) -> List<Reference> {
+  claim every reference: Reference { result.has(reference) == @is_stale(reference, roots) }
+
   base = @options.base
   var in_blocks = scan.Found {}, in_roots = scan.Found {}
   scan.live_blocks(@memory, @layout.blocks, base, edit in_blocks, @plan)
@@ -40,17 +84,33 @@ fn Heap.references(self, roots: [u64]) -> List<Reference> {
   // Finding a block's ends takes time in proportion to its size, so the last ones are kept. The
   // scan starts again from the bottom of the heap for each window.
   var references = List<Reference>(), block = Span { from: 0, to: 0 }
-  for (offset, target) in in_blocks.pairs {
+  for done, (offset, target) in in_blocks.pairs {
+    invariant block.to == 0 or @layout.blocks.is_block(block.from, block.to)
+    invariant references.size == done
+    invariant every i in 0..done {
+      @names_link(references[i], in_blocks.pairs[i].0, in_blocks.pairs[i].1)
+    }
+
+    prove scan.is_stale_link(@memory, @layout.blocks, base, offset, target)
     at = offset / granule_bytes
     if not block.from <= at < block.to { block = @layout.blocks.block_around(at) }
     holder = Holder.block(@address_of(block.from), offset - block.from * granule_bytes)
     references.push(Reference { holder, target: base + u64(target) })
   }
 
-  for (index, target) in in_roots.pairs {
+  spec links = references
+  proof links_are_stale(self, roots, in_blocks.pairs, links)
+  for done, (index, target) in in_roots.pairs {
+    invariant references.size == links.size + done and references[..links.size] == links
+    invariant every i in 0..done {
+      @names_root(references[links.size + i], in_roots.pairs[i].0, in_roots.pairs[i].1)
+    }
+
     references.push(Reference { holder: :root(index), target: base + u64(target) })
   }
 
+  proof roots_are_stale(self, roots, in_roots.pairs, references[links.size..])
+  prove references == links + references[links.size..]
   references
 }
 

@@ -65,6 +65,31 @@ pub spec fn Heap.must_keep(self, block: Block, roots: [u64]) -> Bool {
   @has(block) and (block.state == :live or @is_pointed_at(block, roots))
 }
 
+// The holder is a root or an aligned word in a live block, and points at a quarantined target.
+pub spec fn Heap.is_stale(self, reference: Reference, roots: [u64]) -> Bool {
+  @is_inside(reference.target, 1, :quarantined) and match reference.holder {
+    :root(index) => roots.get(index) == reference.target
+    :block(address, offset) => offset % 8 == 0
+      and @word_at(address + offset) == reference.target
+      and @is_live_block(address, offset)
+  }
+}
+
+// A live block starts at `address`, and is larger than `offset`.
+pub spec fn Heap.is_live_block(self, address: Address, offset: Int) -> Bool {
+  any block: Block {
+    @has(block) and block.state == :live and block.address == address and offset < block.size
+  }
+}
+
+// The entry describes a quarantined block, and gives only stale references into it, at least one.
+pub spec fn Heap.explains(self, held: HeldBlock, roots: [u64]) -> Bool {
+  block = Block { address: held.address, size: held.size, state: :quarantined }
+  @has(block) and held.references.size > 0 and every reference in held.references {
+    @is_stale(reference, roots) and block.covers(reference.target, 1)
+  }
+}
+
 // Some aligned stretch of `size` bytes is within the capacity, and clear of every block.
 pub spec fn Heap.has_room(self, size: Int) -> Bool {
   any address: Address {
