@@ -13,6 +13,7 @@ pub spec fn has_bit_for(word: u64, at: Int) -> Bool { has_bit(word, at % 64) }
 
 // Returns a bitmap whose bits are all clear.
 pub fn Bitmap.new(size: Size) -> Bitmap {
+  claim 64 * result.words.size >= size
   claim every at: Int { not result.is_set(at) }
 
   var bits = Bitmap.with_room_for(size)
@@ -48,12 +49,14 @@ pub inline fn Bitmap.has(self, at: Int) -> Bool {
 }
 
 pub fn Bitmap.set(edit self, at: Size) {
+  proved require at < 64 * @words.size
   claim every other: Int { @is_set(other) == (other == at or (old self).is_set(other)) }
 
   @words[at >> 6] |= u64(1) << (at & 63)
 }
 
 pub fn Bitmap.clear(edit self, at: Size) {
+  proved require at < 64 * @words.size
   claim every other: Int { @is_set(other) == (other != at and (old self).is_set(other)) }
 
   @words[at >> 6] &= ~(u64(1) << (at & 63))
@@ -61,6 +64,7 @@ pub fn Bitmap.clear(edit self, at: Size) {
 
 // Clears the bits in from..to that aren't set in `kept`, and says whether that changed any.
 pub fn Bitmap.clear_range_except(edit self, from: Size, to: Size, kept: Bitmap) -> Bool {
+  proved require from >= to or to <= 64 * min(@words.size, kept.words.size)
   claim every at: Int {
     @is_set(at) == ((old self).is_set(at) and (not from <= at < to or kept.is_set(at)))
   }

@@ -68,13 +68,13 @@ pub spec fn Blocks.is_free(self, from: Int, to: Int) -> Bool {
 
 // How many of the granules before `end` are live, and how many are quarantined.
 pub spec fn Blocks.count_live(self, end: Int) -> Int {
-  claim result >= 0
+  claim 0 <= result <= max(end, 0)
 
   if end <= 0 { 0 } else { @count_live(end - 1) + Int(@is_live(end - 1)) }
 }
 
 pub spec fn Blocks.count_quarantined(self, end: Int) -> Int {
-  claim result >= 0
+  claim 0 <= result <= max(end, 0)
 
   if end <= 0 { 0 } else { @count_quarantined(end - 1) + Int(@in_quarantine(end - 1)) }
 }
@@ -114,6 +114,7 @@ pub fn Blocks.new(capacity: Size) -> Blocks {
 
 // Adds free granules below the top.
 pub fn Blocks.raise_top(edit self, size: Size) {
+  proved require @top + size <= 1 << 56
   claim @top == old @top + size and @is_like(old self)
 
   @live.grow_to(@top + size)
@@ -190,6 +191,7 @@ pub inline fn Blocks.quarantine(edit self, from: Size) -> Size {
     size += (granules & @joined.words[index]).count_ones()
     prove (granules >> 63 == 0) == not has_bit(granules, 63)
     if granules >> 63 == 0 { break }
+    prove (old self).in_use(end - 1) and end <= @top and index + 1 < @joined.words.size
     index += 1
     granules = run_from(1, @joined.words[index])
     proof later_run(@joined.words[index])
@@ -287,7 +289,7 @@ pub spec fn Blocks.has_swept(self, before: Blocks, marks: Marks, end: Int) -> Bo
 
 // Frees the quarantined blocks in from..to, and says whether there were any.
 fn Blocks.release_between(edit self, from: Size, to: Size) -> Bool {
-  proved require from <= to and not @is_joined(from) and not @is_joined(to)
+  proved require from <= to <= @top and not @is_joined(from) and not @is_joined(to)
   claim @top == old @top and identical(@live, old @live)
   claim every at: Int {
     is_kept = @is_live(at) or not from <= at < to
@@ -306,14 +308,14 @@ fn Blocks.release_between(edit self, from: Size, to: Size) -> Bool {
 pub inline fn Blocks.used_word(self, index: Size) -> u64 {
   claim every at in 64 * index..64 * index + 64 { has_bit_for(result, at) == @in_use(at) }
 
-  joined_to_next = (@joined.words[index] >> 1) | (@joined.words[index + 1] <<% 63)
-  @live.words[index] | @joined.words[index] | joined_to_next | @singles.word(index)
+  joined_to_next = (@joined.word(index) >> 1) | (@joined.word(index + 1) <<% 63)
+  @live.word(index) | @joined.word(index) | joined_to_next | @singles.word(index)
 }
 
 inline fn Blocks.quarantined_word(self, index: Size) -> u64 {
   claim every at in 64 * index..64 * index + 64 { has_bit_for(result, at) == @in_quarantine(at) }
 
-  @used_word(index) & ~@live.words[index]
+  @used_word(index) & ~@live.word(index)
 }
 
 // Returns the granules from the first quarantined one to the last, if there are any.
@@ -361,9 +363,10 @@ pub inline fn Blocks.is_one_block(self, first: Size, last: Size) -> Bool {
 }
 
 fn Blocks.is_one_long_block(self, first: Size, last: Size) -> Bool {
+  require first <= last < @top
   claim result == every at in first + 1..last + 1 { @is_joined(at) }
 
-  bitmap.first_set(first + 1, last + 1, i => ~@joined.words[i]) is none
+  bitmap.first_set(first + 1, last + 1, i => ~@joined.word(i)) is none
 }
 
 // Returns the live or quarantined block that `at` is in.
@@ -374,8 +377,9 @@ pub fn Blocks.block_around(self, at: Size) -> Span {
   claim every later in result.from + 1..result.to { @is_joined(later) }
   claim if @in_use(at) { @is_block(result.from, result.to) }
 
-  from = bitmap.last_set(at + 1, i => ~@joined.words[i]) else panic("granule 0 isn't joined")
-  to = bitmap.first_set(at + 1, @top, i => ~@joined.words[i]) else @top
+  prove @top + 64 <= 64 * @joined.words.size and not @is_joined(0)
+  from = bitmap.last_set(at + 1, i => ~@joined.word(i)) else never
+  to = bitmap.first_set(at + 1, @top, i => ~@joined.word(i)) else @top
   prove every later in from + 1..to { @is_joined(later) }
   proof if @in_use(at) { joins_make_a_block(self, from, to) }
   Span { from, to }

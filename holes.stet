@@ -13,6 +13,7 @@ pub data Hole { from: Size, size: Size }
 // gives back equal items, as the large bins do, without the cost of one.
 type SmallBin { count: Size = 0, queue: Deque<Size> = Deque(), stack: List<Size> = [] }
   claim @count == @queue.items().size + @stack.size
+  claim @queue.items().size == @count.bit_width()
 
 spec fn SmallBin.copies(self, from: Size) -> Int {
   @queue.items().count_of(from) + @stack.count_of(from)
@@ -28,14 +29,13 @@ inline fn SmallBin.push(edit self, from: Size) {
 }
 
 inline fn SmallBin.pop(edit self) -> Size {
+  proved require @count > 0
   claim every other: Size {
     @copies(other) == (old self).copies(other) - Int(other == result)
   }
 
-  from = @queue.pop_front() else panic("an occupied bin has a hole")
-  if not @count.is_power_of_two() {
-    @queue.push_back(@stack.pop() else panic("the queue only has a hole for each bit of the count"))
-  }
+  from = @queue.pop_front() else never
+  if not @count.is_power_of_two() { @queue.push_back(@stack.pop() else never) }
 
   @count -= 1
   from
@@ -54,6 +54,8 @@ pub type Holes {
   claim every bin: Int {
     @large_occupied.is_set(bin) == (0 <= bin < @large.size and @large[bin].items().size > 0)
   }
+  claim @large.size <= large_bins <= 64 * @large_occupied.words.size
+  claim every hole: Hole { @copies(hole) == 0 or hole.from + hole.size <= 1 << 56 }
   claim every bin in @large { is_heap(bin.items(), is_larger) }
   claim every number, bin in @large {
     every hole in bin.items() { hole.size >= small_bins and bin_of(hole.size) == number }
@@ -86,6 +88,7 @@ pub fn Holes.new() -> Holes {
 }
 
 pub fn Holes.add(edit self, from: Size, size: Size) {
+  proved require from + size <= 1 << 56
   claim every hole: Hole {
     @copies(hole)
       == (old self).copies(hole) + Int(size > 0 and hole.from == from and hole.size == size)
@@ -101,7 +104,7 @@ pub fn Holes.add(edit self, from: Size, size: Size) {
 }
 
 fn Holes.add_large(edit self, hole: Hole) {
-  proved require hole.size >= small_bins
+  proved require hole.size >= small_bins and hole.from + hole.size <= 1 << 56
   claim every other: Hole {
     @copies(other) == (old self).copies(other) + Int(other == hole)
   }
@@ -148,6 +151,7 @@ pub inline fn Holes.cut_small(edit self, size: Size) -> Size? {
     @copies(hole) == (old self).copies(hole) - Int(hole == Hole { from, size: found })
   }
 
+  prove (old self).copies(Hole { from, size: found }) > 0
   if found > size { @add(from + size, found - size) }
   prove @is_cut_from(old self, Hole { from, size: found }, size)
   from
@@ -168,25 +172,26 @@ fn Holes.cut_large(edit self, size: Size) -> Size? {
 
   fits = @large[own].peek() is some(largest) and largest.size >= size
   bin = if fits { own } else { try @large_occupied_from(own + 1) }
-  hole = @large[bin].pop(is_larger) else panic("an occupied bin has a hole")
+  hole = @large[bin].pop(is_larger) else never
   if @large[bin].is_empty() { @large_occupied.clear(bin) }
+  prove (old self).copies(hole) > 0
   @add(hole.from + size, hole.size - size)
   hole.from
 }
 
 fn Holes.large_occupied_from(self, bin: Size) -> Size? {
-  claim if result is some(found) { found >= bin and @large_occupied.is_set(found) }
+  claim if result is some(found) { bin <= found < @large.size and @large_occupied.is_set(found) }
   claim if result is none {
     every later in bin..@large.size { not @large_occupied.is_set(later) }
   }
 
-  bitmap.first_set(bin, @large.size, i => @large_occupied.words[i])
+  bitmap.first_set(bin, @large.size, i => @large_occupied.word(i))
 }
 
 spec fn bin_of(size: Size) -> Int {
   opaque
 
-  claim result >= 0
+  claim 0 <= result < large_bins
 
   width = max(size.bit_width(), 7)
   4 * (width - 7) + ((size >> (width - 3)) & 3)

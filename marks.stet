@@ -11,6 +11,7 @@ pub type Marks {
   pages: List<Size>,
   words: List<u64>,
 }
+  claim @end() <= 1 << 56
   claim @words.size >= page_words and @words.size % page_words == 0
   claim every i in 0..page_words { @words[i] == 0 }
   claim every page in @pages { page % page_words == 0 and page < @words.size }
@@ -18,8 +19,11 @@ pub type Marks {
     every i in 0..j { @pages[i] == 0 or @pages[i] != @pages[j] }
   }
 
+// Marks can be set on the granules before this one.
+pub spec fn Marks.end(self) -> Int { page_bits * @pages.size }
+
 pub spec fn Marks.has(self, at: Int) -> Bool {
-  0 <= at < page_bits * @pages.size
+  0 <= at < @end()
     and @words.get(@pages[at / page_bits] + at % page_bits / 64) is some(word)
     and bitmap.has_bit_for(word, at)
 }
@@ -29,12 +33,15 @@ pub spec fn Marks.has_any(self, from: Int, to: Int) -> Bool {
 }
 
 pub fn Marks.new(size: Size) -> Marks {
+  claim result.end() >= size
   claim every at: Int { not result.has(at) }
 
   Marks { pages: List.filled(size.ceil_div(page_bits), 0), words: List.filled(page_words, 0) }
 }
 
 pub inline fn Marks.set(edit self, at: Size) {
+  proved require at < @end()
+  claim @end() == (old self).end()
   claim every other: Int { @has(other) == (other == at or (old self).has(other)) }
 
   edit page = @pages[at / page_bits]
@@ -59,8 +66,9 @@ pub fn Marks.first_from(self, from: Size) -> Size? {
     page = @pages[number]
     if page == 0 { continue }
 
+    words = @words[page..page + page_words]
     start = number * page_bits
-    if bitmap.first_set(max(from - start, 0), page_bits, i => @words[page + i]) is some(at) {
+    if bitmap.first_set(max(from - start, 0), page_bits, i => words[i]) is some(at) {
       return start + at
     }
   }

@@ -3,6 +3,9 @@
 
 pub module
 
+// There's no `panic` either, so only a counter's overflow or a lack of memory can stop a call.
+must only panic explicitly
+
 part report, terms, proofs/quarantine, proofs/report
 
 import ./blocks { Granule, Span, granule_bytes }
@@ -54,6 +57,7 @@ pub type Heap {
   // The totals are right.
   claim @live_bytes == @layout.blocks.count_live(@layout.capacity) * granule_bytes
   claim @quarantined_bytes == @layout.blocks.count_quarantined(@layout.capacity) * granule_bytes
+  claim @freed_since_sweep <= @quarantined_bytes
   claim every method {
     @options == old @options and @layout.capacity == old @layout.capacity
   }
@@ -154,8 +158,8 @@ pub fn Heap.allocate(edit self, size: Size, roots: [u64]) -> Address fails OutOf
   may_be_due = @freed_since_sweep >= @not_due_below
   placed = if may_be_due { none } else { @layout.place_in_small_hole(granules) }
   if placed is some(from) {
-    @live_bytes += granules * granule_bytes
     proof adding_counts(before.layout, @layout, from, granules)
+    @live_bytes += granules * granule_bytes
     proof one_is_added(before, self, from, granules)
     return @address_of(from)
   }
@@ -193,8 +197,8 @@ fn Heap.find_room(edit self, granules: Size, roots: [u64]) -> Size? {
     }
   }
 
-  @live_bytes += granules * granule_bytes
   proof adding_counts(unplaced.layout, @layout, from, granules)
+  @live_bytes += granules * granule_bytes
   end = @layout.blocks.top * granule_bytes
   @memory.grow_to(end.round_up(scan.chunk_bytes), 0)
   @not_due_below = max(@options.min_batch_bytes, end / 100 * @options.batch_percent)
@@ -237,10 +241,6 @@ pub fn Heap.free(edit self, address: Address) fails BadAddress {
   }
 
   size = @layout.quarantine(from) * granule_bytes
-  @live_bytes -= size
-  @quarantined_bytes += size
-  @freed_since_sweep += size
-  @memory[offset..offset + size].fill(0)
   proof blocks.freeing_counts(
     before.layout.blocks,
     @layout.blocks,
@@ -248,6 +248,10 @@ pub fn Heap.free(edit self, address: Address) fails BadAddress {
     from + size / granule_bytes,
     @layout.capacity,
   )
+  @live_bytes -= size
+  @quarantined_bytes += size
+  @freed_since_sweep += size
+  @memory[offset..offset + size].fill(0)
   spec whole = Block { address, size, state: :live }
   prove before.has(whole)
   prove every block: Block {
@@ -302,6 +306,8 @@ type Marker { marks: Marks, noted: ProofOnly<List<(Size, Size)>> = proof_only([]
 
 Marker is scan.Finder {
   spec fn has_noted(self, position: Size, target: Size) -> Bool { @noted.has((position, target)) }
+
+  spec fn limit(self) -> Int { @marks.end() * granule_bytes }
 
   fn note(edit self, position: Size, target: Size) {
     @marks.set(target / granule_bytes)
@@ -384,6 +390,8 @@ pub fn Heap.block_at(self, address: Address) -> Block? {
 }
 
 fn Heap.describe(self, block: Span) -> Block {
+  proved require block.to <= @layout.capacity
+
   Block {
     address: @address_of(block.from),
     size: block.size() * granule_bytes,
@@ -391,7 +399,11 @@ fn Heap.describe(self, block: Span) -> Block {
   }
 }
 
-fn Heap.address_of(self, granule: Size) -> Address { @options.base + u64(granule * granule_bytes) }
+fn Heap.address_of(self, granule: Size) -> Address {
+  proved require granule <= @layout.capacity
+
+  @options.base + u64(granule * granule_bytes)
+}
 
 // An address below the base wraps to a granule beyond any heap's end.
 fn Heap.granule_of(self, address: Address) -> Granule {

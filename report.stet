@@ -45,7 +45,7 @@ pub fn Heap.report(self, roots: [u64]) -> Report {
     if edit held.last() is some(last) and reference.target < last.address + u64(last.size) {
       last.references.push(reference)
     } else {
-      block = @block_at(reference.target) else panic("a scan only finds references to blocks")
+      block = @block_at(reference.target) else never
       prove every other: Block {
         if @has(other) and other.covers(reference.target, 1) { other == block }
       } by {

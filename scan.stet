@@ -25,7 +25,7 @@ pub data Plan {
   part_words: Int where 0 < it <= 1 << 16 and it % chunk_words == 0 = 1 << 16,
   // The heap's parts are shared among the cores a round at a time, which limits how many references
   // are waiting to be passed on.
-  round_parts: Size where it > 0 = 128,
+  round_parts: Int where 0 < it <= 1 << 16 = 128,
   window_granules: Int where 0 < it <= 1 << 32 and it % 64 == 0 = 1 << 32,
 }
 
@@ -39,7 +39,12 @@ pub spec fn is_stale(word: u64, blocks: Blocks, base: u64, from: Int, to: Int) -
 // that it points at. It isn't a closure, so that a claim can say what it has been told.
 pub trait Finder {
   spec has_noted(self, position: Size, target: Size) -> Bool
+
+  // It has room for any target below this.
+  spec limit(self) -> Int
   note(edit self, position: Size, target: Size)
+    proved require target < @limit()
+    claim @limit() == (old self).limit()
     claim every other: Size {
       every its_target: Size {
         @has_noted(other, its_target)
@@ -54,6 +59,8 @@ pub data Found { pairs: List<(Size, Size)> = [] }
 
 pub Found is Finder {
   spec fn has_noted(self, position: Size, target: Size) -> Bool { @pairs.has((position, target)) }
+
+  spec fn limit(self) -> Int { 1 << 56 }
 
   fn note(edit self, position: Size, target: Size) { @pairs.push((position, target)) }
 }
@@ -91,13 +98,16 @@ pub spec fn is_zero_unless_live(memory: [u8], blocks: Blocks) -> Bool {
 }
 
 // Notes each root that points into quarantine, by its index. Those for each window come in order.
-pub fn roots<F: Finder>(
+internal fn roots<F: Finder>(
   words: [u64],
   blocks: Blocks,
   base: u64,
   edit finder: F,
   plan: Plan = Plan {},
 ) {
+  require base > 0, base + blocks.top * granule_bytes <= u64.max_value()
+  proved require blocks.top * granule_bytes <= min(finder.limit(), 1 << 56)
+  claim finder.limit() == (old finder).limit()
   claim every index: Size {
     every target: Size {
       finder.has_noted(index, target)
@@ -109,17 +119,21 @@ pub fn roots<F: Finder>(
   span = blocks.quarantined_span() else return
   var window = window_at(span.from.round_down(64), span, plan)
   while window.from < span.to {
-    invariant window.to <= span.to
+    invariant window.to <= span.to and (window.from == span.to or window.from % 64 == 0)
+    invariant window.to == min(window.from + plan.window_granules, span.to)
+    invariant finder.limit() == (old finder).limit()
     invariant has_noted_roots(old finder, finder, words, blocks, base, window, 0)
 
     var from: Size = 0
     while from < words.size {
+      invariant finder.limit() == (old finder).limit()
       invariant has_noted_roots(old finder, finder, words, blocks, base, window, from)
 
       part = words[from..min(from + plan.part_words, words.size)]
       hits = scan_roots(part, blocks, base, window)
       spec earlier = finder
       for done, k in hits {
+        invariant finder.limit() == (old finder).limit()
         invariant every index: Size {
           every target: Size {
             is_new =
@@ -144,15 +158,18 @@ pub fn roots<F: Finder>(
 
 // Does the same for the live words, which it names by their offsets. It reads all of each chunk
 // that has a live granule.
-pub fn live_blocks<F: Finder>(
+internal fn live_blocks<F: Finder>(
   memory: [u8],
   blocks: Blocks,
   base: u64,
   edit finder: F,
   plan: Plan = Plan {},
 ) {
-  require base > 0, memory.size >= (blocks.top * granule_bytes).round_up(chunk_bytes)
+  require base > 0, base + blocks.top * granule_bytes <= u64.max_value()
+  require memory.size >= (blocks.top * granule_bytes).round_up(chunk_bytes)
   proved require is_zero_unless_live(memory, blocks)
+  proved require blocks.top * granule_bytes <= min(finder.limit(), 1 << 56)
+  claim finder.limit() == (old finder).limit()
   claim every offset: Size {
     every target: Size {
       finder.has_noted(offset, target)
@@ -166,11 +183,14 @@ pub fn live_blocks<F: Finder>(
   part_bytes = 8 * plan.part_words
   var window = window_at(span.from.round_down(64), span, plan)
   while window.from < span.to {
-    invariant window.to <= span.to
+    invariant window.to <= span.to and (window.from == span.to or window.from % 64 == 0)
+    invariant window.to == min(window.from + plan.window_granules, span.to)
+    invariant finder.limit() == (old finder).limit()
     invariant has_noted_links(old finder, finder, memory, blocks, base, window, 0)
 
     var start: Size = 0
     while start < end {
+      invariant finder.limit() == (old finder).limit()
       invariant start % chunk_bytes == 0
       invariant has_noted_links(old finder, finder, memory, blocks, base, window, start)
 
@@ -181,6 +201,7 @@ pub fn live_blocks<F: Finder>(
       })
 
       for number, positions in hits {
+        invariant finder.limit() == (old finder).limit()
         invariant has_noted_links(
           old finder,
           finder,
@@ -199,6 +220,7 @@ pub fn live_blocks<F: Finder>(
         prove has_stale_words(positions, part, from, blocks, base, window)
         proof part_is_read(positions, memory, from, from + part.size, blocks, base, window)
         for done, position in positions {
+          invariant finder.limit() == (old finder).limit()
           invariant every offset: Size {
             every target: Size {
               is_new = (any i in 0..done { offset == from + 8 * positions[i] })
@@ -221,12 +243,22 @@ pub fn live_blocks<F: Finder>(
 
 // The windows cover the granules from the first quarantined one to the last, which are `span`.
 fn window_at(from: Size, span: Span, plan: Plan) -> Span {
+  require from <= span.to
+
   Span { from, to: min(from + plan.window_granules, span.to) }
+}
+
+// A pass can look for references into this. A zero is never one, and its addresses don't wrap.
+fn is_window(window: Span, blocks: Blocks, base: u64) -> Bool {
+  window.from % 64 == 0
+    and window.from < window.to <= min(window.from + (1 << 32), blocks.top)
+    and base > 0
+    and u64(window.to * granule_bytes) <= u64.max_value() - base
 }
 
 // Returns the positions of the words that point at the window's quarantined granules.
 simd fn scan_roots(words: [u64], blocks: Blocks, base: u64, window: Span) -> List<u16> {
-  require words.size <= 1 << 16
+  require words.size <= 1 << 16, is_window(window, blocks, base)
   claim every k in result {
     k < words.size and is_stale(words[k], blocks, base, window.from, window.to)
   }
@@ -241,6 +273,7 @@ simd fn scan_roots(words: [u64], blocks: Blocks, base: u64, window: Span) -> Lis
   var pass = Pass.new(base, window)
   whole = words.size - words.size % chunk_words
   for from in 0..whole by chunk_words {
+    invariant pass.back + chunk_words <= queue_size
     invariant pass.is_for(base, window) and pass.has_read(blocks, words, from)
 
     chunk = words[from..from + chunk_words]
@@ -265,6 +298,8 @@ simd fn scan_roots(words: [u64], blocks: Blocks, base: u64, window: Span) -> Lis
 // Does the same for the part of memory that begins at the offset `start`.
 simd fn scan_part(part: [u8], start: Size, blocks: Blocks, base: u64, window: Span) -> List<u16> {
   require part.size <= 8 << 16, start % chunk_bytes == 0, part.size % chunk_bytes == 0
+  require start + part.size <= (blocks.top * granule_bytes).round_up(chunk_bytes)
+  require is_window(window, blocks, base)
   claim has_stale_words(result, part, start, blocks, base, window)
 
   simd.enable_gathers()
@@ -272,6 +307,7 @@ simd fn scan_part(part: [u8], start: Size, blocks: Blocks, base: u64, window: Sp
 
   var pass = Pass.new(base, window)
   for number in 0..part.size / chunk_bytes {
+    invariant pass.back + chunk_words <= queue_size
     invariant pass.is_for(base, window)
       and pass.has_read_part(blocks, part, start, number * chunk_words)
 
@@ -316,9 +352,7 @@ type Pass {
 
 inline fn Pass.new(base: u64, window: Span) -> Pass {
   require window.from % 64 == 0, window.size() <= 1 << 32
-
-  // A zero is never a reference, and the window's addresses don't wrap around.
-  require base > 0, base + window.to * granule_bytes <= u64.max_value()
+  require base + window.to * granule_bytes <= u64.max_value()
   claim result.is_for(base, window)
     and result.front == 0
     and result.back == 0
@@ -332,6 +366,8 @@ inline fn Pass.new(base: u64, window: Span) -> Pass {
 }
 
 inline fn Pass.read_chunk(edit self, blocks: Blocks, position: u16, word_at: fn(Lane64) -> u64) {
+  proved require @first_granule < blocks.top and @back + chunk_words <= queue_size
+  claim @back + chunk_words <= queue_size
   claim every at: u32 {
     every granule: u32 {
       is_new =
@@ -342,7 +378,7 @@ inline fn Pass.read_chunk(edit self, blocks: Blocks, position: u16, word_at: fn(
 
   var back: Int = @back
   for row in 0..4 {
-    invariant old @back <= back <= queue_size
+    invariant old @back <= back <= old @back + 16 * row
     invariant every at: u32 {
       every granule: u32 {
         is_new =
@@ -379,8 +415,8 @@ inline fn Pass.read_chunk(edit self, blocks: Blocks, position: u16, word_at: fn(
 
 // Queues those of 16 words that point into the window, and returns the queue's new back.
 inline fn Pass.queue_row(edit self, back: Int, position: u32, word_at: fn(Lane16) -> u64) -> Int {
-  proved require @front <= back
-  claim back <= result <= queue_size
+  proved require @front <= back <= queue_size - 16 and position < 1 << 17
+  claim back <= result <= back + 16
   claim @front == old @front and @back == old @back and @suspects == old @suspects
   claim every at: u32 {
     every granule: u32 {
@@ -443,6 +479,11 @@ inline fn append_lanes(
 
 // Returns the positions of the words that point at quarantined granules, and not at free ones.
 inline fn Pass.finish(edit self, blocks: Blocks) -> List<u16> {
+  proved require @first_granule < blocks.top and @back + chunk_words <= queue_size
+  proved require every at: u32 {
+    every granule: u32 { not @holds(at, granule) or at < 1 << 16 }
+  }
+
   claim every at: u16 {
     result.has(at) == any granule: u32 {
       (old self).holds(at, granule) and blocks.in_quarantine(@first_granule + granule)
@@ -450,7 +491,7 @@ inline fn Pass.finish(edit self, blocks: Blocks) -> List<u16> {
   }
 
   while @front < @back {
-    invariant @narrows(old self, blocks)
+    invariant @narrows(old self, blocks) and @back == old @back
 
     @look_up(blocks, min(@back - @front, 16))
   }
@@ -469,6 +510,7 @@ inline fn Pass.finish(edit self, blocks: Blocks) -> List<u16> {
       }
     }
 
+    prove @holds(position, granule)
     if blocks.is_quarantined(@first_granule + granule) { hits.push(u16(position)) }
   }
 
@@ -480,6 +522,8 @@ inline fn Pass.finish(edit self, blocks: Blocks) -> List<u16> {
 inline fn Pass.look_up(edit self, blocks: Blocks, count: Int) {
   require 0 < count <= 16
   proved require @front + count <= @back
+    and @front + 16 <= queue_size
+    and @first_granule < blocks.top
   claim @narrows(old self, blocks) and @front == old @front + count and @back == old @back
 
   // Lanes past `count` hold anything, so their indexes have to be kept in range.
