@@ -231,6 +231,7 @@ pub fn Blocks.release_unmarked(edit self, marks: Marks) -> (Size, Bool) {
 
   var at: Size = 0, held: Size = 0, has_released = false
   while marks.first_from(at) is some(marked) {
+    decreases @top - at
     invariant @top == before.top and identical(@live, before.live)
     invariant at <= @top and not before.is_joined(at)
     invariant every later in at..@top + 1 {

@@ -135,6 +135,7 @@ inline fn search(blocks: Blocks, edit holes: Holes, edit searched_to: Size, size
   proof edge_bits(free, 0)
   spec var next: Int = first
   loop {
+    decreases blocks.top + 64 - next
     invariant first <= next <= 64 * index + 64 and first / 64 <= index and 64 * index < blocks.top
     invariant has_edges(blocks, first, next, index, free, edges)
     invariant has_searched(holes, blocks, first, next, start)

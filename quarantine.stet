@@ -57,6 +57,10 @@ pub type Heap {
   // The totals are right.
   claim @live_bytes == @layout.blocks.count_live(@layout.capacity) * granule_bytes
   claim @quarantined_bytes == @layout.blocks.count_quarantined(@layout.capacity) * granule_bytes
+  claim @not_due_below <= max(
+    @options.min_batch_bytes,
+    @layout.blocks.top * granule_bytes * @options.batch_percent / 100,
+  )
   claim @freed_since_sweep <= @quarantined_bytes
   claim every method {
     @options == old @options and @layout.capacity == old @layout.capacity
@@ -154,6 +158,10 @@ pub fn Heap.allocate(edit self, size: Size, roots: [u64]) -> Address fails OutOf
     not @has_room(given) and every block: Block { @has(block) == before.must_keep(block, roots) }
   }
 
+  // It sweeps once if one is due or there's no room, and otherwise not at all.
+  claim @sweeps == before.sweeps + Int(before.has_full_batch(roots) or not before.has_room(given))
+  claim terminates
+
   granules = max(size.ceil_div(granule_bytes), 1)
   may_be_due = @freed_since_sweep >= @not_due_below
   placed = if may_be_due { none } else { @layout.place_in_small_hole(granules) }
@@ -161,6 +169,7 @@ pub fn Heap.allocate(edit self, size: Size, roots: [u64]) -> Address fails OutOf
     proof adding_counts(before.layout, @layout, from, granules)
     @live_bytes += granules * granule_bytes
     proof one_is_added(before, self, from, granules)
+    proof room_means(before, from, granules)
     return @address_of(from)
   }
 
@@ -182,12 +191,14 @@ fn Heap.find_room(edit self, granules: Size, roots: [u64]) -> Size? {
       and every block: Block { @has(block) == before.must_keep(block, roots) }
   }
 
+  claim @sweeps == before.sweeps + Int(before.has_full_batch(roots) or not before.has_room(size))
   claim @memory.starts_with(before.memory)
 
   spec var unplaced = self
   placed = if @is_sweep_due(roots) { none } else { @layout.place(granules) }
   from = placed else {
     proof same_blocks(before, self, roots)
+    proof if not before.has_full_batch(roots) { no_room_means(before, granules) }
     @sweep(roots)
     spec unplaced = self
     @layout.place(granules) else {
@@ -203,10 +214,13 @@ fn Heap.find_room(edit self, granules: Size, roots: [u64]) -> Size? {
   @memory.grow_to(end.round_up(scan.chunk_bytes), 0)
   @not_due_below = max(@options.min_batch_bytes, end / 100 * @options.batch_percent)
   proof one_is_added(unplaced, self, from, granules)
+  proof room_means(unplaced, from, granules)
   from
 }
 
 fn Heap.is_sweep_due(self, roots: [u64]) -> Bool {
+  claim result == @has_full_batch(roots)
+
   if @freed_since_sweep < max(@options.min_batch_bytes, 1) { return false }
   bytes_to_read = @layout.blocks.top * granule_bytes + roots.size * 8
   @freed_since_sweep * 100 >= bytes_to_read * @options.batch_percent
@@ -222,12 +236,14 @@ pub fn Heap.free(edit self, address: Address) fails BadAddress {
 
   claim if fails { identical(self, before) }
   claim @live_bytes + @quarantined_bytes == before.live_bytes + before.quarantined_bytes
+  claim terminates
   claim @memory.size == before.memory.size
 
   // Just that block changes its state, and just its bytes are cleared.
   claim every freed: Block {
     if succeeds and before.has(freed) and freed.address == address {
       @live_bytes == before.live_bytes - freed.size
+        and @freed_since_sweep == before.freed_since_sweep + freed.size
         and @has_quarantined(before, freed)
         and @is_zero(address, freed.size)
         and @keeps_other_bytes(before, address, freed.size)
@@ -271,6 +287,8 @@ pub fn Heap.sweep(edit self, roots: [u64]) -> ignorable Sweep {
   claim identical(@layout.blocks.live, old @layout.blocks.live) and @memory == old @memory
   claim result.held_bytes == @quarantined_bytes
   claim result.released_bytes == old @quarantined_bytes - @quarantined_bytes
+  claim @freed_since_sweep == 0
+  claim terminates
   claim @sweeps == old @sweeps + 1
 
   @sweeps += 1

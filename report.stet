@@ -24,6 +24,7 @@ pub fn Heap.report(self, roots: [u64]) -> Report {
     }
   }
 
+  claim terminates
   claim every i in 1..result.held.size { result.held[i - 1].address < result.held[i].address }
 
   var held = List<HeldBlock>(), references = @references(roots)

@@ -90,6 +90,14 @@ pub spec fn Heap.explains(self, held: HeldBlock, roots: [u64]) -> Bool {
   }
 }
 
+// Enough has been freed since the last sweep to justify another.
+pub spec fn Heap.has_full_batch(self, roots: [u64]) -> Bool {
+  bytes_to_read = @layout.blocks.top * granule_bytes + roots.size * 8
+  @freed_since_sweep > 0
+    and @freed_since_sweep >= @options.min_batch_bytes
+    and 100 * @freed_since_sweep >= @options.batch_percent * bytes_to_read
+}
+
 // Some aligned stretch of `size` bytes is within the capacity, and clear of every block.
 pub spec fn Heap.has_room(self, size: Int) -> Bool {
   any address: Address {
