@@ -232,28 +232,21 @@ pub fn Blocks.release_unmarked(edit self, marks: Marks) -> (Size, Bool) {
   var at: Size = 0, held: Size = 0, has_released = false
   while marks.first_from(at) is some(marked) {
     decreases @top - at
-    invariant @top == before.top and identical(@live, before.live)
+
+    // Everything before `at` has been released, or counted as held.
+    invariant held == @count_quarantined(at)
     invariant at <= @top and not before.is_joined(at)
     invariant every later in at..@top + 1 {
       @in_use(later) == before.in_use(later) and @is_joined(later) == before.is_joined(later)
     }
 
-    invariant @is_part_of(before)
     invariant @has_swept(before, marks, at)
-    invariant held == @count_quarantined(at)
-    invariant has_released or @is_like(before)
 
     block = @block_around(marked)
     spec earlier = self
-    prove @in_quarantine(marked) and every later in block.from..block.to { @in_quarantine(later) }
-    prove at <= block.from
     prove not before.is_joined(block.from)
-    prove not before.is_joined(block.to)
-    prove not @is_joined(at)
     prove every later in block.from + 1..block.to { before.is_joined(later) }
-    prove not marks.has_any(at, block.from) and marks.has_any(block.from, block.to)
     has_released |= @release_between(at, block.from)
-    proof sweep_advances(before, earlier, self, marks, at, block.from, block.to)
     proof count_advances(earlier, self, at, block.from, block.to)
     held += block.size()
     at = block.to
@@ -261,7 +254,6 @@ pub fn Blocks.release_unmarked(edit self, marks: Marks) -> (Size, Bool) {
 
   spec earlier = self
   has_released |= @release_between(at, @top)
-  proof sweep_advances(before, earlier, self, marks, at, @top, @top)
   proof count_advances(earlier, self, at, @top, @top)
   (held, has_released)
 }
@@ -358,7 +350,6 @@ pub inline fn Blocks.is_one_block(self, first: Size, last: Size) -> Bool {
   after_first = (low >> 1 >> (first & 63)) | (high <<% (63 - (first & 63)))
   proof joins_after(low, high, first & 63)
   prove every k in 0..last - first { has_bit(after_first, k) == @is_joined(first + 1 + k) }
-  prove every at in first + 1..last + 1 { has_bit(after_first, at - first - 1) == @is_joined(at) }
   proof low_ones(after_first)
   (~after_first).trailing_zeros() >= last - first
 }

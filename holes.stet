@@ -153,7 +153,6 @@ pub inline fn Holes.cut_small(edit self, size: Size) -> Size? {
 
   prove (old self).copies(Hole { from, size: found }) > 0
   if found > size { @add(from + size, found - size) }
-  prove @is_cut_from(old self, Hole { from, size: found }, size)
   from
 }
 

@@ -83,9 +83,7 @@ pub inline fn Layout.place(edit self, size: Size) -> Size? {
   }
 
   @blocks.make_live(from, size)
-  proof if found is none {
-    top_is_used(old @blocks, @blocks, @holes, size)
-  } else {
+  proof if found is not none {
     gap_is_used(old @blocks, @blocks, @holes, @searched_to, from, size)
   }
 
@@ -132,14 +130,13 @@ inline fn search(blocks: Blocks, edit holes: Holes, edit searched_to: Size, size
   // A bit of `edges` is set where a free stretch starts or ends, and the two take turns.
   var index = searched_to >> 6, free = ~blocks.used_word(index) & bitmap.bits_from(searched_to)
   var edges = free ^ (free <<% 1), start: Size? = none
-  proof edge_bits(free, 0)
   spec var next: Int = first
   loop {
     decreases blocks.top + 64 - next
-    invariant first <= next <= 64 * index + 64 and first / 64 <= index and 64 * index < blocks.top
-    invariant has_edges(blocks, first, next, index, free, edges)
+
+    // The holes are the gaps before `start`, or before `next` if no stretch is under way.
     invariant has_searched(holes, blocks, first, next, start)
-    invariant is_all_below(holes, size)
+    invariant has_edges(blocks, first, next, index, free, edges)
 
     while edges == 0 {
       invariant first <= next <= 64 * index + 64 and first / 64 <= index and 64 * index < blocks.top
@@ -188,9 +185,7 @@ pub inline fn Layout.quarantine(edit self, from: Size) -> Size {
   proved require @blocks.is_live(from) and not @blocks.is_joined(from)
   claim @capacity == old @capacity and @blocks.has_freed(old @blocks, from, from + result)
 
-  size = @blocks.quarantine(from)
-  proof same_gaps(old @blocks, @blocks, @holes, @searched_to)
-  size
+  @blocks.quarantine(from)
 }
 
 // Frees each quarantined block that has no marked granule, and returns how many granules are left
@@ -212,12 +207,9 @@ pub fn Layout.release_unmarked(edit self, marks: Marks) -> Size {
   // Starting the search again is how neighboring stretches come to be joined.
   if has_released {
     @blocks.lower_top()
-    proof blocks.same_counts(swept, @blocks, @capacity)
     @holes = Holes.new()
     @searched_to = 0
   }
-
-  proof if not has_released { same_gaps(old @blocks, @blocks, @holes, @searched_to) }
 
   held
 }

@@ -61,8 +61,6 @@ pub fn Marks.first_from(self, from: Size) -> Size? {
   }
 
   for number in from / page_bits..@pages.size {
-    invariant every at in from..number * page_bits { not @has(at) }
-
     page = @pages[number]
     if page == 0 { continue }
 

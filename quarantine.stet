@@ -1,5 +1,5 @@
 // A heap that holds freed blocks in quarantine, and releases them in batches once a sweep finds
-// that nothing points at them.
+// that nothing points at them. terms.stet defines the words that its claims use.
 
 pub module
 
@@ -57,6 +57,7 @@ pub type Heap {
   // The totals are right.
   claim @live_bytes == @layout.blocks.count_live(@layout.capacity) * granule_bytes
   claim @quarantined_bytes == @layout.blocks.count_quarantined(@layout.capacity) * granule_bytes
+  // `allocate`'s shortcut never hides a sweep that's due.
   claim @not_due_below <= max(
     @options.min_batch_bytes,
     @layout.blocks.top * granule_bytes * @options.batch_percent / 100,
@@ -236,8 +237,8 @@ pub fn Heap.free(edit self, address: Address) fails BadAddress {
 
   claim if fails { identical(self, before) }
   claim @live_bytes + @quarantined_bytes == before.live_bytes + before.quarantined_bytes
-  claim terminates
   claim @memory.size == before.memory.size
+  claim terminates
 
   // Just that block changes its state, and just its bytes are cleared.
   claim every freed: Block {
@@ -268,16 +269,7 @@ pub fn Heap.free(edit self, address: Address) fails BadAddress {
   @quarantined_bytes += size
   @freed_since_sweep += size
   @memory[offset..offset + size].fill(0)
-  spec whole = Block { address, size, state: :live }
-  prove before.has(whole)
-  prove every block: Block {
-    if before.has(block) and block.address == address { block == whole }
-  } by {
-    blocks_are_apart(before, block, whole)
-  }
-
-  proof only_one_is_freed(before, self, whole)
-  prove @is_zero(address, size) and @keeps_other_bytes(before, address, size)
+  proof only_one_is_freed(before, self, Block { address, size, state: :live })
 }
 
 // Releases each quarantined block that no root and no aligned word in a live block points inside.
@@ -287,18 +279,14 @@ pub fn Heap.sweep(edit self, roots: [u64]) -> ignorable Sweep {
   claim identical(@layout.blocks.live, old @layout.blocks.live) and @memory == old @memory
   claim result.held_bytes == @quarantined_bytes
   claim result.released_bytes == old @quarantined_bytes - @quarantined_bytes
-  claim @freed_since_sweep == 0
+  claim @sweeps == old @sweeps + 1 and @freed_since_sweep == 0
   claim terminates
-  claim @sweeps == old @sweeps + 1
 
   @sweeps += 1
   @freed_since_sweep = 0
   @not_due_below = 0
   if @quarantined_bytes == 0 {
     proof blocks.none_is_counted(@layout.blocks, @layout.capacity)
-    prove every block: Block {
-      if @has(block) { block.state == :live }
-    }
 
     return Sweep { released_bytes: 0, held_bytes: 0 }
   }
@@ -307,11 +295,9 @@ pub fn Heap.sweep(edit self, roots: [u64]) -> ignorable Sweep {
   var marker = Marker { marks: Marks.new(@layout.blocks.top) }
   scan.live_blocks(@memory, @layout.blocks, base, edit marker, @plan)
   scan.roots(roots, @layout.blocks, base, edit marker, @plan)
-  prove has_noted_all(marker, old self, roots)
   proof marks_are_quarantined(marker, old self, roots)
   released_bytes = @quarantined_bytes - @layout.release_unmarked(marker.marks) * granule_bytes
   @quarantined_bytes -= released_bytes
-  proof blocks.same_counts(old @layout.blocks, @layout.blocks, @layout.capacity)
   proof marked_blocks_stay(marker, old self, self, roots)
   Sweep { released_bytes, held_bytes: @quarantined_bytes }
 }
@@ -402,7 +388,6 @@ pub fn Heap.block_at(self, address: Address) -> Block? {
   claim (result is not none) == @is_readable(address, 1)
   claim if result is some(block) { @has(block) and block.covers(address, 1) }
 
-  proof inside_means(self, address, 1)
   at = @granule_of(address)
   if @layout.blocks.is_in_block(at) { @describe(@layout.blocks.block_around(at)) } else { none }
 }

@@ -24,19 +24,19 @@ pub fn Heap.report(self, roots: [u64]) -> Report {
     }
   }
 
-  claim terminates
   claim every i in 1..result.held.size { result.held[i - 1].address < result.held[i].address }
+  claim terminates
 
   var held = List<HeldBlock>(), references = @references(roots)
   references.sort_by(reference => reference.target)
   prove every reference: Reference { references.has(reference) == @is_stale(reference, roots) }
   for done, reference in references {
+    // Each entry is right so far, and no reference has been left out.
     invariant every entry in held { @explains(entry, roots) }
     invariant every i in 0..done {
       any entry in held { entry.references.has(references[i]) }
     }
 
-    invariant every i in 1..held.size { held[i - 1].address < held[i].address }
     invariant if held.last() is some(last) {
       done > 0 and last.address <= references[done - 1].target
     }
@@ -47,21 +47,7 @@ pub fn Heap.report(self, roots: [u64]) -> Report {
       last.references.push(reference)
     } else {
       block = @block_at(reference.target) else never
-      prove every other: Block {
-        if @has(other) and other.covers(reference.target, 1) { other == block }
-      } by {
-        blocks_are_apart(self, other, block)
-      }
-
       prove block.state == :quarantined
-      proof if held.last() is some(last) {
-        blocks_are_apart(
-          self,
-          Block { address: last.address, size: last.size, state: :quarantined },
-          block,
-        )
-      }
-
       held.push(HeldBlock { address: block.address, size: block.size, references: [reference] })
     }
 
@@ -103,15 +89,11 @@ fn Heap.references(self, roots: [u64]) -> List<Reference> {
   proof links_are_stale(self, roots, in_blocks.pairs, links)
   for done, (index, target) in in_roots.pairs {
     invariant references.size == links.size + done and references[..links.size] == links
-    invariant every i in 0..done {
-      @names_root(references[links.size + i], in_roots.pairs[i].0, in_roots.pairs[i].1)
-    }
 
     references.push(Reference { holder: :root(index), target: base + u64(target) })
   }
 
   proof roots_are_stale(self, roots, in_roots.pairs, references[links.size..])
-  prove references == links + references[links.size..]
   references
 }
 

@@ -29,8 +29,6 @@ spec fn bits_between(start: Int, end: Int) -> u64 {
 proof fn carry_clears_run(word: u64, start: Int) {
   require 0 <= start < 64
   claim run_from(u64(1) << start, word) == bits_between(start, run_end(word, start))
-
-  unfold run_end(word, start)
 }
 
 // What `quarantine` finds in a block's first word.
@@ -46,7 +44,6 @@ proof fn first_run(joins: u64, start: Int) {
 
   carry_clears_run(joins | first, start)
   prove run & joins == run & ~first by bits
-  prove end > start
   one_bit_fewer(start, end)
 }
 
@@ -104,38 +101,6 @@ pub proof fn joins_make_a_block(blocks: Blocks, from: Int, to: Int) {
   prove every at in from..to { blocks.is_live(at) == blocks.is_live(from) }
 }
 
-// One pass of `release_unmarked` releases at..kept, which has no marks, and skips kept..end, which
-// is one marked block or nothing.
-proof fn sweep_advances(
-  before: Blocks,
-  earlier: Blocks,
-  now: Blocks,
-  marks: Marks,
-  at: Size,
-  kept: Size,
-  end: Size,
-) {
-  require at <= kept <= end <= before.top, earlier.top == before.top
-  require not before.is_joined(at), not before.is_joined(kept), not before.is_joined(end)
-  require every g in kept + 1..end { before.is_joined(g) }
-  require not marks.has_any(at, kept), kept == end or marks.has_any(kept, end)
-  require earlier.has_swept(before, marks, at)
-  require every g in at..before.top { earlier.in_use(g) == before.in_use(g) }
-  require every g in 0..before.top {
-    now.in_use(g) == (earlier.in_use(g) and (before.is_live(g) or not at <= g < kept))
-  }
-
-  claim now.has_swept(before, marks, end)
-
-  prove every to in 0..end + 1 {
-    every from in 0..to {
-      if before.is_block(from, to) {
-        to <= at or (at <= from and to <= kept) or (from == kept and to == end)
-      }
-    }
-  }
-}
-
 pub proof fn freeing_keeps_blocks(before: Blocks, now: Blocks, first: Int, end: Int) {
   require now.has_freed(before, first, end)
   claim every to in 0..now.top + 1 {
@@ -145,14 +110,6 @@ pub proof fn freeing_keeps_blocks(before: Blocks, now: Blocks, first: Int, end: 
           or to <= first
           or end <= from
           or (from == first and to == end))
-    }
-  }
-
-  prove every to in 0..now.top + 1 {
-    every from in 0..to {
-      if now.is_block(from, to) or before.is_block(from, to) {
-        to <= first or end <= from or (from == first and to == end)
-      }
     }
   }
 }
@@ -185,9 +142,6 @@ proof fn count_advances(earlier: Blocks, now: Blocks, from: Int, kept: Int, to: 
   }
 
   claim now.count_quarantined(to) == earlier.count_quarantined(from) + to - kept
-
-  same_counts(earlier, now, from)
-  count_over(now, from, kept, to)
 }
 
 pub proof fn adding_counts(before: Blocks, now: Blocks, from: Size, to: Size, end: Int) {
@@ -230,9 +184,6 @@ pub proof fn adding_keeps_blocks(
   claim if before.is_block(from, to) { to <= first or end <= from }
 
   prove not before.is_joined(first) and not before.is_joined(end) and now.in_use(end - 1)
-  prove if before.is_block(from, to) { now.in_use(to - 1) and (to <= first or end <= from) }
-  prove if now.is_block(from, to) { to <= first or end <= from or (from == first and to == end) }
-  prove if now.is_block(from, to) and (to <= first or end <= from) { before.in_use(to - 1) }
 }
 
 pub proof fn sweeping_keeps_blocks(before: Blocks, now: Blocks, marks: Marks, from: Int, to: Int) {
@@ -243,15 +194,7 @@ pub proof fn sweeping_keeps_blocks(before: Blocks, now: Blocks, marks: Marks, fr
     == (before.is_block(from, to) and (before.is_live(from) or marks.has_any(from, to)))
 
   if now.is_block(from, to) {
-    prove before.in_use(from) and before.in_use(to - 1) and not before.is_joined(from)
     end = before.end_of(from)
     joins_make_a_block(before, from, end)
-    prove now.in_use(from) and every at in from..end { now.in_use(at) }
-    prove end == to
-  } else {
-    if before.is_block(from, to) and (before.is_live(from) or marks.has_any(from, to)) {
-      prove every at in from..to { now.in_use(at) }
-      joins_make_a_block(now, from, to)
-    }
   }
 }

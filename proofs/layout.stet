@@ -12,17 +12,6 @@ spec fn has_cut(holes: Holes, blocks: Blocks, end: Int, from: Int, size: Int) ->
   }
 }
 
-proof fn same_gaps(before: Blocks, now: Blocks, holes: Holes, end: Int) {
-  require now.top == before.top, every at: Int { now.in_use(at) == before.in_use(at) }
-  require lists_gaps(holes, before, end)
-  claim lists_gaps(holes, now, end)
-
-  prove every hole: Hole {
-    is_gap(now, hole.from, hole.from + hole.size)
-      == is_gap(before, hole.from, hole.from + hole.size)
-  }
-}
-
 // A block at the front of a gap leaves the rest of that gap, and all the others.
 proof fn gap_is_used(before: Blocks, now: Blocks, holes: Holes, end: Int, from: Size, size: Size) {
   require size > 0, now.top == before.top, now.has_added(before, from, from + size)
@@ -34,37 +23,6 @@ proof fn gap_is_used(before: Blocks, now: Blocks, holes: Holes, end: Int, from: 
     if used.from == from and lists_gaps_but(holes, before, end, used, size) {
       lists_gaps(holes, now, end)
     }
-  } by {
-    prove from + used.size <= end
-    prove every hole: Hole {
-      to = hole.from + hole.size
-      is_gap(now, hole.from, to)
-        == if to <= from or hole.from >= from + used.size {
-          is_gap(before, hole.from, to)
-        } else {
-          hole.from == from + size and to == from + used.size and hole.size > 0
-        }
-    }
-
-    prove every hole: Hole {
-      to = hole.from + hole.size
-      if is_gap(before, hole.from, to) {
-        to <= from or hole.from >= from + used.size or hole == used
-      }
-    }
-  }
-}
-
-// A block straight after the last one makes no gap.
-proof fn top_is_used(before: Blocks, now: Blocks, holes: Holes, size: Size) {
-  require now.top == before.top + size, now.has_added(before, before.top, now.top)
-  require before.top == 0 or before.in_use(before.top - 1)
-  require lists_gaps(holes, before, before.top)
-  claim lists_gaps(holes, now, now.top)
-
-  prove every hole: Hole {
-    is_gap(now, hole.from, hole.from + hole.size)
-      == is_gap(before, hole.from, hole.from + hole.size)
   }
 }
 
@@ -76,8 +34,6 @@ proof fn no_gap_fits(blocks: Blocks, holes: Holes, capacity: Size, size: Size) {
 
   prove every from in 0..blocks.top { not blocks.is_free(from, from + size) } by {
     (start, end) = (gap_start(blocks, from), gap_end(blocks, from))
-    prove from + size <= end < blocks.top
-    prove is_gap(blocks, start, end)
     prove holes.copies(Hole { from: start, size: end - start }) == 1
   }
 }
@@ -185,8 +141,6 @@ proof fn gap_starts(holes: Holes, blocks: Blocks, first: Size, next: Int, edge: 
   claim has_searched(holes, blocks, first, edge + 1, edge)
 
   stays_level(blocks, first, next, edge)
-  prove every at in next..edge { blocks.in_use(at) }
-  prove lists_gaps(holes, blocks, edge)
 }
 
 proof fn gap_ends(holes: Holes, blocks: Blocks, first: Size, next: Int, from: Size, edge: Size) {
@@ -200,18 +154,10 @@ proof fn gap_ends(holes: Holes, blocks: Blocks, first: Size, next: Int, from: Si
   }
 
   stays_level(blocks, first, next, edge)
-  prove blocks.is_free(from, edge) and blocks.in_use(edge)
 }
 
 proof fn search_ends(holes: Holes, blocks: Blocks, first: Size, next: Int, start: Size?, end: Int) {
   require first <= next <= end, blocks.top <= end, has_searched(holes, blocks, first, next, start)
   require has_no_edge(blocks, first, next, end)
   claim lists_gaps(holes, blocks, blocks.top)
-
-  stays_level(blocks, first, next, end)
-  if start is some(from) {
-    prove blocks.is_free(from, end)
-  } else {
-    prove every at in next..end { blocks.in_use(at) }
-  }
 }

@@ -25,7 +25,6 @@ proof fn inside_means(heap: Heap, address: Address, size: Size) {
   if is_joined and now.in_use(first) {
     (from, to) = (now.start_of(first), now.end_of(first))
     blocks.joins_make_a_block(now, from, to)
-    prove last < to
     block = Block {
       address: heap.options.base + u64(from * granule_bytes),
       size: (to - from) * granule_bytes,
@@ -33,12 +32,6 @@ proof fn inside_means(heap: Heap, address: Address, size: Size) {
     }
 
     prove heap.has(block) and block.covers(address, size)
-  }
-
-  prove every block: Block {
-    if heap.has(block) and block.covers(address, size) {
-      is_joined and now.in_use(first) and now.is_live(first) == (block.state == :live)
-    }
   }
 }
 
@@ -55,13 +48,6 @@ proof fn only_one_is_freed(before: Heap, now: Heap, freed: Block) {
   require now.layout.blocks.has_freed(before.layout.blocks, from, from + freed.size / granule_bytes)
 
   claim now.has_quarantined(before, freed)
-
-  blocks.freeing_keeps_blocks(
-    before.layout.blocks,
-    now.layout.blocks,
-    from,
-    from + freed.size / granule_bytes,
-  )
 }
 
 spec fn has_noted_all(marker: Marker, heap: Heap, roots: [u64]) -> Bool {
@@ -208,22 +194,6 @@ proof fn one_is_added(before: Heap, now: Heap, from: Size, granules: Size) {
 
   claim every block: Block {
     if now.has(block) { before.has(block) or block.address == address }
-  }
-
-  blocks.adding_keeps_blocks(earlier, later, from, from + granules, from, from + granules)
-  prove every block: Block {
-    (not before.has(block) or (now.has(block) and block.is_apart_from(address, size)))
-      and (not now.has(block) or before.has(block) or block.address == address)
-  } by {
-    offset = block.address - before.options.base
-    blocks.adding_keeps_blocks(
-      earlier,
-      later,
-      from,
-      from + granules,
-      offset / granule_bytes,
-      (offset + block.size) / granule_bytes,
-    )
   }
 }
 

@@ -29,14 +29,6 @@ proof fn link_means(heap: Heap, roots: [u64], reference: Reference) {
   inside_means(heap, reference.target, 1)
   if reference.holder is :block(address, offset) {
     at = (address + offset - base) / granule_bytes
-    prove every block: Block {
-      if heap.has(block)
-          and block.state == :live
-          and block.address == address
-          and offset < block.size {
-        at >= 0 and now.is_live(at) and address == base + now.start_of(at) * granule_bytes
-      }
-    }
 
     if address + offset >= base and now.is_live(at) {
       (from, to) = (now.start_of(at), now.end_of(at))
@@ -48,7 +40,6 @@ proof fn link_means(heap: Heap, roots: [u64], reference: Reference) {
       }
 
       prove heap.has(block)
-      prove if block.address == address { heap.is_live_block(address, offset) }
     }
   }
 }
@@ -104,13 +95,11 @@ proof fn roots_are_stale(heap: Heap, roots: [u64], pairs: [(Size, Size)], found:
 
   prove every i in 0..found.size { heap.is_stale(found[i], roots) } by {
     inside_means(heap, found[i].target, 1)
-    prove pairs.has((pairs[i].0, pairs[i].1))
   }
 
   prove every reference: Reference {
     if reference.holder is :root(_) and heap.is_stale(reference, roots) { found.has(reference) }
   } by {
-    inside_means(heap, reference.target, 1)
     if reference.holder is :root(index) { prove pairs.has((index, Size(reference.target - base))) }
   }
 }

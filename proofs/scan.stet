@@ -97,12 +97,6 @@ proof fn part_is_read(
       memory.load_le64(offset) == memory[from..to].load_le64(8 * ((offset - from) / 8))
     }
   }
-
-  prove every offset in from..to {
-    if offset % 8 == 0 and not blocks.is_live(offset / granule_bytes) {
-      memory.load_le64(offset) == 0
-    }
-  }
 }
 
 spec fn Pass.is_for(self, base: u64, window: Span) -> Bool {
@@ -256,18 +250,6 @@ proof fn lanes_are_queued(
   prove every i in back..end {
     any k in 0..16 { has_bit(mask, k) and rank(mask, k) == i - back }
   }
-
-  prove every i in back..end {
-    any k in 0..16 {
-      has_bit(mask, k) and position_lanes[k] == positions[i] and granule_lanes[k] == granules[i]
-    }
-  }
-
-  prove every k in 0..16 {
-    if has_bit(mask, k) {
-      is_queued(positions, granules, front, end, position_lanes[k], granule_lanes[k])
-    }
-  }
 }
 
 proof fn queue_is_moved(before: Pass, now: Pass) {
@@ -279,10 +261,5 @@ proof fn queue_is_moved(before: Pass, now: Pass) {
 
   claim every at: u32 {
     every granule: u32 { now.holds(at, granule) == before.holds(at, granule) }
-  }
-
-  prove every i in before.front..before.back {
-    now.positions[i - before.front] == before.positions[i]
-      and now.granules[i - before.front] == before.granules[i]
   }
 }
