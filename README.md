@@ -79,16 +79,25 @@ Allocating or freeing a small block takes about 30 ns, and a tiny heap's sweep a
 
 ## What's proved, and what's tested
 
-Proved, for every call that returns:
-- A request is refused only after a sweep with the caller's roots.
-- A sweep never changes which memory is live, and neither a sweep nor an allocation changes a byte that's already in the heap.
-- `free` zeroes as many bytes as it moves into quarantine, starting at its address, and changes no other byte. That those are exactly the block's bytes is only tested.
-- A `free`, `store` or `write_bytes` that's refused changes nothing.
+These are proved of the code that ships, vector scan included, for any capacity, options and order of calls. A block is *pointed at* if one of the roots that you pass to that call, or an aligned word in a live block, falls inside it.
+
+- **A freed block isn't reused while it's pointed at.** A sweep keeps exactly the live blocks and those that are pointed at, and releases all the others. A new block overlaps none of the blocks that a sweep would keep.
+- **A block that you never freed is never reclaimed.** Only `free` ends a live block, and only `free`, `store` and `write_bytes` change a byte. Any method that's added later has to prove both.
+- **A request is refused only after a sweep with your roots,** and only if no free stretch is then large enough. It sweeps once if a sweep is due or there's no room, and otherwise not at all.
+- **What you freed can't be read again.** Every byte outside a live block is zero, so a stale reference reads zeros, and a new block is all zeros.
+- **`free` succeeds just for the start of a live block.** It quarantines and clears exactly that block.
+- **A read succeeds just if it's inside one block, and a write just if it's inside one live block.** A word also has to be aligned, and a read or write of 0 bytes always succeeds. A read returns what's there, and a write changes just the bytes that you name. A refused call changes nothing.
+- **The report names every root and aligned live word that points at a quarantined block, and no other.** Each is under the block that it points at, and the blocks are in order of address.
+- **No two blocks overlap,** `block_at` returns the one around an address, and `live_bytes`, `quarantined_bytes` and a sweep's totals are right.
+- **No call panics,** unless it runs out of memory or a counter such as `sweeps` overflows. `allocate`, `free`, `sweep` and `report` always finish.
+
+The claims are in quarantine.stet and report.stet, and terms.stet defines their words. The proofs assume the claims of Stet's standard library, and that a loop on several cores gives a plain loop's result. They can't know whether you passed all your roots.
 
 Only tested:
-- A quarantined block isn't reused while a root or an aligned live word points inside it, and a sweep releases all the others.
-- A new block is all zeros and overlaps no other, so a block that was never freed is never handed out again.
-- A request is refused only if no free stretch is large enough.
-- Where each block goes, when sweeps happen, and what the report says.
+- Which free stretch a new block goes in.
+- The order of a block's references in the report, and that none is listed twice.
+- Which reason a `BadAddress` gives, and the printed text of reports and failures.
 
-Those are compared with a plain model after each step of random runs, and the vector scan is compared with one that reads a word at a time. test/large.stet tries a heap of 64 MiB with three million allocations, and compares a scan on several cores with a plain walk. Most indexes and sums inside the heap are checked at run time, and speed is only measured by the benchmarks.
+The first two are compared with a plain model after each step of random runs, as are the rules above, and the third has examples. Those runs are repeated with a scan that takes a window for each 1 KiB of quarantine, which stands in for a heap of more than 64 GiB. No real heap that large has been tried. test/large.stet runs the optimized code on a heap of 64 MiB with three million allocations, and compares a scan on several cores with a plain walk.
+
+Speed and memory use are neither proved nor tested. Only the benchmarks measure them.
