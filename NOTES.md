@@ -4,6 +4,7 @@
 - **What should old code get when it uses a stale reference?** The spec only says that freed blocks are cleared. Here a read of a quarantined block returns zeros, and a write or a second free is refused. A write could otherwise hide a reference where no sweep looks.
 - **How much is "enough to justify a sweep"?** Here it's a fifth of what a sweep may have to read, and at least 64 KiB. Both are options.
 - **Does a pointer just past a block's end hold it?** The spec says "inside it", so it doesn't. It holds the next block, if that one is quarantined.
+- **How full does a heap have to be able to get?** The spec doesn't say, and blocks never move. Here a steady mix of small and large records can fill about two thirds. bench/catalog.stet fills 72%, and its blocks then span up to 1,018 of its 1,024 MiB. At 76%, some requests of tens of KiB are refused. A fuller heap would need separate areas for small and large blocks.
 - **How large a heap has to sweep at close to reading speed?** The spec gives no size. On four cores, ordinary contents do at every size tried. Scattered pointers on one core don't, nor do gigabytes of nothing else, nor words that mostly point at freed blocks. README.md has the figures.
 - **May a scan "in order" use several cores?** Here it does. Each core reads a part of the heap from start to end, and what they find is taken in order of address, and then the roots. So every answer is the same on any number of cores.
 
@@ -15,6 +16,7 @@
 5. A sweep releases every quarantined block that nothing points at.
 6. The report names every word that still points at a quarantined block, and no other.
 7. A sweep runs at close to plain reading speed.
+8. My heap doesn't wear out. If what I keep in it stays the same size, it doesn't need more and more room.
 
 ## Other rules
 - A request for 0 bytes gets a block of 16, with an address of its own.

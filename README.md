@@ -49,12 +49,13 @@ demo/main.stet is a longer example. Build it with `stet build demo/main.stet -o 
 - **Any aligned word that falls inside a freed block holds it,** even if it's only a number that looks like an address. Addresses start at `Options.base`, which by default is far from ordinary numbers and text.
 - **A stale reference reads zeros** while its block is in quarantine. Writing through it or freeing it again fails with `BadAddress`, as does any access that isn't within one block.
 - **A sweep is due** once the bytes freed since the last one reach both `Options.min_batch_bytes` (64 KiB) and `Options.batch_percent` (20) of what it may have to read. That's the roots, and the heap up to its last block.
+- **Leave a third of the capacity spare** if records of very different sizes come and go. Blocks never move, so a fuller heap may have no stretch for a large request. It's most likely while the first records are being replaced, before the small ones have settled at the bottom.
 
 ## Speed
 
 Sweeps and reports share their scan among the idle cores, and `STET_CORES` limits how many. Inside a server's request they use only one. These times are from a shared four-core Xeon with AVX-512, where runs vary by a fifth or more. A plain read is a loop on one core that adds up as many bytes, at about 14 GB/s.
 
-bench/catalog.stet keeps four million linked records in a heap of 1 GiB, and replaces ten million. It takes about 19 s, and peaks at 1,000 MiB, of which the blocks span 961.
+bench/catalog.stet keeps four million linked records in a heap of 1 GiB, and replaces ten million. It takes about 19 s, and peaks at 1,014 MiB, of which the blocks span 982.
 
 | Part of the run | Time |
 |-|-|
@@ -94,10 +95,10 @@ These are proved of the code that ships, vector scan included, for any capacity,
 The claims are in quarantine.stet and report.stet, and terms.stet defines their words. The proofs assume the claims of Stet's standard library, and that a loop on several cores gives a plain loop's result. They can't know whether you passed all your roots.
 
 Only tested:
-- Which free stretch a new block goes in.
+- Which free stretch a new block goes in, and so how full a heap can get before a request is refused.
 - The order of a block's references in the report, and that none is listed twice.
 - Which reason a `BadAddress` gives, and the printed text of reports and failures.
 
-The first two are compared with a plain model after each step of random runs, as are the rules above, and the third has examples. Those runs are repeated with a scan that takes a window for each 1 KiB of quarantine, which stands in for a heap of more than 64 GiB. No real heap that large has been tried. test/large.stet runs the optimized code on a heap of 64 MiB with three million allocations, and compares a scan on several cores with a plain walk.
+The first two are compared with a plain model after each step of random runs, as are the rules above, and the third has examples. Those runs are repeated with a scan that takes a window for each 1 KiB of quarantine, which stands in for a heap of more than 64 GiB. No real heap that large has been tried. test/large.stet runs the optimized code on a heap of 64 MiB with three million allocations, and compares a scan on several cores with a plain walk. test/turnover.stet keeps heaps two thirds full while their records are replaced a hundred times over, with nine mixes of sizes, and no request may be refused.
 
 Speed and memory use are neither proved nor tested. Only the benchmarks measure them.

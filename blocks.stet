@@ -311,6 +311,25 @@ inline fn Blocks.quarantined_word(self, index: Size) -> u64 {
   @used_word(index) & ~@live.word(index)
 }
 
+// Returns the first place from `start` on where `size` granules below the top are all free.
+pub fn Blocks.first_free(self, start: Size, size: Size) -> Size? {
+  claim if result is some(from) {
+    start <= from and from + size <= @top and @is_free(from, from + size)
+  }
+
+  // Each try begins at its far end, so in a full heap it skips `size` granules at a time.
+  var from = start
+  while size <= @top - from {
+    decreases @top - from
+
+    last_used = bitmap.last_set(from + size, i => @used_word(i)) else return from
+    if last_used < from { return from }
+    from = last_used + 1
+  }
+
+  none
+}
+
 // Returns the granules from the first quarantined one to the last, if there are any.
 pub fn Blocks.quarantined_span(self) -> Span? {
   claim every at: Int {

@@ -3,7 +3,7 @@
 import ./bitmap { Bitmap }
 
 // Each size below 64 has a bin to itself, and each doubling after that is split among four.
-const small_bins = 64
+pub const small_bins = 64
 const large_bins = 4 * 51
 
 pub data Hole { from: Size, size: Size }
@@ -203,7 +203,7 @@ proof fn bins_are_in_order(a: Size, b: Size) {
   claim bin_of(a) <= bin_of(b)
 }
 
-fn large_bin_for(size: Size) -> Size {
+pub fn large_bin_for(size: Size) -> Size {
   proved require size >= small_bins
   claim result == bin_of(size)
 

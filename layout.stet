@@ -4,7 +4,7 @@ part proofs/layout
 
 import ./bitmap
 import ./blocks { Blocks }
-import ./holes { Hole, Holes }
+import ./holes { Hole, Holes, large_bin_for, small_bins }
 import ./marks { Marks }
 
 pub type Layout {
@@ -15,6 +15,8 @@ pub type Layout {
   // the top are looked for only when they're needed, which keeps that work out of a sweep.
   holes: Holes,
   searched_to: Size = 0,
+  // For each bin of large sizes, how far `place_ahead` has looked.
+  looked_to: List<Size> = [],
 }
   claim @searched_to <= @blocks.top <= @capacity
   claim @blocks.top == 0 or @blocks.in_use(@blocks.top - 1)
@@ -73,7 +75,10 @@ pub inline fn Layout.place(edit self, size: Size) -> Size? {
 
   claim if result is none { identical(@blocks, old @blocks) and not @has_room(size) }
 
-  found = @holes.cut(size) else search(@blocks, edit @holes, edit @searched_to, size)
+  known = @holes.cut(size)
+  if known is none and size >= small_bins and @place_ahead(size) is some(from) { return from }
+
+  found = known else search(@blocks, edit @holes, edit @searched_to, size)
   from = found else {
     proof no_gap_fits(@blocks, @holes, @capacity, size)
     if size > @capacity - @blocks.top { return none }
@@ -87,6 +92,35 @@ pub inline fn Layout.place(edit self, size: Size) -> Size? {
     gap_is_used(old @blocks, @blocks, @holes, @searched_to, from, size)
   }
 
+  from
+}
+
+// Puts a large block in the next stretch that fits beyond the holes, or else at the top.
+//
+// A search would hand every stretch that it passed to the small blocks. They'd spread over the
+// whole heap, and in time leave no long stretch anywhere. This way they settle at the bottom.
+fn Layout.place_ahead(edit self, size: Size) -> Size? {
+  proved require size >= small_bins
+  claim @capacity == old @capacity
+  claim if result is some(from) {
+    from + size <= @blocks.top
+      and (old @blocks).is_free(from, from + size)
+      and @blocks.has_added(old @blocks, from, from + size)
+  }
+
+  claim if result is none {
+    identical(@blocks, old @blocks) and identical(@holes, old @holes)
+  }
+
+  bin = large_bin_for(size)
+  @looked_to.grow_to(bin + 1, 0)
+  found = @blocks.first_free(max(@looked_to[bin], @searched_to), size)
+  from = found else @blocks.top
+  @looked_to[bin] = from
+  if size > @capacity - from { return none }
+
+  if found is none { @blocks.raise_top(size) }
+  @blocks.make_live(from, size)
   from
 }
 
@@ -209,6 +243,7 @@ pub fn Layout.release_unmarked(edit self, marks: Marks) -> Size {
     @blocks.lower_top()
     @holes = Holes.new()
     @searched_to = 0
+    @looked_to.clear()
   }
 
   held

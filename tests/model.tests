@@ -240,3 +240,20 @@ test "the heap agrees with the model when many holes have the same size" (seed: 
   for _ in 0..30 { steps.push(:allocate(rng.below(64))) }
   _ = run(16 << 10, Options {}, 0, steps)
 }
+
+test "the heap agrees with the model when large blocks look past small holes" (seed: u32) {
+  var rng = random.new(seed), steps = List<Step>()
+  for _ in 0..4 {
+    for _ in 0..12 {
+      steps.push(
+        :allocate(if rng.below(2) == 0 { rng.below(200) } else { rng.between(1000, 1600) })
+      )
+    }
+
+    for _ in 0..8 { steps.push(:free(u16(rng.below(65_536)))) }
+    steps.push(:sweep)
+  }
+
+  // In the smaller heaps, a request can need a stretch that an earlier one looked past.
+  _ = run(1024 * rng.between(8, 20), Options {}, 0, steps)
+}
