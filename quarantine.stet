@@ -132,6 +132,7 @@ pub fn Heap.capacity(self) -> Size { @layout.capacity * granule_bytes }
 pub fn Heap.allocate(edit self, size: Size, roots: [u64]) -> Address fails OutOfMemory {
   spec before = old self
   spec given = max(size, 1).round_up(granule_bytes)
+  spec must_sweep = before.has_full_batch(roots) or not before.has_room(given)
 
   // A block that was never freed, or that something points at, stays and isn't handed out again.
   claim every block: Block {
@@ -160,7 +161,11 @@ pub fn Heap.allocate(edit self, size: Size, roots: [u64]) -> Address fails OutOf
   }
 
   // It sweeps once if one is due or there's no room, and otherwise not at all.
-  claim @sweeps == before.sweeps + Int(before.has_full_batch(roots) or not before.has_room(given))
+  claim @sweeps == before.sweeps + Int(must_sweep)
+  claim must_sweep == (Heap.sweep(_, roots) returned _)
+
+  // Only a sweep starts a new batch, so one that's coming due can't be put off.
+  claim @freed_since_sweep == if must_sweep { 0 } else { before.freed_since_sweep }
   claim terminates
 
   granules = max(size.ceil_div(granule_bytes), 1)
@@ -182,6 +187,7 @@ pub fn Heap.allocate(edit self, size: Size, roots: [u64]) -> Address fails OutOf
 fn Heap.find_room(edit self, granules: Size, roots: [u64]) -> Size? {
   spec before = old self
   spec size = granules * granule_bytes
+  spec must_sweep = before.has_full_batch(roots) or not before.has_room(size)
 
   require granules > 0
   claim if result is some(from) {
@@ -192,7 +198,9 @@ fn Heap.find_room(edit self, granules: Size, roots: [u64]) -> Size? {
       and every block: Block { @has(block) == before.must_keep(block, roots) }
   }
 
-  claim @sweeps == before.sweeps + Int(before.has_full_batch(roots) or not before.has_room(size))
+  claim @sweeps == before.sweeps + Int(must_sweep)
+  claim must_sweep == (Heap.sweep(_, roots) returned _)
+  claim @freed_since_sweep == if must_sweep { 0 } else { before.freed_since_sweep }
   claim @memory.starts_with(before.memory)
 
   spec var unplaced = self
@@ -237,7 +245,7 @@ pub fn Heap.free(edit self, address: Address) fails BadAddress {
 
   claim if fails { identical(self, before) }
   claim @live_bytes + @quarantined_bytes == before.live_bytes + before.quarantined_bytes
-  claim @memory.size == before.memory.size
+  claim @memory.size == before.memory.size and @sweeps == before.sweeps
   claim terminates
 
   // Just that block changes its state, and just its bytes are cleared.
