@@ -87,7 +87,8 @@ These are proved of the code that ships, vector scan included, for any capacity,
 - **A request is refused only after a sweep with your roots,** and only if no free stretch is then large enough. It sweeps once if a sweep is due or there's no room, and otherwise not at all.
 - **What you freed can't be read again.** Every byte outside a live block is zero, so a stale reference reads zeros, and a new block is all zeros.
 - **`free` succeeds just for the start of a live block.** It quarantines and clears exactly that block.
-- **A read succeeds just if it's inside one block, and a write just if it's inside one live block.** A word also has to be aligned, and a read or write of 0 bytes always succeeds. A read returns what's there, and a write changes just the bytes that you name. A refused call changes nothing.
+- **A read succeeds just if it's inside one block, and a write just if it's inside one live block.** A word also has to be aligned, and a read or write of 0 bytes always succeeds. A read returns what's there, and a write changes just the bytes that you name.
+- **A `BadAddress` names the address that you passed, and a reason that's true of it.** That call has changed nothing.
 - **The report names every root and aligned live word that points at a quarantined block, and no other.** Each is under the block that it points at, and the blocks are in order of address.
 - **No two blocks overlap,** `block_at` returns the one around an address, and `live_bytes`, `quarantined_bytes` and a sweep's totals are right.
 - **No call panics,** unless it runs out of memory or a counter such as `sweeps` overflows. `allocate`, `free`, `sweep` and `report` always finish.
@@ -97,7 +98,7 @@ The claims are in quarantine.stet and report.stet, and terms.stet defines their 
 Only tested:
 - Which free stretch a new block goes in, and so how full a heap can get before a request is refused.
 - The order of a block's references in the report, and that none is listed twice.
-- Which reason a `BadAddress` gives, and the printed text of reports and failures.
+- Which reason a `BadAddress` gives if two are true, the size in an `OutOfMemory`, and the printed text of reports and failures.
 
 The first two are compared with a plain model after each step of random runs, as are the rules above, and the third has examples. Those runs are repeated with a scan that takes a window for each 1 KiB of quarantine, which stands in for a heap of more than 64 GiB. No real heap that large has been tried. test/large.stet runs the optimized code on a heap of 64 MiB with three million allocations, and compares a scan on several cores with a plain walk. test/turnover.stet keeps heaps two thirds full while their records are replaced a hundred times over, with nine mixes of sizes, and no request may be refused.
 

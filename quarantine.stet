@@ -244,6 +244,7 @@ pub fn Heap.free(edit self, address: Address) fails BadAddress {
   }
 
   claim if fails { identical(self, before) }
+  claim if fails BadAddress(failure) { @justifies(failure, address, 1) }
   claim @live_bytes + @quarantined_bytes == before.live_bytes + before.quarantined_bytes
   claim @memory.size == before.memory.size and @sweeps == before.sweeps
   claim terminates
@@ -259,6 +260,7 @@ pub fn Heap.free(edit self, address: Address) fails BadAddress {
     }
   }
 
+  proof inside_means(self, address, 1)
   offset = @live_offset(address)
   from = @granule_of(address)
   if offset % granule_bytes != 0 or @layout.blocks.joined.has(from) {
@@ -330,10 +332,12 @@ Marker is scan.Finder {
 // Reads an aligned word. In a quarantined block it's 0.
 pub fn Heap.load(self, address: Address) -> u64 fails BadAddress {
   claim succeeds == (address % 8 == 0 and @is_readable(address, 8))
+  claim if fails BadAddress(failure) { @justifies(failure, address, 8) }
   claim if succeeds { result == @word_at(address) }
   claim if succeeds and @is_inside(address, 8, :quarantined) { result == 0 }
 
   proof inside_means(self, address, 8)
+  proof inside_means(self, address, 1)
   check_aligned(address)
   @memory.load_le64(@readable_offset(address))
 }
@@ -342,6 +346,7 @@ pub fn Heap.load(self, address: Address) -> u64 fails BadAddress {
 pub fn Heap.store(edit self, address: Address, word: u64) fails BadAddress {
   claim succeeds == (address % 8 == 0 and (old self).is_inside(address, 8, :live))
   claim if fails { identical(self, old self) }
+  claim if fails BadAddress(failure) { @justifies(failure, address, 8) }
   claim if succeeds {
     @word_at(address) == word and @keeps_other_bytes(old self, address, 8)
   }
@@ -349,6 +354,7 @@ pub fn Heap.store(edit self, address: Address, word: u64) fails BadAddress {
   claim identical(self, Heap { ..old self, memory: @memory })
 
   proof inside_means(self, address, 8)
+  proof inside_means(self, address, 1)
   check_aligned(address)
   offset = @live_offset(address)
   @memory.store_le64(offset, word)
@@ -357,6 +363,7 @@ pub fn Heap.store(edit self, address: Address, word: u64) fails BadAddress {
 // Borrows bytes that are all in one block. In a quarantined block they're zeros.
 pub fn Heap.read_bytes(self, address: Address, size: Size) -> [u8] fails BadAddress {
   claim succeeds == (size == 0 or @is_readable(address, size))
+  claim if fails BadAddress(failure) { @justifies(failure, address, size) }
   claim if succeeds {
     result.size == size and every i, byte in result { byte == @byte_at(address + i) }
   }
@@ -367,6 +374,7 @@ pub fn Heap.read_bytes(self, address: Address, size: Size) -> [u8] fails BadAddr
 
   if size == 0 { return @memory[..0] }
   proof inside_means(self, address, size)
+  proof inside_means(self, address, 1)
   offset = @readable_offset(address)
   @check_one_block(offset, size)
   @memory[offset..offset + size]
@@ -377,6 +385,7 @@ pub fn Heap.read_bytes(self, address: Address, size: Size) -> [u8] fails BadAddr
 pub fn Heap.write_bytes(edit self, address: Address, bytes: [u8]) fails BadAddress {
   claim succeeds == (bytes.is_empty() or (old self).is_inside(address, bytes.size, :live))
   claim if fails { identical(self, old self) }
+  claim if fails BadAddress(failure) { @justifies(failure, address, bytes.size) }
   claim if succeeds {
     every i, byte in bytes { @byte_at(address + i) == byte }
   }
@@ -386,6 +395,7 @@ pub fn Heap.write_bytes(edit self, address: Address, bytes: [u8]) fails BadAddre
 
   if bytes.is_empty() { return }
   proof inside_means(self, address, bytes.size)
+  proof inside_means(self, address, 1)
   offset = @live_offset(address)
   @check_one_block(offset, bytes.size)
   @memory[offset..offset + bytes.size].copy_from(bytes)

@@ -44,6 +44,17 @@ pub spec fn Heap.is_readable(self, address: Int, size: Int) -> Bool {
   @is_inside(address, size, :live) or @is_inside(address, size, :quarantined)
 }
 
+// The failure names the address that was given, and its reason is true of the `size` bytes there.
+pub spec fn Heap.justifies(self, failure: BadAddress, address: Address, size: Int) -> Bool {
+  failure.address == address and match failure.reason {
+    :no_block => not @is_readable(address, 1)
+    :freed => @is_inside(address, 1, :quarantined)
+    :not_start => @is_inside(address, 1, :live) and not @is_live_block(address, 0)
+    :misaligned => address % 8 != 0
+    :past_end => @is_readable(address, 1) and not @is_readable(address, size)
+  }
+}
+
 // Memory that the heap hasn't grown to cover counts as zeros.
 pub spec fn Heap.byte_at(self, address: Int) -> u8 { @memory.get(address - @options.base) else 0 }
 
