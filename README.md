@@ -100,6 +100,8 @@ Only tested:
 - The order of a block's references in the report, and that none is listed twice.
 - Which reason a `BadAddress` gives if two are true, the size in an `OutOfMemory`, and the printed text of reports and failures.
 
-The first two are compared with a plain model after each step of random runs, as are the rules above, and the third has examples. Those runs are repeated with a scan that takes a window for each 1 KiB of quarantine, which stands in for a heap of more than 64 GiB. No real heap that large has been tried. test/large.stet runs the optimized code on a heap of 64 MiB with three million allocations, and compares a scan on several cores with a plain walk. test/turnover.stet keeps heaps two thirds full while their records are replaced a hundred times over, with nine mixes of sizes, and no request may be refused.
+The first two are compared with a plain model after each step of random runs, as are the rules above, and the third has examples. Those runs are repeated with a scan that takes a window for each 1 KiB of quarantine, which stands in for a heap of more than 64 GiB. No real heap that large has been tried.
+
+test/large.stet makes three million allocations in a heap of 64 MiB, and compares a scan on several cores with a plain walk. test/optimized.sh runs that again on the optimized code, with and without AVX-512. test/turnover.stet keeps heaps two thirds full while their records are replaced a hundred times over, with nine mixes of sizes, and no request may be refused.
 
 Speed and memory use are neither proved nor tested. Only the benchmarks measure them.
