@@ -2,10 +2,10 @@
 
 A heap for code that sometimes keeps a reference after freeing its block. A freed block is cleared and held in quarantine. Once enough have piled up, a sweep reads the live blocks and your roots, and releases the freed blocks that nothing points inside. A report names whoever still points at the rest.
 
-Add it to a program with `stet add PATH/TO/THIS/FOLDER archive/quarantine`.
+Add it to a program with `stet add PATH/TO/THIS/FOLDER local/quarantine`.
 
 ```stet
-import archive/quarantine { Heap }
+import local/quarantine { Heap }
 
 fn main() {
   var heap = Heap.new(1 << 20)
