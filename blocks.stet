@@ -245,7 +245,6 @@ pub fn Blocks.release_unmarked(edit self, marks: Marks) -> (Size, Bool) {
     block = @block_around(marked)
     spec earlier = self
     prove not before.is_joined(block.from)
-    prove every later in block.from + 1..block.to { before.is_joined(later) }
     has_released |= @release_between(at, block.from)
     proof count_advances(earlier, self, at, block.from, block.to)
     held += block.size()

@@ -147,9 +147,6 @@ pub inline fn Holes.cut_small(edit self, size: Size) -> Size? {
   edit bin = @small[found]
   from = bin.pop()
   if bin.count == 0 { @small_occupied &= ~(u64(1) << found) }
-  prove every hole: Hole {
-    @copies(hole) == (old self).copies(hole) - Int(hole == Hole { from, size: found })
-  }
 
   prove (old self).copies(Hole { from, size: found }) > 0
   if found > size { @add(from + size, found - size) }

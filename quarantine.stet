@@ -211,7 +211,6 @@ fn Heap.find_room(edit self, granules: Size, roots: [u64]) -> Size? {
     @sweep(roots)
     spec unplaced = self
     @layout.place(granules) else {
-      proof same_blocks(unplaced, self, roots)
       proof no_room_means(self, granules)
       return none
     }
@@ -337,7 +336,6 @@ pub fn Heap.load(self, address: Address) -> u64 fails BadAddress {
   claim if succeeds and @is_inside(address, 8, :quarantined) { result == 0 }
 
   proof inside_means(self, address, 8)
-  proof inside_means(self, address, 1)
   check_aligned(address)
   @memory.load_le64(@readable_offset(address))
 }
@@ -354,7 +352,6 @@ pub fn Heap.store(edit self, address: Address, word: u64) fails BadAddress {
   claim identical(self, Heap { ..old self, memory: @memory })
 
   proof inside_means(self, address, 8)
-  proof inside_means(self, address, 1)
   check_aligned(address)
   offset = @live_offset(address)
   @memory.store_le64(offset, word)
@@ -373,7 +370,6 @@ pub fn Heap.read_bytes(self, address: Address, size: Size) -> [u8] fails BadAddr
   }
 
   if size == 0 { return @memory[..0] }
-  proof inside_means(self, address, size)
   proof inside_means(self, address, 1)
   offset = @readable_offset(address)
   @check_one_block(offset, size)

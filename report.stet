@@ -42,7 +42,6 @@ pub fn Heap.report(self, roots: [u64]) -> Report {
     }
 
     prove @is_stale(reference, roots)
-    spec earlier = held
     if edit held.last() is some(last) and reference.target < last.address + u64(last.size) {
       last.references.push(reference)
     } else {
@@ -52,9 +51,6 @@ pub fn Heap.report(self, roots: [u64]) -> Report {
     }
 
     prove held[held.size - 1].references.has(reference)
-    prove every i in 0..earlier.size {
-      every known in earlier[i].references { held[i].references.has(known) }
-    }
   }
 
   Report { held }

@@ -177,7 +177,6 @@ internal fn live_blocks<F: Finder>(
   while window.from < span.to {
     decreases span.to - window.from
     invariant window.to == min(window.from + plan.window_granules, span.to)
-    invariant finder.limit() == (old finder).limit()
     invariant has_noted_links(old finder, finder, memory, blocks, base, window, 0)
 
     var start: Size = 0
@@ -205,7 +204,6 @@ internal fn live_blocks<F: Finder>(
         from = start + number * part_bytes
         spec part = round.chunk_up_to(number, part_bytes)
         spec earlier = finder
-        prove has_stale_words(positions, part, from, blocks, base, window)
         proof part_is_read(positions, memory, from, from + part.size, blocks, base, window)
         for done, position in positions {
           invariant every offset: Size {
@@ -260,7 +258,6 @@ simd fn scan_roots(words: [u64], blocks: Blocks, base: u64, window: Span) -> Lis
   var pass = Pass.new(base, window)
   whole = words.size - words.size % chunk_words
   for from in 0..whole by chunk_words {
-    invariant pass.back + chunk_words <= queue_size
     invariant pass.is_for(base, window) and pass.has_read(blocks, words, from)
 
     chunk = words[from..from + chunk_words]
@@ -412,7 +409,6 @@ inline fn Pass.queue_row(edit self, back: Int, position: u32, word_at: fn(Lane16
   for k in 0..16 { granules[k] = u32.wrap(offsets[k] / granule_bytes) }
   for k in 0..16 { positions[k] = position + u32(k) }
   inside = u64(masks.bitmask_x16(k => offsets[k] < @window_bytes))
-  prove every k in 0..16 { positions[k] == position + k }
 
   prove every at: u32 {
     every granule: u32 {
