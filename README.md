@@ -47,13 +47,14 @@ demo/main.stet is a longer example. Build it with `stet build demo/main.stet -o 
 
 - **Pass all your roots each time,** to `allocate` too. A sweep can't see an address that you leave out, disguise or store out of alignment, so its block may be reused once it's freed. A live block needs no reference to stay live.
 - **Any aligned word that falls inside a freed block holds it,** even if it's only a number that looks like an address. Addresses start at `Options.base`, which by default is far from ordinary numbers and text.
+- **Give each heap its own `Options.base`** if you have several. Otherwise they hand out the same addresses, and one can't tell that you've passed it another's.
 - **A stale reference reads zeros** while its block is in quarantine. Writing through it or freeing it again fails with `BadAddress`, as does any access that isn't within one block.
 - **A sweep is due** once the bytes freed since the last one reach both `Options.min_batch_bytes` (64 KiB) and `Options.batch_percent` (20) of what it may have to read. That's the roots, and the heap up to its last block.
 - **Leave a third of the capacity spare** if records of very different sizes come and go. Blocks never move, so a fuller heap may have no stretch for a large request. It's most likely while the first records are being replaced, before the small ones have settled at the bottom.
 
 ## Speed
 
-Sweeps and reports share their scan among the idle cores, and `STET_CORES` limits how many. Inside a server's request they use only one. These times are from a shared four-core Xeon with AVX-512, where runs vary by a fifth or more. A plain read is a loop on one core that adds up as many bytes, at about 14 GB/s.
+Sweeps and reports share their scan of the heap among the idle cores, and `STET_CORES` limits how many. Inside a server's request they use only one, as they always do for the roots. These times are from a shared four-core Xeon with AVX-512, where runs vary by a fifth or more. A plain read is a loop on one core that adds up as many bytes, at about 14 GB/s.
 
 bench/catalog.stet keeps four million linked records in a heap of 1 GiB, and replaces ten million. It takes about 19 s, and peaks at 1,014 MiB, of which the blocks span 982.
 
@@ -74,7 +75,19 @@ bench/main.stet gives a sweep's time over a plain read's for other contents. A r
 | A quarter are pointers, to anywhere | 0.5 | 0.5 | 0.5 | 0.7 | 0.9 | 2.0 |
 | All are pointers, to anywhere | 0.7 | 0.8 | 1.5 | 2.2 | 1.5 | 4.5 |
 
-Each pointer is looked up in a bitmap of 1/128 the heap's size, so a sweep slows down when that outgrows the cache and the pointers are scattered. It also expects few of them to be stale: a word that points into quarantine adds about 9 ns, or 14 ns on one core. A quarantine that's spread over more than 64 GiB takes a scan for each 64 GiB.
+Each pointer is looked up in a bitmap of 1/128 the heap's size, so a sweep slows down when that outgrows the cache and the pointers are scattered. A quarantine that's spread over more than 64 GiB takes a scan for each 64 GiB.
+
+**A sweep is well short of reading speed when many words are stale.** bench/stale.stet gives its time over a plain read's, for 256 MiB.
+
+| Stale words | Four cores | One core |
+|-|-|-|
+| One word in 16 points at the same freed block | 2.2 | 3 |
+| One in 4 does | 3.7 | 5 |
+| All do | 12 | 19 |
+| An index still points at the fifth of its records that were freed, each of 128 bytes | 1.5 | 2.7 |
+| The same, with records of 16 bytes | 5.5 | 9 |
+
+A report needs about 50 bytes for each stale word while it works, so at worst six times the heap's size.
 
 Allocating or freeing a small block takes about 30 ns, and a tiny heap's sweep about 200 ns. To time your own machine, run `stet build bench/catalog.stet -o tmp/catalog && tmp/catalog`, or `stet build bench/main.stet -o tmp/bench && tmp/bench 256`.
 
