@@ -4,7 +4,7 @@
 - **What should old code get when it uses a stale reference?** The spec only says that freed blocks are cleared. Here a read of a quarantined block returns zeros, and a write or a second free is refused. A write could otherwise hide a reference where no sweep looks.
 - **How much is "enough to justify a sweep"?** Here it's a fifth of what a sweep may have to read, and at least 64 KiB. Both are options.
 - **Does a pointer just past a block's end hold it?** The spec says "inside it", so it doesn't. It holds the next block, if that one is quarantined.
-- **How full does a heap have to be able to get?** The spec doesn't say, and blocks never move. Here a steady mix of small and large records can fill about two thirds. bench/catalog.stet fills 72%, and its blocks then span up to 1,018 of its 1,024 MiB. At 76%, some requests of tens of KiB are refused. A fuller heap would need separate areas for small and large blocks.
+- **How full does a heap have to be able to get?** The spec doesn't say, and blocks never move. Here a steady mix of small and large records can fill about two thirds. bench/catalog.stet fills 72%, and its blocks then span up to 1,018 of its 1,024 MiB. At 76%, some requests of tens of KiB are refused. Separate areas for small and large blocks might allow more.
 - **Which heaps have to sweep at close to reading speed?** The spec makes no exception. On four cores, ordinary contents do from 4 MiB up. A heap of 1 MiB or less takes about five times as long as a read from the cache, which is still under 0.1 ms. Scattered pointers on one core don't, and a server's request has only one. Nor do gigabytes of nothing but such pointers. README.md has the figures.
 - **Does a sweep have to stay that fast when many references are stale?** The spec says that old code "sometimes" keeps one, so here they're taken to be rare. But if every record points at one freed block, a sweep takes two to twelve times a plain read until that's mended. Skipping the blocks that are already held should cure that case, at the cost of another bitmap of 0.8% of the heap. It wouldn't help where each stale word holds a different block.
 - **May a scan "in order" use several cores?** Here it does. Each core reads a part of the heap from start to end, and what they find is taken in order of address, and then the roots. So every answer is the same on any number of cores.
