@@ -75,7 +75,7 @@ bench/main.stet gives a sweep's time over a plain read's for other contents. A r
 | A quarter are pointers, to anywhere | 0.5 | 0.5 | 0.5 | 0.7 | 0.9 | 2.0 |
 | All are pointers, to anywhere | 0.7 | 0.8 | 1.5 | 2.2 | 1.5 | 4.5 |
 
-Each pointer is looked up in a bitmap of 1/128 the heap's size, so a sweep slows down when that outgrows the cache and the pointers are scattered. A quarantine that's spread over more than 64 GiB takes a scan for each 64 GiB.
+Each pointer is looked up in a bitmap of 1/128 the heap's size, so a sweep slows down when that outgrows the cache and the pointers are scattered. A quarantine that's spread over more than 64 GiB takes a scan for each 64 GiB. A heap of 1 MiB or less takes about five times as long as a read from the cache, which is still under 0.1 ms.
 
 **A sweep is well short of reading speed when many words are stale.** bench/stale.stet gives its time over a plain read's, for 256 MiB.
 
