@@ -234,6 +234,30 @@ test "the report names each holder of each held block, and changes nothing" {
   expect heap.sweeps == 0 and heap.quarantined_bytes == 64
 }
 
+test "the report names every word, however many point at the same block" {
+  var heap = Heap.new(4096), records = List<Address>()
+  parent = heap.allocate(128, [])
+  for byte in [u64(0), 0, 127] {
+    record = heap.allocate(128, [])
+    heap.store(record, parent + byte)
+    records.push(record)
+  }
+
+  roots = [parent + 64]
+  heap.free(parent)
+  expect heap.sweep(roots) == Sweep { released_bytes: 0, held_bytes: 128 }
+  expect heap.report(roots).held.flat_map(block => block.references) == [
+    Reference { holder: :block(records[0], 0), target: parent },
+    Reference { holder: :block(records[1], 0), target: parent },
+    Reference { holder: :root(0), target: parent + 64 },
+    Reference { holder: :block(records[2], 0), target: parent + 127 },
+  ]
+
+  for record in records { heap.store(record, 0) }
+  expect heap.sweep(roots) == Sweep { released_bytes: 0, held_bytes: 128 }
+  expect heap.sweep([]) == Sweep { released_bytes: 128, held_bytes: 0 }
+}
+
 test "a block keeps its bounds wherever it lies in the bitmaps' words" {
   before: Size = 16 * each(1, 62, 63, 64)
   size: Size = 16 * each(1, 2, 63, 64, 65, 66, 129)

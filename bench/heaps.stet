@@ -1,0 +1,72 @@
+// The heaps whose sweeps are timed and checked. Each has room to spare, and no sweep falls due.
+
+import quarantine { Address, Heap, Options }
+import random
+
+pub const record_bytes = 128
+
+pub fn new_heap(bytes: Size) -> Heap { Heap.new(2 * bytes, Options { min_batch_bytes: 2 * bytes }) }
+
+// Adds a record whose first `links` words are what `target` returns.
+pub fn add_record(edit heap: Heap, links: Size, target: fn() -> Address) -> ignorable Address {
+  record = heap.allocate(record_bytes, [])
+  for k in 0..links { heap.store(record + u64(8 * k), target()) }
+  record
+}
+
+// Each record of 16 words has `links` of them that point at the same freed block.
+pub fn freed_parent(bytes: Size, links: Size) -> Heap {
+  var heap = new_heap(bytes)
+  parent = heap.allocate(record_bytes, [])
+  while heap.live_bytes < bytes { add_record(edit heap, links, () => parent) }
+  heap.free(parent)
+  heap
+}
+
+// Freed parents are spread evenly among the records, and every word of a record points at a drawn
+// byte of one. It's a drawn parent, or else each in turn has a `run` of that many records.
+pub fn freed_parents(bytes: Size, count: Size, parent_bytes: Size, run: Size? = none) -> Heap {
+  var heap = new_heap(bytes), rng = random.new(1)
+  var parents = List<Address>(), records = List<Address>()
+  for i in 1..=count {
+    parents.push(heap.allocate(parent_bytes, []))
+    while heap.live_bytes < bytes * i / count { records.push(heap.allocate(record_bytes, [])) }
+  }
+
+  for i, record in records {
+    for offset in 0..record_bytes by 8 {
+      parent = parents[if run is some(size) { i / size % count } else { rng.below(count) }]
+      heap.store(record + u64(offset), parent + u64(rng.below(parent_bytes)))
+    }
+  }
+
+  for parent in parents { heap.free(parent) }
+  heap
+}
+
+// An index points at every record, in no order, and those in every fifth slot have been freed. This
+// returns the index's address too.
+pub fn uncleared_index(count: Size, size: Size) -> (Heap, Address) {
+  var heap = new_heap(count * (size + 8)), rng = random.new(1), records = List<Address>()
+  index = heap.allocate(8 * count, [])
+  for _ in 0..count { records.push(heap.allocate(size, [])) }
+
+  rng.shuffle(edit records)
+  for i, record in records {
+    heap.store(index + u64(8 * i), record)
+    if i % 5 == 0 { heap.free(record) }
+  }
+
+  (heap, index)
+}
+
+// The blocks have 32 to 224 bytes and no pointers, and a random fifth of them has been freed.
+pub fn no_pointers(bytes: Size) -> Heap {
+  var heap = new_heap(bytes), rng = random.new(1)
+  while heap.live_bytes + heap.quarantined_bytes < bytes {
+    block = heap.allocate(32 + 16 * rng.below(13), [])
+    if rng.below(5) == 0 { heap.free(block) }
+  }
+
+  heap
+}
