@@ -131,3 +131,9 @@ test "references are found on both sides of a full-sized part's end" {
 
   expect expect_plain_answers(memory, memory[..8 * count].load_le64s(word => word), layout, 16) == 6
 }
+
+// Each window reads the whole heap again. test/work.sh can't afford a heap that's this large.
+test "one window covers a quarantine of 64 GiB" {
+  span = Span { from: 0, to: (64 << 30) / granule_bytes }
+  expect window_at(0, span, Plan {}) == span
+}

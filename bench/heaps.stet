@@ -70,3 +70,21 @@ pub fn no_pointers(bytes: Size) -> Heap {
 
   heap
 }
+
+// Like freed_parent, but no word is stale. The parent is live, and lies between two freed blocks so
+// that a sweep still has to look up each link.
+pub fn live_parent(bytes: Size, links: Size) -> Heap {
+  var heap = new_heap(bytes)
+  (before, parent, after) = (heap.allocate(16, []), heap.allocate(96, []), heap.allocate(16, []))
+  while heap.live_bytes < bytes - 32 { add_record(edit heap, links, () => parent) }
+  heap.free(before)
+  heap.free(after)
+  heap
+}
+
+// Like uncleared_index, but the freed records' slots have been cleared.
+pub fn cleared_index(count: Size, size: Size) -> Heap {
+  var (heap, index) = uncleared_index(count, size)
+  for slot in 0..count by 5 { heap.store(index + u64(8 * slot), 0) }
+  heap
+}

@@ -1,0 +1,74 @@
+#!/bin/sh
+# Checks that a sweep's work stays close to that of reading the heap once, whatever the heap holds.
+# Stet counts the work, so the result doesn't depend on the machine or its load.
+#
+# The count is of a development build, where vectors are worked a lane at a time. That makes reading
+# look dear and everything else cheap, so a few percent here can be a large factor in time.
+set -eu
+
+# Prints the work of a step, after a setup that isn't counted.
+work() {
+  stet eval bench/heaps.stet --cost --for 5m "$1; if each(false, true) { $2 }" | awk '
+    /cost for false/ { before = $4 }
+    /cost for true/ { after = $4 }
+    /PANIC|TOO LONG|fails/ { is_broken = 1 }
+    { printed = printed $0 "\n" }
+    END {
+      if (is_broken || !before || !after) { printf "%s", printed > "/dev/stderr"; exit 1 }
+      printf "%.0f\n", after - before
+    }'
+}
+
+# Prints the work of sweeping a heap, with any number of roots that point into its parent.
+sweep() {
+  work "var heap = $1; roots = List.filled(${2:-0}, Options {}.base + 16)" 'heap.sweep(roots)'
+}
+
+status=0
+
+# Checks that sweeping a heap, with any roots, takes at most this percentage of some other work.
+check() {
+  limit=$1 other=$2
+  shift 2
+  swept=$(sweep "$@")
+  echo "$*: $((100 * swept / other))%"
+  if [ $((100 * swept)) -gt $((limit * other)) ]; then
+    echo "  TOO MUCH WORK: the limit is $limit%"
+    status=1
+  fi
+}
+
+# A heap of any size is read once. That counts as 14 plain loops over its words, so twice is 28.
+for bytes in '1 << 20' '20 << 20' '256 << 20'; do
+  plain=$(work "words = List.filled(($bytes) / 8, u64(1)); var sum: u64 = 0" \
+    'for word in words { sum +%= word }')
+  check 1800 "$plain" "no_pointers($bytes)"
+done
+
+# Words that point into a few freed blocks cost what they would if the blocks were live. It doesn't
+# matter how many words there are, how large the blocks are, or how the words are arranged.
+bytes='8 << 20'
+for links in 1 4 16; do
+  live=$(sweep "live_parent($bytes, $links)")
+  check 101 "$live" "freed_parent($bytes, $links)"
+done
+
+for count in 1 3 8; do
+  for size in 16 128 '256 << 10'; do
+    live=$(sweep "live_parent(($bytes) - $count * ($size), 16)")
+    for run in none 1 512; do check 103 "$live" "freed_parents($bytes, $count, $size, $run)"; done
+  done
+done
+
+# So do roots.
+live=$(sweep 'live_parent(1 << 20, 0)' '1 << 20')
+check 101 "$live" 'freed_parent(1 << 20, 0)' '1 << 20'
+
+# Where each stale word holds a different block, holding one takes little more than finding it. The
+# allowance is the same for each block: 10% with records of 16 bytes, and 6% with records of 32.
+for size in 16 32; do
+  cleared=$(sweep "cleared_index(200_000, $size)")
+  check $((100 + 240 / (size + 8))) "$cleared" "uncleared_index(200_000, $size).0"
+done
+
+exit $status
