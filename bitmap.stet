@@ -31,6 +31,16 @@ pub fn Bitmap.with_room_for(size: Size) -> Bitmap {
   Bitmap { words }
 }
 
+// Returns a copy that has huge pages too.
+pub fn Bitmap.duplicate(self) -> Bitmap {
+  claim result.words == @words
+
+  var words = List<u64>()
+  words.reserve(@words.size)
+  words.extend(@words)
+  Bitmap { words }
+}
+
 // Adds clear bits. It keeps a spare word after the last one in use, so a search or a lookup can
 // stop there with no special case.
 pub inline fn Bitmap.grow_to(edit self, size: Size) {
@@ -98,6 +108,66 @@ simd fn keep_only(edit words: [u64], kept: [u64]) -> Bool {
   }
 
   cleared != 0
+}
+
+// Sets all of each run that has a set bit. A bit is in the same run as the one before it if it's
+// set in `joins`.
+pub fn Bitmap.fill_runs(edit self, joins: Bitmap) {
+  proved require @words.size == joins.words.size
+  claim @words.size == old @words.size
+  claim every to in 0..64 * @words.size + 1 {
+    every from in 0..to {
+      if joins.is_run(from, to) {
+        every at in from..to { @is_set(at) == (old self).has_any(from, to) }
+      }
+    }
+  }
+
+  @spread_up(joins)
+  @spread_down(joins)
+}
+
+pub spec fn Bitmap.is_run(self, from: Int, to: Int) -> Bool {
+  not @is_set(from) and not @is_set(to) and every at in from + 1..to { @is_set(at) }
+}
+
+pub spec fn Bitmap.has_any(self, from: Int, to: Int) -> Bool {
+  any at in from..to { @is_set(at) }
+}
+
+// Sets the bits from each set one to the end of its run.
+fn Bitmap.spread_up(edit self, joins: Bitmap) {
+  proved require @words.size == joins.words.size
+
+  var below: u64 = 0
+  for i, links in joins.words {
+    // Adding a bit to a row of links carries to the row's end, and clears what it passes.
+    next = ((@words[i] <<% 1) | (below >> 63)) & links
+    @words[i] |= next | (links & ~(links +% next))
+    below = @words[i]
+  }
+}
+
+// Sets the bits from each set one back to the start of its run.
+fn Bitmap.spread_down(edit self, joins: Bitmap) {
+  proved require @words.size == joins.words.size
+
+  var above: u64 = 0
+  for i, links in reverse joins.words {
+    @words[i] = spread_down_in_word(@words[i] | (above <<% 63), links)
+    above = @words[i] & links
+  }
+}
+
+// A carry only goes up, so this doubles its reach in each step.
+inline fn spread_down_in_word(word: u64, links: u64) -> u64 {
+  var bits = word, reaches = links >> 1
+  for step in 0..6 {
+    bits |= (bits >> (1 << step)) & reaches
+    reaches &= reaches >> (1 << step)
+  }
+
+  bits
 }
 
 // Returns the first set bit in from..to. The words come from a function, so that a caller can

@@ -1,3 +1,5 @@
+import random
+
 type Step = set(u8) | clear(u8) | set_range(u8, u8) | clear_range(u8, u8, u64)
 
 fn Bitmap.set_range(edit self, from: Size, to: Size) {
@@ -49,4 +51,23 @@ test "a range can start and end on either side of a word's edge" {
 
   expect bits.clear_range_except(from + 1, to, Bitmap.new(256)) == (from + 1 < to)
   expect bits.words.sum(word => word.count_ones()) == 1 and bits.has(from)
+}
+
+test "each run that has a set bit is filled, and no other" (seed: u32) {
+  var rng = random.new(seed), bits = Bitmap.new(512), joins = Bitmap.new(512)
+  var expected = Bitmap.new(512), from: Size = 0
+  longest = each(2, 20, 200)
+  while from < 512 {
+    to = min(from + rng.between(1, longest), 512)
+    joins.set_range(from + 1, to)
+    for _ in 0..rng.below(3) {
+      bits.set(rng.between(from, to - 1))
+      expected.set_range(from, to)
+    }
+
+    from = to
+  }
+
+  bits.fill_runs(joins)
+  expect bits.words == expected.words
 }

@@ -214,6 +214,9 @@ fn Blocks.add_single(edit self, at: Size) {
   @singles.set(at)
 }
 
+// Visiting a held block takes about as long as `release_by_words` spends on this many granules.
+const granules_per_visit = 128
+
 // Frees each quarantined block that has no marked granule. It returns how many granules are left in
 // quarantine, and whether it freed any.
 pub fn Blocks.release_unmarked(edit self, marks: Marks) -> (Size, Bool) {
@@ -228,6 +231,8 @@ pub fn Blocks.release_unmarked(edit self, marks: Marks) -> (Size, Bool) {
   claim @is_part_of(before)
   claim @has_swept(before, marks, @top)
   claim result.1 or @is_like(before)
+
+  if marks.count() > @top / granules_per_visit { return @release_by_words(marks) }
 
   var at: Size = 0, held: Size = 0, has_released = false
   while marks.first_from(at) is some(marked) {
@@ -255,6 +260,30 @@ pub fn Blocks.release_unmarked(edit self, marks: Marks) -> (Size, Bool) {
   has_released |= @release_between(at, @top)
   proof count_advances(earlier, self, at, @top, @top)
   (held, has_released)
+}
+
+// Does the same in a time that doesn't depend on how many blocks are held.
+fn Blocks.release_by_words(edit self, marks: Marks) -> (Size, Bool) {
+  spec before = old self
+
+  proved require every at: Int {
+    if marks.has(at) { @in_quarantine(at) }
+  }
+
+  claim result.0 == @count_quarantined(@top)
+  claim @top == before.top and identical(@live, before.live)
+  claim @is_part_of(before)
+  claim @has_swept(before, marks, @top)
+  claim result.1 or @is_like(before)
+
+  var kept = marks.added_to(@live)
+  kept.fill_runs(@joined)
+  had_longer = @joined.clear_range_except(0, @top, kept)
+  had_single = @singles.clear_range_except(0, min(@top, 64 * @singles.words.size), kept)
+
+  var held: Size = 0
+  for i, word in kept.words { held += (word & ~@live.words[i]).count_ones() }
+  (held, had_longer or had_single)
 }
 
 // No granule has come into use since `before`, and those that still are have the same joins.

@@ -1,7 +1,7 @@
 // The bitmap in which a sweep marks the granules that it has seen a reference to. Few are usually
 // marked, so it's kept in pages, and only stores those that have a mark.
 
-import ./bitmap
+import ./bitmap { Bitmap }
 
 const page_words = 8
 const page_bits = 64 * page_words
@@ -72,4 +72,21 @@ pub fn Marks.first_from(self, from: Size) -> Size? {
   }
 
   none
+}
+
+pub fn Marks.count(self) -> Int { @words.sum(word => word.count_ones()) }
+
+// Returns a plain bitmap of the marks and the bits of `others`, as far as that goes.
+pub fn Marks.added_to(self, others: Bitmap) -> Bitmap {
+  claim result.words.size == others.words.size
+  claim every at in 0..64 * others.words.size {
+    result.is_set(at) == (@has(at) or others.is_set(at))
+  }
+
+  var bits = others.duplicate()
+  for i in 0..min(bits.words.size, page_words * @pages.size) {
+    bits.words[i] |= @words[@pages[i / page_words] + i % page_words]
+  }
+
+  bits
 }
