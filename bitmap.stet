@@ -72,6 +72,24 @@ pub fn Bitmap.clear(edit self, at: Size) {
   @words[at >> 6] &= ~(u64(1) << (at & 63))
 }
 
+pub fn Bitmap.set_range(edit self, from: Size, to: Size) {
+  proved require to <= 64 * @words.size
+  claim @words.size == old @words.size
+  claim every at: Int { @is_set(at) == (from <= at < to or (old self).is_set(at)) }
+
+  if from >= to { return }
+
+  (first, last) = (from >> 6, (to - 1) >> 6)
+  if first == last {
+    @words[first] |= bits_from(from) & bits_through(to - 1)
+    return
+  }
+
+  @words[first] |= bits_from(from)
+  @words[first + 1..last].fill(u64.max_value())
+  @words[last] |= bits_through(to - 1)
+}
+
 // Clears the bits in from..to that aren't set in `kept`, and says whether that changed any.
 pub fn Bitmap.clear_range_except(edit self, from: Size, to: Size, kept: Bitmap) -> Bool {
   proved require from >= to or to <= 64 * min(@words.size, kept.words.size)

@@ -2,10 +2,6 @@ import random
 
 type Step = set(u8) | clear(u8) | set_range(u8, u8) | clear_range(u8, u8, u64)
 
-fn Bitmap.set_range(edit self, from: Size, to: Size) {
-  for at in from..to { @set(at) }
-}
-
 test "a bitmap agrees with a list of Bools" (steps: List<Step>, from: u8, to: u8) {
   var bits = Bitmap.new(256), model = List.filled(256, false)
   for step in steps {

@@ -61,8 +61,8 @@ fn Heap.references(self, roots: [u64]) -> List<Reference> {
 
   base = @options.base
   var in_blocks = scan.Found {}, in_roots = scan.Found {}
-  scan.live_blocks(@memory, @layout.blocks, base, edit in_blocks, @plan)
-  scan.roots(roots, @layout.blocks, base, edit in_roots, @plan)
+  scan.live_blocks(@memory, @layout.blocks, base, :every_reference, edit in_blocks, @plan)
+  scan.roots(roots, @layout.blocks, base, :every_reference, edit in_roots, @plan)
 
   // Finding a block's ends takes time in proportion to its size, so the last ones are kept. The
   // scan starts again from the bottom of the heap for each window.

@@ -6,10 +6,11 @@
 part proofs/scan
 
 import masks { Lane16, Lane64 }
-import parallel
 import cpu/filters
 import cpu/simd
+import ./bitmap { Bitmap }
 import ./blocks { Blocks, Span, granule_bytes }
+import ./skips { Skips }
 
 // Memory is read or skipped a chunk at a time.
 pub const chunk_bytes = 512
@@ -18,8 +19,8 @@ const chunk_words = chunk_bytes / 8
 // The processor's own prefetching falls behind while it's busy with lookups.
 const prefetch_distance = 4096
 
-// How a scan is divided into passes, which doesn't change what it finds. A pass reads one part of
-// the words, and looks for references into one window of the heap. Lanes have 32 bits, so a
+// How a scan is divided into passes, which doesn't change a sweep or a report. A pass reads one
+// part of the words, and looks for references into one window of the heap. Lanes have 32 bits, so a
 // quarantine that's spread over more than 64 GiB takes several windows.
 pub data Plan {
   part_words: Int where 0 < it <= 1 << 16 and it % chunk_words == 0 = 1 << 16,
@@ -27,6 +28,16 @@ pub data Plan {
   // are waiting to be passed on.
   round_parts: Int where 0 < it <= 1 << 16 = 128,
   window_granules: Int where 0 < it <= 1 << 32 and it % 64 == 0 = 1 << 32,
+  // If only blocks are wanted, a pass stops soon after it has found this many references. The rest
+  // of its part waits for the next round, by when the block that they point at may be skipped.
+  batch_size: Int where 0 < it <= 1 << 16 = 128,
+}
+
+// A report has to name every reference, but one to each block is enough for a sweep.
+pub type Wanted = every_reference | every_block
+
+fn Plan.batch_for(self, wanted: Wanted) -> Size? {
+  if wanted is :every_block { @batch_size } else { none }
 }
 
 // The word points at a quarantined granule that's in from..to.
@@ -97,51 +108,101 @@ pub spec fn is_zero_unless_live(memory: [u8], blocks: Blocks) -> Bool {
   every offset, byte in memory { byte == 0 or blocks.is_live(offset / granule_bytes) }
 }
 
-// Notes each root that points into quarantine, by its index. Those for each window come in order.
+// The finder has forgotten nothing since `before`, and all that it's been told is true.
+pub spec fn has_added_only_roots<F: Finder>(
+  before: F,
+  now: F,
+  words: [u64],
+  blocks: Blocks,
+  base: u64,
+) -> Bool {
+  every index: Size {
+    every target: Size {
+      before.has_noted(index, target) == now.has_noted(index, target)
+        or (now.has_noted(index, target) and is_stale_root(words, blocks, base, index, target))
+    }
+  }
+}
+
+pub spec fn has_added_only_links<F: Finder>(
+  before: F,
+  now: F,
+  memory: [u8],
+  blocks: Blocks,
+  base: u64,
+) -> Bool {
+  every offset: Size {
+    every target: Size {
+      before.has_noted(offset, target) == now.has_noted(offset, target)
+        or (now.has_noted(offset, target) and is_stale_link(memory, blocks, base, offset, target))
+    }
+  }
+}
+
+// The finder has been told of that reference, or of another to the same block if that will do.
+pub spec fn knows<F: Finder>(
+  finder: F,
+  wanted: Wanted,
+  blocks: Blocks,
+  position: Size,
+  target: Size,
+) -> Bool {
+  finder.has_noted(position, target)
+    or (wanted is :every_block and knows_block(finder, blocks, target / granule_bytes))
+}
+
+pub spec fn knows_block<F: Finder>(finder: F, blocks: Blocks, at: Size) -> Bool {
+  any position: Size {
+    any target: Size {
+      finder.has_noted(position, target)
+        and blocks.start_of(target / granule_bytes) == blocks.start_of(at)
+    }
+  }
+}
+
+// Notes the roots that point into quarantine, by their indexes. If every reference is wanted, those
+// for each window come in order.
 internal fn roots<F: Finder>(
   words: [u64],
   blocks: Blocks,
   base: u64,
+  wanted: Wanted,
   edit finder: F,
   plan: Plan = Plan {},
 ) {
   require base > 0, base + blocks.top * granule_bytes <= u64.max_value()
   proved require blocks.top * granule_bytes <= min(finder.limit(), 1 << 56)
   claim finder.limit() == (old finder).limit()
+  claim has_added_only_roots(old finder, finder, words, blocks, base)
   claim every index: Size {
     every target: Size {
-      finder.has_noted(index, target)
-        == ((old finder).has_noted(index, target)
-          or is_stale_root(words, blocks, base, index, target))
+      if is_stale_root(words, blocks, base, index, target) {
+        knows(finder, wanted, blocks, index, target)
+      }
     }
   }
 
   span = blocks.quarantined_span() else return
-  var window = window_at(span.from.round_down(64), span, plan)
+  batch = plan.batch_for(wanted)
+  var window = window_at(span.from.round_down(64), span, plan), skips = Skips.new()
   while window.from < span.to {
     decreases span.to - window.from
-    invariant has_noted_roots(old finder, finder, words, blocks, base, window, 0)
+    invariant has_added_only_roots(old finder, finder, words, blocks, base)
+    invariant may_skip(skips, finder, wanted, blocks)
+    invariant knows_roots(finder, wanted, words, blocks, base, window, 0)
 
     var from: Size = 0
     while from < words.size {
-      invariant has_noted_roots(old finder, finder, words, blocks, base, window, from)
+      decreases words.size - from
+      invariant has_added_only_roots(old finder, finder, words, blocks, base)
+      invariant may_skip(skips, finder, wanted, blocks)
+      invariant knows_roots(finder, wanted, words, blocks, base, window, from)
 
       part = words[from..min(from + plan.part_words, words.size)]
-      hits = scan_roots(part, blocks, base, window)
-      spec earlier = finder
-      for done, k in hits {
-        invariant every index: Size {
-          every target: Size {
-            is_new =
-              (any i in 0..done { index == from + hits[i] }) and words[index] == base + target
-            finder.has_noted(index, target) == (earlier.has_noted(index, target) or is_new)
-          }
-        }
-
-        finder.note(from + k, Int(part[k] - base))
-      }
-
-      from += part.size
+      (hits, size) = scan_roots(part, blocks, skips.bitmap(blocks), base, window, batch)
+      references = hits.map(((k, _)) => (Size(from + k), Size(part[k] - base)))
+      pass_on(references, blocks, wanted, plan, edit finder, edit skips)
+      from += size
     }
 
     window = window_at(window.to, span, plan)
@@ -154,6 +215,7 @@ internal fn live_blocks<F: Finder>(
   memory: [u8],
   blocks: Blocks,
   base: u64,
+  wanted: Wanted,
   edit finder: F,
   plan: Plan = Plan {},
 ) {
@@ -162,67 +224,97 @@ internal fn live_blocks<F: Finder>(
   proved require is_zero_unless_live(memory, blocks)
   proved require blocks.top * granule_bytes <= min(finder.limit(), 1 << 56)
   claim finder.limit() == (old finder).limit()
+  claim has_added_only_links(old finder, finder, memory, blocks, base)
   claim every offset: Size {
     every target: Size {
-      finder.has_noted(offset, target)
-        == ((old finder).has_noted(offset, target)
-          or is_stale_link(memory, blocks, base, offset, target))
+      if is_stale_link(memory, blocks, base, offset, target) {
+        knows(finder, wanted, blocks, offset, target)
+      }
     }
   }
 
   span = blocks.quarantined_span() else return
-  end = (blocks.top * granule_bytes).round_up(chunk_bytes)
-  part_bytes = 8 * plan.part_words
   var window = window_at(span.from.round_down(64), span, plan)
   while window.from < span.to {
     decreases span.to - window.from
-    invariant window.to == min(window.from + plan.window_granules, span.to)
-    invariant has_noted_links(old finder, finder, memory, blocks, base, window, 0)
+    invariant has_added_only_links(old finder, finder, memory, blocks, base)
+    invariant knows_links(finder, wanted, memory, blocks, base, 0, window.from)
 
-    var start: Size = 0
-    while start < end {
-      invariant start % chunk_bytes == 0
-      invariant has_noted_links(old finder, finder, memory, blocks, base, window, start)
+    scan_window(memory, blocks, base, window, wanted, edit finder, plan)
+    window = window_at(window.to, span, plan)
+  }
+}
 
-      round = memory[start..min(start + plan.round_parts * part_bytes, end)]
-      hits = parallel.filled_by(round.size.ceil_div(part_bytes), number => {
-        part = round.chunk_up_to(number, part_bytes)
-        scan_part(part, start + number * part_bytes, blocks, base, window)
-      })
+// Notes the live words that point into one window.
+fn scan_window<F: Finder>(
+  memory: [u8],
+  blocks: Blocks,
+  base: u64,
+  window: Span,
+  wanted: Wanted,
+  edit finder: F,
+  plan: Plan,
+) {
+  proved require is_window(window, blocks, base) and can_scan(memory, blocks)
+  proved require blocks.top * granule_bytes <= min(finder.limit(), 1 << 56)
+  claim finder.limit() == (old finder).limit()
+  claim has_added_only_links(old finder, finder, memory, blocks, base)
+  claim knows_links(finder, wanted, memory, blocks, base, window.from, window.to)
 
-      for number, positions in hits {
-        invariant has_noted_links(
-          old finder,
-          finder,
-          memory,
-          blocks,
-          base,
-          window,
-          start + min(number * part_bytes, round.size),
-        )
-
-        from = start + number * part_bytes
-        spec part = round.chunk_up_to(number, part_bytes)
-        spec earlier = finder
-        proof part_is_read(positions, memory, from, from + part.size, blocks, base, window)
-        for done, position in positions {
-          invariant every offset: Size {
-            every target: Size {
-              is_new = (any i in 0..done { offset == from + 8 * positions[i] })
-                and memory.load_le64(offset) == base + target
-              finder.has_noted(offset, target) == (earlier.has_noted(offset, target) or is_new)
-            }
-          }
-
-          offset = from + 8 * Int(position)
-          finder.note(offset, Int(memory.load_le64(offset) - base))
-        }
-      }
-
-      start += round.size
+  // A round has what the last one left unread, and then new parts from `start` on.
+  end = (blocks.top * granule_bytes).round_up(chunk_bytes)
+  var round = List<Part>(), start: Size = 0, skips = Skips.new()
+  while start < end or not round.is_empty() {
+    while start < end and round.size < plan.round_parts {
+      to = min(start + 8 * plan.part_words, end)
+      round.push(Part { from: start, to })
+      start = to
     }
 
-    window = window_at(window.to, span, plan)
+    (skipped, batch) = (skips.bitmap(blocks), plan.batch_for(wanted))
+    round.parallel_each((_, edit part) => part.read(memory, blocks, skipped, base, window, batch))
+    for part in round {
+      pass_on(part.references, blocks, wanted, plan, edit finder, edit skips)
+    }
+
+    round.retain(part => part.from < part.to)
+  }
+}
+
+// The offsets from..to are still to be read. The references are what the last pass found, as each
+// word's offset and its target.
+type Part { from: Size, to: Size, references: List<(Size, Size)> = [] }
+
+fn Part.read(
+  edit self,
+  memory: [u8],
+  blocks: Blocks,
+  skipped: Bitmap,
+  base: u64,
+  window: Span,
+  batch: Size?,
+) {
+  from = @from
+  (hits, size) = scan_part(memory[from..@to], from, blocks, skipped, base, window, batch)
+  @from += size
+  @references = hits.map(((k, _)) => {
+    offset: Size = from + 8 * Int(k)
+    (offset, Size(memory.load_le64(offset) - base))
+  })
+}
+
+// Tells the finder what a pass found. If that's a full batch, one of its blocks may be skipped.
+fn pass_on<F: Finder>(
+  references: [(Size, Size)],
+  blocks: Blocks,
+  wanted: Wanted,
+  plan: Plan,
+  edit finder: F,
+  edit skips: Skips,
+) {
+  for (position, target) in references { finder.note(position, target) }
+  if wanted is :every_block and references.size >= plan.batch_size {
+    skips.offer(blocks, references[references.size - 1].1 / granule_bytes)
   }
 }
 
@@ -241,52 +333,78 @@ fn is_window(window: Span, blocks: Blocks, base: u64) -> Bool {
     and u64(window.to * granule_bytes) <= u64.max_value() - base
 }
 
-// Returns the positions of the words that point at the window's quarantined granules.
-simd fn scan_roots(words: [u64], blocks: Blocks, base: u64, window: Span) -> List<u16> {
+// Returns the positions of the words that point at the window's quarantined granules, apart from
+// those in `skipped`. It may stop once it has a `batch` of them, so it also says how much it read.
+simd fn scan_roots(
+  words: [u64],
+  blocks: Blocks,
+  skipped: Bitmap,
+  base: u64,
+  window: Span,
+  batch: Size?,
+) -> (List<Hit>, Size) {
   require words.size <= 1 << 16, is_window(window, blocks, base)
-  claim every k in result {
-    k < words.size and is_stale(words[k], blocks, base, window.from, window.to)
+  proved require skipped.words.size == blocks.live.words.size
+  claim min(words.size, 1) <= result.1 <= words.size
+  claim every hit in result.0 {
+    hit.0 < words.size and is_stale(words[hit.0], blocks, base, window.from, window.to)
   }
 
-  claim every k, word in words {
-    if is_stale(word, blocks, base, window.from, window.to) { result.has(u16(k)) }
+  claim every k in 0..result.1 {
+    if is_sought(words[k], blocks, skipped, base, window) {
+      any hit in result.0 { hit.0 == k }
+    }
   }
 
   simd.enable_gathers()
   simd.enable_short_gathers()
 
-  var pass = Pass.new(base, window)
+  var pass = Pass.new(base, window), size = words.size
   whole = words.size - words.size % chunk_words
   for from in 0..whole by chunk_words {
-    invariant pass.is_for(base, window) and pass.has_read(blocks, words, from)
+    invariant pass.is_for(base, window) and pass.has_read(blocks, skipped, words, from)
 
     chunk = words[from..from + chunk_words]
-    pass.read_chunk(blocks, u16(from), k => chunk[k])
+    pass.read_chunk(blocks, skipped, u16(from), k => chunk[k])
+    if pass.has_full_batch(blocks, batch) {
+      size = from + chunk_words
+      break
+    }
   }
 
-  if whole < words.size {
+  if whole < size {
     var rest = [u64(0); chunk_words]
     rest[..words.size - whole].copy_from(words[whole..])
-    pass.read_chunk(blocks, u16(whole), k => rest[k])
+    pass.read_chunk(blocks, skipped, u16(whole), k => rest[k])
   }
 
-  pass.finish(blocks)
+  (pass.finish(blocks, skipped), size)
 }
 
 // Does the same for the part of memory that begins at the offset `start`.
-simd fn scan_part(part: [u8], start: Size, blocks: Blocks, base: u64, window: Span) -> List<u16> {
+simd fn scan_part(
+  part: [u8],
+  start: Size,
+  blocks: Blocks,
+  skipped: Bitmap,
+  base: u64,
+  window: Span,
+  batch: Size?,
+) -> (List<Hit>, Size) {
   require part.size <= 8 << 16, start % chunk_bytes == 0, part.size % chunk_bytes == 0
   require start + part.size <= (blocks.top * granule_bytes).round_up(chunk_bytes)
   require is_window(window, blocks, base)
-  claim has_stale_words(result, part, start, blocks, base, window)
+  proved require skipped.words.size == blocks.live.words.size
+  claim min(part.size, 1) <= result.1 <= part.size and result.1 % chunk_bytes == 0
+  claim has_stale_words(result.0, part, start, result.1, blocks, skipped, base, window)
 
   simd.enable_gathers()
   simd.enable_short_gathers()
 
-  var pass = Pass.new(base, window)
+  var pass = Pass.new(base, window), size = part.size
   for number in 0..part.size / chunk_bytes {
     invariant pass.is_for(base, window)
-      and pass.has_read_part(blocks, part, start, number * chunk_words)
+      and pass.has_read_part(blocks, skipped, part, start, number * chunk_words)
 
     // A chunk has 32 granules, so its bits are half of a word.
     from = number * chunk_bytes
@@ -295,15 +413,22 @@ simd fn scan_part(part: [u8], start: Size, blocks: Blocks, base: u64, window: Sp
 
     chunk = part[from..from + chunk_bytes]
     for line in 0..8 { part.prefetch(from + prefetch_distance + 64 * line) }
-    pass.read_chunk(blocks, u16(number * chunk_words), k => chunk.load_le64(8 * k))
+    pass.read_chunk(blocks, skipped, u16(number * chunk_words), k => chunk.load_le64(8 * k))
+    if pass.has_full_batch(blocks, batch) {
+      size = from + chunk_bytes
+      break
+    }
   }
 
-  pass.finish(blocks)
+  (pass.finish(blocks, skipped), size)
 }
+
+// Which of a part's words it is, and which granule of the window that points at.
+type Hit = (u32, u32)
 
 const queue_size = 384
 
-// A word's bit in the live bitmap is prefetched when this many others are ahead of it in the queue.
+// A word's bit in the bitmap is prefetched when this many others are ahead of it in the queue.
 const lookup_distance = 48
 
 type Pass {
@@ -316,8 +441,8 @@ type Pass {
   granules: [u32; queue_size] = [0; queue_size],
   front: Size = 0,
   back: Size = 0,
-  // Those that turned out not to point at a live granule.
-  suspects: List<(u32, u32)> = [],
+  // Those that turned out not to point at a skipped granule.
+  suspects: List<Hit> = [],
 }
   claim @front <= @back <= queue_size
   claim @first_granule % 64 == 0 and @window_bytes <= granule_bytes << 32
@@ -342,14 +467,20 @@ inline fn Pass.new(base: u64, window: Span) -> Pass {
   }
 }
 
-inline fn Pass.read_chunk(edit self, blocks: Blocks, position: u16, word_at: fn(Lane64) -> u64) {
-  proved require @first_granule < blocks.top and @back + chunk_words <= queue_size
+inline fn Pass.read_chunk(
+  edit self,
+  blocks: Blocks,
+  skipped: Bitmap,
+  position: u16,
+  word_at: fn(Lane64) -> u64,
+) {
+  proved require @first_granule < 64 * skipped.words.size and @back + chunk_words <= queue_size
   claim @back + chunk_words <= queue_size
   claim every at: u32 {
     every granule: u32 {
       is_new =
         position <= at < position + chunk_words and @points_at(word_at(at - position), granule)
-      @keeps(blocks, at, granule, (old self).holds(at, granule) or is_new)
+      @keeps(blocks, skipped, at, granule, (old self).holds(at, granule) or is_new)
     }
   }
 
@@ -370,13 +501,13 @@ inline fn Pass.read_chunk(edit self, blocks: Blocks, position: u16, word_at: fn(
 
   @back = back
   spec queued = self
-  live = blocks.live.words[@first_granule >> 6..]
+  bits = skipped.words[@first_granule >> 6..]
   while @front + lookup_distance + 16 <= @back {
-    invariant @narrows(queued, blocks)
+    invariant @narrows(queued, blocks, skipped)
 
     later = @granules[@front + lookup_distance..][..16]
-    for k in 0..16 { live.prefetch(later[k] >> 6) }
-    @look_up(blocks, 16)
+    for k in 0..16 { bits.prefetch(later[k] >> 6) }
+    @look_up(blocks, skipped, 16)
   }
 
   if @back + chunk_words > queue_size {
@@ -387,7 +518,7 @@ inline fn Pass.read_chunk(edit self, blocks: Blocks, position: u16, word_at: fn(
     proof queue_is_moved(unmoved, self)
   }
 
-  prove @narrows(queued, blocks)
+  prove @narrows(queued, blocks, skipped)
 }
 
 // Queues those of 16 words that point into the window, and returns the queue's new back.
@@ -446,62 +577,62 @@ inline fn append_lanes(
   filters.append_selected_u32(lanes, mask, edit queue, back)
 }
 
-// Returns the positions of the words that point at quarantined granules, and not at free ones.
-inline fn Pass.finish(edit self, blocks: Blocks) -> List<u16> {
-  proved require @first_granule < blocks.top and @back + chunk_words <= queue_size
-  proved require every at: u32 {
-    every granule: u32 { not @holds(at, granule) or at < 1 << 16 }
+// Waiting for twice as many suspects as it needs keeps this from going through the same ones after
+// every chunk.
+inline fn Pass.has_full_batch(edit self, blocks: Blocks, batch: Size?) -> Bool {
+  size = batch else return false
+  if @suspects.size < 2 * size { return false }
+
+  @sift(blocks)
+  @suspects.size >= size
+}
+
+// Drops the suspects that point at free granules.
+inline fn Pass.sift(edit self, blocks: Blocks) {
+  first = @first_granule
+  @suspects.retain(((_, granule)) => blocks.is_quarantined(first + granule))
+}
+
+// Returns the words that point at quarantined granules.
+inline fn Pass.finish(edit self, blocks: Blocks, skipped: Bitmap) -> List<Hit> {
+  proved require @first_granule < 64 * skipped.words.size and @back + chunk_words <= queue_size
+  claim every hit in result {
+    (old self).holds(hit.0, hit.1) and blocks.in_quarantine(@first_granule + hit.1)
   }
 
-  claim every at: u16 {
-    result.has(at) == any granule: u32 {
-      (old self).holds(at, granule) and blocks.in_quarantine(@first_granule + granule)
+  claim every hit: Hit {
+    if (old self).holds(hit.0, hit.1) and is_wanted(@first_granule + hit.1, blocks, skipped) {
+      result.has(hit)
     }
   }
 
   while @front < @back {
-    invariant @narrows(old self, blocks) and @back == old @back
+    invariant @narrows(old self, blocks, skipped) and @back == old @back
 
-    @look_up(blocks, min(@back - @front, 16))
+    @look_up(blocks, skipped, min(@back - @front, 16))
   }
 
-  var hits = List<u16>()
-  for done, (position, granule) in @suspects {
-    invariant every at in hits {
-      any i in 0..done {
-        @suspects[i].0 == at and blocks.in_quarantine(@first_granule + @suspects[i].1)
-      }
-    }
-
-    invariant every i in 0..done {
-      if blocks.in_quarantine(@first_granule + @suspects[i].1) {
-        any at in hits { at == @suspects[i].0 }
-      }
-    }
-
-    if blocks.is_quarantined(@first_granule + granule) { hits.push(u16(position)) }
-  }
-
-  hits
+  @sift(blocks)
+  replace(edit @suspects, [])
 }
 
 // Takes `count` words off the queue. Nearly all will point at live blocks, so one branch serves
 // them all.
-inline fn Pass.look_up(edit self, blocks: Blocks, count: Int) {
+inline fn Pass.look_up(edit self, blocks: Blocks, skipped: Bitmap, count: Int) {
   require 0 < count <= 16
   proved require @front + count <= @back
     and @front + 16 <= queue_size
-    and @first_granule < blocks.top
-  claim @narrows(old self, blocks) and @front == old @front + count and @back == old @back
+    and @first_granule < 64 * skipped.words.size
+  claim @narrows(old self, blocks, skipped) and @front == old @front + count and @back == old @back
 
   // Lanes past `count` hold anything, so their indexes have to be kept in range.
-  live = blocks.live.words[@first_granule >> 6..]
-  last = u64(live.size - 1)
+  bits = skipped.words[@first_granule >> 6..]
+  last = u64(bits.size - 1)
   queued = @granules[@front..@front + 16]
   var granules = [u64(0); 16], indexes = [u64(0); 16], words = [u64(0); 16]
   for k in 0..16 { granules[k] = queued[k] }
   for k in 0..16 { indexes[k] = min(granules[k] >> 6, last) }
-  for k in 0..16 { words[k] = live[Int(indexes[k])] }
+  for k in 0..16 { words[k] = bits[Int(indexes[k])] }
 
   var dead = u64(masks.bitmask_x16(k => (words[k] >> Int(granules[k] & 63)) & 1 == 0))
   dead &= (u64(1) << count) - 1
@@ -510,7 +641,7 @@ inline fn Pass.look_up(edit self, blocks: Blocks, count: Int) {
     invariant every k in count..64 { not has_bit(dead, k) }
     invariant every suspect in @suspects { (old self).holds(suspect.0, suspect.1) }
     invariant every i in @front..@front + count {
-      if blocks.in_quarantine(@first_granule + @granules[i]) {
+      if not skipped.is_set(@first_granule + @granules[i]) {
         has_bit(dead, i - @front) or @suspects.has((@positions[i], @granules[i]))
       }
     }

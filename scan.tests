@@ -38,14 +38,29 @@ fn expect_plain_answers(
   plan: Plan = Plan {},
 ) -> Int {
   var in_blocks = Found {}, in_roots = Found {}
-  live_blocks(memory, layout.blocks, base, edit in_blocks, plan)
-  roots(words, layout.blocks, base, edit in_roots, plan)
+  live_blocks(memory, layout.blocks, base, :every_reference, edit in_blocks, plan)
+  roots(words, layout.blocks, base, :every_reference, edit in_roots, plan)
 
   first = (layout.blocks.quarantined_span()?.from else 0).round_down(64)
   size = plan.window_granules
   expect in_blocks.pairs == by_window(plain_live_blocks(memory, layout, base), first, size)
   expect in_roots.pairs == by_window(plain_roots(words, layout, base), first, size)
+
+  var some_in_blocks = Found {}, some_in_roots = Found {}
+  live_blocks(memory, layout.blocks, base, :every_block, edit some_in_blocks, plan)
+  roots(words, layout.blocks, base, :every_block, edit some_in_roots, plan)
+  expect_same_blocks(some_in_blocks, in_blocks, layout)
+  expect_same_blocks(some_in_roots, in_roots, layout)
   in_blocks.pairs.size + in_roots.pairs.size
+}
+
+fn expect_same_blocks(chosen: Found, all: Found, layout: Layout) {
+  expect Set.of(all.pairs).has_all(Set.of(chosen.pairs))
+  expect blocks_of(chosen, layout) == blocks_of(all, layout)
+}
+
+fn blocks_of(found: Found, layout: Layout) -> Set<Size> {
+  Set.of(found.pairs.map(((_, target)) => layout.blocks.block_around(target / 16).from))
 }
 
 fn by_window(found: [(Size, Size)], first: Int, size: Int) -> List<(Size, Size)> {
@@ -99,6 +114,7 @@ test "the vector scan finds what the plain one does" (seed: u32, root_count: u8,
     part_words: 64 * rng.between(1, 3),
     round_parts: rng.between(1, 5),
     window_granules: 64 * rng.between(1, 8),
+    batch_size: rng.between(1, 4),
   }
 
   _ = expect_plain_answers(memory, words, layout, base, plan)
@@ -120,6 +136,22 @@ test "more addresses than the queue holds, of live, quarantined and free granule
   }
 
   expect expect_plain_answers(memory, memory.load_le64s(word => word), layout, 16) > 2000
+}
+
+test "skipping a block that many point at doesn't hide a lone reference to its neighbor" {
+  var layout = Layout.new(512), memory = List.filled(8192, u8(0))
+  holder = place(edit layout, 256)
+  freed = [1, each(1, 62, 63, 130), 1].map(size => place(edit layout, size))
+  for block in freed { _ = layout.quarantine(block.from) }
+  for i in 0..2 * holder.to {
+    memory.store_le64(8 * i, u64(16 + 16 * (freed[1].from + i % freed[1].size())))
+  }
+
+  // These positions are on both sides of where a pass stops, and of where a part ends.
+  lone = each(16 * freed[1].from - 1, 16 * freed[1].to)
+  memory.store_le64(8 * each(0, 63, 64, 127, 128, 255, 256, 511), u64(16 + lone))
+  plan = Plan { part_words: 256, round_parts: each(1, 2), batch_size: 1 }
+  expect expect_plain_answers(memory, memory.load_le64s(word => word), layout, 16, plan) == 1024
 }
 
 test "references are found on both sides of a full-sized part's end" {

@@ -3,9 +3,9 @@
 part of scan
 
 // The scan has dealt with the earlier windows, and with this one for the roots before `end`.
-spec fn has_noted_roots<F: Finder>(
-  before: F,
-  now: F,
+spec fn knows_roots<F: Finder>(
+  finder: F,
+  wanted: Wanted,
   words: [u64],
   blocks: Blocks,
   base: u64,
@@ -15,88 +15,78 @@ spec fn has_noted_roots<F: Finder>(
   every index: Size {
     every target: Size {
       is_done = target / granule_bytes < if index < end { window.to } else { window.from }
-      now.has_noted(index, target)
-        == (before.has_noted(index, target)
-          or (is_done and is_stale_root(words, blocks, base, index, target)))
+      if is_done and is_stale_root(words, blocks, base, index, target) {
+        knows(finder, wanted, blocks, index, target)
+      }
     }
   }
 }
 
-spec fn has_noted_links<F: Finder>(
-  before: F,
-  now: F,
+// It has dealt with the live words that point at the granules from..to.
+spec fn knows_links<F: Finder>(
+  finder: F,
+  wanted: Wanted,
   memory: [u8],
   blocks: Blocks,
   base: u64,
-  window: Span,
-  end: Int,
+  from: Int,
+  to: Int,
 ) -> Bool {
   every offset: Size {
     every target: Size {
-      is_done = target / granule_bytes < if offset < end { window.to } else { window.from }
-      now.has_noted(offset, target)
-        == (before.has_noted(offset, target)
-          or (is_done and is_stale_link(memory, blocks, base, offset, target)))
+      if from <= target / granule_bytes < to
+          and is_stale_link(memory, blocks, base, offset, target) {
+        knows(finder, wanted, blocks, offset, target)
+      }
     }
   }
 }
 
-// The hits are words of the part that point at the window's quarantined granules, and include all
-// the live ones.
+// A block is only skipped once the finder has all that it wants to know of it.
+spec fn may_skip<F: Finder>(skips: Skips, finder: F, wanted: Wanted, blocks: Blocks) -> Bool {
+  skips.is_for(blocks) and every at: Size {
+    if skips.has(blocks, at) { wanted is :every_block and knows_block(finder, blocks, at) }
+  }
+}
+
+spec fn can_scan(memory: [u8], blocks: Blocks) -> Bool {
+  memory.size >= (blocks.top * granule_bytes).round_up(chunk_bytes)
+    and is_zero_unless_live(memory, blocks)
+}
+
+// A pass has to find the words that point at this granule.
+spec fn is_wanted(at: Int, blocks: Blocks, skipped: Bitmap) -> Bool {
+  blocks.in_quarantine(at) and not skipped.is_set(at)
+}
+
+spec fn is_sought(word: u64, blocks: Blocks, skipped: Bitmap, base: u64, window: Span) -> Bool {
+  is_stale(word, blocks, base, window.from, window.to)
+    and not skipped.is_set((word - base) / granule_bytes)
+}
+
+// The hits are words of the part that point at the window's quarantined granules. They include all
+// the live ones in its first `size` bytes, unless their targets are skipped.
 spec fn has_stale_words(
-  hits: [u16],
+  hits: [Hit],
   part: [u8],
   start: Int,
+  size: Int,
   blocks: Blocks,
+  skipped: Bitmap,
   base: u64,
   window: Span,
 ) -> Bool {
-  (every k in hits {
-    8 * k + 8 <= part.size and is_stale(part.load_le64(8 * k), blocks, base, window.from, window.to)
-  })
-    and every k in 0..part.size / 8 {
+  size <= part.size
+    and (every hit in hits {
+      8 * hit.0 + 8 <= part.size
+        and is_stale(part.load_le64(8 * hit.0), blocks, base, window.from, window.to)
+    })
+    and every k in 0..size / 8 {
       is_live = blocks.is_live((start + 8 * k) / granule_bytes)
-      if is_live and is_stale(part.load_le64(8 * k), blocks, base, window.from, window.to) {
-        any hit in hits { hit == k }
+      if is_live and is_sought(part.load_le64(8 * k), blocks, skipped, base, window) {
+        any hit in hits { hit.0 == k }
       }
     }
-}
-
-proof fn part_is_read(
-  hits: [u16],
-  memory: [u8],
-  from: Size,
-  to: Size,
-  blocks: Blocks,
-  base: u64,
-  window: Span,
-) {
-  require from <= to <= memory.size, from % chunk_bytes == 0, to % chunk_bytes == 0, base > 0
-  require is_zero_unless_live(memory, blocks)
-  require has_stale_words(hits, memory[from..to], from, blocks, base, window)
-  claim every k in hits {
-    from + 8 * k + 8 <= to
-      and blocks.is_live((from + 8 * k) / granule_bytes)
-      and is_stale(memory.load_le64(from + 8 * k), blocks, base, window.from, window.to)
-  }
-
-  claim every offset in from..to {
-    if offset % 8 == 0
-        and blocks.is_live(offset / granule_bytes)
-        and is_stale(memory.load_le64(offset), blocks, base, window.from, window.to) {
-      any hit in hits { offset == from + 8 * hit }
-    }
-  }
-
-  prove every k in 0..(to - from) / 8 {
-    memory[from..to].load_le64(8 * k) == memory.load_le64(from + 8 * k)
-  }
-
-  prove every offset in from..to {
-    if offset % 8 == 0 {
-      memory.load_le64(offset) == memory[from..to].load_le64(8 * ((offset - from) / 8))
-    }
-  }
 }
 
 spec fn Pass.is_for(self, base: u64, window: Span) -> Bool {
@@ -131,35 +121,51 @@ spec fn Pass.holds(self, at: u32, granule: u32) -> Bool {
   is_queued(@positions, @granules, @front, @back, at, granule) or @suspects.has((at, granule))
 }
 
-// It only remembers that if it was told so, and then only forgets it if it isn't quarantined.
-spec fn Pass.keeps(self, blocks: Blocks, at: u32, granule: u32, was_told: Bool) -> Bool {
+// It only remembers that if it was told so, and then only forgets it if it isn't wanted.
+spec fn Pass.keeps(
+  self,
+  blocks: Blocks,
+  skipped: Bitmap,
+  at: u32,
+  granule: u32,
+  was_told: Bool,
+) -> Bool {
   if @holds(at, granule) {
     was_told
   } else {
-    not (was_told and blocks.in_quarantine(@first_granule + granule))
+    not (was_told and is_wanted(@first_granule + granule, blocks, skipped))
   }
 }
 
-spec fn Pass.narrows(self, before: Pass, blocks: Blocks) -> Bool {
+spec fn Pass.narrows(self, before: Pass, blocks: Blocks, skipped: Bitmap) -> Bool {
   @first_address == before.first_address
     and @first_granule == before.first_granule
     and @window_bytes == before.window_bytes
     and every at: u32 {
-      every granule: u32 { @keeps(blocks, at, granule, before.holds(at, granule)) }
+      every granule: u32 {
+        @keeps(blocks, skipped, at, granule, before.holds(at, granule))
+      }
     }
 }
 
 // The pass has read the words before `end`, with zeros for any that are missing.
-spec fn Pass.has_read(self, blocks: Blocks, words: [u64], end: Int) -> Bool {
+spec fn Pass.has_read(self, blocks: Blocks, skipped: Bitmap, words: [u64], end: Int) -> Bool {
   every at: u32 {
     every granule: u32 {
-      @keeps(blocks, at, granule, at < end and @points_at(words.get(at) else 0, granule))
+      @keeps(blocks, skipped, at, granule, at < end and @points_at(words.get(at) else 0, granule))
     }
   }
 }
 
 // The same for a part of memory, where it may have skipped words that aren't live.
-spec fn Pass.has_read_part(self, blocks: Blocks, part: [u8], start: Int, end: Int) -> Bool {
+spec fn Pass.has_read_part(
+  self,
+  blocks: Blocks,
+  skipped: Bitmap,
+  part: [u8],
+  start: Int,
+  end: Int,
+) -> Bool {
   every at: u32 {
     every granule: u32 {
       is_read = at < end and 8 * at + 8 <= part.size and @points_at(part.load_le64(8 * at), granule)
@@ -168,7 +174,7 @@ spec fn Pass.has_read_part(self, blocks: Blocks, part: [u8], start: Int, end: In
       } else {
         not (is_read
           and blocks.is_live((start + 8 * at) / granule_bytes)
-          and blocks.in_quarantine(@first_granule + granule))
+          and is_wanted(@first_granule + granule, blocks, skipped))
       }
     }
   }
