@@ -1,5 +1,7 @@
 // Rows of bits, which are edited and searched a word at a time.
 
+part proofs/bitmap
+
 // Bit i is bit `i % 64` of word `i / 64`.
 pub type Bitmap { pub words: List<u64> = [] }
 
@@ -133,16 +135,33 @@ simd fn keep_only(edit words: [u64], kept: [u64]) -> Bool {
 pub fn Bitmap.fill_runs(edit self, joins: Bitmap) {
   proved require @words.size == joins.words.size
   claim @words.size == old @words.size
-  claim every to in 0..64 * @words.size + 1 {
+  claim @has_filled_runs(old self, joins)
+
+  @spread_up(joins)
+  spec raised = self
+  @spread_down(joins)
+  prove every to in 0..64 * @words.size + 1 {
     every from in 0..to {
       if joins.is_run(from, to) {
         every at in from..to { @is_set(at) == (old self).has_any(from, to) }
       }
     }
+  } by {
+    if joins.is_run(from, to) {
+      reaches_end(old self, raised, joins, from, to)
+      reaches_start(raised, self, joins, from, to)
+    }
   }
+}
 
-  @spread_up(joins)
-  @spread_down(joins)
+pub spec fn Bitmap.has_filled_runs(self, before: Bitmap, joins: Bitmap) -> Bool {
+  every to in 0..64 * @words.size + 1 {
+    every from in 0..to {
+      if joins.is_run(from, to) {
+        every at in from..to { @is_set(at) == before.has_any(from, to) }
+      }
+    }
+  }
 }
 
 pub spec fn Bitmap.is_run(self, from: Int, to: Int) -> Bool {
@@ -156,30 +175,61 @@ pub spec fn Bitmap.has_any(self, from: Int, to: Int) -> Bool {
 // Sets the bits from each set one to the end of its run.
 fn Bitmap.spread_up(edit self, joins: Bitmap) {
   proved require @words.size == joins.words.size
+  claim @words.size == old @words.size
+  claim every at in 0..64 * @words.size { @has_spread_up(old self, joins, at) }
 
   var below: u64 = 0
   for i, links in joins.words {
-    // Adding a bit to a row of links carries to the row's end, and clears what it passes.
-    next = ((@words[i] <<% 1) | (below >> 63)) & links
-    @words[i] |= next | (links & ~(links +% next))
-    below = @words[i]
+    invariant @words.size == old @words.size and below == @word(i - 1)
+    invariant every later in i..@words.size { @words[later] == (old @words)[later] }
+    invariant every at in 0..64 * i { @has_spread_up(old self, joins, at) }
+
+    below = spread_up_in_word(@words[i], links, below)
+    @words[i] = below
   }
+}
+
+// Adding a bit to a row of links carries to the row's end, and clears what it passes.
+inline fn spread_up_in_word(word: u64, links: u64, below: u64) -> u64 {
+  claim every k in 0..64 {
+    before = if k == 0 { has_bit(below, 63) } else { has_bit(result, k - 1) }
+    has_bit(result, k) == (has_bit(word, k) or (has_bit(links, k) and before))
+  }
+
+  next = ((word <<% 1) | (below >> 63)) & links
+  word | next | (links & ~(links +% next))
 }
 
 // Sets the bits from each set one back to the start of its run.
 fn Bitmap.spread_down(edit self, joins: Bitmap) {
   proved require @words.size == joins.words.size
+  claim @words.size == old @words.size
+  claim every at in 0..64 * @words.size { @has_spread_down(old self, joins, at) }
 
   var above: u64 = 0
   for i, links in reverse joins.words {
-    @words[i] = spread_down_in_word(@words[i] | (above <<% 63), links)
+    invariant @words.size == old @words.size and above == @word(i) & joins.word(i)
+    invariant every earlier in 0..i { @words[earlier] == (old @words)[earlier] }
+    invariant every at in 64 * i..64 * @words.size { @has_spread_down(old self, joins, at) }
+
+    @words[i] = spread_down_in_word(@words[i], links, above)
     above = @words[i] & links
   }
 }
 
-// A carry only goes up, so this doubles its reach in each step.
-inline fn spread_down_in_word(word: u64, links: u64) -> u64 {
-  var bits = word, reaches = links >> 1
+// A carry only goes up, so this doubles its reach in each step instead.
+inline fn spread_down_in_word(word: u64, links: u64, above: u64) -> u64 {
+  claim every k in 0..64 {
+    after = if k == 63 {
+      has_bit(above, 0)
+    } else {
+      has_bit(result, k + 1) and has_bit(links, k + 1)
+    }
+
+    has_bit(result, k) == (has_bit(word, k) or after)
+  }
+
+  var bits = word | (above <<% 63), reaches = links >> 1
   for step in 0..6 {
     bits |= (bits >> (1 << step)) & reaches
     reaches &= reaches >> (1 << step)

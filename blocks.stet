@@ -277,13 +277,31 @@ fn Blocks.release_by_words(edit self, marks: Marks) -> (Size, Bool) {
   claim result.1 or @is_like(before)
 
   var kept = marks.added_to(@live)
+  spec seeds = kept
   kept.fill_runs(@joined)
+  proof whole_blocks_are_kept(self, marks, seeds, kept)
   had_longer = @joined.clear_range_except(0, @top, kept)
   had_single = @singles.clear_range_except(0, min(@top, 64 * @singles.words.size), kept)
+  prove every at: Int { @in_use(at) == kept.is_set(at) }
+  (@count_held(kept), had_longer or had_single)
+}
+
+fn Blocks.count_held(self, kept: Bitmap) -> Size {
+  proved require kept.words.size == @live.words.size
+  proved require every at: Int { @in_use(at) == kept.is_set(at) }
+  claim result == @count_quarantined(@top)
 
   var held: Size = 0
-  for i, word in kept.words { held += (word & ~@live.words[i]).count_ones() }
-  (held, had_longer or had_single)
+  for i, word in kept.words {
+    invariant held == @count_quarantined(64 * i) and held <= @top
+
+    proof word_counts(self, i, word & ~@live.words[i], 64)
+    proof none_past_top(self, 64 * i + 64)
+    held += (word & ~@live.words[i]).count_ones()
+  }
+
+  proof none_past_top(self, 64 * kept.words.size)
+  held
 }
 
 // No granule has come into use since `before`, and those that still are have the same joins.

@@ -303,7 +303,9 @@ pub fn Heap.sweep(edit self, roots: [u64]) -> ignorable Sweep {
   base = @options.base
   var marker = Marker { marks: Marks.new(@layout.blocks.top) }
   scan.live_blocks(@memory, @layout.blocks, base, :every_block, edit marker, @plan)
+  spec linked = marker
   scan.roots(roots, @layout.blocks, base, :every_block, edit marker, @plan)
+  proof scan.still_knows(linked, marker, @layout.blocks)
   proof marks_are_quarantined(marker, old self, roots)
   released_bytes = @quarantined_bytes - @layout.release_unmarked(marker.marks) * granule_bytes
   @quarantined_bytes -= released_bytes

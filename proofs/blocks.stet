@@ -198,3 +198,73 @@ pub proof fn sweeping_keeps_blocks(before: Blocks, now: Blocks, marks: Marks, fr
     joins_make_a_block(before, from, end)
   }
 }
+
+// The granules that have this start are just those of its block.
+pub proof fn start_names_block(blocks: Blocks, from: Int, to: Int) {
+  require blocks.is_block(from, to)
+  claim every at: Size { (blocks.start_of(at) == from) == (from <= at < to) }
+}
+
+proof fn whole_blocks_are_kept(blocks: Blocks, marks: Marks, seeds: Bitmap, kept: Bitmap) {
+  spec end = 64 * blocks.live.words.size
+
+  require kept.words.size == blocks.live.words.size
+  require every at: Int {
+    if marks.has(at) { blocks.in_quarantine(at) }
+  }
+
+  require every at in 0..end { seeds.is_set(at) == (marks.has(at) or blocks.is_live(at)) }
+  require kept.has_filled_runs(seeds, blocks.joined)
+
+  claim every to in 0..blocks.top + 1 {
+    every from in 0..to {
+      if blocks.is_block(from, to) {
+        every at in from..to {
+          kept.is_set(at) == (blocks.is_live(from) or marks.has_any(from, to))
+        }
+      }
+    }
+  } by {
+    if blocks.is_block(from, to) {
+      prove blocks.joined.is_run(from, to)
+      prove seeds.has_any(from, to) == (blocks.is_live(from) or marks.has_any(from, to))
+    }
+  }
+
+  claim every at in 0..end {
+    (blocks.in_use(at) or not kept.is_set(at))
+      and (kept.is_set(at) or not blocks.is_live(at))
+      and (kept.is_set(at) == kept.is_set(at - 1) or not blocks.is_joined(at))
+  } by {
+    if blocks.in_use(at) {
+      prove blocks.joined.is_run(blocks.start_of(at), blocks.end_of(at))
+    } else {
+      prove blocks.joined.is_run(at, at + 1) and not seeds.has_any(at, at + 1)
+    }
+  }
+}
+
+// Counting a word's first bits counts the quarantined granules that they stand for.
+proof fn word_counts(blocks: Blocks, index: Size, word: u64, count: Int) {
+  require 0 <= count <= 64
+  require every k in 0..64 { has_bit(word, k) == blocks.in_quarantine(64 * index + k) }
+  claim blocks.count_quarantined(64 * index + count)
+    == blocks.count_quarantined(64 * index) + (word & bits_between(0, count)).count_ones()
+
+  if count > 0 {
+    word_counts(blocks, index, word, count - 1)
+    one_bit_more(word, count)
+  }
+}
+
+proof fn one_bit_more(word: u64, count: Int) {
+  require 0 < count <= 64
+  claim (word & bits_between(0, count)).count_ones()
+    == (word & bits_between(0, count - 1)).count_ones() + Int(has_bit(word, count - 1))
+}
+
+proof fn none_past_top(blocks: Blocks, end: Int) {
+  claim blocks.count_quarantined(end) == blocks.count_quarantined(min(end, blocks.top))
+
+  if end > blocks.top { count_over(blocks, blocks.top, end, end) }
+}

@@ -50,12 +50,17 @@ proof fn only_one_is_freed(before: Heap, now: Heap, freed: Block) {
   claim now.has_quarantined(before, freed)
 }
 
+// The marker has noted only stale words, and one in each block that has any.
 spec fn has_noted_all(marker: Marker, heap: Heap, roots: [u64]) -> Bool {
+  (now, base) = (heap.layout.blocks, heap.options.base)
   every position: Size {
     every target: Size {
-      marker.noted.has((position, target))
-        == (scan.is_stale_link(heap.memory, heap.layout.blocks, heap.options.base, position, target)
-          or scan.is_stale_root(roots, heap.layout.blocks, heap.options.base, position, target))
+      if scan.is_stale_link(heap.memory, now, base, position, target)
+          or scan.is_stale_root(roots, now, base, position, target) {
+        scan.knows_block(marker, now, target / granule_bytes)
+      } else {
+        not marker.noted.has((position, target))
+      }
     }
   }
 }
@@ -69,6 +74,15 @@ proof fn marks_are_quarantined(marker: Marker, heap: Heap, roots: [u64]) {
   prove every pair in marker.noted { heap.layout.blocks.in_quarantine(pair.1 / granule_bytes) } by {
     prove marker.noted.has((pair.0, pair.1))
   }
+}
+
+proof fn known_is_marked(marker: Marker, now: blocks.Blocks, from: Int, to: Int, at: Size) {
+  require now.is_block(from, to), from <= at < to, scan.knows_block(marker, now, at)
+  claim marker.marks.has_any(from, to)
+
+  blocks.start_names_block(now, from, to)
+  prove any pair in marker.noted { from <= pair.1 / granule_bytes < to }
+  prove every pair in marker.noted { marker.marks.has(pair.1 / granule_bytes) }
 }
 
 // A quarantined block has a mark just if something points at it.
@@ -95,8 +109,8 @@ proof fn marked_means(marker: Marker, heap: Heap, roots: [u64], block: Block) {
   prove every index, root in roots {
     if block.covers(root, 1) { marker.marks.has_any(from, to) }
   } by {
-    prove marker.noted.has((index, Size(root - base)))
-    prove marker.marks.has((root - base) / granule_bytes)
+    prove scan.is_stale_root(roots, now, base, index, Size(root - base))
+    known_is_marked(marker, now, from, to, (root - base) / granule_bytes)
   }
 
   prove every address: Address {
@@ -106,8 +120,9 @@ proof fn marked_means(marker: Marker, heap: Heap, roots: [u64], block: Block) {
       marker.marks.has_any(from, to)
     }
   } by {
-    prove marker.noted.has((Size(address - base), Size(heap.word_at(address) - base)))
-    prove marker.marks.has((heap.word_at(address) - base) / granule_bytes)
+    target = Size(heap.word_at(address) - base)
+    prove scan.is_stale_link(heap.memory, now, base, Size(address - base), target)
+    known_is_marked(marker, now, from, to, target / granule_bytes)
   }
 
   prove every pair in marker.noted {

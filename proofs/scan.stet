@@ -89,6 +89,211 @@ spec fn has_stale_words(
     }
 }
 
+// The same for some roots.
+spec fn has_stale_roots(
+  hits: [Hit],
+  words: [u64],
+  size: Int,
+  blocks: Blocks,
+  skipped: Bitmap,
+  base: u64,
+  window: Span,
+) -> Bool {
+  size <= words.size
+    and (every hit in hits {
+      hit.0 < words.size and is_stale(words[hit.0], blocks, base, window.from, window.to)
+    })
+    and every k in 0..size {
+      if is_sought(words[k], blocks, skipped, base, window) {
+        any hit in hits { hit.0 == k }
+      }
+    }
+}
+
+proof fn roots_are_read(
+  hits: [Hit],
+  references: [(Size, Size)],
+  words: [u64],
+  from: Size,
+  count: Size,
+  size: Size,
+  blocks: Blocks,
+  skipped: Bitmap,
+  base: u64,
+  window: Span,
+) {
+  require from + count <= words.size
+  require has_stale_roots(hits, words[from..from + count], size, blocks, skipped, base, window)
+  require references.size == hits.size,
+    every i, hit in hits {
+      references[i].0 == from + hit.0 and base + references[i].1 == words[from + hit.0]
+    }
+
+  claim every (index, target) in references { is_stale_root(words, blocks, base, index, target) }
+  claim every index in from..from + size {
+    every target: Size {
+      if is_stale_root(words, blocks, base, index, target)
+          and is_sought(words[index], blocks, skipped, base, window) {
+        references.has((index, target))
+      }
+    }
+  } by {
+    prove words[from..from + count][index - from] == words[index]
+  }
+}
+
+proof fn part_is_read(
+  hits: [Hit],
+  memory: [u8],
+  from: Size,
+  to: Size,
+  size: Size,
+  blocks: Blocks,
+  skipped: Bitmap,
+  base: u64,
+  window: Span,
+) {
+  require from <= to <= memory.size, from % chunk_bytes == 0, size % chunk_bytes == 0, base > 0
+  require is_zero_unless_live(memory, blocks)
+  require has_stale_words(hits, memory[from..to], from, size, blocks, skipped, base, window)
+  claim every hit in hits {
+    from + 8 * hit.0 + 8 <= to
+      and blocks.is_live((from + 8 * hit.0) / granule_bytes)
+      and is_stale(memory.load_le64(from + 8 * hit.0), blocks, base, window.from, window.to)
+  }
+
+  claim every offset in from..from + size {
+    if offset % 8 == 0
+        and blocks.is_live(offset / granule_bytes)
+        and is_sought(memory.load_le64(offset), blocks, skipped, base, window) {
+      any hit in hits { offset == from + 8 * hit.0 }
+    }
+  }
+
+  prove every k in 0..(to - from) / 8 {
+    memory[from..to].load_le64(8 * k) == memory.load_le64(from + 8 * k)
+  }
+
+  prove every offset in from..from + size {
+    if offset % 8 == 0 {
+      memory.load_le64(offset) == memory[from..to].load_le64(8 * ((offset - from) / 8))
+    }
+  }
+}
+
+spec fn Part.is_within(self, lowest: Int, end: Int) -> Bool {
+  lowest <= @from < @to <= min(end, @from + (8 << 16))
+    and @from % chunk_bytes == 0
+    and @to % chunk_bytes == 0
+}
+
+spec fn is_round(round: [Part], lowest: Int, end: Int) -> Bool {
+  end % chunk_bytes == 0 and every part in round { part.is_within(lowest, end) }
+}
+
+// A pass has read some of `before`, and found the references there that it had to.
+spec fn Part.has_read(
+  self,
+  before: Part,
+  memory: [u8],
+  blocks: Blocks,
+  skipped: Bitmap,
+  base: u64,
+  window: Span,
+) -> Bool {
+  before.from < @from <= @to == before.to
+    and @from % chunk_bytes == 0
+    and (every (offset, target) in @references {
+      is_stale_link(memory, blocks, base, offset, target)
+    })
+    and every offset in before.from..@from {
+      every target: Size {
+        at = target / granule_bytes
+        if window.from <= at < window.to
+            and not skipped.is_set(at)
+            and is_stale_link(memory, blocks, base, offset, target) {
+          @references.has((offset, target))
+        }
+      }
+    }
+}
+
+spec fn has_added<F: Finder>(before: F, now: F, references: [(Size, Size)]) -> Bool {
+  every position: Size {
+    every target: Size {
+      now.has_noted(position, target)
+        == (before.has_noted(position, target) or references.has((position, target)))
+    }
+  }
+}
+
+spec fn has_noted_parts<F: Finder>(finder: F, parts: [Part]) -> Bool {
+  every part in parts {
+    every (offset, target) in part.references { finder.has_noted(offset, target) }
+  }
+}
+
+// The scan has dealt with this window for the words before `end`, except for those in the round.
+spec fn knows_all_but<F: Finder>(
+  round: [Part],
+  end: Int,
+  finder: F,
+  wanted: Wanted,
+  memory: [u8],
+  blocks: Blocks,
+  base: u64,
+  window: Span,
+) -> Bool {
+  every offset: Size {
+    every target: Size {
+      if offset < end
+          and window.from <= target / granule_bytes < window.to
+          and is_stale_link(memory, blocks, base, offset, target) {
+        knows(finder, wanted, blocks, offset, target)
+          or any part in round { part.from <= offset < part.to }
+      }
+    }
+  }
+}
+
+pub proof fn still_knows<F: Finder>(before: F, now: F, blocks: Blocks) {
+  require every position: Size {
+    every target: Size {
+      now.has_noted(position, target) or not before.has_noted(position, target)
+    }
+  }
+
+  claim every at: Size {
+    knows_block(now, blocks, at) or not knows_block(before, blocks, at)
+  }
+}
+
+proof fn round_is_read<F: Finder>(
+  unread: [Part],
+  round: [Part],
+  end: Int,
+  before: F,
+  now: F,
+  skips: Skips,
+  wanted: Wanted,
+  memory: [u8],
+  blocks: Blocks,
+  base: u64,
+  window: Span,
+) {
+  require knows_all_but(unread, end, before, wanted, memory, blocks, base, window)
+  require may_skip(skips, before, wanted, blocks)
+  require round.size == unread.size,
+    every i, part in round {
+      part.has_read(unread[i], memory, blocks, skips.bitmap(blocks), base, window)
+    }
+
+  require has_added_only_links(before, now, memory, blocks, base), has_noted_parts(now, round)
+  claim knows_all_but(round, end, now, wanted, memory, blocks, base, window)
+
+  still_knows(before, now, blocks)
+}
+
 spec fn Pass.is_for(self, base: u64, window: Span) -> Bool {
   @first_address == base + window.from * granule_bytes
     and @first_granule == window.from
@@ -146,6 +351,19 @@ spec fn Pass.narrows(self, before: Pass, blocks: Blocks, skipped: Bitmap) -> Boo
         @keeps(blocks, skipped, at, granule, before.holds(at, granule))
       }
     }
+}
+
+// It has dropped only words that don't point at quarantined granules.
+spec fn Pass.keeps_quarantined(self, before: Pass, blocks: Blocks) -> Bool {
+  @front == before.front and @back == before.back and every at: u32 {
+    every granule: u32 {
+      if @holds(at, granule) {
+        before.holds(at, granule)
+      } else {
+        not (before.holds(at, granule) and blocks.in_quarantine(@first_granule + granule))
+      }
+    }
+  }
 }
 
 // The pass has read the words before `end`, with zeros for any that are missing.
