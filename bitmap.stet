@@ -181,7 +181,8 @@ fn Bitmap.spread_up(edit self, joins: Bitmap) {
   var below: u64 = 0
   for i, links in joins.words {
     invariant @words.size == old @words.size and below == @word(i - 1)
-    invariant every later in i..@words.size { @words[later] == (old @words)[later] }
+
+    // The words below this one are finished.
     invariant every at in 0..64 * i { @has_spread_up(old self, joins, at) }
 
     below = spread_up_in_word(@words[i], links, below)
@@ -209,7 +210,6 @@ fn Bitmap.spread_down(edit self, joins: Bitmap) {
   var above: u64 = 0
   for i, links in reverse joins.words {
     invariant @words.size == old @words.size and above == @word(i) & joins.word(i)
-    invariant every earlier in 0..i { @words[earlier] == (old @words)[earlier] }
     invariant every at in 64 * i..64 * @words.size { @has_spread_down(old self, joins, at) }
 
     @words[i] = spread_down_in_word(@words[i], links, above)

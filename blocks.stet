@@ -282,7 +282,6 @@ fn Blocks.release_by_words(edit self, marks: Marks) -> (Size, Bool) {
   proof whole_blocks_are_kept(self, marks, seeds, kept)
   had_longer = @joined.clear_range_except(0, @top, kept)
   had_single = @singles.clear_range_except(0, min(@top, 64 * @singles.words.size), kept)
-  prove every at: Int { @in_use(at) == kept.is_set(at) }
   (@count_held(kept), had_longer or had_single)
 }
 

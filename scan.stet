@@ -252,12 +252,9 @@ internal fn live_blocks<F: Finder>(
   var window = window_at(span.from.round_down(64), span, plan)
   while window.from < span.to {
     decreases span.to - window.from
-    invariant has_added_only_links(old finder, finder, memory, blocks, base)
     invariant knows_links(finder, wanted, memory, blocks, base, 0, window.from)
 
-    spec before = finder
     scan_window(memory, blocks, base, window, wanted, edit finder, plan)
-    proof still_knows(before, finder, blocks)
     window = window_at(window.to, span, plan)
   }
 }
@@ -286,14 +283,11 @@ fn scan_window<F: Finder>(
     decreases end - lowest
     invariant lowest <= start <= end and is_round(round, lowest, start)
     invariant finder.limit() == (old finder).limit() and may_skip(skips, finder, wanted, blocks)
-    invariant has_added_only_links(old finder, finder, memory, blocks, base)
     invariant knows_all_but(round, start, finder, wanted, memory, blocks, base, window)
 
     while start < end and round.size < plan.round_parts {
       decreases end - start
       invariant lowest <= start <= end and is_round(round, lowest, start)
-      invariant start < end or not round.is_empty()
-      invariant knows_all_but(round, start, finder, wanted, memory, blocks, base, window)
 
       to = min(start + 8 * plan.part_words, end)
       round.push(Part { from: start, to })
@@ -309,8 +303,6 @@ fn scan_window<F: Finder>(
 
     spec earlier_skips = skips
     for done, part in round {
-      invariant finder.limit() == before.limit() and may_skip(skips, finder, wanted, blocks)
-      invariant has_added_only_links(before, finder, memory, blocks, base)
       invariant has_noted_parts(finder, round[..done])
 
       pass_on(part.references, blocks, wanted, plan, edit finder, edit skips)
@@ -377,7 +369,6 @@ fn pass_on<F: Finder>(
     finder.note(position, target)
   }
 
-  proof still_knows(old finder, finder, blocks)
   if wanted is :every_block and references.size >= plan.batch_size {
     last = references[references.size - 1]
     prove finder.has_noted(last.0, last.1)

@@ -18,8 +18,6 @@ proof fn reaches_end(before: Bitmap, now: Bitmap, joins: Bitmap, from: Int, to: 
   claim now.is_set(to - 1) == before.has_any(from, to)
   claim now.is_set(to - 1) == now.has_any(from, to)
 
-  prove now.has_spread_up(before, joins, to - 1)
-
   if from < to - 1 { reaches_end(before, now, joins, from, to - 1) }
 }
 
@@ -29,8 +27,6 @@ proof fn reaches_start(before: Bitmap, now: Bitmap, joins: Bitmap, from: Int, to
   require every at in from..to { before.is_set(to - 1) or not before.is_set(at) }
   decreases to - from
   claim every at in from..to { now.is_set(at) == before.is_set(to - 1) }
-
-  prove now.has_spread_down(before, joins, from)
 
   if from + 1 < to { reaches_start(before, now, joins, from + 1, to) }
 }

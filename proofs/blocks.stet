@@ -199,12 +199,6 @@ pub proof fn sweeping_keeps_blocks(before: Blocks, now: Blocks, marks: Marks, fr
   }
 }
 
-// The granules that have this start are just those of its block.
-pub proof fn start_names_block(blocks: Blocks, from: Int, to: Int) {
-  require blocks.is_block(from, to)
-  claim every at: Size { (blocks.start_of(at) == from) == (from <= at < to) }
-}
-
 proof fn whole_blocks_are_kept(blocks: Blocks, marks: Marks, seeds: Bitmap, kept: Bitmap) {
   spec end = 64 * blocks.live.words.size
 
@@ -226,7 +220,6 @@ proof fn whole_blocks_are_kept(blocks: Blocks, marks: Marks, seeds: Bitmap, kept
     }
   } by {
     if blocks.is_block(from, to) {
-      prove blocks.joined.is_run(from, to)
       prove seeds.has_any(from, to) == (blocks.is_live(from) or marks.has_any(from, to))
     }
   }
@@ -238,8 +231,6 @@ proof fn whole_blocks_are_kept(blocks: Blocks, marks: Marks, seeds: Bitmap, kept
   } by {
     if blocks.in_use(at) {
       prove blocks.joined.is_run(blocks.start_of(at), blocks.end_of(at))
-    } else {
-      prove blocks.joined.is_run(at, at + 1) and not seeds.has_any(at, at + 1)
     }
   }
 }
@@ -265,6 +256,4 @@ proof fn one_bit_more(word: u64, count: Int) {
 
 proof fn none_past_top(blocks: Blocks, end: Int) {
   claim blocks.count_quarantined(end) == blocks.count_quarantined(min(end, blocks.top))
-
-  if end > blocks.top { count_over(blocks, blocks.top, end, end) }
 }

@@ -170,10 +170,6 @@ proof fn part_is_read(
     }
   }
 
-  prove every k in 0..(to - from) / 8 {
-    memory[from..to].load_le64(8 * k) == memory.load_le64(from + 8 * k)
-  }
-
   prove every offset in from..from + size {
     if offset % 8 == 0 {
       memory.load_le64(offset) == memory[from..to].load_le64(8 * ((offset - from) / 8))
