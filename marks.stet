@@ -74,7 +74,11 @@ pub fn Marks.first_from(self, from: Size) -> Size? {
   none
 }
 
-pub fn Marks.count(self) -> Int { @words.sum(word => word.count_ones()) }
+pub simd fn Marks.count(self) -> Int {
+  var count = 0
+  for word in @words { count += word.count_ones() }
+  count
+}
 
 // Returns a plain bitmap of the marks and the bits of `others`, as far as that goes.
 pub fn Marks.added_to(self, others: Bitmap) -> Bitmap {

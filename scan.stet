@@ -36,8 +36,9 @@ pub data Plan {
 // A report has to name every reference, but one to each block is enough for a sweep.
 pub type Wanted = every_reference | every_block
 
-fn Plan.batch_for(self, wanted: Wanted) -> Size? {
-  if wanted is :every_block { @batch_size } else { none }
+// How many references a pass may stop at.
+fn Wanted.batch(self, size: Size) -> Size? {
+  if self is :every_block { size } else { none }
 }
 
 // The word points at a quarantined granule that's in from..to.
@@ -183,7 +184,7 @@ internal fn roots<F: Finder>(
   }
 
   span = blocks.quarantined_span() else return
-  batch = plan.batch_for(wanted)
+  batch = wanted.batch(plan.batch_size)
   var window = window_at(span.from.round_down(64), span, plan), skips = Skips.new()
   while window.from < span.to {
     decreases span.to - window.from
@@ -214,7 +215,7 @@ internal fn roots<F: Finder>(
         base,
         window,
       )
-      pass_on(references, blocks, wanted, plan, edit finder, edit skips)
+      _ = pass_on(references, blocks, wanted, plan, edit finder, edit skips)
       proof still_knows(before, finder, blocks)
       prove may_skip(earlier_skips, finder, wanted, blocks)
       from += size
@@ -290,22 +291,28 @@ fn scan_window<F: Finder>(
       invariant lowest <= start <= end and is_round(round, lowest, start)
 
       to = min(start + 8 * plan.part_words, end)
-      round.push(Part { from: start, to })
+      round.push(Part { from: start, to, batch_size: plan.batch_size })
       start = to
     }
 
     spec (unread, before) = (round, finder)
-    (skipped, batch) = (skips.bitmap(blocks), plan.batch_for(wanted))
-    round.parallel_each((_, edit part) => part.read(memory, blocks, skipped, base, window, batch))
+    skipped = skips.bitmap(blocks)
+    round.parallel_each((_, edit part) => part.read(memory, blocks, skipped, base, window, wanted))
     prove round.size == unread.size and every i, part in round {
       part.has_read(unread[i], memory, blocks, skipped, base, window)
     }
 
     spec earlier_skips = skips
-    for done, part in round {
-      invariant has_noted_parts(finder, round[..done])
+    spec found = round
+    for done, edit part in round {
+      invariant has_noted_parts(finder, found[..done])
+      invariant every i, other in round {
+        identical(other, Part { ..found[i], batch_size: other.batch_size })
+      }
 
-      pass_on(part.references, blocks, wanted, plan, edit finder, edit skips)
+      // Where stopping doesn't help, as in an index, the batches soon grow to a whole part.
+      has_helped = pass_on(part.references, blocks, wanted, plan, edit finder, edit skips)
+      part.batch_size = if has_helped { plan.batch_size } else { min(8 * part.batch_size, 1 << 16) }
     }
 
     proof round_is_read(
@@ -320,7 +327,7 @@ fn scan_window<F: Finder>(
 
 // The offsets from..to are still to be read. The references are what the last pass found, as each
 // word's offset and its target.
-type Part { from: Size, to: Size, references: List<(Size, Size)> = [] }
+type Part { from: Size, to: Size, batch_size: Size, references: List<(Size, Size)> = [] }
 
 fn Part.read(
   edit self,
@@ -329,14 +336,14 @@ fn Part.read(
   skipped: Bitmap,
   base: u64,
   window: Span,
-  batch: Size?,
+  wanted: Wanted,
 ) {
   proved require is_window(window, blocks, base) and can_scan(memory, blocks)
   proved require skipped.words.size == blocks.live.words.size
   proved require @is_within(0, (blocks.top * granule_bytes).round_up(chunk_bytes))
   claim @has_read(old self, memory, blocks, skipped, base, window)
 
-  from = @from
+  (from, batch) = (@from, wanted.batch(@batch_size))
   (hits, size) = scan_part(memory[from..@to], from, blocks, skipped, base, window, batch)
   proof part_is_read(hits, memory, from, @to, size, blocks, skipped, base, window)
   @from += size
@@ -346,7 +353,8 @@ fn Part.read(
   })
 }
 
-// Tells the finder what a pass found. If that's a full batch, one of its blocks may be skipped.
+// Tells the finder what a pass found. If that's a full batch, it offers their blocks to be
+// skipped, and returns whether that was any use.
 fn pass_on<F: Finder>(
   references: [(Size, Size)],
   blocks: Blocks,
@@ -354,7 +362,7 @@ fn pass_on<F: Finder>(
   plan: Plan,
   edit finder: F,
   edit skips: Skips,
-) {
+) -> Bool {
   proved require may_skip(skips, finder, wanted, blocks)
   proved require every (_, target) in references {
     target < finder.limit() and blocks.in_quarantine(target / granule_bytes)
@@ -369,11 +377,8 @@ fn pass_on<F: Finder>(
     finder.note(position, target)
   }
 
-  if wanted is :every_block and references.size >= plan.batch_size {
-    last = references[references.size - 1]
-    prove finder.has_noted(last.0, last.1)
-    skips.offer(blocks, last.1 / granule_bytes)
-  }
+  prove every (position, target) in references { finder.has_noted(position, target) }
+  wanted is :every_block and references.size >= plan.batch_size and skips.offer(blocks, references)
 }
 
 // The windows cover the granules from the first quarantined one to the last, which are `span`.

@@ -3,7 +3,7 @@
 // point at are added. Any more words that point at those then cost no more than live ones.
 
 import ./bitmap { Bitmap }
-import ./blocks { Blocks }
+import ./blocks { Blocks, granule_bytes }
 
 // Passing on a batch of references takes about as long as copying the bits of this many granules.
 const granules_per_batch = 1 << 18
@@ -25,25 +25,55 @@ pub fn Skips.bitmap(self, blocks: Blocks) -> read Bitmap {
   if @copied is some(bits) { bits } else { blocks.live }
 }
 
-// Adds the block around `at`, which the last of a batch of references pointed at. Doing that for
-// each reference would be slow, and a block that many point at will soon be the last in a batch.
-pub fn Skips.offer(edit self, blocks: Blocks, at: Size) {
-  proved require @is_for(blocks) and blocks.in_quarantine(at)
+// Adds the blocks that a batch of references point at, unless it's too soon for that to pay. If
+// they don't seem to share any, skipping wouldn't help, so it adds none and returns false.
+pub fn Skips.offer(edit self, blocks: Blocks, batch: [(Size, Size)]) -> Bool {
+  proved require @is_for(blocks) and batch.size > 0
+  proved require every (_, target) in batch { blocks.in_quarantine(target / granule_bytes) }
   claim @is_for(blocks)
-  claim every other: Size {
-    if @has(blocks, other) {
-      (old self).has(blocks, other) or blocks.start_of(other) == blocks.start_of(at)
+  claim every at: Size {
+    if @has(blocks, at) {
+      (old self).has(blocks, at) or points_at_block(batch, blocks, at)
     }
   }
 
+  if not @has_repeat(blocks, batch) { return false }
   if @batches < blocks.top / granules_per_batch {
     @batches += 1
-    return
+    return true
   }
 
-  if @copied is none { @copied = blocks.live.duplicate() }
-  if edit @copied is some(bits) and not bits.has(at) {
-    block = blocks.block_around(at)
+  var bits = @copied.take() else blocks.live.duplicate()
+  for (_, target) in batch {
+    invariant bits.words.size == blocks.live.words.size
+    invariant every at: Size {
+      if bits.is_set(at) and not blocks.is_live(at) {
+        (old self).has(blocks, at) or points_at_block(batch, blocks, at)
+      }
+    }
+
+    if bits.has(target / granule_bytes) { continue }
+    block = blocks.block_around(target / granule_bytes)
     bits.set_range(block.from, block.to)
   }
+
+  @copied = bits
+  true
+}
+
+pub spec fn points_at_block(batch: [(Size, Size)], blocks: Blocks, at: Size) -> Bool {
+  any (_, target) in batch {
+    blocks.start_of(target / granule_bytes) == blocks.start_of(at)
+  }
+}
+
+// This only tries the last reference. A block that many point at will soon be the last in a batch.
+fn Skips.has_repeat(self, blocks: Blocks, batch: [(Size, Size)]) -> Bool {
+  proved require batch.size > 0 and batch[batch.size - 1].1 < blocks.top * granule_bytes
+
+  last = batch[batch.size - 1].1 / granule_bytes
+  if @bitmap(blocks).has(last) { return true }
+
+  block = blocks.block_around(last)
+  batch.count(((_, target)) => block.from <= target / granule_bytes < block.to) > 1
 }

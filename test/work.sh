@@ -60,7 +60,11 @@ for count in 1 3 8; do
   done
 done
 
-# So do roots.
+# A thousand blocks take a few more rounds to find.
+live=$(sweep "live_parent(($bytes) - 1000 * 128, 16)")
+check 105 "$live" "freed_parents($bytes, 1000, 128)"
+
+# Stale roots cost what live ones do.
 live=$(sweep 'live_parent(1 << 20, 0)' '1 << 20')
 check 101 "$live" 'freed_parent(1 << 20, 0)' '1 << 20'
 
