@@ -8,7 +8,11 @@ import ./blocks { Blocks, granule_bytes }
 // Passing on a batch of references takes about as long as copying the bits of this many granules.
 const granules_per_batch = 1 << 18
 
-pub type Skips { copied: Bitmap? = none, batches: Size = 0 }
+pub type Skips {
+  copied: Bitmap? = none,
+  // The copy is made once this would have paid for it. It counts granules.
+  spent: Size = 0,
+}
 
 // The granule is in a block that has been added.
 pub spec fn Skips.has(self, blocks: Blocks, at: Int) -> Bool {
@@ -37,10 +41,16 @@ pub fn Skips.offer(edit self, blocks: Blocks, batch: [(Size, Size)]) -> Bool {
     }
   }
 
-  if not @has_repeat(blocks, batch) { return false }
-  if @batches < blocks.top / granules_per_batch {
-    @batches += 1
-    return true
+  // Only the last one is tried. A block that many point at will soon be the last in a batch.
+  last = batch[batch.size - 1].1 / granule_bytes
+  if not @bitmap(blocks).has(last) {
+    block = blocks.block_around(last)
+    sharing = batch.count(((_, target)) => block.from <= target / granule_bytes < block.to)
+    if sharing == 1 { return false }
+
+    // Finding a block's ends takes about as long as copying its bits.
+    @spent = min(@spent + granules_per_batch + block.size(), blocks.top)
+    if @spent < blocks.top { return true }
   }
 
   var bits = @copied.take() else blocks.live.duplicate()
@@ -65,15 +75,4 @@ pub spec fn points_at_block(batch: [(Size, Size)], blocks: Blocks, at: Size) -> 
   any (_, target) in batch {
     blocks.start_of(target / granule_bytes) == blocks.start_of(at)
   }
-}
-
-// This only tries the last reference. A block that many point at will soon be the last in a batch.
-fn Skips.has_repeat(self, blocks: Blocks, batch: [(Size, Size)]) -> Bool {
-  proved require batch.size > 0 and batch[batch.size - 1].1 < blocks.top * granule_bytes
-
-  last = batch[batch.size - 1].1 / granule_bytes
-  if @bitmap(blocks).has(last) { return true }
-
-  block = blocks.block_around(last)
-  batch.count(((_, target)) => block.from <= target / granule_bytes < block.to) > 1
 }

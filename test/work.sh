@@ -60,6 +60,10 @@ for count in 1 3 8; do
   done
 done
 
+# That goes for a block that's much of a large heap too.
+live=$(sweep 'live_parent(64 << 20, 16)')
+check 103 "$live" 'freed_parents(256 << 20, 1, 192 << 20)'
+
 # A thousand blocks take a few more rounds to find.
 live=$(sweep "live_parent(($bytes) - 1000 * 128, 16)")
 check 105 "$live" "freed_parents($bytes, 1000, 128)"
