@@ -19,6 +19,10 @@ const chunk_words = chunk_bytes / 8
 // The processor's own prefetching falls behind while it's busy with lookups.
 const prefetch_distance = 4096
 
+// A sweep's batches may grow to one reference for this many granules, all told. They can overshoot
+// to twice that, which takes 0.8% of the heap's size.
+const granules_per_waiting = 256
+
 // How a scan is divided into passes, which doesn't change a sweep or a report. A pass reads one
 // part of the words, and looks for references into one window of the heap. Lanes have 32 bits, so a
 // quarantine that's spread over more than 64 GiB takes several windows.
@@ -30,7 +34,7 @@ pub data Plan {
   window_granules: Int where 0 < it <= 1 << 32 and it % 64 == 0 = 1 << 32,
   // If only blocks are wanted, a pass stops soon after it has found this many references. The rest
   // of its part waits for the next round, by when the block that they point at may be skipped.
-  batch_size: Int where 0 < it <= 1 << 16 = 128,
+  batch_size: Int where 0 < it <= 1 << 16 = 64,
 }
 
 // A report has to name every reference, but one to each block is enough for a sweep.
@@ -304,15 +308,17 @@ fn scan_window<F: Finder>(
 
     spec earlier_skips = skips
     spec found = round
+    share = blocks.top / granules_per_waiting / max(round.count(part => part.from < part.to), 1)
     for done, edit part in round {
       invariant has_noted_parts(finder, found[..done])
       invariant every i, other in round {
         identical(other, Part { ..found[i], batch_size: other.batch_size })
       }
 
-      // Where stopping doesn't help, as in an index, the batches soon grow to a whole part.
+      // Where stopping doesn't help, as in an index, the batches grow as far as memory allows.
       has_helped = pass_on(part.references, blocks, wanted, plan, edit finder, edit skips)
-      part.batch_size = if has_helped { plan.batch_size } else { min(8 * part.batch_size, 1 << 16) }
+      part.batch_size =
+        max(plan.batch_size, if has_helped { 0 } else { min(8 * part.batch_size, share) })
     }
 
     proof round_is_read(

@@ -6,7 +6,7 @@ import ./bitmap { Bitmap }
 import ./blocks { Blocks, granule_bytes }
 
 // Passing on a batch of references takes about as long as copying the bits of this many granules.
-const granules_per_batch = 1 << 18
+const granules_per_batch = 1 << 17
 
 pub type Skips {
   copied: Bitmap? = none,

@@ -6,11 +6,12 @@
 # look dear and everything else cheap, so a few percent here can be a large factor in time.
 set -eu
 
-# Prints the work of a step, after a setup that isn't counted.
+# Prints the work of a step, after a setup that isn't counted. With a third argument of 9, it uses
+# that field of Stet's line instead, and so prints how far the step raised the peak of memory.
 work() {
-  stet eval bench/heaps.stet --cost --for 5m "$1; if each(false, true) { $2 }" | awk '
-    /cost for false/ { before = $4 }
-    /cost for true/ { after = $4 }
+  stet eval bench/heaps.stet --cost --for 5m "$1; if each(false, true) { $2 }" | awk -v at="${3:-4}" '
+    /cost for false/ { before = $at }
+    /cost for true/ { after = $at }
     /PANIC|TOO LONG|fails/ { is_broken = 1 }
     { printed = printed $0 "\n" }
     END {
@@ -77,6 +78,17 @@ check 101 "$live" 'freed_parent(1 << 20, 0)' '1 << 20'
 for size in 16 32; do
   cleared=$(sweep "cleared_index(200_000, $size)")
   check $((100 + 240 / (size + 8))) "$cleared" "uncleared_index(200_000, $size).0"
+done
+
+# Speed isn't bought with memory. The ballast lifts the sweep above any peak in the setup.
+for heap in 'freed_parents(64 << 20, 8, 128)' 'uncleared_index((64 << 20) / 24, 16).0'; do
+  used=$(work "var heap = $heap; var ballast = List.filled(128 << 20, u8(1))" \
+    'ballast[0] = u8.wrap(heap.sweep([]).held_bytes)' 9)
+  echo "$heap: $used bytes"
+  if [ $((100 * used)) -gt $((2 * (64 << 20))) ]; then
+    echo "  TOO MUCH MEMORY: the limit is 2% of the heap"
+    status=1
+  fi
 done
 
 exit $status
