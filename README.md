@@ -35,7 +35,7 @@ demo/main.stet is a longer example. Build it with `stet build demo/main.stet -o 
 
 | Call | What it does |
 |-|-|
-| `Heap.new(capacity, options)` | Makes a heap of a fixed size. Its bitmaps take another 1.6% of the part that has been used, or up to 2.4% once blocks of 16 bytes are freed. Its list of free stretches grows with their number, and a sweep's marks with the blocks that it holds. |
+| `Heap.new(capacity, options)` | Makes a heap of a fixed size. Its bitmaps take another 1.6% of the part that has been used, or up to 2.4% once blocks of 16 bytes are freed. Its list of free stretches grows with their number, and a sweep's marks with the blocks that it holds. If many words are stale, a sweep takes up to about 2% while it runs. |
 | `allocate(size, roots)` | Returns the address of a zeroed block, aligned to 16 bytes and rounded up to a multiple of them. It sweeps if one is due or nothing fits, and fails with `OutOfMemory` if nothing fits after that. |
 | `free(address)` | Clears a block, and puts it in quarantine. |
 | `load(address)`, `store(address, word)` | Read and write an aligned 64-bit word. |
@@ -77,15 +77,19 @@ bench/main.stet gives a sweep's time over a plain read's for other contents. A r
 
 Each pointer is looked up in a bitmap of 1/128 the heap's size, so a sweep slows down when that outgrows the cache and the pointers are scattered. A quarantine that's spread over more than 64 GiB takes a scan for each 64 GiB. A heap of 1 MiB or less takes about five times as long as a read from the cache, which is still under 0.1 ms.
 
-**A sweep is well short of reading speed when many words are stale.** bench/stale.stet gives its time over a plain read's, for 256 MiB.
+**Stale words don't slow a sweep if they point into a few blocks.** Once it has seen that such a block is held, it skips the other words that point there. bench/stale.stet gives a sweep's time over a plain read's, for 256 MiB.
 
 | Stale words | Four cores | One core |
 |-|-|-|
-| One word in 16 points at the same freed block | 2.2 | 3 |
-| One in 4 does | 3.7 | 5 |
-| All do | 12 | 19 |
-| An index still points at the fifth of its records that were freed, each of 128 bytes | 1.5 | 2.7 |
-| The same, with records of 16 bytes | 5.5 | 9 |
+| One word in 16 points at the same freed block | 0.4 | 1.2 |
+| One in 4 does | 0.5 | 1.4 |
+| All do | 0.7 | 2.0 |
+| All point into one of eight freed blocks | 0.7 | 2.1 |
+| All point into one freed block of 64 MiB | 0.6 | 1.8 |
+| An index still points at the fifth of its records that were freed, each of 128 bytes | 0.9 | 2.2 |
+| The same, with records of 16 bytes | 2.3 | 5.3 |
+
+Each held block still has to be marked, on one core, so a great many of them do slow a sweep. The last row has 2.2 million. If every word is stale and they point into 1,000 blocks at random, a sweep on four cores takes about one plain read. With 30,000 blocks it takes about 5, and with 400,000 about 20.
 
 A report needs about 50 bytes for each stale word while it works, so at worst six times the heap's size.
 
@@ -115,6 +119,10 @@ Only tested:
 
 The first two are compared with a plain model after each step of random runs, as are the rules above, and the third has examples. Those runs are repeated with a scan that takes a window for each 1 KiB of quarantine, which stands in for a heap of more than 64 GiB. No real heap that large has been tried.
 
-test/large.stet makes three million allocations in a heap of 64 MiB, and compares a scan on several cores with a plain walk. test/optimized.sh runs that again on the optimized code, with and without AVX-512. test/turnover.stet keeps heaps two thirds full while their records are replaced a hundred times over, with nine mixes of sizes, and no request may be refused.
+test/large.stet makes three million allocations in a heap of 64 MiB, and compares a scan on several cores with a plain walk. test/stale.stet checks the answers on heaps of up to 256 MiB in which many words are stale. test/optimized.sh runs both again on the optimized code, with and without AVX-512, and the second on one core and on four. test/turnover.stet keeps heaps two thirds full while their records are replaced a hundred times over, with nine mixes of sizes, and no request may be refused.
 
-Speed and memory use are neither proved nor tested. Only the benchmarks measure them.
+A sweep's speed and memory are tested, and not proved:
+- test/work.sh has Stet count a sweep's work, so a busy machine can't fail it. A heap has to be read just once, words and roots that point into a few freed blocks have to cost what live pointers do, and each held block has a fixed allowance. It also limits a sweep's memory to 2% of the heap, for two heaps with many stale words. It can't see cache misses, lost vectors or idle cores.
+- slow/speed.sh can. It times the heaps of 256 MiB in both tables against the limits in NOTES.md, and passes or fails by itself. It needs four idle cores, so `stet test` doesn't run it.
+
+The speed of reports, requests and frees is only measured, by the benchmarks.
