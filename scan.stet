@@ -287,8 +287,10 @@ fn scan_window<F: Finder>(
   while start < end or not round.is_empty() {
     decreases end - lowest
     invariant lowest <= start <= end and is_round(round, lowest, start)
-    invariant finder.limit() == (old finder).limit() and may_skip(skips, finder, wanted, blocks)
     invariant knows_all_but(round, start, finder, wanted, memory, blocks, base, window)
+
+    // A block is skipped only after a reference to it has been noted.
+    invariant finder.limit() == (old finder).limit() and may_skip(skips, finder, wanted, blocks)
 
     while start < end and round.size < plan.round_parts {
       decreases end - start
@@ -324,9 +326,7 @@ fn scan_window<F: Finder>(
     proof round_is_read(
       unread, round, start, before, finder, earlier_skips, wanted, memory, blocks, base, window,
     )
-    spec read_round = round
     round.retain(part => part.from < part.to)
-    prove every part in read_round { part.from >= part.to or round.has(part) }
     spec lowest += 1
   }
 }

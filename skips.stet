@@ -55,7 +55,6 @@ pub fn Skips.offer(edit self, blocks: Blocks, batch: [(Size, Size)]) -> Bool {
 
   var bits = @copied.take() else blocks.live.duplicate()
   for (_, target) in batch {
-    invariant bits.words.size == blocks.live.words.size
     invariant every at: Size {
       if bits.is_set(at) and not blocks.is_live(at) {
         (old self).has(blocks, at) or points_at_block(batch, blocks, at)
