@@ -4,14 +4,15 @@
 None.
 
 ## Rules that must always hold
-1. A block that I freed is never handed out again while an aligned word in a live block or in my roots points inside it.
+1. A block that I freed is never handed out again while an aligned word in a live block or in my roots points inside it, whatever I do between a sweep's steps.
 2. A block that I never freed stays mine, and its contents change only when I write to it.
-3. My request is refused only after a sweep has been tried, and only if no free stretch is then large enough.
+3. My request is refused only if a whole sweep, just then, leaves no free stretch that's large enough.
 4. What I freed can't be read again, through a stale reference or by the block's next owner.
-5. A sweep releases every quarantined block that nothing points at.
+5. A whole sweep releases every quarantined block that nothing points at. A stepped sweep releases each block that was in quarantine when it began, and that nothing pointed at from its first step to its last. It releases none that was freed later.
 6. The report names every word that still points at a quarantined block, and no other.
 7. A sweep runs at close to plain reading speed, even if I've freed a block that everything points at. However many words point into one freed block, or a few, a sweep of 256 MiB on four cores takes at most one and a half plain reads.
-8. My heap doesn't wear out. If what I keep in it is a steady mix of sizes, and fills at most two thirds of it, it doesn't need more and more room.
+8. My heap doesn't wear out. If what I keep in it is a steady mix of sizes, and fills at most two thirds of it, it doesn't need more and more room. That goes for requests that take steps too.
+9. A stepped sweep always finishes, within 3 × N / budget + 4 steps if the heap reached N bytes when it began. No step does a whole heap's work: it reads at most its budget of the heap, plus my roots, and releasing is spread over the steps too.
 
 ## Other rules
 The owner has decided these:
@@ -22,6 +23,11 @@ The owner has decided these:
 - Twice a plain read is close enough for the catalog on one core. README.md's figures for tiny heaps, and for heaps of nothing but scattered pointers, are accepted too, and it has to keep giving them.
 - Where each stale word holds a different block, a sweep needn't reach reading speed. For bench/stale.stet's indexes on four cores, the limits are 27 ms with records of 128 bytes and 83 ms with records of 16, where a plain read takes 22 ms.
 - A report's memory, the default base that two heaps share, and the end of the program when a capacity can't be reserved all stay as documented.
+- A budget under 4 KiB counts as 4 KiB. With nothing in quarantine, a sweep's first step finishes it.
+- A stepped sweep is counted when it finishes. A whole sweep ends one that's under way, which then isn't counted.
+- Blocks that are freed during a stepped sweep count toward the next one's being due.
+- Requests take steps only if I give them a step size. Then a due sweep is a stepped one, each request takes one step of any that's under way, and one that falls due meanwhile waits its turn. Without a step size, a due sweep is a whole one.
+- With steps of 1 MiB on one quiet core, the catalog's longest step takes under 2 ms, at 1 GiB and at 4 GiB. A sweep's steps together take at most one and a half whole sweeps on one core, and may use another 2% of the heap's size in memory.
 
 These are the programmer's choices:
 - A request for 0 bytes gets a block of 16, with an address of its own.
@@ -32,3 +38,5 @@ These are the programmer's choices:
 - Reading or writing no bytes succeeds at any address, so an empty field can be at a block's very end.
 - A sweep with nothing in quarantine reads nothing, and still counts as a sweep.
 - A report describes the heap as it is now, and releases nothing. It lists blocks by address, and each block's references by the address that they point at.
+- A request takes its step before it looks for room. If that step finishes a sweep and there's still no room, the whole sweep that follows is counted too.
+- Even with a budget larger than the heap, a sweep takes three steps, unless nothing is in quarantine.
