@@ -92,6 +92,36 @@ pub fn Bitmap.set_range(edit self, from: Size, to: Size) {
   @words[last] |= bits_through(to - 1)
 }
 
+pub fn Bitmap.clear_range(edit self, from: Size, to: Size) {
+  proved require to <= 64 * @words.size
+  claim @words.size == old @words.size
+  claim every at: Int {
+    @is_set(at) == (not from <= at < to and (old self).is_set(at))
+  }
+
+  if from >= to { return }
+
+  (first, last) = (from >> 6, (to - 1) >> 6)
+  if first == last {
+    @words[first] &= ~(bits_from(from) & bits_through(to - 1))
+    return
+  }
+
+  @words[first] &= ~bits_from(from)
+  @words[first + 1..last].fill(0)
+  @words[last] &= ~bits_through(to - 1)
+}
+
+// Counts the clear bits in from..to, which starts at the edge of a word.
+pub simd fn Bitmap.count_clear(self, from: Size, to: Size) -> Size {
+  proved require from % 64 == 0 and from <= to <= 64 * @words.size
+
+  var count = to - from
+  for i in from / 64..to / 64 { count -= @words[i].count_ones() }
+  if to % 64 != 0 { count -= (@words[to / 64] & ~bits_from(to)).count_ones() }
+  count
+}
+
 // Clears the bits in from..to that aren't set in `kept`, and says whether that changed any.
 pub fn Bitmap.clear_range_except(edit self, from: Size, to: Size, kept: Bitmap) -> Bool {
   proved require from >= to or to <= 64 * min(@words.size, kept.words.size)
@@ -137,9 +167,9 @@ pub fn Bitmap.fill_runs(edit self, joins: Bitmap) {
   claim @words.size == old @words.size
   claim @has_filled_runs(old self, joins)
 
-  @spread_up(joins)
+  @spread_up(joins, 0, @words.size)
   spec raised = self
-  @spread_down(joins)
+  @spread_down(joins, 0, @words.size)
   prove every to in 0..64 * @words.size + 1 {
     every from in 0..to {
       if joins.is_run(from, to) {
@@ -148,10 +178,19 @@ pub fn Bitmap.fill_runs(edit self, joins: Bitmap) {
     }
   } by {
     if joins.is_run(from, to) {
-      reaches_end(old self, raised, joins, from, to)
-      reaches_start(raised, self, joins, from, to)
+      reaches_end(old self, raised, joins, 0, @words.size, from, to)
+      reaches_start(raised, self, joins, 0, @words.size, from, to)
     }
   }
+}
+
+// Does the same within the words first..end, as if the runs stopped at their edges.
+pub fn Bitmap.fill_runs_within(edit self, joins: Bitmap, first: Size, end: Size) {
+  proved require first <= end <= min(@words.size, joins.words.size)
+  claim @words.size == old @words.size
+
+  @spread_up(joins, first, end)
+  @spread_down(joins, first, end)
 }
 
 pub spec fn Bitmap.has_filled_runs(self, before: Bitmap, joins: Bitmap) -> Bool {
@@ -172,20 +211,20 @@ pub spec fn Bitmap.has_any(self, from: Int, to: Int) -> Bool {
   any at in from..to { @is_set(at) }
 }
 
-// Sets the bits from each set one to the end of its run.
-fn Bitmap.spread_up(edit self, joins: Bitmap) {
-  proved require @words.size == joins.words.size
+// Sets the bits from each set one to the end of its run, within the words first..end.
+fn Bitmap.spread_up(edit self, joins: Bitmap, first: Size, end: Size) {
+  proved require first <= end <= min(@words.size, joins.words.size)
   claim @words.size == old @words.size
-  claim every at in 0..64 * @words.size { @has_spread_up(old self, joins, at) }
+  claim every at: Int { @has_spread_up(old self, joins, first, end, at) }
 
   var below: u64 = 0
-  for i, links in joins.words {
-    invariant @words.size == old @words.size and below == @word(i - 1)
+  for i in first..end {
+    invariant @words.size == old @words.size and below == if i == first { 0 } else { @word(i - 1) }
 
     // The words below this one are finished.
-    invariant every at in 0..64 * i { @has_spread_up(old self, joins, at) }
+    invariant every at: Int { @has_spread_up(old self, joins, first, i, at) }
 
-    below = spread_up_in_word(@words[i], links, below)
+    below = spread_up_in_word(@words[i], joins.words[i], below)
     @words[i] = below
   }
 }
@@ -201,17 +240,19 @@ inline fn spread_up_in_word(word: u64, links: u64, below: u64) -> u64 {
   word | next | (links & ~(links +% next))
 }
 
-// Sets the bits from each set one back to the start of its run.
-fn Bitmap.spread_down(edit self, joins: Bitmap) {
-  proved require @words.size == joins.words.size
+// Sets the bits from each set one back to the start of its run, within the words first..end.
+fn Bitmap.spread_down(edit self, joins: Bitmap, first: Size, end: Size) {
+  proved require first <= end <= min(@words.size, joins.words.size)
   claim @words.size == old @words.size
-  claim every at in 0..64 * @words.size { @has_spread_down(old self, joins, at) }
+  claim every at: Int { @has_spread_down(old self, joins, first, end, at) }
 
   var above: u64 = 0
-  for i, links in reverse joins.words {
-    invariant @words.size == old @words.size and above == @word(i) & joins.word(i)
-    invariant every at in 64 * i..64 * @words.size { @has_spread_down(old self, joins, at) }
+  for i in reverse first..end {
+    invariant @words.size == old @words.size
+    invariant above == if i == end { 0 } else { @word(i) & joins.word(i) }
+    invariant every at: Int { @has_spread_down(old self, joins, i, end, at) }
 
+    links = joins.words[i]
     @words[i] = spread_down_in_word(@words[i], links, above)
     above = @words[i] & links
   }

@@ -1,6 +1,11 @@
 import random
 
-type Step = set(u8) | clear(u8) | set_range(u8, u8) | clear_range(u8, u8, u64)
+type Step =
+  | set(u8)
+  | clear(u8)
+  | set_range(u8, u8)
+  | clear_range(u8, u8)
+  | clear_except(u8, u8, u64)
 
 test "a bitmap agrees with a list of Bools" (steps: List<Step>, from: u8, to: u8) {
   var bits = Bitmap.new(256), model = List.filled(256, false)
@@ -18,7 +23,11 @@ test "a bitmap agrees with a list of Bools" (steps: List<Step>, from: u8, to: u8
         bits.set_range(low, high)
         for at in low..high { model[at] = true }
       }
-      :clear_range(low, high, word) => {
+      :clear_range(low, high) => {
+        bits.clear_range(low, high)
+        for at in low..high { model[at] = false }
+      }
+      :clear_except(low, high, word) => {
         kept = Bitmap { words: List.filled(4, word) }
         before = model
         for at in low..high { model[at] &= kept.has(at) }
@@ -32,6 +41,9 @@ test "a bitmap agrees with a list of Bools" (steps: List<Step>, from: u8, to: u8
   positions = List.filled_by(256, at => at).filter(at => model[at])
   expect first_set(from, to, i => bits.words[i]) == positions.filter(at => from <= at < to).min()
   expect last_set(to, i => bits.words[i]) == positions.filter(at => at < to).max()
+
+  start = Int(min(from, to)).round_down(64)
+  expect bits.count_clear(start, to) == model[start..to].count(is_set => not is_set)
 }
 
 test "a range can start and end on either side of a word's edge" {
@@ -65,5 +77,22 @@ test "each run that has a set bit is filled, and no other" (seed: u32) {
   }
 
   bits.fill_runs(joins)
+  expect bits.words == expected.words
+}
+
+test "within some words, runs are filled as if they stopped at the edges" (seed: u32) {
+  var rng = random.new(seed), bits = Bitmap.new(512), joins = Bitmap.new(512)
+  for at in 1..512 {
+    if rng.below(40) != 0 { joins.set(at) }
+    if rng.below(60) == 0 { bits.set(at) }
+  }
+
+  first = rng.between(0, 8)
+  end = rng.between(first, 8)
+  var expected = copy bits, cut = copy joins
+  cut.clear_range(0, 64 * first + 1)
+  cut.clear_range(64 * end, 512)
+  expected.fill_runs(cut)
+  bits.fill_runs_within(joins, first, end)
   expect bits.words == expected.words
 }
