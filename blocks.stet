@@ -122,12 +122,14 @@ pub fn Blocks.raise_top(edit self, size: Size) {
   @top += size
 }
 
-// Moves the top down to the end of the last block.
-pub fn Blocks.lower_top(edit self) {
+// Moves the top down to the end of the last block, which it looks for from `bound` down.
+pub fn Blocks.lower_top(edit self, bound: Size) {
+  proved require @is_free(bound, @top)
   claim @top <= old @top and identical(@live, old @live) and @is_like(old self)
   claim @top == 0 or @in_use(@top - 1)
 
-  @top = if bitmap.last_set(@top, i => @used_word(i)) is some(last) { last + 1 } else { 0 }
+  last_used = bitmap.last_set(min(bound, @top), i => @used_word(i))
+  @top = if last_used is some(last) { last + 1 } else { 0 }
 }
 
 // Makes a live block out of free granules.
@@ -342,6 +344,20 @@ fn Blocks.release_between(edit self, from: Size, to: Size) -> Bool {
   had_longer or had_single
 }
 
+// Frees the granules of from..to that aren't kept, which have to make up whole quarantined blocks,
+// and returns how many there were. Those before `middle` are the front of one such block. That may
+// be huge, so it's cleared without being read.
+pub fn Blocks.release_part(edit self, from: Size, middle: Size, to: Size, kept: Bitmap) -> Size {
+  proved require from <= middle <= to <= 64 * min(kept.words.size, @joined.words.size)
+  proved require middle % 64 == 0
+  claim @top == old @top and identical(@live, old @live)
+
+  @joined.clear_range(from, middle)
+  _ = @joined.clear_range_except(middle, to, kept)
+  _ = @singles.clear_range_except(middle, min(to, 64 * @singles.words.size), kept)
+  middle - from + kept.count_clear(middle, to)
+}
+
 // A word of the bitmap of granules that are in a block.
 pub inline fn Blocks.used_word(self, index: Size) -> u64 {
   claim every at in 64 * index..64 * index + 64 { has_bit_for(result, at) == @in_use(at) }
@@ -350,7 +366,7 @@ pub inline fn Blocks.used_word(self, index: Size) -> u64 {
   @live.word(index) | @joined.word(index) | joined_to_next | @singles.word(index)
 }
 
-inline fn Blocks.quarantined_word(self, index: Size) -> u64 {
+pub inline fn Blocks.quarantined_word(self, index: Size) -> u64 {
   claim every at in 64 * index..64 * index + 64 { has_bit_for(result, at) == @in_quarantine(at) }
 
   @used_word(index) & ~@live.word(index)

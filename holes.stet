@@ -8,6 +8,10 @@ const large_bins = 4 * 51
 
 pub data Hole { from: Size, size: Size }
 
+pub spec fn Hole.is_apart_from(self, from: Int, size: Int) -> Bool {
+  from + size <= @from or @from + @size <= from
+}
+
 // Where the holes of one size start. The next few to be used wait in a queue, which has one for
 // each bit of their count and is refilled from a stack. That's the order in which a binary heap
 // gives back equal items, as the large bins do, without the cost of one.

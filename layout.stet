@@ -2,7 +2,7 @@
 
 part proofs/layout
 
-import ./bitmap
+import ./bitmap { Bitmap }
 import ./blocks { Blocks }
 import ./holes { Hole, Holes, large_bin_for, small_bins }
 import ./marks { Marks }
@@ -17,12 +17,33 @@ pub type Layout {
   searched_to: Size = 0,
   // For each bin of large sizes, how far `place_ahead` has looked.
   looked_to: List<Size> = [],
+  // A step has released blocks since the search began. The holes are still free, but there may be
+  // more of them, or longer ones. Searching again after every step would cost too much.
+  is_outdated: Bool = false,
 }
   claim @searched_to <= @blocks.top <= @capacity
   claim @blocks.top == 0 or @blocks.in_use(@blocks.top - 1)
-  // The search never stops partway through a free stretch.
-  claim @searched_to == 0 or @searched_to == @blocks.top or @blocks.in_use(@searched_to)
-  claim lists_gaps(@holes, @blocks, @searched_to)
+  claim lists_only_free(@holes, @blocks, @searched_to)
+  claim @is_outdated or is_up_to_date(@holes, @blocks, @searched_to)
+
+// The holes are free, end by `end`, and don't overlap.
+spec fn lists_only_free(holes: Holes, blocks: Blocks, end: Int) -> Bool {
+  every hole: Hole {
+    if holes.copies(hole) > 0 {
+      holes.copies(hole) == 1
+        and hole.from < hole.from + hole.size <= end
+        and blocks.is_free(hole.from, hole.from + hole.size)
+        and every other: Hole {
+          holes.copies(other) == 0 or other == hole or other.is_apart_from(hole.from, hole.size)
+        }
+    }
+  }
+}
+
+// The search has missed no gap before `end`, and didn't stop partway through one.
+spec fn is_up_to_date(holes: Holes, blocks: Blocks, end: Int) -> Bool {
+  (end == 0 or end == blocks.top or blocks.in_use(end)) and lists_gaps(holes, blocks, end)
+}
 
 // The granules from..to are a free stretch that ends at a block, and can't be made longer.
 spec fn is_gap(blocks: Blocks, from: Int, to: Int) -> Bool {
@@ -74,6 +95,29 @@ pub inline fn Layout.place(edit self, size: Size) -> Size? {
   }
 
   claim if result is none { identical(@blocks, old @blocks) and not @has_room(size) }
+
+  loop {
+    decreases Int(@is_outdated)
+
+    if @try_to_place(size) is some(from) { return from }
+    if not @is_outdated { return none }
+    @catch_up()
+  }
+}
+
+// Does the same, except that it may miss a stretch if the search is outdated.
+inline fn Layout.try_to_place(edit self, size: Size) -> Size? {
+  require size > 0
+  claim @capacity == old @capacity and @is_outdated == old @is_outdated
+  claim if result is some(from) {
+    from + size <= @blocks.top
+      and (old @blocks).is_free(from, from + size)
+      and @blocks.has_added(old @blocks, from, from + size)
+  }
+
+  claim if result is none {
+    identical(@blocks, old @blocks) and (@is_outdated or not @has_room(size))
+  }
 
   known = @holes.cut(size)
   if known is none and size >= small_bins and @place_ahead(size) is some(from) { return from }
@@ -240,11 +284,43 @@ pub fn Layout.release_unmarked(edit self, marks: Marks) -> Size {
 
   // Starting the search again is how neighboring stretches come to be joined.
   if has_released {
-    @blocks.lower_top()
+    @blocks.lower_top(@blocks.top)
     @holes = Holes.new()
     @searched_to = 0
     @looked_to.clear()
   }
 
   held
+}
+
+// Frees part of the quarantine as Blocks.release_part does. No block that's left ends after
+// `bound`.
+pub fn Layout.release_part(
+  edit self,
+  from: Size,
+  middle: Size,
+  to: Size,
+  kept: Bitmap,
+  bound: Size,
+) -> Size {
+  // Holes mustn't be left above the top.
+  if bound < @blocks.top { @restart_search() }
+  released = @blocks.release_part(from, middle, to, kept)
+  @blocks.lower_top(bound)
+  @is_outdated |= released > 0
+  released
+}
+
+// Lets requests find all that steps have released.
+pub fn Layout.catch_up(edit self) {
+  claim @capacity == old @capacity and identical(@blocks, old @blocks) and not @is_outdated
+
+  if @is_outdated { @restart_search() }
+}
+
+fn Layout.restart_search(edit self) {
+  @holes = Holes.new()
+  @searched_to = 0
+  @looked_to.clear()
+  @is_outdated = false
 }
