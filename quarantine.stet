@@ -12,6 +12,7 @@ import ./blocks { Granule, Span, granule_bytes }
 import ./layout { Layout }
 import ./marks { Marks }
 import ./scan
+import ./steps { SteppedSweep }
 
 // An address is a plain word, so it can be stored in a block like any other number.
 pub type Address = u64
@@ -39,9 +40,11 @@ pub type Heap {
   layout: Layout,
   // Only tests change this, so that a small heap takes as many passes as a huge one.
   plan: scan.Plan = scan.Plan {},
+  stepped: SteppedSweep? = none,
   // Blocks that the last sweep held don't count, or enough of them would make every request sweep.
   freed_since_sweep: Size = 0,
-  // No sweep is due until that count reaches this, whatever the roots are.
+  // No sweep is due until that count reaches this, whatever the roots are. It's 0 during a stepped
+  // sweep, which has to hear of every request.
   not_due_below: Size = 0,
   pub readonly live_bytes: Size = 0,
   pub readonly quarantined_bytes: Size = 0,
@@ -73,7 +76,7 @@ pub type Heap {
       if (old self).has(block) and block.state == :live { @has(block) }
     }
   }
-  claim every method except [allocate, find_room, sweep] {
+  claim every method except [allocate, find_room, sweep, sweep_step] {
     every block: Block {
       if (old self).has(block) and block.state == :quarantined { @has(block) }
     }
@@ -87,6 +90,9 @@ pub data Block { address: Address, size: Size, state: State }
 
 // What a sweep released, and what it left in quarantine because something points at it.
 pub data Sweep { released_bytes: Size, held_bytes: Size }
+
+// What one step released, and whether it was the last of its sweep.
+pub data SweepStep { released_bytes: Size, is_finished: Bool }
 
 // No free stretch of the heap has `size` bytes, even after a sweep.
 pub data OutOfMemory { size: Size }
@@ -220,7 +226,12 @@ fn Heap.find_room(edit self, granules: Size, roots: [u64]) -> Size? {
   @live_bytes += granules * granule_bytes
   end = @layout.blocks.top * granule_bytes
   @memory.grow_to(end.round_up(scan.chunk_bytes), 0)
-  @not_due_below = max(@options.min_batch_bytes, end / 100 * @options.batch_percent)
+  if edit @stepped is some(sweep) {
+    sweep.note_block(from + granules)
+  } else {
+    @not_due_below = max(@options.min_batch_bytes, end / 100 * @options.batch_percent)
+  }
+
   proof one_is_added(unplaced, self, from, granules)
   proof room_means(unplaced, from, granules)
   from
@@ -278,10 +289,15 @@ pub fn Heap.free(edit self, address: Address) fails BadAddress {
   @quarantined_bytes += size
   @freed_since_sweep += size
   @memory[offset..offset + size].fill(0)
+  if edit @stepped is some(sweep) {
+    sweep.note_freed(Span { from, to: from + size / granule_bytes })
+  }
+
   proof only_one_is_freed(before, self, Block { address, size, state: :live })
 }
 
 // Releases each quarantined block that no root and no aligned word in a live block points inside.
+// It ends any stepped sweep that's under way, which isn't counted.
 pub fn Heap.sweep(edit self, roots: [u64]) -> ignorable Sweep {
   // It releases every block that it may, and no other.
   claim every block: Block { @has(block) == (old self).must_keep(block, roots) }
@@ -291,6 +307,8 @@ pub fn Heap.sweep(edit self, roots: [u64]) -> ignorable Sweep {
   claim @sweeps == old @sweeps + 1 and @freed_since_sweep == 0
   claim terminates
 
+  @stepped = none
+  @layout.catch_up()
   @sweeps += 1
   @freed_since_sweep = 0
   @not_due_below = 0
@@ -312,6 +330,36 @@ pub fn Heap.sweep(edit self, roots: [u64]) -> ignorable Sweep {
   proof marked_blocks_stay(marker, old self, self, roots)
   Sweep { released_bytes, held_bytes: @quarantined_bytes }
 }
+
+// Does one step of a stepped sweep, which it begins if none is under way. It reads the roots, and
+// at most `budget` bytes of the heap, or 4 KiB if that's more. The heap can be used between steps.
+pub fn Heap.sweep_step(edit self, roots: [u64], budget: Int) -> ignorable SweepStep {
+  if @stepped is none {
+    if @quarantined_bytes == 0 {
+      @sweep(roots)
+      return SweepStep { released_bytes: 0, is_finished: true }
+    }
+
+    @stepped = SteppedSweep.new(@layout.blocks)
+    @freed_since_sweep = 0
+    @not_due_below = 0
+  }
+
+  edit sweep = @stepped else never
+  released = sweep.step(edit @layout, @memory, @options.base, roots, budget, @plan)
+  @quarantined_bytes -= released * granule_bytes
+  is_finished = sweep.is_finished()
+  if is_finished {
+    @stepped = none
+    @layout.catch_up()
+    @sweeps += 1
+  }
+
+  SweepStep { released_bytes: released * granule_bytes, is_finished }
+}
+
+// Says whether a stepped sweep is under way.
+pub fn Heap.is_sweeping(self) -> Bool { @stepped is not none }
 
 // Marks each granule that a reference points at.
 type Marker { marks: Marks, noted: ProofOnly<List<(Size, Size)>> = proof_only([]) }
@@ -351,12 +399,15 @@ pub fn Heap.store(edit self, address: Address, word: u64) fails BadAddress {
     @word_at(address) == word and @keeps_other_bytes(old self, address, 8)
   }
 
-  claim identical(self, Heap { ..old self, memory: @memory })
+  claim identical(self, Heap { ..old self, memory: @memory, stepped: @stepped })
 
   proof inside_means(self, address, 8)
   check_aligned(address)
   offset = @live_offset(address)
   @memory.store_le64(offset, word)
+  if edit @stepped is some(sweep) {
+    sweep.note_written(@memory, @options.base, offset, offset + 8)
+  }
 }
 
 // Borrows bytes that are all in one block. In a quarantined block they're zeros.
@@ -389,7 +440,7 @@ pub fn Heap.write_bytes(edit self, address: Address, bytes: [u8]) fails BadAddre
   }
 
   claim @keeps_other_bytes(old self, address, bytes.size)
-  claim identical(self, Heap { ..old self, memory: @memory })
+  claim identical(self, Heap { ..old self, memory: @memory, stepped: @stepped })
 
   if bytes.is_empty() { return }
   proof inside_means(self, address, bytes.size)
@@ -397,6 +448,9 @@ pub fn Heap.write_bytes(edit self, address: Address, bytes: [u8]) fails BadAddre
   offset = @live_offset(address)
   @check_one_block(offset, bytes.size)
   @memory[offset..offset + bytes.size].copy_from(bytes)
+  if edit @stepped is some(sweep) {
+    sweep.note_written(@memory, @options.base, offset, offset + bytes.size)
+  }
 }
 
 // Returns the block that `address` points inside, if there is one.

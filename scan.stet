@@ -331,6 +331,47 @@ fn scan_window<F: Finder>(
   }
 }
 
+// Reads the granules of `part` on one core. For each live word that points at a quarantined granule
+// in `span`, it sets that granule's bit in `kept`, and maybe others of the same block.
+internal fn mark_targets(
+  memory: [u8],
+  part: Span,
+  blocks: Blocks,
+  base: u64,
+  span: Span,
+  edit kept: Bitmap,
+  plan: Plan,
+) {
+  end = min(part.to * granule_bytes, (blocks.top * granule_bytes).round_up(chunk_bytes))
+  var window = window_at(span.from.round_down(64), span, plan)
+  while window.from < span.to {
+    decreases span.to - window.from
+
+    var from = part.from * granule_bytes
+    while from < end {
+      decreases end - from
+
+      to = min(from + 8 * plan.part_words, end)
+      var unread = Part { from, to, batch_size: 4 * plan.batch_size }
+      unread.read(memory, blocks, kept, base, window, :every_block)
+      for (_, target) in unread.references { mark(target / granule_bytes, blocks, edit kept) }
+      from = unread.from
+    }
+
+    window = window_at(window.to, span, plan)
+  }
+}
+
+// Marking all of a huge block would take too long, and marking it a bit at a time would let most of
+// the words that point into it get past the skipping.
+inline fn mark(at: Size, blocks: Blocks, edit kept: Bitmap) {
+  if blocks.joined.words[at >> 6] == u64.max_value() {
+    kept.words[at >> 6] = u64.max_value()
+  } else {
+    kept.set(at)
+  }
+}
+
 // The offsets from..to are still to be read. The references are what the last pass found, as each
 // word's offset and its target.
 type Part { from: Size, to: Size, batch_size: Size, references: List<(Size, Size)> = [] }
