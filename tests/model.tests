@@ -1,5 +1,6 @@
 // Runs the heap beside a plain model of SPEC.md and README.md, through the package's public calls.
-// The model predicts every answer, and also checks each new block's address against the gaps.
+// The model predicts every answer, and also checks each new block's address against the gaps. It
+// can't predict which step releases a block, so it checks what each one did against the rules.
 
 import quarantine { BadAddress, Block, Heap, HeldBlock, Options, OutOfMemory, Reference, Sweep }
 import random
@@ -22,30 +23,93 @@ type Model {
   options: Options,
   blocks: List<PlainBlock> = [],  // These are in order of address.
   roots: List<u64>,
-  placement: Placement = Placement.new(),
+  // It's none once a step has released something, until the search is sure to have begun again.
+  placement: Placement? = Placement.new(),
+  stepped: Stepped? = none,
   freed_since_sweep: Int = 0,
   sweeps: Int = 0,
+}
+
+type Stepped {
+  // Where the blocks were that were in quarantine when it began, and aren't yet released.
+  own: Set<u64>,
+  // Those of them that something has pointed at since.
+  pointed_at: Set<u64> = Set(),
+  // Each step uses up its budget of three times the heap's reach, and there may be four more.
+  bytes_left: Int,
+  spare_steps: Int = 4,
 }
 
 fn Model.bytes(self, is_freed: Bool) -> Int {
   @blocks.filter(block => block.is_freed == is_freed).sum(block => block.size())
 }
 
+// Zeros are left out, since they point at nothing.
+fn Model.live_words(self) -> List<u64> {
+  var words = List<u64>()
+  for block in @blocks {
+    if not block.is_freed { words.append(block.words.filter(word => word != 0)) }
+  }
+
+  words
+}
+
 fn Model.sweep(edit self) -> Sweep {
-  words = @blocks.filter(block => not block.is_freed).flat_map(block => block.words) + @roots
-  before = @bytes(true)
+  (words, before) = (@live_words() + @roots, @bytes(true))
   @blocks.retain(block => not block.is_freed or words.any(word => block.contains(word)))
   if @bytes(true) < before { @placement = Placement.new() }
   @sweeps += 1
   @freed_since_sweep = 0
+  @stepped = none
   Sweep { released_bytes: before - @bytes(true), held_bytes: @bytes(true) }
+}
+
+fn Model.note_pointers(edit self, words: [u64]) {
+  edit stepped = @stepped else return
+  for block in @blocks {
+    if words.any(word => block.contains(word)) { stepped.pointed_at.add(block.address) }
+  }
+}
+
+fn sweep_step(edit heap: Heap, edit model: Model, budget: Int) {
+  was_empty = model.stepped is none and model.bytes(true) == 0
+  if model.stepped is none {
+    own = Set.of(model.blocks.filter(block => block.is_freed).map(block => block.address))
+    model.stepped = Stepped { own, bytes_left: 3 * model.reach() }
+    model.freed_since_sweep = 0
+    model.note_pointers(model.live_words())
+  }
+
+  model.note_pointers(copy model.roots)
+  answer = heap.sweep_step(model.roots, budget)
+  released = model.blocks.filter(block => heap.block_at(block.address) is none)
+  expect answer.released_bytes == released.sum(block => block.size())
+  words = if released.is_empty() { [] } else { model.live_words() + model.roots }
+
+  edit stepped = model.stepped else never
+  for block in released {
+    expect stepped.own.swap_remove(block.address) and not words.any(word => block.contains(word))
+    model.blocks.retain(other => other.address != block.address)
+    model.placement = if answer.is_finished { Placement.new() } else { none }
+  }
+
+  size = max(budget, 4096)
+  if stepped.bytes_left >= size { stepped.bytes_left -= size } else { stepped.spare_steps -= 1 }
+  expect stepped.spare_steps >= 0 and (answer.is_finished or not was_empty)
+  if answer.is_finished {
+    expect stepped.pointed_at.has_all(stepped.own)
+    model.stepped = none
+    model.sweeps += 1
+  }
 }
 
 fn Model.held(self) -> List<HeldBlock> {
   var all = List<Reference>()
   for block in @blocks.filter(block => not block.is_freed) {
     for i, target in block.words {
-      all.push(Reference { holder: :block(block.address, i * 8), target })
+      if target != 0 {
+        all.push(Reference { holder: :block(block.address, i * 8), target })
+      }
     }
   }
 
@@ -61,11 +125,14 @@ fn Model.held(self) -> List<HeldBlock> {
   held
 }
 
+fn Model.reach(self) -> Int {
+  if @blocks.last() is some(last) { Int(last.end() - @options.base) } else { 0 }
+}
+
 fn Model.is_sweep_due(self) -> Bool {
-  in_use = if @blocks.last() is some(last) { Int(last.end() - @options.base) } else { 0 }
   @freed_since_sweep > 0
     and @freed_since_sweep >= @options.min_batch_bytes
-    and 100 * @freed_since_sweep >= @options.batch_percent * (in_use + 8 * @roots.size)
+    and 100 * @freed_since_sweep >= @options.batch_percent * (@reach() + 8 * @roots.size)
 }
 
 // Returns the start and end of each stretch between blocks.
@@ -81,11 +148,26 @@ fn Model.gaps(self) -> List<(u64, u64)> {
 
 fn Model.has_room(self, size: u64) -> Bool { @gaps().any(((from, to)) => to - from >= size) }
 
+fn Model.choose(edit self, size: u64) -> u64? {
+  gaps = @gaps()
+  edit placement = try @placement
+  placement.choose(size, gaps)
+}
+
 type Request = Int where 0 <= it <= 2500
 
 // A u16 picks a block, a word or a root, by its remainder.
 type Value = zero | any_word(u64) | inside(u16, u16) | just_before(u16) | just_after(u16)
-type Step = allocate(Request) | free(u16) | store(u16, u16, Value) | set_root(u16, Value) | sweep
+
+type Step =
+  | allocate(Request)
+  | allocate_kib(u8)
+  | free(u16)
+  | store(u16, u16, Value)
+  | write_halves(u16, u16, Value)
+  | set_root(u16, Value)
+  | sweep
+  | sweep_step(i16)
 
 fn Model.word_for(self, value: Value) -> u64 {
   match value {
@@ -104,12 +186,12 @@ fn Model.picked(self, pick: u16) -> Int? {
   if @blocks.is_empty() { none } else { Int(pick) % @blocks.size }
 }
 
-fn allocate(edit heap: Heap, edit model: Model, request: Request) {
+fn allocate(edit heap: Heap, edit model: Model, request: Size) {
   size = u64(max(request, 1).round_up(16))
-  var chosen = if model.is_sweep_due() { none } else { model.placement.choose(size, model.gaps()) }
+  var chosen = if model.is_sweep_due() { none } else { model.choose(size) }
   if model.is_sweep_due() or not model.has_room(size) {
     _ = model.sweep()
-    chosen = model.placement.choose(size, model.gaps())
+    chosen = model.choose(size)
   }
 
   if not model.has_room(size) {
@@ -118,7 +200,7 @@ fn allocate(edit heap: Heap, edit model: Model, request: Request) {
   }
 
   address = heap.allocate(request, model.roots)
-  expect address == chosen and address % 16 == 0
+  expect (address == chosen or model.placement is none) and address % 16 == 0
   expect model.gaps().any(((from, to)) => from <= address and address + size <= to)
   expect heap.read_bytes(address, Int(size)).all(byte => byte == 0)
   model.blocks.push(PlainBlock { address, words: List.filled(Int(size) / 8, 0) })
@@ -128,6 +210,7 @@ fn allocate(edit heap: Heap, edit model: Model, request: Request) {
 fn take_step(edit heap: Heap, edit model: Model, step: Step) {
   match step {
     :allocate(request) => allocate(edit heap, edit model, request)
+    :allocate_kib(count) => allocate(edit heap, edit model, Int(count) << 10)
     :free(pick) => {
       edit block = model.blocks[model.picked(pick) else return]
       if block.is_freed {
@@ -152,18 +235,34 @@ fn take_step(edit heap: Heap, edit model: Model, step: Step) {
 
       heap.store(address, word)
       block.words[index] = word
+      model.note_pointers([word])
+    }
+    :write_halves(pick, slot, value) => {
+      word = model.word_for(value)
+      edit block = model.blocks[model.picked(pick) else return]
+      if block.is_freed { return }
+
+      index = Int(slot) % block.words.size
+      halfway = (block.words[index] & 0xffff_ffff) | (word & 0xffff_ffff_0000_0000)
+      for at in [4, 0] {
+        heap.write_bytes(block.address + u64(index * 8 + at), word.le_bytes()[at..at + 4])
+      }
+
+      block.words[index] = word
+      model.note_pointers([halfway, word])
     }
     :set_root(slot, value) => if not model.roots.is_empty() {
       word = model.word_for(value)
       model.roots[Int(slot) % model.roots.size] = word
     }
     :sweep => expect heap.sweep(model.roots) == model.sweep()
+    :sweep_step(budget) => sweep_step(edit heap, edit model, budget)
   }
 }
 
 fn compare(heap: Heap, model: Model) {
   expect heap.live_bytes == model.bytes(false) and heap.quarantined_bytes == model.bytes(true)
-  expect heap.sweeps == model.sweeps
+  expect heap.sweeps == model.sweeps and heap.is_sweeping() == (model.stepped is not none)
   expect heap.report(model.roots).held == model.held()
   for block in model.blocks {
     expect heap.block_at(block.end() - 1) == block.described()
@@ -183,13 +282,14 @@ fn run(
   root_count: Size,
   steps: [Step],
   has_small_passes: Bool = false,
+  compare_every: Size = 1,
 ) -> Model {
   var heap = Heap.new(capacity, options)
   if has_small_passes { quarantine.use_small_passes(edit heap) }
   var model = Model { capacity, options, roots: List.filled(root_count, 0) }
-  for step in steps {
+  for i, step in steps {
     take_step(edit heap, edit model, step)
-    compare(heap, model)
+    if (i + 1) % compare_every == 0 { compare(heap, model) }
   }
 
   model
@@ -256,4 +356,22 @@ test "the heap agrees with the model when large blocks look past small holes" (s
 
   // In the smaller heaps, a request can need a stretch that an earlier one looked past.
   _ = run(1024 * rng.between(8, 20), Options {}, 0, steps)
+}
+
+// A step of releasing covers at least 32 KiB, so these heaps are larger, and so are some blocks.
+test "the heap agrees with the model while it's used between steps" (seed: u32) {
+  var rng = random.new(seed), steps = List<Step>()
+  for _ in 0..600 {
+    steps.push(match rng.below(40) {
+      0 => :allocate_kib(u8(rng.below(80)))
+      1..=24 => :sweep_step(i16(rng.below(6000)))
+      else => match random_step(edit rng) {
+        :store(pick, slot, value) if slot % 2 == 0 => :write_halves(pick, slot / 2, value)
+        other => other
+      }
+    })
+  }
+
+  options = Options { min_batch_bytes: 1024 * rng.below(300), batch_percent: rng.below(60) }
+  _ = run(1024 * rng.between(20, 200), options, 3, steps, rng.below(4) == 0, 50)
 }

@@ -155,3 +155,38 @@ test "a whole sweep ends a stepped one, and a step with nothing in quarantine fi
   expect heap.sweep_step([], budget) == SweepStep { released_bytes: 0, is_finished: true }
   expect heap.sweeps == 2
 }
+
+test "a block that spans many steps is released whole, unless a word points at it first" {
+  // Releasing this takes eight steps. The last one finds that nothing holds it.
+  size = 250 << 10
+  for count in 0..100 {
+    var heap = Heap.new(1 << 20, Options { min_batch_bytes: 1 << 40 })
+    (holder, long) = (heap.allocate(16, []), heap.allocate(size, []))
+    heap.free(long)
+    for _ in 0..count {
+      if heap.sweep_step([], 0).is_finished {
+        expect heap.quarantined_bytes == 0 and heap.allocate(1 << 19, []) == long
+        return
+      }
+    }
+
+    heap.store(holder, long + u64([0, size / 2, size - 1][count % 3]))
+    expect step_to_the_end(edit heap, [], 0).released_bytes == 0
+    expect heap.block_at(long)?.size == size and heap.allocate(16, []) == long + u64(size)
+  }
+
+  panic("the sweep took too many steps")
+}
+
+test "releasing is spread over the steps, and requests then find the room" {
+  var heap = Heap.new(4 << 20, Options { min_batch_bytes: 1 << 40 })
+  blocks = List.filled_by(2048, _ => heap.allocate(1024, []))
+  for block in blocks[..2047] { heap.free(block) }
+  loop {
+    step = heap.sweep_step([], 0)
+    expect step.released_bytes <= 33 << 10
+    if step.is_finished { break }
+  }
+
+  expect heap.quarantined_bytes == 0 and heap.allocate(16, []) == blocks[0]
+}
