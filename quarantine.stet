@@ -32,6 +32,9 @@ pub data Options {
   // A sweep takes any word in the heap's range for a reference. The default is far from counts,
   // times and UTF-8 text. Give each heap its own range if their addresses could get mixed up.
   base: Base = 0xf9a7_0000_0000_0000,
+  // If this is given, a request that finds a sweep due begins a stepped one instead, and each
+  // request takes a step with this budget while one is under way.
+  step_bytes: Size? = none,
 }
 
 pub type Heap {
@@ -189,7 +192,7 @@ pub fn Heap.allocate(edit self, size: Size, roots: [u64]) -> Address fails OutOf
   @address_of(@find_room(granules, roots) else fail OutOfMemory { size })
 }
 
-// Places a block wherever it fits, after a sweep if one is due or needed.
+// Places a block wherever it fits, after a step or a sweep if one is due or needed.
 fn Heap.find_room(edit self, granules: Size, roots: [u64]) -> Size? {
   spec before = old self
   spec size = granules * granule_bytes
@@ -209,8 +212,14 @@ fn Heap.find_room(edit self, granules: Size, roots: [u64]) -> Size? {
   claim @freed_since_sweep == if must_sweep { 0 } else { before.freed_since_sweep }
   claim @memory.starts_with(before.memory)
 
+  var is_due = @is_sweep_due(roots)
+  if @options.step_bytes is some(budget) and (is_due or @is_sweeping()) {
+    @sweep_step(roots, budget)
+    is_due = false
+  }
+
   spec var unplaced = self
-  placed = if @is_sweep_due(roots) { none } else { @layout.place(granules) }
+  placed = if is_due { none } else { @layout.place(granules) }
   from = placed else {
     proof same_blocks(before, self, roots)
     proof if not before.has_full_batch(roots) { no_room_means(before, granules) }

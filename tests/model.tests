@@ -188,8 +188,17 @@ fn Model.picked(self, pick: u16) -> Int? {
 
 fn allocate(edit heap: Heap, edit model: Model, request: Size) {
   size = u64(max(request, 1).round_up(16))
-  var chosen = if model.is_sweep_due() { none } else { model.choose(size) }
-  if model.is_sweep_due() or not model.has_room(size) {
+
+  // A request's step is watched on a copy of the heap, which then has to be matched.
+  var is_due = model.is_sweep_due()
+  if model.options.step_bytes is some(budget) and (is_due or model.stepped is not none) {
+    var twin = copy heap
+    sweep_step(edit twin, edit model, budget)
+    is_due = false
+  }
+
+  var chosen = if is_due { none } else { model.choose(size) }
+  if is_due or not model.has_room(size) {
     _ = model.sweep()
     chosen = model.choose(size)
   }
@@ -372,6 +381,24 @@ test "the heap agrees with the model while it's used between steps" (seed: u32) 
     })
   }
 
-  options = Options { min_batch_bytes: 1024 * rng.below(300), batch_percent: rng.below(60) }
-  _ = run(1024 * rng.between(20, 200), options, 3, steps, rng.below(4) == 0, 50)
+  options = Options {
+    min_batch_bytes: 1024 * rng.below(300),
+    batch_percent: rng.below(60),
+    step_bytes: if rng.below(2) == 0 { none } else { rng.below(20_000) },
+  }
+
+  _ = run(1024 * rng.between(20, 400), options, 3, steps, rng.below(4) == 0, 50)
+}
+
+test "the heap agrees with the model when only requests take steps" (seed: u32) {
+  var rng = random.new(seed), steps = List<Step>()
+  for _ in 0..400 { steps.push(random_step(edit rng)) }
+  options = Options {
+    min_batch_bytes: rng.below(1000),
+    batch_percent: rng.below(30),
+    step_bytes: 0,
+  }
+
+  model = run(16 * (128 + rng.below(1000)), options, 3, steps, each(false, true))
+  expect model.sweeps > 0
 }

@@ -8,8 +8,8 @@ const table_bytes = 1 << 20
 // A heap in which no sweep falls due. It has a live table, and then some blocks of 48 bytes.
 type Scene { heap: Heap, first_word: Address, last_word: Address, blocks: List<Address> }
 
-fn Scene.new(count: Size, capacity: Size = 4 << 20) -> Scene {
-  var heap = Heap.new(capacity, Options { min_batch_bytes: 1 << 40 })
+fn Scene.new(count: Size, capacity: Size = 4 << 20, step_bytes: Size? = none) -> Scene {
+  var heap = Heap.new(capacity, Options { min_batch_bytes: 1 << 40, step_bytes })
   first_word = heap.allocate(table_bytes, [])
   blocks = List.filled_by(count, _ => heap.allocate(48, []))
   Scene { heap, first_word, last_word: first_word + table_bytes - 8, blocks }
@@ -125,7 +125,7 @@ test "blocks that are freed during a sweep wait for the next, and a report names
 
 // The heap is full, a sweep is under way, and both small blocks have been freed.
 fn full_scene(is_cleared: Bool) -> Scene {
-  var scene = Scene.new(2, table_bytes + 96)
+  var scene = Scene.new(2, table_bytes + 96, each(none, budget))
   scene.heap.store(scene.first_word, scene.blocks[0])
   scene.heap.free(scene.blocks[0])
   expect take_steps(edit scene.heap, 1)
@@ -189,4 +189,49 @@ test "releasing is spread over the steps, and requests then find the room" {
   }
 
   expect heap.quarantined_bytes == 0 and heap.allocate(16, []) == blocks[0]
+}
+
+// It has a table and a freed block of 512 KiB, which makes a sweep due.
+fn due_heap(step_bytes: Size?) -> Heap {
+  var heap = Heap.new(4 << 20, Options { step_bytes })
+  _ = heap.allocate(table_bytes, [])
+  heap.free(heap.allocate(512 << 10, []))
+  heap
+}
+
+test "with a step size, requests do a due sweep in steps" {
+  var heap = due_heap(budget)
+  _ = heap.allocate(16, [])
+  expect heap.is_sweeping() and heap.sweeps == 0
+  for _ in 2..=76 { _ = heap.allocate(16, []) }
+  expect heap.sweeps == 1 and heap.quarantined_bytes == 0 and not heap.is_sweeping()
+}
+
+test "without a step size, a due sweep is a whole one" {
+  var heap = due_heap(none)
+  _ = heap.allocate(16, [])
+  expect heap.sweeps == 1 and heap.quarantined_bytes == 0 and not heap.is_sweeping()
+}
+
+test "without a step size, requests take no steps, and a due sweep ends a stepped one" {
+  var heap = due_heap(none)
+  expect take_steps(edit heap, 1)
+  for _ in 0..100 { _ = heap.allocate(16, []) }
+  expect heap.is_sweeping() and heap.sweeps == 0
+
+  heap.free(heap.allocate(1 << 20, []))
+  _ = heap.allocate(16, [])
+  expect heap.sweeps == 1 and heap.quarantined_bytes == 0 and not heap.is_sweeping()
+}
+
+test "a sweep that falls due during a stepped one waits its turn" {
+  var heap = due_heap(budget)
+  heap.free(heap.allocate(1 << 20, []))
+  while heap.is_sweeping() { _ = heap.allocate(16, []) }
+  expect heap.sweeps == 1 and heap.quarantined_bytes == 1 << 20
+
+  _ = heap.allocate(16, [])
+  expect heap.is_sweeping()
+  while heap.is_sweeping() { _ = heap.allocate(16, []) }
+  expect heap.sweeps == 2 and heap.quarantined_bytes == 0
 }
