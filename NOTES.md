@@ -1,7 +1,7 @@
 # Notes
 
 ## Open questions
-None.
+1. **May a request do a whole sweep while there's still room?** With steps of 4 KiB, requests of a KiB or so outrun the sweep, and the heap fills up before it ends. Small blocks then break up every long stretch, and four of the nine heaps that are kept two thirds full refused a request. No way of placing blocks that I tried avoided that. So to keep rule 8, a request also does a whole sweep when the steps have fallen behind, as README.md defines it. The catalog at 1 MiB never comes near that. The other cure is to let a request's step grow past the size that you gave. Would you rather have that?
 
 ## Rules that must always hold
 1. A block that I freed is never handed out again while an aligned word in a live block or in my roots points inside it, whatever I do between a sweep's steps.

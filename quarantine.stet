@@ -33,7 +33,8 @@ pub data Options {
   // times and UTF-8 text. Give each heap its own range if their addresses could get mixed up.
   base: Base = 0xf9a7_0000_0000_0000,
   // If this is given, a request that finds a sweep due begins a stepped one instead, and each
-  // request takes a step with this budget while one is under way.
+  // request takes a step with this budget while one is under way. If the steps fall far behind in
+  // a heap that's nearly full, a request does a whole sweep.
   step_bytes: Size? = none,
 }
 
@@ -44,6 +45,8 @@ pub type Heap {
   // Only tests change this, so that a small heap takes as many passes as a huge one.
   plan: scan.Plan = scan.Plan {},
   stepped: SteppedSweep? = none,
+  // The live and quarantined bytes when that began.
+  used_at_first_step: Size = 0,
   // Blocks that the last sweep held don't count, or enough of them would make every request sweep.
   freed_since_sweep: Size = 0,
   // No sweep is due until that count reaches this, whatever the roots are. It's 0 during a stepped
@@ -212,14 +215,14 @@ fn Heap.find_room(edit self, granules: Size, roots: [u64]) -> Size? {
   claim @freed_since_sweep == if must_sweep { 0 } else { before.freed_since_sweep }
   claim @memory.starts_with(before.memory)
 
-  var is_due = @is_sweep_due(roots)
-  if @options.step_bytes is some(budget) and (is_due or @is_sweeping()) {
-    @sweep_step(roots, budget)
-    is_due = false
+  var sweeps_first = @is_sweep_due(roots)
+  if @options.step_bytes is some(budget) and (sweeps_first or @is_sweeping()) {
+    sweeps_first = @has_fallen_behind()
+    if not sweeps_first { @sweep_step(roots, budget) }
   }
 
   spec var unplaced = self
-  placed = if is_due { none } else { @layout.place(granules) }
+  placed = if sweeps_first { none } else { @layout.place(granules) }
   from = placed else {
     proof same_blocks(before, self, roots)
     proof if not before.has_full_batch(roots) { no_room_means(before, granules) }
@@ -252,6 +255,17 @@ fn Heap.is_sweep_due(self, roots: [u64]) -> Bool {
   if @freed_since_sweep < max(@options.min_batch_bytes, 1) { return false }
   bytes_to_read = @layout.blocks.top * granule_bytes + roots.size * 8
   @freed_since_sweep * 100 >= bytes_to_read * @options.batch_percent
+}
+
+// Requests are outrunning their steps, and have nearly filled the heap with what's been freed. If
+// they used the rest, small blocks would break up every long stretch, and large requests would be
+// refused even after a whole sweep. The shares come from runs like test/turnover.stet's.
+fn Heap.has_fallen_behind(self) -> Bool {
+  used = @live_bytes + @quarantined_bytes
+  @is_sweeping()
+    and used - @used_at_first_step > max(@capacity() / 128, 64 << 10)
+    and 6 * used > 5 * @capacity()
+    and 6 * @quarantined_bytes > @capacity()
 }
 
 // Clears the live block that starts at `address`, and puts it in quarantine.
@@ -350,6 +364,7 @@ pub fn Heap.sweep_step(edit self, roots: [u64], budget: Int) -> ignorable SweepS
     }
 
     @stepped = SteppedSweep.new(@layout.blocks)
+    @used_at_first_step = @live_bytes + @quarantined_bytes
     @freed_since_sweep = 0
     @not_due_below = 0
   }

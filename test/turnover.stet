@@ -1,7 +1,8 @@
 // Checks that a heap doesn't wear out, when what it holds stays the same size for a long time.
-// However small and large records are mixed, two thirds of a heap has to stay usable.
+// However small and large records are mixed, two thirds of a heap has to stay usable, whether
+// requests do whole sweeps or the smallest steps.
 
-import quarantine { Heap }
+import quarantine { Heap, Options }
 import random
 
 // Each lap replaces as many records as there are.
@@ -31,9 +32,9 @@ fn random_mix(edit rng: random.Rng) -> Mix {
 }
 
 // Returns whether every request was met.
-fn lasts(mix: Mix, edit rng: random.Rng) -> Bool {
+fn lasts(mix: Mix, step_bytes: Size?, edit rng: random.Rng) -> Bool {
   // It's large enough that the total of the records' sizes varies little.
-  var heap = Heap.new(512 * mix.large.most)
+  var heap = Heap.new(512 * mix.large.most, Options { step_bytes })
   percent_bytes = heap.capacity() * 2 / 3 / 100
   large_count = percent_bytes * mix.large_percent_of_bytes / mix.large.mean()
   small_count = percent_bytes * (100 - mix.large_percent_of_bytes) / mix.small.mean()
@@ -45,7 +46,9 @@ fn lasts(mix: Mix, edit rng: random.Rng) -> Bool {
       if record != 0 { heap.free(record) }
       sizes = if rng.below(small_count + large_count) < large_count { mix.large } else { mix.small }
       record = heap.allocate(rng.between(sizes.least, sizes.most), []) catch e {
-        Log.line("{mix}: in lap {lap}, {e}, with {100 * heap.live_bytes / heap.capacity()}% live")
+        Log.line(
+          "steps of {step_bytes else 0}, {mix}: in lap {lap}, {e}, with {100 * heap.live_bytes / heap.capacity()}% live"
+        )
         return false
       }
     }
@@ -55,9 +58,12 @@ fn lasts(mix: Mix, edit rng: random.Rng) -> Bool {
 }
 
 fn main() -> u8 {
-  var rng = random.new(1), all_last = true
-  for mix in [catalog] + List.filled_by(8, _ => random_mix(edit rng)) {
-    all_last &= lasts(mix, edit rng)
+  var all_last = true
+  for step_bytes in [none, 4 << 10] {
+    var rng = random.new(1)
+    for mix in [catalog] + List.filled_by(8, _ => random_mix(edit rng)) {
+      all_last &= lasts(mix, step_bytes, edit rng)
+    }
   }
 
   if all_last { 0 } else { 1 }

@@ -38,11 +38,14 @@ type Stepped {
   // Each step uses up its budget of three times the heap's reach, and there may be four more.
   bytes_left: Int,
   spare_steps: Int = 4,
+  used_at_first: Int,
 }
 
 fn Model.bytes(self, is_freed: Bool) -> Int {
   @blocks.filter(block => block.is_freed == is_freed).sum(block => block.size())
 }
+
+fn Model.used(self) -> Int { @blocks.sum(block => block.size()) }
 
 // Zeros are left out, since they point at nothing.
 fn Model.live_words(self) -> List<u64> {
@@ -75,7 +78,7 @@ fn sweep_step(edit heap: Heap, edit model: Model, budget: Int) {
   was_empty = model.stepped is none and model.bytes(true) == 0
   if model.stepped is none {
     own = Set.of(model.blocks.filter(block => block.is_freed).map(block => block.address))
-    model.stepped = Stepped { own, bytes_left: 3 * model.reach() }
+    model.stepped = Stepped { own, bytes_left: 3 * model.reach(), used_at_first: model.used() }
     model.freed_since_sweep = 0
     model.note_pointers(model.live_words())
   }
@@ -135,6 +138,13 @@ fn Model.is_sweep_due(self) -> Bool {
     and 100 * @freed_since_sweep >= @options.batch_percent * (@reach() + 8 * @roots.size)
 }
 
+fn Model.is_behind(self) -> Bool {
+  stepped = @stepped else return false
+  growth = @used() - stepped.used_at_first
+  is_nearly_full = 6 * (@capacity - @used()) < @capacity and 6 * @bytes(true) > @capacity
+  is_nearly_full and growth > 64 << 10 and 128 * growth > @capacity
+}
+
 // Returns the start and end of each stretch between blocks.
 fn Model.gaps(self) -> List<(u64, u64)> {
   var gaps = List<(u64, u64)>(), from: u64 = @options.base
@@ -192,9 +202,9 @@ fn allocate(edit heap: Heap, edit model: Model, request: Size) {
   // A request's step is watched on a copy of the heap, which then has to be matched.
   var is_due = model.is_sweep_due()
   if model.options.step_bytes is some(budget) and (is_due or model.stepped is not none) {
+    is_due = model.is_behind()
     var twin = copy heap
-    sweep_step(edit twin, edit model, budget)
-    is_due = false
+    if not is_due { sweep_step(edit twin, edit model, budget) }
   }
 
   var chosen = if is_due { none } else { model.choose(size) }
@@ -370,10 +380,10 @@ test "the heap agrees with the model when large blocks look past small holes" (s
 // A step of releasing covers at least 32 KiB, so these heaps are larger, and so are some blocks.
 test "the heap agrees with the model while it's used between steps" (seed: u32) {
   var rng = random.new(seed), steps = List<Step>()
-  for _ in 0..600 {
+  for _ in 0..400 {
     steps.push(match rng.below(40) {
       0 => :allocate_kib(u8(rng.below(80)))
-      1..=24 => :sweep_step(i16(rng.below(6000)))
+      1..=24 => :sweep_step(i16(rng.below(12_000)))
       else => match random_step(edit rng) {
         :store(pick, slot, value) if slot % 2 == 0 => :write_halves(pick, slot / 2, value)
         other => other

@@ -235,3 +235,22 @@ test "a sweep that falls due during a stepped one waits its turn" {
   while heap.is_sweeping() { _ = heap.allocate(16, []) }
   expect heap.sweeps == 2 and heap.quarantined_bytes == 0
 }
+
+test "a request does a whole sweep if the steps fall behind in a heap that's nearly full" {
+  // These are in KiB, of 12,288. Each of the last three is just short of one of the conditions.
+  (live, freed, growth, is_behind) = each(
+    (8095, 2049, 97, true),
+    (8096, 2049, 96, false),
+    (8094, 2049, 97, false),
+    (8096, 2048, 97, false),
+  )
+
+  var heap = Heap.new(12 << 20, Options { step_bytes: 4096 })
+  _ = heap.allocate(live << 10, [])
+  heap.free(heap.allocate(freed << 10, []))
+  _ = heap.allocate(growth << 10, [])
+  expect heap.is_sweeping()
+
+  _ = heap.allocate(16, [])
+  expect heap.sweeps == Int(is_behind) and heap.is_sweeping() != is_behind
+}
