@@ -4,7 +4,7 @@
 // What the heap answered goes to standard output, so that two builds can be compared, and the times
 // go to standard error.
 
-import quarantine { Address, Heap }
+import quarantine { Address, Heap, Options }
 import random
 
 // A record is its size, a word that's usually a number, one to four list nodes, and then text.
@@ -26,12 +26,17 @@ const lap = 100
 // Where a stale reference has been left.
 type Stale = nowhere | in_root(Size) | in_record(Size)
 
-type Catalog {
-  heap: Heap,
+// A request that took a step or swept, and whether that finished a sweep.
+pub data Pause { time: Duration, is_last: Bool }
+
+pub type Catalog {
+  pub heap: Heap,
+  // These are only kept if requests take steps, since timing each one slows it.
+  pub pauses: List<Pause>?,
   rng: random.Rng,
   text: List<u8>,
   // The index blocks come first, then the block of ring heads, and then room for stale references.
-  roots: List<Address> = [],
+  pub readonly roots: List<Address> = [],
   heads: Address = 0,
   records: Size = 0,
   stale: List<Stale>,
@@ -41,13 +46,14 @@ type Catalog {
   address_digest: u64 = 0,
 }
 
-fn Catalog.new(capacity: Size, records: Size) -> Catalog {
+pub fn Catalog.new(capacity: Size, records: Size, step_bytes: Size? = none) -> Catalog {
   var rng = random.new(1)
   text = List.filled_by(largest_record + 256, _ => u8(97 + rng.below(26)))
 
   // A stale reference lasts until its turn comes again, which is about three sweeps later.
   stale = List.filled(records / 128 + 1, Stale.nowhere)
-  var catalog = Catalog { heap: Heap.new(capacity), rng, text, stale }
+  heap = Heap.new(capacity, Options { step_bytes })
+  var catalog = Catalog { heap, pauses: if step_bytes is none { none } else { [] }, rng, text, stale }
   catalog.fill(records)
   catalog
 }
@@ -86,7 +92,7 @@ fn node_count(size: Size) -> Size { min(1 + size / 80, 4) }
 fn Catalog.add(edit self, number: Size) {
   is_large = @rng.below(1000) == 0
   size = if is_large { @rng.between(4 << 10, largest_record) } else { @rng.between(32, 256) }
-  record = @heap.allocate(size, @roots)
+  record = @allocate(size)
   @highest = max(@highest, record + u64(size))
   @address_digest = mix(@address_digest, record)
 
@@ -105,12 +111,23 @@ fn Catalog.add(edit self, number: Size) {
   @heap.store(@entry(number), record)
 }
 
+fn Catalog.allocate(edit self, size: Size) -> Address {
+  edit pauses = @pauses else return @heap.allocate(size, @roots)
+  (start, sweeps) = (Clock.monotonic(), @heap.sweeps)
+  record = @heap.allocate(size, @roots)
+  if @heap.is_sweeping() or @heap.sweeps > sweeps {
+    pauses.push(Pause { time: Clock.monotonic() - start, is_last: @heap.sweeps > sweeps })
+  }
+
+  record
+}
+
 fn Catalog.any_node(edit self) -> Address {
   record = @find(@rng.below(max(@records, 1)))
   if record == 0 { @head(recent_rings) } else { record + nodes_at }
 }
 
-fn Catalog.replace_one(edit self) {
+pub fn Catalog.replace_one(edit self) {
   number = @rng.below(@records)
   record = @find(number)
   size = Int(@heap.load(record))
@@ -155,7 +172,7 @@ fn Catalog.put(edit self, place: Stale, word: u64) {
 }
 
 // The bytes from the first block to the end of the highest one so far.
-fn Catalog.extent(self) -> Size { Int(@highest - @roots[0]) }
+pub fn Catalog.extent(self) -> Size { Int(@highest - @roots[0]) }
 
 fn mix(digest: u64, word: u64) -> u64 { (digest.rotate_left(5) ^ word) *% 0x9e37_79b9_7f4a_7c15 }
 
