@@ -39,62 +39,18 @@ pub fn Marks.new(size: Size) -> Marks {
   Marks { pages: List.filled(size.ceil_div(page_bits), 0), words: List.filled(page_words, 0) }
 }
 
-// Does the same, with room for every page, so that setting a mark never has to move the others.
-pub fn Marks.with_room_for(size: Size) -> Marks {
-  claim result.end() >= size
-  claim every at: Int { not result.has(at) }
-
-  var marks = Marks.new(size)
-  marks.words.reserve(page_words * marks.pages.size)
-  marks
-}
-
-pub inline fn Marks.word(self, index: Size) -> u64 {
-  proved require 64 * index < @end()
-  claim every at in 64 * index..64 * index + 64 { bitmap.has_bit_for(result, at) == @has(at) }
-
-  @words[@pages[index / page_words] + index % page_words]
-}
-
 pub inline fn Marks.set(edit self, at: Size) {
   proved require at < @end()
   claim @end() == (old self).end()
   claim every other: Int { @has(other) == (other == at or (old self).has(other)) }
 
-  @add_bits(at / 64, u64(1) << (at & 63))
-}
-
-pub fn Marks.set_range(edit self, from: Size, to: Size) {
-  proved require from >= to or to <= @end()
-  claim @end() == (old self).end()
-  claim every at: Int { @has(at) == (from <= at < to or (old self).has(at)) }
-
-  var at = from
-  while at < to {
-    decreases to - at
-
-    next = min(at.round_down(64) + 64, to)
-    @add_bits(at / 64, bitmap.bits_from(at) & bitmap.bits_through(next - 1))
-    at = next
-  }
-}
-
-inline fn Marks.add_bits(edit self, index: Size, bits: u64) {
-  proved require 64 * index < @end()
-  claim @end() == (old self).end()
-  claim every at: Int {
-    @has(at)
-      == ((old self).has(at)
-        or (64 * index <= at < 64 * index + 64 and bitmap.has_bit_for(bits, at)))
-  }
-
-  edit page = @pages[index / page_words]
+  edit page = @pages[at / page_bits]
   if page == 0 {
     page = @words.size
     @words.grow_by(page_words, 0)
   }
 
-  @words[page + index % page_words] |= bits
+  @words[page + at % page_bits / 64] |= u64(1) << (at & 63)
 }
 
 // Returns the first mark at or after `from`.
@@ -132,7 +88,9 @@ pub fn Marks.added_to(self, others: Bitmap) -> Bitmap {
   }
 
   var bits = others.duplicate()
-  for i in 0..min(bits.words.size, page_words * @pages.size) { bits.words[i] |= @word(i) }
+  for i in 0..min(bits.words.size, page_words * @pages.size) {
+    bits.words[i] |= @words[@pages[i / page_words] + i % page_words]
+  }
 
   bits
 }

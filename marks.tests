@@ -22,15 +22,3 @@ test "marks can be counted, and added to a plain bitmap" (marked: List<Position>
     expect bits.has(at) == (at == other or marked.any(mark => mark == at))
   }
 }
-
-test "a range of marks can be set, and read a word at a time" (
-  from: Position,
-  to: Position,
-  other: Position,
-) {
-  var marks = Marks.with_room_for(2048)
-  marks.set(other)
-  marks.set_range(from, to)
-  bits = Bitmap { words: List.filled_by(32, i => marks.word(i)) }
-  for at in 0..2048 { expect bits.has(at) == (at == other or from <= at < to) }
-}

@@ -8,6 +8,7 @@ must only panic explicitly
 
 part report, terms, proofs/quarantine, proofs/report
 
+import ./bitmap { Bitmap }
 import ./blocks { Granule, Span, granule_bytes }
 import ./layout { Layout }
 import ./marks { Marks }
@@ -47,6 +48,9 @@ pub type Heap {
   stepped: SteppedSweep? = none,
   // The live and quarantined bytes when that began.
   used_at_first_step: Size = 0,
+  // The memory for a stepped sweep's bitmap is kept between sweeps, because touching a new huge
+  // page can take longer than many steps. If requests take steps, it grows with the heap.
+  spare_bits: Bitmap,
   // Blocks that the last sweep held don't count, or enough of them would make every request sweep.
   freed_since_sweep: Size = 0,
   // No sweep is due until that count reaches this, whatever the roots are. It's 0 during a stepped
@@ -134,7 +138,8 @@ pub fn Heap.new(capacity: Size, options: Options = Options {}) -> Heap {
   memory.reserve(capacity.round_up(scan.chunk_bytes))
   layout = Layout.new(granules)
   proof blocks.none_is_counted(layout.blocks, granules)
-  Heap { options, memory, layout }
+  spare_bits = if options.step_bytes is none { Bitmap {} } else { Bitmap.with_room_for(granules) }
+  Heap { options, memory, layout, spare_bits }
 }
 
 pub fn Heap.capacity(self) -> Size { @layout.capacity * granule_bytes }
@@ -242,6 +247,7 @@ fn Heap.find_room(edit self, granules: Size, roots: [u64]) -> Size? {
     sweep.note_block(from + granules)
   } else {
     @not_due_below = max(@options.min_batch_bytes, end / 100 * @options.batch_percent)
+    if @options.step_bytes is not none { @spare_bits.grow_to(@layout.blocks.top) }
   }
 
   proof one_is_added(unplaced, self, from, granules)
@@ -330,8 +336,7 @@ pub fn Heap.sweep(edit self, roots: [u64]) -> ignorable Sweep {
   claim @sweeps == old @sweeps + 1 and @freed_since_sweep == 0
   claim terminates
 
-  @stepped = none
-  @layout.catch_up()
+  @end_steps()
   @sweeps += 1
   @freed_since_sweep = 0
   @not_due_below = 0
@@ -359,11 +364,11 @@ pub fn Heap.sweep(edit self, roots: [u64]) -> ignorable Sweep {
 pub fn Heap.sweep_step(edit self, roots: [u64], budget: Int) -> ignorable SweepStep {
   if @stepped is none {
     if @quarantined_bytes == 0 {
-      @sweep(roots)
+      @sweeps += 1
       return SweepStep { released_bytes: 0, is_finished: true }
     }
 
-    @stepped = SteppedSweep.new(@layout.blocks)
+    @stepped = SteppedSweep.new(@layout, replace(edit @spare_bits, Bitmap {}))
     @used_at_first_step = @live_bytes + @quarantined_bytes
     @freed_since_sweep = 0
     @not_due_below = 0
@@ -374,12 +379,17 @@ pub fn Heap.sweep_step(edit self, roots: [u64], budget: Int) -> ignorable SweepS
   @quarantined_bytes -= released * granule_bytes
   is_finished = sweep.is_finished()
   if is_finished {
-    @stepped = none
-    @layout.catch_up()
+    @end_steps()
     @sweeps += 1
   }
 
   SweepStep { released_bytes: released * granule_bytes, is_finished }
+}
+
+fn Heap.end_steps(edit self) {
+  sweep = @stepped.take() else return
+  @spare_bits = sweep.into_spare()
+  @layout.catch_up()
 }
 
 // Says whether a stepped sweep is under way.

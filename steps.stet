@@ -12,8 +12,8 @@
 import ./bitmap { Bitmap }
 import ./blocks { Blocks, Granule, Span, granule_bytes }
 import ./layout { Layout }
-import ./marks { Marks }
 import ./scan
+import ./sparse { SparseBitmap }
 
 pub const least_budget = 4096
 
@@ -33,7 +33,7 @@ pub type SteppedSweep {
   // the scan skips, so more words that point at a held granule cost no more than live ones.
   kept: Bitmap,
   // The granules after `listed_to` that won't be suspects.
-  unlisted: Marks,
+  unlisted: SparseBitmap,
   // Every suspect is in this.
   span: Span = Span { from: 0, to: 0 },
   // No block ends after this, except between `decided_to` and `end`. It saves the last step from
@@ -41,10 +41,16 @@ pub type SteppedSweep {
   used_to: Size = 0,
 }
 
-pub fn SteppedSweep.new(blocks: Blocks) -> SteppedSweep {
-  end = blocks.top.round_up(64)
-  SteppedSweep { end, kept: Bitmap.with_room_for(end), unlisted: Marks.with_room_for(end) }
+// It reuses the memory of `spare`, and `into_spare` gives that back.
+pub fn SteppedSweep.new(layout: Layout, take spare: Bitmap) -> SteppedSweep {
+  var words = take spare.words
+  words.clear()
+  words.reserve(layout.capacity.ceil_div(64) + 1)
+  end = layout.blocks.top.round_up(64)
+  SteppedSweep { end, kept: Bitmap { words }, unlisted: SparseBitmap.new(end) }
 }
+
+pub fn SteppedSweep.into_spare(take self) -> Bitmap { take @kept }
 
 pub fn SteppedSweep.is_finished(self) -> Bool { @checked_to == @end }
 
@@ -82,7 +88,7 @@ fn SteppedSweep.list(edit self, blocks: Blocks, to: Size) {
   }
 
   @listed_to = to
-  if to == @end { @unlisted = Marks.new(0) }
+  @unlisted.drop_pages(from, to)
 
   first = bitmap.first_set(from, to, i => ~@kept.word(i)) else return
   last = bitmap.last_set(to, i => ~@kept.word(i)) else never
@@ -135,6 +141,8 @@ pub fn SteppedSweep.note_freed(edit self, block: Span) {
 
 // The heap calls this once it has written the bytes at the offsets from..to.
 pub fn SteppedSweep.note_written(edit self, memory: [u8], base: u64, from: Size, to: Size) {
+  is_still_to_be_read = @read_to * granule_bytes <= from and to <= @end * granule_bytes
+  if is_still_to_be_read { return }
   for i in from / 8..to.ceil_div(8) { @hold_target(memory.load_le64(8 * i), base) }
 }
 
@@ -148,7 +156,7 @@ inline fn SteppedSweep.hold(edit self, at: Granule) {
   if not @decided_to <= at < @end { return }
 
   if at >= @listed_to {
-    @unlisted.set(at)
+    @unlisted.set_range(at, at + 1)
   } else if at >= @checked_to {
     @kept.set(at)
   } else {

@@ -53,7 +53,14 @@ pub fn Catalog.new(capacity: Size, records: Size, step_bytes: Size? = none) -> C
   // A stale reference lasts until its turn comes again, which is about three sweeps later.
   stale = List.filled(records / 128 + 1, Stale.nowhere)
   heap = Heap.new(capacity, Options { step_bytes })
-  var catalog = Catalog { heap, pauses: if step_bytes is none { none } else { [] }, rng, text, stale }
+  var catalog = Catalog {
+    heap,
+    pauses: if step_bytes is none { none } else { [] },
+    rng,
+    text,
+    stale,
+  }
+
   catalog.fill(records)
   catalog
 }
