@@ -271,6 +271,9 @@ inline fn spread_down_in_word(word: u64, links: u64, above: u64) -> u64 {
   }
 
   var bits = word | (above <<% 63), reaches = links >> 1
+
+  // Most words have no run that's partly set.
+  if ((bits >> 1) & reaches & ~bits) == 0 { return bits }
   for step in 0..6 {
     bits |= (bits >> (1 << step)) & reaches
     reaches &= reaches >> (1 << step)

@@ -88,3 +88,10 @@ pub fn cleared_index(count: Size, size: Size) -> Heap {
   for slot in 0..count by 5 { heap.store(index + u64(8 * slot), 0) }
   heap
 }
+
+// Blocks of one size fill these bytes, and they've all been freed.
+pub fn all_freed(bytes: Size, size: Size) -> Heap {
+  var heap = new_heap(bytes)
+  while heap.quarantined_bytes < bytes { heap.free(heap.allocate(size, [])) }
+  heap
+}

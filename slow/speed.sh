@@ -1,6 +1,6 @@
 #!/bin/sh
-# Times sweeps of 256 MiB, and fails if one takes more plain reads than NOTES.md allows. It needs
-# four idle cores. Run it from the project's top.
+# Times sweeps of 256 MiB, and fails if one takes more plain reads than NOTES.md allows. Then it
+# checks the limits on steps. It needs four idle cores and 5 GiB. Run it from the project's top.
 set -eu
 
 stet build bench/main.stet -o tmp/bench
@@ -19,3 +19,8 @@ awk '
   }
   END { exit (timed == 0 || slow > 0) }
 ' tmp/times
+
+stet build bench/step_heaps.stet -o tmp/step_heaps
+stet build bench/steps.stet -o tmp/steps
+STET_CORES=1 tmp/step_heaps
+for gibibytes in 1 4; do STET_CORES=1 tmp/steps $gibibytes; done

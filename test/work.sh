@@ -91,4 +91,42 @@ for heap in 'freed_parents(64 << 20, 8, 128)' 'uncleared_index((64 << 20) / 24, 
   fi
 done
 
+# A sweep's steps together cost what a whole sweep does, and take little memory.
+steps() { echo "while not heap.sweep_step([], $1).is_finished {}"; }
+for heap in "no_pointers($bytes)" "freed_parent($bytes, 16)" "freed_parents($bytes, 3, 256 << 10)" \
+  'uncleared_index(200_000, 16).0'; do
+  whole=$(sweep "$heap")
+  stepped=$(work "var heap = $heap" "$(steps '64 << 10')")
+  echo "steps in $heap: $((100 * stepped / whole))%"
+  if [ $((100 * stepped)) -gt $((115 * whole)) ]; then
+    echo "  TOO MUCH WORK: the limit is 115%"
+    status=1
+  fi
+done
+
+heap='freed_parents(64 << 20, 8, 128)'
+used=$(work "var heap = $heap; var ballast = List.filled(128 << 20, u8(1))" \
+  "$(steps '1 << 20'); ballast[0] = u8.wrap(heap.quarantined_bytes)" 9)
+echo "steps in $heap: $used bytes"
+if [ $((100 * used)) -gt $((2 * (64 << 20))) ]; then
+  echo "  TOO MUCH MEMORY: the limit is 2% of the heap"
+  status=1
+fi
+
+# No step does a whole heap's work. The first and the last are the likeliest to, and the last most
+# of all if the top then falls a long way. In 32 MiB, each has to cost less than reading 4 KiB.
+limit=$(sweep 'no_pointers(4 << 10)')
+for heap in 'no_pointers(32 << 20)' 'all_freed(32 << 20, 256)'; do
+  for done in 0 'count - 1'; do
+    setup="var heap = $heap; var other = copy heap; var count = 1"
+    setup="$setup; while not other.sweep_step([], 0).is_finished { count += 1 }"
+    step=$(work "$setup; for _ in 0..$done { heap.sweep_step([], 0) }" 'heap.sweep_step([], 0)')
+    echo "a step after $done in $heap: $((100 * step / limit))%"
+    if [ "$step" -gt "$limit" ]; then
+      echo "  TOO MUCH WORK: the limit is 100%"
+      status=1
+    fi
+  done
+done
+
 exit $status
