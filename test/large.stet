@@ -1,6 +1,6 @@
 // Checks the heap's rules at sizes that the model is too slow for.
 
-import quarantine { Address, Heap, OutOfMemory, Reference }
+import quarantine { Address, Heap, Options, OutOfMemory, Reference }
 import random
 
 fn check(holds: Bool, rule: Str) {
@@ -9,8 +9,10 @@ fn check(holds: Bool, rule: Str) {
 
 // Replaces random records in a nearly full heap. One in a hundred leaves a stale reference behind,
 // which stays until another takes its place. Half of those are in a live block, and half are roots.
-fn churn() {
-  var heap = Heap.new(64 << 20), rng = random.new(1), roots = List.filled(1000, u64(0))
+// They keep changing places, to hide from a stepped sweep if they can.
+fn churn(step_bytes: Size?) {
+  var heap = Heap.new(64 << 20, Options { step_bytes })
+  var rng = random.new(1), roots = List.filled(1000, u64(0))
   ledger = heap.allocate(8 * roots.size, roots)
 
   // The records aren't among the roots, since a live block needs no reference to stay.
@@ -23,12 +25,14 @@ fn churn() {
       if turn % 100 == 0 {
         at = rng.below(stale.size)
         stale[at] = records[slot] + u64(rng.below(16))
-        if at < roots.size {
-          roots[at] = stale[at]
-        } else {
-          heap.store(ledger + u64(8 * (at - roots.size)), stale[at])
-        }
+        put(edit heap, edit roots, ledger, at, stale[at])
       }
+    }
+
+    if heap.is_sweeping() {
+      (a, b) = (rng.below(stale.size), rng.below(stale.size))
+      stale.swap(a, b)
+      for at in [a, b] { put(edit heap, edit roots, ledger, at, stale[at]) }
     }
 
     sweeps = heap.sweeps
@@ -45,6 +49,14 @@ fn churn() {
   held = heap.report(roots).held
   check(held.size == stale.count(word => word != 0), "the report has each stale reference")
   check(heap.sweep(roots).held_bytes == held.sum(block => block.size), "the rest is released")
+}
+
+fn put(edit heap: Heap, edit roots: List<u64>, ledger: Address, at: Size, word: u64) {
+  if at < roots.size {
+    roots[at] = word
+  } else {
+    heap.store(ledger + u64(8 * (at - roots.size)), word)
+  }
 }
 
 // Every word of one huge block points into another, and then both have to make room for one block.
@@ -108,7 +120,7 @@ fn is_refused(edit heap: Heap, size: Size, roots: [Address]) -> Bool {
 }
 
 fn main() {
-  churn()
+  for step_bytes in [none, 16 << 10] { churn(step_bytes) }
   huge_blocks()
   scattered_links()
 }

@@ -1,4 +1,4 @@
-// Checks what sweeps answer on full-sized heaps in which many words are stale.
+// Checks what whole and stepped sweeps answer on full-sized heaps in which many words are stale.
 
 import quarantine { Address, Heap, Sweep }
 import ../bench/heaps
@@ -6,6 +6,17 @@ import ../bench/heaps
 const heap_bytes = 256 << 20
 
 fn check_sweep(edit heap: Heap, released_bytes: Size, held_bytes: Size) {
+  var stepped = copy heap, released_in_steps = 0
+  loop {
+    step = stepped.sweep_step([], 1 << 20)
+    released_in_steps += step.released_bytes
+    if step.is_finished { break }
+  }
+
+  if released_in_steps != released_bytes or stepped.quarantined_bytes != held_bytes {
+    panic("steps released {released_in_steps} bytes, and not {released_bytes}")
+  }
+
   (sweep, expected) = (heap.sweep([]), Sweep { released_bytes, held_bytes })
   if sweep != expected { panic("a sweep gave {sweep}, and not {expected}") }
 }

@@ -1,6 +1,6 @@
 // Checks that a heap doesn't wear out, when what it holds stays the same size for a long time.
-// However small and large records are mixed, two thirds of a heap has to stay usable, whether
-// requests do whole sweeps or the smallest steps.
+// However small and large records are mixed, two thirds of a heap has to stay usable.
+// An argument is the size of the steps that requests take.
 
 import quarantine { Heap, Options }
 import random
@@ -46,9 +46,7 @@ fn lasts(mix: Mix, step_bytes: Size?, edit rng: random.Rng) -> Bool {
       if record != 0 { heap.free(record) }
       sizes = if rng.below(small_count + large_count) < large_count { mix.large } else { mix.small }
       record = heap.allocate(rng.between(sizes.least, sizes.most), []) catch e {
-        Log.line(
-          "steps of {step_bytes else 0}, {mix}: in lap {lap}, {e}, with {100 * heap.live_bytes / heap.capacity()}% live"
-        )
+        Log.line("{mix}: in lap {lap}, {e}, with {100 * heap.live_bytes / heap.capacity()}% live")
         return false
       }
     }
@@ -58,12 +56,12 @@ fn lasts(mix: Mix, step_bytes: Size?, edit rng: random.Rng) -> Bool {
 }
 
 fn main() -> u8 {
-  var all_last = true
-  for step_bytes in [none, 4 << 10] {
-    var rng = random.new(1)
-    for mix in [catalog] + List.filled_by(8, _ => random_mix(edit rng)) {
-      all_last &= lasts(mix, step_bytes, edit rng)
-    }
+  var step_bytes: Size? = none
+  if Env.args().first() is some(arg) { step_bytes = Size(arg.to_int() else return 2) }
+
+  var rng = random.new(1), all_last = true
+  for mix in [catalog] + List.filled_by(8, _ => random_mix(edit rng)) {
+    all_last &= lasts(mix, step_bytes, edit rng)
   }
 
   if all_last { 0 } else { 1 }
