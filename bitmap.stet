@@ -112,12 +112,28 @@ pub fn Bitmap.clear_range(edit self, from: Size, to: Size) {
   @words[last] &= ~bits_through(to - 1)
 }
 
+pub spec fn Bitmap.clear_before(self, end: Int) -> Int {
+  claim 0 <= result <= max(end, 0)
+
+  if end <= 0 { 0 } else { @clear_before(end - 1) + Int(not @is_set(end - 1)) }
+}
+
 // Counts the clear bits in from..to, which starts at the edge of a word.
 pub simd fn Bitmap.count_clear(self, from: Size, to: Size) -> Size {
   proved require from % 64 == 0 and from <= to <= 64 * @words.size
+  claim result == @clear_before(to) - @clear_before(from) and result <= to - from
 
   var count = to - from
-  for i in from / 64..to / 64 { count -= @words[i].count_ones() }
+  for i in from / 64..to / 64 {
+    invariant count == @clear_before(64 * i) - @clear_before(from) + to - 64 * i
+    invariant to - 64 * i <= count <= to - from
+
+    proof word_clears(self, i, 64)
+    count -= @words[i].count_ones()
+  }
+
+  proof if to % 64 != 0 { word_clears(self, to / 64, to % 64) }
+  prove ~bits_from(to) == bits_between(0, to % 64)
   if to % 64 != 0 { count -= (@words[to / 64] & ~bits_from(to)).count_ones() }
   count
 }
@@ -188,9 +204,57 @@ pub fn Bitmap.fill_runs(edit self, joins: Bitmap) {
 pub fn Bitmap.fill_runs_within(edit self, joins: Bitmap, first: Size, end: Size) {
   proved require first <= end <= min(@words.size, joins.words.size)
   claim @words.size == old @words.size
+  claim every at: Int {
+    if 64 * first <= at < 64 * end {
+      @is_set(at) or not (old self).is_set(at)
+    } else {
+      @is_set(at) == (old self).is_set(at)
+    }
+  }
+
+  claim every at in 64 * first + 1..64 * end {
+    if joins.is_set(at) { @is_set(at) == @is_set(at - 1) }
+  }
+
+  claim @has_filled_within(old self, joins, 64 * first, 64 * end)
 
   @spread_up(joins, first, end)
+  spec raised = self
   @spread_down(joins, first, end)
+  prove every to in 64 * first..64 * end + 1 {
+    every from in 64 * first..to {
+      if joins.is_run_within(from, to, 64 * first, 64 * end) {
+        every at in from..to { @is_set(at) == (old self).has_any(from, to) }
+      }
+    }
+  } by {
+    if joins.is_run_within(from, to, 64 * first, 64 * end) {
+      reaches_end(old self, raised, joins, first, end, from, to)
+      reaches_start(raised, self, joins, first, end, from, to)
+    }
+  }
+}
+
+pub spec fn Bitmap.has_filled_within(
+  self,
+  before: Bitmap,
+  joins: Bitmap,
+  low: Int,
+  high: Int,
+) -> Bool {
+  every to in low..high + 1 {
+    every from in low..to {
+      if joins.is_run_within(from, to, low, high) {
+        every at in from..to { @is_set(at) == before.has_any(from, to) }
+      }
+    }
+  }
+}
+
+pub spec fn Bitmap.is_run_within(self, from: Int, to: Int, low: Int, high: Int) -> Bool {
+  (from == low or not @is_set(from))
+    and (to == high or not @is_set(to))
+    and every at in from + 1..to { @is_set(at) }
 }
 
 pub spec fn Bitmap.has_filled_runs(self, before: Bitmap, joins: Bitmap) -> Bool {

@@ -5,7 +5,7 @@
 
 part proofs/blocks
 
-import ./bitmap { Bitmap, has_bit_for }
+import ./bitmap { Bitmap, bits_between, has_bit_for, one_bit_more }
 import ./marks { Marks }
 
 pub const granule_bytes = 16
@@ -348,14 +348,46 @@ fn Blocks.release_between(edit self, from: Size, to: Size) -> Bool {
 // and returns how many there were. Those before `middle` are the front of one such block. That may
 // be huge, so it's cleared without being read.
 pub fn Blocks.release_part(edit self, from: Size, middle: Size, to: Size, kept: Bitmap) -> Size {
-  proved require from <= middle <= to <= 64 * min(kept.words.size, @joined.words.size)
-  proved require middle % 64 == 0
-  claim @top == old @top and identical(@live, old @live)
+  proved require @can_release(from, middle, to, kept)
+  claim @top == old @top and identical(@live, old @live) and @has_released(old self, from, to, kept)
+  claim result == kept.clear_before(to) - kept.clear_before(from)
 
+  proof bitmap.all_are_clear(kept, from, middle)
   @joined.clear_range(from, middle)
   _ = @joined.clear_range_except(middle, to, kept)
   _ = @singles.clear_range_except(middle, min(to, 64 * @singles.words.size), kept)
   middle - from + kept.count_clear(middle, to)
+}
+
+pub spec fn is_released(at: Int, from: Int, to: Int, kept: Bitmap) -> Bool {
+  from <= at < to and not kept.is_set(at)
+}
+
+pub spec fn Blocks.can_release(self, from: Int, middle: Int, to: Int, kept: Bitmap) -> Bool {
+  0 <= from <= middle <= to <= min(64 * min(kept.words.size, @joined.words.size), 1 << 56)
+    and middle % 64 == 0
+    and (every at in from..middle { not kept.is_set(at) and @is_joined(at + 1) })
+    and (every at in from..to { kept.is_set(at) or @in_quarantine(at) })
+    and every at in from..to + 1 {
+      if @is_joined(at) {
+        is_released(at, from, to, kept) == is_released(at - 1, from, to, kept)
+      }
+    }
+}
+
+pub spec fn Blocks.has_released(self, before: Blocks, from: Int, to: Int, kept: Bitmap) -> Bool {
+  every at: Int {
+    @is_live(at) == before.is_live(at)
+      and @in_use(at) == (before.in_use(at) and not is_released(at, from, to, kept))
+      and @is_joined(at) == (before.is_joined(at) and not is_released(at, from, to, kept))
+  }
+}
+
+// These are the blocks of `before`, except that some quarantined ones may be gone.
+pub spec fn Blocks.has_lost_only_quarantined(self, before: Blocks) -> Bool {
+  identical(@live, before.live) and @is_part_of(before) and every at: Size {
+    if before.is_joined(at) { @in_use(at) == @in_use(at - 1) }
+  }
 }
 
 // A word of the bitmap of granules that are in a block.

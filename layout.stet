@@ -120,11 +120,15 @@ inline fn Layout.try_to_place(edit self, size: Size) -> Size? {
   }
 
   known = @holes.cut(size)
+  proof if known is some(from) {
+    cut_is_free(old @holes, @holes, @blocks, @searched_to, from, size)
+  }
+
   if known is none and size >= small_bins and @place_ahead(size) is some(from) { return from }
 
   found = known else search(@blocks, edit @holes, edit @searched_to, size)
   from = found else {
-    proof no_gap_fits(@blocks, @holes, @capacity, size)
+    proof if not @is_outdated { no_gap_fits(@blocks, @holes, @capacity, size) }
     if size > @capacity - @blocks.top { return none }
     @blocks.raise_top(size)
     @searched_to = @blocks.top
@@ -132,7 +136,7 @@ inline fn Layout.try_to_place(edit self, size: Size) -> Size? {
   }
 
   @blocks.make_live(from, size)
-  proof if found is not none {
+  proof if found is not none and not @is_outdated {
     gap_is_used(old @blocks, @blocks, @holes, @searched_to, from, size)
   }
 
@@ -155,6 +159,8 @@ fn Layout.place_ahead(edit self, size: Size) -> Size? {
   claim if result is none {
     identical(@blocks, old @blocks) and identical(@holes, old @holes)
   }
+
+  claim @is_outdated == old @is_outdated
 
   bin = large_bin_for(size)
   @looked_to.grow_to(bin + 1, 0)
@@ -182,25 +188,35 @@ pub inline fn Layout.place_in_small_hole(edit self, size: Size) -> Size? {
   claim if result is none { identical(@blocks, old @blocks) }
 
   from = try @holes.cut_small(size)
+  proof cut_is_free(old @holes, @holes, @blocks, @searched_to, from, size)
   @blocks.make_live(from, size)
-  proof gap_is_used(old @blocks, @blocks, @holes, @searched_to, from, size)
+  proof if not @is_outdated {
+    gap_is_used(old @blocks, @blocks, @holes, @searched_to, from, size)
+  }
+
   from
 }
 
 // Carries on the search for free stretches until one fits, and keeps the rest for later requests.
 inline fn search(blocks: Blocks, edit holes: Holes, edit searched_to: Size, size: Size) -> Size? {
   spec first = old searched_to
+  spec is_exact = is_up_to_date(old holes, blocks, first)
 
   proved require size > 0 and searched_to <= blocks.top
-  proved require searched_to == 0 or searched_to == blocks.top or blocks.in_use(searched_to)
-  proved require lists_gaps(holes, blocks, searched_to)
-  proved require is_all_below(holes, size)
+  proved require lists_only_free(holes, blocks, searched_to) and is_all_below(holes, size)
+  claim lists_only_free(holes, blocks, searched_to)
   claim if result is some(from) {
-    blocks.in_use(searched_to) and has_cut(holes, blocks, searched_to, from, size)
+    blocks.in_use(searched_to) and is_unlisted(holes, blocks, searched_to, from, size)
   } else {
-    searched_to == blocks.top
-      and lists_gaps(holes, blocks, searched_to)
-      and is_all_below(holes, size)
+    searched_to == blocks.top and is_all_below(holes, size)
+  }
+
+  claim if is_exact {
+    if result is some(from) {
+      has_cut(holes, blocks, searched_to, from, size)
+    } else {
+      lists_gaps(holes, blocks, searched_to)
+    }
   }
 
   if searched_to >= blocks.top { return none }
@@ -213,7 +229,8 @@ inline fn search(blocks: Blocks, edit holes: Holes, edit searched_to: Size, size
     decreases blocks.top + 64 - next
 
     // The holes are the gaps before `start`, or before `next` if no stretch is under way.
-    invariant has_searched(holes, blocks, first, next, start)
+    invariant if is_exact { has_searched(holes, blocks, first, next, start) }
+    invariant has_passed(holes, blocks, first, next, start)
     invariant has_edges(blocks, first, next, index, free, edges)
 
     while edges == 0 {
@@ -223,7 +240,7 @@ inline fn search(blocks: Blocks, edit holes: Holes, edit searched_to: Size, size
       prove has_no_edge(blocks, first, next, 64 * index + 64)
       index += 1
       if index * 64 >= blocks.top {
-        proof search_ends(holes, blocks, first, next, start, 64 * index)
+        proof if is_exact { search_ends(holes, blocks, first, next, start, 64 * index) }
         searched_to = blocks.top
         return none
       }
@@ -237,20 +254,25 @@ inline fn search(blocks: Blocks, edit holes: Holes, edit searched_to: Size, size
 
     edge = index * 64 + edges.trailing_zeros()
     proof edge_is_next(blocks, first, next, index, free, edges)
+    proof stays_level(blocks, first, next, edge)
     edges &= edges - 1
     if start.take() is some(from) {
-      proof gap_ends(holes, blocks, first, next, from, edge)
+      proof if is_exact { gap_ends(holes, blocks, first, next, from, edge) }
+      prove blocks.is_free(from, edge) and blocks.in_use(edge)
       if edge - from >= size {
         searched_to = edge
         holes.add(from + size, edge - from - size)
-        prove lists_gaps_but(holes, blocks, edge, Hole { from, size: edge - from }, size)
+        prove if is_exact {
+          lists_gaps_but(holes, blocks, edge, Hole { from, size: edge - from }, size)
+        }
+
         return from
       }
 
       holes.add(from, edge - from)
-      prove lists_gaps(holes, blocks, edge + 1)
+      prove if is_exact { lists_gaps(holes, blocks, edge + 1) }
     } else {
-      proof gap_starts(holes, blocks, first, next, edge)
+      proof if is_exact { gap_starts(holes, blocks, first, next, edge) }
       start = edge
     }
 
@@ -303,11 +325,23 @@ pub fn Layout.release_part(
   kept: Bitmap,
   bound: Size,
 ) -> Size {
+  proved require @blocks.can_release(from, middle, to, kept)
+  proved require bound < @blocks.top or not blocks.is_released(@blocks.top - 1, from, to, kept)
+  proved require every at in bound..@blocks.top {
+    not @blocks.in_use(at) or blocks.is_released(at, from, to, kept)
+  }
+
+  claim @capacity == old @capacity and @blocks.top <= old @blocks.top
+  claim identical(@blocks.live, old @blocks.live)
+    and @blocks.has_released(old @blocks, from, to, kept)
+  claim result == (old @blocks).count_quarantined(@capacity) - @blocks.count_quarantined(@capacity)
+
   // Holes mustn't be left above the top.
   if bound < @blocks.top { @restart_search() }
   released = @blocks.release_part(from, middle, to, kept)
   @blocks.lower_top(bound)
   @is_outdated |= released > 0
+  proof released_counts(old @blocks, @blocks, from, to, kept, @capacity)
   released
 }
 
@@ -319,6 +353,9 @@ pub fn Layout.catch_up(edit self) {
 }
 
 fn Layout.restart_search(edit self) {
+  claim @capacity == old @capacity and identical(@blocks, old @blocks)
+  claim @searched_to == 0 and not @is_outdated
+
   @holes = Holes.new()
   @searched_to = 0
   @looked_to.clear()

@@ -66,3 +66,54 @@ proof fn reaches_start(
 
   if from + 1 < to { reaches_start(before, now, joins, first, end, from + 1, to) }
 }
+
+pub spec fn bits_between(start: Int, end: Int) -> u64 {
+  require 0 <= start < 64, start <= end <= 64
+  claim every k in 0..64 { has_bit(result, k) == (start <= k < end) }
+  claim result.count_ones() == end - start
+
+  if end == 0 {
+    0
+  } else {
+    (u64.max_value() <<% start) & (u64.max_value() >> (64 - end))
+  }
+}
+
+pub proof fn one_bit_more(word: u64, count: Int) {
+  require 0 < count <= 64
+  claim (word & bits_between(0, count)).count_ones()
+    == (word & bits_between(0, count - 1)).count_ones() + Int(has_bit(word, count - 1))
+}
+
+// Counting a word's first bits counts those of the row that they stand for.
+proof fn word_clears(bits: Bitmap, index: Size, count: Int) {
+  require 0 <= count <= 64, index < bits.words.size
+  claim bits.clear_before(64 * index + count)
+    == bits.clear_before(64 * index)
+      + count
+      - (bits.words[index] & bits_between(0, count)).count_ones()
+
+  if count > 0 {
+    word_clears(bits, index, count - 1)
+    one_bit_more(bits.words[index], count)
+  }
+}
+
+pub proof fn all_are_clear(bits: Bitmap, from: Int, to: Int) {
+  require 0 <= from <= to, not bits.has_any(from, to)
+  decreases to - from
+  claim bits.clear_before(to) == bits.clear_before(from) + to - from
+
+  if to > from { all_are_clear(bits, from, to - 1) }
+}
+
+pub proof fn none_is_clear(bits: Bitmap, from: Int, to: Int) {
+  require 0 <= from <= to
+  decreases to - from
+  claim bits.clear_before(to) >= bits.clear_before(from)
+  claim if bits.clear_before(to) == bits.clear_before(from) {
+    every at in from..to { bits.is_set(at) }
+  }
+
+  if to > from { none_is_clear(bits, from, to - 1) }
+}

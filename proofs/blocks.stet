@@ -14,18 +14,6 @@ spec fn run_end(word: u64, start: Int) -> Int {
   start + (~(word >> start)).trailing_zeros()
 }
 
-spec fn bits_between(start: Int, end: Int) -> u64 {
-  require 0 <= start < 64, start <= end <= 64
-  claim every k in 0..64 { has_bit(result, k) == (start <= k < end) }
-  claim result.count_ones() == end - start
-
-  if end == 0 {
-    0
-  } else {
-    (u64.max_value() <<% start) & (u64.max_value() >> (64 - end))
-  }
-}
-
 proof fn carry_clears_run(word: u64, start: Int) {
   require 0 <= start < 64
   claim run_from(u64(1) << start, word) == bits_between(start, run_end(word, start))
@@ -248,12 +236,34 @@ proof fn word_counts(blocks: Blocks, index: Size, word: u64, count: Int) {
   }
 }
 
-proof fn one_bit_more(word: u64, count: Int) {
-  require 0 < count <= 64
-  claim (word & bits_between(0, count)).count_ones()
-    == (word & bits_between(0, count - 1)).count_ones() + Int(has_bit(word, count - 1))
-}
-
 proof fn none_past_top(blocks: Blocks, end: Int) {
   claim blocks.count_quarantined(end) == blocks.count_quarantined(min(end, blocks.top))
+}
+
+pub proof fn releasing_counts(
+  before: Blocks,
+  now: Blocks,
+  from: Size,
+  to: Size,
+  kept: Bitmap,
+  end: Int,
+) {
+  require from <= to, now.has_released(before, from, to, kept)
+  require every at in from..to { kept.is_set(at) or before.in_quarantine(at) }
+  claim before.count_quarantined(end) - now.count_quarantined(end)
+    == kept.clear_before(max(from, min(end, to))) - kept.clear_before(from)
+
+  if end > 0 { releasing_counts(before, now, from, to, kept, end - 1) }
+}
+
+pub proof fn losing_keeps_blocks(before: Blocks, now: Blocks, from: Int, to: Int) {
+  require now.has_lost_only_quarantined(before)
+  claim now.is_block(from, to) == (before.is_block(from, to) and now.in_use(from))
+  claim if before.is_block(from, to) {
+    every at in from..to { now.in_use(at) == now.in_use(from) }
+  }
+
+  if before.is_block(from, to) {
+    prove every at in from..to { now.in_use(at) == now.in_use(from) }
+  }
 }
