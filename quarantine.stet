@@ -336,7 +336,8 @@ pub fn Heap.sweep(edit self, roots: [u64]) -> ignorable Sweep {
   claim @sweeps == old @sweeps + 1 and @freed_since_sweep == 0
   claim terminates
 
-  @end_steps()
+  if @stepped.take() is some(ended) { @spare_bits = ended.into_spare() }
+  @layout.catch_up()
   @sweeps += 1
   @freed_since_sweep = 0
   @not_due_below = 0
@@ -362,34 +363,30 @@ pub fn Heap.sweep(edit self, roots: [u64]) -> ignorable Sweep {
 // Does one step of a stepped sweep, which it begins if none is under way. It reads the roots, and
 // at most `budget` bytes of the heap, or 4 KiB if that's more. The heap can be used between steps.
 pub fn Heap.sweep_step(edit self, roots: [u64], budget: Int) -> ignorable SweepStep {
-  if @stepped is none {
-    if @quarantined_bytes == 0 {
-      @sweeps += 1
-      return SweepStep { released_bytes: 0, is_finished: true }
-    }
+  if @stepped is none and @quarantined_bytes == 0 {
+    @sweeps += 1
+    return SweepStep { released_bytes: 0, is_finished: true }
+  }
 
-    @stepped = SteppedSweep.new(@layout, replace(edit @spare_bits, Bitmap {}))
+  var sweep = @stepped.take() else {
     @used_at_first_step = @live_bytes + @quarantined_bytes
     @freed_since_sweep = 0
     @not_due_below = 0
+    SteppedSweep.new(@layout, replace(edit @spare_bits, Bitmap {}))
   }
 
-  edit sweep = @stepped else never
   released = sweep.step(edit @layout, @memory, @options.base, roots, budget, @plan)
   @quarantined_bytes -= released * granule_bytes
   is_finished = sweep.is_finished()
   if is_finished {
-    @end_steps()
+    @spare_bits = sweep.into_spare()
+    @layout.catch_up()
     @sweeps += 1
+  } else {
+    @stepped = sweep
   }
 
   SweepStep { released_bytes: released * granule_bytes, is_finished }
-}
-
-fn Heap.end_steps(edit self) {
-  sweep = @stepped.take() else return
-  @spare_bits = sweep.into_spare()
-  @layout.catch_up()
 }
 
 // Says whether a stepped sweep is under way.

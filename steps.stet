@@ -29,6 +29,8 @@ pub type SteppedSweep {
   checked_to: Size = 0,
   // A block is released whole, so one that may go on past `checked_to` waits. It starts here.
   decided_to: Size = 0,
+  // Something has pointed at that block since it was checked.
+  is_waiting_held: Bool = false,
   // A bit for each granule before `listed_to`, which is set unless it's a suspect. It's also what
   // the scan skips, so more words that point at a held granule cost no more than live ones.
   kept: Bitmap,
@@ -97,9 +99,11 @@ fn SteppedSweep.list(edit self, blocks: Blocks, to: Size) {
 
 fn SteppedSweep.release(edit self, edit layout: Layout, to: Size) -> Size {
   from = @checked_to
+  if @is_waiting_held { @kept.set(from) }
   @kept.fill_runs_within(layout.blocks.joined, from / 64, to / 64)
-  if @kept.has(from) { @hold(@decided_to) }
+  start = if @kept.has(from) { from } else { @decided_to }
   @checked_to = to
+  @is_waiting_held = false
 
   // A block that goes on into the next part waits for it, unless it's already known to stay.
   var end = to
@@ -112,10 +116,10 @@ fn SteppedSweep.release(edit self, edit layout: Layout, to: Size) -> Size {
   }
 
   if last_from(from, to, i => layout.blocks.used_word(i) & @kept.word(i)) is some(last) {
-    @note_block(last + 1)
+    @used_to = max(@used_to, last + 1)
   }
 
-  start = replace(edit @decided_to, end)
+  @decided_to = end
   layout.release_part(
     start,
     from,
@@ -157,12 +161,8 @@ inline fn SteppedSweep.hold(edit self, at: Granule) {
 
   if at >= @listed_to {
     @unlisted.set_range(at, at + 1)
-  } else if at >= @checked_to {
-    @kept.set(at)
   } else {
-    // It's the block that was waiting. The next step will see that the rest of it stays too.
-    @kept.set(@checked_to)
-    @decided_to = @checked_to
-    @note_block(@checked_to)
+    @kept.set(at)
+    if at < @checked_to { @is_waiting_held = true }
   }
 }
