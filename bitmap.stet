@@ -371,24 +371,25 @@ pub inline fn first_set(from: Size, to: Size, word_at: fn(Size) -> u64) -> Size?
   none
 }
 
-// Returns the last set bit in 0..to.
-pub inline fn last_set(to: Size, word_at: fn(Size) -> u64) -> Size? {
-  claim if result is some(at) { at < to and has_bit_for(word_at(at / 64), at) }
-  claim every at in (if result is some(last) { last + 1 } else { 0 })..to {
+// Returns the last set bit in from..to.
+pub inline fn last_set(from: Size, to: Size, word_at: fn(Size) -> u64) -> Size? {
+  claim if result is some(at) { from <= at < to and has_bit_for(word_at(at / 64), at) }
+  claim every at in (if result is some(last) { last + 1 } else { from })..to {
     not has_bit_for(word_at(at / 64), at)
   }
 
-  if to == 0 { return none }
+  if from >= to { return none }
 
   var mask = bits_through(to - 1)
-  for index in reverse 0..=(to - 1) >> 6 {
+  for index in reverse from >> 6..=(to - 1) >> 6 {
     invariant every at in 64 * (index + 1)..to { not has_bit_for(word_at(at / 64), at) }
     invariant every k in 0..64 { has_bit(mask, k) == (64 * index + k < to) }
 
     word = word_at(index) & mask
     if word != 0 {
       proof highest_bit(word)
-      return index * 64 + 63 - word.leading_zeros()
+      at = index * 64 + 63 - word.leading_zeros()
+      return if at >= from { at } else { none }
     }
 
     mask = u64.max_value()

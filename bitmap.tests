@@ -40,7 +40,8 @@ test "a bitmap agrees with a list of Bools" (steps: List<Step>, from: u8, to: u8
 
   positions = List.filled_by(256, at => at).filter(at => model[at])
   expect first_set(from, to, i => bits.words[i]) == positions.filter(at => from <= at < to).min()
-  expect last_set(to, i => bits.words[i]) == positions.filter(at => at < to).max()
+  expect last_set(0, to, i => bits.words[i]) == positions.filter(at => at < to).max()
+  expect last_set(from, to, i => bits.words[i]) == positions.filter(at => from <= at < to).max()
 
   start = Int(min(from, to)).round_down(64)
   expect bits.count_clear(start, to) == model[start..to].count(is_set => not is_set)
@@ -54,8 +55,8 @@ test "a range can start and end on either side of a word's edge" {
   expect bits.words.sum(word => word.count_ones()) == to - from
   expect first_set(0, 256, i => bits.words[i]) == from
   expect first_set(0, from, i => bits.words[i]) is none
-  expect last_set(256, i => bits.words[i]) == to - 1
-  expect last_set(from, i => bits.words[i]) is none
+  expect last_set(0, 256, i => bits.words[i]) == to - 1
+  expect last_set(0, from, i => bits.words[i]) is none
 
   expect bits.clear_range_except(from + 1, to, Bitmap.new(256)) == (from + 1 < to)
   expect bits.words.sum(word => word.count_ones()) == 1 and bits.has(from)

@@ -128,7 +128,7 @@ pub fn Blocks.lower_top(edit self, bound: Size) {
   claim @top <= old @top and identical(@live, old @live) and @is_like(old self)
   claim @top == 0 or @in_use(@top - 1)
 
-  last_used = bitmap.last_set(min(bound, @top), i => @used_word(i))
+  last_used = bitmap.last_set(0, min(bound, @top), i => @used_word(i))
   @top = if last_used is some(last) { last + 1 } else { 0 }
 }
 
@@ -415,7 +415,7 @@ pub fn Blocks.first_free(self, start: Size, size: Size) -> Size? {
   while size <= @top - from {
     decreases @top - from
 
-    last_used = bitmap.last_set(from + size, i => @used_word(i)) else return from
+    last_used = bitmap.last_set(0, from + size, i => @used_word(i)) else return from
     if last_used < from { return from }
     from = last_used + 1
   }
@@ -432,7 +432,7 @@ pub fn Blocks.quarantined_span(self) -> Span? {
   claim if result is some(span) { span.to <= @top }
 
   from = try bitmap.first_set(0, @top, i => @quarantined_word(i))
-  last = try bitmap.last_set(@top, i => @quarantined_word(i))
+  last = try bitmap.last_set(0, @top, i => @quarantined_word(i))
   Span { from, to: last + 1 }
 }
 
@@ -473,6 +473,24 @@ fn Blocks.is_one_long_block(self, first: Size, last: Size) -> Bool {
   bitmap.first_set(first + 1, last + 1, i => ~@joined.word(i)) is none
 }
 
+// Returns the last granule in from..to that isn't joined to the one before it.
+pub fn Blocks.last_start(self, from: Size, to: Size) -> Size? {
+  claim if result is some(at) { from <= at < to and not @is_joined(at) }
+  claim every at in (if result is some(last) { last + 1 } else { from })..to { @is_joined(at) }
+
+  bitmap.last_set(from, to, i => ~@joined.word(i))
+}
+
+// Returns the last granule in from..to that's in a block, and set in `kept`.
+pub fn Blocks.last_kept(self, from: Size, to: Size, kept: Bitmap) -> Size? {
+  claim if result is some(at) { from <= at < to }
+  claim every at in (if result is some(last) { last + 1 } else { from })..to {
+    not (@in_use(at) and kept.is_set(at))
+  }
+
+  bitmap.last_set(from, to, i => @used_word(i) & kept.word(i))
+}
+
 // Returns the live or quarantined block that `at` is in.
 pub fn Blocks.block_around(self, at: Size) -> Span {
   require at < @top
@@ -482,7 +500,7 @@ pub fn Blocks.block_around(self, at: Size) -> Span {
   claim if @in_use(at) { @is_block(result.from, result.to) }
 
   prove @top + 64 <= 64 * @joined.words.size and not @is_joined(0)
-  from = bitmap.last_set(at + 1, i => ~@joined.word(i)) else never
+  from = bitmap.last_set(0, at + 1, i => ~@joined.word(i)) else never
   to = bitmap.first_set(at + 1, @top, i => ~@joined.word(i)) else @top
   prove every later in from + 1..to { @is_joined(later) }
   proof if @in_use(at) { joins_make_a_block(self, from, to) }

@@ -326,7 +326,6 @@ pub fn Layout.release_part(
   bound: Size,
 ) -> Size {
   proved require @blocks.can_release(from, middle, to, kept)
-  proved require bound < @blocks.top or not blocks.is_released(@blocks.top - 1, from, to, kept)
   proved require every at in bound..@blocks.top {
     not @blocks.in_use(at) or blocks.is_released(at, from, to, kept)
   }
@@ -336,8 +335,8 @@ pub fn Layout.release_part(
     and @blocks.has_released(old @blocks, from, to, kept)
   claim result == (old @blocks).count_quarantined(@capacity) - @blocks.count_quarantined(@capacity)
 
-  // Holes mustn't be left above the top.
-  if bound < @blocks.top { @restart_search() }
+  // If the last block goes, holes mustn't be left above the new top.
+  if from < @blocks.top <= to and not kept.has(@blocks.top - 1) { @restart_search() }
   released = @blocks.release_part(from, middle, to, kept)
   @blocks.lower_top(bound)
   @is_outdated |= released > 0

@@ -47,7 +47,7 @@ pub type Heap {
   plan: scan.Plan = scan.Plan {},
   stepped: SteppedSweep? = none,
   // The live and quarantined bytes when that began.
-  used_at_first_step: Size = 0,
+  used_at_first_step: Int where 0 <= it <= 1 << 57 = 0,
   // The memory for a stepped sweep's bitmap is kept between sweeps, because touching a new huge
   // page can take longer than many steps. If requests take steps, it grows with the heap.
   spare_bits: Bitmap,
@@ -76,6 +76,13 @@ pub type Heap {
     @layout.blocks.top * granule_bytes * @options.batch_percent / 100,
   )
   claim @freed_since_sweep <= @quarantined_bytes
+  // A stepped sweep has missed no reference, and won't release what was freed after it began.
+  claim if @stepped is some(sweep) {
+    sweep.fits(@layout.blocks)
+      and sweep.has_seen(@memory, @options.base)
+      and @freed_since_sweep <= sweep.count_spared(@layout.blocks, @layout.capacity) * granule_bytes
+      and @not_due_below == 0
+  }
   claim every method {
     @options == old @options and @layout.capacity == old @layout.capacity
   }
@@ -91,6 +98,7 @@ pub type Heap {
       if (old self).has(block) and block.state == :quarantined { @has(block) }
     }
   }
+  claim every method except [allocate, find_room, sweep, sweep_step] { @keeps_sweep(old self) }
   claim every method except [free, store, write_bytes] { @keeps_other_bytes(old self, 0, 0) }
 
 pub type State = live | quarantined
@@ -149,7 +157,8 @@ pub fn Heap.capacity(self) -> Size { @layout.capacity * granule_bytes }
 pub fn Heap.allocate(edit self, size: Size, roots: [u64]) -> Address fails OutOfMemory {
   spec before = old self
   spec given = max(size, 1).round_up(granule_bytes)
-  spec must_sweep = before.has_full_batch(roots) or not before.has_room(given)
+  spec must_sweep = before.wants_sweep(given, roots)
+  spec must_step = before.wants_step(roots)
 
   // A block that was never freed, or that something points at, stays and isn't handed out again.
   claim every block: Block {
@@ -177,12 +186,26 @@ pub fn Heap.allocate(edit self, size: Size, roots: [u64]) -> Address fails OutOf
     not @has_room(given) and every block: Block { @has(block) == before.must_keep(block, roots) }
   }
 
-  // It sweeps once if one is due or there's no room, and otherwise not at all.
-  claim @sweeps == before.sweeps + Int(must_sweep)
-  claim must_sweep == (Heap.sweep(_, roots) returned _)
+  // It sweeps or takes a step just when it should. Only those start a new batch, so a sweep that's
+  // coming due can't be put off.
+  claim if not must_step {
+    @sweeps == before.sweeps + Int(must_sweep)
+      and @freed_since_sweep == (if must_sweep { 0 } else { before.freed_since_sweep })
+      and (if must_sweep { not @is_sweeping() } else { @keeps_sweep(before) })
+  }
 
-  // Only a sweep starts a new batch, so one that's coming due can't be put off.
-  claim @freed_since_sweep == if must_sweep { 0 } else { before.freed_since_sweep }
+  claim if must_sweep {
+    must_step or Heap.sweep(_, roots) returned _
+  } else {
+    Heap.sweep never called
+  }
+
+  claim must_step == (Heap.sweep_step(_, roots, _) returned _)
+  claim Heap.sweep_step.calls.size <= 1 and Heap.sweep.calls.size <= 1
+  claim if must_step and Heap.sweep never called {
+    @has_stepped(before, roots, @options.step_bytes else 0)
+  }
+
   claim terminates
 
   granules = max(size.ceil_div(granule_bytes), 1)
@@ -204,7 +227,8 @@ pub fn Heap.allocate(edit self, size: Size, roots: [u64]) -> Address fails OutOf
 fn Heap.find_room(edit self, granules: Size, roots: [u64]) -> Size? {
   spec before = old self
   spec size = granules * granule_bytes
-  spec must_sweep = before.has_full_batch(roots) or not before.has_room(size)
+  spec must_sweep = before.wants_sweep(size, roots)
+  spec must_step = before.wants_step(roots)
 
   require granules > 0
   claim if result is some(from) {
@@ -215,9 +239,24 @@ fn Heap.find_room(edit self, granules: Size, roots: [u64]) -> Size? {
       and every block: Block { @has(block) == before.must_keep(block, roots) }
   }
 
-  claim @sweeps == before.sweeps + Int(must_sweep)
-  claim must_sweep == (Heap.sweep(_, roots) returned _)
-  claim @freed_since_sweep == if must_sweep { 0 } else { before.freed_since_sweep }
+  claim if not must_step {
+    @sweeps == before.sweeps + Int(must_sweep)
+      and @freed_since_sweep == (if must_sweep { 0 } else { before.freed_since_sweep })
+      and (if must_sweep { not @is_sweeping() } else { @keeps_sweep(before) })
+  }
+
+  claim if must_sweep {
+    must_step or Heap.sweep(_, roots) returned _
+  } else {
+    Heap.sweep never called
+  }
+
+  claim must_step == (Heap.sweep_step(_, roots, _) returned _)
+  claim Heap.sweep_step.calls.size <= 1 and Heap.sweep.calls.size <= 1
+  claim if must_step and Heap.sweep never called {
+    @has_stepped(before, roots, @options.step_bytes else 0)
+  }
+
   claim @memory.starts_with(before.memory)
 
   var sweeps_first = @is_sweep_due(roots)
@@ -226,11 +265,13 @@ fn Heap.find_room(edit self, granules: Size, roots: [u64]) -> Size? {
     if not sweeps_first { @sweep_step(roots, budget) }
   }
 
+  spec stepped = self
+  proof if must_step { stepping_keeps(before, stepped, roots, size) }
   spec var unplaced = self
   placed = if sweeps_first { none } else { @layout.place(granules) }
   from = placed else {
-    proof same_blocks(before, self, roots)
-    proof if not before.has_full_batch(roots) { no_room_means(before, granules) }
+    proof same_blocks(stepped, self, roots)
+    proof if not sweeps_first { no_room_means(stepped, granules) }
     @sweep(roots)
     spec unplaced = self
     @layout.place(granules) else {
@@ -250,7 +291,12 @@ fn Heap.find_room(edit self, granules: Size, roots: [u64]) -> Size? {
     if @options.step_bytes is not none { @spare_bits.grow_to(@layout.blocks.top) }
   }
 
+  proof adding_keeps_sweep(
+    unplaced.stepped, unplaced.layout, unplaced.memory, @stepped, @layout, @memory, @options.base,
+    from, granules,
+  )
   proof one_is_added(unplaced, self, from, granules)
+  proof same_suspects(unplaced, self)
   proof room_means(unplaced, from, granules)
   from
 }
@@ -322,7 +368,9 @@ pub fn Heap.free(edit self, address: Address) fails BadAddress {
     sweep.note_freed(Span { from, to: from + size / granule_bytes })
   }
 
+  proof freeing_keeps_sweep(before, @stepped, @layout, @memory, from, from + size / granule_bytes)
   proof only_one_is_freed(before, self, Block { address, size, state: :live })
+  proof freed_is_no_suspect(before, self, Block { address, size, state: :live })
 }
 
 // Releases each quarantined block that no root and no aligned word in a live block points inside.
@@ -333,7 +381,7 @@ pub fn Heap.sweep(edit self, roots: [u64]) -> ignorable Sweep {
   claim identical(@layout.blocks.live, old @layout.blocks.live) and @memory == old @memory
   claim result.held_bytes == @quarantined_bytes
   claim result.released_bytes == old @quarantined_bytes - @quarantined_bytes
-  claim @sweeps == old @sweeps + 1 and @freed_since_sweep == 0
+  claim @sweeps == old @sweeps + 1 and @freed_since_sweep == 0 and not @is_sweeping()
   claim terminates
 
   if @stepped.take() is some(ended) { @spare_bits = ended.into_spare() }
@@ -363,19 +411,51 @@ pub fn Heap.sweep(edit self, roots: [u64]) -> ignorable Sweep {
 // Does one step of a stepped sweep, which it begins if none is under way. It reads the roots, and
 // at most `budget` bytes of the heap, or 4 KiB if that's more. The heap can be used between steps.
 pub fn Heap.sweep_step(edit self, roots: [u64], budget: Int) -> ignorable SweepStep {
+  spec before = old self
+
+  // It releases no block that's live or pointed at, however the reference got there.
+  claim every block: Block {
+    (@has(block) or not before.must_keep(block, roots)) and (before.has(block) or not @has(block))
+  }
+
+  claim @has_stepped(before, roots, budget)
+  claim identical(@layout.blocks.live, before.layout.blocks.live) and @memory == before.memory
+  claim result.released_bytes == before.quarantined_bytes - @quarantined_bytes
+  claim result.is_finished == not @is_sweeping()
+  claim result.is_finished or before.is_sweeping() or before.quarantined_bytes > 0
+  claim terminates
+
   if @stepped is none and @quarantined_bytes == 0 {
+    proof blocks.none_is_counted(@layout.blocks, @layout.capacity)
     @sweeps += 1
     return SweepStep { released_bytes: 0, is_finished: true }
   }
 
   var sweep = @stepped.take() else {
+    proof blocks.none_is_counted(@layout.blocks, @layout.capacity)
     @used_at_first_step = @live_bytes + @quarantined_bytes
     @freed_since_sweep = 0
     @not_due_below = 0
     SteppedSweep.new(@layout, replace(edit @spare_bits, Bitmap {}))
   }
 
+  spec first = sweep
+  proof if not before.is_sweeping() {
+    steps.nothing_is_missed(sweep, @memory, @layout.blocks, @options.base)
+  }
+
   released = sweep.step(edit @layout, @memory, @options.base, roots, budget, @plan)
+  spec last = sweep
+  proof steps.more_is_spared(
+    first,
+    before.layout.blocks,
+    last,
+    @layout.blocks,
+    0,
+    0,
+    @layout.capacity,
+  )
+  proof blocks.same_counts(before.layout.blocks, @layout.blocks, @layout.capacity)
   @quarantined_bytes -= released * granule_bytes
   is_finished = sweep.is_finished()
   if is_finished {
@@ -386,6 +466,7 @@ pub fn Heap.sweep_step(edit self, roots: [u64], budget: Int) -> ignorable SweepS
     @stepped = sweep
   }
 
+  proof step_is_right(before, self, first, last, roots)
   SweepStep { released_bytes: released * granule_bytes, is_finished }
 }
 
@@ -439,6 +520,9 @@ pub fn Heap.store(edit self, address: Address, word: u64) fails BadAddress {
   if edit @stepped is some(sweep) {
     sweep.note_written(@memory, @options.base, offset, offset + 8)
   }
+
+  proof writing_keeps_sweep(old self, @stepped, @memory, offset, offset + 8)
+  proof only_targets_are_let_off(old self, self)
 }
 
 // Borrows bytes that are all in one block. In a quarantined block they're zeros.
@@ -482,6 +566,9 @@ pub fn Heap.write_bytes(edit self, address: Address, bytes: [u8]) fails BadAddre
   if edit @stepped is some(sweep) {
     sweep.note_written(@memory, @options.base, offset, offset + bytes.size)
   }
+
+  proof writing_keeps_sweep(old self, @stepped, @memory, offset, offset + bytes.size)
+  proof only_targets_are_let_off(old self, self)
 }
 
 // Returns the block that `address` points inside, if there is one.

@@ -130,3 +130,68 @@ pub spec fn Heap.is_zero(self, address: Address, size: Int) -> Bool {
     if address <= other < address + size { @byte_at(other) == 0 }
   }
 }
+
+// The stepped sweep that's under way may yet release this block.
+pub spec fn Heap.is_suspect(self, block: Block) -> Bool {
+  from = (block.address - @options.base) / granule_bytes
+  @has(block)
+    and block.state == :quarantined
+    and @stepped is some(sweep)
+    and sweep.suspects_all(from, from + block.size / granule_bytes)
+}
+
+// The next step deals with this block. A sweep's first step takes on all that are in quarantine.
+pub spec fn Heap.is_up_for_release(self, block: Block) -> Bool {
+  if @is_sweeping() { @is_suspect(block) } else { @has(block) and block.state == :quarantined }
+}
+
+// The budgets of the steps that the sweep under way has left, or else that a new one would take,
+// add up to no more than this.
+pub spec fn Heap.backlog(self, budget: Int) -> Int {
+  if @stepped is some(sweep) {
+    sweep.backlog(budget)
+  } else {
+    3 * @layout.blocks.top * granule_bytes + 4 * budget
+  }
+}
+
+// The heap has taken one step since `before`.
+pub spec fn Heap.has_stepped(self, before: Heap, roots: [u64], budget: Int) -> Bool {
+  bytes = max(budget, 4096)
+  @sweeps == before.sweeps + Int(not @is_sweeping())
+    and @freed_since_sweep == (if before.is_sweeping() { before.freed_since_sweep } else { 0 })
+    and bytes + (if @is_sweeping() { @backlog(bytes) } else { 0 }) <= before.backlog(bytes)
+    and every block: Block {
+      if before.is_up_for_release(block) {
+        before.is_pointed_at(block, roots) or not @has(block) or @is_suspect(block)
+      } else {
+        not @is_suspect(block) and (@has(block) or not before.has(block))
+      }
+    }
+}
+
+// Any stepped sweep is as it was in `before`, except that it has let off blocks that a live word
+// now points at.
+pub spec fn Heap.keeps_sweep(self, before: Heap) -> Bool {
+  @is_sweeping() == before.is_sweeping()
+    and (every budget: Int {
+      not @is_sweeping() or @backlog(budget) == before.backlog(budget)
+    })
+    and every block: Block {
+      @is_suspect(block) == before.is_suspect(block)
+        or (before.is_suspect(block) and @is_pointed_at(block, []))
+    }
+}
+
+// A request with these roots takes a step.
+pub spec fn Heap.wants_step(self, roots: [u64]) -> Bool {
+  @options.step_bytes is not none
+    and (@has_full_batch(roots) or @is_sweeping())
+    and not @has_fallen_behind()
+}
+
+// A request does a whole sweep, unless it takes a step and that makes room.
+pub spec fn Heap.wants_sweep(self, size: Int, roots: [u64]) -> Bool {
+  not @has_room(size)
+    or if @options.step_bytes is none { @has_full_batch(roots) } else { @has_fallen_behind() }
+}

@@ -56,7 +56,7 @@ spec fn can_scan(memory: [u8], blocks: Blocks) -> Bool {
 
 // A pass has to find the words that point at this granule.
 spec fn is_wanted(at: Int, blocks: Blocks, skipped: Bitmap) -> Bool {
-  blocks.in_quarantine(at) and not skipped.is_set(at)
+  blocks.in_quarantine(at) and at < 64 * skipped.words.size and not skipped.is_set(at)
 }
 
 spec fn is_sought(word: u64, blocks: Blocks, skipped: Bitmap, base: u64, window: Span) -> Bool {
