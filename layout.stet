@@ -2,6 +2,7 @@
 
 part proofs/layout
 
+import hint
 import ./bitmap { Bitmap }
 import ./blocks { Blocks }
 import ./holes { Hole, Holes, large_bin_for, small_bins }
@@ -96,13 +97,23 @@ pub inline fn Layout.place(edit self, size: Size) -> Size? {
 
   claim if result is none { identical(@blocks, old @blocks) and not @has_room(size) }
 
-  loop {
-    decreases Int(@is_outdated)
+  @try_to_place(size) else if @is_outdated { @place_afresh(size) } else { none }
+}
 
-    if @try_to_place(size) is some(from) { return from }
-    if not @is_outdated { return none }
-    @catch_up()
+fn Layout.place_afresh(edit self, size: Size) -> Size? {
+  require size > 0
+  claim @capacity == old @capacity
+  claim if result is some(from) {
+    from + size <= @blocks.top
+      and (old @blocks).is_free(from, from + size)
+      and @blocks.has_added(old @blocks, from, from + size)
   }
+
+  claim if result is none { identical(@blocks, old @blocks) and not @has_room(size) }
+
+  hint.no_inline()
+  @restart_search()
+  @try_to_place(size)
 }
 
 // Does the same, except that it may miss a stretch if the search is outdated.
