@@ -324,7 +324,7 @@ fn SteppedSweep.spread_holds(edit self, blocks: Blocks, to: Size) {
   if to < @end and blocks.joined.has(to) and @kept.has(to - 1) { @kept.set(to) }
 
   // The block that was waiting stays.
-  if @kept.has(from) {
+  if @decided_to < from and @kept.has(from) {
     (@decided_to, @is_waiting_held) = (from, false)
     @used_to = max(@used_to, from)
   }

@@ -95,3 +95,13 @@ pub fn all_freed(bytes: Size, size: Size) -> Heap {
   while heap.quarantined_bytes < bytes { heap.free(heap.allocate(size, [])) }
   heap
 }
+
+// The only block is a freed one, at the far end of a free stretch of these bytes.
+pub fn far_block(bytes: Size) -> Heap {
+  var heap = new_heap(bytes)
+  (gap, far) = (heap.allocate(bytes, []), heap.allocate(16, []))
+  heap.free(gap)
+  heap.sweep([])
+  heap.free(far)
+  heap
+}

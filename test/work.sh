@@ -116,7 +116,7 @@ fi
 # No step does a whole heap's work. The first and the last are the likeliest to, and the last most
 # of all if the top then falls a long way. In 32 MiB, each has to cost less than reading 4 KiB.
 limit=$(sweep 'no_pointers(4 << 10)')
-for heap in 'no_pointers(32 << 20)' 'all_freed(32 << 20, 256)'; do
+for heap in 'no_pointers(32 << 20)' 'all_freed(32 << 20, 256)' 'far_block(32 << 20)'; do
   for done in 0 'count - 1'; do
     setup="var heap = $heap; var other = copy heap; var count = 1"
     setup="$setup; while not other.sweep_step([], 0).is_finished { count += 1 }"
