@@ -2,6 +2,7 @@
 
 ## Open questions
 1. **May a request do a whole sweep while there's still room?** With steps of 4 KiB, requests of a KiB or so outrun the sweep, and the heap fills up before it ends. Small blocks then break up every long stretch, and four of the nine heaps that are kept two thirds full refused a request. No way of placing blocks that I tried avoided that. So to keep rule 8, a request also does a whole sweep when the steps have fallen behind, as README.md defines it. The catalog at 1 MiB never comes near that. The other cure is to let a request's step grow past the size that you gave. Would you rather have that?
+2. **Is it enough that a huge block is released in one step?** That step clears a bit for each 16 bytes of it, which takes about 0.7 ms for each GiB of the block, whatever the budget. Spreading that out would add work to every program's requests and reads.
 
 ## Rules that must always hold
 1. A block that I freed is never handed out again while an aligned word in a live block or in my roots points inside it, whatever I do between a sweep's steps.
@@ -39,4 +40,5 @@ These are the programmer's choices:
 - A sweep with nothing in quarantine reads nothing, and still counts as a sweep.
 - A report describes the heap as it is now, and releases nothing. It lists blocks by address, and each block's references by the address that they point at.
 - A request takes its step before it looks for room. If that step finishes a sweep and there's still no room, the whole sweep that follows is counted too.
+- Until a stepped sweep finishes, a request may use new space at the heap's end although a step has released some lower down. It's never refused, and never sweeps, for lack of that space.
 - Even with a budget larger than the heap, a sweep takes three steps, unless nothing is in quarantine.

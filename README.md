@@ -31,16 +31,56 @@ freed block 0xf9a7000000000040 (48 bytes) is held by
 
 demo/main.stet is a longer example. Build it with `stet build demo/main.stet -o tmp/demo`.
 
+## Sweeping in steps
+
+A whole sweep stops your program for about 130 ms for each GiB on one core. A stepped sweep does the same job a little at a time, and you can use the heap as you like between its steps. The simplest way is to let requests take them:
+
+```stet
+var heap = Heap.new(1 << 30, Options { step_bytes: 1 << 20 })
+record = heap.allocate(48, roots)  // This takes one step, if a sweep is due or under way.
+```
+
+Or take them yourself, such as when the service is idle:
+
+```stet
+var heap = Heap.new(1 << 30)
+
+// Call this between jobs. A step begins a sweep if none is under way.
+fn tidy(edit heap: Heap, roots: [u64]) {
+  if heap.is_sweeping() or heap.quarantined_bytes >= heap.live_bytes / 8 {
+    heap.sweep_step(roots, 1 << 20)
+  }
+}
+```
+
+Without `step_bytes`, a request that finds a sweep due still does a whole one. So begin yours sooner, as `tidy` does, and finish it before another batch has been freed. You can also take steps of your own with `step_bytes` set, which is the safest way.
+
+- A stepped sweep deals only with the blocks that were in quarantine when it began. Those that you free later count toward the next one.
+- It never releases a block that's pointed at. One that was pointed at for only part of the sweep may stay until the next.
+- If the heap reached N bytes when it began, it takes about 1.25 × N / budget steps, and never more than 3 × N / budget + 4.
+- A whole sweep ends a stepped one, which then isn't counted in `sweeps`.
+
+**To choose a size,** start from 1 MiB, which takes about 0.1 ms in the catalog and at most 1 ms. Smaller steps are shorter, but the heap needs room for all that's requested until the sweep ends. So keep `step_bytes` to at least 200 times your average request. Every step that may release something also reads all your roots, so keep it above their size too. Below about 64 KiB, the steps add up to much more than a whole sweep.
+
+**A request can still stall**
+- if it finds no room, when it does a whole sweep before it's refused.
+- if the steps have fallen behind in a heap that's nearly full, when it does a whole sweep so that the heap doesn't wear out. That's with `step_bytes` set, once the blocks fill over five sixths of the capacity, over a sixth is in quarantine, and they've grown since the sweep began by more than 1/128 of it and more than 64 KiB. A larger step avoids it.
+- if a sweep is due and `step_bytes` isn't set.
+- while it looks for a free stretch, as it always could. After a sweep the search starts again from the bottom, which takes 0.2 ms in the catalog. At worst, passing 32 million holes that were all too small took 0.3 s.
+- while the system provides memory that the heap hasn't used before.
+
 ## Calls
 
 | Call | What it does |
 |-|-|
-| `Heap.new(capacity, options)` | Makes a heap of a fixed size. Its bitmaps take another 1.6% of the part that has been used, or up to 2.4% once blocks of 16 bytes are freed. Its list of free stretches grows with their number, and a sweep's marks with the blocks that it holds. If many words are stale, a sweep takes up to about 2% while it runs. |
-| `allocate(size, roots)` | Returns the address of a zeroed block, aligned to 16 bytes and rounded up to a multiple of them. It sweeps if one is due or nothing fits, and fails with `OutOfMemory` if nothing fits after that. |
+| `Heap.new(capacity, options)` | Makes a heap of a fixed size. Its bitmaps take another 1.6% of the part that has been used, or up to 2.4% once blocks of 16 bytes are freed. Its list of free stretches grows with their number, and a sweep's marks with the blocks that it holds. If many words are stale, a sweep takes up to about 2% while it runs. Steps take another 0.8%, which is kept for the next sweep, and briefly up to twice that. |
+| `allocate(size, roots)` | Returns the address of a zeroed block, aligned to 16 bytes and rounded up to a multiple of them. It sweeps if one is due, or takes a step if `Options.step_bytes` is set. If nothing fits it does a whole sweep, and fails with `OutOfMemory` if nothing fits after that. |
 | `free(address)` | Clears a block, and puts it in quarantine. |
 | `load(address)`, `store(address, word)` | Read and write an aligned 64-bit word. |
 | `read_bytes(address, size)`, `write_bytes(address, bytes)` | Read and write bytes within one block. |
 | `sweep(roots)` | Sweeps now, and says how many bytes it released and held. |
+| `sweep_step(roots, budget)` | Does one step, which reads at most `budget` bytes of the heap, or 4 KiB if that's more. It says how many bytes it released, and whether the sweep has finished. |
+| `is_sweeping()` | Says whether a stepped sweep is under way. |
 | `report(roots)` | Lists each quarantined block that's still pointed at, with the roots and the words of live blocks that do. You can print it, or read its fields. |
 | `block_at(address)` | Returns the block around an address, with its size and state. |
 | `live_bytes`, `quarantined_bytes`, `sweeps`, `capacity()` | The heap's totals. |
@@ -49,7 +89,7 @@ demo/main.stet is a longer example. Build it with `stet build demo/main.stet -o 
 - **Any aligned word that falls inside a freed block holds it,** even if it's only a number that looks like an address. Addresses start at `Options.base`, which by default is far from ordinary numbers and text.
 - **Give each heap its own `Options.base`** if you have several. Otherwise they hand out the same addresses, and one can't tell that you've passed it another's.
 - **A stale reference reads zeros** while its block is in quarantine. Writing through it or freeing it again fails with `BadAddress`, as does any access that isn't within one block.
-- **A sweep is due** once the bytes freed since the last one reach both `Options.min_batch_bytes` (64 KiB) and `Options.batch_percent` (20) of what it may have to read. That's the roots, and the heap up to its last block.
+- **A sweep is due** once the bytes freed since the last one began reach both `Options.min_batch_bytes` (64 KiB) and `Options.batch_percent` (20) of what it may have to read. That's the roots, and the heap up to its last block.
 - **Leave a third of the capacity spare** if records of very different sizes come and go. Blocks never move, so a fuller heap may have no stretch for a large request. It's most likely while the first records are being replaced, before the small ones have settled at the bottom.
 
 ## Speed
@@ -91,6 +131,20 @@ Each pointer is looked up in a bitmap of 1/128 the heap's size, so a sweep slows
 
 Each held block still has to be marked, on one core, so a great many of them do slow a sweep. The last row has 2.2 million. If every word is stale and they point into 1,000 blocks at random, a sweep on four cores takes about one plain read. With 30,000 blocks it takes about 5, and with 400,000 about 20.
 
+**Steps** always use one core. bench/steps.stet runs the catalog with `step_bytes` at 1 MiB, and times each request that takes a step. None is refused, and none needs a whole sweep.
+
+| Catalog | Steps in a sweep | First | Last | Longest | Together, over a whole sweep on one core |
+|-|-|-|-|-|-|
+| 1 GiB | 1,200 | 0.1 ms | 0.2 ms | 0.6 ms | 1.0 |
+| 4 GiB | 4,800 | 0.1 ms | 0.7 ms | 1.0 ms | 1.0 |
+
+In bench/step_heaps.stet's heaps, which include those with stale words, the steps together take at most 1.2 whole sweeps. These cases miss the catalog's figures:
+- Without `step_bytes`, a heap's first stepped sweep has to touch new memory, once for each 256 MiB of heap. On this virtual machine a new huge page can take 2 ms, so those steps took up to 2.6 ms. With `step_bytes`, that memory is touched as the heap grows.
+- A block is released whole, and clearing its bits takes about 0.7 ms for each GiB of it, whatever the budget.
+- If every word holds a different block, a step of 1 MiB takes up to 2.5 ms.
+- The last step drops the list of free stretches, which took 2 ms with 32 million of them.
+- If nearly everything has been freed there's little to read, and the steps take about twice a whole sweep, or 4 ms for 256 MiB.
+
 A report needs about 50 bytes for each stale word while it works, so at worst six times the heap's size.
 
 Allocating or freeing a small block takes about 30 ns, and a tiny heap's sweep about 200 ns. To time your own machine, run `stet build bench/catalog.stet -o tmp/catalog && tmp/catalog`, or `stet build bench/main.stet -o tmp/bench && tmp/bench 256`.
@@ -99,30 +153,33 @@ Allocating or freeing a small block takes about 30 ns, and a tiny heap's sweep a
 
 These are proved of the code that ships, vector scan included, for any capacity, options and order of calls. A block is *pointed at* if one of the roots that you pass to that call, or an aligned word in a live block, falls inside it.
 
-- **A freed block isn't reused while it's pointed at.** A sweep keeps exactly the live blocks and those that are pointed at, and releases all the others. A new block overlaps none of the blocks that a sweep would keep.
+- **A freed block isn't reused while it's pointed at.** A whole sweep keeps exactly the live blocks and those that are pointed at, and releases all the others. A step keeps them too, whatever you did since the last one. A new block overlaps none of the blocks that a sweep would keep.
 - **A block that you never freed is never reclaimed.** Only `free` ends a live block, and only `free`, `store` and `write_bytes` change a byte. Any method that's added later has to prove both.
-- **A request is refused only after a sweep with your roots,** and only if no free stretch is then large enough. It sweeps once if a sweep is due or there's no room, and otherwise not at all.
+- **A stepped sweep releases only blocks that were in quarantine when it began,** and by its end, each of those that nothing pointed at in the meantime. It's counted once, when it finishes.
+- **A stepped sweep finishes within 3 × N / budget + 4 steps** of one budget, whatever you do between them. With nothing in quarantine, it takes one.
+- **A request is refused only after a whole sweep with your roots,** and only if no free stretch is then large enough. Without `step_bytes`, it sweeps once if a sweep is due or there's no room, and otherwise not at all, and it takes no step. With it, it takes one step if a sweep is due or under way, and does a whole sweep only if there's no room. The exception is when the steps have fallen behind, and deciding that is only tested.
 - **What you freed can't be read again.** Every byte outside a live block is zero, so a stale reference reads zeros, and a new block is all zeros.
 - **`free` succeeds just for the start of a live block.** It quarantines and clears exactly that block.
 - **A read succeeds just if it's inside one block, and a write just if it's inside one live block.** A word also has to be aligned, and a read or write of 0 bytes always succeeds. A read returns what's there, and a write changes just the bytes that you name.
 - **A `BadAddress` names the address that you passed, and a reason that's true of it.** That call has changed nothing.
 - **The report names every root and aligned live word that points at a quarantined block, and no other.** Each is under the block that it points at, and the blocks are in order of address.
-- **No two blocks overlap,** `block_at` returns the one around an address, and `live_bytes`, `quarantined_bytes` and a sweep's totals are right.
-- **No call panics,** unless it runs out of memory or a counter such as `sweeps` overflows. `allocate`, `free`, `sweep` and `report` always finish.
+- **No two blocks overlap,** `block_at` returns the one around an address, and `live_bytes`, `quarantined_bytes` and the totals of a sweep or a step are right.
+- **No call panics,** unless it runs out of memory or a counter such as `sweeps` overflows. `allocate`, `free`, `sweep`, `sweep_step` and `report` always finish.
 
 The claims are in quarantine.stet and report.stet, and terms.stet defines their words. The proofs assume the claims of Stet's standard library, and that a loop on several cores gives a plain loop's result. They can't know whether you passed all your roots.
 
 Only tested:
 - Which free stretch a new block goes in, and so how full a heap can get before a request is refused.
+- How much work a step does. The part of the heap that it gives the scan is proved to be within its budget.
 - The order of a block's references in the report, and that none is listed twice.
 - Which reason a `BadAddress` gives if two are true, the size in an `OutOfMemory`, and the printed text of reports and failures.
 
-The first two are compared with a plain model after each step of random runs, as are the rules above, and the third has examples. Those runs are repeated with a scan that takes a window for each 1 KiB of quarantine, which stands in for a heap of more than 64 GiB. No real heap that large has been tried.
+Addresses and reports are compared with a plain model during random runs, as are the rules above, and failures have examples. The model doesn't predict addresses from when a step releases a block until a sweep next ends by releasing one. Those runs are repeated with a scan that takes a window for each 1 KiB of quarantine, which stands in for a heap of more than 64 GiB. No real heap that large has been tried.
 
-test/large.stet makes three million allocations in a heap of 64 MiB, and compares a scan on several cores with a plain walk. test/stale.stet checks the answers on heaps of up to 256 MiB in which many words are stale. test/optimized.sh runs both again on the optimized code, with and without AVX-512, and the second on one core and on four. test/turnover.stet keeps heaps two thirds full while their records are replaced a hundred times over, with nine mixes of sizes, and no request may be refused.
+test/large.stet makes three million allocations in a heap of 64 MiB, with and without steps, and compares a scan on several cores with a plain walk. test/stale.stet checks the answers on heaps of up to 256 MiB in which many words are stale. test/optimized.sh runs both again on the optimized code, with and without AVX-512, and the second on one core and on four. test/turnover.stet keeps heaps two thirds full while their records are replaced a hundred times over, with nine mixes of sizes, and no request may be refused. test/turnover_steps.sh does the same with steps of 4 KiB and 64 KiB, where the heaps with larger records fall back on whole sweeps.
 
 A sweep's speed and memory are tested, and not proved:
-- test/work.sh has Stet count a sweep's work, so a busy machine can't fail it. A heap has to be read just once, words and roots that point into a few freed blocks have to cost what live pointers do, and each held block has a fixed allowance. It also limits a sweep's memory to 2% of the heap, for two heaps with many stale words. It can't see cache misses, lost vectors or idle cores.
-- slow/speed.sh can. It times the heaps of 256 MiB in both tables against the limits in NOTES.md, and passes or fails by itself. It needs four idle cores, so `stet test` doesn't run it.
+- test/work.sh has Stet count a sweep's work, so a busy machine can't fail it. A heap has to be read just once, words and roots that point into a few freed blocks have to cost what live pointers do, and each held block has a fixed allowance. It also limits a sweep's memory to 2% of the heap, for two heaps with many stale words. Steps together have to cost about what a whole sweep does, and the first and the last no more than reading their budget. It can't see cache misses, lost vectors or idle cores.
+- slow/speed.sh can. It times the heaps of 256 MiB in both tables against the limits in NOTES.md, and the steps in the catalog and in bench/step_heaps.stet, and passes or fails by itself. It needs four idle cores, so `stet test` doesn't run it.
 
 The speed of reports, requests and frees is only measured, by the benchmarks.

@@ -18,7 +18,7 @@ import ./layout { Layout }
 import ./scan
 import ./sparse { SparseBitmap }
 
-pub const least_budget = 4096
+const least_budget = 4096
 
 // Listing and releasing only touch bitmaps, so a step of those covers this many times its budget.
 const bitmap_reach = 8

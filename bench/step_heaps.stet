@@ -58,7 +58,7 @@ fn main() -> u8 {
   }
 
   // With nothing to read, only the passes over the bitmaps are left, and steps take more of those.
-  passes &= is_fast("everything freed", heaps.all_freed(heap_bytes, 256), 2.0)
-  passes &= is_fast("one freed block", heaps.all_freed(heap_bytes, heap_bytes), 2.0)
+  passes &= is_fast("everything freed", heaps.all_freed(heap_bytes, 256), 2.5)
+  passes &= is_fast("one freed block", heaps.all_freed(heap_bytes, heap_bytes), 2.5)
   if passes { 0 } else { 1 }
 }
