@@ -126,7 +126,6 @@ pub simd fn Bitmap.count_clear(self, from: Size, to: Size) -> Size {
   var count = to - from
   for i in from / 64..to / 64 {
     invariant count == @clear_before(64 * i) - @clear_before(from) + to - 64 * i
-    invariant to - 64 * i <= count <= to - from
 
     proof word_clears(self, i, 64)
     count -= @words[i].count_ones()
@@ -312,8 +311,9 @@ fn Bitmap.spread_down(edit self, joins: Bitmap, first: Size, end: Size) {
 
   var above: u64 = 0
   for i in reverse first..end {
-    invariant @words.size == old @words.size
     invariant above == if i == end { 0 } else { @word(i) & joins.word(i) }
+
+    // The words above this one are finished.
     invariant every at: Int { @has_spread_down(old self, joins, i, end, at) }
 
     links = joins.words[i]

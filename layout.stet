@@ -251,7 +251,6 @@ inline fn search(blocks: Blocks, edit holes: Holes, edit searched_to: Size, size
       prove has_no_edge(blocks, first, next, 64 * index + 64)
       index += 1
       if index * 64 >= blocks.top {
-        proof if is_exact { search_ends(holes, blocks, first, next, start, 64 * index) }
         searched_to = blocks.top
         return none
       }
@@ -281,7 +280,6 @@ inline fn search(blocks: Blocks, edit holes: Holes, edit searched_to: Size, size
       }
 
       holes.add(from, edge - from)
-      prove if is_exact { lists_gaps(holes, blocks, edge + 1) }
     } else {
       proof if is_exact { gap_starts(holes, blocks, first, next, edge) }
       start = edge

@@ -434,7 +434,6 @@ pub fn Heap.sweep_step(edit self, roots: [u64], budget: Int) -> ignorable SweepS
   }
 
   var sweep = @stepped.take() else {
-    proof blocks.none_is_counted(@layout.blocks, @layout.capacity)
     @used_at_first_step = @live_bytes + @quarantined_bytes
     @freed_since_sweep = 0
     @not_due_below = 0
@@ -457,7 +456,6 @@ pub fn Heap.sweep_step(edit self, roots: [u64], budget: Int) -> ignorable SweepS
     0,
     @layout.capacity,
   )
-  proof blocks.same_counts(before.layout.blocks, @layout.blocks, @layout.capacity)
   @quarantined_bytes -= released * granule_bytes
   is_finished = sweep.is_finished()
   if is_finished {
@@ -560,7 +558,6 @@ pub fn Heap.write_bytes(edit self, address: Address, bytes: [u8]) fails BadAddre
   claim identical(self, Heap { ..old self, memory: @memory, stepped: @stepped })
 
   if bytes.is_empty() { return }
-  proof inside_means(self, address, bytes.size)
   proof inside_means(self, address, 1)
   offset = @live_offset(address)
   @check_one_block(offset, bytes.size)

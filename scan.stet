@@ -406,15 +406,13 @@ internal fn mark_targets(
   var window = window_at(span.from.round_down(64), span, plan)
   while window.from < span.to {
     decreases span.to - window.from
-    invariant has_marked_only_targets(old kept, kept, memory, blocks, base)
+
+    // The earlier windows are finished.
     invariant has_marked(kept, memory, blocks, base, first, end, span.from, window.from)
 
     var from = part.from * granule_bytes
     while from < end {
       decreases end - from
-      invariant from % chunk_bytes == 0
-      invariant has_marked_only_targets(old kept, kept, memory, blocks, base)
-      invariant has_marked(kept, memory, blocks, base, first, end, span.from, window.from)
       invariant has_marked(kept, memory, blocks, base, first, from, window.from, window.to)
 
       to = min(from + 8 * plan.part_words, end)

@@ -263,11 +263,7 @@ fn SteppedSweep.hold_roots(edit self, roots: [u64], base: u64) {
   proved require is_base(base)
   claim @has_held(old self, roots, base)
 
-  for done, root in roots {
-    invariant @has_held(old self, roots[..done], base)
-
-    @hold_target(root, base)
-  }
+  for root in roots { @hold_target(root, base) }
 }
 
 fn SteppedSweep.release(edit self, edit layout: Layout, to: Size) -> Size {
@@ -367,9 +363,7 @@ pub fn SteppedSweep.note_written(edit self, memory: [u8], base: u64, from: Size,
     invariant @has_seen_between(memory, base, from, 8 * i)
 
     offset: Size = 8 * i
-    spec earlier = self
     @hold_target(memory.load_le64(offset), base)
-    proof word_is_seen(before, earlier, self, memory, base, from, offset)
   }
 }
 

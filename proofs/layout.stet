@@ -156,12 +156,6 @@ proof fn gap_ends(holes: Holes, blocks: Blocks, first: Size, next: Int, from: Si
   stays_level(blocks, first, next, edge)
 }
 
-proof fn search_ends(holes: Holes, blocks: Blocks, first: Size, next: Int, start: Size?, end: Int) {
-  require first <= next <= end, blocks.top <= end, has_searched(holes, blocks, first, next, start)
-  require has_no_edge(blocks, first, next, end)
-  claim lists_gaps(holes, blocks, blocks.top)
-}
-
 // These granules are free, end by `end`, and are in no hole.
 spec fn is_unlisted(holes: Holes, blocks: Blocks, end: Int, from: Int, size: Int) -> Bool {
   from + size <= end
@@ -173,12 +167,6 @@ proof fn cut_is_free(before: Holes, now: Holes, blocks: Blocks, end: Int, from: 
   require size > 0, lists_only_free(before, blocks, end)
   require any used: Hole { used.from == from and now.is_cut_from(before, used, size) }
   claim lists_only_free(now, blocks, end) and is_unlisted(now, blocks, end, from, size)
-
-  prove every used: Hole {
-    if used.from == from and now.is_cut_from(before, used, size) {
-      lists_only_free(now, blocks, end) and is_unlisted(now, blocks, end, from, size)
-    }
-  }
 }
 
 // This much of `has_searched` holds even if the search is outdated.

@@ -137,10 +137,6 @@ proof fn part_is_seen(
     }
   } by {
     only_live_words_point(memory, blocks, offset)
-    word = memory.load_le64(offset)
-    if not before.has_cleared(word, base) {
-      prove scan.is_stale_link(memory, blocks, base, offset, Size(word - base))
-    }
   }
 }
 
@@ -175,7 +171,6 @@ proof fn only_targets_are_spared(
       }
     } by {
       marked_in_block(blocks, from, to, target / granule_bytes, at)
-      prove is_word(memory, offset) and points_into(memory.load_le64(offset), base, from, to)
     }
   }
 }
@@ -278,12 +273,6 @@ pub proof fn still_seen(
 
   require now.has_seen_between(later, base, from, to)
   claim now.has_seen(later, base)
-
-  prove every offset: Size {
-    if is_word(later, offset) and not (from < offset + 8 and offset < to and from < to) {
-      later.load_le64(offset) == if offset < earlier.size { earlier.load_le64(offset) } else { 0 }
-    }
-  }
 }
 
 // A new sweep has yet to read every word that isn't zero.
@@ -291,8 +280,6 @@ pub proof fn nothing_is_missed(sweep: SteppedSweep, memory: [u8], blocks: Blocks
   require sweep.is_new_for(blocks), scan.is_heap(memory, blocks, base)
   claim every offset: Size {
     if is_word(memory, offset) and not sweep.will_read(offset) { memory.load_le64(offset) == 0 }
-  } by {
-    only_live_words_point(memory, blocks, offset)
   }
 }
 
@@ -375,8 +362,6 @@ pub proof fn block_is_judged(
 proof fn marked_in_block(blocks: Blocks, from: Size, to: Size, target: Size, at: Int) {
   require blocks.is_block(from, to), from <= at < to, scan.is_marked_with(blocks, target, at)
   claim from <= target < to
-
-  prove at == target or (from / 64 != target / 64 and to / 64 != target / 64)
 }
 
 spec fn has_listed(before: Bitmap, now: Bitmap, blocks: Blocks, unlisted: SparseBitmap) -> Bool {
@@ -388,27 +373,6 @@ spec fn has_listed(before: Bitmap, now: Bitmap, blocks: Blocks, unlisted: Sparse
         not blocks.in_quarantine(at) or unlisted.is_set(at)
       }
   }
-}
-
-proof fn word_is_seen(
-  before: SteppedSweep,
-  earlier: SteppedSweep,
-  now: SteppedSweep,
-  memory: [u8],
-  base: u64,
-  from: Size,
-  offset: Size,
-) {
-  require is_word(memory, offset), now.is_level_with(earlier)
-  require earlier.has_cleared_only_targets(before, memory, base),
-    earlier.has_seen_between(memory, base, from, offset)
-  require every at: Int {
-    now.is_suspect(at)
-      == (earlier.is_suspect(at) and not points_into(memory.load_le64(offset), base, at, at + 1))
-  }
-
-  claim now.has_cleared_only_targets(before, memory, base)
-  claim now.has_seen_between(memory, base, from, offset + 8)
 }
 
 // Up to `to`, each block is all suspects or has none.
@@ -458,7 +422,6 @@ proof fn suspects_stay(
       }
     }
   } by {
-    prove not before.kept.has_any(from, end)
     if from < to {
       prove end > low and (from >= low or from == before.decided_to)
       prove not seeds.has_any(from, end)
@@ -487,9 +450,6 @@ proof fn part_is_ready(sweep: SteppedSweep, blocks: Blocks, end: Size, to: Size)
     or blocks.can_release(sweep.decided_to, sweep.checked_to, end, sweep.kept)
 
   if end < to { stays_clear(sweep.kept, max(end, sweep.checked_to), to) }
-  prove every at in sweep.decided_to..sweep.end {
-    sweep.is_suspect(at) == not sweep.kept.is_set(at)
-  }
 }
 
 proof fn stays_clear(bits: Bitmap, from: Int, to: Int) {
