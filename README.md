@@ -145,6 +145,8 @@ In bench/step_heaps.stet's heaps, which include those with stale words, the step
 - The last step drops the list of free stretches, which took 2 ms with 32 million of them.
 - If nearly everything has been freed there's little to read, and the steps take about twice a whole sweep, or 4 ms for 256 MiB.
 
+A program that takes no steps pays for a check in each write, free and request that grows the heap, which is under 1 ns.
+
 A report needs about 50 bytes for each stale word while it works, so at worst six times the heap's size.
 
 Allocating or freeing a small block takes about 30 ns, and a tiny heap's sweep about 200 ns. To time your own machine, run `stet build bench/catalog.stet -o tmp/catalog && tmp/catalog`, or `stet build bench/main.stet -o tmp/bench && tmp/bench 256`.

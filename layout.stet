@@ -2,7 +2,6 @@
 
 part proofs/layout
 
-import hint
 import ./bitmap { Bitmap }
 import ./blocks { Blocks }
 import ./holes { Hole, Holes, large_bin_for, small_bins }
@@ -111,7 +110,6 @@ fn Layout.place_afresh(edit self, size: Size) -> Size? {
 
   claim if result is none { identical(@blocks, old @blocks) and not @has_room(size) }
 
-  hint.no_inline()
   @restart_search()
   @try_to_place(size)
 }

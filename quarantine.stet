@@ -8,7 +8,6 @@ must only panic explicitly
 
 part report, terms, proofs/quarantine, proofs/report
 
-import hint
 import ./bitmap { Bitmap }
 import ./blocks { Granule, Span, granule_bytes }
 import ./layout { Layout }
@@ -426,7 +425,6 @@ pub fn Heap.sweep_step(edit self, roots: [u64], budget: Int) -> ignorable SweepS
   claim result.is_finished or before.is_sweeping() or before.quarantined_bytes > 0
   claim terminates
 
-  hint.no_inline()
   if @stepped is none and @quarantined_bytes == 0 {
     proof blocks.none_is_counted(@layout.blocks, @layout.capacity)
     @sweeps += 1

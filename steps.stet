@@ -11,7 +11,6 @@
 
 part proofs/steps
 
-import hint
 import ./bitmap { Bitmap }
 import ./blocks { Blocks, Granule, Span, granule_bytes }
 import ./layout { Layout }
@@ -340,7 +339,6 @@ pub fn SteppedSweep.note_block(edit self, end: Size) {
 pub fn SteppedSweep.note_freed(edit self, block: Span) {
   claim @has_noted_freed(old self, block.from, block.to)
 
-  hint.no_inline()
   @unlisted.set_range(max(block.from, @listed_to), min(block.to, @end))
 }
 
@@ -353,8 +351,6 @@ pub fn SteppedSweep.note_written(edit self, memory: [u8], base: u64, from: Size,
   claim @has_seen_between(memory, base, from, to)
   claim @has_cleared_only_targets(before, memory, base)
 
-  // Writes outside a sweep are faster if this isn't compiled into them.
-  hint.no_inline()
   is_still_to_be_read = @read_to * granule_bytes <= from and to <= @end * granule_bytes
   if is_still_to_be_read { return }
 
