@@ -60,7 +60,7 @@ Without `step_bytes`, a request that finds a sweep due still does a whole one. S
 - If the heap reached N bytes when it began, it takes about 1.25 × N / budget steps, and never more than 3 × N / budget + 4.
 - A whole sweep ends a stepped one, which then isn't counted in `sweeps`.
 
-**To choose a size,** start from 1 MiB, which takes about 0.1 ms in the catalog and at most 1 ms. Smaller steps are shorter, but the heap needs room for all that's requested until the sweep ends. So keep `step_bytes` to at least 200 times your average request. Every step that may release something also reads all your roots, so keep it above their size too. Below about 64 KiB, the steps add up to much more than a whole sweep.
+**To choose a size,** start from 1 MiB, which takes about 0.1 ms in the catalog, and about 1 ms at the longest. Smaller steps are shorter, but the heap needs room for all that's requested until the sweep ends. So keep `step_bytes` to at least 200 times your average request. Every step that may release something also reads all your roots, so keep it above their size too. Below about 64 KiB, the steps add up to much more than a whole sweep.
 
 **A request can still stall**
 - if it finds no room, when it does a whole sweep before it's refused.
@@ -131,7 +131,7 @@ Each pointer is looked up in a bitmap of 1/128 the heap's size, so a sweep slows
 
 Each held block still has to be marked, on one core, so a great many of them do slow a sweep. The last row has 2.2 million. If every word is stale and they point into 1,000 blocks at random, a sweep on four cores takes about one plain read. With 30,000 blocks it takes about 5, and with 400,000 about 20.
 
-**Steps** always use one core. bench/steps.stet runs the catalog with `step_bytes` at 1 MiB, and times each request that takes a step. None is refused, and none needs a whole sweep.
+**Steps** always use one core. bench/steps.stet runs the catalog with `step_bytes` at 1 MiB, and times each request that takes a step. None is refused, and none needs a whole sweep. The table has typical figures, and the slowest such request that was seen took 1.8 ms.
 
 | Catalog | Steps in a sweep | First | Last | Longest | Together, over a whole sweep on one core |
 |-|-|-|-|-|-|
