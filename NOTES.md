@@ -1,19 +1,20 @@
 # Notes
 
 ## Open questions
-1. **May a request do a whole sweep while there's still room?** With steps of 4 KiB, requests of a KiB or so outrun the sweep, and the heap fills up before it ends. Small blocks then break up every long stretch, and four of the nine heaps that are kept two thirds full refused a request. No way of placing blocks that I tried avoided that. So to keep rule 8, a request also does a whole sweep when the steps have fallen behind, as README.md defines it. The catalog at 1 MiB never comes near that. The other cure is to let a request's step grow past the size that you gave. Would you rather have that?
-2. **Is it enough that a huge block is released in one step?** That step clears a bit for each 16 bytes of it, which takes about 0.7 ms for each GiB of the block, whatever the budget. Spreading that out would add work to every program's requests and reads.
+1. **Is it right that the room that a trim cuts off goes through quarantine?** The ticket says that it goes back to the heap for later requests, and not when. Old code may still point into it, so handing it out at once would break rules 1 and 4. So it's treated as a block that you freed, and requests get it once a sweep finds nothing pointing inside it. All eight cases hold. A pointer to the trimmed block's new end is inside that room, and so holds it.
 
 ## Rules that must always hold
-1. A block that I freed is never handed out again while an aligned word in a live block or in my roots points inside it, whatever I do between a sweep's steps.
-2. A block that I never freed stays mine, and its contents change only when I write to it.
+1. A block that I freed is never handed out again while an aligned word in a live block or in my roots points inside it, whatever I do between a sweep's steps. Here and below, what I trim off a block counts as a block that I freed.
+2. A block that I never freed stays mine, apart from what I trim off it, and its contents change only when I write to it.
 3. My request is refused only if a whole sweep, just then, leaves no free stretch that's large enough.
 4. What I freed can't be read again, through a stale reference or by the block's next owner.
 5. A whole sweep releases every quarantined block that nothing points at. A stepped sweep releases each block that was in quarantine when it began, and that nothing pointed at from its first step to its last. It releases none that was freed later.
 6. The report names every word that still points at a quarantined block, and no other.
 7. A sweep runs at close to plain reading speed, even if I've freed a block that everything points at. However many words point into one freed block, or a few, a sweep of 256 MiB on four cores takes at most one and a half plain reads.
 8. My heap doesn't wear out. If what I keep in it is a steady mix of sizes, and fills at most two thirds of it, it doesn't need more and more room. That goes for requests that take steps too.
-9. A stepped sweep always finishes, within 3 × N / budget + 4 steps if the heap reached N bytes when it began. No step does a whole heap's work: it reads at most its budget of the heap, plus my roots, and releasing is spread over the steps too.
+9. A stepped sweep always finishes, within 3 × N / budget + 4 steps if the heap reached N bytes when it began. No step does a whole heap's work: it reads at most its budget of the heap, plus my roots, and releasing is spread over the steps too, though one block may be released in one step, however large it is.
+10. Trimming never moves a block, or changes the bytes that I keep or any other block.
+11. A trim that's refused changes nothing.
 
 ## Other rules
 The owner has decided these:
@@ -29,6 +30,12 @@ The owner has decided these:
 - Blocks that are freed during a stepped sweep count toward the next one's being due.
 - Requests take steps only if I give them a step size. Then a due sweep is a stepped one, each request takes one step of any that's under way, and one that falls due meanwhile waits its turn. Without a step size, a due sweep is a whole one.
 - With steps of 1 MiB on one quiet core, the catalog's longest step takes under 2 ms, at 1 GiB and at 4 GiB. A sweep's steps together take at most one and a half whole sweeps on one core, and may use another 2% of the heap's size in memory.
+- A request may do a whole sweep once its steps have fallen behind, and steps never grow past my size.
+- The other measured limits of steps are accepted, and README.md has to keep giving them.
+- A trim's size is rounded as a request's is. If that's the block's own size, the trim changes nothing, and if it's larger, the trim is refused with a reason that says so.
+- An address that I couldn't free can't be trimmed, for the same reason, whatever the size.
+- A reference that was stored in the part that's trimmed off holds nothing, and the report doesn't name it.
+- I can trim at any time, also between steps. A trim never sweeps or takes a step, and takes about as long as freeing the block would.
 
 These are the programmer's choices:
 - A request for 0 bytes gets a block of 16, with an address of its own.
@@ -42,3 +49,4 @@ These are the programmer's choices:
 - A request takes its step before it looks for room. If that step finishes a sweep and there's still no room, the whole sweep that follows is counted too.
 - Until a stepped sweep finishes, a request may use new space at the heap's end although a step has released some lower down. It's never refused, and never sweeps, for lack of that space.
 - Even with a budget larger than the heap, a sweep takes three steps, unless nothing is in quarantine.
+- Each trim's cut-off part is a quarantined block of its own, so a pointer into it doesn't hold the rest of the block once that's freed, nor the other way around.
