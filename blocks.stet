@@ -165,6 +165,13 @@ pub inline fn Blocks.make_live(edit self, from: Size, size: Size) {
   @joined.words[index] |= followers & bitmap.bits_through(last)
 }
 
+// Makes two blocks of a live one. The second starts at `at`.
+pub fn Blocks.split(edit self, at: Size) {
+  proved require @is_live(at) and @is_joined(at)
+
+  @joined.clear(at)
+}
+
 // Moves the live block that starts at `from` into quarantine, and returns its size.
 pub inline fn Blocks.quarantine(edit self, from: Size) -> Size {
   proved require @is_live(from) and not @is_joined(from)

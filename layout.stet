@@ -287,6 +287,13 @@ inline fn search(blocks: Blocks, edit holes: Holes, edit searched_to: Size, size
   }
 }
 
+// Makes two blocks of a live one. The second starts at `at`.
+pub fn Layout.split(edit self, at: Size) {
+  proved require @blocks.is_live(at) and @blocks.is_joined(at)
+
+  @blocks.split(at)
+}
+
 // Moves the live block that starts at `from` into quarantine, and returns its size.
 pub inline fn Layout.quarantine(edit self, from: Size) -> Size {
   proved require @blocks.is_live(from) and not @blocks.is_joined(from)

@@ -86,9 +86,9 @@ pub type Heap {
   claim every method {
     @options == old @options and @layout.capacity == old @layout.capacity
   }
-  // These cover any method that's added later. Only `free` ends a live block, only a sweep ends a
-  // quarantined one, and only a write or `free` changes a byte.
-  claim every method except [free] {
+  // These cover any method that's added later. Only `free` or `trim` changes a live block's bounds
+  // or state, only a sweep ends a quarantined one, and only those two or a write changes a byte.
+  claim every method except [free, trim] {
     every block: Block {
       if (old self).has(block) and block.state == :live { @has(block) }
     }
@@ -99,7 +99,7 @@ pub type Heap {
     }
   }
   claim every method except [allocate, find_room, sweep, sweep_step] { @keeps_sweep(old self) }
-  claim every method except [free, store, write_bytes] { @keeps_other_bytes(old self, 0, 0) }
+  claim every method except [free, trim, store, write_bytes] { @keeps_other_bytes(old self, 0, 0) }
 
 pub type State = live | quarantined
 
@@ -128,6 +128,7 @@ pub table Reason | text: Str {
   not_start      | "isn't the start of its block"
   misaligned     | "isn't a multiple of 8"
   past_end       | "is too near the end of its block"
+  would_grow     | "can't be trimmed to a size that's larger than its block"
 }
 
 BadAddress is Shown {
@@ -208,7 +209,7 @@ pub fn Heap.allocate(edit self, size: Size, roots: [u64]) -> Address fails OutOf
 
   claim terminates
 
-  granules = max(size.ceil_div(granule_bytes), 1)
+  granules = granules_for(size)
   may_be_due = @freed_since_sweep >= @not_due_below
   placed = if may_be_due { none } else { @layout.place_in_small_hole(granules) }
   if placed is some(from) {
@@ -346,12 +347,8 @@ pub fn Heap.free(edit self, address: Address) fails BadAddress {
   }
 
   proof inside_means(self, address, 1)
-  offset = @live_offset(address)
-  from = @granule_of(address)
-  if offset % granule_bytes != 0 or @layout.blocks.joined.has(from) {
-    fail BadAddress { address, reason: :not_start }
-  }
-
+  from = @live_start(address)
+  offset = from * granule_bytes
   size = @layout.quarantine(from) * granule_bytes
   proof blocks.freeing_counts(
     before.layout.blocks,
@@ -371,6 +368,19 @@ pub fn Heap.free(edit self, address: Address) fails BadAddress {
   proof freeing_keeps_sweep(before, @stepped, @layout, @memory, from, from + size / granule_bytes)
   proof only_one_is_freed(before, self, Block { address, size, state: :live })
   proof freed_is_no_suspect(before, self, Block { address, size, state: :live })
+}
+
+// Shortens the live block that starts at `address` to `size` bytes, rounded as a request is.
+// Something may still point into the rest, so that's freed as a block of its own.
+pub fn Heap.trim(edit self, address: Address, size: Size) fails BadAddress {
+  from = @live_start(address)
+  end = @layout.blocks.block_around(from).to
+  cut = from + granules_for(size)
+  if cut > end { fail BadAddress { address, reason: :would_grow } }
+  if cut == end { return }
+
+  @layout.split(cut)
+  @free(@address_of(cut))
 }
 
 // Releases each quarantined block that no root and no aligned word in a live block points inside.
@@ -614,6 +624,17 @@ inline fn Heap.live_offset(self, address: Address) -> Int fails BadAddress {
   }
 }
 
+// Returns the granule of an address that has to be the start of a live block.
+inline fn Heap.live_start(self, address: Address) -> Granule fails BadAddress {
+  offset = @live_offset(address)
+  from = @granule_of(address)
+  if offset % granule_bytes != 0 or @layout.blocks.joined.has(from) {
+    fail BadAddress { address, reason: :not_start }
+  }
+
+  from
+}
+
 // Like live_offset, for an address that has to be in a live or quarantined block.
 inline fn Heap.readable_offset(self, address: Address) -> Int fails BadAddress {
   if @layout.blocks.is_in_block(@granule_of(address)) { return Int(address - @options.base) }
@@ -630,5 +651,7 @@ inline fn Heap.check_one_block(self, offset: Size, size: Size) fails BadAddress 
 fn check_aligned(address: Address) fails BadAddress {
   if address % 8 != 0 { fail BadAddress { address, reason: :misaligned } }
 }
+
+fn granules_for(size: Size) -> Size { max(size.ceil_div(granule_bytes), 1) }
 
 fn hex(address: Address) -> Text { "0x{address.hex(1)}" }

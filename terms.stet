@@ -52,6 +52,7 @@ pub spec fn Heap.justifies(self, failure: BadAddress, address: Address, size: In
     :not_start => @is_inside(address, 1, :live) and not @is_live_block(address, 0)
     :misaligned => address % 8 != 0
     :past_end => @is_readable(address, 1) and not @is_readable(address, size)
+    :would_grow => @is_live_block(address, 0) and not @is_readable(address, size)
   }
 }
 
