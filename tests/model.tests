@@ -173,6 +173,7 @@ type Step =
   | allocate(Request)
   | allocate_kib(u8)
   | free(u16)
+  | trim(u16, u16)
   | store(u16, u16, Value)
   | write_halves(u16, u16, Value)
   | set_root(u16, Value)
@@ -226,6 +227,32 @@ fn allocate(edit heap: Heap, edit model: Model, request: Size) {
   model.blocks.sort_by(block => block.address)
 }
 
+// The size is at most 32 bytes more than the block's. What's cut off is a freed block of its own.
+fn trim(edit heap: Heap, edit model: Model, pick: u16, share: u16) {
+  index = model.picked(pick) else return
+  edit block = model.blocks[index]
+  request = Int(share) * (block.size() + 33) / 65_536
+  size = max(request, 1).round_up(16)
+  if block.is_freed {
+    expect heap.trim(block.address, request) fails BadAddress { reason: :freed, .. }
+    return
+  }
+
+  if size > block.size() {
+    expect heap.trim(block.address, request) fails BadAddress { reason: :would_grow, .. }
+    return
+  }
+
+  heap.trim(block.address, request)
+  words = List.filled((block.size() - size) / 8, u64(0))
+  if words.is_empty() { return }
+
+  block.words.truncate(size / 8)
+  rest = PlainBlock { address: block.end(), words, is_freed: true }
+  model.freed_since_sweep += rest.size()
+  model.blocks.insert(index + 1, rest)
+}
+
 fn take_step(edit heap: Heap, edit model: Model, step: Step) {
   match step {
     :allocate(request) => allocate(edit heap, edit model, request)
@@ -242,6 +269,7 @@ fn take_step(edit heap: Heap, edit model: Model, step: Step) {
       block.words.fill(0)
       model.freed_since_sweep += block.size()
     }
+    :trim(pick, share) => trim(edit heap, edit model, pick, share)
     :store(pick, slot, value) => {
       word = model.word_for(value)
       edit block = model.blocks[model.picked(pick) else return]
@@ -327,12 +355,13 @@ fn random_step(edit rng: random.Rng) -> Step {
     else => :inside(c, u16(rng.below(65_536)))
   }
 
-  match rng.below(20) {
+  match rng.below(23) {
     0 => :allocate(rng.below(2501))
     1..=6 => :allocate(rng.below(200))
     7..=13 => :free(a)
     14..=16 => :store(a, b, value)
     17 | 18 => :set_root(a, value)
+    19..=21 => :trim(a, b)
     else => if b % 4 == 0 { :sweep } else { :set_root(a, :zero) }
   }
 }
