@@ -129,4 +129,18 @@ for heap in 'no_pointers(32 << 20)' 'all_freed(32 << 20, 256)' 'far_block(32 << 
   done
 done
 
+# A trim costs about what freeing its block would, however little or much it cuts off.
+for size in 256 '1 << 20'; do
+  setup="var heap = no_pointers(1 << 20); block = heap.allocate($size, [])"
+  freed=$(work "$setup" 'heap.free(block)')
+  for kept in 32 "($size) - 32"; do
+    trimmed=$(work "$setup" "heap.trim(block, $kept)")
+    echo "trimming $size to $kept: $((100 * trimmed / freed))%"
+    if [ "$trimmed" -gt $((2 * freed)) ]; then
+      echo "  TOO MUCH WORK: the limit is 200%"
+      status=1
+    fi
+  done
+done
+
 exit $status
