@@ -1,6 +1,6 @@
 // Checks that a heap doesn't wear out, when what it holds stays the same size for a long time.
 // However small and large records are mixed, two thirds of a heap has to stay usable.
-// An argument is the size of the steps that requests take.
+// An argument is the size of the steps that requests take, or `trims` for heaps with trimming.
 
 import quarantine { Heap, Options }
 import random
@@ -13,6 +13,14 @@ data Sizes { least: Size, most: Size }
 fn Sizes.mean(self) -> Size { (@least + @most) / 2 + 8 }
 
 data Mix { small: Sizes, large: Sizes, large_percent_of_bytes: Int }
+
+// How many small and large records fill these bytes.
+fn Mix.counts(self, bytes: Size) -> (Int, Int) {
+  (
+    bytes / 100 * (100 - @large_percent_of_bytes) / @small.mean(),
+    bytes / 100 * @large_percent_of_bytes / @large.mean(),
+  )
+}
 
 // These are the sizes of bench/catalog.stet's records.
 const catalog = Mix {
@@ -35,9 +43,7 @@ fn random_mix(edit rng: random.Rng) -> Mix {
 fn lasts(mix: Mix, step_bytes: Size?, edit rng: random.Rng) -> Bool {
   // It's large enough that the total of the records' sizes varies little.
   var heap = Heap.new(512 * mix.large.most, Options { step_bytes })
-  percent_bytes = heap.capacity() * 2 / 3 / 100
-  large_count = percent_bytes * mix.large_percent_of_bytes / mix.large.mean()
-  small_count = percent_bytes * (100 - mix.large_percent_of_bytes) / mix.small.mean()
+  (small_count, large_count) = mix.counts(heap.capacity() * 2 / 3)
 
   var records = List.filled(small_count + large_count, u64(0))
   for lap in 0..laps {
@@ -55,13 +61,53 @@ fn lasts(mix: Mix, step_bytes: Size?, edit rng: random.Rng) -> Bool {
   true
 }
 
+data Trimming { requests_per_trim: Size, live_percent: Int, options: Options }
+
+// What a trim leaves is often too short for a request. So with as many trims as requests, a heap
+// needs more spare room or earlier sweeps, as README.md says.
+const trimmings: List<Trimming> = [
+  Trimming { requests_per_trim: 10, live_percent: 66, options: Options {} },
+  Trimming { requests_per_trim: 10, live_percent: 66, options: Options { step_bytes: 4096 } },
+  Trimming { requests_per_trim: 1, live_percent: 60, options: Options {} },
+  Trimming { requests_per_trim: 1, live_percent: 66, options: Options { batch_percent: 10 } },
+]
+
+// Random records are trimmed to random sizes, and just enough are freed to keep the heap as full.
+fn lasts_with_trims(mix: Mix, trimming: Trimming, edit rng: random.Rng) -> Bool {
+  var heap = Heap.new(512 * mix.large.most, trimming.options), records = List<u64>()
+  most_live = heap.capacity() * trimming.live_percent / 100
+  (small_count, large_count) = mix.counts(most_live)
+  for turn in 0..laps / 4 * (small_count + large_count) {
+    while heap.live_bytes > most_live { heap.free(records.swap_remove(rng.below(records.size))) }
+    sizes = if rng.below(small_count + large_count) < large_count { mix.large } else { mix.small }
+    records.push(heap.allocate(rng.between(sizes.least, sizes.most), []) catch e {
+      Log.line("{mix}, {trimming}: in turn {turn}, {e}")
+      return false
+    })
+
+    if turn % trimming.requests_per_trim == 0 {
+      record = heap.block_at(records[rng.below(records.size)]) else panic("a record is a block")
+      heap.trim(record.address, rng.below(record.size))
+    }
+  }
+
+  true
+}
+
 fn main() -> u8 {
   var step_bytes: Size? = none
-  if Env.args().first() is some(arg) { step_bytes = Size(arg.to_int() else return 2) }
+  has_trims = Env.args() == ["trims"]
+  if not has_trims and Env.args().first() is some(arg) {
+    step_bytes = Size(arg.to_int() else return 2)
+  }
 
   var rng = random.new(1), all_last = true
   for mix in [catalog] + List.filled_by(8, _ => random_mix(edit rng)) {
-    all_last &= lasts(mix, step_bytes, edit rng)
+    if has_trims {
+      for trimming in trimmings { all_last &= lasts_with_trims(mix, trimming, edit rng) }
+    } else {
+      all_last &= lasts(mix, step_bytes, edit rng)
+    }
   }
 
   if all_last { 0 } else { 1 }
