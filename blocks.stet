@@ -97,6 +97,15 @@ pub spec fn Blocks.has_freed(self, before: Blocks, from: Int, to: Int) -> Bool {
   }
 }
 
+// These are the blocks of `before`, except that a live one is now two, which meet at `cut`.
+pub spec fn Blocks.has_split(self, before: Blocks, cut: Int) -> Bool {
+  before.is_live(cut) and before.is_joined(cut) and @top == before.top and every at: Int {
+    @is_live(at) == before.is_live(at)
+      and @is_joined(at) == (before.is_joined(at) and at != cut)
+      and @in_use(at) == before.in_use(at)
+  }
+}
+
 // Every granule is as it is in `other`.
 pub spec fn Blocks.is_like(self, other: Blocks) -> Bool {
   every at: Int {
@@ -168,6 +177,7 @@ pub inline fn Blocks.make_live(edit self, from: Size, size: Size) {
 // Makes two blocks of a live one. The second starts at `at`.
 pub fn Blocks.split(edit self, at: Size) {
   proved require @is_live(at) and @is_joined(at)
+  claim @has_split(old self, at)
 
   @joined.clear(at)
 }

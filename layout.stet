@@ -290,6 +290,7 @@ inline fn search(blocks: Blocks, edit holes: Holes, edit searched_to: Size, size
 // Makes two blocks of a live one. The second starts at `at`.
 pub fn Layout.split(edit self, at: Size) {
   proved require @blocks.is_live(at) and @blocks.is_joined(at)
+  claim @capacity == old @capacity and @blocks.has_split(old @blocks, at)
 
   @blocks.split(at)
 }

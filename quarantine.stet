@@ -373,14 +373,51 @@ pub fn Heap.free(edit self, address: Address) fails BadAddress {
 // Shortens the live block that starts at `address` to `size` bytes, rounded as a request is.
 // Something may still point into the rest, so that's freed as a block of its own.
 pub fn Heap.trim(edit self, address: Address, size: Size) fails BadAddress {
+  spec before = old self
+  spec kept = max(size, 1).round_up(granule_bytes)
+
+  claim succeeds == before.is_live_block(address, kept - 1)
+  claim if fails { identical(self, before) }
+  claim if fails BadAddress(failure) {
+    @justifies(failure, address, kept) and failure.reason is not (:misaligned | :past_end)
+  }
+
+  claim @live_bytes + @quarantined_bytes == before.live_bytes + before.quarantined_bytes
+  claim @memory.size == before.memory.size and @sweeps == before.sweeps
+  claim Heap.sweep never called and Heap.sweep_step never called
+  claim terminates
+
+  // Just the rest of that block goes into quarantine, and just its bytes are cleared.
+  claim every whole: Block {
+    if succeeds and before.has(whole) and whole.address == address {
+      if whole.size == kept {
+        identical(self, before)
+      } else {
+        @live_bytes == before.live_bytes - (whole.size - kept)
+          and @freed_since_sweep == before.freed_since_sweep + (whole.size - kept)
+          and @has_cut(before, whole, kept, :quarantined)
+          and @is_zero(u64(address + kept), whole.size - kept)
+          and @keeps_other_bytes(before, address + kept, whole.size - kept)
+      }
+    }
+  }
+
+  proof inside_means(self, address, 1)
   from = @live_start(address)
   end = @layout.blocks.block_around(from).to
+  spec whole_block = Block { address, size: (end - from) * granule_bytes, state: :live }
+  prove @has(whole_block)
   cut = from + granules_for(size)
   if cut > end { fail BadAddress { address, reason: :would_grow } }
   if cut == end { return }
 
   @layout.split(cut)
+  proof blocks.same_counts(before.layout.blocks, @layout.blocks, @layout.capacity)
+  proof splitting_keeps_sweep(before, @layout, cut)
+  spec parted = self
+  proof only_one_is_split(before, parted, whole_block, kept)
   @free(@address_of(cut))
+  proof rest_is_freed(before, parted, self, whole_block, kept)
 }
 
 // Releases each quarantined block that no root and no aligned word in a live block points inside.

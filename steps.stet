@@ -90,7 +90,9 @@ pub spec fn SteppedSweep.fits(self, blocks: Blocks) -> Bool {
   @checked_to < @end < blocks.top + 64
     and @span.to <= blocks.top
     and (every at in 0..@listed_to { blocks.in_quarantine(at) or not @is_suspect(at) })
-    and (every at in @decided_to + 1..@checked_to + 1 { blocks.is_joined(at) })
+    and (every at in @decided_to + 1..@checked_to + 1 {
+      blocks.is_joined(at) and not blocks.is_live(at)
+    })
     and not (blocks.is_joined(@decided_to) and @is_suspect(@decided_to))
     and not (blocks.is_joined(@end) and @is_suspect(@end - 1) and blocks.in_quarantine(@end - 1))
     and every at: Int {

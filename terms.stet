@@ -24,6 +24,21 @@ pub spec fn Heap.has_quarantined(self, before: Heap, freed: Block) -> Bool {
   }
 }
 
+// These are the blocks of `before`, except that `whole` is now two. The first has `size` bytes and
+// is live, and the rest is in the state `rest`.
+pub spec fn Heap.has_cut(self, before: Heap, whole: Block, size: Int, rest: State) -> Bool {
+  every block: Block {
+    @has(block)
+      == if block.address == whole.address {
+        block.size == size and block.state == :live
+      } else if block.address == whole.address + size {
+        block.size == whole.size - size and block.state == rest
+      } else {
+        before.has(block)
+      }
+  }
+}
+
 // All of the `size` bytes at `address` are in this block.
 pub spec fn Block.covers(self, address: Int, size: Int) -> Bool {
   @address <= address and address + size <= @address + @size

@@ -102,6 +102,23 @@ pub proof fn freeing_keeps_blocks(before: Blocks, now: Blocks, first: Int, end: 
   }
 }
 
+// The block at first..end has become two, and the others are as they were.
+pub proof fn splitting_keeps_blocks(before: Blocks, now: Blocks, first: Int, cut: Int, end: Int) {
+  require before.is_block(first, end), first < cut < end, now.has_split(before, cut)
+  claim every to in 0..now.top + 1 {
+    every from in 0..to {
+      now.is_block(from, to)
+        == if from == first {
+          to == cut
+        } else if from == cut {
+          to == end
+        } else {
+          before.is_block(from, to)
+        }
+    }
+  }
+}
+
 pub proof fn same_counts(a: Blocks, b: Blocks, end: Int) {
   claim if every at in 0..end { a.is_live(at) == b.is_live(at) } {
     a.count_live(end) == b.count_live(end)

@@ -50,6 +50,33 @@ proof fn only_one_is_freed(before: Heap, now: Heap, freed: Block) {
   claim now.has_quarantined(before, freed)
 }
 
+proof fn only_one_is_split(before: Heap, now: Heap, whole: Block, size: Size) {
+  spec base = before.options.base
+  spec (earlier, later) = (before.layout.blocks, now.layout.blocks)
+  spec first = (whole.address - base) / granule_bytes
+  spec (cut, end) = (first + size / granule_bytes, first + whole.size / granule_bytes)
+
+  require now.options == before.options, before.has(whole), whole.state == :live
+  require 0 < size < whole.size, size % granule_bytes == 0, later.has_split(earlier, cut)
+
+  claim now.has_cut(before, whole, size, :live)
+  claim now.has(Block { address: u64(whole.address + size), size: whole.size - size, state: :live })
+
+  blocks.splitting_keeps_blocks(earlier, later, first, cut, end)
+}
+
+// `parted` is the heap once the block was split, and before its second part was freed.
+proof fn rest_is_freed(before: Heap, parted: Heap, now: Heap, whole: Block, size: Size) {
+  require before.has(whole), whole.state == :live, 0 < size < whole.size
+  require parted.has_cut(before, whole, size, :live)
+
+  spec rest = Block { address: u64(whole.address + size), size: whole.size - size, state: :live }
+
+  require now.has_quarantined(parted, rest)
+
+  claim now.has_cut(before, whole, size, :quarantined)
+}
+
 // The marker has noted only stale words, and one in each block that has any.
 spec fn has_noted_all(marker: Marker, heap: Heap, roots: [u64]) -> Bool {
   (now, base) = (heap.layout.blocks, heap.options.base)
@@ -339,7 +366,7 @@ proof fn stepping_keeps(before: Heap, now: Heap, roots: [u64], size: Int) {
   }
 }
 
-// The heap's own claims don't hold until these three lemmas have been used, so they take its parts.
+// The heap's own claims don't hold until these four lemmas have been used, so they take its parts.
 proof fn adding_keeps_sweep(
   before: SteppedSweep?,
   earlier: Layout,
@@ -423,6 +450,22 @@ proof fn freeing_keeps_sweep(
       to * granule_bytes,
     )
     steps.more_is_spared(first, earlier, last, later.blocks, from, to, later.capacity)
+  }
+}
+
+proof fn splitting_keeps_sweep(before: Heap, later: Layout, cut: Size) {
+  spec earlier = before.layout.blocks
+
+  require later.blocks.has_split(earlier, cut)
+
+  claim if before.stepped is some(sweep) {
+    sweep.fits(later.blocks)
+      and sweep.count_spared(later.blocks, later.capacity)
+        >= sweep.count_spared(earlier, later.capacity)
+  }
+
+  if before.stepped is some(sweep) {
+    steps.more_is_spared(sweep, earlier, sweep, later.blocks, 0, 0, later.capacity)
   }
 }
 
