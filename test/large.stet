@@ -78,6 +78,26 @@ fn huge_blocks() {
   check(not is_refused(edit heap, 2 * half, []), "released neighbors are joined")
 }
 
+// A block that fills the heap is halved between steps until 16 bytes are left. A word in those
+// points into the first part that's cut off.
+fn huge_trims() {
+  size = 256 << 20
+  var heap = Heap.new(size), kept = size
+  block = heap.allocate(size, [])
+  heap.store(block, block + u64(size - 1))
+  while kept > 16 {
+    heap.store(block + u64(kept - 8), block + u64(size / 2 - 1))
+    kept /= 2
+    heap.trim(block, kept)
+    heap.sweep_step([], 16 << 20)
+  }
+
+  check(heap.live_bytes == 16 and heap.load(block + 8) == 0, "a trim keeps just the front")
+  check(heap.sweep([]).held_bytes == size / 2, "only a word that was kept holds what was cut off")
+  check(is_refused(edit heap, size / 2, []), "a part that's held isn't reused")
+  check(not is_refused(edit heap, size / 2 - 16, []), "the other parts are joined")
+}
+
 // The cores share a scan of several rounds, and have to find what a plain walk does.
 fn scattered_links() {
   var heap = Heap.new(160 << 20), rng = random.new(2), blocks = List<(Address, Size)>()
@@ -122,5 +142,6 @@ fn is_refused(edit heap: Heap, size: Size, roots: [Address]) -> Bool {
 fn main() {
   for step_bytes in [none, 16 << 10] { churn(step_bytes) }
   huge_blocks()
+  huge_trims()
   scattered_links()
 }
