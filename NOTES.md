@@ -2,6 +2,7 @@
 
 ## Open questions
 1. **Is it right that the room that a trim cuts off goes through quarantine?** The ticket says that it goes back to the heap for later requests, and not when. Old code may still point into it, so handing it out at once would break rules 1 and 4. So it's treated as a block that you freed, and requests get it once a sweep finds nothing pointing inside it. All eight cases hold. A pointer to the trimmed block's new end is inside that room, and so holds it.
+2. **May rule 8 ask for more spare room in a heap with many trims?** It holds in the tests with one trim for every ten requests. With one for each request, most heaps that were two thirds full refused some large requests, mainly early in the run. None did at 60% full, or with `batch_percent` at 10. Asking for a large block and trimming it to a small record can cause refusals at half full. No heap can keep the rule for every pattern of trims while blocks never move: in case 8 it's a quarter full, and has no stretch of 1 KiB. README.md gives these limits, and I left your default of 20% alone. Would you rather that a heap swept sooner by itself once it has been trimmed?
 
 ## Rules that must always hold
 1. A block that I freed is never handed out again while an aligned word in a live block or in my roots points inside it, whatever I do between a sweep's steps. Here and below, what I trim off a block counts as a block that I freed.

@@ -31,6 +31,21 @@ freed block 0xf9a7000000000040 (48 bytes) is held by
 
 demo/main.stet is a longer example. Build it with `stet build demo/main.stet -o tmp/demo`.
 
+## Trimming a block
+
+When a record gets shorter, `trim` gives back its spare room without moving it, so no link needs mending.
+
+```stet
+record = heap.allocate(1024, roots)
+heap.trim(record, 100)  // It's now a block of 112 bytes, and the other 912 are in quarantine.
+```
+
+- The size is rounded as a request's is. If that's the block's own size, nothing changes. If it's larger, the call fails with `BadAddress`, and the reason is `would_grow`. An address that you couldn't free fails as it does in `free`, whatever the size.
+- **What's cut off is freed as a block of its own,** since old code may still point into it. It's cleared, it counts toward the next sweep, and requests get it once a sweep finds nothing pointing inside it. A pointer to the record's new end is inside it, and so holds it.
+- You can trim between steps. A trim never sweeps or takes a step. It takes about as long as freeing a large block, or less if it cuts off little. A small block's takes 10 to 50 ns more than a free.
+- **A heap with many trims needs more spare room,** because the stretch after a trimmed record is often too short for a request. With one trim for every ten requests, each to a random size, a third was still enough. With one for each request, most heaps that were two thirds full refused some large requests. None did when it was 60% full, or had `batch_percent` at 10.
+- **Don't ask for far more than you need and then trim it.** That leaves small records scattered where the long stretches were, and large requests were refused in heaps that were only half full.
+
 ## Sweeping in steps
 
 A whole sweep stops your program for about 130 ms for each GiB on one core. A stepped sweep does the same job a little at a time, and you can use the heap as you like between its steps. The simplest way is to let requests take them:
@@ -76,6 +91,7 @@ Without `step_bytes`, a request that finds a sweep due still does a whole one. S
 | `Heap.new(capacity, options)` | Makes a heap of a fixed size. Its bitmaps take another 1.6% of the part that has been used, or up to 2.4% once blocks of 16 bytes are freed. Its list of free stretches grows with their number, and a sweep's marks with the blocks that it holds. If many words are stale, a sweep takes up to about 2% while it runs. Steps take another 0.8%, which is kept for the next sweep, and briefly up to twice that. |
 | `allocate(size, roots)` | Returns the address of a zeroed block, aligned to 16 bytes and rounded up to a multiple of them. It sweeps if one is due, or takes a step if `Options.step_bytes` is set. If nothing fits it does a whole sweep, and fails with `OutOfMemory` if nothing fits after that. |
 | `free(address)` | Clears a block, and puts it in quarantine. |
+| `trim(address, size)` | Shortens a live block where it is. The rest is cleared, and goes into quarantine. |
 | `load(address)`, `store(address, word)` | Read and write an aligned 64-bit word. |
 | `read_bytes(address, size)`, `write_bytes(address, bytes)` | Read and write bytes within one block. |
 | `sweep(roots)` | Sweeps now, and says how many bytes it released and held. |
@@ -90,7 +106,7 @@ Without `step_bytes`, a request that finds a sweep due still does a whole one. S
 - **Give each heap its own `Options.base`** if you have several. Otherwise they hand out the same addresses, and one can't tell that you've passed it another's.
 - **A stale reference reads zeros** while its block is in quarantine. Writing through it or freeing it again fails with `BadAddress`, as does any access that isn't within one block.
 - **A sweep is due** once the bytes freed since the last one began reach both `Options.min_batch_bytes` (64 KiB) and `Options.batch_percent` (20) of what it may have to read. That's the roots, and the heap up to its last block.
-- **Leave a third of the capacity spare** if records of very different sizes come and go. Blocks never move, so a fuller heap may have no stretch for a large request. It's most likely while the first records are being replaced, before the small ones have settled at the bottom.
+- **Leave a third of the capacity spare** if records of very different sizes come and go. Blocks never move, so a fuller heap may have no stretch for a large request. It's most likely while the first records are being replaced, before the small ones have settled at the bottom. Even with a third spare, about 1 random mix of sizes in 500 had a request refused in simulation, and 1 in 250 with steps.
 
 ## Speed
 
@@ -156,17 +172,18 @@ Allocating or freeing a small block takes about 30 ns, and a tiny heap's sweep a
 These are proved of the code that ships, vector scan included, for any capacity, options and order of calls. A block is *pointed at* if one of the roots that you pass to that call, or an aligned word in a live block, falls inside it.
 
 - **A freed block isn't reused while it's pointed at.** A whole sweep keeps exactly the live blocks and those that are pointed at, and releases all the others. A step keeps them too, whatever you did since the last one. A new block overlaps none of the blocks that a sweep would keep.
-- **A block that you never freed is never reclaimed.** Only `free` ends a live block, and only `free`, `store` and `write_bytes` change a byte. Any method that's added later has to prove both.
+- **A block that you never freed is never reclaimed.** Only `free` ends a live block, and only `trim` shortens one. Only those two, `store` and `write_bytes` change a byte. Any method that's added later has to prove both.
 - **A stepped sweep releases only blocks that were in quarantine when it began,** and by its end, each of those that nothing pointed at in the meantime. It's counted once, when it finishes.
 - **A stepped sweep finishes within 3 × N / budget + 4 steps** of one budget, whatever you do between them. With nothing in quarantine, it takes one.
 - **A request is refused only after a whole sweep with your roots,** and only if no free stretch is then large enough. Without `step_bytes`, it sweeps once if a sweep is due or there's no room, and otherwise not at all, and it takes no step. With it, it takes one step if a sweep is due or under way, and does a whole sweep only if there's no room. The exception is when the steps have fallen behind, and deciding that is only tested.
 - **What you freed can't be read again.** Every byte outside a live block is zero, so a stale reference reads zeros, and a new block is all zeros.
 - **`free` succeeds just for the start of a live block.** It quarantines and clears exactly that block.
+- **`trim` succeeds just for the start of a live block that has at least the rounded size.** The block keeps its address and its bytes up to the new end. The rest becomes a quarantined block of zeros, and no other block or byte changes. If there's no rest, nothing changes. It never sweeps or takes a step.
 - **A read succeeds just if it's inside one block, and a write just if it's inside one live block.** A word also has to be aligned, and a read or write of 0 bytes always succeeds. A read returns what's there, and a write changes just the bytes that you name.
 - **A `BadAddress` names the address that you passed, and a reason that's true of it.** That call has changed nothing.
 - **The report names every root and aligned live word that points at a quarantined block, and no other.** Each is under the block that it points at, and the blocks are in order of address.
 - **No two blocks overlap,** `block_at` returns the one around an address, and `live_bytes`, `quarantined_bytes` and the totals of a sweep or a step are right.
-- **No call panics,** unless it runs out of memory or a counter such as `sweeps` overflows. `allocate`, `free`, `sweep`, `sweep_step` and `report` always finish.
+- **No call panics,** unless it runs out of memory or a counter such as `sweeps` overflows. `allocate`, `free`, `trim`, `sweep`, `sweep_step` and `report` always finish.
 
 The claims are in quarantine.stet and report.stet, and terms.stet defines their words. The proofs assume the claims of Stet's standard library, and that a loop on several cores gives a plain loop's result. They can't know whether you passed all your roots.
 
@@ -178,10 +195,10 @@ Only tested:
 
 Addresses and reports are compared with a plain model during random runs, as are the rules above, and failures have examples. The model doesn't predict addresses from when a step releases a block until a sweep next ends by releasing one. Those runs are repeated with a scan that takes a window for each 1 KiB of quarantine, which stands in for a heap of more than 64 GiB. No real heap that large has been tried.
 
-test/large.stet makes three million allocations in a heap of 64 MiB, with and without steps, and compares a scan on several cores with a plain walk. test/stale.stet checks the answers on heaps of up to 256 MiB in which many words are stale. test/optimized.sh runs both again on the optimized code, with and without AVX-512, and the second on one core and on four. test/turnover.stet keeps heaps two thirds full while their records are replaced a hundred times over, with nine mixes of sizes, and no request may be refused. test/turnover_steps.sh does the same with steps of 4 KiB and 64 KiB, where the heaps with larger records fall back on whole sweeps.
+test/large.stet makes three million allocations in a heap of 64 MiB, with and without steps, and compares a scan on several cores with a plain walk. It also trims a block of 256 MiB between steps. test/stale.stet checks the answers on heaps of up to 256 MiB in which many words are stale. test/optimized.sh runs both again on the optimized code, with and without AVX-512, and the second on one core and on four. test/turnover.stet keeps heaps two thirds full while their records are replaced a hundred times over, with nine mixes of sizes, and no request may be refused. test/turnover_steps.sh does the same with steps of 4 KiB and 64 KiB, where the heaps with larger records fall back on whole sweeps. test/turnover_trims.sh replaces them 25 times over while they're trimmed, at the rates and with the spare room that are given above.
 
 A sweep's speed and memory are tested, and not proved:
-- test/work.sh has Stet count a sweep's work, so a busy machine can't fail it. A heap has to be read just once, words and roots that point into a few freed blocks have to cost what live pointers do, and each held block has a fixed allowance. It also limits a sweep's memory to 2% of the heap, for two heaps with many stale words. Steps together have to cost about what a whole sweep does, and the first and the last no more than reading their budget. It can't see cache misses, lost vectors or idle cores.
+- test/work.sh has Stet count a sweep's work, so a busy machine can't fail it. A heap has to be read just once, words and roots that point into a few freed blocks have to cost what live pointers do, and each held block has a fixed allowance. It also limits a sweep's memory to 2% of the heap, for two heaps with many stale words. Steps together have to cost about what a whole sweep does, and the first and the last no more than reading their budget. A trim may cost at most twice what a free does. It can't see cache misses, lost vectors or idle cores.
 - slow/speed.sh can. It times the heaps of 256 MiB in both tables against the limits in NOTES.md, and the steps in the catalog and in bench/step_heaps.stet, and passes or fails by itself. It needs four idle cores, so `stet test` doesn't run it.
 
-The speed of reports, requests and frees is only measured, by the benchmarks.
+The speed of reports, requests and frees is only measured, by the benchmarks. A trim's times were measured by hand.
