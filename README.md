@@ -147,7 +147,7 @@ Each pointer is looked up in a bitmap of 1/128 the heap's size, so a sweep slows
 
 Each held block still has to be marked, on one core, so a great many of them do slow a sweep. The last row has 2.2 million. If every word is stale and they point into 1,000 blocks at random, a sweep on four cores takes about one plain read. With 30,000 blocks it takes about 5, and with 400,000 about 20.
 
-**Steps** always use one core. bench/steps.stet runs the catalog with `step_bytes` at 1 MiB, and times each request that takes a step. None is refused, and none needs a whole sweep. The table has typical figures, and the slowest such request that was seen took 1.8 ms.
+**Steps** always use one core. bench/steps.stet runs the catalog with `step_bytes` at 1 MiB, and times each request that takes a step. None is refused, and none needs a whole sweep. The table has typical figures, and the slowest such request in those runs took 1.8 ms. When the machine was slower, and a plain read of 256 MiB took 30 ms, it was up to 3.2 ms at 4 GiB.
 
 | Catalog | Steps in a sweep | First | Last | Longest | Together, over a whole sweep on one core |
 |-|-|-|-|-|-|
