@@ -169,21 +169,22 @@ Allocating or freeing a small block takes about 30 ns, and a tiny heap's sweep a
 
 ## What's proved, and what's tested
 
-These are proved of the code that ships, vector scan included, for any capacity, options and order of calls. A block is *pointed at* if one of the roots that you pass to that call, or an aligned word in a live block, falls inside it.
+These are proved of the code that ships, vector scan included, for any capacity, options and order of calls. A block is *pointed at* if one of the roots that you pass to that call, or an aligned word in a live block, falls inside it. What you trim off counts as a freed block of its own. So a pointer to the record's start doesn't hold it, and old code that still uses the record's old size may reach another block's data.
 
 - **A freed block isn't reused while it's pointed at.** A whole sweep keeps exactly the live blocks and those that are pointed at, and releases all the others. A step keeps them too, whatever you did since the last one. A new block overlaps none of the blocks that a sweep would keep.
 - **A block that you never freed is never reclaimed.** Only `free` ends a live block, and only `trim` shortens one. Only those two, `store` and `write_bytes` change a byte. Any method that's added later has to prove both.
-- **A stepped sweep releases only blocks that were in quarantine when it began,** and by its end, each of those that nothing pointed at in the meantime. It's counted once, when it finishes.
-- **A stepped sweep finishes within 3 × N / budget + 4 steps** of one budget, whatever you do between them. With nothing in quarantine, it takes one.
-- **A request is refused only after a whole sweep with your roots,** and only if no free stretch is then large enough. Without `step_bytes`, it sweeps once if a sweep is due or there's no room, and otherwise not at all, and it takes no step. With it, it takes one step if a sweep is due or under way, and does a whole sweep only if there's no room. The exception is when the steps have fallen behind, and deciding that is only tested.
-- **What you freed can't be read again.** Every byte outside a live block is zero, so a stale reference reads zeros, and a new block is all zeros.
+- **A stepped sweep releases only blocks that were in quarantine when it began.** By its end, it has released each of those that nothing pointed at in the meantime. It's counted once, when it finishes.
+- **A stepped sweep finishes within 3 × N / budget + 4 steps,** if the heap reached N bytes when it began and every step has the same budget. That holds whatever you do between them. With nothing in quarantine, it takes one.
+- **A request is refused only after a whole sweep with your roots,** and only if no free stretch is then large enough. That can happen in a nearly empty heap, if its blocks are spread out.
+- **A request sweeps only when it should.** Without `step_bytes`, it does one whole sweep if that's due or there's no room, and never takes a step. With `step_bytes`, it takes one step if a sweep is due or under way, and does a whole sweep only if it began with no room. If the steps have fallen behind, it does a whole sweep in place of its step. Deciding that they have is only tested.
+- **What you freed can't be read again.** Every byte outside a live block is zero. So a new block is all zeros, and a stale reference reads zeros for as long as its block is in quarantine.
 - **`free` succeeds just for the start of a live block.** It quarantines and clears exactly that block.
 - **`trim` succeeds just for the start of a live block that has at least the rounded size.** The block keeps its address and its bytes up to the new end. The rest becomes a quarantined block of zeros, and no other block or byte changes. If there's no rest, nothing changes. It never sweeps or takes a step.
 - **A read succeeds just if it's inside one block, and a write just if it's inside one live block.** A word also has to be aligned, and a read or write of 0 bytes always succeeds. A read returns what's there, and a write changes just the bytes that you name.
 - **A `BadAddress` names the address that you passed, and a reason that's true of it.** That call has changed nothing.
 - **The report names every root and aligned live word that points at a quarantined block, and no other.** Each is under the block that it points at, and the blocks are in order of address.
 - **No two blocks overlap,** `block_at` returns the one around an address, and `live_bytes`, `quarantined_bytes` and the totals of a sweep or a step are right.
-- **No call panics,** unless it runs out of memory or a counter such as `sweeps` overflows. `allocate`, `free`, `trim`, `sweep`, `sweep_step` and `report` always finish.
+- **No call panics,** unless it runs out of memory or the count of sweeps overflows. But passing a size that's negative or over 2^56 panics in your own code, so check one that comes from input. `allocate`, `free`, `trim`, `sweep`, `sweep_step` and `report` always finish.
 
 The claims are in quarantine.stet and report.stet, and terms.stet defines their words. The proofs assume the claims of Stet's standard library, and that a loop on several cores gives a plain loop's result. They can't know whether you passed all your roots.
 
