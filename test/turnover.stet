@@ -1,6 +1,7 @@
 // Checks that a heap doesn't wear out, when what it holds stays the same size for a long time.
 // However small and large records are mixed, two thirds of a heap has to stay usable.
-// An argument is the size of the steps that requests take, or `trims` for heaps with trimming.
+// An argument is the size of the steps that requests take, `trims` for heaps with trimming, or
+// `settings` for those with other options, roots and capacities.
 
 import quarantine { Heap, Options }
 import random
@@ -94,7 +95,73 @@ fn lasts_with_trims(mix: Mix, trimming: Trimming, edit rng: random.Rng) -> Bool 
   true
 }
 
+data Setting {
+  capacity: Size,
+  mix: Mix,
+  options: Options = Options {},
+  roots_per_record: Size = 0,
+  laps: Size = laps,
+}
+
+// Returns whether every request was met, with at most five sweeps for each lap.
+fn lasts_with(setting: Setting, edit rng: random.Rng) -> Bool {
+  var heap = Heap.new(setting.capacity, setting.options), records = List<u64>(), roots = List<u64>()
+  (mix, copies, most_live) = (setting.mix, setting.roots_per_record, setting.capacity * 66 / 100)
+  (small_count, large_count) = mix.counts(most_live)
+  for turn in 0..(setting.laps + 1) * (small_count + large_count) {
+    while heap.live_bytes > most_live {
+      at = rng.below(records.size)
+      heap.free(records.swap_remove(at))
+      for k in reverse 0..copies { roots.swap_remove(at * copies + k) }
+    }
+
+    sizes = if rng.below(small_count + large_count) < large_count { mix.large } else { mix.small }
+    record = heap.allocate(rng.between(sizes.least, sizes.most), roots) catch e {
+      Log.line("{setting}: in turn {turn}, {e}")
+      return false
+    }
+
+    records.push(record)
+    roots.grow_by(copies, record)
+  }
+
+  if heap.sweeps > 5 * setting.laps { Log.line("{setting}: {heap.sweeps} sweeps") }
+  heap.sweeps <= 5 * setting.laps
+}
+
+const settings: List<Setting> = [
+  Setting { capacity: 32 << 20, mix: catalog, options: Options { batch_percent: 35 } },
+  Setting { capacity: 32 << 20, mix: catalog, options: Options { batch_percent: 50 } },
+  Setting { capacity: 32 << 20, mix: catalog, options: Options { batch_percent: 100 } },
+  Setting { capacity: 32 << 20, mix: catalog, options: Options { min_batch_bytes: 16 << 20 } },
+  Setting {
+    capacity: 32 << 20,
+    mix: Mix { ..catalog, small: Sizes { least: 1, most: 16 } },
+    roots_per_record: 2,
+    laps: 30,
+  },
+  Setting {
+    capacity: 128 << 10,
+    mix: Mix {
+      ..catalog,
+      small: Sizes { least: 16, most: 48 },
+      large: Sizes { least: 256, most: 512 },
+    },
+    laps: 200,
+  },
+]
+
+fn last_with_settings() -> Bool {
+  var rng = random.new(1), all_last = true
+  for setting in settings { all_last &= lasts_with(setting, edit rng) }
+  all_last
+}
+
 fn main() -> u8 {
+  if Env.args() == ["settings"] {
+    return if last_with_settings() { 0 } else { 1 }
+  }
+
   var step_bytes: Size? = none
   has_trims = Env.args() == ["trims"]
   if not has_trims and Env.args().first() is some(arg) {
