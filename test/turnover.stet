@@ -151,9 +151,24 @@ const settings: List<Setting> = [
   },
 ]
 
+// Each thing that can put a sweep off is either left alone, or drawn from all that's later.
+fn random_setting(edit rng: random.Rng) -> Setting {
+  mix = random_mix(edit rng)
+  capacity = 512 * mix.large.most
+  var setting = Setting { capacity, mix, laps: 20 }
+  if rng.below(2) == 0 { setting.options.batch_percent = rng.between(20, 100) }
+  if rng.below(2) == 0 { setting.options.min_batch_bytes = rng.below(2 * capacity) }
+  if rng.below(2) == 0 { setting.roots_per_record = rng.below(mix.small.most / 4) }
+  if rng.below(2) == 0 { setting.options.step_bytes = 4096 << rng.below(9) }
+  setting
+}
+
 fn last_with_settings() -> Bool {
   var rng = random.new(1), all_last = true
-  for setting in settings { all_last &= lasts_with(setting, edit rng) }
+  for setting in settings + List.filled_by(60, _ => random_setting(edit rng)) {
+    all_last &= lasts_with(setting, edit rng)
+  }
+
   all_last
 }
 
