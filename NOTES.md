@@ -12,7 +12,7 @@
 5. A whole sweep releases every quarantined block that nothing points at. A stepped sweep releases each block that was in quarantine when it began, and that nothing pointed at from its first step to its last. It releases none that was freed later.
 6. The report names every word that still points at a quarantined block, and no other.
 7. A sweep runs at close to plain reading speed, even if I've freed a block that everything points at. However many words point into one freed block, or a few, a sweep of 256 MiB on four cores takes at most one and a half plain reads.
-8. My heap doesn't wear out. If what I keep in it is a steady mix of sizes, and fills at most two thirds of it, it doesn't need more and more room. That goes for requests that take steps too.
+8. My heap doesn't wear out. If what I keep in it is a steady mix of sizes, and fills at most two thirds of it, it doesn't need more and more room. That goes for requests that take steps too, and whatever my batch options, roots and capacity.
 9. A stepped sweep always finishes, within 3 × N / budget + 4 steps if the heap reached N bytes when it began. No step does a whole heap's work: it reads at most its budget of the heap, plus my roots, and releasing is spread over the steps too, though one block may be released in one step, however large it is.
 10. Trimming never moves a block, or changes the bytes that I keep or any other block.
 11. A trim that's refused changes nothing.
@@ -21,6 +21,7 @@
 The owner has decided these:
 - A stale read gives zeros. A stale write or a second free is refused.
 - By default, a sweep is due after 20% of what it may have to read has been freed, and at least 64 KiB.
+- So as not to wear out, a heap may sweep or begin a stepped sweep sooner than my options say, and README.md has to say exactly when. One that I never trim, and whose blocks have never reached past half its capacity, sweeps just when they say.
 - A pointer just past a block's end doesn't hold that block. It holds the next one, if that's quarantined.
 - A scan may use several cores, so long as every answer is the same on any number.
 - Twice a plain read is close enough for the catalog on one core. README.md's figures for tiny heaps, and for heaps of nothing but scattered pointers, are accepted too, and it has to keep giving them.

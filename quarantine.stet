@@ -28,6 +28,7 @@ pub data Options {
   // `allocate` sweeps once the bytes freed since the last sweep reach both of these. The share is
   // of what a sweep may have to read, which is the roots and the heap up to its last block. So by
   // default, sweeps read at most five bytes for each one that's freed, until the heap is full.
+  // While the blocks reach past half the capacity, a fifth of that reach is always enough.
   min_batch_bytes: Size = 64 << 10,
   batch_percent: Percent = 20,
   // A sweep takes any word in the heap's range for a reference. The default is far from counts,
@@ -71,10 +72,7 @@ pub type Heap {
   claim @live_bytes == @layout.blocks.count_live(@layout.capacity) * granule_bytes
   claim @quarantined_bytes == @layout.blocks.count_quarantined(@layout.capacity) * granule_bytes
   // `allocate`'s shortcut never hides a sweep that's due.
-  claim @not_due_below <= max(
-    @options.min_batch_bytes,
-    @layout.blocks.top * granule_bytes * @options.batch_percent / 100,
-  )
+  claim not @is_batch(@not_due_below - 1, 0)
   claim @freed_since_sweep <= @quarantined_bytes
   // A stepped sweep has missed no reference, and won't release what was freed after it began.
   claim if @stepped is some(sweep) {
@@ -288,7 +286,7 @@ fn Heap.find_room(edit self, granules: Size, roots: [u64]) -> Size? {
   if edit @stepped is some(sweep) {
     sweep.note_block(from + granules)
   } else {
-    @not_due_below = max(@options.min_batch_bytes, end / 100 * @options.batch_percent)
+    @not_due_below = batch_bytes(@options, @layout, 0)
     if @options.step_bytes is not none { @spare_bits.grow_to(@layout.blocks.top) }
   }
 
@@ -305,9 +303,16 @@ fn Heap.find_room(edit self, granules: Size, roots: [u64]) -> Size? {
 fn Heap.is_sweep_due(self, roots: [u64]) -> Bool {
   claim result == @has_full_batch(roots)
 
-  if @freed_since_sweep < max(@options.min_batch_bytes, 1) { return false }
-  bytes_to_read = @layout.blocks.top * granule_bytes + roots.size * 8
-  @freed_since_sweep * 100 >= bytes_to_read * @options.batch_percent
+  @freed_since_sweep >= batch_bytes(@options, @layout, roots.size)
+}
+
+// How much has to be freed for a sweep to be due. If a well-filled heap waited for much more than a
+// fifth, small blocks would break up its last long stretches, and no sweep could mend that.
+inline fn batch_bytes(options: Options, layout: Layout, root_count: Size) -> Int {
+  reach = layout.blocks.top * granule_bytes
+  share = ((reach + 8 * root_count) * options.batch_percent).ceil_div(100)
+  wanted = max(max(options.min_batch_bytes, 1), share)
+  if 2 * layout.blocks.top > layout.capacity { min(wanted, reach.ceil_div(5)) } else { wanted }
 }
 
 // Requests are outrunning their steps, and have nearly filled the heap with what's been freed. If

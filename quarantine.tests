@@ -193,6 +193,17 @@ test "a sweep waits until the batch is large enough by both measures" {
   expect heap.sweeps == 1 and heap.quarantined_bytes == 0
 }
 
+test "past half the capacity, a fifth of the blocks' reach is a batch, whatever the options are" {
+  // These count blocks of 16 bytes, in a heap with room for 198.
+  (count, freed, is_due) = each((100, 20, true), (100, 19, false), (99, 99, false))
+  var heap = Heap.new(198 * 16, Options { batch_percent: 100, step_bytes: each(none, 4096) })
+  roots = List.filled(each(0, 1000), u64(0))
+  blocks = List.filled_by(count, _ => heap.allocate(16, roots))
+  for address in blocks[..freed] { heap.free(address) }
+  _ = heap.allocate(16, roots)
+  expect (heap.sweeps == 1 or heap.is_sweeping()) == is_due
+}
+
 test "blocks that stay held don't cause one sweep after another" {
   var heap = Heap.new(4096, Options { min_batch_bytes: 0 })
   stale = heap.allocate(2048, [])

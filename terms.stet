@@ -117,12 +117,18 @@ pub spec fn Heap.explains(self, held: HeldBlock, roots: [u64]) -> Bool {
   }
 }
 
+// Freeing these bytes would justify a sweep, by the options or because the heap is well filled.
+pub spec fn Heap.is_batch(self, bytes: Int, root_count: Int) -> Bool {
+  reach = @layout.blocks.top * granule_bytes
+  meets_options = bytes >= @options.min_batch_bytes
+    and 100 * bytes >= @options.batch_percent * (reach + 8 * root_count)
+  is_crowded = 2 * reach > @layout.capacity * granule_bytes and 5 * bytes >= reach
+  bytes > 0 and (meets_options or is_crowded)
+}
+
 // Enough has been freed since the last sweep to justify another.
 pub spec fn Heap.has_full_batch(self, roots: [u64]) -> Bool {
-  bytes_to_read = @layout.blocks.top * granule_bytes + roots.size * 8
-  @freed_since_sweep > 0
-    and @freed_since_sweep >= @options.min_batch_bytes
-    and 100 * @freed_since_sweep >= @options.batch_percent * bytes_to_read
+  @is_batch(@freed_since_sweep, roots.size)
 }
 
 // Some aligned stretch of `size` bytes is within the capacity, and clear of every block.

@@ -133,6 +133,7 @@ fn Model.reach(self) -> Int {
 }
 
 fn Model.is_sweep_due(self) -> Bool {
+  if 2 * @reach() > @capacity and 5 * @freed_since_sweep >= @reach() { return true }
   @freed_since_sweep > 0
     and @freed_since_sweep >= @options.min_batch_bytes
     and 100 * @freed_since_sweep >= @options.batch_percent * (@reach() + 8 * @roots.size)
