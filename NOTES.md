@@ -16,6 +16,7 @@
 9. A stepped sweep always finishes, within 3 × N / budget + 4 steps if the heap reached N bytes when it began. No step does a whole heap's work: it reads at most its budget of the heap, plus my roots, and releasing is spread over the steps too, though one block may be released in one step, however large it is.
 10. Trimming never moves a block, or changes the bytes that I keep or any other block.
 11. A trim that's refused changes nothing.
+12. If I ask for a buffer and trim it before my next request, again and again, requests succeed until two thirds of the heap is live, without a sweep for each record. That's where every buffer has the same size, at most 1/64 of the capacity, nothing points at what's cut off, and I free nothing.
 
 ## Other rules
 The owner has decided these:

@@ -44,7 +44,26 @@ heap.trim(record, 100)  // It's now a block of 112 bytes, and the other 912 are 
 - **What's cut off is freed as a block of its own,** since old code may still point into it. It's cleared, it counts toward the next sweep, and requests get it once a sweep finds nothing pointing inside it. A pointer to the record's new end is inside it, and so holds it.
 - You can trim between steps. A trim never sweeps or takes a step. It takes about as long as freeing a large block, or less if it cuts off little. A small block's takes 10 to 50 ns more than a free.
 - **A heap with many trims needs more spare room,** because the stretch after a trimmed record is often too short for a request. With one trim for every ten requests, each to a random size, a third was still enough. With one for each request, most heaps that were two thirds full refused some large requests. None did when it was 60% full, or had `batch_percent` at 10.
-- **Don't ask for far more than you need and then trim it.** That leaves small records scattered where the long stretches were, and large requests were refused in heaps that were only half full.
+
+### Loading records of unknown length
+
+You can ask for a buffer, read a record into it, and trim it before your next request. **Requests succeed until two thirds of the heap is live** if every buffer has the same size, at most 1/64 of the capacity, nothing points at what's cut off, and you free nothing. With 1,024 bytes trimmed to 100, filling two thirds of 64 MiB takes about 380 sweeps for 400,000 records.
+
+The heap does that by giving each buffer a *lane*, with room behind it for three more. After a sweep, the next buffer goes right behind the record that's there. So the blocks reach up to about twice as far as what's live, or further with a large batch, small steps or only a few dozen buffers' worth.
+
+- **Lanes begin** once some requests in a row, all of one rounded size, have lost more than a quarter of their bytes plus two buffers. Only a trim that comes before the next request counts. A request of another size ends them.
+- **While they're in use, a sweep is also due** once at least eight buffers have been trimmed since the last one ended, and either twice their bytes would be a batch, or four times their bytes would reach from the latest buffer's start to the end of the capacity.
+- **A request that finds no lane does a whole sweep,** even with `step_bytes` set. If there's still none, buffers go wherever they fit until the next sweep, and don't count toward those eight.
+
+**If you also free records at random, much less may be usable,** since the records that are left break up the room. These shares could stay live while the records were replaced 30 times over, in heaps of 4 MiB and, except for the last figure, 32 MiB. Well below them it takes three or four times as many sweeps as the options ask for, and near them it can take over twenty times as many.
+
+| Buffer | Records of any length up to that | Records of 500 bytes | Records of 100 bytes |
+|-|-|-|-|
+| 1,024 bytes | 60% | 60% | 25% |
+| 4,096 bytes | 60% | not measured | 15% |
+| 65,536 bytes | 50% | not measured | 7% |
+
+Other patterns need more spare room too. With a small request after every 100 buffers of 1,024 bytes, each trimmed to 100, a heap was refused at 60% live. It was 33% with one after every ten, and 14% with one after each. Requests of the catalog's many sizes that were each trimmed at once, with records freed at random, lasted at 50% and not at 60%.
 
 ## Sweeping in steps
 
@@ -80,6 +99,7 @@ Without `step_bytes`, a request that finds a sweep due still does a whole one. S
 **A request can still stall**
 - if it finds no room, when it does a whole sweep before it's refused.
 - if the steps have fallen behind in a heap that's nearly full, when it does a whole sweep so that the heap doesn't wear out. That's with `step_bytes` set, once the blocks fill over five sixths of the capacity, over a sixth is in quarantine, and they've grown since the sweep began by more than 1/128 of it and more than 64 KiB. A larger step avoids it.
+- if it's for a buffer, and the lanes have run out before the steps could finish. A larger step avoids that too, until the heap is over two thirds full.
 - if a sweep is due and `step_bytes` isn't set.
 - while it looks for a free stretch, as it always could. After a sweep the search starts again from the bottom, which takes 0.2 ms in the catalog. At worst, passing 32 million holes that were all too small took 0.3 s.
 - while the system provides memory that the heap hasn't used before.
@@ -106,7 +126,7 @@ Without `step_bytes`, a request that finds a sweep due still does a whole one. S
 - **Give each heap its own `Options.base`** if you have several. Otherwise they hand out the same addresses, and one can't tell that you've passed it another's.
 - **A stale reference reads zeros** while its block is in quarantine. Writing through it or freeing it again fails with `BadAddress`, as does any access that isn't within one block.
 - **A sweep is due** once the bytes freed since the last one began reach both `Options.min_batch_bytes` (64 KiB) and `Options.batch_percent` (20) of what it may have to read. That's the roots, and the heap up to its last block.
-- **It's due sooner in a well-filled heap,** so that two thirds stays usable. While the last block ends past half the capacity, freeing a fifth of the bytes up to there is enough, whatever the options and roots.
+- **It's due sooner in a well-filled heap,** so that two thirds stays usable. While the last block ends past half the capacity, freeing a fifth of the bytes up to there is enough, whatever the options and roots. Apart from that, a sweep only comes early if there's no room, if steps have fallen behind, or while [records are being loaded](#loading-records-of-unknown-length).
 - **Leave a third of the capacity spare** if records of very different sizes come and go. Blocks never move, so a fuller heap may have no stretch for a large request. It's most likely while the first records are being replaced, before the small ones have settled at the bottom. Even with a third spare, about 1 random mix of sizes in 500 had a request refused in simulation, and 1 in 250 with steps.
 
 ## Speed
@@ -177,7 +197,7 @@ These are proved of the code that ships, vector scan included, for any capacity,
 - **A stepped sweep releases only blocks that were in quarantine when it began.** By its end, it has released each of those that nothing pointed at in the meantime. It's counted once, when it finishes.
 - **A stepped sweep finishes within 3 × N / budget + 4 steps,** if the heap reached N bytes when it began and every step has the same budget. That holds whatever you do between them. With nothing in quarantine, it takes one.
 - **A request is refused only after a whole sweep with your roots,** and only if no free stretch is then large enough. That can happen in a nearly empty heap, if its blocks are spread out.
-- **A request sweeps only when it should.** Without `step_bytes`, it does one whole sweep if that's due or there's no room, and never takes a step. With `step_bytes`, it takes one step if a sweep is due or under way, and does a whole sweep only if it began with no room. If the steps have fallen behind, it does a whole sweep in place of its step. Deciding that they have is only tested.
+- **A request sweeps only when it should.** Without `step_bytes`, it does one whole sweep if that's due or there's no room, and never takes a step. With `step_bytes`, it takes one step if a sweep is due or under way, and does a whole sweep only if it began with no room. If the steps have fallen behind or a buffer has no lane, it does a whole sweep, and takes no step. Lanes play no part in a heap that has never been trimmed. Deciding that steps are behind, and what lanes call for, is only tested.
 - **What you freed can't be read again.** Every byte outside a live block is zero. So a new block is all zeros, and a stale reference reads zeros for as long as its block is in quarantine.
 - **`free` succeeds just for the start of a live block.** It quarantines and clears exactly that block.
 - **`trim` succeeds just for the start of a live block that has at least the rounded size.** The block keeps its address and its bytes up to the new end. The rest becomes a quarantined block of zeros, and no other block or byte changes. If there's no rest, nothing changes. It never sweeps or takes a step.
@@ -185,7 +205,7 @@ These are proved of the code that ships, vector scan included, for any capacity,
 - **A `BadAddress` names the address that you passed, and a reason that's true of it.** That call has changed nothing.
 - **The report names every root and aligned live word that points at a quarantined block, and no other.** Each is under the block that it points at, and the blocks are in order of address.
 - **No two blocks overlap,** `block_at` returns the one around an address, and `live_bytes`, `quarantined_bytes` and the totals of a sweep or a step are right.
-- **No call panics,** unless it runs out of memory or the count of sweeps overflows. But passing a size that's negative or over 2^56 panics in your own code, so check one that comes from input. `allocate`, `free`, `trim`, `sweep`, `sweep_step` and `report` always finish.
+- **No call panics,** unless it runs out of memory or a count of sweeps or trims overflows. But passing a size that's negative or over 2^56 panics in your own code, so check one that comes from input. `allocate`, `free`, `trim`, `sweep`, `sweep_step` and `report` always finish.
 
 The claims are in quarantine.stet and report.stet, and terms.stet defines their words. The proofs assume the claims of Stet's standard library, and that a loop on several cores gives a plain loop's result. They can't know whether you passed all your roots.
 
@@ -197,7 +217,7 @@ Only tested:
 
 Addresses and reports are compared with a plain model during random runs, as are the rules above, and failures have examples. The model doesn't predict addresses from when a step releases a block until a sweep next ends by releasing one. Those runs are repeated with a scan that takes a window for each 1 KiB of quarantine, which stands in for a heap of more than 64 GiB. No real heap that large has been tried.
 
-test/large.stet makes three million allocations in a heap of 64 MiB, with and without steps, and compares a scan on several cores with a plain walk. It also trims a block of 256 MiB between steps. test/stale.stet checks the answers on heaps of up to 256 MiB in which many words are stale. test/optimized.sh runs both again on the optimized code, with and without AVX-512, and the second on one core and on four. test/turnover.stet keeps heaps two thirds full while their records are replaced a hundred times over, with nine mixes of sizes, and no request may be refused. test/turnover_steps.sh does the same with steps of 4 KiB and 64 KiB, where the heaps with larger records fall back on whole sweeps. test/turnover_settings.sh does it with larger batches, many roots and small heaps, some of them drawn at random. test/turnover_trims.sh replaces them 25 times over while they're trimmed, at the rates and with the spare room that are given above.
+test/large.stet makes three million allocations in a heap of 64 MiB, with and without steps, and compares a scan on several cores with a plain walk. It also trims a block of 256 MiB between steps. test/stale.stet checks the answers on heaps of up to 256 MiB in which many words are stale. test/optimized.sh runs both again on the optimized code, with and without AVX-512, and the second on one core and on four. test/turnover.stet keeps heaps two thirds full while their records are replaced a hundred times over, with nine mixes of sizes, and no request may be refused. test/turnover_steps.sh does the same with steps of 4 KiB and 64 KiB, where the heaps with larger records fall back on whole sweeps. test/turnover_settings.sh does it with larger batches, many roots and small heaps, some of them drawn at random. test/turnover_trims.sh replaces them 25 times over while they're trimmed, at the rates and with the spare room that are given above. test/loading.sh fills 3,000 heaps through buffers, with drawn sizes, lengths and options, and checks the table of limits in 4 MiB.
 
 A sweep's speed and memory are tested, and not proved:
 - test/work.sh has Stet count a sweep's work, so a busy machine can't fail it. A heap has to be read just once, words and roots that point into a few freed blocks have to cost what live pointers do, and each held block has a fixed allowance. It also limits a sweep's memory to 2% of the heap, for two heaps with many stale words. Steps together have to cost about what a whole sweep does, and the first and the last no more than reading their budget. A trim may cost at most twice what a free does. It can't see cache misses, lost vectors or idle cores.

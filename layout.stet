@@ -14,11 +14,12 @@ pub type Layout {
   // The free stretches before `searched_to`, each as long as it can be. Those between there and
   // the top are looked for only when they're needed, which keeps that work out of a sweep.
   holes: Holes,
-  searched_to: Size = 0,
+  pub readonly searched_to: Size = 0,
   // For each bin of large sizes, how far `place_ahead` has looked.
   looked_to: List<Size> = [],
-  // A step has released blocks since the search began. The holes are still free, but there may be
-  // more of them, or longer ones. Searching again after every step would cost too much.
+  // A step has released blocks since the search began, or `place_at` was used. The holes are still
+  // free, but there may be more of them, or longer ones. Searching again each time would cost too
+  // much.
   is_outdated: Bool = false,
 }
   claim @searched_to <= @blocks.top <= @capacity
@@ -181,6 +182,22 @@ fn Layout.place_ahead(edit self, size: Size) -> Size? {
   if found is none { @blocks.raise_top(size) }
   @blocks.make_live(from, size)
   from
+}
+
+// These granules are free, within the capacity and beyond the holes.
+pub spec fn Layout.can_place_at(self, from: Int, size: Int) -> Bool {
+  @searched_to <= from and from + size <= @capacity and @blocks.is_free(from, from + size)
+}
+
+// Makes a live block where the caller has chosen.
+pub fn Layout.place_at(edit self, from: Size, size: Size) {
+  proved require size > 0 and @can_place_at(from, size)
+  claim @capacity == old @capacity and from + size <= @blocks.top
+  claim @blocks.has_added(old @blocks, from, from + size)
+
+  if from + size > @blocks.top { @blocks.raise_top(from + size - @blocks.top) }
+  @blocks.make_live(from, size)
+  @is_outdated = true
 }
 
 // Does what `place` would if a small hole that fits is already known, and otherwise returns none.

@@ -3,3 +3,7 @@
 pub fn use_small_passes(edit heap: Heap) {
   heap.plan = scan.Plan { part_words: 64, round_parts: 2, window_granules: 64, batch_size: 1 }
 }
+
+// How far the heap has collected its free stretches. A model can't tell once a step has released
+// something.
+pub fn searched_to(heap: Heap) -> Address { heap.address_of(heap.layout.searched_to) }

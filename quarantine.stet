@@ -11,6 +11,7 @@ part report, terms, proofs/quarantine, proofs/report
 import ./bitmap { Bitmap }
 import ./blocks { Granule, Span, granule_bytes }
 import ./layout { Layout }
+import ./loading { Loading }
 import ./marks { Marks }
 import ./scan
 import ./steps { SteppedSweep }
@@ -29,6 +30,7 @@ pub data Options {
   // of what a sweep may have to read, which is the roots and the heap up to its last block. So by
   // default, sweeps read at most five bytes for each one that's freed, until the heap is full.
   // While the blocks reach past half the capacity, a fifth of that reach is always enough.
+  // README.md says when buffers that are trimmed at once bring a sweep sooner.
   min_batch_bytes: Size = 64 << 10,
   batch_percent: Percent = 20,
   // A sweep takes any word in the heap's range for a reference. The default is far from counts,
@@ -36,7 +38,7 @@ pub data Options {
   base: Base = 0xf9a7_0000_0000_0000,
   // If this is given, a request that finds a sweep due begins a stepped one instead, and each
   // request takes a step with this budget while one is under way. If the steps fall far behind in
-  // a heap that's nearly full, a request does a whole sweep.
+  // a heap that's nearly full, or a buffer finds no lane, a request does a whole sweep.
   step_bytes: Size? = none,
 }
 
@@ -44,6 +46,7 @@ pub type Heap {
   options: Options,
   memory: List<u8>,
   layout: Layout,
+  loading: Loading = Loading.new(),
   // Only tests change this, so that a small heap takes as many passes as a huge one.
   plan: scan.Plan = scan.Plan {},
   stepped: SteppedSweep? = none,
@@ -55,7 +58,7 @@ pub type Heap {
   // Blocks that the last sweep held don't count, or enough of them would make every request sweep.
   freed_since_sweep: Size = 0,
   // No sweep is due until that count reaches this, whatever the roots are. It's 0 during a stepped
-  // sweep, which has to hear of every request.
+  // sweep and while loading, since those have to hear of every request.
   not_due_below: Size = 0,
   pub readonly live_bytes: Size = 0,
   pub readonly quarantined_bytes: Size = 0,
@@ -72,7 +75,7 @@ pub type Heap {
   claim @live_bytes == @layout.blocks.count_live(@layout.capacity) * granule_bytes
   claim @quarantined_bytes == @layout.blocks.count_quarantined(@layout.capacity) * granule_bytes
   // `allocate`'s shortcut never hides a sweep that's due.
-  claim not @is_batch(@not_due_below - 1, 0)
+  claim not @is_batch(@not_due_below - 1, 0) and (@not_due_below == 0 or not @loading.is_on)
   claim @freed_since_sweep <= @quarantined_bytes
   // A stepped sweep has missed no reference, and won't release what was freed after it began.
   claim if @stepped is some(sweep) {
@@ -98,6 +101,8 @@ pub type Heap {
   }
   claim every method except [allocate, find_room, sweep, sweep_step] { @keeps_sweep(old self) }
   claim every method except [free, trim, store, write_bytes] { @keeps_other_bytes(old self, 0, 0) }
+  // Lanes never make a heap sweep unless it has been trimmed.
+  claim every method except [trim] { old @loading.is_on or not @loading.is_on }
 
 pub type State = live | quarantined
 
@@ -137,6 +142,7 @@ BadAddress is Shown {
 pub fn Heap.new(capacity: Size, options: Options = Options {}) -> Heap {
   claim every block: Block { not result.has(block) }
   claim result.options == options and result.capacity() == capacity - capacity % granule_bytes
+  claim not result.loading.is_on
 
   granules = capacity / granule_bytes
 
@@ -157,7 +163,7 @@ pub fn Heap.allocate(edit self, size: Size, roots: [u64]) -> Address fails OutOf
   spec before = old self
   spec given = max(size, 1).round_up(granule_bytes)
   spec must_sweep = before.wants_sweep(given, roots)
-  spec must_step = before.wants_step(roots)
+  spec must_step = before.wants_step(given, roots)
 
   // A block that was never freed, or that something points at, stays and isn't handed out again.
   claim every block: Block {
@@ -213,6 +219,7 @@ pub fn Heap.allocate(edit self, size: Size, roots: [u64]) -> Address fails OutOf
   if placed is some(from) {
     proof adding_counts(before.layout, @layout, from, granules)
     @live_bytes += granules * granule_bytes
+    @loading.note_request(Span { from, to: from + granules })
     proof one_is_added(before, self, from, granules)
     proof room_means(before, from, granules)
     return @address_of(from)
@@ -227,7 +234,7 @@ fn Heap.find_room(edit self, granules: Size, roots: [u64]) -> Size? {
   spec before = old self
   spec size = granules * granule_bytes
   spec must_sweep = before.wants_sweep(size, roots)
-  spec must_step = before.wants_step(roots)
+  spec must_step = before.wants_step(size, roots)
 
   require granules > 0
   claim if result is some(from) {
@@ -258,22 +265,23 @@ fn Heap.find_room(edit self, granules: Size, roots: [u64]) -> Size? {
 
   claim @memory.starts_with(before.memory)
 
-  var sweeps_first = @is_sweep_due(roots)
+  is_out_of_lanes = @loading.is_out_of_lanes(@layout, granules)
+  var sweeps_first = is_out_of_lanes or @is_sweep_due(roots)
   if @options.step_bytes is some(budget) and (sweeps_first or @is_sweeping()) {
-    sweeps_first = @has_fallen_behind()
+    sweeps_first = is_out_of_lanes or @has_fallen_behind()
     if not sweeps_first { @sweep_step(roots, budget) }
   }
 
   spec stepped = self
   proof if must_step { stepping_keeps(before, stepped, roots, size) }
   spec var unplaced = self
-  placed = if sweeps_first { none } else { @layout.place(granules) }
+  placed = if sweeps_first { none } else { @loading.place(edit @layout, granules) }
   from = placed else {
     proof same_blocks(stepped, self, roots)
     proof if not sweeps_first { no_room_means(stepped, granules) }
     @sweep(roots)
     spec unplaced = self
-    @layout.place(granules) else {
+    @loading.place(edit @layout, granules) else {
       proof no_room_means(self, granules)
       return none
     }
@@ -281,12 +289,12 @@ fn Heap.find_room(edit self, granules: Size, roots: [u64]) -> Size? {
 
   proof adding_counts(unplaced.layout, @layout, from, granules)
   @live_bytes += granules * granule_bytes
-  end = @layout.blocks.top * granule_bytes
-  @memory.grow_to(end.round_up(scan.chunk_bytes), 0)
+  @loading.note_request(Span { from, to: from + granules })
+  @memory.grow_to((@layout.blocks.top * granule_bytes).round_up(scan.chunk_bytes), 0)
   if edit @stepped is some(sweep) {
     sweep.note_block(from + granules)
   } else {
-    @not_due_below = batch_bytes(@options, @layout, 0)
+    @not_due_below = if @loading.is_on { 0 } else { batch_bytes(@options, @layout, 0) }
     if @options.step_bytes is not none { @spare_bits.grow_to(@layout.blocks.top) }
   }
 
@@ -303,7 +311,8 @@ fn Heap.find_room(edit self, granules: Size, roots: [u64]) -> Size? {
 fn Heap.is_sweep_due(self, roots: [u64]) -> Bool {
   claim result == @has_full_batch(roots)
 
-  @freed_since_sweep >= batch_bytes(@options, @layout, roots.size)
+  batch = batch_bytes(@options, @layout, roots.size)
+  @freed_since_sweep >= batch or @loading.wants_sweep(batch, @layout.capacity)
 }
 
 // How much has to be freed for a sweep to be due. If a well-filled heap waited for much more than a
@@ -417,6 +426,8 @@ pub fn Heap.trim(edit self, address: Address, size: Size) fails BadAddress {
   if cut == end { return }
 
   @layout.split(cut)
+  @loading.note_trim(Span { from: cut, to: end })
+  if @loading.is_on { @not_due_below = 0 }
   proof blocks.same_counts(before.layout.blocks, @layout.blocks, @layout.capacity)
   proof splitting_keeps_sweep(before, @layout, cut)
   spec parted = self
@@ -438,6 +449,7 @@ pub fn Heap.sweep(edit self, roots: [u64]) -> ignorable Sweep {
 
   if @stepped.take() is some(ended) { @spare_bits = ended.into_spare() }
   @layout.catch_up()
+  @loading.note_sweep()
   @sweeps += 1
   @freed_since_sweep = 0
   @not_due_below = 0
@@ -511,6 +523,7 @@ pub fn Heap.sweep_step(edit self, roots: [u64], budget: Int) -> ignorable SweepS
   if is_finished {
     @spare_bits = sweep.into_spare()
     @layout.catch_up()
+    @loading.note_sweep()
     @sweeps += 1
   } else {
     @stepped = sweep

@@ -126,9 +126,10 @@ pub spec fn Heap.is_batch(self, bytes: Int, root_count: Int) -> Bool {
   bytes > 0 and (meets_options or is_crowded)
 }
 
-// Enough has been freed since the last sweep to justify another.
+// Enough has been freed since the last sweep to justify another, or enough lanes have been used.
 pub spec fn Heap.has_full_batch(self, roots: [u64]) -> Bool {
   @is_batch(@freed_since_sweep, roots.size)
+    or @loading.wants_sweep(batch_bytes(@options, @layout, roots.size), @layout.capacity)
 }
 
 // Some aligned stretch of `size` bytes is within the capacity, and clear of every block.
@@ -205,15 +206,21 @@ pub spec fn Heap.keeps_sweep(self, before: Heap) -> Bool {
     }
 }
 
+// A request for a buffer of this size needs a whole sweep to give it a lane.
+pub spec fn Heap.is_out_of_lanes(self, size: Int) -> Bool {
+  Size.of(size / granule_bytes) is some(granules) and @loading.is_out_of_lanes(@layout, granules)
+}
+
 // A request with these roots takes a step.
-pub spec fn Heap.wants_step(self, roots: [u64]) -> Bool {
+pub spec fn Heap.wants_step(self, size: Int, roots: [u64]) -> Bool {
   @options.step_bytes is not none
     and (@has_full_batch(roots) or @is_sweeping())
-    and not @has_fallen_behind()
+    and not (@has_fallen_behind() or @is_out_of_lanes(size))
 }
 
 // A request does a whole sweep, unless it takes a step and that makes room.
 pub spec fn Heap.wants_sweep(self, size: Int, roots: [u64]) -> Bool {
   not @has_room(size)
+    or @is_out_of_lanes(size)
     or if @options.step_bytes is none { @has_full_batch(roots) } else { @has_fallen_behind() }
 }

@@ -4,6 +4,7 @@
 
 import quarantine { BadAddress, Block, Heap, HeldBlock, Options, OutOfMemory, Reference, Sweep }
 import random
+import ./lanes { Lanes }
 import ./placement { Placement }
 
 type PlainBlock { address: u64, words: List<u64>, is_freed: Bool = false }
@@ -25,6 +26,9 @@ type Model {
   roots: List<u64>,
   // It's none once a step has released something, until the search is sure to have begun again.
   placement: Placement? = Placement.new(),
+  lanes: Lanes = Lanes.new(),
+  // A buffer has had a lane, so the next sweep begins the search again.
+  has_used_lanes: Bool = false,
   stepped: Stepped? = none,
   freed_since_sweep: Int = 0,
   sweeps: Int = 0,
@@ -61,10 +65,16 @@ fn Model.sweep(edit self) -> Sweep {
   (words, before) = (@live_words() + @roots, @bytes(true))
   @blocks.retain(block => not block.is_freed or words.any(word => block.contains(word)))
   if @bytes(true) < before { @placement = Placement.new() }
-  @sweeps += 1
   @freed_since_sweep = 0
-  @stepped = none
+  @end_sweep()
   Sweep { released_bytes: before - @bytes(true), held_bytes: @bytes(true) }
+}
+
+fn Model.end_sweep(edit self) {
+  if replace(edit @has_used_lanes, false) { @placement = Placement.new() }
+  @lanes.note_sweep()
+  @stepped = none
+  @sweeps += 1
 }
 
 fn Model.note_pointers(edit self, words: [u64]) {
@@ -101,8 +111,7 @@ fn sweep_step(edit heap: Heap, edit model: Model, budget: Int) {
   expect stepped.spare_steps >= 0 and (answer.is_finished or not was_empty)
   if answer.is_finished {
     expect stepped.pointed_at.has_all(stepped.own)
-    model.stepped = none
-    model.sweeps += 1
+    model.end_sweep()
   }
 }
 
@@ -132,11 +141,17 @@ fn Model.reach(self) -> Int {
   if @blocks.last() is some(last) { Int(last.end() - @options.base) } else { 0 }
 }
 
+fn Model.is_batch(self, bytes: Int) -> Bool {
+  if 2 * @reach() > @capacity and 5 * bytes >= @reach() { return true }
+  bytes > 0
+    and bytes >= @options.min_batch_bytes
+    and 100 * bytes >= @options.batch_percent * (@reach() + 8 * @roots.size)
+}
+
 fn Model.is_sweep_due(self) -> Bool {
-  if 2 * @reach() > @capacity and 5 * @freed_since_sweep >= @reach() { return true }
-  @freed_since_sweep > 0
-    and @freed_since_sweep >= @options.min_batch_bytes
-    and 100 * @freed_since_sweep >= @options.batch_percent * (@reach() + 8 * @roots.size)
+  if @is_batch(@freed_since_sweep) { return true }
+  (bytes, newest) = @lanes.used() else return false
+  @is_batch(2 * bytes) or 4 * bytes >= @capacity - Int(newest - @options.base)
 }
 
 fn Model.is_behind(self) -> Bool {
@@ -159,7 +174,20 @@ fn Model.gaps(self) -> List<(u64, u64)> {
 
 fn Model.has_room(self, size: u64) -> Bool { @gaps().any(((from, to)) => to - from >= size) }
 
-fn Model.choose(edit self, size: u64) -> u64? {
+fn Model.next_lane(self, heap: Heap) -> u64? {
+  freed_ends = @blocks.filter(block => block.is_freed).map(block => block.end())
+  @lanes.next(@gaps(), freed_ends, @placement?.searched_to else quarantine.searched_to(heap))
+}
+
+// `twin` is the heap as it would be just before it looks for room.
+fn Model.choose(edit self, size: u64, twin: Heap) -> u64? {
+  if @lanes.wants_lane(Int(size)) {
+    lane = @next_lane(twin)
+    @lanes.note_lane(lane)
+    @has_used_lanes |= lane is not none
+    if lane is not none { return lane }
+  }
+
   gaps = @gaps()
   edit placement = try @placement
   placement.choose(size, gaps)
@@ -175,6 +203,7 @@ type Step =
   | allocate_kib(u8)
   | free(u16)
   | trim(u16, u16)
+  | allocate_and_trim(Request, u16)
   | store(u16, u16, Value)
   | write_halves(u16, u16, Value)
   | set_root(u16, Value)
@@ -198,26 +227,26 @@ fn Model.picked(self, pick: u16) -> Int? {
   if @blocks.is_empty() { none } else { Int(pick) % @blocks.size }
 }
 
-fn allocate(edit heap: Heap, edit model: Model, request: Size) {
+fn allocate(edit heap: Heap, edit model: Model, request: Size) -> ignorable u64? {
   size = u64(max(request, 1).round_up(16))
 
   // A request's step is watched on a copy of the heap, which then has to be matched.
-  var is_due = model.is_sweep_due()
+  is_out_of_lanes = model.lanes.wants_lane(Int(size)) and model.next_lane(heap) is none
+  var is_due = is_out_of_lanes or model.is_sweep_due(), twin = copy heap
   if model.options.step_bytes is some(budget) and (is_due or model.stepped is not none) {
-    is_due = model.is_behind()
-    var twin = copy heap
+    is_due = is_out_of_lanes or model.is_behind()
     if not is_due { sweep_step(edit twin, edit model, budget) }
   }
 
-  var chosen = if is_due { none } else { model.choose(size) }
+  var chosen = if is_due { none } else { model.choose(size, twin) }
   if is_due or not model.has_room(size) {
-    _ = model.sweep()
-    chosen = model.choose(size)
+    expect twin.sweep(model.roots) == model.sweep()
+    chosen = model.choose(size, twin)
   }
 
   if not model.has_room(size) {
     expect heap.allocate(request, model.roots) fails OutOfMemory { .. }
-    return
+    return none
   }
 
   address = heap.allocate(request, model.roots)
@@ -226,6 +255,8 @@ fn allocate(edit heap: Heap, edit model: Model, request: Size) {
   expect heap.read_bytes(address, Int(size)).all(byte => byte == 0)
   model.blocks.push(PlainBlock { address, words: List.filled(Int(size) / 8, 0) })
   model.blocks.sort_by(block => block.address)
+  model.lanes.note_request(address, Int(size))
+  address
 }
 
 // The size is at most 32 bytes more than the block's. What's cut off is a freed block of its own.
@@ -251,6 +282,7 @@ fn trim(edit heap: Heap, edit model: Model, pick: u16, share: u16) {
   block.words.truncate(size / 8)
   rest = PlainBlock { address: block.end(), words, is_freed: true }
   model.freed_since_sweep += rest.size()
+  model.lanes.note_trim(block.address, rest.size())
   model.blocks.insert(index + 1, rest)
 }
 
@@ -271,6 +303,11 @@ fn take_step(edit heap: Heap, edit model: Model, step: Step) {
       model.freed_since_sweep += block.size()
     }
     :trim(pick, share) => trim(edit heap, edit model, pick, share)
+    :allocate_and_trim(request, share) => {
+      address = allocate(edit heap, edit model, request) else return
+      index = model.blocks.find_where(block => block.address == address) else panic("it's new")
+      trim(edit heap, edit model, u16(index), share)
+    }
     :store(pick, slot, value) => {
       word = model.word_for(value)
       edit block = model.blocks[model.picked(pick) else return]
@@ -441,4 +478,24 @@ test "the heap agrees with the model when only requests take steps" (seed: u32) 
 
   model = run(16 * (128 + rng.below(1000)), options, 3, steps, each(false, true))
   expect model.sweeps > 0
+}
+
+test "the heap agrees with the model while records are loaded through buffers" (seed: u32) {
+  var rng = random.new(seed), steps = List<Step>()
+  (buffer, others) = (rng.between(17, 2500), 2 << rng.below(6))
+  for _ in 0..250 {
+    steps.push(match rng.below(others + 1) {
+      0 => random_step(edit rng)
+      1 => if rng.below(2) == 0 { :sweep_step(0) } else { :free(u16(rng.below(65_536))) }
+      else => :allocate_and_trim(buffer, u16(rng.below(65_536) >> rng.below(4)))
+    })
+  }
+
+  options = Options {
+    min_batch_bytes: buffer * rng.below(60),
+    batch_percent: rng.below(100),
+    step_bytes: if rng.below(2) == 0 { none } else { rng.below(20_000) },
+  }
+
+  _ = run((buffer * rng.between(8, 200)).round_up(16), options, 3, steps, false, 25)
 }

@@ -10,7 +10,7 @@ data Stretch { from: u64, size: u64 }
 
 pub type Placement {
   bins: Map<Int, Heap<Stretch>> = Map(),
-  searched_to: u64 = 0,
+  pub readonly searched_to: u64 = 0,
   looked_to: Map<Int, u64> = Map(),
 }
 

@@ -156,3 +156,34 @@ test "a stepped sweep leaves what's cut off for the next, however far it has com
 
   panic("the sweep took too many steps")
 }
+
+// Returns the record's offset in the heap.
+fn load(edit heap: Heap, length: Size, roots: [u64] = []) -> Int {
+  record = heap.allocate(1024, roots)
+  heap.trim(record, length)
+  Int(record - Options {}.base)
+}
+
+test "buffers that lose most of their room are spaced out, and later ones follow their records" {
+  var heap = Heap.new(1 << 20)
+  expect List.filled_by(6, _ => load(edit heap, 96)) == [0, 1024, 2048, 3072, 7168, 11_264]
+  heap.sweep([])
+  expect List.filled_by(3, _ => load(edit heap, 96)) == [3072 + 96, 7168 + 96, 11_264 + 96]
+
+  // A request of another size ends that.
+  expect heap.allocate(2048, []) == Options {}.base + 3072 + 96 + 1024
+}
+
+test "buffers that lose no more than a quarter stay side by side" {
+  var heap = Heap.new(1 << 20)
+  for number in 0..100 { expect load(edit heap, 768) == 1024 * number }
+}
+
+test "buffers that have no lanes left don't cause one sweep after another" {
+  var heap = Heap.new(1 << 20, Options { min_batch_bytes: 1 << 20 }), roots = List<u64>()
+  for _ in 0..1024 {
+    roots.push(Options {}.base + u64(load(edit heap, 96, roots) + 96))
+  }
+
+  expect heap.sweeps < 20 and heap.quarantined_bytes == 1024 * (1024 - 96)
+}
