@@ -105,3 +105,21 @@ pub fn far_block(bytes: Size) -> Heap {
   heap.free(far)
   heap
 }
+
+// Returns the words of a table with rows of 256. One column points at a freed block of these bytes,
+// and each other word at a freed block of its own. No word in the heap points at any.
+pub fn freed_column(rows: Size, column: Size, bytes: Size) -> (Heap, List<Address>) {
+  var heap = new_heap(max(bytes, 256 * 32 * rows))
+  shared_block = heap.allocate(bytes, [])
+  words = List.filled_by(256 * rows, i => if i % 256 == column {
+    shared_block
+  } else {
+    heap.allocate(16, [])
+  })
+
+  for i, word in words {
+    if word != shared_block or i == column { heap.free(word) }
+  }
+
+  (heap, words)
+}

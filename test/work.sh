@@ -73,6 +73,18 @@ check 105 "$live" "freed_parents($bytes, 1000, 128)"
 live=$(sweep 'live_parent(1 << 20, 0)' '1 << 20')
 check 101 "$live" 'freed_parent(1 << 20, 0)' '1 << 20'
 
+# A column of roots that points at a huge block costs about the same, whichever column it is.
+column() { work "var (heap, roots) = freed_column(256, $1, 64 << 20)" 'heap.sweep(roots)'; }
+first=$(column 0)
+for number in 63 127 255; do
+  swept=$(column $number)
+  echo "column $number: $((100 * swept / first))%"
+  if [ "$swept" -gt $((2 * first)) ]; then
+    echo "  TOO MUCH WORK: the limit is 200%"
+    status=1
+  fi
+done
+
 # Where each stale word holds a different block, holding one takes little more than finding it. The
 # allowance is the same for each block: 10% with records of 16 bytes, and 6% with records of 32.
 for size in 16 32; do
