@@ -85,6 +85,30 @@ for number in 63 127 255; do
   fi
 done
 
+# Prints the most work that any case of this takes, which Stet lists first.
+dearest() {
+  stet eval bench/heaps.stet --cost --for 5m "$1" | awk '
+    /cost for/ && !most { most = $4 }
+    /PANIC|TOO LONG|fails/ { is_broken = 1 }
+    END { if (is_broken || !most) exit 1; print most }'
+}
+
+# Whatever the block's size and whichever the column, its size is paid for just a few times. So the
+# sweep costs no more than it would with a tiny block, plus three sweeps of the block and one row.
+tiny=$(work 'var (heap, roots) = freed_column(256, 0, 16)' 'heap.sweep(roots)')
+for size in '1 << 20' '8 << 20' '64 << 20'; do
+  alone=$(work "var (heap, roots) = freed_column(1, 0, $size)" 'heap.sweep(roots)')
+  setup="var (heap, roots) = freed_column(256, each(0..256), $size)"
+  unswept=$(dearest "$setup; heap.sweeps")
+  swept=$(dearest "$setup; heap.sweep(roots)")
+  percent=$((100 * (swept - unswept) / (tiny + 3 * alone)))
+  echo "any column with a block of $size: $percent%"
+  if [ "$percent" -gt 105 ]; then
+    echo "  TOO MUCH WORK: the limit is 105%"
+    status=1
+  fi
+done
+
 # Where each stale word holds a different block, holding one takes little more than finding it. The
 # allowance is the same for each block: 10% with records of 16 bytes, and 6% with records of 32.
 for size in 16 32; do
