@@ -30,7 +30,7 @@ pub fn Skips.bitmap(self, blocks: Blocks) -> read Bitmap {
 }
 
 // Adds the blocks that a batch of references point at, unless it's too soon for that to pay. If
-// they don't seem to share any, skipping wouldn't help, so it adds none and returns false.
+// it seems that skipping wouldn't help, it adds none and returns false.
 pub fn Skips.offer(edit self, blocks: Blocks, batch: [(Size, Size)]) -> Bool {
   proved require @is_for(blocks) and batch.size > 0
   proved require every (_, target) in batch { blocks.in_quarantine(target / granule_bytes) }
@@ -46,9 +46,10 @@ pub fn Skips.offer(edit self, blocks: Blocks, batch: [(Size, Size)]) -> Bool {
   if not @bitmap(blocks).has(last) {
     block = blocks.block_around(last)
     sharing = batch.count(((_, target)) => block.from <= target / granule_bytes < block.to)
-    if sharing == 1 { return false }
 
-    // Finding a block's ends takes about as long as copying its bits.
+    // Finding a block's ends takes about as long as copying its bits. So a huge one has to be
+    // skipped even if few point at it, or each batch could pay for that again.
+    if sharing == 1 and block.size() < granules_per_batch { return false }
     @spent = min(@spent + granules_per_batch + block.size(), blocks.top)
     if @spent < blocks.top { return true }
   }
