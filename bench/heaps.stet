@@ -123,3 +123,16 @@ pub fn freed_column(rows: Size, column: Size, bytes: Size) -> (Heap, List<Addres
 
   (heap, words)
 }
+
+// A live table of these bytes, whose word i points into the freed block that `pick` numbers for i.
+pub fn stale_table(bytes: Size, count: Size, block_bytes: Size, pick: fn(Size) -> Int) -> Heap {
+  var heap = new_heap(bytes + count * block_bytes), rng = random.new(1)
+  targets = List.filled_by(count, _ => heap.allocate(block_bytes, []))
+  start = heap.allocate(bytes, [])
+  for i in 0..bytes / 8 {
+    heap.store(start + u64(8 * i), targets[pick(i)] + u64(rng.below(block_bytes)))
+  }
+
+  for target in targets { heap.free(target) }
+  heap
+}

@@ -34,6 +34,10 @@ fn main() {
 
   show("all words to eight blocks", heaps.freed_parents(heap_bytes, 8, 128))
   show("all words to a huge block", heaps.freed_parents(heap_bytes, 1, heap_bytes / 4))
+  for count in [1000, 1100, 2000] {
+    show("{count} blocks in turn", heaps.stale_table(heap_bytes, count, 16, i => i % count))
+  }
+
   for size in [128, 16] {
     show("index of {size}-byte records", heaps.uncleared_index(heap_bytes / (size + 8), size).0)
   }

@@ -31,6 +31,13 @@ fn freed_parents() {
   check_sweep(edit heap, 0, 1024)
 }
 
+fn tables() {
+  for count in [1100, 2000] {
+    var heap = heaps.stale_table(heap_bytes, count, 16, i => i % count)
+    check_sweep(edit heap, 0, 16 * count)
+  }
+}
+
 // Every word points at a parent, except that the very last points at the block after it.
 fn parents_neighbors() {
   var heap = heaps.new_heap(heap_bytes), last: Address = 0
@@ -60,6 +67,7 @@ fn no_pointers() {
 
 fn main() {
   freed_parents()
+  tables()
   parents_neighbors()
   half_cleared_index()
   no_pointers()

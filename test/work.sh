@@ -69,6 +69,12 @@ check 103 "$live" 'freed_parents(256 << 20, 1, 192 << 20)'
 live=$(sweep "live_parent(($bytes) - 1000 * 128, 16)")
 check 105 "$live" "freed_parents($bytes, 1000, 128)"
 
+# So do up to 2,000 that a table points at in turn.
+live=$(sweep 'live_parent(32 << 20, 16)')
+for count in 1000 1100 2000; do
+  check 105 "$live" "stale_table(32 << 20, $count, 16, i => i % $count)"
+done
+
 # Stale roots cost what live ones do.
 live=$(sweep 'live_parent(1 << 20, 0)' '1 << 20')
 check 101 "$live" 'freed_parent(1 << 20, 0)' '1 << 20'
