@@ -136,3 +136,20 @@ pub fn stale_table(bytes: Size, count: Size, block_bytes: Size, pick: fn(Size) -
   for target in targets { heap.free(target) }
   heap
 }
+
+// Returns words that fill these bytes, and point into up to 2,000 freed blocks in a regular order.
+// The blocks' number and size, the stride among them and the length of a run are drawn.
+pub fn regular_words(bytes: Size, seed: Int) -> (Heap, List<Address>) {
+  var heap = new_heap(2 * bytes), rng = random.new(seed)
+  (count, size) = (rng.between(100, 2000), 16 << rng.below(9))
+  (stride, run) = (1 + rng.below(count), if rng.below(2) == 0 { 1 } else { 1 << rng.below(10) })
+  targets = List.filled_by(count, _ => heap.allocate(size, []))
+  for target in targets { heap.free(target) }
+  (heap, List.filled_by(bytes / 8, i => targets[i / run * stride % count] + u64(rng.below(size))))
+}
+
+// Copies these words into a new live block.
+pub fn add_table(edit heap: Heap, words: [Address]) {
+  start = heap.allocate(8 * words.size, [])
+  for i, word in words { heap.store(start + u64(8 * i), word) }
+}

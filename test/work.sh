@@ -75,6 +75,20 @@ for count in 1000 1100 2000; do
   check 105 "$live" "stale_table(32 << 20, $count, 16, i => i % $count)"
 done
 
+# No regular order costs more, in a live block or among the roots.
+live_roots=$(sweep 'live_parent(1 << 20, 0)' '4 << 20')
+for seed in 1 2 3 4 5 6 7 8 9 10 11 12; do
+  setup="var (heap, words) = regular_words(32 << 20, $seed)"
+  in_block=$(work "$setup; add_table(edit heap, words)" 'heap.sweep([])')
+  in_roots=$(work "$setup" 'heap.sweep(words)')
+  echo "order $seed: $((100 * in_block / live))%, and $((100 * in_roots / live_roots))% as roots"
+  if [ $((100 * in_block)) -gt $((105 * live)) ] ||
+    [ $((100 * in_roots)) -gt $((105 * live_roots)) ]; then
+    echo "  TOO MUCH WORK: the limit is 105%"
+    status=1
+  fi
+done
+
 # Stale roots cost what live ones do.
 live=$(sweep 'live_parent(1 << 20, 0)' '1 << 20')
 check 101 "$live" 'freed_parent(1 << 20, 0)' '1 << 20'
