@@ -11,7 +11,7 @@
 4. What I freed can't be read again, through a stale reference or by the block's next owner.
 5. A whole sweep releases every quarantined block that nothing points at. A stepped sweep releases each block that was in quarantine when it began, and that nothing pointed at from its first step to its last. It releases none that was freed later.
 6. The report names every word that still points at a quarantined block, and no other.
-7. A sweep runs at close to plain reading speed, even if I've freed a block that everything points at. However many words point into one freed block, or a few, a sweep of 256 MiB on four cores takes at most one and a half plain reads.
+7. A sweep runs at close to plain reading speed, even if I've freed a block that everything points at. However many words point into up to 2,000 freed blocks, in turn or at random, a sweep of 256 MiB on four cores takes at most one and a half plain reads. If one column of my roots points at a huge freed block, any column takes at most twice what the first does.
 8. My heap doesn't wear out. If what I keep in it is a steady mix of sizes, and fills at most two thirds of it, it doesn't need more and more room. That goes for requests that take steps too, and whatever my batch options, roots and capacity.
 9. A stepped sweep always finishes, within 3 × N / budget + 4 steps if the heap reached N bytes when it began. No step does a whole heap's work: it reads at most its budget of the heap, plus my roots, and releasing is spread over the steps too, though one block may be released in one step, however large it is.
 10. Trimming never moves a block, or changes the bytes that I keep or any other block.

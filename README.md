@@ -163,10 +163,11 @@ Each pointer is looked up in a bitmap of 1/128 the heap's size, so a sweep slows
 | All do | 0.7 | 2.0 |
 | All point into one of eight freed blocks | 0.7 | 2.1 |
 | All point into one freed block of 64 MiB | 0.6 | 1.8 |
+| All point into up to 2,000 freed blocks, in turn or at random | 0.8 | 2.4 |
 | An index still points at the fifth of its records that were freed, each of 128 bytes | 0.9 | 2.2 |
 | The same, with records of 16 bytes | 2.3 | 5.3 |
 
-Each held block still has to be marked, on one core, so a great many of them do slow a sweep. The last row has 2.2 million. If every word is stale and they point into 1,000 blocks at random, a sweep on four cores takes about one plain read. With 30,000 blocks it takes about 5, and with 400,000 about 20.
+Each held block still has to be marked, on one core, so a great many of them do slow a sweep. The last row has 2.2 million. If every word is stale and they point into 30,000 blocks, a sweep on four cores takes about 1.3 plain reads, and with 400,000 it takes 10 to 20. Four million roots that each hold a block take about 70 ms, even if any one column of them points at a freed block of 2 GiB.
 
 **Steps** always use one core. bench/steps.stet runs the catalog with `step_bytes` at 1 MiB, and times each request that takes a step. None is refused, and none needs a whole sweep. The table has typical figures, and the slowest such request in those runs took 1.8 ms. When the machine was slower, and a plain read of 256 MiB took 30 ms, it was up to 3.2 ms at 4 GiB.
 
@@ -220,7 +221,7 @@ Addresses and reports are compared with a plain model during random runs, as are
 test/large.stet makes three million allocations in a heap of 64 MiB, with and without steps, and compares a scan on several cores with a plain walk. It also trims a block of 256 MiB between steps. test/stale.stet checks the answers on heaps of up to 256 MiB in which many words are stale. test/optimized.sh runs both again on the optimized code, with and without AVX-512, and the second on one core and on four. test/turnover.stet keeps heaps two thirds full while their records are replaced a hundred times over, with nine mixes of sizes, and no request may be refused. test/turnover_steps.sh does the same with steps of 4 KiB and 64 KiB, where the heaps with larger records fall back on whole sweeps. test/turnover_settings.sh does it with larger batches, many roots and small heaps, some of them drawn at random. test/turnover_trims.sh replaces them 25 times over while they're trimmed, at the rates and with the spare room that are given above. test/loading.sh fills 3,000 heaps through buffers, with drawn sizes, lengths and options, and checks the table of limits in 4 MiB.
 
 A sweep's speed and memory are tested, and not proved:
-- test/work.sh has Stet count a sweep's work, so a busy machine can't fail it. A heap has to be read just once, words and roots that point into a few freed blocks have to cost what live pointers do, and each held block has a fixed allowance. It also limits a sweep's memory to 2% of the heap, for two heaps with many stale words. Steps together have to cost about what a whole sweep does, and the first and the last no more than reading their budget. A trim may cost at most twice what a free does. It can't see cache misses, lost vectors or idle cores.
+- test/work.sh has Stet count a sweep's work, so a busy machine can't fail it. A heap has to be read just once, words and roots that point into a few freed blocks have to cost what live pointers do, as do those that point into up to 2,000 in a regular order. A huge block may be paid for only a few times, whichever roots point at it, and each held block has a fixed allowance. It also limits a sweep's memory to 2% of the heap, for two heaps with many stale words. Steps together have to cost about what a whole sweep does, and the first and the last no more than reading their budget. A trim may cost at most twice what a free does. It can't see cache misses, lost vectors or idle cores.
 - slow/speed.sh can. It times the heaps of 256 MiB in both tables against the limits in NOTES.md, and the steps in the catalog and in bench/step_heaps.stet, and passes or fails by itself. It needs four idle cores, so `stet test` doesn't run it.
 
 The speed of reports, requests and frees is only measured, by the benchmarks. A trim's times were measured by hand.

@@ -3,15 +3,20 @@
 // point at are added. Any more words that point at those then cost no more than live ones.
 
 import ./bitmap { Bitmap }
-import ./blocks { Blocks, granule_bytes }
+import ./blocks { Blocks, Span, granule_bytes }
 
 // Passing on a batch of references takes about as long as copying the bits of this many granules.
 const granules_per_batch = 1 << 17
+
+const most_tried = 4096
 
 pub type Skips {
   copied: Bitmap? = none,
   // The copy is made once this would have paid for it. It counts granules.
   spent: Size = 0,
+  // Where the blocks start that were tried lately, and seemed not to be worth adding.
+  tried: Set<Size> = Set(),
+  draws: u64 = 0,
 }
 
 // The granule is in a block that has been added.
@@ -41,16 +46,13 @@ pub fn Skips.offer(edit self, blocks: Blocks, batch: [(Size, Size)]) -> Bool {
     }
   }
 
-  // Only the last one is tried. A block that many point at will soon be the last in a batch.
-  last = batch[batch.size - 1].1 / granule_bytes
-  if not @bitmap(blocks).has(last) {
-    block = blocks.block_around(last)
-    sharing = batch.count(((_, target)) => block.from <= target / granule_bytes < block.to)
-
-    // Finding a block's ends takes about as long as copying its bits. So a huge one has to be
-    // skipped even if few point at it, or each batch could pay for that again.
-    if sharing == 1 and block.size() < granules_per_batch { return false }
+  // Only one is tried. It's drawn, so that a block that many point at comes up in any order.
+  drawn = batch[@draw_below(batch.size)].1 / granule_bytes
+  if not @bitmap(blocks).has(drawn) {
+    // Finding a block's ends takes about as long as copying its bits.
+    block = blocks.block_around(drawn)
     @spent = min(@spent + granules_per_batch + block.size(), blocks.top)
+    if not @try_block(block, batch) { return false }
     if @spent < blocks.top { return true }
   }
 
@@ -69,6 +71,26 @@ pub fn Skips.offer(edit self, blocks: Blocks, batch: [(Size, Size)]) -> Bool {
 
   @copied = bits
   true
+}
+
+// Says whether a block seems worth skipping. It is if other words point at it, in this batch or in
+// an earlier one, or if it's so large that finding its ends again would cost more than a batch.
+fn Skips.try_block(edit self, block: Span, batch: [(Size, Size)]) -> Bool {
+  claim identical(@copied, old @copied)
+
+  sharing = batch.count(((_, target)) => block.from <= target / granule_bytes < block.to)
+  if sharing > 1 or block.size() >= granules_per_batch { return true }
+  if @tried.size >= most_tried { @tried.clear() }
+  not @tried.add(block.from)
+}
+
+// A draw never changes an answer, so a fixed series will do.
+fn Skips.draw_below(edit self, size: Size) -> Size {
+  proved require size > 0
+  claim result < size and identical(@copied, old @copied)
+
+  @draws = @draws *% 6_364_136_223_846_793_005 +% 1_442_695_040_888_963_407
+  Int(@draws >> 32) % size
 }
 
 pub spec fn points_at_block(batch: [(Size, Size)], blocks: Blocks, at: Size) -> Bool {

@@ -2,6 +2,7 @@
 // bytes.
 
 import quarantine { Heap }
+import random
 import ./heaps
 
 const heap_bytes = 256 << 20
@@ -34,8 +35,14 @@ fn main() {
 
   show("all words to eight blocks", heaps.freed_parents(heap_bytes, 8, 128))
   show("all words to a huge block", heaps.freed_parents(heap_bytes, 1, heap_bytes / 4))
+
+  var rng = random.new(2)
   for count in [1000, 1100, 2000] {
     show("{count} blocks in turn", heaps.stale_table(heap_bytes, count, 16, i => i % count))
+    show(
+      "{count} blocks at random",
+      heaps.stale_table(heap_bytes, count, 16, _ => rng.below(count)),
+    )
   }
 
   for size in [128, 16] {
