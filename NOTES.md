@@ -27,7 +27,8 @@ The owner has decided these:
 - A scan may use several cores, so long as every answer is the same on any number.
 - Twice a plain read is close enough for the catalog on one core. README.md's figures for tiny heaps, and for heaps of nothing but scattered pointers, are accepted too, and it has to keep giving them.
 - Where each stale word holds a different block, a sweep needn't reach reading speed. For bench/stale.stet's indexes on four cores, the limits are 27 ms with records of 128 bytes and 83 ms with records of 16, where a plain read takes 22 ms.
-- A report's memory, the default base that two heaps share, and the end of the program when a capacity can't be reserved all stay as documented.
+- At its peak a report takes at most 56 bytes for each stale word and 128 for each block that it names, beyond what a sweep takes.
+- The default base that two heaps share, and the end of the program when a capacity can't be reserved, stay as documented.
 - A budget under 4 KiB counts as 4 KiB. With nothing in quarantine, a sweep's first step finishes it.
 - A stepped sweep is counted when it finishes. A whole sweep ends one that's under way, which then isn't counted.
 - Blocks that are freed during a stepped sweep count toward the next one's being due.

@@ -14,6 +14,7 @@ import ./layout { Layout }
 import ./loading { Loading }
 import ./marks { Marks }
 import ./scan
+import ./starts { Starts }
 import ./steps { SteppedSweep }
 
 // An address is a plain word, so it can be stored in a block like any other number.

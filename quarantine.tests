@@ -305,3 +305,14 @@ test "a later window's holder can come before an earlier window's" {
 
   expect heap.sweep([]) == Sweep { released_bytes: 0, held_bytes: 32 }
 }
+
+test "the report gives a holder's start, however far into it the word is" {
+  var heap = Heap.new(1 << 20)
+  freed = heap.allocate(each(16, 16 << 10), [])
+  holder = heap.allocate(100 << 10, [])
+  offset: Size = each(0, (16 << 10) - 24, (16 << 10) - 16, 16 << 10, (100 << 10) - 8)
+  heap.store(holder + u64(offset), freed)
+  heap.free(freed)
+  expect heap.report([]).held[0].references
+    == [Reference { holder: :block(holder, offset), target: freed }]
+}

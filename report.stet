@@ -27,70 +27,115 @@ pub fn Heap.report(self, roots: [u64]) -> Report {
   claim every i in 1..result.held.size { result.held[i - 1].address < result.held[i].address }
   claim terminates
 
-  var held = List<HeldBlock>(), references = @references(roots)
-  references.sort_by(reference => reference.target)
-  prove every reference: Reference { references.has(reference) == @is_stale(reference, roots) }
-  for done, reference in references {
-    // Each entry is right so far, and no reference has been left out.
-    invariant every entry in held { @explains(entry, roots) }
-    invariant every i in 0..done {
-      any entry in held { entry.references.has(references[i]) }
+  var words = @stale_words(roots)
+  words.sort_by_int(((_, target)) => target)
+  prove @lists_stale(words, roots)
+
+  starts = Starts.new(@layout.blocks)
+  var held = List<HeldBlock>(), from: Size = 0
+  while from < words.size {
+    decreases words.size - from
+
+    // Each entry is right so far, and no word has been left out.
+    invariant from <= words.size and every entry in held { @explains(entry, roots) }
+    invariant every i in 0..from { @is_named_in(held, words[i]) }
+    invariant every i in 1..held.size { held[i - 1].address < held[i].address }
+    invariant if held.last() is some(last) and from < words.size {
+      last.address + last.size <= @options.base + words[from].1
     }
 
-    invariant if held.last() is some(last) {
-      done > 0 and last.address <= references[done - 1].target
+    prove every i in from..words.size { @is_stale_word(words[i], roots) } by {
+      prove words.has(words[i])
     }
 
-    prove @is_stale(reference, roots)
-    if edit held.last() is some(last) and reference.target < last.address + u64(last.size) {
-      last.references.push(reference)
-    } else {
-      block = @block_at(reference.target) else never
-      prove block.state == :quarantined
-      held.push(HeldBlock { address: block.address, size: block.size, references: [reference] })
-    }
-
-    prove held[held.size - 1].references.has(reference)
+    entry = @first_held(words[from..], starts)
+    proof entry_is_right(self, roots, entry, words[from..])
+    spec earlier = held
+    count = entry.references.size
+    held.push(entry)
+    proof more_are_named(self, earlier, held, words, from)
+    from += count
   }
 
+  proof all_are_named(self, roots, held, words)
   Report { held }
 }
 
-fn Heap.references(self, roots: [u64]) -> List<Reference> {
-  claim every reference: Reference { result.has(reference) == @is_stale(reference, roots) }
+// Where a word is, and the offset that it points at. The roots count as coming after memory.
+type StaleWord = (Size, Size)
+
+// Words that have the same target come in the order that a report gives them.
+fn Heap.stale_words(self, roots: [u64]) -> List<StaleWord> {
+  claim @lists_stale(result, roots)
 
   base = @options.base
-  var in_blocks = scan.Found {}, in_roots = scan.Found {}
+  var in_blocks = Lister {}, in_roots = Lister {}
   scan.live_blocks(@memory, @layout.blocks, base, :every_reference, edit in_blocks, @plan)
   scan.roots(roots, @layout.blocks, base, :every_reference, edit in_roots, @plan)
+  (offsets, indexes) = (in_blocks.positions, in_roots.positions)
+  proof positions_are_stale(self, roots, in_blocks, in_roots)
 
-  // Finding a block's ends takes time in proportion to its size, so the last ones are kept. The
-  // scan starts again from the bottom of the heap for each window.
-  var references = List<Reference>(), block = Span { from: 0, to: 0 }
-  for done, (offset, target) in in_blocks.pairs {
-    invariant block.to == 0 or @layout.blocks.is_block(block.from, block.to)
-    invariant references.size == done
-    invariant every i in 0..done {
-      @names_link(references[i], in_blocks.pairs[i].0, in_blocks.pairs[i].1)
-    }
+  var words = List<StaleWord>()
+  words.reserve_exact(offsets.size + indexes.size)
+  for done, offset in offsets {
+    invariant @has_listed(words, roots, offsets[..done], [])
 
-    prove scan.is_stale_link(@memory, @layout.blocks, base, offset, target)
-    at = offset / granule_bytes
-    if not block.from <= at < block.to { block = @layout.blocks.block_around(at) }
-    holder = Holder.block(@address_of(block.from), offset - block.from * granule_bytes)
-    references.push(Reference { holder, target: base + u64(target) })
+    prove offsets.has(offset)
+    words.push((offset, Size(@memory.load_le64(offset) - base)))
   }
 
-  spec links = references
-  proof links_are_stale(self, roots, in_blocks.pairs, links)
-  for done, (index, target) in in_roots.pairs {
-    invariant references.size == links.size + done and references[..links.size] == links
+  for done, index in indexes {
+    invariant @has_listed(words, roots, offsets, indexes[..done])
 
-    references.push(Reference { holder: :root(index), target: base + u64(target) })
+    prove indexes.has(index)
+    words.push((@memory.size + index, Size(roots[index] - base)))
   }
 
-  proof roots_are_stale(self, roots, in_roots.pairs, references[links.size..])
-  references
+  words
+}
+
+// Lists just where each reference is, since a list that grows can take three times its room.
+type Lister { positions: List<Size> = [], noted: ProofOnly<List<(Size, Size)>> = proof_only([]) }
+  claim every position: Size {
+    @positions.has(position) == any pair in @noted { pair.0 == position }
+  }
+
+Lister is scan.Finder {
+  spec fn has_noted(self, position: Size, target: Size) -> Bool { @noted.has((position, target)) }
+
+  spec fn limit(self) -> Int { 1 << 56 }
+
+  fn note(edit self, position: Size, target: Size) {
+    @positions.push(position)
+    @noted = proof_only(@noted + [(position, target)])
+  }
+}
+
+// Describes the block that the first word points at. Its list is made once, with no room to spare.
+fn Heap.first_held(self, words: [StaleWord], starts: Starts) -> HeldBlock {
+  proved require starts.is_for(@layout.blocks) and words.size > 0
+  proved require every word in words { @can_name(word) }
+  proved require every word in words { words[0].1 <= word.1 }
+  claim @names_first(result, words)
+
+  block = @describe(@layout.blocks.block_around(words[0].1 / granule_bytes))
+  end = Int(block.address - @options.base) + block.size
+  count = words.find_where(((_, target)) => target >= end) else words.size
+  references = words[..count].map(word => @reference_for(word, starts))
+  HeldBlock { address: block.address, size: block.size, references }
+}
+
+inline fn Heap.reference_for(self, word: StaleWord, starts: Starts) -> Reference {
+  proved require starts.is_for(@layout.blocks) and @can_name(word)
+  claim @names(result, word)
+
+  (position, target) = (word.0, @options.base + u64(word.1))
+  if position >= @memory.size {
+    return Reference { holder: :root(position - @memory.size), target }
+  }
+
+  start = starts.find(@layout.blocks, position / granule_bytes)
+  Reference { holder: :block(@address_of(start), position - start * granule_bytes), target }
 }
 
 Holder is Shown {

@@ -70,17 +70,6 @@ pub trait Finder {
     }
 }
 
-// A finder that lists what it's told.
-pub data Found { pairs: List<(Size, Size)> = [] }
-
-pub Found is Finder {
-  spec fn has_noted(self, position: Size, target: Size) -> Bool { @pairs.has((position, target)) }
-
-  spec fn limit(self) -> Int { 1 << 56 }
-
-  fn note(edit self, position: Size, target: Size) { @pairs.push((position, target)) }
-}
-
 // The root at `index` points at the offset `target`, which is in quarantine.
 pub spec fn is_stale_root(
   words: [u64],

@@ -2,6 +2,17 @@ import random
 import ./marks { Marks }
 import ./layout { Layout }
 
+// A finder that lists what it's told.
+data Found { pairs: List<(Size, Size)> = [] }
+
+Found is Finder {
+  spec fn has_noted(self, position: Size, target: Size) -> Bool { @pairs.has((position, target)) }
+
+  spec fn limit(self) -> Int { 1 << 56 }
+
+  fn note(edit self, position: Size, target: Size) { @pairs.push((position, target)) }
+}
+
 // The plain version reads one word at a time, and only those that are live.
 fn plain_live_blocks(memory: [u8], layout: Layout, base: u64) -> List<(Size, Size)> {
   var found = List<(Size, Size)>()

@@ -10,8 +10,95 @@ spec fn Heap.names_link(self, reference: Reference, position: Size, target: Size
     and address + offset == @options.base + position
 }
 
-spec fn Heap.names_root(self, reference: Reference, index: Size, target: Size) -> Bool {
-  reference.target == @options.base + target and reference.holder == :root(index)
+spec fn Heap.names(self, reference: Reference, word: StaleWord) -> Bool {
+  if word.0 < @memory.size {
+    @names_link(reference, word.0, word.1)
+  } else {
+    reference.target == @options.base + word.1
+      and reference.holder is :root(index)
+      and index == word.0 - @memory.size
+  }
+}
+
+spec fn Heap.is_named_in(self, held: [HeldBlock], word: StaleWord) -> Bool {
+  any entry in held {
+    any reference in entry.references { @names(reference, word) }
+  }
+}
+
+spec fn Heap.is_stale_word(self, word: StaleWord, roots: [u64]) -> Bool {
+  (position, target) = word
+  if position < @memory.size {
+    scan.is_stale_link(@memory, @layout.blocks, @options.base, position, target)
+  } else {
+    scan.is_stale_root(roots, @layout.blocks, @options.base, position - @memory.size, target)
+  }
+}
+
+spec fn Heap.lists_stale(self, words: [StaleWord], roots: [u64]) -> Bool {
+  every word: StaleWord { words.has(word) == @is_stale_word(word, roots) }
+}
+
+// The words are the stale ones at these offsets in memory, and at these indexes of the roots.
+spec fn Heap.has_listed(
+  self,
+  words: [StaleWord],
+  roots: [u64],
+  offsets: [Size],
+  indexes: [Size],
+) -> Bool {
+  every word: StaleWord {
+    is_listed = if word.0 < @memory.size {
+      offsets.has(word.0)
+    } else {
+      indexes.has(Size(word.0 - @memory.size))
+    }
+
+    words.has(word) == (is_listed and @is_stale_word(word, roots))
+  }
+}
+
+spec fn Heap.can_name(self, word: StaleWord) -> Bool {
+  @layout.blocks.in_quarantine(word.1 / granule_bytes)
+    and (word.0 >= @memory.size or @layout.blocks.is_live(word.0 / granule_bytes))
+}
+
+// The entry is a quarantined block, and names the first words, for as long as they point into it.
+spec fn Heap.names_first(self, entry: HeldBlock, words: [StaleWord]) -> Bool {
+  block = Block { address: entry.address, size: entry.size, state: :quarantined }
+  count = entry.references.size
+  @has(block)
+    and 0 < count <= words.size
+    and (count == words.size or block.address + block.size <= @options.base + words[count].1)
+    and every i in 0..count {
+      @names(entry.references[i], words[i]) and block.covers(@options.base + words[i].1, 1)
+    }
+}
+
+proof fn positions_are_stale(heap: Heap, roots: [u64], links: Lister, others: Lister) {
+  spec (base, now) = (heap.options.base, heap.layout.blocks)
+
+  require every position: Size {
+    every target: Size {
+      links.noted.has((position, target))
+          == scan.is_stale_link(heap.memory, now, base, position, target)
+        and others.noted.has((position, target))
+          == scan.is_stale_root(roots, now, base, position, target)
+    }
+  }
+
+  claim every position: Size {
+    links.positions.has(position)
+      == any target: Size { scan.is_stale_link(heap.memory, now, base, position, target) }
+  }
+
+  claim every position: Size {
+    others.positions.has(position)
+      == any target: Size { scan.is_stale_root(roots, now, base, position, target) }
+  }
+
+  prove every pair in links.noted { links.noted.has((pair.0, pair.1)) }
+  prove every pair in others.noted { others.noted.has((pair.0, pair.1)) }
 }
 
 proof fn link_means(heap: Heap, roots: [u64], reference: Reference) {
@@ -44,62 +131,59 @@ proof fn link_means(heap: Heap, roots: [u64], reference: Reference) {
   }
 }
 
-proof fn links_are_stale(heap: Heap, roots: [u64], pairs: [(Size, Size)], links: [Reference]) {
-  spec base = heap.options.base
+proof fn entry_is_right(heap: Heap, roots: [u64], entry: HeldBlock, words: [StaleWord]) {
+  require heap.names_first(entry, words), every word in words { heap.is_stale_word(word, roots) }
+  claim heap.explains(entry, roots)
 
-  require every position: Size {
-    every target: Size {
-      pairs.has((position, target))
-        == scan.is_stale_link(heap.memory, heap.layout.blocks, base, position, target)
-    }
-  }
-
-  require links.size == pairs.size,
-    every i in 0..pairs.size { heap.names_link(links[i], pairs[i].0, pairs[i].1) }
-
-  claim every reference: Reference {
-    links.has(reference) == (reference.holder is :block(_, _) and heap.is_stale(reference, roots))
-  }
-
-  prove every i in 0..links.size { heap.is_stale(links[i], roots) } by {
-    link_means(heap, roots, links[i])
-    prove pairs.has((pairs[i].0, pairs[i].1))
-  }
-
-  prove every reference: Reference {
-    if reference.holder is :block(_, _) and heap.is_stale(reference, roots) { links.has(reference) }
-  } by {
+  prove every i, reference in entry.references { heap.is_stale(reference, roots) } by {
+    prove heap.names(reference, words[i]) and heap.is_stale_word(words[i], roots)
     link_means(heap, roots, reference)
-    if reference.holder is :block(start, within) {
-      prove pairs.has((Size(start + within - base), Size(reference.target - base)))
+    inside_means(heap, reference.target, 1)
+  }
+}
+
+proof fn more_are_named(
+  heap: Heap,
+  before: [HeldBlock],
+  now: [HeldBlock],
+  words: [StaleWord],
+  from: Size,
+) {
+  require now.size == before.size + 1, every i, entry in before { identical(now[i], entry) }
+  require from <= words.size, every i in 0..from { heap.is_named_in(before, words[i]) }
+
+  spec last = now[before.size]
+
+  require heap.names_first(last, words[from..])
+
+  claim every i in 0..from + last.references.size { heap.is_named_in(now, words[i]) } by {
+    if i >= from {
+      prove heap.names(last.references[i - from], words[from..][i - from])
     }
   }
 }
 
-proof fn roots_are_stale(heap: Heap, roots: [u64], pairs: [(Size, Size)], found: [Reference]) {
+proof fn all_are_named(heap: Heap, roots: [u64], held: [HeldBlock], words: [StaleWord]) {
   spec base = heap.options.base
 
-  require every index: Size {
-    every target: Size {
-      pairs.has((index, target))
-        == scan.is_stale_root(roots, heap.layout.blocks, base, index, target)
-    }
-  }
-
-  require found.size == pairs.size,
-    every i in 0..pairs.size { heap.names_root(found[i], pairs[i].0, pairs[i].1) }
+  require heap.lists_stale(words, roots), every word in words { heap.is_named_in(held, word) }
 
   claim every reference: Reference {
-    found.has(reference) == (reference.holder is :root(_) and heap.is_stale(reference, roots))
-  }
-
-  prove every i in 0..found.size { heap.is_stale(found[i], roots) } by {
-    inside_means(heap, found[i].target, 1)
-  }
-
-  prove every reference: Reference {
-    if reference.holder is :root(_) and heap.is_stale(reference, roots) { found.has(reference) }
+    if heap.is_stale(reference, roots) {
+      any entry in held { entry.references.has(reference) }
+    }
   } by {
-    if reference.holder is :root(index) { prove pairs.has((index, Size(reference.target - base))) }
+    if heap.is_stale(reference, roots) {
+      link_means(heap, roots, reference)
+      inside_means(heap, reference.target, 1)
+      position = match reference.holder {
+        :root(index) => heap.memory.size + index
+        :block(address, offset) => address + offset - base
+      }
+
+      word = (Size(position), Size(reference.target - base))
+      prove heap.names(reference, word) and words.has(word)
+      prove heap.is_named_in(held, word)
+    }
   }
 }

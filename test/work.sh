@@ -147,6 +147,22 @@ for heap in 'freed_parents(64 << 20, 8, 128)' 'uncleared_index((64 << 20) / 24, 
   fi
 done
 
+# A report asks for at most 56 bytes for each stale word, and 128 for each block that it names.
+# test/report_memory.sh sees what the allocator adds to that.
+for words in 8193 524289; do
+  for count in 1 $((words / 64)) $words; do
+    setup="var heap = stale_table(8 * $words, $count, 16, i => i % $count)"
+    used=$(work "$setup; var ballast = List.filled(16 << 20, u8(1))" \
+      'ballast[0] = u8.wrap(heap.report([]).held.size)' 9)
+    limit=$((56 * words + 128 * count))
+    echo "a report of $words words and $count blocks: $((100 * used / limit))%"
+    if [ "$used" -gt "$limit" ]; then
+      echo "  TOO MUCH MEMORY: the limit is 100%"
+      status=1
+    fi
+  done
+done
+
 # A sweep's steps together cost what a whole sweep does, and take little memory.
 steps() { echo "while not heap.sweep_step([], $1).is_finished {}"; }
 for heap in "no_pointers($bytes)" "freed_parent($bytes, 16)" "freed_parents($bytes, 3, 256 << 10)" \
