@@ -222,7 +222,7 @@ test/large.stet makes three million allocations in a heap of 64 MiB, with and wi
 
 The speed and memory of sweeps, and a report's memory, are tested and not proved:
 - test/work.sh has Stet count a sweep's work, so a busy machine can't fail it. A heap has to be read just once, words and roots that point into a few freed blocks have to cost what live pointers do, as do those that point into up to 2,000 in a regular order. A huge block may be paid for only a few times, whichever roots point at it, and each held block has a fixed allowance. It also limits a sweep's memory to 2% of the heap, for two heaps with many stale words. Steps together have to cost about what a whole sweep does, and the first and the last no more than reading their budget. A trim may cost at most twice what a free does, and a report may ask for no more memory than is given above. It can't see cache misses, lost vectors or idle cores.
-- slow/speed.sh can. It times the heaps of 256 MiB in both tables against the limits in NOTES.md, and the steps in the catalog and in bench/step_heaps.stet, and passes or fails by itself. It needs four idle cores, so `stet test` doesn't run it.
+- slow/speed.sh can. It times the heaps of 256 MiB in both tables against the limits in NOTES.md, the columns of roots in bench/columns.stet, and the steps in the catalog and in bench/step_heaps.stet, and passes or fails by itself. It needs four idle cores, so `stet test` doesn't run it.
 - test/report_memory.sh measures the peak memory of an optimized program, for reports of two million words in 45 shapes, and one of eight million.
 
 The speed of reports, requests and frees is only measured, by the benchmarks. A trim's times were measured by hand.

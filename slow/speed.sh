@@ -1,6 +1,7 @@
 #!/bin/sh
 # Times sweeps of 256 MiB, and fails if one takes more plain reads than NOTES.md allows. Then it
-# checks the limits on steps. It needs four idle cores and 5 GiB. Run it from the project's top.
+# checks the limits on columns of roots and on steps. It needs four idle cores and 5 GiB. Run it from
+# the project's top.
 set -eu
 
 stet build bench/main.stet -o tmp/bench
@@ -19,6 +20,9 @@ awk '
   }
   END { exit (timed == 0 || slow > 0) }
 ' tmp/times
+
+stet build bench/columns.stet -o tmp/columns
+STET_CORES=4 tmp/columns
 
 stet build bench/step_heaps.stet -o tmp/step_heaps
 stet build bench/steps.stet -o tmp/steps
