@@ -1,8 +1,7 @@
 # Notes
 
 ## Open questions
-1. **Is it right that the room that a trim cuts off goes through quarantine?** The ticket says that it goes back to the heap for later requests, and not when. Old code may still point into it, so handing it out at once would break rules 1 and 4. So it's treated as a block that you freed, and requests get it once a sweep finds nothing pointing inside it. All eight cases hold. A pointer to the trimmed block's new end is inside that room, and so holds it.
-2. **May rule 8 ask for more spare room in a heap with many trims?** It holds in the tests with one trim for every ten requests. With one for each request, most heaps that were two thirds full refused some large requests, mainly early in the run. None did at 60% full, or with `batch_percent` at 10. Asking for a large block and trimming it to a small record can cause refusals at half full. No heap can keep the rule for every pattern of trims while blocks never move: in case 8 it's a quarter full, and has no stretch of 1 KiB. README.md gives these limits, and I left your default of 20% alone. Would you rather that a heap swept sooner by itself once it has been trimmed?
+1. **May a small report take a few MiB more than its 56 bytes a word and 128 a block?** It never asks for more than that, and from half a million words up the program's peak is within it too. Below that, Stet's allocator keeps working lists that the report has finished with, and the peak was up to 5 MiB over. README.md says so.
 
 ## Rules that must always hold
 1. A block that I freed is never handed out again while an aligned word in a live block or in my roots points inside it, whatever I do between a sweep's steps. Here and below, what I trim off a block counts as a block that I freed.
@@ -12,7 +11,7 @@
 5. A whole sweep releases every quarantined block that nothing points at. A stepped sweep releases each block that was in quarantine when it began, and that nothing pointed at from its first step to its last. It releases none that was freed later.
 6. The report names every word that still points at a quarantined block, and no other.
 7. A sweep runs at close to plain reading speed, even if I've freed a block that everything points at. However many words point into up to 2,000 freed blocks, in turn or at random, a sweep of 256 MiB on four cores takes at most one and a half plain reads. If one column of my roots points at a huge freed block, any column takes at most twice what the first does.
-8. My heap doesn't wear out. If what I keep in it is a steady mix of sizes, and fills at most two thirds of it, it doesn't need more and more room. That goes for requests that take steps too, and whatever my batch options, roots and capacity.
+8. My heap doesn't wear out. If what I keep in it is a steady mix of sizes, and fills at most two thirds of it, it doesn't need more and more room. That goes for requests that take steps too, and whatever my batch options, roots and capacity. Blocks that stay held count as filling the heap. Records as large as 1/64 of it may need more spare room, and so may any pattern of trims but rule 12's.
 9. A stepped sweep always finishes, within 3 × N / budget + 4 steps if the heap reached N bytes when it began. No step does a whole heap's work: it reads at most its budget of the heap, plus my roots, and releasing is spread over the steps too, though one block may be released in one step, however large it is.
 10. Trimming never moves a block, or changes the bytes that I keep or any other block.
 11. A trim that's refused changes nothing.
@@ -34,10 +33,12 @@ The owner has decided these:
 - Blocks that are freed during a stepped sweep count toward the next one's being due.
 - Requests take steps only if I give them a step size. Then a due sweep is a stepped one, each request takes one step of any that's under way, and one that falls due meanwhile waits its turn. Without a step size, a due sweep is a whole one.
 - With steps of 1 MiB on one quiet core, the catalog's longest step takes under 2 ms, at 1 GiB and at 4 GiB. A sweep's steps together take at most one and a half whole sweeps on one core, and may use another 2% of the heap's size in memory.
-- A request may do a whole sweep once its steps have fallen behind, and steps never grow past my size.
+- A request may do a whole sweep once its steps have fallen behind, which includes a buffer's finding no lane, and steps never grow past my size.
 - The other measured limits of steps are accepted, and README.md has to keep giving them.
 - A trim's size is rounded as a request's is. If that's the block's own size, the trim changes nothing, and if it's larger, the trim is refused with a reason that says so.
 - An address that I couldn't free can't be trimmed, for the same reason, whatever the size.
+- What's trimmed off goes through quarantine as a block of its own. A pointer to the record's new end holds it, even one in the record itself. A pointer to the record's start doesn't, and one into what's trimmed off doesn't hold the record.
+- A printed report names every word, however much memory that takes. Many words that point at free space may slow a sweep. README.md has to keep giving both figures, and the limits for loading records while others are freed.
 - A reference that was stored in the part that's trimmed off holds nothing, and the report doesn't name it.
 - I can trim at any time, also between steps. A trim never sweeps or takes a step, and takes about as long as freeing the block would.
 
@@ -53,4 +54,3 @@ These are the programmer's choices:
 - A request takes its step before it looks for room. If that step finishes a sweep and there's still no room, the whole sweep that follows is counted too.
 - Until a stepped sweep finishes, a request may use new space at the heap's end although a step has released some lower down. It's never refused, and never sweeps, for lack of that space.
 - Even with a budget larger than the heap, a sweep takes three steps, unless nothing is in quarantine.
-- Each trim's cut-off part is a quarantined block of its own, so a pointer into it doesn't hold the rest of the block once that's freed, nor the other way around.

@@ -41,7 +41,7 @@ heap.trim(record, 100)  // It's now a block of 112 bytes, and the other 912 are 
 ```
 
 - The size is rounded as a request's is. If that's the block's own size, nothing changes. If it's larger, the call fails with `BadAddress`, and the reason is `would_grow`. An address that you couldn't free fails as it does in `free`, whatever the size.
-- **What's cut off is freed as a block of its own,** since old code may still point into it. It's cleared, it counts toward the next sweep, and requests get it once a sweep finds nothing pointing inside it. A pointer to the record's new end is inside it, and so holds it.
+- **What's cut off is freed as a block of its own,** since old code may still point into it. It's cleared, it counts toward the next sweep, and requests get it once a sweep finds nothing pointing inside it. A pointer to the record's new end is inside it, and so holds it, even one in the record itself. A pointer to the record's start doesn't.
 - You can trim between steps. A trim never sweeps or takes a step. It takes about as long as freeing a large block, or less if it cuts off little. A small block's takes 10 to 50 ns more than a free.
 - **A heap with many trims needs more spare room,** because the stretch after a trimmed record is often too short for a request. With one trim for every ten requests, each to a random size, a third was still enough. With one for each request, most heaps that were two thirds full refused some large requests. None did when it was 60% full, or had `batch_percent` at 10.
 
@@ -49,7 +49,7 @@ heap.trim(record, 100)  // It's now a block of 112 bytes, and the other 912 are 
 
 You can ask for a buffer, read a record into it, and trim it before your next request. **Requests succeed until two thirds of the heap is live** if every buffer has the same size, at most 1/64 of the capacity, nothing points at what's cut off, and you free nothing. With 1,024 bytes trimmed to 100, filling two thirds of 64 MiB takes about 380 sweeps for 400,000 records.
 
-The heap does that by giving each buffer a *lane*, with room behind it for three more. After a sweep, the next buffer goes right behind the record that's there. So the blocks reach up to about twice as far as what's live, or further with a large batch, small steps or only a few dozen buffers' worth.
+The heap does that by giving each buffer a *lane*, with room behind it for three more. After a sweep, the next buffer goes right behind the record that's there. So the blocks reach up to about twice as far as what's live, or further with a large batch, small steps, cut-off parts that stay held or only a few dozen buffers' worth.
 
 - **Lanes begin** once some requests in a row, all of one rounded size, have lost more than a quarter of their bytes plus two buffers. Only a trim that comes before the next request counts. A request of another size ends them.
 - **While they're in use, a sweep is also due** once at least eight buffers have been trimmed since the last one ended, and either twice their bytes would be a batch, or four times their bytes would reach from the latest buffer's start to the end of the capacity.
@@ -99,7 +99,7 @@ Without `step_bytes`, a request that finds a sweep due still does a whole one. S
 **A request can still stall**
 - if it finds no room, when it does a whole sweep before it's refused.
 - if the steps have fallen behind in a heap that's nearly full, when it does a whole sweep so that the heap doesn't wear out. That's with `step_bytes` set, once the blocks fill over five sixths of the capacity, over a sixth is in quarantine, and they've grown since the sweep began by more than 1/128 of it and more than 64 KiB. A larger step avoids it.
-- if it's for a buffer, and the lanes have run out before the steps could finish. A larger step avoids that too, until the heap is over two thirds full.
+- if it's for a buffer, and the lanes have run out before the steps could finish. A larger step makes that rarer.
 - if a sweep is due and `step_bytes` isn't set.
 - while it looks for a free stretch, as it always could. After a sweep the search starts again from the bottom, which takes 0.2 ms in the catalog. At worst, passing 32 million holes that were all too small took 0.3 s.
 - while the system provides memory that the heap hasn't used before.
@@ -128,6 +128,7 @@ Without `step_bytes`, a request that finds a sweep due still does a whole one. S
 - **A sweep is due** once the bytes freed since the last one began reach both `Options.min_batch_bytes` (64 KiB) and `Options.batch_percent` (20) of what it may have to read. That's the roots, and the heap up to its last block.
 - **It's due sooner in a well-filled heap,** so that two thirds stays usable. While the last block ends past half the capacity, freeing a fifth of the bytes up to there is enough, whatever the options and roots. Apart from that, a sweep only comes early if there's no room, if steps have fallen behind, or while [records are being loaded](#loading-records-of-unknown-length).
 - **Leave a third of the capacity spare** if records of very different sizes come and go. Blocks never move, so a fuller heap may have no stretch for a large request. It's most likely while the first records are being replaced, before the small ones have settled at the bottom. Even with a third spare, about 1 random mix of sizes in 500 had a request refused in simulation, and 1 in 250 with steps.
+- **Some heaps need more than a third.** Blocks that stay held count as filling the heap, and [trims](#trimming-a-block) can need more. So can records as large as 1/64 of the capacity: among small ones, up to 3% of those were refused at 66% full, and none at 60%.
 
 ## Speed
 
@@ -169,6 +170,8 @@ Each pointer is looked up in a bitmap of 1/128 the heap's size, so a sweep slows
 
 Each held block still has to be marked, on one core, so a great many of them do slow a sweep. The last row has 2.2 million. If every word is stale and they point into 30,000 blocks, a sweep on four cores takes about 1.3 plain reads, and with 400,000 it takes 10 to 20. Four million roots that each hold a block take about 70 ms, even if any one column of them points at a freed block of 2 GiB.
 
+**Many words that point at free space can slow a sweep,** if that's between quarantined blocks. A pointer to a live record's end can be one. If all the words in 256 MiB are, a sweep on four cores takes up to 2.6 plain reads, and if a quarter are, up to 0.9.
+
 **Steps** always use one core. bench/steps.stet runs the catalog with `step_bytes` at 1 MiB, and times each request that takes a step. None is refused, and none needs a whole sweep. The table has typical figures, and the slowest such request in those runs took 1.8 ms. When the machine was slower, and a plain read of 256 MiB took 30 ms, it was up to 3.2 ms at 4 GiB.
 
 | Catalog | Steps in a sweep | First | Last | Longest | Together, over a whole sweep on one core |
@@ -187,6 +190,8 @@ A program that takes no steps pays for a check in each write, free and request t
 
 **At its peak, a report takes at most 56 bytes for each stale word and 128 for each block that it names,** beyond what a sweep takes. Stet's allocator can keep a few more MiB of working lists, which put reports of under half a million words up to 5 MiB over that.
 
+**Printing a report takes far more,** since the text names every word. Making and printing one peaks at about 280 bytes for each word and 200 for each block. That's 2.2 GiB for a table of 64 MiB whose words are all stale, or 35 times its size. For a large report, read its fields instead.
+
 Allocating or freeing a small block takes about 30 ns, and a tiny heap's sweep about 200 ns. To time your own machine, run `stet build bench/catalog.stet -o tmp/catalog && tmp/catalog`, or `stet build bench/main.stet -o tmp/bench && tmp/bench 256`.
 
 ## What's proved, and what's tested
@@ -198,7 +203,7 @@ These are proved of the code that ships, vector scan included, for any capacity,
 - **A stepped sweep releases only blocks that were in quarantine when it began.** By its end, it has released each of those that nothing pointed at in the meantime. It's counted once, when it finishes.
 - **A stepped sweep finishes within 3 × N / budget + 4 steps,** if the heap reached N bytes when it began and every step has the same budget. That holds whatever you do between them. With nothing in quarantine, it takes one.
 - **A request is refused only after a whole sweep with your roots,** and only if no free stretch is then large enough. That can happen in a nearly empty heap, if its blocks are spread out.
-- **A request sweeps only when it should.** Without `step_bytes`, it does one whole sweep if that's due or there's no room, and never takes a step. With `step_bytes`, it takes one step if a sweep is due or under way, and does a whole sweep only if it began with no room. If the steps have fallen behind or a buffer has no lane, it does a whole sweep, and takes no step. Lanes play no part in a heap that has never been trimmed. Deciding that steps are behind, and what lanes call for, is only tested.
+- **A request sweeps only when it should.** Without `step_bytes`, it does one whole sweep if that's due or there's no room, and never takes a step. With `step_bytes`, it takes one step if a sweep is due or under way, and does a whole sweep only if it began with no room. If the steps have fallen behind or a buffer has no lane, it does a whole sweep, and takes no step. Lanes never bring on a sweep in a heap that has never been trimmed. Deciding that steps are behind, and what lanes call for, is only tested.
 - **What you freed can't be read again.** Every byte outside a live block is zero. So a new block is all zeros, and a stale reference reads zeros for as long as its block is in quarantine.
 - **`free` succeeds just for the start of a live block.** It quarantines and clears exactly that block.
 - **`trim` succeeds just for the start of a live block that has at least the rounded size.** The block keeps its address and its bytes up to the new end. The rest becomes a quarantined block of zeros, and no other block or byte changes. If there's no rest, nothing changes. It never sweeps or takes a step.
