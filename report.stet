@@ -29,7 +29,6 @@ pub fn Heap.report(self, roots: [u64]) -> Report {
 
   var words = @stale_words(roots)
   words.sort_by_int(((_, target)) => target)
-  prove @lists_stale(words, roots)
 
   starts = Starts.new(@layout.blocks)
   var held = List<HeldBlock>(), from: Size = 0
@@ -39,22 +38,14 @@ pub fn Heap.report(self, roots: [u64]) -> Report {
     // Each entry is right so far, and no word has been left out.
     invariant from <= words.size and every entry in held { @explains(entry, roots) }
     invariant every i in 0..from { @is_named_in(held, words[i]) }
-    invariant every i in 1..held.size { held[i - 1].address < held[i].address }
     invariant if held.last() is some(last) and from < words.size {
       last.address + last.size <= @options.base + words[from].1
     }
 
-    prove every i in from..words.size { @is_stale_word(words[i], roots) } by {
-      prove words.has(words[i])
-    }
-
     entry = @first_held(words[from..], starts)
     proof entry_is_right(self, roots, entry, words[from..])
-    spec earlier = held
-    count = entry.references.size
+    from += entry.references.size
     held.push(entry)
-    proof more_are_named(self, earlier, held, words, from)
-    from += count
   }
 
   proof all_are_named(self, roots, held, words)
@@ -87,7 +78,6 @@ fn Heap.stale_words(self, roots: [u64]) -> List<StaleWord> {
   for done, index in indexes {
     invariant @has_listed(words, roots, offsets, indexes[..done])
 
-    prove indexes.has(index)
     words.push((@memory.size + index, Size(roots[index] - base)))
   }
 

@@ -18,6 +18,8 @@ pub fn Starts.new(blocks: Blocks) -> Starts {
   var of_page = List<Size>(), start: Size = 0
   for page in 0..blocks.top.ceil_div(page_granules) {
     invariant of_page.size == page and start == blocks.start_of(page * page_granules)
+
+    // The earlier pages are finished.
     invariant every done, earlier in of_page { earlier == blocks.start_of(done * page_granules) }
 
     of_page.push(start)

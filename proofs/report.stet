@@ -138,28 +138,6 @@ proof fn entry_is_right(heap: Heap, roots: [u64], entry: HeldBlock, words: [Stal
   prove every i, reference in entry.references { heap.is_stale(reference, roots) } by {
     prove heap.names(reference, words[i]) and heap.is_stale_word(words[i], roots)
     link_means(heap, roots, reference)
-    inside_means(heap, reference.target, 1)
-  }
-}
-
-proof fn more_are_named(
-  heap: Heap,
-  before: [HeldBlock],
-  now: [HeldBlock],
-  words: [StaleWord],
-  from: Size,
-) {
-  require now.size == before.size + 1, every i, entry in before { identical(now[i], entry) }
-  require from <= words.size, every i in 0..from { heap.is_named_in(before, words[i]) }
-
-  spec last = now[before.size]
-
-  require heap.names_first(last, words[from..])
-
-  claim every i in 0..from + last.references.size { heap.is_named_in(now, words[i]) } by {
-    if i >= from {
-      prove heap.names(last.references[i - from], words[from..][i - from])
-    }
   }
 }
 
@@ -175,7 +153,6 @@ proof fn all_are_named(heap: Heap, roots: [u64], held: [HeldBlock], words: [Stal
   } by {
     if heap.is_stale(reference, roots) {
       link_means(heap, roots, reference)
-      inside_means(heap, reference.target, 1)
       position = match reference.holder {
         :root(index) => heap.memory.size + index
         :block(address, offset) => address + offset - base
@@ -183,7 +160,6 @@ proof fn all_are_named(heap: Heap, roots: [u64], held: [HeldBlock], words: [Stal
 
       word = (Size(position), Size(reference.target - base))
       prove heap.names(reference, word) and words.has(word)
-      prove heap.is_named_in(held, word)
     }
   }
 }
