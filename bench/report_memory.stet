@@ -3,7 +3,7 @@
 // in each live block. If that's 0, they're roots.
 
 import io
-import ../../bench/heaps
+import ./heaps
 
 fn peak_bytes() -> Int {
   status = io.read_text("/proc/self/status")
