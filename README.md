@@ -226,8 +226,9 @@ Addresses and reports are compared with a plain model during random runs, as are
 test/large.stet makes three million allocations in a heap of 64 MiB, with and without steps, and compares a scan on several cores with a plain walk. It also trims a block of 256 MiB between steps. test/stale.stet checks the answers on heaps of up to 256 MiB in which many words are stale. test/optimized.sh runs both again on the optimized code, with and without AVX-512, and the second on one core and on four. test/turnover.stet keeps heaps two thirds full while their records are replaced a hundred times over, with nine mixes of sizes, and no request may be refused. test/turnover_steps.sh does the same with steps of 4 KiB and 64 KiB, where the heaps with larger records fall back on whole sweeps. test/turnover_settings.sh does it with larger batches, many roots and small heaps, some of them drawn at random. test/turnover_trims.sh replaces them 25 times over while they're trimmed, at the rates and with the spare room that are given above. test/loading.sh fills 3,000 heaps through buffers, with drawn sizes, lengths and options, and checks the table of limits in 4 MiB.
 
 The speed and memory of sweeps, and a report's memory, are tested and not proved:
-- test/work.sh has Stet count a sweep's work, so a busy machine can't fail it. A heap has to be read just once, words and roots that point into a few freed blocks have to cost what live pointers do, as do those that point into up to 2,000 in a regular order. A huge block may be paid for only a few times, whichever roots point at it, and each held block has a fixed allowance. It also limits a sweep's memory to 2% of the heap, for two heaps with many stale words. Steps together have to cost about what a whole sweep does, and the first and the last no more than reading their budget. A trim may cost at most twice what a free does, and a report may ask for no more memory than is given above. It can't see cache misses, lost vectors or idle cores.
-- slow/speed.sh can. It times the heaps of 256 MiB in both tables against the limits in NOTES.md, the columns of roots in bench/columns.stet, and the steps in the catalog and in bench/step_heaps.stet, and passes or fails by itself. It needs four idle cores, so `stet test` doesn't run it.
+- test/work.sh has Stet count a sweep's work, so a busy machine can't fail it. A heap has to be read just once, words and roots that point into a few freed blocks have to cost what live pointers do, and each held block has a fixed allowance. It also limits a sweep's memory to 2% of the heap, for two heaps with many stale words. Steps together have to cost about what a whole sweep does, and the first and the last no more than reading their budget. A trim may cost at most twice what a free does, and a report may ask for no more memory than is given above. It can't see cache misses, lost vectors or idle cores.
+- test/work_orders.sh counts in the same way. Words that point into up to 2,000 freed blocks in a regular order have to cost what live pointers do, and a huge block may be paid for only a few times, whichever column of the roots points at it.
+- slow/speed.sh can see what those can't. It times the heaps of 256 MiB in both tables against the limits in NOTES.md, the columns of roots in bench/columns.stet, and the steps in the catalog and in bench/step_heaps.stet, and passes or fails by itself. It needs four idle cores, so `stet test` doesn't run it.
 - test/report_memory.sh measures the peak memory of an optimized program, for reports of two million words in 45 shapes, and one of eight million.
 
 The speed of reports, requests and frees is only measured, by the benchmarks. A trim's times were measured by hand.

@@ -5,39 +5,7 @@
 # The count is of a development build, where vectors are worked a lane at a time. That makes reading
 # look dear and everything else cheap, so a few percent here can be a large factor in time.
 set -eu
-
-# Prints the work of a step, after a setup that isn't counted. With a third argument of 9, it uses
-# that field of Stet's line instead, and so prints how far the step raised the peak of memory.
-work() {
-  stet eval bench/heaps.stet --cost --for 5m "$1; if each(false, true) { $2 }" | awk -v at="${3:-4}" '
-    /cost for false/ { before = $at }
-    /cost for true/ { after = $at }
-    /PANIC|TOO LONG|fails/ { is_broken = 1 }
-    { printed = printed $0 "\n" }
-    END {
-      if (is_broken || !before || !after) { printf "%s", printed > "/dev/stderr"; exit 1 }
-      printf "%.0f\n", after - before
-    }'
-}
-
-# Prints the work of sweeping a heap, with any number of roots that point into its parent.
-sweep() {
-  work "var heap = $1; roots = List.filled(${2:-0}, Options {}.base + 16)" 'heap.sweep(roots)'
-}
-
-status=0
-
-# Checks that sweeping a heap, with any roots, takes at most this percentage of some other work.
-check() {
-  limit=$1 other=$2
-  shift 2
-  swept=$(sweep "$@")
-  echo "$*: $((100 * swept / other))%"
-  if [ $((100 * swept)) -gt $((limit * other)) ]; then
-    echo "  TOO MUCH WORK: the limit is $limit%"
-    status=1
-  fi
-}
+. test/counting.sh
 
 # A heap of any size is read once. That counts as 14 plain loops over its words, so twice is 28.
 for bytes in '1 << 20' '20 << 20' '256 << 20'; do
@@ -69,65 +37,9 @@ check 103 "$live" 'freed_parents(256 << 20, 1, 192 << 20)'
 live=$(sweep "live_parent(($bytes) - 1000 * 128, 16)")
 check 105 "$live" "freed_parents($bytes, 1000, 128)"
 
-# So do up to 2,000 that a table points at in turn.
-live=$(sweep 'live_parent(32 << 20, 16)')
-for count in 1000 1100 2000; do
-  check 105 "$live" "stale_table(32 << 20, $count, 16, i => i % $count)"
-done
-
-# No regular order costs more, in a live block or among the roots.
-live_roots=$(sweep 'live_parent(1 << 20, 0)' '4 << 20')
-for seed in 1 2 3 4 5 6 7 8 9 10 11 12; do
-  setup="var (heap, words) = regular_words(32 << 20, $seed)"
-  in_block=$(work "$setup; add_table(edit heap, words)" 'heap.sweep([])')
-  in_roots=$(work "$setup" 'heap.sweep(words)')
-  echo "order $seed: $((100 * in_block / live))%, and $((100 * in_roots / live_roots))% as roots"
-  if [ $((100 * in_block)) -gt $((105 * live)) ] ||
-    [ $((100 * in_roots)) -gt $((105 * live_roots)) ]; then
-    echo "  TOO MUCH WORK: the limit is 105%"
-    status=1
-  fi
-done
-
 # Stale roots cost what live ones do.
 live=$(sweep 'live_parent(1 << 20, 0)' '1 << 20')
 check 101 "$live" 'freed_parent(1 << 20, 0)' '1 << 20'
-
-# A column of roots that points at a huge block costs about the same, whichever column it is.
-column() { work "var (heap, roots) = freed_column(256, $1, 64 << 20)" 'heap.sweep(roots)'; }
-first=$(column 0)
-for number in 63 127 255; do
-  swept=$(column $number)
-  echo "column $number: $((100 * swept / first))%"
-  if [ "$swept" -gt $((2 * first)) ]; then
-    echo "  TOO MUCH WORK: the limit is 200%"
-    status=1
-  fi
-done
-
-# Prints the most work that any case of this takes, which Stet lists first.
-dearest() {
-  stet eval bench/heaps.stet --cost --for 5m "$1" | awk '
-    /cost for/ && !most { most = $4 }
-    /PANIC|TOO LONG|fails/ { is_broken = 1 }
-    END { if (is_broken || !most) exit 1; print most }'
-}
-
-# Whatever the block's size and whichever the column, its size is paid for just a few times. So the
-# sweep costs no more than it would with a tiny block, plus three sweeps of the block and one row.
-tiny=$(work 'var (heap, roots) = freed_column(256, 0, 16)' 'heap.sweep(roots)')
-for size in '1 << 20' '8 << 20' '64 << 20'; do
-  alone=$(work "var (heap, roots) = freed_column(1, 0, $size)" 'heap.sweep(roots)')
-  setup="var (heap, roots) = freed_column(256, each(0..256), $size)"
-  unswept=$(dearest "$setup; heap.sweeps")
-  swept=$(dearest "$setup; heap.sweep(roots)")
-  percent=$((100 * (swept - unswept) / (tiny + 3 * alone)))
-  echo "any column with a block of $size: $percent%"
-  if [ "$percent" -gt 105 ]; then
-    echo "  TOO MUCH WORK: the limit is 105%"
-    status=1
-  fi
-done
 
 # Where each stale word holds a different block, holding one takes little more than finding it. The
 # allowance is the same for each block: 10% with records of 16 bytes, and 6% with records of 32.
