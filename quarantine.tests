@@ -96,6 +96,17 @@ test "a word has to be aligned" {
   expect heap.store(address, 1) fails BadAddress { reason: :misaligned, .. }
 }
 
+test "where two reasons for a failure are true, it's always the same one that's given" {
+  var heap = Heap.new(4096)
+  a = heap.allocate(32, [])
+  heap.free(a)
+  expect heap.load(a + each(4, 36)) fails BadAddress { reason: :misaligned, .. }
+  expect heap.store(a + 4, 1) fails BadAddress { reason: :misaligned, .. }
+  expect heap.free(a + 16) fails BadAddress { reason: :freed, .. }
+  expect heap.write_bytes(a + 28, [u8(1); 8]) fails BadAddress { reason: :freed, .. }
+  expect heap.read_bytes(a + 28, 8) fails BadAddress { reason: :past_end, .. }
+}
+
 test "a reference to any byte of a block holds it, and one just outside doesn't" {
   (offset, is_held) = each((-1, false), (0, true), (1001, true), (2047, true), (2048, false))
   var heap = Heap.new(4096)

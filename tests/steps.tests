@@ -123,6 +123,19 @@ test "blocks that are freed during a sweep wait for the next, and a report names
   expect step_to_the_end(edit heap).released_bytes == 48 and heap.block_at(c) is none
 }
 
+test "a report between steps neither ends the sweep nor holds a block" {
+  var heap = Heap.new(2 << 20)
+  _ = heap.allocate(1 << 20, [])
+  (b, c) = (heap.allocate(48, []), heap.allocate(48, []))
+  for block in [b, c] { heap.free(block) }
+  expect take_steps(edit heap, 1)
+
+  references: List<Reference> = [Reference { holder: :root(0), target: b }]
+  expect heap.report([b]).held == [HeldBlock { address: b, size: 48, references }]
+  expect heap.is_sweeping()
+  expect step_to_the_end(edit heap).released_bytes == 96 and heap.sweeps == 1
+}
+
 // The heap is full, a sweep is under way, and both small blocks have been freed.
 fn full_scene(is_cleared: Bool) -> Scene {
   var scene = Scene.new(2, table_bytes + 96, each(none, budget))

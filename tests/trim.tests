@@ -84,6 +84,26 @@ test "a trimmed block can be freed, and its parts then make one stretch" {
   expect heap.live_bytes == 0 and heap.allocate(4096, []) == a
 }
 
+test "each part that's cut off is held or released by itself" {
+  var heap = Heap.new(4096)
+  a = heap.allocate(1024, [])
+  for size in [512, 96] { heap.trim(a, size) }
+  roots = [a + 600]
+  references: List<Reference> = [Reference { holder: :root(0), target: a + 600 }]
+  expect heap.report(roots).held == [HeldBlock { address: a + 512, size: 512, references }]
+  expect heap.sweep(roots) == Sweep { released_bytes: 416, held_bytes: 512 }
+  expect heap.allocate(416, roots) == a + 96
+}
+
+test "a pointer to a freed record doesn't hold what was cut off it" {
+  var heap = Heap.new(4096)
+  a = heap.allocate(1024, [])
+  heap.trim(a, 96)
+  heap.free(a)
+  expect heap.sweep([a]) == Sweep { released_bytes: 928, held_bytes: 96 }
+  expect heap.allocate(512, [a]) == a + 96
+}
+
 test "a block can be trimmed between steps" {
   var heap = Heap.new(4 << 20)
   (a, b) = (heap.allocate(1 << 20, []), heap.allocate(48, []))
@@ -177,6 +197,34 @@ test "buffers that lose most of their room are spaced out, and later ones follow
 test "buffers that lose no more than a quarter stay side by side" {
   var heap = Heap.new(1 << 20)
   for number in 0..100 { expect load(edit heap, 768) == 1024 * number }
+}
+
+test "lanes begin once buffers have lost a quarter of their bytes, and two buffers more" {
+  var heap = Heap.new(1 << 20)
+  for number in 0..129 { expect load(edit heap, 752) == 1024 * number }
+  expect List.filled_by(2, _ => load(edit heap, 752)) == [135_168, 139_264]
+  expect heap.sweeps == 0
+}
+
+test "blocks that are trimmed after the next request stay side by side" {
+  var heap = Heap.new(1 << 20)
+  a = heap.allocate(1024, [])
+  for offset in 1024..=60_416 by 1024 {
+    expect heap.allocate(1024, []) == a + u64(offset)
+    heap.trim(a + u64(offset - 1024), 96)
+  }
+
+  expect heap.sweeps == 0 and heap.quarantined_bytes == 54_752
+}
+
+test "lanes bring on a sweep once they're twice as long as a batch" {
+  (step_bytes, offset, sweeps) = each((none, 3168, 1), (4096, 134_144, 0))
+  var heap = Heap.new(1 << 20, Options { step_bytes })
+  for _ in 0..35 { _ = load(edit heap, 96) }
+  expect heap.sweeps == 0 and not heap.is_sweeping()
+
+  expect load(edit heap, 96) == offset
+  expect heap.sweeps == sweeps and heap.is_sweeping() == (step_bytes is not none)
 }
 
 test "buffers that have no lanes left don't cause one sweep after another" {
