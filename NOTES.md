@@ -29,7 +29,7 @@ These are the programmer's choices:
 - A request for 0 bytes gets a block of 16, with an address of its own.
 - A block's padding is part of it: it can be written, and a pointer to it holds the block.
 - A heap's capacity is rounded down to a multiple of 16. If the machine can't reserve that much, making the heap ends the program, which the owner has accepted.
-- A sweep with nothing in quarantine reads nothing, and still counts as a sweep. Any other stepped sweep takes at least three steps, even with a budget larger than the heap.
+- A sweep with nothing in quarantine reads nothing, and still counts as a sweep. If it's a step, it changes nothing else, not even where the next blocks go. Any other stepped sweep takes at least three steps, even with a budget larger than the heap.
 - A request takes its step before it looks for room. If that step finishes a sweep and there's still no room, the whole sweep that follows is counted too.
 - Until a stepped sweep finishes, a request may use new space at the heap's end although a step has released some lower down. It's never refused, and never sweeps, for lack of that space.
 - A report describes the heap as it is now, and releases nothing. It lists each block's references by the address that they point at.

@@ -109,7 +109,11 @@ fn sweep_step(edit heap: Heap, edit model: Model, budget: Int) {
   size = max(budget, 4096)
   if stepped.bytes_left >= size { stepped.bytes_left -= size } else { stepped.spare_steps -= 1 }
   expect stepped.spare_steps >= 0 and (answer.is_finished or not was_empty)
-  if answer.is_finished {
+  if was_empty {
+    // It counts as a sweep, but the search and the lanes carry on from where they were.
+    model.stepped = none
+    model.sweeps += 1
+  } else if answer.is_finished {
     expect stepped.pointed_at.has_all(stepped.own)
     model.end_sweep()
   }
@@ -498,4 +502,15 @@ test "the heap agrees with the model while records are loaded through buffers" (
   }
 
   _ = run((buffer * rng.between(8, 200)).round_up(16), options, 3, steps, false, 25)
+}
+
+test "the heap agrees with the model after a step that finds nothing in quarantine" {
+  var steps = List<Step>()
+
+  // Lanes begin, and a buffer takes one. The next two requests leave a hole that's smaller than the
+  // earlier ones, and the last request only gets that if the search hasn't begun again.
+  for _ in 0..8 { steps.push(:allocate_and_trim(512, 4000)) }
+  steps.extend([:sweep, :allocate(512), :allocate(600), :allocate(800)])
+  steps.extend([:sweep_step(0), :allocate(16)])
+  _ = run(1 << 16, Options {}, 0, steps)
 }
