@@ -78,6 +78,19 @@ pub spec fn Layout.has_room(self, size: Int) -> Bool {
   any from in 0..@capacity - size + 1 { @blocks.is_free(from, from + size) }
 }
 
+// These are the blocks of `before`, and a live one of this size at `start`, whose granules were
+// free. With no start, they're just the same blocks.
+pub spec fn Layout.has_placed(self, before: Layout, start: Size?, size: Int) -> Bool {
+  @capacity == before.capacity
+    and if start is some(from) {
+      from + size <= @blocks.top
+        and before.blocks.is_free(from, from + size)
+        and @blocks.has_added(before.blocks, from, from + size)
+    } else {
+      identical(@blocks, before.blocks)
+    }
+}
+
 pub fn Layout.new(capacity: Size) -> Layout {
   claim result.capacity == capacity and result.blocks.top == 0
 
@@ -88,28 +101,16 @@ pub fn Layout.new(capacity: Size) -> Layout {
 // free stretch is long enough.
 pub inline fn Layout.place(edit self, size: Size) -> Size? {
   require size > 0
-  claim @capacity == old @capacity
-  claim if result is some(from) {
-    from + size <= @blocks.top
-      and (old @blocks).is_free(from, from + size)
-      and @blocks.has_added(old @blocks, from, from + size)
-  }
-
-  claim if result is none { identical(@blocks, old @blocks) and not @has_room(size) }
+  claim @has_placed(old self, result, size)
+  claim if result is none { not @has_room(size) }
 
   @try_to_place(size) else if @is_outdated { @place_afresh(size) } else { none }
 }
 
 fn Layout.place_afresh(edit self, size: Size) -> Size? {
   require size > 0
-  claim @capacity == old @capacity
-  claim if result is some(from) {
-    from + size <= @blocks.top
-      and (old @blocks).is_free(from, from + size)
-      and @blocks.has_added(old @blocks, from, from + size)
-  }
-
-  claim if result is none { identical(@blocks, old @blocks) and not @has_room(size) }
+  claim @has_placed(old self, result, size)
+  claim if result is none { not @has_room(size) }
 
   @restart_search()
   @try_to_place(size)
@@ -118,16 +119,8 @@ fn Layout.place_afresh(edit self, size: Size) -> Size? {
 // Does the same, except that it may miss a stretch if the search is outdated.
 inline fn Layout.try_to_place(edit self, size: Size) -> Size? {
   require size > 0
-  claim @capacity == old @capacity and @is_outdated == old @is_outdated
-  claim if result is some(from) {
-    from + size <= @blocks.top
-      and (old @blocks).is_free(from, from + size)
-      and @blocks.has_added(old @blocks, from, from + size)
-  }
-
-  claim if result is none {
-    identical(@blocks, old @blocks) and (@is_outdated or not @has_room(size))
-  }
+  claim @has_placed(old self, result, size) and @is_outdated == old @is_outdated
+  claim if result is none { @is_outdated or not @has_room(size) }
 
   known = @holes.cut(size)
   proof if known is some(from) {
@@ -159,18 +152,8 @@ inline fn Layout.try_to_place(edit self, size: Size) -> Size? {
 // whole heap, and in time leave no long stretch anywhere. This way they settle at the bottom.
 fn Layout.place_ahead(edit self, size: Size) -> Size? {
   proved require size >= small_bins
-  claim @capacity == old @capacity
-  claim if result is some(from) {
-    from + size <= @blocks.top
-      and (old @blocks).is_free(from, from + size)
-      and @blocks.has_added(old @blocks, from, from + size)
-  }
-
-  claim if result is none {
-    identical(@blocks, old @blocks) and identical(@holes, old @holes)
-  }
-
-  claim @is_outdated == old @is_outdated
+  claim @has_placed(old self, result, size) and @is_outdated == old @is_outdated
+  claim if result is none { identical(@holes, old @holes) }
 
   bin = large_bin_for(size)
   @looked_to.grow_to(bin + 1, 0)
@@ -203,15 +186,7 @@ pub fn Layout.place_at(edit self, from: Size, size: Size) {
 // Does what `place` would if a small hole that fits is already known, and otherwise returns none.
 pub inline fn Layout.place_in_small_hole(edit self, size: Size) -> Size? {
   require size > 0
-  claim @capacity == old @capacity
-  claim if result is some(from) {
-    from + size <= @blocks.top
-      and (old @blocks).is_free(from, from + size)
-      and @blocks.has_added(old @blocks, from, from + size)
-  }
-
-  claim @blocks.top == old @blocks.top
-  claim if result is none { identical(@blocks, old @blocks) }
+  claim @has_placed(old self, result, size) and @blocks.top == old @blocks.top
 
   from = try @holes.cut_small(size)
   proof cut_is_free(old @holes, @holes, @blocks, @searched_to, from, size)

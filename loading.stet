@@ -81,16 +81,8 @@ pub fn Loading.is_out_of_lanes(self, layout: Layout, size: Size) -> Bool {
 // Does what Layout.place does, but a buffer goes in a lane if there is one.
 pub inline fn Loading.place(edit self, edit layout: Layout, size: Size) -> Size? {
   require size > 0
-  claim layout.capacity == old layout.capacity and @is_on == old @is_on
-  claim if result is some(from) {
-    from + size <= layout.blocks.top
-      and (old layout.blocks).is_free(from, from + size)
-      and layout.blocks.has_added(old layout.blocks, from, from + size)
-  }
-
-  claim if result is none {
-    identical(layout.blocks, old layout.blocks) and not layout.has_room(size)
-  }
+  claim layout.has_placed(old layout, result, size) and @is_on == old @is_on
+  claim if result is none { not layout.has_room(size) }
 
   if @is_buffer(size) and @next_from is some(start) {
     @next_from = first_lane(layout, start, size)
