@@ -11,21 +11,35 @@ pub type Layout {
   pub readonly capacity: Size,
   // Their top is the end of the last block.
   pub readonly blocks: Blocks,
-  // The free stretches before `searched_to`, each as long as it can be. Those between there and
-  // the top are looked for only when they're needed, which keeps that work out of a sweep.
+  search: Search,
+}
+  claim @search.reached <= @blocks.top <= @capacity
+  claim @blocks.top == 0 or @blocks.in_use(@blocks.top - 1)
+  claim lists_only_free(@search.holes, @blocks, @search.reached)
+  claim @search.is_outdated or is_up_to_date(@search.holes, @blocks, @search.reached)
+
+// The search for free stretches goes up the heap only as far as requests need, which keeps that
+// work out of a sweep.
+type Search {
+  // The free stretches before `reached`, each as long as it can be.
   holes: Holes,
-  pub readonly searched_to: Size = 0,
+  reached: Size = 0,
   // For each bin of large sizes, how far `place_ahead` has looked.
   looked_to: List<Size> = [],
-  // A step has released blocks since the search began, or `place_at` was used. The holes are still
-  // free, but there may be more of them, or longer ones. Searching again each time would cost too
-  // much.
+  // A step has released blocks since it began, or `place_at` was used. The holes are still free,
+  // but there may be more of them, or longer ones. Searching again each time would cost too much.
   is_outdated: Bool = false,
 }
-  claim @searched_to <= @blocks.top <= @capacity
-  claim @blocks.top == 0 or @blocks.in_use(@blocks.top - 1)
-  claim lists_only_free(@holes, @blocks, @searched_to)
-  claim @is_outdated or is_up_to_date(@holes, @blocks, @searched_to)
+
+// Starting again is how neighboring stretches come to be joined.
+fn Search.restart(edit self) {
+  claim @reached == 0 and not @is_outdated and every hole: Hole { @holes.copies(hole) == 0 }
+
+  @holes = Holes.new()
+  @reached = 0
+  @looked_to.clear()
+  @is_outdated = false
+}
 
 // The holes are free, end by `end`, and don't overlap.
 spec fn lists_only_free(holes: Holes, blocks: Blocks, end: Int) -> Bool {
@@ -94,8 +108,10 @@ pub spec fn Layout.has_placed(self, before: Layout, start: Size?, size: Int) -> 
 pub fn Layout.new(capacity: Size) -> Layout {
   claim result.capacity == capacity and result.blocks.top == 0
 
-  Layout { capacity, blocks: Blocks.new(capacity), holes: Holes.new() }
+  Layout { capacity, blocks: Blocks.new(capacity), search: Search { holes: Holes.new() } }
 }
+
+pub fn Layout.searched_to(self) -> Size { @search.reached }
 
 // Makes a live block out of free granules, and returns where it starts. It returns none only if no
 // free stretch is long enough.
@@ -104,7 +120,7 @@ pub inline fn Layout.place(edit self, size: Size) -> Size? {
   claim @has_placed(old self, result, size)
   claim if result is none { not @has_room(size) }
 
-  @try_to_place(size) else if @is_outdated { @place_afresh(size) } else { none }
+  @try_to_place(size) else if @search.is_outdated { @place_afresh(size) } else { none }
 }
 
 fn Layout.place_afresh(edit self, size: Size) -> Size? {
@@ -112,35 +128,35 @@ fn Layout.place_afresh(edit self, size: Size) -> Size? {
   claim @has_placed(old self, result, size)
   claim if result is none { not @has_room(size) }
 
-  @restart_search()
+  @search.restart()
   @try_to_place(size)
 }
 
 // Does the same, except that it may miss a stretch if the search is outdated.
 inline fn Layout.try_to_place(edit self, size: Size) -> Size? {
   require size > 0
-  claim @has_placed(old self, result, size) and @is_outdated == old @is_outdated
-  claim if result is none { @is_outdated or not @has_room(size) }
+  claim @has_placed(old self, result, size) and @search.is_outdated == old @search.is_outdated
+  claim if result is none { @search.is_outdated or not @has_room(size) }
 
-  known = @holes.cut(size)
+  known = @search.holes.cut(size)
   proof if known is some(from) {
-    cut_is_free(old @holes, @holes, @blocks, @searched_to, from, size)
+    cut_is_free(old @search.holes, @search.holes, @blocks, @search.reached, from, size)
   }
 
   if known is none and size >= small_bins and @place_ahead(size) is some(from) { return from }
 
-  found = known else search(@blocks, edit @holes, edit @searched_to, size)
+  found = known else search_on(@blocks, edit @search.holes, edit @search.reached, size)
   from = found else {
-    proof if not @is_outdated { no_gap_fits(@blocks, @holes, @capacity, size) }
+    proof if not @search.is_outdated { no_gap_fits(@blocks, @search.holes, @capacity, size) }
     if size > @capacity - @blocks.top { return none }
     @blocks.raise_top(size)
-    @searched_to = @blocks.top
+    @search.reached = @blocks.top
     @blocks.top - size
   }
 
   @blocks.make_live(from, size)
-  proof if found is not none and not @is_outdated {
-    gap_is_used(old @blocks, @blocks, @holes, @searched_to, from, size)
+  proof if found is not none and not @search.is_outdated {
+    gap_is_used(old @blocks, @blocks, @search.holes, @search.reached, from, size)
   }
 
   from
@@ -152,14 +168,14 @@ inline fn Layout.try_to_place(edit self, size: Size) -> Size? {
 // whole heap, and in time leave no long stretch anywhere. This way they settle at the bottom.
 fn Layout.place_ahead(edit self, size: Size) -> Size? {
   proved require size >= small_bins
-  claim @has_placed(old self, result, size) and @is_outdated == old @is_outdated
-  claim if result is none { identical(@holes, old @holes) }
+  claim @has_placed(old self, result, size) and @search.is_outdated == old @search.is_outdated
+  claim if result is none { identical(@search.holes, old @search.holes) }
 
   bin = large_bin_for(size)
-  @looked_to.grow_to(bin + 1, 0)
-  found = @blocks.first_free(max(@looked_to[bin], @searched_to), size)
+  @search.looked_to.grow_to(bin + 1, 0)
+  found = @blocks.first_free(max(@search.looked_to[bin], @search.reached), size)
   from = found else @blocks.top
-  @looked_to[bin] = from
+  @search.looked_to[bin] = from
   if size > @capacity - from { return none }
 
   if found is none { @blocks.raise_top(size) }
@@ -169,7 +185,7 @@ fn Layout.place_ahead(edit self, size: Size) -> Size? {
 
 // These granules are free, within the capacity and beyond the holes.
 pub spec fn Layout.can_place_at(self, from: Int, size: Int) -> Bool {
-  @searched_to <= from and from + size <= @capacity and @blocks.is_free(from, from + size)
+  @search.reached <= from and from + size <= @capacity and @blocks.is_free(from, from + size)
 }
 
 // Makes a live block where the caller has chosen.
@@ -180,7 +196,7 @@ pub fn Layout.place_at(edit self, from: Size, size: Size) {
 
   if from + size > @blocks.top { @blocks.raise_top(from + size - @blocks.top) }
   @blocks.make_live(from, size)
-  @is_outdated = true
+  @search.is_outdated = true
 }
 
 // Does what `place` would if a small hole that fits is already known, and otherwise returns none.
@@ -188,42 +204,42 @@ pub inline fn Layout.place_in_small_hole(edit self, size: Size) -> Size? {
   require size > 0
   claim @has_placed(old self, result, size) and @blocks.top == old @blocks.top
 
-  from = try @holes.cut_small(size)
-  proof cut_is_free(old @holes, @holes, @blocks, @searched_to, from, size)
+  from = try @search.holes.cut_small(size)
+  proof cut_is_free(old @search.holes, @search.holes, @blocks, @search.reached, from, size)
   @blocks.make_live(from, size)
-  proof if not @is_outdated {
-    gap_is_used(old @blocks, @blocks, @holes, @searched_to, from, size)
+  proof if not @search.is_outdated {
+    gap_is_used(old @blocks, @blocks, @search.holes, @search.reached, from, size)
   }
 
   from
 }
 
 // Carries on the search for free stretches until one fits, and keeps the rest for later requests.
-inline fn search(blocks: Blocks, edit holes: Holes, edit searched_to: Size, size: Size) -> Size? {
-  spec first = old searched_to
+inline fn search_on(blocks: Blocks, edit holes: Holes, edit reached: Size, size: Size) -> Size? {
+  spec first = old reached
   spec is_exact = is_up_to_date(old holes, blocks, first)
 
-  proved require size > 0 and searched_to <= blocks.top
-  proved require lists_only_free(holes, blocks, searched_to) and is_all_below(holes, size)
-  claim lists_only_free(holes, blocks, searched_to)
+  proved require size > 0 and reached <= blocks.top
+  proved require lists_only_free(holes, blocks, reached) and is_all_below(holes, size)
+  claim lists_only_free(holes, blocks, reached)
   claim if result is some(from) {
-    blocks.in_use(searched_to) and is_unlisted(holes, blocks, searched_to, from, size)
+    blocks.in_use(reached) and is_unlisted(holes, blocks, reached, from, size)
   } else {
-    searched_to == blocks.top and is_all_below(holes, size)
+    reached == blocks.top and is_all_below(holes, size)
   }
 
   claim if is_exact {
     if result is some(from) {
-      has_cut(holes, blocks, searched_to, from, size)
+      has_cut(holes, blocks, reached, from, size)
     } else {
-      lists_gaps(holes, blocks, searched_to)
+      lists_gaps(holes, blocks, reached)
     }
   }
 
-  if searched_to >= blocks.top { return none }
+  if reached >= blocks.top { return none }
 
   // A bit of `edges` is set where a free stretch starts or ends, and the two take turns.
-  var index = searched_to >> 6, free = ~blocks.used_word(index) & bitmap.bits_from(searched_to)
+  var index = reached >> 6, free = ~blocks.used_word(index) & bitmap.bits_from(reached)
   var edges = free ^ (free <<% 1), start: Size? = none
   spec var next: Int = first
   loop {
@@ -241,7 +257,7 @@ inline fn search(blocks: Blocks, edit holes: Holes, edit searched_to: Size, size
       prove has_no_edge(blocks, first, next, 64 * index + 64)
       index += 1
       if index * 64 >= blocks.top {
-        searched_to = blocks.top
+        reached = blocks.top
         return none
       }
 
@@ -260,7 +276,7 @@ inline fn search(blocks: Blocks, edit holes: Holes, edit searched_to: Size, size
       proof if is_exact { gap_ends(holes, blocks, first, next, from, edge) }
       prove blocks.is_free(from, edge) and blocks.in_use(edge)
       if edge - from >= size {
-        searched_to = edge
+        reached = edge
         holes.add(from + size, edge - from - size)
         prove if is_exact {
           lists_gaps_but(holes, blocks, edge, Hole { from, size: edge - from }, size)
@@ -311,12 +327,9 @@ pub fn Layout.release_unmarked(edit self, marks: Marks) -> Size {
   spec swept = @blocks
   proof blocks.count_over(swept, swept.top, @capacity, @capacity)
 
-  // Starting the search again is how neighboring stretches come to be joined.
   if has_released {
     @blocks.lower_top(@blocks.top)
-    @holes = Holes.new()
-    @searched_to = 0
-    @looked_to.clear()
+    @search.restart()
   }
 
   held
@@ -343,27 +356,17 @@ pub fn Layout.release_part(
   claim result == (old @blocks).count_quarantined(@capacity) - @blocks.count_quarantined(@capacity)
 
   // If the last block goes, holes mustn't be left above the new top.
-  if from < @blocks.top <= to and not kept.has(@blocks.top - 1) { @restart_search() }
+  if from < @blocks.top <= to and not kept.has(@blocks.top - 1) { @search.restart() }
   released = @blocks.release_part(from, middle, to, kept)
   @blocks.lower_top(bound)
-  @is_outdated |= released > 0
+  @search.is_outdated |= released > 0
   proof released_counts(old @blocks, @blocks, from, to, kept, @capacity)
   released
 }
 
 // Lets requests find all that steps have released.
 pub fn Layout.catch_up(edit self) {
-  claim @capacity == old @capacity and identical(@blocks, old @blocks) and not @is_outdated
+  claim @capacity == old @capacity and identical(@blocks, old @blocks) and not @search.is_outdated
 
-  if @is_outdated { @restart_search() }
-}
-
-fn Layout.restart_search(edit self) {
-  claim @capacity == old @capacity and identical(@blocks, old @blocks)
-  claim @searched_to == 0 and not @is_outdated
-
-  @holes = Holes.new()
-  @searched_to = 0
-  @looked_to.clear()
-  @is_outdated = false
+  if @search.is_outdated { @search.restart() }
 }

@@ -103,10 +103,10 @@ fn first_lane(layout: Layout, start: Size, size: Size) -> Size? {
   claim if result is some(from) { layout.can_place_at(from, size) }
 
   now = layout.blocks
-  var at = max(start, layout.searched_to)
+  var at = max(start, layout.searched_to())
   loop {
     decreases max(now.top - at, 0)
-    invariant at >= layout.searched_to
+    invariant at >= layout.searched_to()
 
     from = now.first_free(at, size) else now.top
     is_behind_buffer = from > 0 and now.is_quarantined(from - 1)

@@ -6,4 +6,4 @@ pub fn use_small_passes(edit heap: Heap) {
 
 // How far the heap has collected its free stretches. A model can't tell once a step has released
 // something.
-pub fn searched_to(heap: Heap) -> Address { heap.address_of(heap.layout.searched_to) }
+pub fn searched_to(heap: Heap) -> Address { heap.address_of(heap.layout.searched_to()) }
