@@ -14,7 +14,11 @@ pub spec fn Hole.is_apart_from(self, from: Int, size: Int) -> Bool {
 
 // Where the holes of one size start. The next few to be used wait in a queue, which has one for
 // each bit of their count and is refilled from a stack. That's the order in which a binary heap
-// gives back equal items, as the large bins do, without the cost of one.
+// gives back equal items, without the cost of one.
+//
+// No rule needs that order, but it decides each block's address. Every bin was once a binary heap,
+// as the large ones and those of tests/placement.tests still are. A plain stack would move the
+// blocks, and README.md's figures for how full a heap can get were measured with them as they are.
 type SmallBin { count: Size = 0, queue: Deque<Size> = Deque(), stack: List<Size> = [] }
   claim @count == @queue.items().size + @stack.size
   claim @queue.items().size == @count.bit_width()
