@@ -1,4 +1,14 @@
 // Chooses where each new block goes. Positions and sizes here count granules.
+//
+// An ordinary block goes in the first of these that has room:
+// 1. A hole, which is a free stretch that the search has already collected.
+// 2. If it's large, a stretch ahead of the search.
+// 3. The next stretch that the search comes to.
+// 4. The space above the last block.
+//
+// A buffer, which is a block that's about to be trimmed, goes in a lane. If buffers were side by
+// side, each stretch that a sweep gave back would be just too short for another. So each has free
+// room behind it, and after a sweep the next goes right behind the record that's there.
 
 part proofs/layout
 
@@ -6,6 +16,10 @@ import ./bitmap { Bitmap }
 import ./blocks { Blocks }
 import ./holes { Hole, Holes, large_bin_for, small_bins }
 import ./marks { Marks }
+
+// A lane has room for this many buffers. What's left at its end is less than one, so at least three
+// quarters of it are filled.
+pub const buffers_per_lane = 4
 
 pub type Layout {
   pub readonly capacity: Size,
@@ -26,8 +40,8 @@ type Search {
   reached: Size = 0,
   // For each bin of large sizes, how far `place_ahead` has looked.
   looked_to: List<Size> = [],
-  // A step has released blocks since it began, or `place_at` was used. The holes are still free,
-  // but there may be more of them, or longer ones. Searching again each time would cost too much.
+  // A step has released blocks since it began, or a lane was used. The holes are still free, but
+  // there may be more of them, or longer ones. Searching again each time would cost too much.
   is_outdated: Bool = false,
 }
 
@@ -111,6 +125,7 @@ pub fn Layout.new(capacity: Size) -> Layout {
   Layout { capacity, blocks: Blocks.new(capacity), search: Search { holes: Holes.new() } }
 }
 
+// The tests' model needs this to predict a lane.
 pub fn Layout.searched_to(self) -> Size { @search.reached }
 
 // Makes a live block out of free granules, and returns where it starts. It returns none only if no
@@ -183,20 +198,37 @@ fn Layout.place_ahead(edit self, size: Size) -> Size? {
   from
 }
 
-// These granules are free, within the capacity and beyond the holes.
-pub spec fn Layout.can_place_at(self, from: Int, size: Int) -> Bool {
-  @search.reached <= from and from + size <= @capacity and @blocks.is_free(from, from + size)
-}
+// Puts a buffer in the first lane from `start` on, if there is one.
+pub inline fn Layout.place_in_lane(edit self, start: Size, size: Size) -> Size? {
+  require size > 0
+  claim @has_placed(old self, result, size)
 
-// Makes a live block where the caller has chosen.
-pub fn Layout.place_at(edit self, from: Size, size: Size) {
-  proved require size > 0 and @can_place_at(from, size)
-  claim @capacity == old @capacity and from + size <= @blocks.top
-  claim @blocks.has_added(old @blocks, from, from + size)
-
+  from = try @first_lane(start, size)
   if from + size > @blocks.top { @blocks.raise_top(from + size - @blocks.top) }
   @blocks.make_live(from, size)
   @search.is_outdated = true
+  from
+}
+
+// Returns the first place for a buffer from `start` on, beyond the holes. A free stretch that
+// follows a quarantined block is taken for the rest of that block's lane.
+pub fn Layout.first_lane(self, start: Size, size: Size) -> Size? {
+  claim if result is some(from) {
+    @search.reached <= from and from + size <= @capacity and @blocks.is_free(from, from + size)
+  }
+
+  var at = max(start, @search.reached)
+  loop {
+    decreases max(@blocks.top - at, 0)
+    invariant at >= @search.reached
+
+    from = @blocks.first_free(at, size) else @blocks.top
+    is_behind_buffer = from > 0 and @blocks.is_quarantined(from - 1)
+    end = from + size * if is_behind_buffer { buffers_per_lane } else { 1 }
+    at = bitmap.first_set(from, min(end, @blocks.top), i => @blocks.used_word(i)) else {
+      return if end <= @capacity { end - size } else { none }
+    }
+  }
 }
 
 // Does what `place` would if a small hole that fits is already known, and otherwise returns none.

@@ -1,16 +1,8 @@
-// Notices a program that loads records into buffers and trims them, and spaces its buffers out.
-// Positions and sizes here count granules.
-//
-// If such buffers were side by side, each stretch that a sweep gave back would be just too short
-// for another. So each gets a lane of its own, which has free room behind it. After a sweep, the
-// next buffer goes right behind the record at a lane's front. What's left at the end of a lane is
-// less than a buffer, so three quarters of it are filled.
+// Notices a program that loads records into buffers and trims them. It decides which requests get
+// one of layout.stet's lanes, and when those call for a sweep. Positions and sizes count granules.
 
-import ./bitmap
 import ./blocks { Span, granule_bytes }
-import ./layout { Layout }
-
-const buffers_per_lane = 4
+import ./layout { Layout, buffers_per_lane }
 
 // Lanes don't make a sweep due until this many buffers have been trimmed.
 const least_trimmed = 8
@@ -19,15 +11,21 @@ const least_trimmed = 8
 pub type Loading {
   // The block that the last request got, before any trim.
   newest: Span = Span { from: 0, to: 0 },
-  // Four times what the run's latest blocks have had trimmed off, less their sizes. So it grows
-  // while they lose over a quarter. It's of no use once `is_on` is set.
-  waste: Int where -(1 << 56) <= it <= 1 << 60 = 0,
-  // The rest of this run's requests are buffers.
+  // How much more the run may lose before lanes begin. Requests add to it, and trims draw on it.
+  allowance_bytes: Int where 0 <= it <= 1 << 62 = 0,
+  // A trim was more than that, so the rest of this run's requests are buffers.
   pub readonly is_on: Bool = false,
-  // How many buffers have been trimmed since the last sweep ended, while there were lanes.
+  lanes: Lanes = Lanes {},
+}
+
+// How lanes have been used since the last sweep ended.
+type Lanes {
+  // The next is looked for from here on.
+  latest: Size = 0,
+  // How many buffers have been trimmed in them.
   trimmed: Size = 0,
-  // Where to look for the next lane. It's none if the last buffer found none.
-  next_from: Size? = 0,
+  // A buffer went without one, so the others do too, and don't each call for a sweep.
+  are_given_up: Bool = false,
 }
 
 pub fn Loading.new() -> Loading {
@@ -36,28 +34,34 @@ pub fn Loading.new() -> Loading {
   Loading {}
 }
 
+// Lanes spread the records out, so they aren't used until they're sure to be needed. A run may lose
+// a quarter of each block, and two blocks more. It can't save up more than those two.
 pub inline fn Loading.note_request(edit self, block: Span) {
   claim old @is_on or not @is_on
 
-  is_same_size = block.size() == @newest.size()
-  @waste = (if is_same_size { max(@waste, 0) } else { 0 }) - block.size()
-  @is_on &= is_same_size
+  is_same_run = block.size() == @newest.size()
+  block_bytes = block.size() * granule_bytes
+  saved = if is_same_run { min(@allowance_bytes, 2 * block_bytes) } else { 2 * block_bytes }
+  @allowance_bytes = saved + block_bytes / 4
+  @is_on &= is_same_run
   @newest = block
 }
 
-// Lanes aren't used until they're sure to be needed, since they spread the records out.
+// Only a trim of the newest block counts.
 pub fn Loading.note_trim(edit self, cut_off: Span) {
   if not @newest.from < cut_off.from < @newest.to { return }
 
-  waste = @waste + buffers_per_lane * cut_off.size()
-  if waste > 2 * buffers_per_lane * @newest.size() { @is_on = true } else { @waste = waste }
-  if @is_on and @next_from is not none and cut_off.to == @newest.to { @trimmed += 1 }
+  lost_bytes = cut_off.size() * granule_bytes
+  if lost_bytes > @allowance_bytes { @is_on = true } else { @allowance_bytes -= lost_bytes }
+
+  is_first_trim = cut_off.to == @newest.to
+  if @uses_lanes() and is_first_trim { @lanes.trimmed += 1 }
 }
 
 pub fn Loading.note_sweep(edit self) {
   claim @is_on == old @is_on
 
-  (@trimmed, @next_from) = (0, 0)
+  @lanes = Lanes {}
 }
 
 // It's better to use the lanes again than to add more. Either they're twice as long as a batch, or
@@ -65,54 +69,37 @@ pub fn Loading.note_sweep(edit self) {
 pub fn Loading.wants_sweep(self, batch_bytes: Int, capacity: Size) -> Bool {
   claim @is_on or not result
 
-  if not @is_on or @trimmed < least_trimmed { return false }
+  if not @is_on or @lanes.trimmed < least_trimmed { return false }
 
-  lanes = i128(@trimmed) * (buffers_per_lane * @newest.size())
-  lanes * granule_bytes >= 2 * i128(batch_bytes) or lanes >= capacity - @newest.from
+  length = i128(@lanes.trimmed) * (buffers_per_lane * @newest.size())
+  length * granule_bytes >= 2 * i128(batch_bytes) or length >= capacity - @newest.from
 }
 
-// The request is for a buffer, and the lanes have just run out.
-pub fn Loading.is_out_of_lanes(self, layout: Layout, size: Size) -> Bool {
+// A request of this size should have a lane, but there's none for it.
+pub fn Loading.lacks_lane(self, layout: Layout, size: Size) -> Bool {
   claim @is_on or not result
 
-  @is_buffer(size) and @next_from is some(start) and first_lane(layout, start, size) is none
+  @wants_lane(size) and layout.first_lane(@lanes.latest, size) is none
 }
 
-// Does what Layout.place does, but a buffer goes in a lane if there is one.
+// Puts a block in a lane if it should have one and there is one, and otherwise wherever it fits.
 pub inline fn Loading.place(edit self, edit layout: Layout, size: Size) -> Size? {
   require size > 0
   claim layout.has_placed(old layout, result, size) and @is_on == old @is_on
   claim if result is none { not layout.has_room(size) }
 
-  if @is_buffer(size) and @next_from is some(start) {
-    @next_from = first_lane(layout, start, size)
-    if @next_from is some(from) {
-      layout.place_at(from, size)
+  if @wants_lane(size) {
+    if layout.place_in_lane(@lanes.latest, size) is some(from) {
+      @lanes.latest = from
       return from
     }
+
+    @lanes.are_given_up = true
   }
 
   layout.place(size)
 }
 
-inline fn Loading.is_buffer(self, size: Size) -> Bool { @is_on and size == @newest.size() }
+inline fn Loading.wants_lane(self, size: Size) -> Bool { @uses_lanes() and size == @newest.size() }
 
-// Returns the first place for a buffer from `start` on, beyond the holes. A free stretch that
-// follows a quarantined block is taken for the rest of that block's lane.
-fn first_lane(layout: Layout, start: Size, size: Size) -> Size? {
-  claim if result is some(from) { layout.can_place_at(from, size) }
-
-  now = layout.blocks
-  var at = max(start, layout.searched_to())
-  loop {
-    decreases max(now.top - at, 0)
-    invariant at >= layout.searched_to()
-
-    from = now.first_free(at, size) else now.top
-    is_behind_buffer = from > 0 and now.is_quarantined(from - 1)
-    end = from + size * if is_behind_buffer { buffers_per_lane } else { 1 }
-    at = bitmap.first_set(from, min(end, now.top), i => now.used_word(i)) else {
-      return if end <= layout.capacity { end - size } else { none }
-    }
-  }
-}
+inline fn Loading.uses_lanes(self) -> Bool { @is_on and not @lanes.are_given_up }

@@ -266,10 +266,10 @@ fn Heap.find_room(edit self, granules: Size, roots: [u64]) -> Size? {
 
   claim @memory.starts_with(before.memory)
 
-  is_out_of_lanes = @loading.is_out_of_lanes(@layout, granules)
-  var sweeps_first = is_out_of_lanes or @is_sweep_due(roots)
+  lacks_lane = @loading.lacks_lane(@layout, granules)
+  var sweeps_first = lacks_lane or @is_sweep_due(roots)
   if @options.step_bytes is some(budget) and (sweeps_first or @is_sweeping()) {
-    sweeps_first = is_out_of_lanes or @has_fallen_behind()
+    sweeps_first = lacks_lane or @has_fallen_behind()
     if not sweeps_first { @sweep_step(roots, budget) }
   }
 

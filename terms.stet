@@ -207,20 +207,20 @@ pub spec fn Heap.keeps_sweep(self, before: Heap) -> Bool {
 }
 
 // A request for a buffer of this size needs a whole sweep to give it a lane.
-pub spec fn Heap.is_out_of_lanes(self, size: Int) -> Bool {
-  Size.of(size / granule_bytes) is some(granules) and @loading.is_out_of_lanes(@layout, granules)
+pub spec fn Heap.lacks_lane(self, size: Int) -> Bool {
+  Size.of(size / granule_bytes) is some(granules) and @loading.lacks_lane(@layout, granules)
 }
 
 // A request with these roots takes a step.
 pub spec fn Heap.wants_step(self, size: Int, roots: [u64]) -> Bool {
   @options.step_bytes is not none
     and (@has_full_batch(roots) or @is_sweeping())
-    and not (@has_fallen_behind() or @is_out_of_lanes(size))
+    and not (@has_fallen_behind() or @lacks_lane(size))
 }
 
 // A request does a whole sweep, unless it takes a step and that makes room.
 pub spec fn Heap.wants_sweep(self, size: Int, roots: [u64]) -> Bool {
   not @has_room(size)
-    or @is_out_of_lanes(size)
+    or @lacks_lane(size)
     or if @options.step_bytes is none { @has_full_batch(roots) } else { @has_fallen_behind() }
 }
