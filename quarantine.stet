@@ -310,7 +310,7 @@ fn Heap.find_room(edit self, granules: Size, roots: [u64]) -> Size? {
 }
 
 fn Heap.is_sweep_due(self, roots: [u64]) -> Bool {
-  claim result == @has_full_batch(roots)
+  claim result == @is_due(roots)
 
   batch = batch_bytes(@options, @layout, roots.size)
   @freed_since_sweep >= batch or @loading.wants_sweep(batch, @layout.capacity)
@@ -448,10 +448,8 @@ pub fn Heap.sweep(edit self, roots: [u64]) -> ignorable Sweep {
   claim @sweeps == old @sweeps + 1 and @freed_since_sweep == 0 and not @is_sweeping()
   claim terminates
 
-  if @stepped.take() is some(ended) { @spare_bits = ended.into_spare() }
-  @layout.catch_up()
-  @loading.note_sweep()
-  @sweeps += 1
+  // The books are closed first, so that the scan can have the memory that they give back.
+  @close_sweep(@stepped.take())
   @freed_since_sweep = 0
   @not_due_below = 0
   if @quarantined_bytes == 0 {
@@ -490,6 +488,8 @@ pub fn Heap.sweep_step(edit self, roots: [u64], budget: Int) -> ignorable SweepS
   claim result.is_finished or before.is_sweeping() or before.quarantined_bytes > 0
   claim terminates
 
+  // This sweep is counted but not closed. Nothing was released, so there's no new room for the
+  // search or the lanes to go back for, and sending them back would change the next addresses.
   if @stepped is none and @quarantined_bytes == 0 {
     proof blocks.none_is_counted(@layout.blocks, @layout.capacity)
     @sweeps += 1
@@ -521,17 +521,20 @@ pub fn Heap.sweep_step(edit self, roots: [u64], budget: Int) -> ignorable SweepS
   )
   @quarantined_bytes -= released * granule_bytes
   is_finished = sweep.is_finished()
-  if is_finished {
-    @spare_bits = sweep.into_spare()
-    @layout.catch_up()
-    @loading.note_sweep()
-    @sweeps += 1
-  } else {
-    @stepped = sweep
-  }
-
+  if is_finished { @close_sweep(sweep) } else { @stepped = sweep }
   proof step_is_right(before, self, first, last, roots)
   SweepStep { released_bytes: released * granule_bytes, is_finished }
+}
+
+// Counts a sweep, and has requests look for room from the bottom again. `ended` is the stepped
+// sweep that has just finished or been cut short, if there is one.
+inline fn Heap.close_sweep(edit self, take ended: SteppedSweep?) {
+  claim @sweeps == old @sweeps + 1 and identical(@layout.blocks, old @layout.blocks)
+
+  if take ended is some(sweep) { @spare_bits = sweep.into_spare() }
+  @layout.catch_up()
+  @loading.note_sweep()
+  @sweeps += 1
 }
 
 // Says whether a stepped sweep is under way.

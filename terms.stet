@@ -127,7 +127,7 @@ pub spec fn Heap.is_batch(self, bytes: Int, root_count: Int) -> Bool {
 }
 
 // Enough has been freed since the last sweep to justify another, or enough lanes have been used.
-pub spec fn Heap.has_full_batch(self, roots: [u64]) -> Bool {
+pub spec fn Heap.is_due(self, roots: [u64]) -> Bool {
   @is_batch(@freed_since_sweep, roots.size)
     or @loading.wants_sweep(batch_bytes(@options, @layout, roots.size), @layout.capacity)
 }
@@ -214,7 +214,7 @@ pub spec fn Heap.lacks_lane(self, size: Int) -> Bool {
 // A request with these roots takes a step.
 pub spec fn Heap.wants_step(self, size: Int, roots: [u64]) -> Bool {
   @options.step_bytes is not none
-    and (@has_full_batch(roots) or @is_sweeping())
+    and (@is_due(roots) or @is_sweeping())
     and not (@has_fallen_behind() or @lacks_lane(size))
 }
 
@@ -222,5 +222,5 @@ pub spec fn Heap.wants_step(self, size: Int, roots: [u64]) -> Bool {
 pub spec fn Heap.wants_sweep(self, size: Int, roots: [u64]) -> Bool {
   not @has_room(size)
     or @lacks_lane(size)
-    or if @options.step_bytes is none { @has_full_batch(roots) } else { @has_fallen_behind() }
+    or if @options.step_bytes is none { @is_due(roots) } else { @has_fallen_behind() }
 }
