@@ -6,7 +6,7 @@ pub module
 // There's no `panic` either, so only a counter's overflow or a lack of memory can stop a call.
 must only panic explicitly
 
-part report, terms, proofs/quarantine, proofs/report
+part report, schedule, terms, proofs/quarantine, proofs/report
 
 import ./bitmap { Bitmap }
 import ./blocks { Granule, Span, granule_bytes }
@@ -58,9 +58,7 @@ pub type Heap {
   spare_bits: Bitmap,
   // Blocks that the last sweep held don't count, or enough of them would make every request sweep.
   freed_since_sweep: Size = 0,
-  // No sweep is due until that count reaches this, whatever the roots are. It's 0 during a stepped
-  // sweep and while loading, since those have to hear of every request.
-  not_due_below: Size = 0,
+  least_batch: LeastBatch = LeastBatch { top: 0, bytes: 0 },
   pub readonly live_bytes: Size = 0,
   pub readonly quarantined_bytes: Size = 0,
   pub readonly sweeps: Int = 0,
@@ -76,14 +74,13 @@ pub type Heap {
   claim @live_bytes == @layout.blocks.count_live(@layout.capacity) * granule_bytes
   claim @quarantined_bytes == @layout.blocks.count_quarantined(@layout.capacity) * granule_bytes
   // `allocate`'s shortcut never hides a sweep that's due.
-  claim not @is_batch(@not_due_below - 1, 0) and (@not_due_below == 0 or not @loading.is_on)
+  claim not @is_batch(@least_batch.bytes - 1, @least_batch.top, 0)
   claim @freed_since_sweep <= @quarantined_bytes
   // A stepped sweep has missed no reference, and won't release what was freed after it began.
   claim if @stepped is some(sweep) {
     sweep.fits(@layout.blocks)
       and sweep.has_seen(@memory, @options.base)
       and @freed_since_sweep <= sweep.count_spared(@layout.blocks, @layout.capacity) * granule_bytes
-      and @not_due_below == 0
   }
   claim every method {
     @options == old @options and @layout.capacity == old @layout.capacity
@@ -95,12 +92,12 @@ pub type Heap {
       if (old self).has(block) and block.state == :live { @has(block) }
     }
   }
-  claim every method except [allocate, find_room, sweep, sweep_step] {
+  claim every method except [allocate, sweep, sweep_step] {
     every block: Block {
       if (old self).has(block) and block.state == :quarantined { @has(block) }
     }
   }
-  claim every method except [allocate, find_room, sweep, sweep_step] { @keeps_sweep(old self) }
+  claim every method except [allocate, sweep, sweep_step] { @keeps_sweep(old self) }
   claim every method except [free, trim, store, write_bytes] { @keeps_other_bytes(old self, 0, 0) }
   // Lanes never make a heap sweep unless it has been trimmed.
   claim every method except [trim] { old @loading.is_on or not @loading.is_on }
@@ -215,125 +212,83 @@ pub fn Heap.allocate(edit self, size: Size, roots: [u64]) -> Address fails OutOf
   claim terminates
 
   granules = granules_for(size)
-  may_be_due = @freed_since_sweep >= @not_due_below
-  placed = if may_be_due { none } else { @layout.place_in_small_hole(granules) }
-  if placed is some(from) {
-    proof adding_counts(before.layout, @layout, from, granules)
-    @live_bytes += granules * granule_bytes
-    @loading.note_request(Span { from, to: from + granules })
-    proof one_is_added(before, self, from, granules)
-    proof room_means(before, from, granules)
-    return @address_of(from)
+
+  // This shortcut is only for speed, since the rest would give the same address.
+  if @is_quiet() and @add_block(granules, :in_small_hole) is some(address) { return address }
+
+  spec missed = self
+  proof same_blocks(before, missed, roots)
+  chore = @chore_before(granules, roots)
+  if chore is :step(budget) { @sweep_step(roots, budget) }
+
+  spec stepped = self
+  proof if must_step { stepping_keeps(before, stepped, roots, given) }
+  if chore is not :whole_sweep and @add_block(granules, :anywhere) is some(address) {
+    return address
   }
 
-  proof same_blocks(before, self, roots)
-  @address_of(@find_room(granules, roots) else fail OutOfMemory { size })
+  // Either this is the chore, or there was no room.
+  proof same_blocks(stepped, self, roots)
+  @sweep(roots)
+  @add_block(granules, :anywhere) else fail OutOfMemory { size }
 }
 
-// Places a block wherever it fits, after a step or a sweep if one is due or needed.
-fn Heap.find_room(edit self, granules: Size, roots: [u64]) -> Size? {
+type Placing = in_small_hole | anywhere
+
+// Makes a live block if there's such a place for one, and keeps the books. It never sweeps.
+inline fn Heap.add_block(edit self, granules: Size, placing: Placing) -> Address? {
   spec before = old self
   spec size = granules * granule_bytes
-  spec must_sweep = before.wants_sweep(size, roots)
-  spec must_step = before.wants_step(size, roots)
 
   require granules > 0
-  claim if result is some(from) {
-    @has_allocated(before, roots, from, granules) and @live_bytes == before.live_bytes + size
+  proved require placing is :anywhere or @is_quiet()
+  claim if result is some(address) {
+    before.has_room(size)
+      and @has_added(before, address, size)
+      and @live_bytes == before.live_bytes + size
   } else {
-    @live_bytes == before.live_bytes
-      and not @has_room(size)
-      and every block: Block { @has(block) == before.must_keep(block, roots) }
-  }
-
-  claim if not must_step {
-    @sweeps == before.sweeps + Int(must_sweep)
-      and @freed_since_sweep == (if must_sweep { 0 } else { before.freed_since_sweep })
-      and (if must_sweep { not @is_sweeping() } else { @keeps_sweep(before) })
-  }
-
-  claim if must_sweep {
-    must_step or Heap.sweep(_, roots) returned _
-  } else {
-    Heap.sweep never called
-  }
-
-  claim must_step == (Heap.sweep_step(_, roots, _) returned _)
-  claim Heap.sweep_step.calls.size <= 1 and Heap.sweep.calls.size <= 1
-  claim if must_step and Heap.sweep never called {
-    @has_stepped(before, roots, @options.step_bytes else 0)
+    (placing is :in_small_hole or not before.has_room(size))
+      and identical(self, Heap { ..before, layout: @layout, loading: @loading })
+      and identical(@layout.blocks, before.layout.blocks)
   }
 
   claim @memory.starts_with(before.memory)
+  claim @sweeps == before.sweeps and @freed_since_sweep == before.freed_since_sweep
 
-  lacks_lane = @loading.lacks_lane(@layout, granules)
-  var sweeps_first = lacks_lane or @is_sweep_due(roots)
-  if @options.step_bytes is some(budget) and (sweeps_first or @is_sweeping()) {
-    sweeps_first = lacks_lane or @has_fallen_behind()
-    if not sweeps_first { @sweep_step(roots, budget) }
+  placed = match placing {
+    :in_small_hole => @layout.place_in_small_hole(granules)
+    :anywhere => @loading.place(edit @layout, granules)
   }
 
-  spec stepped = self
-  proof if must_step { stepping_keeps(before, stepped, roots, size) }
-  spec var unplaced = self
-  placed = if sweeps_first { none } else { @loading.place(edit @layout, granules) }
   from = placed else {
-    proof same_blocks(stepped, self, roots)
-    proof if not sweeps_first { no_room_means(stepped, granules) }
-    @sweep(roots)
-    spec unplaced = self
-    @loading.place(edit @layout, granules) else {
-      proof no_room_means(self, granules)
-      return none
+    proof if placing is :anywhere { no_room_means(self, granules) }
+    return none
+  }
+
+  proof adding_counts(before.layout, @layout, from, granules)
+  @live_bytes += granules * granule_bytes
+  @loading.note_request(Span { from, to: from + granules })
+
+  // A hole is below the top, and a quiet heap has no sweep to tell.
+  if placing is :anywhere {
+    top = @layout.blocks.top
+    @memory.grow_to((top * granule_bytes).round_up(scan.chunk_bytes), 0)
+    @least_batch = LeastBatch { top, bytes: batch_bytes(@options, @layout.capacity, top, 0) }
+    if edit @stepped is some(sweep) {
+      sweep.note_block(from + granules)
+    } else if @options.step_bytes is not none {
+      @spare_bits.grow_to(top)
     }
   }
 
-  proof adding_counts(unplaced.layout, @layout, from, granules)
-  @live_bytes += granules * granule_bytes
-  @loading.note_request(Span { from, to: from + granules })
-  @memory.grow_to((@layout.blocks.top * granule_bytes).round_up(scan.chunk_bytes), 0)
-  if edit @stepped is some(sweep) {
-    sweep.note_block(from + granules)
-  } else {
-    @not_due_below = if @loading.is_on { 0 } else { batch_bytes(@options, @layout, 0) }
-    if @options.step_bytes is not none { @spare_bits.grow_to(@layout.blocks.top) }
-  }
-
   proof adding_keeps_sweep(
-    unplaced.stepped, unplaced.layout, unplaced.memory, @stepped, @layout, @memory, @options.base,
-    from, granules,
+    before.stepped, before.layout, before.memory, @stepped, @layout, @memory, @options.base, from,
+    granules,
   )
-  proof one_is_added(unplaced, self, from, granules)
-  proof same_suspects(unplaced, self)
-  proof room_means(unplaced, from, granules)
-  from
-}
-
-fn Heap.is_sweep_due(self, roots: [u64]) -> Bool {
-  claim result == @is_due(roots)
-
-  batch = batch_bytes(@options, @layout, roots.size)
-  @freed_since_sweep >= batch or @loading.wants_sweep(batch, @layout.capacity)
-}
-
-// How much has to be freed for a sweep to be due. If a well-filled heap waited for much more than a
-// fifth, small blocks would break up its last long stretches, and no sweep could mend that.
-inline fn batch_bytes(options: Options, layout: Layout, root_count: Size) -> Int {
-  reach = layout.blocks.top * granule_bytes
-  share = ((reach + 8 * root_count) * options.batch_percent).ceil_div(100)
-  wanted = max(max(options.min_batch_bytes, 1), share)
-  if 2 * layout.blocks.top > layout.capacity { min(wanted, reach.ceil_div(5)) } else { wanted }
-}
-
-// Requests are outrunning their steps, and have nearly filled the heap with what's been freed. If
-// they used the rest, small blocks would break up every long stretch, and large requests would be
-// refused even after a whole sweep. The shares come from runs like test/turnover.stet's.
-fn Heap.has_fallen_behind(self) -> Bool {
-  used = @live_bytes + @quarantined_bytes
-  @is_sweeping()
-    and used - @used_at_first_step > max(@capacity() / 128, 64 << 10)
-    and 6 * used > 5 * @capacity()
-    and 6 * @quarantined_bytes > @capacity()
+  proof one_is_added(before, self, from, granules)
+  proof same_suspects(before, self)
+  proof room_means(before, from, granules)
+  @address_of(from)
 }
 
 // Clears the live block that starts at `address`, and puts it in quarantine.
@@ -428,7 +383,6 @@ pub fn Heap.trim(edit self, address: Address, size: Size) fails BadAddress {
 
   @layout.split(cut)
   @loading.note_trim(Span { from: cut, to: end })
-  if @loading.is_on { @not_due_below = 0 }
   proof blocks.same_counts(before.layout.blocks, @layout.blocks, @layout.capacity)
   proof splitting_keeps_sweep(before, @layout, cut)
   spec parted = self
@@ -451,7 +405,6 @@ pub fn Heap.sweep(edit self, roots: [u64]) -> ignorable Sweep {
   // The books are closed first, so that the scan can have the memory that they give back.
   @close_sweep(@stepped.take())
   @freed_since_sweep = 0
-  @not_due_below = 0
   if @quarantined_bytes == 0 {
     proof blocks.none_is_counted(@layout.blocks, @layout.capacity)
 
@@ -499,7 +452,6 @@ pub fn Heap.sweep_step(edit self, roots: [u64], budget: Int) -> ignorable SweepS
   var sweep = @stepped.take() else {
     @used_at_first_step = @live_bytes + @quarantined_bytes
     @freed_since_sweep = 0
-    @not_due_below = 0
     SteppedSweep.new(@layout, replace(edit @spare_bits, Bitmap {}))
   }
 

@@ -117,19 +117,25 @@ pub spec fn Heap.explains(self, held: HeldBlock, roots: [u64]) -> Bool {
   }
 }
 
-// Freeing these bytes would justify a sweep, by the options or because the heap is well filled.
-pub spec fn Heap.is_batch(self, bytes: Int, root_count: Int) -> Bool {
-  reach = @layout.blocks.top * granule_bytes
+// With its blocks ending at the granule `top`, freeing these bytes would justify a sweep, by the
+// options or because the heap is well filled.
+pub spec fn Heap.is_batch(self, bytes: Int, top: Int, root_count: Int) -> Bool {
+  reach = top * granule_bytes
   meets_options = bytes >= @options.min_batch_bytes
     and 100 * bytes >= @options.batch_percent * (reach + 8 * root_count)
   is_crowded = 2 * reach > @layout.capacity * granule_bytes and 5 * bytes >= reach
   bytes > 0 and (meets_options or is_crowded)
 }
 
-// Enough has been freed since the last sweep to justify another, or enough lanes have been used.
+// Enough has been freed since the last sweep to justify another.
+pub spec fn Heap.has_full_batch(self, roots: [u64]) -> Bool {
+  @is_batch(@freed_since_sweep, @layout.blocks.top, roots.size)
+}
+
+// Either that's so, or enough lanes have been used.
 pub spec fn Heap.is_due(self, roots: [u64]) -> Bool {
-  @is_batch(@freed_since_sweep, roots.size)
-    or @loading.wants_sweep(batch_bytes(@options, @layout, roots.size), @layout.capacity)
+  batch = batch_bytes(@options, @layout.capacity, @layout.blocks.top, roots.size)
+  @has_full_batch(roots) or @loading.wants_sweep(batch, @layout.capacity)
 }
 
 // Some aligned stretch of `size` bytes is within the capacity, and clear of every block.

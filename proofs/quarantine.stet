@@ -172,16 +172,15 @@ proof fn marked_blocks_stay(marker: Marker, before: Heap, now: Heap, roots: [u64
   }
 }
 
-// What `allocate` claims of the blocks when it succeeds.
-spec fn Heap.has_allocated(self, before: Heap, roots: [u64], from: Size, granules: Size) -> Bool {
-  (address, size) = (@options.base + from * granule_bytes, granules * granule_bytes)
-  from + granules <= @layout.capacity
-    and @has(Block { address: u64(address), size, state: :live })
-    and @is_zero(u64(address), size)
-    and every block: Block {
-      (not before.must_keep(block, roots) or (@has(block) and block.is_apart_from(address, size)))
-        and (not @has(block) or before.has(block) or block.address == address)
+// These are the blocks of `before`, and a live one of zeros that overlaps none of them.
+spec fn Heap.has_added(self, before: Heap, address: Address, size: Size) -> Bool {
+  @has(Block { address, size, state: :live }) and @is_zero(address, size) and every block: Block {
+    if before.has(block) {
+      @has(block) and block.is_apart_from(address, size)
+    } else {
+      not @has(block) or block.address == address
     }
+  }
 }
 
 // The holes make no difference to what must be kept.
