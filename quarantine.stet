@@ -14,6 +14,7 @@ import ./layout { Layout }
 import ./loading { Loading }
 import ./marks { Marks }
 import ./scan
+import ./stale { StaleWord }
 import ./starts { Starts }
 import ./steps { SteppedSweep }
 
@@ -493,19 +494,21 @@ inline fn Heap.close_sweep(edit self, take ended: SteppedSweep?) {
 pub fn Heap.is_sweeping(self) -> Bool { @stepped is not none }
 
 // Marks each granule that a reference points at.
-type Marker { marks: Marks, noted: ProofOnly<List<(Size, Size)>> = proof_only([]) }
+type Marker { marks: Marks, noted: ProofOnly<List<StaleWord>> = proof_only([]) }
   claim every at: Int {
-    @marks.has(at) == any pair in @noted { pair.1 / granule_bytes == at }
+    @marks.has(at) == any word in @noted { word.target / granule_bytes == at }
   }
 
 Marker is scan.Finder {
-  spec fn has_noted(self, position: Size, target: Size) -> Bool { @noted.has((position, target)) }
+  spec fn has_noted(self, position: Size, target: Size) -> Bool {
+    @noted.has(StaleWord { position, target })
+  }
 
   spec fn limit(self) -> Int { @marks.end() * granule_bytes }
 
-  fn note(edit self, position: Size, target: Size) {
-    @marks.set(target / granule_bytes)
-    @noted = proof_only(@noted + [(position, target)])
+  fn note(edit self, word: StaleWord) {
+    @marks.set(word.target / granule_bytes)
+    @noted = proof_only(@noted + [word])
   }
 }
 

@@ -28,7 +28,7 @@ pub fn Heap.report(self, roots: [u64]) -> Report {
   claim terminates
 
   var words = @stale_words(roots)
-  words.sort_by_int(((_, target)) => target)
+  words.sort_by_int(word => word.target)
 
   starts = Starts.new(@layout.blocks)
   var held = List<HeldBlock>(), from: Size = 0
@@ -39,7 +39,7 @@ pub fn Heap.report(self, roots: [u64]) -> Report {
     invariant from <= words.size and every entry in held { @explains(entry, roots) }
     invariant every i in 0..from { @is_named_in(held, words[i]) }
     invariant if held.last() is some(last) and from < words.size {
-      last.address + last.size <= @options.base + words[from].1
+      last.address + last.size <= @options.base + words[from].target
     }
 
     entry = @first_held(words[from..], starts)
@@ -52,10 +52,8 @@ pub fn Heap.report(self, roots: [u64]) -> Report {
   Report { held }
 }
 
-// Where a word is, and the offset that it points at. The roots count as coming after memory.
-type StaleWord = (Size, Size)
-
-// Words that have the same target come in the order that a report gives them.
+// The roots' positions count as coming after memory. Words that have the same target come in the
+// order that a report gives them.
 fn Heap.stale_words(self, roots: [u64]) -> List<StaleWord> {
   claim @lists_stale(result, roots)
 
@@ -72,32 +70,34 @@ fn Heap.stale_words(self, roots: [u64]) -> List<StaleWord> {
     invariant @has_listed(words, roots, offsets[..done], [])
 
     prove offsets.has(offset)
-    words.push((offset, Size(@memory.load_le64(offset) - base)))
+    words.push(StaleWord { position: offset, target: Size(@memory.load_le64(offset) - base) })
   }
 
   for done, index in indexes {
     invariant @has_listed(words, roots, offsets, indexes[..done])
 
-    words.push((@memory.size + index, Size(roots[index] - base)))
+    words.push(StaleWord { position: @memory.size + index, target: Size(roots[index] - base) })
   }
 
   words
 }
 
 // Lists just where each reference is, since a list that grows can take three times its room.
-type Lister { positions: List<Size> = [], noted: ProofOnly<List<(Size, Size)>> = proof_only([]) }
+type Lister { positions: List<Size> = [], noted: ProofOnly<List<StaleWord>> = proof_only([]) }
   claim every position: Size {
-    @positions.has(position) == any pair in @noted { pair.0 == position }
+    @positions.has(position) == any word in @noted { word.position == position }
   }
 
 Lister is scan.Finder {
-  spec fn has_noted(self, position: Size, target: Size) -> Bool { @noted.has((position, target)) }
+  spec fn has_noted(self, position: Size, target: Size) -> Bool {
+    @noted.has(StaleWord { position, target })
+  }
 
   spec fn limit(self) -> Int { 1 << 56 }
 
-  fn note(edit self, position: Size, target: Size) {
-    @positions.push(position)
-    @noted = proof_only(@noted + [(position, target)])
+  fn note(edit self, word: StaleWord) {
+    @positions.push(word.position)
+    @noted = proof_only(@noted + [word])
   }
 }
 
@@ -105,12 +105,12 @@ Lister is scan.Finder {
 fn Heap.first_held(self, words: [StaleWord], starts: Starts) -> HeldBlock {
   proved require starts.is_for(@layout.blocks) and words.size > 0
   proved require every word in words { @can_name(word) }
-  proved require every word in words { words[0].1 <= word.1 }
+  proved require every word in words { words[0].target <= word.target }
   claim @names_first(result, words)
 
-  block = @describe(@layout.blocks.block_around(words[0].1 / granule_bytes))
+  block = @describe(@layout.blocks.block_around(words[0].target / granule_bytes))
   end = Int(block.address - @options.base) + block.size
-  count = words.find_where(((_, target)) => target >= end) else words.size
+  count = words.find_where(word => word.target >= end) else words.size
   references = words[..count].map(word => @reference_for(word, starts))
   HeldBlock { address: block.address, size: block.size, references }
 }
@@ -119,7 +119,7 @@ inline fn Heap.reference_for(self, word: StaleWord, starts: Starts) -> Reference
   proved require starts.is_for(@layout.blocks) and @can_name(word)
   claim @names(result, word)
 
-  (position, target) = (word.0, @options.base + u64(word.1))
+  (position, target) = (word.position, @options.base + u64(word.target))
   if position >= @memory.size {
     return Reference { holder: :root(position - @memory.size), target }
   }

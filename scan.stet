@@ -9,6 +9,7 @@ import cpu/simd
 import ./bitmap { Bitmap }
 import ./blocks { Blocks, Span, granule_bytes }
 import ./skips { Skips }
+import ./stale { StaleWord }
 
 // Memory is read or skipped a chunk at a time.
 pub const chunk_bytes = 512
@@ -40,21 +41,20 @@ fn Wanted.batch(self, size: Size) -> Size? {
   if self is :every_block { size } else { none }
 }
 
-// What a scan tells of each reference that it finds: where the word is, and the offset in the heap
-// that it points at. It isn't a closure, so that a claim can say what it has been told.
+// What a scan tells of each stale word that it finds. It isn't a closure, so that a claim can say
+// what it has been told.
 pub trait Finder {
   spec has_noted(self, position: Size, target: Size) -> Bool
 
   // It has room for any target below this.
   spec limit(self) -> Int
-  note(edit self, position: Size, target: Size)
-    proved require target < @limit()
+  note(edit self, word: StaleWord)
+    proved require word.target < @limit()
     claim @limit() == (old self).limit()
-    claim every other: Size {
-      every its_target: Size {
-        @has_noted(other, its_target)
-          == ((old self).has_noted(other, its_target)
-            or (other == position and its_target == target))
+    claim every position: Size {
+      every target: Size {
+        @has_noted(position, target)
+          == ((old self).has_noted(position, target) or word == StaleWord { position, target })
       }
     }
 }
@@ -98,8 +98,12 @@ internal fn roots<F: Finder>(
       invariant knows_roots(finder, wanted, words, blocks, base, window, from)
 
       part = words[from..min(from + plan.part_words, words.size)]
-      (hits, size) = scan_roots(part, blocks, skips.bitmap(blocks), base, window, batch)
-      references = hits.map(((k, _)) => (Size(from + k), Size(part[k] - base)))
+      Reading { hits, size } = scan_roots(part, blocks, skips.bitmap(blocks), base, window, batch)
+      references = hits.map(hit => StaleWord {
+        position: from + hit.position,
+        target: Size(part[hit.position] - base),
+      })
+
       spec (before, earlier_skips) = (finder, skips)
       proof roots_are_read(
         hits,
@@ -225,9 +229,8 @@ fn scan_window<F: Finder>(
   }
 }
 
-// The offsets from..to are still to be read. The references are what the last pass found, as each
-// word's offset and its target.
-type Part { from: Size, to: Size, batch_size: Size, references: List<(Size, Size)> = [] }
+// The offsets from..to are still to be read. The references are what the last pass found.
+type Part { from: Size, to: Size, batch_size: Size, references: List<StaleWord> = [] }
 
 fn Part.read(
   edit self,
@@ -244,19 +247,19 @@ fn Part.read(
   claim @has_read(old self, memory, blocks, skipped, base, window)
 
   (from, batch) = (@from, wanted.batch(@batch_size))
-  (hits, size) = scan_part(memory[from..@to], from, blocks, skipped, base, window, batch)
+  Reading { hits, size } = scan_part(memory[from..@to], from, blocks, skipped, base, window, batch)
   proof part_is_read(hits, memory, from, @to, size, blocks, skipped, base, window)
   @from += size
-  @references = hits.map(((k, _)) => {
-    offset: Size = from + 8 * Int(k)
-    (offset, Size(memory.load_le64(offset) - base))
+  @references = hits.map(hit => {
+    position: Size = from + 8 * Int(hit.position)
+    StaleWord { position, target: Size(memory.load_le64(position) - base) }
   })
 }
 
 // Tells the finder what a pass found. If that's a full batch, it offers their blocks to be
 // skipped, and returns whether that was any use.
 fn pass_on<F: Finder>(
-  references: [(Size, Size)],
+  references: [StaleWord],
   blocks: Blocks,
   wanted: Wanted,
   plan: Plan,
@@ -264,20 +267,20 @@ fn pass_on<F: Finder>(
   edit skips: Skips,
 ) -> Bool {
   proved require may_skip(skips, finder, wanted, blocks)
-  proved require every (_, target) in references {
-    target < finder.limit() and blocks.in_quarantine(target / granule_bytes)
+  proved require every word in references {
+    word.target < finder.limit() and blocks.in_quarantine(word.target / granule_bytes)
   }
 
   claim finder.limit() == (old finder).limit() and may_skip(skips, finder, wanted, blocks)
   claim has_added(old finder, finder, references)
 
-  for done, (position, target) in references {
+  for done, word in references {
     invariant has_added(old finder, finder, references[..done])
 
-    finder.note(position, target)
+    finder.note(word)
   }
 
-  prove every (position, target) in references { finder.has_noted(position, target) }
+  prove every word in references { finder.has_noted(word.position, word.target) }
   wanted is :every_block and references.size >= plan.batch_size and skips.offer(blocks, references)
 }
 

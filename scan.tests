@@ -3,33 +3,37 @@ import ./marks { Marks }
 import ./layout { Layout }
 
 // A finder that lists what it's told.
-data Found { pairs: List<(Size, Size)> = [] }
+data Found { words: List<StaleWord> = [] }
 
 Found is Finder {
-  spec fn has_noted(self, position: Size, target: Size) -> Bool { @pairs.has((position, target)) }
+  spec fn has_noted(self, position: Size, target: Size) -> Bool {
+    @words.has(StaleWord { position, target })
+  }
 
   spec fn limit(self) -> Int { 1 << 56 }
 
-  fn note(edit self, position: Size, target: Size) { @pairs.push((position, target)) }
+  fn note(edit self, word: StaleWord) { @words.push(word) }
 }
 
 // The plain version reads one word at a time, and only those that are live.
-fn plain_live_blocks(memory: [u8], layout: Layout, base: u64) -> List<(Size, Size)> {
-  var found = List<(Size, Size)>()
+fn plain_live_blocks(memory: [u8], layout: Layout, base: u64) -> List<StaleWord> {
+  var found = List<StaleWord>()
   for offset in 0..layout.blocks.top * 16 by 8 {
     if not layout.blocks.live.has(offset / 16) { continue }
     if plain_target(memory.load_le64(offset), layout, base) is some(target) {
-      found.push((offset, target))
+      found.push(StaleWord { position: offset, target })
     }
   }
 
   found
 }
 
-fn plain_roots(words: [u64], layout: Layout, base: u64) -> List<(Size, Size)> {
-  var found = List<(Size, Size)>()
+fn plain_roots(words: [u64], layout: Layout, base: u64) -> List<StaleWord> {
+  var found = List<StaleWord>()
   for index, word in words {
-    if plain_target(word, layout, base) is some(target) { found.push((index, target)) }
+    if plain_target(word, layout, base) is some(target) {
+      found.push(StaleWord { position: index, target })
+    }
   }
 
   found
@@ -54,28 +58,28 @@ fn expect_plain_answers(
 
   first = (layout.blocks.quarantined_span()?.from else 0).round_down(64)
   size = plan.window_granules
-  expect in_blocks.pairs == by_window(plain_live_blocks(memory, layout, base), first, size)
-  expect in_roots.pairs == by_window(plain_roots(words, layout, base), first, size)
+  expect in_blocks.words == by_window(plain_live_blocks(memory, layout, base), first, size)
+  expect in_roots.words == by_window(plain_roots(words, layout, base), first, size)
 
   var some_in_blocks = Found {}, some_in_roots = Found {}
   live_blocks(memory, layout.blocks, base, :every_block, edit some_in_blocks, plan)
   roots(words, layout.blocks, base, :every_block, edit some_in_roots, plan)
   expect_same_blocks(some_in_blocks, in_blocks, layout)
   expect_same_blocks(some_in_roots, in_roots, layout)
-  in_blocks.pairs.size + in_roots.pairs.size
+  in_blocks.words.size + in_roots.words.size
 }
 
 fn expect_same_blocks(chosen: Found, all: Found, layout: Layout) {
-  expect Set.of(all.pairs).has_all(Set.of(chosen.pairs))
+  expect Set.of(all.words).has_all(Set.of(chosen.words))
   expect blocks_of(chosen, layout) == blocks_of(all, layout)
 }
 
 fn blocks_of(found: Found, layout: Layout) -> Set<Size> {
-  Set.of(found.pairs.map(((_, target)) => layout.blocks.block_around(target / 16).from))
+  Set.of(found.words.map(word => layout.blocks.block_around(word.target / 16).from))
 }
 
-fn by_window(found: [(Size, Size)], first: Int, size: Int) -> List<(Size, Size)> {
-  found.sorted_by(((_, target)) => (target / 16 - first) / size)
+fn by_window(found: [StaleWord], first: Int, size: Int) -> List<StaleWord> {
+  found.sorted_by(word => (word.target / 16 - first) / size)
 }
 
 fn place(edit layout: Layout, size: Size) -> Span {

@@ -4,6 +4,7 @@
 
 import ./bitmap { Bitmap }
 import ./blocks { Blocks, Span, granule_bytes }
+import ./stale { StaleWord }
 
 // Passing on a batch of references takes about as long as copying the bits of this many granules.
 const granules_per_batch = 1 << 17
@@ -36,9 +37,9 @@ pub fn Skips.bitmap(self, blocks: Blocks) -> read Bitmap {
 
 // Adds the blocks that a batch of references point at, unless it's too soon for that to pay. If
 // it seems that skipping wouldn't help, it adds none and returns false.
-pub fn Skips.offer(edit self, blocks: Blocks, batch: [(Size, Size)]) -> Bool {
+pub fn Skips.offer(edit self, blocks: Blocks, batch: [StaleWord]) -> Bool {
   proved require @is_for(blocks) and batch.size > 0
-  proved require every (_, target) in batch { blocks.in_quarantine(target / granule_bytes) }
+  proved require every word in batch { blocks.in_quarantine(word.target / granule_bytes) }
   claim @is_for(blocks)
   claim every at: Size {
     if @has(blocks, at) {
@@ -47,7 +48,7 @@ pub fn Skips.offer(edit self, blocks: Blocks, batch: [(Size, Size)]) -> Bool {
   }
 
   // Only one is tried. It's drawn, so that a block that many point at comes up in any order.
-  drawn = batch[@draw_below(batch.size)].1 / granule_bytes
+  drawn = batch[@draw_below(batch.size)].target / granule_bytes
   if not @bitmap(blocks).has(drawn) {
     // Finding a block's ends takes about as long as copying its bits.
     block = blocks.block_around(drawn)
@@ -57,15 +58,15 @@ pub fn Skips.offer(edit self, blocks: Blocks, batch: [(Size, Size)]) -> Bool {
   }
 
   var bits = @copied.take() else blocks.live.duplicate()
-  for (_, target) in batch {
+  for word in batch {
     invariant every at: Size {
       if bits.is_set(at) and not blocks.is_live(at) {
         (old self).has(blocks, at) or points_at_block(batch, blocks, at)
       }
     }
 
-    if bits.has(target / granule_bytes) { continue }
-    block = blocks.block_around(target / granule_bytes)
+    if bits.has(word.target / granule_bytes) { continue }
+    block = blocks.block_around(word.target / granule_bytes)
     bits.set_range(block.from, block.to)
   }
 
@@ -75,10 +76,10 @@ pub fn Skips.offer(edit self, blocks: Blocks, batch: [(Size, Size)]) -> Bool {
 
 // Says whether a block seems worth skipping. It is if other words point at it, in this batch or in
 // an earlier one, or if it's so large that finding its ends again would cost more than a batch.
-fn Skips.try_block(edit self, block: Span, batch: [(Size, Size)]) -> Bool {
+fn Skips.try_block(edit self, block: Span, batch: [StaleWord]) -> Bool {
   claim identical(@copied, old @copied)
 
-  sharing = batch.count(((_, target)) => block.from <= target / granule_bytes < block.to)
+  sharing = batch.count(word => block.from <= word.target / granule_bytes < block.to)
   if sharing > 1 or block.size() >= granules_per_batch { return true }
   if @tried.size >= most_tried { @tried.clear() }
   not @tried.add(block.from)
@@ -93,8 +94,8 @@ fn Skips.draw_below(edit self, size: Size) -> Size {
   Int(@draws >> 32) % size
 }
 
-pub spec fn points_at_block(batch: [(Size, Size)], blocks: Blocks, at: Size) -> Bool {
-  any (_, target) in batch {
-    blocks.start_of(target / granule_bytes) == blocks.start_of(at)
+pub spec fn points_at_block(batch: [StaleWord], blocks: Blocks, at: Size) -> Bool {
+  any word in batch {
+    blocks.start_of(word.target / granule_bytes) == blocks.start_of(at)
   }
 }

@@ -31,7 +31,8 @@ spec fn is_queued(
 
 // The pass remembers that the word at this position points at this granule.
 spec fn Pass.holds(self, at: u32, granule: u32) -> Bool {
-  is_queued(@positions, @granules, @front, @back, at, granule) or @suspects.has((at, granule))
+  is_queued(@positions, @granules, @front, @back, at, granule)
+    or @suspects.has(Hit { position: at, granule })
 }
 
 // It only remembers that if it was told so, and then only forgets it if it isn't wanted.

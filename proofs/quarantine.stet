@@ -86,7 +86,7 @@ spec fn has_noted_all(marker: Marker, heap: Heap, roots: [u64]) -> Bool {
           or scan.is_stale_root(roots, now, base, position, target) {
         scan.knows_block(marker, now, target / granule_bytes)
       } else {
-        not marker.noted.has((position, target))
+        not marker.noted.has(StaleWord { position, target })
       }
     }
   }
@@ -98,8 +98,10 @@ proof fn marks_are_quarantined(marker: Marker, heap: Heap, roots: [u64]) {
     if marker.marks.has(at) { heap.layout.blocks.in_quarantine(at) }
   }
 
-  prove every pair in marker.noted { heap.layout.blocks.in_quarantine(pair.1 / granule_bytes) } by {
-    prove marker.noted.has((pair.0, pair.1))
+  prove every word in marker.noted {
+    heap.layout.blocks.in_quarantine(word.target / granule_bytes)
+  } by {
+    prove marker.noted.has(StaleWord { position: word.position, target: word.target })
   }
 }
 
@@ -146,10 +148,11 @@ proof fn marked_means(marker: Marker, heap: Heap, roots: [u64], block: Block) {
     known_is_marked(marker, now, from, to, target / granule_bytes)
   }
 
-  prove every pair in marker.noted {
-    if from <= pair.1 / granule_bytes < to { heap.is_pointed_at(block, roots) }
+  prove every word in marker.noted {
+    if from <= word.target / granule_bytes < to { heap.is_pointed_at(block, roots) }
   } by {
-    prove marker.noted.has((pair.0, pair.1)) and block.covers(base + pair.1, 1)
+    prove marker.noted.has(StaleWord { position: word.position, target: word.target })
+      and block.covers(base + word.target, 1)
   }
 }
 

@@ -11,12 +11,12 @@ spec fn Heap.names_link(self, reference: Reference, position: Size, target: Size
 }
 
 spec fn Heap.names(self, reference: Reference, word: StaleWord) -> Bool {
-  if word.0 < @memory.size {
-    @names_link(reference, word.0, word.1)
+  if word.position < @memory.size {
+    @names_link(reference, word.position, word.target)
   } else {
-    reference.target == @options.base + word.1
+    reference.target == @options.base + word.target
       and reference.holder is :root(index)
-      and index == word.0 - @memory.size
+      and index == word.position - @memory.size
   }
 }
 
@@ -27,7 +27,7 @@ spec fn Heap.is_named_in(self, held: [HeldBlock], word: StaleWord) -> Bool {
 }
 
 spec fn Heap.is_stale_word(self, word: StaleWord, roots: [u64]) -> Bool {
-  (position, target) = word
+  StaleWord { position, target } = word
   if position < @memory.size {
     scan.is_stale_link(@memory, @layout.blocks, @options.base, position, target)
   } else {
@@ -48,10 +48,10 @@ spec fn Heap.has_listed(
   indexes: [Size],
 ) -> Bool {
   every word: StaleWord {
-    is_listed = if word.0 < @memory.size {
-      offsets.has(word.0)
+    is_listed = if word.position < @memory.size {
+      offsets.has(word.position)
     } else {
-      indexes.has(Size(word.0 - @memory.size))
+      indexes.has(Size(word.position - @memory.size))
     }
 
     words.has(word) == (is_listed and @is_stale_word(word, roots))
@@ -59,8 +59,8 @@ spec fn Heap.has_listed(
 }
 
 spec fn Heap.can_name(self, word: StaleWord) -> Bool {
-  @layout.blocks.in_quarantine(word.1 / granule_bytes)
-    and (word.0 >= @memory.size or @layout.blocks.is_live(word.0 / granule_bytes))
+  @layout.blocks.in_quarantine(word.target / granule_bytes)
+    and (word.position >= @memory.size or @layout.blocks.is_live(word.position / granule_bytes))
 }
 
 // The entry is a quarantined block, and names the first words, for as long as they point into it.
@@ -69,9 +69,9 @@ spec fn Heap.names_first(self, entry: HeldBlock, words: [StaleWord]) -> Bool {
   count = entry.references.size
   @has(block)
     and 0 < count <= words.size
-    and (count == words.size or block.address + block.size <= @options.base + words[count].1)
+    and (count == words.size or block.address + block.size <= @options.base + words[count].target)
     and every i in 0..count {
-      @names(entry.references[i], words[i]) and block.covers(@options.base + words[i].1, 1)
+      @names(entry.references[i], words[i]) and block.covers(@options.base + words[i].target, 1)
     }
 }
 
@@ -80,9 +80,9 @@ proof fn positions_are_stale(heap: Heap, roots: [u64], links: Lister, others: Li
 
   require every position: Size {
     every target: Size {
-      links.noted.has((position, target))
+      links.noted.has(StaleWord { position, target })
           == scan.is_stale_link(heap.memory, now, base, position, target)
-        and others.noted.has((position, target))
+        and others.noted.has(StaleWord { position, target })
           == scan.is_stale_root(roots, now, base, position, target)
     }
   }
@@ -97,8 +97,13 @@ proof fn positions_are_stale(heap: Heap, roots: [u64], links: Lister, others: Li
       == any target: Size { scan.is_stale_root(roots, now, base, position, target) }
   }
 
-  prove every pair in links.noted { links.noted.has((pair.0, pair.1)) }
-  prove every pair in others.noted { others.noted.has((pair.0, pair.1)) }
+  prove every word in links.noted {
+    links.noted.has(StaleWord { position: word.position, target: word.target })
+  }
+
+  prove every word in others.noted {
+    others.noted.has(StaleWord { position: word.position, target: word.target })
+  }
 }
 
 proof fn link_means(heap: Heap, roots: [u64], reference: Reference) {
@@ -158,7 +163,7 @@ proof fn all_are_named(heap: Heap, roots: [u64], held: [HeldBlock], words: [Stal
         :block(address, offset) => address + offset - base
       }
 
-      word = (Size(position), Size(reference.target - base))
+      word = StaleWord { position: Size(position), target: Size(reference.target - base) }
       prove heap.names(reference, word) and words.has(word)
     }
   }

@@ -78,13 +78,13 @@ spec fn has_stale_words(
 ) -> Bool {
   size <= part.size
     and (every hit in hits {
-      8 * hit.0 + 8 <= part.size
-        and is_stale(part.load_le64(8 * hit.0), blocks, base, window.from, window.to)
+      8 * hit.position + 8 <= part.size
+        and is_stale(part.load_le64(8 * hit.position), blocks, base, window.from, window.to)
     })
     and every k in 0..size / 8 {
       is_live = blocks.is_live((start + 8 * k) / granule_bytes)
       if is_live and is_sought(part.load_le64(8 * k), blocks, skipped, base, window) {
-        any hit in hits { hit.0 == k }
+        any hit in hits { hit.position == k }
       }
     }
 }
@@ -101,18 +101,19 @@ spec fn has_stale_roots(
 ) -> Bool {
   size <= words.size
     and (every hit in hits {
-      hit.0 < words.size and is_stale(words[hit.0], blocks, base, window.from, window.to)
+      hit.position < words.size
+        and is_stale(words[hit.position], blocks, base, window.from, window.to)
     })
     and every k in 0..size {
       if is_sought(words[k], blocks, skipped, base, window) {
-        any hit in hits { hit.0 == k }
+        any hit in hits { hit.position == k }
       }
     }
 }
 
 proof fn roots_are_read(
   hits: [Hit],
-  references: [(Size, Size)],
+  references: [StaleWord],
   words: [u64],
   from: Size,
   count: Size,
@@ -126,15 +127,19 @@ proof fn roots_are_read(
   require has_stale_roots(hits, words[from..from + count], size, blocks, skipped, base, window)
   require references.size == hits.size,
     every i, hit in hits {
-      references[i].0 == from + hit.0 and base + references[i].1 == words[from + hit.0]
+      references[i].position == from + hit.position
+        and base + references[i].target == words[from + hit.position]
     }
 
-  claim every (index, target) in references { is_stale_root(words, blocks, base, index, target) }
+  claim every word in references {
+    is_stale_root(words, blocks, base, word.position, word.target)
+  }
+
   claim every index in from..from + size {
     every target: Size {
       if is_stale_root(words, blocks, base, index, target)
           and is_sought(words[index], blocks, skipped, base, window) {
-        references.has((index, target))
+        references.has(StaleWord { position: index, target })
       }
     }
   } by {
@@ -157,16 +162,16 @@ proof fn part_is_read(
   require is_zero_unless_live(memory, blocks)
   require has_stale_words(hits, memory[from..to], from, size, blocks, skipped, base, window)
   claim every hit in hits {
-    from + 8 * hit.0 + 8 <= to
-      and blocks.is_live((from + 8 * hit.0) / granule_bytes)
-      and is_stale(memory.load_le64(from + 8 * hit.0), blocks, base, window.from, window.to)
+    from + 8 * hit.position + 8 <= to
+      and blocks.is_live((from + 8 * hit.position) / granule_bytes)
+      and is_stale(memory.load_le64(from + 8 * hit.position), blocks, base, window.from, window.to)
   }
 
   claim every offset in from..from + size {
     if offset % 8 == 0
         and blocks.is_live(offset / granule_bytes)
         and is_sought(memory.load_le64(offset), blocks, skipped, base, window) {
-      any hit in hits { offset == from + 8 * hit.0 }
+      any hit in hits { offset == from + 8 * hit.position }
     }
   }
 
@@ -199,8 +204,8 @@ spec fn Part.has_read(
 ) -> Bool {
   before.from < @from <= @to == before.to
     and @from % chunk_bytes == 0
-    and (every (offset, target) in @references {
-      is_stale_link(memory, blocks, base, offset, target)
+    and (every word in @references {
+      is_stale_link(memory, blocks, base, word.position, word.target)
     })
     and every offset in before.from..@from {
       every target: Size {
@@ -208,24 +213,24 @@ spec fn Part.has_read(
         if window.from <= at < window.to
             and not skipped.is_set(at)
             and is_stale_link(memory, blocks, base, offset, target) {
-          @references.has((offset, target))
+          @references.has(StaleWord { position: offset, target })
         }
       }
     }
 }
 
-spec fn has_added<F: Finder>(before: F, now: F, references: [(Size, Size)]) -> Bool {
+spec fn has_added<F: Finder>(before: F, now: F, references: [StaleWord]) -> Bool {
   every position: Size {
     every target: Size {
       now.has_noted(position, target)
-        == (before.has_noted(position, target) or references.has((position, target)))
+        == (before.has_noted(position, target) or references.has(StaleWord { position, target }))
     }
   }
 }
 
 spec fn has_noted_parts<F: Finder>(finder: F, parts: [Part]) -> Bool {
   every part in parts {
-    every (offset, target) in part.references { finder.has_noted(offset, target) }
+    every word in part.references { finder.has_noted(word.position, word.target) }
   }
 }
 

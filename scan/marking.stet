@@ -46,20 +46,20 @@ internal fn mark_targets(
 
 // Marking all of a huge block would take too long, and marking it a bit at a time would let most of
 // the words that point into it get past the skipping. So this fills a word that's all one block's.
-fn mark(references: [(Size, Size)], memory: [u8], blocks: Blocks, base: u64, edit kept: Bitmap) {
-  proved require every (offset, target) in references {
-    is_stale_link(memory, blocks, base, offset, target)
-      and target / granule_bytes < 64 * kept.words.size
+fn mark(references: [StaleWord], memory: [u8], blocks: Blocks, base: u64, edit kept: Bitmap) {
+  proved require every word in references {
+    is_stale_link(memory, blocks, base, word.position, word.target)
+      and word.target / granule_bytes < 64 * kept.words.size
   }
 
   claim has_marked_only_targets(old kept, kept, memory, blocks, base)
-  claim every (_, target) in references { kept.is_set(target / granule_bytes) }
+  claim every word in references { kept.is_set(word.target / granule_bytes) }
 
-  for done, (_, target) in references {
+  for done, word in references {
     invariant has_marked_only_targets(old kept, kept, memory, blocks, base)
-    invariant every (_, earlier) in references[..done] { kept.is_set(earlier / granule_bytes) }
+    invariant every earlier in references[..done] { kept.is_set(earlier.target / granule_bytes) }
 
-    at = target / granule_bytes
+    at = word.target / granule_bytes
     spec before = kept
     if blocks.joined.words[at >> 6] == u64.max_value() {
       kept.words[at >> 6] = u64.max_value()

@@ -17,11 +17,11 @@ simd fn scan_roots(
   base: u64,
   window: Span,
   batch: Size?,
-) -> (List<Hit>, Size) {
+) -> Reading {
   require words.size <= 1 << 16, is_window(window, blocks, base)
   proved require window.to <= 64 * skipped.words.size
-  claim min(words.size, 1) <= result.1 <= words.size
-  claim has_stale_roots(result.0, words, result.1, blocks, skipped, base, window)
+  claim min(words.size, 1) <= result.size <= words.size
+  claim has_stale_roots(result.hits, words, result.size, blocks, skipped, base, window)
 
   simd.enable_gathers()
   simd.enable_short_gathers()
@@ -45,7 +45,7 @@ simd fn scan_roots(
     pass.read_chunk(blocks, skipped, u16(whole), k => rest[k])
   }
 
-  (pass.finish(blocks, skipped), size)
+  Reading { hits: pass.finish(blocks, skipped), size }
 }
 
 // Does the same for the part of memory that begins at the offset `start`.
@@ -57,13 +57,13 @@ simd fn scan_part(
   base: u64,
   window: Span,
   batch: Size?,
-) -> (List<Hit>, Size) {
+) -> Reading {
   require part.size <= 8 << 16, start % chunk_bytes == 0, part.size % chunk_bytes == 0
   require start + part.size <= (blocks.top * granule_bytes).round_up(chunk_bytes)
   require is_window(window, blocks, base)
   proved require window.to <= 64 * skipped.words.size
-  claim min(part.size, 1) <= result.1 <= part.size and result.1 % chunk_bytes == 0
-  claim has_stale_words(result.0, part, start, result.1, blocks, skipped, base, window)
+  claim min(part.size, 1) <= result.size <= part.size and result.size % chunk_bytes == 0
+  claim has_stale_words(result.hits, part, start, result.size, blocks, skipped, base, window)
 
   simd.enable_gathers()
   simd.enable_short_gathers()
@@ -89,11 +89,14 @@ simd fn scan_part(
   }
 
   prove pass.is_for(base, window) and pass.has_read_part(blocks, skipped, part, start, size / 8)
-  (pass.finish(blocks, skipped), size)
+  Reading { hits: pass.finish(blocks, skipped), size }
 }
 
+// What a pass found, and how much of its part it read.
+data Reading { hits: List<Hit>, size: Size }
+
 // Which of a part's words it is, and which granule of the window that points at.
-type Hit = (u32, u32)
+data Hit { position: u32, granule: u32 }
 
 const queue_size = 384
 
@@ -261,21 +264,23 @@ inline fn Pass.has_full_batch(edit self, blocks: Blocks, batch: Size?) -> Bool {
 // Drops the suspects that point at free granules.
 inline fn Pass.sift(edit self, blocks: Blocks) {
   claim @keeps_quarantined(old self, blocks)
-  claim every hit in @suspects { blocks.in_quarantine(@first_granule + hit.1) }
+  claim every hit in @suspects { blocks.in_quarantine(@first_granule + hit.granule) }
 
   first = @first_granule
-  @suspects.retain(((_, granule)) => blocks.is_quarantined(first + granule))
+  @suspects.retain(hit => blocks.is_quarantined(first + hit.granule))
 }
 
 // Returns the words that point at quarantined granules.
 inline fn Pass.finish(edit self, blocks: Blocks, skipped: Bitmap) -> List<Hit> {
   proved require @first_granule < 64 * skipped.words.size and @back + chunk_words <= queue_size
   claim every hit in result {
-    (old self).holds(hit.0, hit.1) and blocks.in_quarantine(@first_granule + hit.1)
+    (old self).holds(hit.position, hit.granule)
+      and blocks.in_quarantine(@first_granule + hit.granule)
   }
 
   claim every hit: Hit {
-    if (old self).holds(hit.0, hit.1) and is_wanted(@first_granule + hit.1, blocks, skipped) {
+    if (old self).holds(hit.position, hit.granule)
+        and is_wanted(@first_granule + hit.granule, blocks, skipped) {
       result.has(hit)
     }
   }
@@ -313,15 +318,16 @@ inline fn Pass.look_up(edit self, blocks: Blocks, skipped: Bitmap, count: Int) {
 
   while dead != 0 {
     invariant every k in count..64 { not has_bit(dead, k) }
-    invariant every suspect in @suspects { (old self).holds(suspect.0, suspect.1) }
+    invariant every suspect in @suspects { (old self).holds(suspect.position, suspect.granule) }
     invariant every i in @front..@front + count {
       if is_wanted(@first_granule + @granules[i], blocks, skipped) {
-        has_bit(dead, i - @front) or @suspects.has((@positions[i], @granules[i]))
+        has_bit(dead, i - @front)
+          or @suspects.has(Hit { position: @positions[i], granule: @granules[i] })
       }
     }
 
     at = @front + masks.first_set_bit(dead)
-    @suspects.push((@positions[at], @granules[at]))
+    @suspects.push(Hit { position: @positions[at], granule: @granules[at] })
     dead = masks.clear_first_set_bit(dead)
   }
 
