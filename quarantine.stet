@@ -14,7 +14,7 @@ import ./layout { Layout }
 import ./loading { Loading }
 import ./marks { Marks }
 import ./scan
-import ./stale { StaleWord }
+import ./stale { Noted, StaleWord }
 import ./starts { Starts }
 import ./steps { SteppedSweep }
 
@@ -494,21 +494,19 @@ inline fn Heap.close_sweep(edit self, take ended: SteppedSweep?) {
 pub fn Heap.is_sweeping(self) -> Bool { @stepped is not none }
 
 // Marks each granule that a reference points at.
-type Marker { marks: Marks, noted: ProofOnly<List<StaleWord>> = proof_only([]) }
+type Marker { marks: Marks, noted: Noted = Noted {} }
   claim every at: Int {
-    @marks.has(at) == any word in @noted { word.target / granule_bytes == at }
+    @marks.has(at) == any word in @noted.words { word.target / granule_bytes == at }
   }
 
 Marker is scan.Finder {
-  spec fn has_noted(self, position: Size, target: Size) -> Bool {
-    @noted.has(StaleWord { position, target })
-  }
+  spec fn has_noted(self, position: Size, target: Size) -> Bool { @noted.has(position, target) }
 
   spec fn limit(self) -> Int { @marks.end() * granule_bytes }
 
   fn note(edit self, word: StaleWord) {
     @marks.set(word.target / granule_bytes)
-    @noted = proof_only(@noted + [word])
+    @noted.add(word)
   }
 }
 

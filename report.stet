@@ -83,21 +83,19 @@ fn Heap.stale_words(self, roots: [u64]) -> List<StaleWord> {
 }
 
 // Lists just where each reference is, since a list that grows can take three times its room.
-type Lister { positions: List<Size> = [], noted: ProofOnly<List<StaleWord>> = proof_only([]) }
+type Lister { positions: List<Size> = [], noted: Noted = Noted {} }
   claim every position: Size {
-    @positions.has(position) == any word in @noted { word.position == position }
+    @positions.has(position) == any word in @noted.words { word.position == position }
   }
 
 Lister is scan.Finder {
-  spec fn has_noted(self, position: Size, target: Size) -> Bool {
-    @noted.has(StaleWord { position, target })
-  }
+  spec fn has_noted(self, position: Size, target: Size) -> Bool { @noted.has(position, target) }
 
   spec fn limit(self) -> Int { 1 << 56 }
 
   fn note(edit self, word: StaleWord) {
     @positions.push(word.position)
-    @noted = proof_only(@noted + [word])
+    @noted.add(word)
   }
 }
 

@@ -86,7 +86,7 @@ spec fn has_noted_all(marker: Marker, heap: Heap, roots: [u64]) -> Bool {
           or scan.is_stale_root(roots, now, base, position, target) {
         scan.knows_block(marker, now, target / granule_bytes)
       } else {
-        not marker.noted.has(StaleWord { position, target })
+        not marker.noted.has(position, target)
       }
     }
   }
@@ -98,10 +98,10 @@ proof fn marks_are_quarantined(marker: Marker, heap: Heap, roots: [u64]) {
     if marker.marks.has(at) { heap.layout.blocks.in_quarantine(at) }
   }
 
-  prove every word in marker.noted {
+  prove every word in marker.noted.words {
     heap.layout.blocks.in_quarantine(word.target / granule_bytes)
   } by {
-    prove marker.noted.has(StaleWord { position: word.position, target: word.target })
+    prove marker.noted.has(word.position, word.target)
   }
 }
 
@@ -148,11 +148,10 @@ proof fn marked_means(marker: Marker, heap: Heap, roots: [u64], block: Block) {
     known_is_marked(marker, now, from, to, target / granule_bytes)
   }
 
-  prove every word in marker.noted {
+  prove every word in marker.noted.words {
     if from <= word.target / granule_bytes < to { heap.is_pointed_at(block, roots) }
   } by {
-    prove marker.noted.has(StaleWord { position: word.position, target: word.target })
-      and block.covers(base + word.target, 1)
+    prove marker.noted.has(word.position, word.target) and block.covers(base + word.target, 1)
   }
 }
 

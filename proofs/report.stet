@@ -80,9 +80,9 @@ proof fn positions_are_stale(heap: Heap, roots: [u64], links: Lister, others: Li
 
   require every position: Size {
     every target: Size {
-      links.noted.has(StaleWord { position, target })
+      links.noted.has(position, target)
           == scan.is_stale_link(heap.memory, now, base, position, target)
-        and others.noted.has(StaleWord { position, target })
+        and others.noted.has(position, target)
           == scan.is_stale_root(roots, now, base, position, target)
     }
   }
@@ -97,13 +97,9 @@ proof fn positions_are_stale(heap: Heap, roots: [u64], links: Lister, others: Li
       == any target: Size { scan.is_stale_root(roots, now, base, position, target) }
   }
 
-  prove every word in links.noted {
-    links.noted.has(StaleWord { position: word.position, target: word.target })
-  }
+  prove every word in links.noted.words { links.noted.has(word.position, word.target) }
 
-  prove every word in others.noted {
-    others.noted.has(StaleWord { position: word.position, target: word.target })
-  }
+  prove every word in others.noted.words { others.noted.has(word.position, word.target) }
 }
 
 proof fn link_means(heap: Heap, roots: [u64], reference: Reference) {
