@@ -15,7 +15,7 @@ import ./stale { StaleWord }
 pub const chunk_bytes = 512
 const chunk_words = chunk_bytes / 8
 
-// A sweep's batches may grow to one reference for this many granules, all told. They can overshoot
+// A sweep's quotas may grow to one reference for this many granules, all told. They can overshoot
 // to twice that, which takes 0.8% of the heap's size.
 const granules_per_waiting = 256
 
@@ -30,15 +30,15 @@ pub data Plan {
   window_granules: Int where 0 < it <= 1 << 32 and it % 64 == 0 = 1 << 32,
   // If only blocks are wanted, a pass stops soon after it has found this many references. The rest
   // of its part waits for the next round, by when the block that they point at may be skipped.
-  batch_size: Int where 0 < it <= 1 << 16 = 64,
+  quota: Int where 0 < it <= 1 << 16 = 64,
 }
 
 // A report has to name every reference, but one to each block is enough for a sweep.
 pub type Wanted = every_reference | every_block
 
-// How many references a pass may stop at.
-fn Wanted.batch(self, size: Size) -> Size? {
-  if self is :every_block { size } else { none }
+// A pass for a report never stops early, so it has no quota.
+fn Wanted.stops_at(self, quota: Size) -> Size? {
+  if self is :every_block { quota } else { none }
 }
 
 // What a scan tells of each stale word that it finds. It isn't a closure, so that a claim can say
@@ -82,7 +82,7 @@ internal fn roots<F: Finder>(
   }
 
   span = blocks.quarantined_span() else return
-  batch = wanted.batch(plan.batch_size)
+  quota = wanted.stops_at(plan.quota)
   var window = window_at(span.from.round_down(64), span, plan), skips = Skips.new()
   while window.from < span.to {
     decreases span.to - window.from
@@ -98,7 +98,7 @@ internal fn roots<F: Finder>(
       invariant knows_roots(finder, wanted, words, blocks, base, window, from)
 
       part = words[from..min(from + plan.part_words, words.size)]
-      Reading { hits, size } = scan_roots(part, blocks, skips.bitmap(blocks), base, window, batch)
+      Reading { hits, size } = scan_roots(part, blocks, skips.bitmap(blocks), base, window, quota)
       references = hits.map(hit => StaleWord {
         position: from + hit.position,
         target: Size(part[hit.position] - base),
@@ -195,7 +195,7 @@ fn scan_window<F: Finder>(
       invariant lowest <= start <= end and is_round(round, lowest, start)
 
       to = min(start + 8 * plan.part_words, end)
-      round.push(Part { from: start, to, batch_size: plan.batch_size })
+      round.push(Part { from: start, to, quota: plan.quota })
       start = to
     }
 
@@ -212,13 +212,12 @@ fn scan_window<F: Finder>(
     for done, edit part in round {
       invariant has_noted_parts(finder, found[..done])
       invariant every i, other in round {
-        identical(other, Part { ..found[i], batch_size: other.batch_size })
+        identical(other, Part { ..found[i], quota: other.quota })
       }
 
-      // Where stopping doesn't help, as in an index, the batches grow as far as memory allows.
+      // Where stopping doesn't help, as in an index, the quotas grow as far as memory allows.
       has_helped = pass_on(part.references, blocks, wanted, plan, edit finder, edit skips)
-      part.batch_size =
-        max(plan.batch_size, if has_helped { 0 } else { min(8 * part.batch_size, share) })
+      part.quota = max(plan.quota, if has_helped { 0 } else { min(8 * part.quota, share) })
     }
 
     proof round_is_read(
@@ -230,7 +229,7 @@ fn scan_window<F: Finder>(
 }
 
 // The offsets from..to are still to be read. The references are what the last pass found.
-type Part { from: Size, to: Size, batch_size: Size, references: List<StaleWord> = [] }
+type Part { from: Size, to: Size, quota: Size, references: List<StaleWord> = [] }
 
 fn Part.read(
   edit self,
@@ -246,8 +245,8 @@ fn Part.read(
   proved require @is_within(0, (blocks.top * granule_bytes).round_up(chunk_bytes))
   claim @has_read(old self, memory, blocks, skipped, base, window)
 
-  (from, batch) = (@from, wanted.batch(@batch_size))
-  Reading { hits, size } = scan_part(memory[from..@to], from, blocks, skipped, base, window, batch)
+  (from, quota) = (@from, wanted.stops_at(@quota))
+  Reading { hits, size } = scan_part(memory[from..@to], from, blocks, skipped, base, window, quota)
   proof part_is_read(hits, memory, from, @to, size, blocks, skipped, base, window)
   @from += size
   @references = hits.map(hit => {
@@ -256,7 +255,7 @@ fn Part.read(
   })
 }
 
-// Tells the finder what a pass found. If that's a full batch, it offers their blocks to be
+// Tells the finder what a pass found. If that met the quota, it offers their blocks to be
 // skipped, and returns whether that was any use.
 fn pass_on<F: Finder>(
   references: [StaleWord],
@@ -281,7 +280,7 @@ fn pass_on<F: Finder>(
   }
 
   prove every word in references { finder.has_noted(word.position, word.target) }
-  wanted is :every_block and references.size >= plan.batch_size and skips.offer(blocks, references)
+  wanted is :every_block and references.size >= plan.quota and skips.offer(blocks, references)
 }
 
 // The windows cover the granules from the first quarantined one to the last, which are `span`.

@@ -129,7 +129,7 @@ test "the vector scan finds what the plain one does" (seed: u32, root_count: u8,
     part_words: 64 * rng.between(1, 3),
     round_parts: rng.between(1, 5),
     window_granules: 64 * rng.between(1, 8),
-    batch_size: rng.between(1, 4),
+    quota: rng.between(1, 4),
   }
 
   _ = expect_plain_answers(memory, words, layout, base, plan)
@@ -165,7 +165,7 @@ test "skipping a block that many point at doesn't hide a lone reference to its n
   // These positions are on both sides of where a pass stops, and of where a part ends.
   lone = each(16 * freed[1].from - 1, 16 * freed[1].to)
   memory.store_le64(8 * each(0, 63, 64, 127, 128, 255, 256, 511), u64(16 + lone))
-  plan = Plan { part_words: 256, round_parts: each(1, 2), batch_size: 1 }
+  plan = Plan { part_words: 256, round_parts: each(1, 2), quota: 1 }
   expect expect_plain_answers(memory, memory.load_le64s(word => word), layout, 16, plan) == 1024
 }
 

@@ -6,8 +6,8 @@ import ./bitmap { Bitmap }
 import ./blocks { Blocks, Span, granule_bytes }
 import ./stale { StaleWord }
 
-// Passing on a batch of references takes about as long as copying the bits of this many granules.
-const granules_per_batch = 1 << 17
+// Passing on one offer's words takes about as long as copying the bits of this many granules.
+const granules_per_offer = 1 << 17
 
 const most_tried = 4096
 
@@ -35,33 +35,33 @@ pub fn Skips.bitmap(self, blocks: Blocks) -> read Bitmap {
   if @copied is some(bits) { bits } else { blocks.live }
 }
 
-// Adds the blocks that a batch of references point at, unless it's too soon for that to pay. If
-// it seems that skipping wouldn't help, it adds none and returns false.
-pub fn Skips.offer(edit self, blocks: Blocks, batch: [StaleWord]) -> Bool {
-  proved require @is_for(blocks) and batch.size > 0
-  proved require every word in batch { blocks.in_quarantine(word.target / granule_bytes) }
+// Adds the blocks that these words point at, unless it's too soon for that to pay. If it seems that
+// skipping wouldn't help, it adds none and returns false.
+pub fn Skips.offer(edit self, blocks: Blocks, found: [StaleWord]) -> Bool {
+  proved require @is_for(blocks) and found.size > 0
+  proved require every word in found { blocks.in_quarantine(word.target / granule_bytes) }
   claim @is_for(blocks)
   claim every at: Size {
     if @has(blocks, at) {
-      (old self).has(blocks, at) or points_at_block(batch, blocks, at)
+      (old self).has(blocks, at) or points_at_block(found, blocks, at)
     }
   }
 
   // Only one is tried. It's drawn, so that a block that many point at comes up in any order.
-  drawn = batch[@draw_below(batch.size)].target / granule_bytes
+  drawn = found[@draw_below(found.size)].target / granule_bytes
   if not @bitmap(blocks).has(drawn) {
     // Finding a block's ends takes about as long as copying its bits.
     block = blocks.block_around(drawn)
-    @spent = min(@spent + granules_per_batch + block.size(), blocks.top)
-    if not @try_block(block, batch) { return false }
+    @spent = min(@spent + granules_per_offer + block.size(), blocks.top)
+    if not @try_block(block, found) { return false }
     if @spent < blocks.top { return true }
   }
 
   var bits = @copied.take() else blocks.live.duplicate()
-  for word in batch {
+  for word in found {
     invariant every at: Size {
       if bits.is_set(at) and not blocks.is_live(at) {
-        (old self).has(blocks, at) or points_at_block(batch, blocks, at)
+        (old self).has(blocks, at) or points_at_block(found, blocks, at)
       }
     }
 
@@ -74,13 +74,13 @@ pub fn Skips.offer(edit self, blocks: Blocks, batch: [StaleWord]) -> Bool {
   true
 }
 
-// Says whether a block seems worth skipping. It is if other words point at it, in this batch or in
-// an earlier one, or if it's so large that finding its ends again would cost more than a batch.
-fn Skips.try_block(edit self, block: Span, batch: [StaleWord]) -> Bool {
+// Says whether a block seems worth skipping. It is if other words point at it, in this offer or in
+// an earlier one, or if it's so large that finding its ends again would cost more than an offer.
+fn Skips.try_block(edit self, block: Span, found: [StaleWord]) -> Bool {
   claim identical(@copied, old @copied)
 
-  sharing = batch.count(word => block.from <= word.target / granule_bytes < block.to)
-  if sharing > 1 or block.size() >= granules_per_batch { return true }
+  sharing = found.count(word => block.from <= word.target / granule_bytes < block.to)
+  if sharing > 1 or block.size() >= granules_per_offer { return true }
   if @tried.size >= most_tried { @tried.clear() }
   not @tried.add(block.from)
 }
@@ -94,8 +94,8 @@ fn Skips.draw_below(edit self, size: Size) -> Size {
   Int(@draws >> 32) % size
 }
 
-pub spec fn points_at_block(batch: [StaleWord], blocks: Blocks, at: Size) -> Bool {
-  any word in batch {
+pub spec fn points_at_block(found: [StaleWord], blocks: Blocks, at: Size) -> Bool {
+  any word in found {
     blocks.start_of(word.target / granule_bytes) == blocks.start_of(at)
   }
 }

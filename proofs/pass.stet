@@ -32,7 +32,7 @@ spec fn is_queued(
 // The pass remembers that the word at this position points at this granule.
 spec fn Pass.holds(self, at: u32, granule: u32) -> Bool {
   is_queued(@positions, @granules, @front, @back, at, granule)
-    or @suspects.has(Hit { position: at, granule })
+    or @candidates.has(Hit { position: at, granule })
 }
 
 // It only remembers that if it was told so, and then only forgets it if it isn't wanted.
@@ -186,7 +186,9 @@ proof fn lanes_are_queued(
 }
 
 proof fn queue_is_moved(before: Pass, now: Pass) {
-  require now.front == 0, now.back == before.back - before.front, now.suspects == before.suspects
+  require now.front == 0,
+    now.back == before.back - before.front,
+    now.candidates == before.candidates
   require every i in 0..now.back {
     now.positions[i] == before.positions[before.front + i]
       and now.granules[i] == before.granules[before.front + i]

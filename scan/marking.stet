@@ -2,6 +2,12 @@
 
 part of scan
 
+// A pass stops at its quota so that the blocks that it found can be skipped. Where that doesn't
+// help, as in an index, a whole sweep raises the quota as it goes. A step's stays the same, so it
+// starts higher. No answer depends on this, but with 1 the steps take a tenth longer in such an
+// index.
+const step_quota_factor = 4
+
 // Reads the granules of `part` on one core. For each live word that points at a quarantined granule
 // in `span`, it sets that granule's bit in `kept`, and maybe others of the same block.
 internal fn mark_targets(
@@ -34,7 +40,7 @@ internal fn mark_targets(
       invariant has_marked(kept, memory, blocks, base, first, from, window.from, window.to)
 
       to = min(from + 8 * plan.part_words, end)
-      var unread = Part { from, to, batch_size: 4 * plan.batch_size }
+      var unread = Part { from, to, quota: step_quota_factor * plan.quota }
       unread.read(memory, blocks, kept, base, window, :every_block)
       mark(unread.references, memory, blocks, base, edit kept)
       from = unread.from

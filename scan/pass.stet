@@ -9,14 +9,15 @@ part of scan
 const prefetch_distance = 4096
 
 // Returns the positions of the words that point at the window's quarantined granules, apart from
-// those in `skipped`. It may stop once it has a `batch` of them, so it also says how much it read.
+// those in `skipped`. It may stop once it has its `quota` of them, so it also says how much it
+// read.
 simd fn scan_roots(
   words: [u64],
   blocks: Blocks,
   skipped: Bitmap,
   base: u64,
   window: Span,
-  batch: Size?,
+  quota: Size?,
 ) -> Reading {
   require words.size <= 1 << 16, is_window(window, blocks, base)
   proved require window.to <= 64 * skipped.words.size
@@ -33,7 +34,7 @@ simd fn scan_roots(
 
     chunk = words[from..from + chunk_words]
     pass.read_chunk(blocks, skipped, u16(from), k => chunk[k])
-    if pass.has_full_batch(blocks, batch) {
+    if pass.has_met_quota(blocks, quota) {
       size = from + chunk_words
       break
     }
@@ -56,7 +57,7 @@ simd fn scan_part(
   skipped: Bitmap,
   base: u64,
   window: Span,
-  batch: Size?,
+  quota: Size?,
 ) -> Reading {
   require part.size <= 8 << 16, start % chunk_bytes == 0, part.size % chunk_bytes == 0
   require start + part.size <= (blocks.top * granule_bytes).round_up(chunk_bytes)
@@ -82,7 +83,7 @@ simd fn scan_part(
     for line in 0..8 { part.prefetch(from + prefetch_distance + 64 * line) }
     pass.read_chunk(blocks, skipped, u16(number * chunk_words), k => chunk.load_le64(8 * k))
     prove pass.has_read_part(blocks, skipped, part, start, (number + 1) * chunk_words)
-    if pass.has_full_batch(blocks, batch) {
+    if pass.has_met_quota(blocks, quota) {
       size = from + chunk_bytes
       break
     }
@@ -114,7 +115,7 @@ type Pass {
   front: Size = 0,
   back: Size = 0,
   // Those that turned out not to point at a skipped granule.
-  suspects: List<Hit> = [],
+  candidates: List<Hit> = [],
 }
   claim @front <= @back <= queue_size
   claim @first_granule % 64 == 0 and @window_bytes <= granule_bytes << 32
@@ -130,7 +131,7 @@ inline fn Pass.new(base: u64, window: Span) -> Pass {
   claim result.is_for(base, window)
     and result.front == 0
     and result.back == 0
-    and result.suspects.is_empty()
+    and result.candidates.is_empty()
 
   Pass {
     first_address: base + u64(window.from * granule_bytes),
@@ -197,7 +198,7 @@ inline fn Pass.read_chunk(
 inline fn Pass.queue_row(edit self, back: Int, position: u32, word_at: fn(Lane16) -> u64) -> Int {
   proved require @front <= back <= queue_size - 16 and position < 1 << 17
   claim back <= result <= back + 16
-  claim @front == old @front and @back == old @back and @suspects == old @suspects
+  claim @front == old @front and @back == old @back and @candidates == old @candidates
   claim every at: u32 {
     every granule: u32 {
       is_new = position <= at < position + 16 and @points_at(word_at(at - position), granule)
@@ -249,25 +250,25 @@ inline fn append_lanes(
   filters.append_selected_u32(lanes, mask, edit queue, back)
 }
 
-// Waiting for twice as many suspects as it needs keeps this from going through the same ones after
-// every chunk.
-inline fn Pass.has_full_batch(edit self, blocks: Blocks, batch: Size?) -> Bool {
+// Waiting for twice as many candidates as it needs keeps this from going through the same ones
+// after every chunk.
+inline fn Pass.has_met_quota(edit self, blocks: Blocks, quota: Size?) -> Bool {
   claim @keeps_quarantined(old self, blocks)
 
-  size = batch else return false
-  if @suspects.size < 2 * size { return false }
+  size = quota else return false
+  if @candidates.size < 2 * size { return false }
 
   @sift(blocks)
-  @suspects.size >= size
+  @candidates.size >= size
 }
 
-// Drops the suspects that point at free granules.
+// Drops the candidates that point at free granules.
 inline fn Pass.sift(edit self, blocks: Blocks) {
   claim @keeps_quarantined(old self, blocks)
-  claim every hit in @suspects { blocks.in_quarantine(@first_granule + hit.granule) }
+  claim every hit in @candidates { blocks.in_quarantine(@first_granule + hit.granule) }
 
   first = @first_granule
-  @suspects.retain(hit => blocks.is_quarantined(first + hit.granule))
+  @candidates.retain(hit => blocks.is_quarantined(first + hit.granule))
 }
 
 // Returns the words that point at quarantined granules.
@@ -292,7 +293,7 @@ inline fn Pass.finish(edit self, blocks: Blocks, skipped: Bitmap) -> List<Hit> {
   }
 
   @sift(blocks)
-  replace(edit @suspects, [])
+  replace(edit @candidates, [])
 }
 
 // Takes `count` words off the queue. Nearly all will point at live blocks, so one branch serves
@@ -318,16 +319,19 @@ inline fn Pass.look_up(edit self, blocks: Blocks, skipped: Bitmap, count: Int) {
 
   while dead != 0 {
     invariant every k in count..64 { not has_bit(dead, k) }
-    invariant every suspect in @suspects { (old self).holds(suspect.position, suspect.granule) }
+    invariant every candidate in @candidates {
+      (old self).holds(candidate.position, candidate.granule)
+    }
+
     invariant every i in @front..@front + count {
       if is_wanted(@first_granule + @granules[i], blocks, skipped) {
         has_bit(dead, i - @front)
-          or @suspects.has(Hit { position: @positions[i], granule: @granules[i] })
+          or @candidates.has(Hit { position: @positions[i], granule: @granules[i] })
       }
     }
 
     at = @front + masks.first_set_bit(dead)
-    @suspects.push(Hit { position: @positions[at], granule: @granules[at] })
+    @candidates.push(Hit { position: @positions[at], granule: @granules[at] })
     dead = masks.clear_first_set_bit(dead)
   }
 
