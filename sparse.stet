@@ -1,5 +1,9 @@
 // A bitmap that costs almost nothing to make or to drop, however large it is. It's kept in pages,
 // which each take memory only once a bit is set.
+//
+// Marks won't do for a stepped sweep, since no step may do a whole heap's work. Its table has 32
+// times as many pages to set up, and they share one list, which may be copied whenever it grows
+// and can't give a page back.
 
 import ./bitmap { Bitmap }
 
