@@ -89,19 +89,6 @@ pub proof fn joins_make_a_block(blocks: Blocks, from: Int, to: Int) {
   prove every at in from..to { blocks.is_live(at) == blocks.is_live(from) }
 }
 
-pub proof fn freeing_keeps_blocks(before: Blocks, now: Blocks, first: Int, end: Int) {
-  require now.has_freed(before, first, end)
-  claim every to in 0..now.top + 1 {
-    every from in 0..to {
-      now.is_block(from, to) == before.is_block(from, to)
-        and (not now.is_block(from, to)
-          or to <= first
-          or end <= from
-          or (from == first and to == end))
-    }
-  }
-}
-
 // The block at first..end has become two, and the others are as they were.
 pub proof fn splitting_keeps_blocks(before: Blocks, now: Blocks, first: Int, cut: Int, end: Int) {
   require before.is_block(first, end), first < cut < end, now.has_split(before, cut)
@@ -173,22 +160,6 @@ pub proof fn none_is_counted(blocks: Blocks, end: Int) {
   claim if blocks.top == 0 { blocks.count_live(end) == 0 }
 
   if end > 0 { none_is_counted(blocks, end - 1) }
-}
-
-// A new block at first..end leaves the others as they were.
-pub proof fn adding_keeps_blocks(
-  before: Blocks,
-  now: Blocks,
-  first: Size,
-  end: Size,
-  from: Int,
-  to: Int,
-) {
-  require first < end, before.is_free(first, end), now.has_added(before, first, end)
-  claim now.is_block(from, to) == (before.is_block(from, to) or (from == first and to == end))
-  claim if before.is_block(from, to) { to <= first or end <= from }
-
-  prove not before.is_joined(first) and not before.is_joined(end) and now.in_use(end - 1)
 }
 
 pub proof fn sweeping_keeps_blocks(before: Blocks, now: Blocks, marks: Marks, from: Int, to: Int) {
