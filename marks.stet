@@ -1,8 +1,8 @@
 // The bitmap in which a sweep marks the granules that it has seen a reference to. Few are usually
 // marked, so it's kept in pages, and only stores those that have a mark.
 //
-// SparseBitmap won't do here. A whole sweep's marks are scattered, and a few thousand would fill in
-// most of its pages, which are 32 times as large and each allocated separately.
+// SparseBitmap won't do here. A whole sweep's marks are scattered, and in 1 GiB a few thousand
+// would fill in most of its pages, which are 32 times as large and each allocated separately.
 
 import ./bitmap { Bitmap }
 
