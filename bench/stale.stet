@@ -3,7 +3,7 @@
 
 import quarantine { Heap }
 import random
-import ./heaps
+import ../test/programs/heaps
 
 const heap_bytes = 256 << 20
 

@@ -2,7 +2,7 @@
 // It fails if they take longer together than NOTES.md allows, which is for one quiet core.
 
 import quarantine { Heap }
-import ./heaps
+import ../test/programs/heaps
 
 const heap_bytes = 256 << 20
 

@@ -3,7 +3,7 @@
 # Prints the work of a step, after a setup that isn't counted. With a third argument of 9, it uses
 # that field of Stet's line instead, and so prints how far the step raised the peak of memory.
 work() {
-  stet eval bench/heaps.stet --cost --for 5m "$1; if each(false, true) { $2 }" | awk -v at="${3:-4}" '
+  stet eval test/programs/heaps.stet --cost --for 5m "$1; if each(false, true) { $2 }" | awk -v at="${3:-4}" '
     /cost for false/ { before = $at }
     /cost for true/ { after = $at }
     /PANIC|TOO LONG|fails/ { is_broken = 1 }

@@ -37,7 +37,7 @@ done
 
 # Prints the most work that any case of this takes, which Stet lists first.
 dearest() {
-  stet eval bench/heaps.stet --cost --for 5m "$1" | awk '
+  stet eval test/programs/heaps.stet --cost --for 5m "$1" | awk '
     /cost for/ && !most { most = $4 }
     /PANIC|TOO LONG|fails/ { is_broken = 1 }
     END { if (is_broken || !most) exit 1; print most }'
