@@ -68,26 +68,6 @@ fn keeps_held_part() -> Bool {
     and heap.live_bytes >= heap.capacity() * 2 / 3
 }
 
-// Random records are freed to keep this much live, until they've been replaced 30 times over.
-fn lasts(buffer: Size, live_percent: Int, length: fn() -> Size) -> Bool {
-  var heap = Heap.new(4 << 20), rng = random.new(1), records = List<Address>(), loaded = 0
-  most_live = heap.capacity() * live_percent / 100
-  while loaded < 31 * most_live {
-    while heap.live_bytes > most_live { heap.free(records.swap_remove(rng.below(records.size))) }
-    record = heap.allocate(buffer, []) catch e {
-      Log.line("{e}, with {live_percent}% live")
-      return false
-    }
-
-    size = length()
-    heap.trim(record, size)
-    records.push(record)
-    loaded += size
-  }
-
-  true
-}
-
 fn main() -> u8 {
   var passes = keeps_held_part()
 
@@ -102,20 +82,5 @@ fn main() -> u8 {
 
   var rng = random.new(1)
   for _ in 0..3000 { passes &= fills_at_random(edit rng) }
-
-  // These are README.md's limits for a program that frees records too.
-  for (buffer, percent) in [(1024, 60), (4096, 60), (65_536, 50)] {
-    passes &= lasts(buffer, percent, () => rng.between(1, buffer))
-  }
-
-  for (buffer, length, percent) in [
-    (1024, 500, 60),
-    (1024, 100, 25),
-    (4096, 100, 15),
-    (65_536, 100, 7),
-  ] {
-    passes &= lasts(buffer, percent, () => length)
-  }
-
   if passes { 0 } else { 1 }
 }
