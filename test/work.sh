@@ -11,7 +11,7 @@ set -eu
 for bytes in '1 << 20' '20 << 20' '256 << 20'; do
   plain=$(work "words = List.filled(($bytes) / 8, u64(1)); var sum: u64 = 0" \
     'for word in words { sum +%= word }')
-  check 1800 "$plain" "no_pointers($bytes)"
+  check_sweep 1800 "$plain" "no_pointers($bytes)"
 done
 
 # Words that point into a few freed blocks cost what they would if the blocks were live. It doesn't
@@ -19,44 +19,42 @@ done
 bytes='8 << 20'
 for links in 1 4 16; do
   live=$(sweep "live_parent($bytes, $links)")
-  check 101 "$live" "freed_parent($bytes, $links)"
+  check_sweep 101 "$live" "freed_parent($bytes, $links)"
 done
 
 for count in 1 3 8; do
   for size in 16 128 '256 << 10'; do
     live=$(sweep "live_parent(($bytes) - $count * ($size), 16)")
-    for run in none 1 512; do check 103 "$live" "freed_parents($bytes, $count, $size, $run)"; done
+    for run in none 1 512; do
+      check_sweep 103 "$live" "freed_parents($bytes, $count, $size, $run)"
+    done
   done
 done
 
 # That goes for a block that's much of a large heap too.
 live=$(sweep 'live_parent(64 << 20, 16)')
-check 103 "$live" 'freed_parents(256 << 20, 1, 192 << 20)'
+check_sweep 103 "$live" 'freed_parents(256 << 20, 1, 192 << 20)'
 
 # A thousand blocks take a few more rounds to find.
 live=$(sweep "live_parent(($bytes) - 1000 * 128, 16)")
-check 105 "$live" "freed_parents($bytes, 1000, 128)"
+check_sweep 105 "$live" "freed_parents($bytes, 1000, 128)"
 
 # Stale roots cost what live ones do.
 live=$(sweep 'live_parent(1 << 20, 0)' '1 << 20')
-check 101 "$live" 'freed_parent(1 << 20, 0)' '1 << 20'
+check_sweep 101 "$live" 'freed_parent(1 << 20, 0)' '1 << 20'
 
 # Where each stale word holds a different block, holding one takes little more than finding it. The
 # allowance is the same for each block: 10% with records of 16 bytes, and 6% with records of 32.
 for size in 16 32; do
   cleared=$(sweep "cleared_index(200_000, $size)")
-  check $((100 + 240 / (size + 8))) "$cleared" "uncleared_index(200_000, $size).0"
+  check_sweep $((100 + 240 / (size + 8))) "$cleared" "uncleared_index(200_000, $size).0"
 done
 
 # Speed isn't bought with memory. The ballast lifts the sweep above any peak in the setup.
 for heap in 'freed_parents(64 << 20, 8, 128)' 'uncleared_index((64 << 20) / 24, 16).0'; do
-  used=$(work "var heap = $heap; var ballast = List.filled(128 << 20, u8(1))" \
-    'ballast[0] = u8.wrap(heap.sweep([]).held_bytes)' 9)
-  echo "$heap: $used bytes"
-  if [ $((100 * used)) -gt $((2 * (64 << 20))) ]; then
-    echo "  TOO MUCH MEMORY: the limit is 2% of the heap"
-    status=1
-  fi
+  used=$(memory "var heap = $heap; var ballast = List.filled(128 << 20, u8(1))" \
+    'ballast[0] = u8.wrap(heap.sweep([]).held_bytes)')
+  check "the memory of a sweep in $heap" "$used" 2 $((64 << 20))
 done
 
 # A report asks for at most 56 bytes for each stale word, and 128 for each block that it names.
@@ -64,14 +62,9 @@ done
 for words in 8193 524289; do
   for count in 1 $((words / 64)) $words; do
     setup="var heap = stale_table(8 * $words, $count, 16, i => i % $count)"
-    used=$(work "$setup; var ballast = List.filled(16 << 20, u8(1))" \
-      'ballast[0] = u8.wrap(heap.report([]).held.size)' 9)
-    limit=$((56 * words + 128 * count))
-    echo "a report of $words words and $count blocks: $((100 * used / limit))%"
-    if [ "$used" -gt "$limit" ]; then
-      echo "  TOO MUCH MEMORY: the limit is 100%"
-      status=1
-    fi
+    used=$(memory "$setup; var ballast = List.filled(16 << 20, u8(1))" \
+      'ballast[0] = u8.wrap(heap.report([]).held.size)')
+    check "a report of $words words and $count blocks" "$used" 100 $((56 * words + 128 * count))
   done
 done
 
@@ -81,21 +74,13 @@ for heap in "no_pointers($bytes)" "freed_parent($bytes, 16)" "freed_parents($byt
   'uncleared_index(200_000, 16).0'; do
   whole=$(sweep "$heap")
   stepped=$(work "var heap = $heap" "$(steps '64 << 10')")
-  echo "steps in $heap: $((100 * stepped / whole))%"
-  if [ $((100 * stepped)) -gt $((115 * whole)) ]; then
-    echo "  TOO MUCH WORK: the limit is 115%"
-    status=1
-  fi
+  check "steps in $heap" "$stepped" 115 "$whole"
 done
 
 heap='freed_parents(64 << 20, 8, 128)'
-used=$(work "var heap = $heap; var ballast = List.filled(128 << 20, u8(1))" \
-  "$(steps '1 << 20'); ballast[0] = u8.wrap(heap.quarantined_bytes)" 9)
-echo "steps in $heap: $used bytes"
-if [ $((100 * used)) -gt $((2 * (64 << 20))) ]; then
-  echo "  TOO MUCH MEMORY: the limit is 2% of the heap"
-  status=1
-fi
+used=$(memory "var heap = $heap; var ballast = List.filled(128 << 20, u8(1))" \
+  "$(steps '1 << 20'); ballast[0] = u8.wrap(heap.quarantined_bytes)")
+check "the memory of steps in $heap" "$used" 2 $((64 << 20))
 
 # No step does a whole heap's work. The first and the last are the likeliest to, and the last most
 # of all if the top then falls a long way. In 32 MiB, each has to cost less than reading 4 KiB.
@@ -105,11 +90,7 @@ for heap in 'no_pointers(32 << 20)' 'all_freed(32 << 20, 256)' 'far_block(32 << 
     setup="var heap = $heap; var other = copy heap; var count = 1"
     setup="$setup; while not other.sweep_step([], 0).is_finished { count += 1 }"
     step=$(work "$setup; for _ in 0..$done { heap.sweep_step([], 0) }" 'heap.sweep_step([], 0)')
-    echo "a step after $done in $heap: $((100 * step / limit))%"
-    if [ "$step" -gt "$limit" ]; then
-      echo "  TOO MUCH WORK: the limit is 100%"
-      status=1
-    fi
+    check "a step after $done in $heap" "$step" 100 "$limit"
   done
 done
 
@@ -119,11 +100,7 @@ for size in 256 '1 << 20'; do
   freed=$(work "$setup" 'heap.free(block)')
   for kept in 32 "($size) - 32"; do
     trimmed=$(work "$setup" "heap.trim(block, $kept)")
-    echo "trimming $size to $kept: $((100 * trimmed / freed))%"
-    if [ "$trimmed" -gt $((2 * freed)) ]; then
-      echo "  TOO MUCH WORK: the limit is 200%"
-      status=1
-    fi
+    check "trimming $size to $kept" "$trimmed" 200 "$freed"
   done
 done
 

@@ -6,7 +6,7 @@ set -eu
 # Words that point at up to 2,000 freed blocks in turn cost about what live ones do.
 live=$(sweep 'live_parent(32 << 20, 16)')
 for count in 1000 1100 2000; do
-  check 105 "$live" "stale_table(32 << 20, $count, 16, i => i % $count)"
+  check_sweep 105 "$live" "stale_table(32 << 20, $count, 16, i => i % $count)"
 done
 
 # No regular order costs more, in a live block or among the roots.
@@ -15,12 +15,8 @@ for seed in 1 2 3 4 5 6 7 8 9 10 11 12; do
   setup="var (heap, words) = regular_words(32 << 20, $seed)"
   in_block=$(work "$setup; add_table(edit heap, words)" 'heap.sweep([])')
   in_roots=$(work "$setup" 'heap.sweep(words)')
-  echo "order $seed: $((100 * in_block / live))%, and $((100 * in_roots / live_roots))% as roots"
-  if [ $((100 * in_block)) -gt $((105 * live)) ] ||
-    [ $((100 * in_roots)) -gt $((105 * live_roots)) ]; then
-    echo "  TOO MUCH WORK: the limit is 105%"
-    status=1
-  fi
+  check "order $seed in a block" "$in_block" 105 "$live"
+  check "order $seed in the roots" "$in_roots" 105 "$live_roots"
 done
 
 # A column of roots that points at a huge block costs about the same, whichever column it is.
@@ -28,20 +24,8 @@ column() { work "var (heap, roots) = freed_column(256, $1, 64 << 20)" 'heap.swee
 first=$(column 0)
 for number in 63 127 255; do
   swept=$(column $number)
-  echo "column $number: $((100 * swept / first))%"
-  if [ "$swept" -gt $((2 * first)) ]; then
-    echo "  TOO MUCH WORK: the limit is 200%"
-    status=1
-  fi
+  check "column $number" "$swept" 200 "$first"
 done
-
-# Prints the most work that any case of this takes, which Stet lists first.
-dearest() {
-  stet eval test/programs/heaps.stet --cost --for 5m "$1" | awk '
-    /cost for/ && !most { most = $4 }
-    /PANIC|TOO LONG|fails/ { is_broken = 1 }
-    END { if (is_broken || !most) exit 1; print most }'
-}
 
 # Whatever the block's size and whichever the column, its size is paid for just a few times. So the
 # sweep costs no more than it would with a tiny block, plus three sweeps of the block and one row.
@@ -51,12 +35,7 @@ for size in '1 << 20' '8 << 20' '64 << 20'; do
   setup="var (heap, roots) = freed_column(256, each(0..256), $size)"
   unswept=$(dearest "$setup; heap.sweeps")
   swept=$(dearest "$setup; heap.sweep(roots)")
-  percent=$((100 * (swept - unswept) / (tiny + 3 * alone)))
-  echo "any column with a block of $size: $percent%"
-  if [ "$percent" -gt 105 ]; then
-    echo "  TOO MUCH WORK: the limit is 105%"
-    status=1
-  fi
+  check "any column with a block of $size" $((swept - unswept)) 105 $((tiny + 3 * alone))
 done
 
 exit $status
