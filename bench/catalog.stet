@@ -6,6 +6,7 @@
 
 import quarantine { Address, Heap, Options }
 import random
+import ./plain_read { PlainRead }
 
 // A record is its size, a word that's usually a number, one to four list nodes, and then text.
 const note_at = 8
@@ -222,22 +223,6 @@ fn run(divisor: Size) -> (Duration, Size) {
   (sweeping / catalog.heap.sweeps, swept_bytes / catalog.heap.sweeps)
 }
 
-simd fn plain_read(bytes: [u8]) -> u64 { add_words(bytes) }
-
-fn time_plain_read(size: Size) -> Duration {
-  // It's reserved first so that it gets huge pages, as the heap does.
-  var bytes = List<u8>(), best = 1h
-  bytes.reserve(size)
-  bytes.grow_by(size, 1)
-  for _ in 0..3 {
-    start = Clock.monotonic()
-    bytes.store_le64(0, plain_read(bytes))
-    best = min(best, Clock.monotonic() - start)
-  }
-
-  best
-}
-
 fn main() -> u8 {
   divisor = (Env.args().first() else "1").to_int() else 0
   if not 1 <= divisor <= 100 {
@@ -246,7 +231,8 @@ fn main() -> u8 {
   }
 
   (sweep, size) = run(divisor)
-  reading = time_plain_read(size)
+  var plain = PlainRead.new(size), reading = 1h
+  for _ in 0..3 { reading = min(reading, plain.time()) }
   percent = 100 * sweep.micros() / reading.micros()
   Log.line("a sweep {sweep.micros()} us, {percent}% of a plain read's {reading.micros()} us")
   0

@@ -5,6 +5,7 @@
 
 import quarantine { Address, Heap, Options }
 import random
+import ./plain_read { PlainRead }
 
 const rounds = 5
 
@@ -58,12 +59,6 @@ fn Bench.allocate_passing(edit self) {
   for edit piece in @passing { piece.address = @heap.allocate(piece.size, []) }
 }
 
-simd fn plain_read(words: [u64]) -> u64 {
-  var sum: u64 = 0
-  for word in words { sum +%= word }
-  sum
-}
-
 fn time<E>(work: fn() fails E) -> Duration fails E {
   start = Clock.monotonic()
   work()
@@ -78,14 +73,14 @@ fn main() -> u8 {
   }
 
   bytes = megabytes << 20
-  var bench = Bench.new(bytes), plain = List.filled(bytes / 8, u64(1))
+  var bench = Bench.new(bytes), plain = PlainRead.new(bytes)
   var freeing = 1h, allocating = 1h
   for contents in workloads {
     bench.fill(contents)
 
     var reading = 1h, sweeping = 1h
     for _ in 0..rounds {
-      reading = min(reading, time(() => { plain[0] = plain_read(plain) }))
+      reading = min(reading, plain.time())
       freeing = min(freeing, time(() => bench.free_passing()))
       sweeping = min(sweeping, time(() => { bench.heap.sweep([]) }))
       if bench.heap.quarantined_bytes > 0 { panic("nothing points at a passing block") }

@@ -3,25 +3,18 @@
 
 import quarantine { Heap }
 import random
+import ./plain_read { PlainRead }
 import ../test/programs/heaps
 
 const heap_bytes = 256 << 20
 
-simd fn plain_read(words: [u64]) -> u64 {
-  var sum: u64 = 0
-  for word in words { sum +%= word }
-  sum
-}
-
 fn show(name: Str, take heap: Heap) {
-  var plain = List.filled(heap_bytes / 8, u64(1)), reading = 1h, sweeping = 1h
+  var plain = PlainRead.new(heap_bytes), reading = 1h, sweeping = 1h
   for _ in 0..15 {
+    reading = min(reading, plain.time())
     start = Clock.monotonic()
-    plain[0] = plain_read(plain)
-    middle = Clock.monotonic()
     heap.sweep([])
-    sweeping = min(sweeping, Clock.monotonic() - middle)
-    reading = min(reading, middle - start)
+    sweeping = min(sweeping, Clock.monotonic() - start)
   }
 
   ratio = (sweeping.float_seconds() / reading.float_seconds()).to_fixed(2)
