@@ -1,5 +1,7 @@
 # Notes
 
+Where this says README.md, that includes the pages in docs/ that it links to.
+
 ## Rules that must always hold
 Here, what I trim off a block counts as a block that I freed.
 
@@ -23,12 +25,12 @@ The owner has decided these:
 - A sweep that falls due during a stepped one waits its turn, if requests take steps.
 - Twice a plain read is close enough for the catalog on one core. Where each stale word holds a different block, a sweep needn't reach reading speed. For bench/stale.stet's indexes on four cores, the limits are 27 ms with records of 128 bytes and 83 ms with records of 16, where a plain read takes 22 ms.
 - With steps of 1 MiB on one quiet core, the catalog's longest step takes under 2 ms, at 1 GiB and at 4 GiB. A sweep's steps together take at most one and a half whole sweeps on one core, and may use another 2% of the heap's size in memory.
-- The other measured limits are accepted, and README.md or a page that it links to has to keep giving them. They're those for tiny heaps, heaps of nothing but scattered pointers, words that point at free space, steps, a report's memory and its printing, and loading records while others are freed.
+- The other measured limits are accepted, and README.md has to keep giving them. They're those for tiny heaps, heaps of nothing but scattered pointers, words that point at free space, steps, a report's memory and its printing, and loading records while others are freed.
 
 These are the programmer's choices:
 - A request for 0 bytes gets a block of 16, with an address of its own.
 - A block's padding is part of it: it can be written, and a pointer to it holds the block.
-- A heap's capacity is rounded down to a multiple of 16. If the machine can't reserve that much, making the heap ends the program, which the owner has accepted.
+- A heap's capacity is rounded down to a multiple of 16.
 - A sweep with nothing in quarantine reads nothing, and still counts as a sweep. If it's a step, it changes nothing else, not even where the next blocks go. Any other stepped sweep takes at least three steps, even with a budget larger than the heap.
 - A request takes its step before it looks for room. If that step finishes a sweep and there's still no room, the whole sweep that follows is counted too.
 - Until a stepped sweep finishes, a request may use new space at the heap's end although a step has released some lower down. It's never refused, and never sweeps, for lack of that space.

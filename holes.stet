@@ -18,7 +18,8 @@ pub spec fn Hole.is_apart_from(self, from: Int, size: Int) -> Bool {
 //
 // No rule needs that order, but it decides each block's address. Every bin was once a binary heap,
 // as the large ones and those of tests/placement.tests still are. A plain stack would move the
-// blocks, and README.md's figures for how full a heap can get were measured with them as they are.
+// blocks, and the documented figures for how full a heap can get were measured with them as they
+// are.
 type SmallBin { count: Size = 0, queue: Deque<Size> = Deque(), stack: List<Size> = [] }
   claim @count == @queue.items().size + @stack.size
   claim @queue.items().size == @count.bit_width()

@@ -32,7 +32,7 @@ pub data Options {
   // of what a sweep may have to read, which is the roots and the heap up to its last block. So by
   // default, sweeps read at most five bytes for each one that's freed, until the heap is full.
   // While the blocks reach past half the capacity, a fifth of that reach is always enough.
-  // README.md says when buffers that are trimmed at once bring a sweep sooner.
+  // docs/trimming.md says when buffers that are trimmed at once bring a sweep sooner.
   min_batch_bytes: Size = 64 << 10,
   batch_percent: Percent = 20,
   // A sweep takes any word in the heap's range for a reference. The default is far from counts,

@@ -1,4 +1,5 @@
-// The plain version of README.md's rules for spacing out buffers. Sizes and positions count bytes.
+// The plain version of docs/trimming.md's rules for spacing out buffers. Sizes and positions count
+// bytes.
 
 pub type Lanes {
   // The size of the latest requests, and what was trimmed off each before the next.

@@ -1,4 +1,4 @@
-// Runs the heap beside a plain model of SPEC.md and README.md, through the package's public calls.
+// Runs the heap beside a plain model of SPEC.md, README.md and docs/, through its public calls.
 // The model predicts every answer, and also checks each new block's address against the gaps. It
 // can't predict which step releases a block, so it checks what each one did against the rules.
 

@@ -12,7 +12,7 @@ fn last_with_steps() -> Bool {
 }
 
 // What a trim leaves is often too short for a request. So with as many trims as requests, a heap
-// needs more spare room or earlier sweeps, as README.md says.
+// needs more spare room or earlier sweeps, as docs/trimming.md says.
 fn last_with_trims() -> Bool {
   var rng = random.new(1)
   all = trials.nine_mixes(edit rng).flat_map(mix => {
@@ -77,7 +77,7 @@ fn through_buffers(buffer: Size, lengths: Sizes, percent: Int) -> Trial {
   Trial { capacity: 4 << 20, mix, fullness: :percent(percent), laps: 33, buffer }
 }
 
-// These are README.md's limits for a program that loads records while it frees others.
+// These are docs/trimming.md's limits for a program that loads records while it frees others.
 fn last_with_buffers() -> Bool {
   var rng = random.new(1)
   all = [
