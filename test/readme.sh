@@ -9,7 +9,8 @@ cd "$folder"
 
 # Prints the first block of code in this language.
 block() {
-  awk -v fence='```'"$1" '$0 == fence { on = 1; next } on && /^```/ { exit } on' "$package/README.md"
+  awk -v fence='```'"$1" '$0 == fence { on = 1; next } on && /^```/ { exit } on' \
+    "$package/README.md"
 }
 
 eval "$(block sh | sed 's|PATH/TO/THIS/FOLDER|"$package"|')"
