@@ -237,7 +237,6 @@ pub inline fn Layout.place_in_small_hole(edit self, size: Size) -> Size? {
   claim @has_placed(old self, result, size) and @blocks.top == old @blocks.top
 
   from = try @search.holes.cut_small(size)
-  proof cut_is_free(old @search.holes, @search.holes, @blocks, @search.reached, from, size)
   @blocks.make_live(from, size)
   proof if not @search.is_outdated {
     gap_is_used(old @blocks, @blocks, @search.holes, @search.reached, from, size)

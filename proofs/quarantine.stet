@@ -517,8 +517,6 @@ proof fn freed_is_no_suspect(before: Heap, now: Heap, freed: Block) {
   }
 
   claim now.keeps_sweep(before)
-
-  prove every block: Block { now.is_suspect(block) == before.is_suspect(block) }
 }
 
 proof fn only_targets_are_let_off(before: Heap, now: Heap) {

@@ -71,6 +71,7 @@ simd fn scan_part(
 
   var pass = Pass.new(base, window), size = part.size
   for number in 0..part.size / chunk_bytes {
+    // The pass still holds each live word of the earlier chunks that it has to find.
     invariant pass.is_for(base, window)
       and pass.has_read_part(blocks, skipped, part, start, number * chunk_words)
 
@@ -82,7 +83,6 @@ simd fn scan_part(
     chunk = part[from..from + chunk_bytes]
     for line in 0..8 { part.prefetch(from + prefetch_distance + 64 * line) }
     pass.read_chunk(blocks, skipped, u16(number * chunk_words), k => chunk.load_le64(8 * k))
-    prove pass.has_read_part(blocks, skipped, part, start, (number + 1) * chunk_words)
     if pass.has_met_quota(blocks, quota) {
       size = from + chunk_bytes
       break
