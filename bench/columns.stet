@@ -2,7 +2,7 @@
 // 2 GiB. It fails if another column takes over twice as long as the first.
 
 import quarantine { Sweep }
-import ../test/programs/heaps
+import ../test_programs/heaps
 
 fn time_sweep(column: Size) -> Duration {
   var (heap, roots) = heaps.freed_column(16_384, column, 2 << 30)

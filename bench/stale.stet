@@ -4,7 +4,7 @@
 import quarantine { Heap }
 import random
 import ./plain_read { PlainRead }
-import ../test/programs/heaps
+import ../test_programs/heaps
 
 const heap_bytes = 256 << 20
 

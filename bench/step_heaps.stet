@@ -2,7 +2,7 @@
 // It fails if they take longer together than NOTES.md allows, which is for one quiet core.
 
 import quarantine { Heap }
-import ../test/programs/heaps
+import ../test_programs/heaps
 
 const heap_bytes = 256 << 20
 

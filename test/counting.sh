@@ -2,7 +2,7 @@
 
 # costs MEASURE CODE prints the code's cases, each with its `work` or its peak of `memory`.
 costs() {
-  stet eval test/programs/heaps.stet --cost --for 5m "$2" | awk -v measure="$1" '
+  stet eval test_programs/heaps.stet --cost --for 5m "$2" | awk -v measure="$1" '
     # Such a line is "cost for true: 70261 units of work, and 8496 bytes of heap at most".
     /cost for/ { costs = costs $3 " " (measure == "memory" ? $9 : $4) "\n" }
     /PANIC|TOO LONG|fails/ { is_broken = 1 }

@@ -3,5 +3,5 @@
 # development build.
 set -eu
 
-stet build test/programs/loading.stet -o tmp/loading
+stet build test_programs/loading.stet -o tmp/loading
 tmp/loading

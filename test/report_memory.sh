@@ -7,7 +7,7 @@ if [ ! -r /proc/self/status ]; then
   exit 0
 fi
 
-stet build test/programs/report_memory.stet -o tmp/report_memory
+stet build test_programs/report_memory.stet -o tmp/report_memory
 status=0
 tmp/report_memory 8388608 250000 8388608 || status=1
 

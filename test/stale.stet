@@ -1,7 +1,7 @@
 // Checks what whole and stepped sweeps answer on full-sized heaps in which many words are stale.
 
 import quarantine { Address, Heap, Sweep }
-import ./programs/heaps
+import ../test_programs/heaps
 
 const heap_bytes = 256 << 20
 

@@ -1,7 +1,7 @@
 // Checks that heaps with the default options don't wear out. turnover_jobs.sh has the other trials.
 
 import quarantine { Options }
-import ./programs/trials
+import ../test_programs/trials
 
 fn main() -> u8 {
   if trials.mixes_last(Options {}) { 0 } else { 1 }

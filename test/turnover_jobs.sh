@@ -3,7 +3,7 @@
 # slow as a development build, so this builds it, and runs its jobs side by side.
 set -eu
 
-stet build test/programs/turnover_jobs.stet -o tmp/turnover_jobs
+stet build test_programs/turnover_jobs.stet -o tmp/turnover_jobs
 
 running=
 for job in steps trims settings buffers; do
